@@ -1,0 +1,55 @@
+// What happened between two hens, and a ledger that keeps such results pair by pair.
+import ./hens { Hen }
+
+// A stare-down is a contest through the fence, where nobody can get hurt.
+pub type Manner = squabble | stare_down | gave_way
+
+pub data Encounter {
+  winner: Hen,
+  loser: Hen,
+  manner: Manner = :squabble,
+  day: Int = 0,
+  witnesses: List<Hen> = [],
+} where winner != loser
+
+pub fn Encounter.involves(self, hen: Hen) -> Bool { @winner == hen or @loser == hen }
+
+pub fn Encounter.is_between(self, one: Hen, other: Hen) -> Bool {
+  (@winner == one and @loser == other) or (@winner == other and @loser == one)
+}
+
+// The latest encounter of each pair, with the oldest first.
+pub type Ledger { pub readonly encounters: List<Encounter> }
+  claim every one in @encounters {
+    every other in @encounters {
+      if one.is_between(other.winner, other.loser) { one == other }
+    }
+  }
+
+pub fn Ledger.new() -> Ledger { Ledger { encounters: [] } }
+
+pub fn Ledger.record(edit self, encounter: Encounter) {
+  claim @encounters.has(encounter)
+  claim every kept in @encounters { kept == encounter or (old @encounters).has(kept) }
+
+  // The results of all the other pairs stay.
+  claim every earlier in old @encounters {
+    earlier.is_between(encounter.winner, encounter.loser) or @encounters.has(earlier)
+  }
+
+  @encounters.retain(earlier => not earlier.is_between(encounter.winner, encounter.loser))
+  @encounters.push(encounter)
+}
+
+pub fn Ledger.has_beaten(self, winner: Hen, loser: Hen) -> Bool {
+  @encounters.any(encounter => encounter.winner == winner and encounter.loser == loser)
+}
+
+test "a pair's latest result replaces its earlier one, and no other" {
+  var ledger = Ledger()
+  ledger.record(Encounter { winner: :ruby, loser: :pepper })
+  ledger.record(Encounter { winner: :ruby, loser: :button })
+  ledger.record(Encounter { winner: :pepper, loser: :ruby })
+  expect ledger.has_beaten(:pepper, :ruby) and not ledger.has_beaten(:ruby, :pepper)
+  expect ledger.has_beaten(:ruby, :button) and not ledger.has_beaten(:pepper, :button)
+}

@@ -1,0 +1,77 @@
+// What one hen remembers, and what she concludes from it. Her opinions are worked out from her
+// Memory alone, and a Memory can hold nothing that she didn't join or witness.
+import ./encounters { Encounter, Ledger }
+import ./hens { Hen }
+
+pub type Stance = challenges | yields
+
+// What a hen thinks of another, with the encounter that made her think so.
+pub table Opinion         | stance: Stance {
+  stranger                | :challenges
+  beat_her(Encounter)     | :challenges
+  lost_to_her(Encounter)  | :yields
+  saw_her_lose(Encounter) | :challenges
+  saw_her_win(Encounter)  | :yields
+}
+
+pub type Memory { pub readonly owner: Hen, pub readonly known: Ledger }
+  claim every encounter in @known.encounters {
+    encounter.winner == @owner or encounter.loser == @owner or encounter.witnesses.has(@owner)
+  }
+
+pub fn Memory.new(owner: Hen) -> Memory { Memory { owner, known: Ledger() } }
+
+// Remembers the encounter if she joined it or witnessed it.
+pub fn Memory.notice(edit self, encounter: Encounter) {
+  claim @owner == old @owner
+  claim if encounter.involves(@owner) or encounter.witnesses.has(@owner) {
+    @known.encounters.has(encounter)
+  } else {
+    identical(self, old self)
+  }
+
+  if encounter.involves(@owner) or encounter.witnesses.has(@owner) { @known.record(encounter) }
+}
+
+// She goes by the latest encounter that tells her anything about the other hen.
+pub fn Memory.opinion_of(self, other: Hen) -> Opinion {
+  claim @supports(result, other)
+
+  for at in reverse 0..@known.encounters.size {
+    if @conclusion_from(@known.encounters[at], other) is some(opinion) { return opinion }
+  }
+
+  :stranger
+}
+
+// A hen reasons as though the flock were a ladder: "I beat Ruby, and Ruby beat Marigold, so I can
+// beat Marigold." In a circle she's wrong, and that's how a feud begins.
+fn Memory.conclusion_from(self, encounter: Encounter, other: Hen) -> Opinion? {
+  (winner, loser) = (encounter.winner, encounter.loser)
+  if winner == @owner and loser == other { return :beat_her(encounter) }
+  if winner == other and loser == @owner { return :lost_to_her(encounter) }
+
+  // Nothing that she watches talks her out of a win of her own.
+  if not encounter.involves(other) or @known.has_beaten(@owner, other) { return none }
+  if loser == other and @known.has_beaten(@owner, winner) { return :saw_her_lose(encounter) }
+  if winner == other and @known.has_beaten(loser, @owner) { return :saw_her_win(encounter) }
+  none
+}
+
+// What she has to remember in order to hold each opinion.
+spec fn Memory.supports(self, opinion: Opinion, other: Hen) -> Bool {
+  remembered = @known.encounters
+  match opinion {
+    :stranger => remembered.all(it => not it.is_between(@owner, other))
+    :beat_her(it) => remembered.has(it) and it.winner == @owner and it.loser == other
+    :lost_to_her(it) => remembered.has(it) and it.winner == other and it.loser == @owner
+    :saw_her_lose(it) => remembered.has(it)
+      and it.witnesses.has(@owner)
+      and it.loser == other
+      and @known.has_beaten(@owner, it.winner)
+    :saw_her_win(it) => remembered.has(it)
+      and it.witnesses.has(@owner)
+      and it.winner == other
+      and @known.has_beaten(it.loser, @owner)
+  }
+}
