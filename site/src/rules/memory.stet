@@ -14,6 +14,14 @@ pub table Opinion         | stance: Stance {
   saw_her_win(Encounter)  | :yields
 }
 
+pub fn Opinion.evidence(self) -> Encounter? {
+  match self {
+    :stranger => none
+    :beat_her(encounter) | :lost_to_her(encounter) => encounter
+    :saw_her_lose(encounter) | :saw_her_win(encounter) => encounter
+  }
+}
+
 pub type Memory { pub readonly owner: Hen, pub readonly known: Ledger }
   claim every encounter in @known.encounters {
     encounter.winner == @owner or encounter.loser == @owner or encounter.witnesses.has(@owner)
