@@ -1,0 +1,121 @@
+// Sorts the hens into levels without overruling any result. A winner is above the hen she beat,
+// unless the two are in a circle, and then they're level.
+import ./encounters { Encounter, Ledger }
+import ./hens { Hen }
+
+// A line of hens in which each has beaten the next.
+pub type Chain = List<Hen>
+
+spec fn is_chain(results: Ledger, chain: [Hen], from: Hen, to: Hen) -> Bool {
+  chain.size > 0
+    and chain[0] == from
+    and chain[chain.size - 1] == to
+    and every at in 1..chain.size { results.has_beaten(chain[at - 1], chain[at]) }
+}
+
+// Each chain is real, and none can be carried on to a hen who's missing.
+spec fn are_all_chains(results: Ledger, chains: Map<Hen, Chain>, top: Hen) -> Bool {
+  chains.has(top)
+    and (every end, chain in chains { is_chain(results, chain, top, end) })
+    and (every it in results.encounters {
+      if chains.has(it.winner) { chains.has(it.loser) }
+    })
+}
+
+// A shortest chain from `top` to each hen that one leads to.
+fn chains_from(results: Ledger, top: Hen) -> Map<Hen, Chain> {
+  claim are_all_chains(results, result, top)
+
+  var chains = Map<Hen, Chain>()
+  chains[top] = [top]
+  loop {
+    invariant chains.has(top) and every end, chain in chains { is_chain(results, chain, top, end) }
+
+    links = results.encounters.filter(it => chains.has(it.winner) and not chains.has(it.loser))
+    link = links.min_by(it => chains[it.winner].size) else return chains
+    chains[link.loser] = chains[link.winner] + [link.loser]
+  }
+}
+
+pub type Ranking { pub readonly results: Ledger, chains: List<Map<Hen, Chain>> }
+  claim @chains.size == Hen.all.size
+  claim every hen: Hen { are_all_chains(@results, @chains[Int(hen)], hen) }
+
+pub fn Ranking.new(results: Ledger) -> Ranking {
+  claim result.results == results
+
+  Ranking { results, chains: Hen.all.map(hen => chains_from(results, hen)) }
+}
+
+fn Ranking.leads_to(self, from: Hen, to: Hen) -> Bool { @chains[Int(from)].has(to) }
+
+// A smaller number is higher up.
+pub fn Ranking.level(self, hen: Hen) -> Int { Hen.all.count(other => @leads_to(other, hen)) }
+
+// The chain that leads from a result's loser back round to its winner, if there is one.
+pub fn Ranking.circle_through(self, encounter: Encounter) -> Chain? {
+  @chains[Int(encounter.loser)].get(encounter.winner)
+}
+
+pub proof fn overrules_no_result(ranking: Ranking, encounter: Encounter) {
+  require ranking.results.encounters.has(encounter)
+  claim match ranking.circle_through(encounter) {
+    none => ranking.level(encounter.winner) < ranking.level(encounter.loser)
+    some(circle) => ranking.level(encounter.winner) == ranking.level(encounter.loser)
+      and is_chain(ranking.results, circle, encounter.loser, encounter.winner)
+  }
+
+  winner_is_no_lower(ranking, encounter.winner, encounter.loser)
+  if ranking.circle_through(encounter) is some(circle) {
+    never_climbs(ranking, circle, circle.size - 1)
+  }
+}
+
+proof fn winner_is_no_lower(ranking: Ranking, winner: Hen, loser: Hen) {
+  require ranking.results.has_beaten(winner, loser)
+  claim ranking.level(winner) <= ranking.level(loser)
+
+  prove every hen: Hen { if ranking.leads_to(hen, winner) { ranking.leads_to(hen, loser) } }
+}
+
+proof fn never_climbs(ranking: Ranking, chain: [Hen], end: Int) {
+  require 0 <= end < chain.size
+  require every at in 1..chain.size { ranking.results.has_beaten(chain[at - 1], chain[at]) }
+  claim ranking.level(chain[0]) <= ranking.level(chain[end])
+
+  if end > 0 {
+    never_climbs(ranking, chain, end - 1)
+    winner_is_no_lower(ranking, chain[end - 1], chain[end])
+  }
+}
+
+// The shortest circle through each result that's on one. Each is listed once, from its senior hen.
+pub fn Ranking.circles(self) -> List<Chain> {
+  var circles = List<Chain>()
+  for encounter in @results.encounters {
+    circle = from_senior_hen(@circle_through(encounter) else continue)
+    if not circles.has(circle) { circles.push(circle) }
+  }
+
+  circles.sorted_by(circle => circle.map(hen => Int(hen)))
+}
+
+fn from_senior_hen(circle: [Hen]) -> Chain {
+  start = circle.find_where(hen => circle.all(other => Int(hen) <= Int(other))) else return []
+  circle[start..] + circle[..start]
+}
+
+// One hen by herself, or all the hens who are tied together by circles.
+pub type Group = List<Hen>
+
+// The groups on each level, from the top. A hen who has no results yet isn't on any.
+pub fn Ranking.tiers(self) -> List<List<Group>> {
+  ranked = Hen.all.filter(hen => @results.encounters.any(it => it.involves(hen)))
+  var tiers = Map<Int, List<Group>>()
+  for hen in ranked.sorted_by(it => @level(it)) {
+    group = ranked.filter(other => @leads_to(hen, other) and @leads_to(other, hen))
+    if group.first() == hen { tiers.get_or_insert(@level(hen), []).push(group) }
+  }
+
+  tiers.values()
+}
