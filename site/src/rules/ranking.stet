@@ -75,7 +75,9 @@ proof fn winner_is_no_lower(ranking: Ranking, winner: Hen, loser: Hen) {
   require ranking.results.has_beaten(winner, loser)
   claim ranking.level(winner) <= ranking.level(loser)
 
-  prove every hen: Hen { if ranking.leads_to(hen, winner) { ranking.leads_to(hen, loser) } }
+  prove every hen: Hen {
+    if ranking.leads_to(hen, winner) { ranking.leads_to(hen, loser) }
+  }
 }
 
 proof fn never_climbs(ranking: Ranking, chain: [Hen], end: Int) {

@@ -1,0 +1,39 @@
+// The order in which the hens settle on the roost at night.
+import ./encounters { Ledger }
+import ./hens { Hen }
+import ./ranking { Ranking }
+
+// The lineup, from the warm end. The hens fly up from the top of the ranking down.
+pub fn lineup(ranking: Ranking, flock: [Hen]) -> List<Hen> {
+  claim is_permutation(result, flock)
+  claim every at in 1..result.size { not ranking.results.has_beaten(result[at], result[at - 1]) }
+
+  var roost = List<Hen>()
+  arrivals = flock.sorted_by(hen => ranking.level(hen))
+  for count, hen in arrivals {
+    invariant is_permutation(roost, arrivals[..count])
+    invariant every at in 1..roost.size { not ranking.results.has_beaten(roost[at], roost[at - 1]) }
+
+    roost.insert(place_for(hen, roost, ranking.results), hen)
+  }
+
+  roost
+}
+
+// She pushes in ahead of the first hen that she has beaten.
+fn place_for(hen: Hen, roost: [Hen], results: Ledger) -> Size {
+  roost.find_where(other => results.has_beaten(hen, other)) else roost.size
+}
+
+// A roost is a line, so it has to cut each circle somewhere. These are the places of each winner
+// who sleeps further from the warm end than a hen she beat, and of that hen.
+pub fn out_of_order(roost: [Hen], results: Ledger) -> List<(Int, Int)> {
+  var pairs = List<(Int, Int)>()
+  for place, hen in roost {
+    for warmer in 0..place {
+      if results.has_beaten(hen, roost[warmer]) { pairs.push((place, warmer)) }
+    }
+  }
+
+  pairs
+}

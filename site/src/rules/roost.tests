@@ -1,0 +1,23 @@
+import ./samples { results_of }
+
+test "a ladder roosts from the top down" {
+  results = results_of([(:ruby, :duchess), (:button, :ruby)])
+  roost = lineup(Ranking(results), [:duchess, :ruby, :button])
+  expect roost == [:button, :ruby, :duchess]
+  expect out_of_order(roost, results).is_empty()
+}
+
+test "a circle leaves one winner behind a hen she beat" {
+  results = results_of([(:ruby, :marigold), (:pepper, :ruby), (:marigold, :pepper)])
+  roost = lineup(Ranking(results), [:marigold, :pepper, :ruby])
+  expect roost == [:ruby, :marigold, :pepper]
+  expect out_of_order(roost, results) == [(2, 0)]
+}
+
+test "only a circle puts a winner behind her loser" (pairs: List<(Hen, Hen)>) {
+  ranking = Ranking(results_of(pairs))
+  roost = lineup(ranking, Hen.all)
+  for (winner, loser) in out_of_order(roost, ranking.results) {
+    expect ranking.level(roost[winner]) == ranking.level(roost[loser])
+  }
+}
