@@ -1,0 +1,41 @@
+fn two_dishes(gap: F64) -> Yard {
+  var yard = Yard()
+  _ = yard.place(:dish, Point(200, 400))
+  _ = yard.place(:dish, Point(200.0 + gap, 400))
+  yard
+}
+
+test "dishes are rivals only within range" {
+  expect two_dishes(319).rivalries() == [Segment { from: Point(200, 400), to: Point(519, 400) }]
+  expect two_dishes(320).rivalries().is_empty()
+}
+
+test "a screen ends a rivalry only while it stands across the line of sight" {
+  var yard = two_dishes(200)
+  screen = yard.place(:screen, Point(300, 410))
+  expect yard.rivalries().is_empty()
+  for _ in 0..3 { yard.turn(screen) }
+  expect yard.rivalries().size == 1
+  yard.turn(screen)
+  expect yard.rivalries().is_empty()
+  yard.move(screen, Point(300, 550))
+  expect yard.rivalries().size == 1
+}
+
+test "a bath is a dish's rival, but a perch is nobody's" {
+  var yard = two_dishes(500)
+  _ = yard.place(:perch, Point(250, 400))
+  bath = yard.place(:bath, Point(200, 500))
+  expect yard.rivalries().size == 1
+  yard.remove(bath)
+  expect yard.rivalries().is_empty()
+}
+
+test "nothing can be put outside the run" (x: i16, y: i16) {
+  var yard = two_dishes(F64(x))
+  yard.move(1, Point(F64(x), F64(y)))
+  expect yard.fixtures.all(fixture => run.has(fixture.at))
+}
+
+expect Kind.all.map(kind => kind.allowance(0)) == [2, 1, 1, 1]
+expect Kind.all.map(kind => kind.allowance(6)) == [4, 3, 3, 4]
