@@ -1,0 +1,88 @@
+// A hen as she is today: where she stands, what she's doing and what she still needs.
+import ./geometry { Point }
+import ./hens { Hen }
+
+// How many minutes a hen needs each day at a dish, and in a dust bath.
+pub const full_meal = 110
+pub const full_bath = 55
+
+// `stride` is how far she goes in a minute. A hen who's `exposed` can be confronted by another.
+pub table Purpose | stride: F64 | is_exposed: Bool {
+  scratch         | 3.5         | true
+  wait            | 3.5         | true
+  eat             | 7.0         | true
+  bathe           | 7.0         | true
+  preen           | 7.0         | false
+  lay             | 11.0        | false
+  sleep           | 10.0        | false
+  flee            | 11.0        | false
+  move_in         | 6.0         | false
+  squabble        | 24.0        | false
+  stare           | 14.0        | false
+}
+
+// She walks to a place, and then spends some minutes there.
+pub data Errand { purpose: Purpose, to: Point, minutes: Int = 0, fixture: Int? = none }
+
+// `ruffle` is how many minutes of preening her feathers need.
+pub data Bird {
+  key hen: Hen,
+  at: Point,
+  errand: Errand,
+  is_guest: Bool = false,
+  faces_left: Bool = false,
+  eaten: Int = 0,
+  bathed: Int = 0,
+  ruffle: Int = 0,
+}
+
+pub type Need = food | bath | calm
+
+// A hen lays only when she has none.
+pub fn Bird.needs(self) -> List<Need> { Need.all.filter(need => @has_need(need)) }
+
+pub fn Bird.has_need(self, need: Need) -> Bool {
+  match need {
+    :food => @eaten < full_meal
+    :bath => @bathed < full_bath
+    :calm => @ruffle > 0
+  }
+}
+
+pub fn Bird.has_arrived(self) -> Bool { @at == @errand.to }
+
+pub fn Bird.has_finished(self) -> Bool { @has_arrived() and @errand.minutes <= 0 }
+
+pub fn Bird.is_indoors(self) -> Bool { @has_arrived() and @errand.purpose is :lay | :sleep }
+
+pub fn Bird.face(edit self, point: Point) {
+  if point.x != @at.x { @faces_left = point.x < @at.x }
+}
+
+pub fn Bird.drop_errand(edit self) { @errand = Errand { purpose: :wait, to: @at } }
+
+pub fn Bird.pass_minute(edit self) {
+  if not @has_arrived() {
+    target = @errand.to
+    @face(target)
+    @at = @at.step_toward(target, @errand.purpose.stride)
+    return
+  }
+
+  @errand.minutes -= 1
+  match @errand.purpose {
+    :eat => @eaten += 1
+    :bathe => @bathed += 1
+    :preen => @ruffle -= 1
+    else => {}
+  }
+}
+
+test "a hen eats only once she has reached the dish" {
+  errand = Errand { purpose: :eat, to: Point(86, 0), minutes: 3 }
+  var bird = Bird { hen: :ruby, at: Point(100, 0), errand }
+  for _ in 0..4 { bird.pass_minute() }
+  expect bird.eaten == 2 and bird.faces_left and not bird.has_finished()
+  bird.pass_minute()
+  expect bird.has_finished() and bird.needs() == [:food, :bath]
+}
