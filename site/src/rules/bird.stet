@@ -1,6 +1,7 @@
 // A hen as she is today: where she stands, what she's doing and what she still needs.
-import ./geometry { Point }
+import ./geometry { Area, Point }
 import ./hens { Hen }
+import ./yard
 
 // How many minutes a hen needs each day at a dish, and in a dust bath.
 pub const full_meal = 110
@@ -47,6 +48,10 @@ pub fn Bird.has_need(self, need: Need) -> Bool {
     :bath => @bathed < full_bath
     :calm => @ruffle > 0
   }
+}
+
+pub fn Bird.bounds(self) -> Area {
+  if @is_guest { yard.pen } else { yard.run }
 }
 
 pub fn Bird.has_arrived(self) -> Bool { @at == @errand.to }

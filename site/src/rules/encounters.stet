@@ -45,6 +45,10 @@ pub fn Ledger.has_beaten(self, winner: Hen, loser: Hen) -> Bool {
   @encounters.any(encounter => encounter.winner == winner and encounter.loser == loser)
 }
 
+pub fn Ledger.have_met(self, one: Hen, other: Hen) -> Bool {
+  @encounters.any(encounter => encounter.is_between(one, other))
+}
+
 test "a pair's latest result replaces its earlier one, and no other" {
   var ledger = Ledger()
   ledger.record(Encounter { winner: :ruby, loser: :pepper })

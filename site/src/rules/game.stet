@@ -1,10 +1,12 @@
 // The whole game as one value, which goes forward a minute at a time.
 import random
 import ./bird { Bird, Errand }
+import ./diary { Entry, Happening }
 import ./eggs { Eggs }
 import ./errands
 import ./geometry { Point }
 import ./hens { Hen }
+import ./meetings
 import ./ranking { Ranking }
 import ./roost
 import ./society { Society }
@@ -25,6 +27,7 @@ pub data Game {
   yard: Yard,
   society: Society,
   eggs: Eggs = Eggs(),
+  diary: List<Entry> = [],
 }
 
 pub fn Game.new(seed: Int) -> Game {
@@ -66,6 +69,12 @@ pub fn Game.pass_minute(edit self) {
     @birds[index].pass_minute()
     @carry_on(index, edit rng)
   }
+
+  meetings.hold_all(edit self, edit rng)
+}
+
+pub fn Game.note(edit self, happening: Happening) {
+  @diary.push(Entry { minute: @minute, happening })
 }
 
 // Gives a hen her next errand if it's time for one. Only an egg can keep her from bed.
@@ -73,7 +82,11 @@ fn Game.carry_on(edit self, index: Int, edit rng: random.Rng) {
   bird = @birds[index]
   is_laying = bird.errand.purpose == :lay
   if is_laying and not bird.has_finished() { return }
-  if is_laying { @eggs.lay(bird.hen, @day) }
+  if is_laying {
+    @eggs.lay(bird.hen, @day)
+    @note(:laid(bird.hen))
+  }
+
   if @minute >= bedtime {
     @birds[index].errand = Errand { purpose: :sleep, to: coop_door }
   } else if bird.has_finished() {
@@ -89,6 +102,7 @@ pub fn Game.begin_next_day(edit self) {
   if not @is_night() { return }
   @day += 1
   @minute = 0
+  @diary.clear()
   @wake(@flock())
 }
 

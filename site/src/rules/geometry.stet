@@ -36,6 +36,8 @@ pub fn Area.nearest_to(self, point: Point) -> Point {
   Point(point.x.clamp(@left, @right), point.y.clamp(@top, @bottom))
 }
 
+pub fn Area.center(self) -> Point { Point(@left, @top).halfway_to(Point(@right, @bottom)) }
+
 pub fn Area.has(self, point: Point) -> Bool { @nearest_to(point) == point }
 
 expect Point(0, 0).step_toward(Point(6, 8), 5) == Point(3, 4)

@@ -1,0 +1,92 @@
+// Finds the hens who have run into each other, and acts out what their memories decide.
+import random { Rng }
+import ./bird { Bird, Errand }
+import ./diary { Cause, Meeting }
+import ./game { Game }
+import ./geometry { Point }
+import ./hens { Hen, most_luck }
+import ./society { Occasion }
+import ./yard
+
+// Hens who have something to settle do so when they come this close.
+const notice_range = 190.0
+
+// How many minutes of preening a squabble costs.
+const winner_ruffle = 30
+const loser_ruffle = 60
+
+pub fn hold_all(edit game: Game, edit rng: Rng) {
+  for second in 0..game.birds.size {
+    for first in 0..second {
+      cause = cause_to_meet(game.birds[first], game.birds[second], game) else continue
+      hold(edit game, first, second, cause, edit rng)
+    }
+  }
+}
+
+fn cause_to_meet(one: Bird, other: Bird, game: Game) -> Cause? {
+  if not one.errand.purpose.is_exposed or not other.errand.purpose.is_exposed { return none }
+  is_clash = are_clashing(one, other, game)
+  is_near = one.at.distance_to(other.at) < notice_range and game.yard.is_in_sight(one.at, other.at)
+  if not is_clash and not is_near { return none }
+  if not game.society.results.have_met(one.hen, other.hen) { return :first_meeting }
+  if game.society.are_at_odds(one.hen, other.hen) { return :rematch }
+  if not is_clash { return none }
+  if one.errand.purpose == :eat or other.errand.purpose == :eat { :food } else { :bath }
+}
+
+fn are_clashing(one: Bird, other: Bird, game: Game) -> Bool {
+  if not one.has_arrived() or not other.has_arrived() { return false }
+  (some(hers), some(theirs)) = (game.fixture_of(one), game.fixture_of(other)) else return false
+  game.yard.are_rivals(hers, theirs)
+}
+
+fn hold(edit game: Game, first: Int, second: Int, cause: Cause, edit rng: Rng) {
+  (one, other) = (game.birds[first], game.birds[second])
+  at = one.at.halfway_to(other.at)
+  occasion = Occasion {
+    day: game.day,
+    onlookers: who_can_see(at, game).filter(hen => hen != one.hen and hen != other.hen),
+    is_through_fence: one.is_guest or other.is_guest,
+    luck: rng.between(-most_luck, most_luck),
+  }
+
+  encounter = game.society.meet(one.hen, other.hen, occasion) else return
+  meeting = Meeting { encounter, cause, at }
+  react(edit game.birds[first], meeting)
+  react(edit game.birds[second], meeting)
+  game.note(:met(meeting))
+}
+
+fn who_can_see(spot: Point, game: Game) -> List<Hen> {
+  game.birds
+    .filter(bird => not bird.is_indoors() and game.yard.is_in_sight(bird.at, spot))
+    .map(bird => bird.hen)
+}
+
+fn react(edit bird: Bird, meeting: Meeting) {
+  has_lost = meeting.encounter.loser == bird.hen
+  face_to_face = bird.bounds().nearest_to(meeting.at.along(bird.at, 30))
+  bird.face(meeting.at)
+  match meeting.encounter.manner {
+    :squabble => {
+      bird.ruffle += if has_lost { loser_ruffle } else { winner_ruffle }
+      bird.errand = Errand { purpose: :squabble, to: face_to_face, minutes: 28 }
+    }
+    :stare_down => bird.errand = Errand { purpose: :stare, to: face_to_face, minutes: 28 }
+    :gave_way => if has_lost {
+      bird.errand = Errand { purpose: :flee, to: refuge(bird, meeting.at) }
+    }
+  }
+}
+
+// She runs directly away. If the two were sharing a dish, she makes for the middle of the run.
+fn refuge(bird: Bird, trouble: Point) -> Point {
+  away = if bird.at == trouble {
+    bird.at.along(yard.run.center(), 110)
+  } else {
+    bird.at.along(trouble, -110)
+  }
+
+  bird.bounds().nearest_to(away)
+}
