@@ -4,16 +4,16 @@ import ./hens { Hen }
 import ./yard
 
 // How many minutes a hen needs each day at a dish, and in a dust bath.
-pub const full_meal = 110
-pub const full_bath = 55
+pub const full_meal = 100
+pub const full_bath = 50
 
 // `stride` is how far she goes in a minute. A hen who's `exposed` can be confronted by another.
 pub table Purpose | stride: F64 | is_exposed: Bool {
   scratch         | 3.5         | true
-  wait            | 3.5         | true
-  eat             | 7.0         | true
-  bathe           | 7.0         | true
-  preen           | 7.0         | false
+  wait            | 6.0         | true
+  eat             | 9.0         | true
+  bathe           | 9.0         | true
+  preen           | 9.0         | false
   lay             | 11.0        | false
   sleep           | 10.0        | false
   flee            | 11.0        | false
@@ -37,7 +37,20 @@ pub data Bird {
   ruffle: Int = 0,
 }
 
-pub type Need = food | bath | calm
+pub fn Bird.asleep(hen: Hen, minutes: Int) -> Bird {
+  Bird { hen, at: yard.coop_door, errand: Errand { purpose: :sleep, to: yard.coop_door, minutes } }
+}
+
+pub fn Bird.guest(hen: Hen) -> Bird {
+  errand = Errand { purpose: :scratch, to: yard.pen.center() }
+  Bird { hen, at: yard.hutch_door, errand, is_guest: true }
+}
+
+pub table Need | met_by: yard.Kind {
+  food         | :dish
+  bath         | :bath
+  calm         | :perch
+}
 
 // A hen lays only when she has none.
 pub fn Bird.needs(self) -> List<Need> { Need.all.filter(need => @has_need(need)) }
@@ -52,6 +65,10 @@ pub fn Bird.has_need(self, need: Need) -> Bool {
 
 pub fn Bird.bounds(self) -> Area {
   if @is_guest { yard.pen } else { yard.run }
+}
+
+pub fn Bird.door(self) -> Point {
+  if @is_guest { yard.hutch_door } else { yard.coop_door }
 }
 
 pub fn Bird.has_arrived(self) -> Bool { @at == @errand.to }

@@ -8,6 +8,6 @@ pub type Cause = food | bath | first_meeting | rematch
 
 pub data Meeting { encounter: Encounter, cause: Cause, at: Point }
 
-pub type Happening = met(Meeting) | laid(Hen)
+pub type Happening = met(Meeting) | laid(Hen) | arrived(Hen) | moved_in(Hen)
 
 pub data Entry { minute: Int, happening: Happening }

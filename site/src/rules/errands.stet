@@ -6,10 +6,9 @@ import ./geometry { Area, Point }
 import ./yard { Fixture, Kind }
 
 pub fn choose(bird: Bird, game: Game, edit rng: Rng) -> Errand {
+  if bird.is_guest { return pace_the_fence(bird, game, edit rng) }
   if errand_for_need(bird, game) is some(errand) { return errand }
-  if not bird.needs().is_empty() {
-    return Errand { purpose: :wait, to: roomy_spot(bird, game, 45, edit rng), minutes: 6 }
-  }
+  if bird.needs().first() is some(need) { return queue_for(need.met_by, bird, game, edit rng) }
 
   if not game.eggs.has_laid(bird.hen, game.day) {
     return Errand { purpose: :lay, to: yard.coop_door, minutes: 18 }
@@ -17,9 +16,38 @@ pub fn choose(bird: Bird, game: Game, edit rng: Rng) -> Errand {
 
   Errand {
     purpose: :scratch,
-    to: roomy_spot(bird, game, 220, edit rng),
+    to: where_to_stroll(bird, game, edit rng),
     minutes: rng.between(15, 40),
   }
+}
+
+// She hangs about near what she needs, to be there when it comes free.
+fn queue_for(kind: Kind, bird: Bird, game: Game, edit rng: Rng) -> Errand {
+  wanted = game.yard.all_of(kind).min_by(it => bird.at.distance_to(it.at).to_int_clamped())
+  place_in_line = (wanted?.at else bird.at).along(bird.at, 110)
+  spot = roomy_spot(bird.at.step_toward(place_in_line, 70), 35, game, edit rng)
+  Errand { purpose: :wait, to: spot, minutes: 5 }
+}
+
+// A hen with time on her hands often goes to have a look at one that she's at odds with.
+fn where_to_stroll(bird: Bird, game: Game, edit rng: Rng) -> Point {
+  if rng.chance(0.4) and nearest_rival(bird, game) is some(rival) {
+    return spot_near(rival.at, 60, yard.run, edit rng)
+  }
+
+  roomy_spot(bird.at, 220, game, edit rng)
+}
+
+// A guest has all that she needs in her pen, and won't lay until she has moved in.
+fn pace_the_fence(guest: Bird, game: Game, edit rng: Rng) -> Errand {
+  focus = nearest_rival(guest, game)?.at else guest.at
+  Errand { purpose: :wait, to: spot_near(focus, 70, yard.pen, edit rng), minutes: 10 }
+}
+
+fn nearest_rival(bird: Bird, game: Game) -> Bird? {
+  rivals = game.rivals_of(bird.hen).filter_map(hen => game.bird(hen))
+  in_sight = rivals.filter(it => not it.is_indoors() and game.yard.is_in_sight(bird.at, it.at))
+  in_sight.min_by(rival => bird.at.distance_to(rival.at).to_int_clamped())
 }
 
 fn errand_for_need(bird: Bird, game: Game) -> Errand? {
@@ -66,13 +94,12 @@ fn competitors(fixture: Fixture, bird: Bird, game: Game) -> List<Bird> {
   })
 }
 
-// The emptiest of a few places within `reach` of her, so that hens seldom stand on each other.
-fn roomy_spot(bird: Bird, game: Game, reach: Int, edit rng: Rng) -> Point {
-  taken = game.birds.filter(other => other.hen != bird.hen).map(other => other.errand.to)
-    + game.yard.fixtures.map(fixture => fixture.at)
-  var best = spot_near(bird.at, reach, yard.run, edit rng)
+// The emptiest of a few places near `center`, so that hens seldom stand on each other.
+fn roomy_spot(center: Point, reach: Int, game: Game, edit rng: Rng) -> Point {
+  taken = game.birds.map(bird => bird.errand.to) + game.yard.fixtures.map(fixture => fixture.at)
+  var best = spot_near(center, reach, yard.run, edit rng)
   for _ in 0..3 {
-    spot = spot_near(bird.at, reach, yard.run, edit rng)
+    spot = spot_near(center, reach, yard.run, edit rng)
     if room_at(spot, taken) > room_at(best, taken) { best = spot }
   }
 

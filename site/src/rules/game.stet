@@ -10,7 +10,7 @@ import ./meetings
 import ./ranking { Ranking }
 import ./roost
 import ./society { Society }
-import ./yard { Fixture, Kind, Yard, coop_door }
+import ./yard { Fixture, Kind, Yard }
 
 pub const founders = 6
 
@@ -32,23 +32,20 @@ pub data Game {
 
 pub fn Game.new(seed: Int) -> Game {
   flock = Hen.all[..founders]
-  var game = Game { seed, yard: first_yard(), society: Society.settled(flock) }
-  game.wake(flock)
-  game
-}
-
-fn first_yard() -> Yard {
-  var yard = Yard()
-  _ = yard.place(:dish, Point(400, 280))
-  _ = yard.place(:dish, Point(160, 520))
-  _ = yard.place(:bath, Point(570, 560))
-  _ = yard.place(:perch, Point(650, 300))
-
-  yard
+  society = Society.settled(flock)
+  Game { seed, birds: waking(flock, society), yard: Yard.as_found(), society }
 }
 
 pub fn Game.flock(self) -> List<Hen> {
   @birds.filter(bird => not bird.is_guest).map(bird => bird.hen)
+}
+
+// The newcomer who's in the pen.
+pub fn Game.guest(self) -> Hen? { @birds.first_where(bird => bird.is_guest)?.hen }
+
+// The hens that she'd have a contest with, if they met now.
+pub fn Game.rivals_of(self, hen: Hen) -> List<Hen> {
+  @birds.map(bird => bird.hen).filter(other => @society.are_at_odds(hen, other))
 }
 
 pub fn Game.bird(self, hen: Hen) -> Bird? { @birds.get(Int(hen)) }
@@ -88,7 +85,7 @@ fn Game.carry_on(edit self, index: Int, edit rng: random.Rng) {
   }
 
   if @minute >= bedtime {
-    @birds[index].errand = Errand { purpose: :sleep, to: coop_door }
+    @birds[index].errand = Errand { purpose: :sleep, to: bird.door() }
   } else if bird.has_finished() {
     @birds[index].errand = errands.choose(bird, self, edit rng)
   }
@@ -98,25 +95,38 @@ pub fn Game.finish_day(edit self) {
   while not @is_night() { @pass_minute() }
 }
 
+// A full basket brings another hen in the morning, if the pen is free.
+pub fn Game.next_arrival(self) -> Hen? {
+  if @is_basket_full() and @guest() is none { Hen.all.get(@birds.size) } else { none }
+}
+
 pub fn Game.begin_next_day(edit self) {
   if not @is_night() { return }
+  arrival = @next_arrival()
+  guest = if arrival is none { @guest() } else { arrival }
   @day += 1
   @minute = 0
   @diary.clear()
-  @wake(@flock())
+  @birds = waking(@flock(), @society)
+  if guest is some(hen) { @birds.push(Bird.guest(hen)) }
+  if arrival is some(hen) { @note(:arrived(hen)) }
 }
 
 // The hens leave the coop in the order that they roosted, so the top hen has first pick.
-fn Game.wake(edit self, flock: [Hen]) {
-  lineup = roost.lineup(Ranking(@society.results), flock)
-  @birds = flock.map(hen => {
-    place = lineup.find(hen) else panic("every hen has a place on the roost")
-    Bird {
-      hen,
-      at: coop_door,
-      errand: Errand { purpose: :sleep, to: coop_door, minutes: place * 9 },
-    }
-  })
+fn waking(flock: [Hen], society: Society) -> List<Bird> {
+  lineup = roost.lineup(Ranking(society.results), flock)
+  birds = List.filled_by(lineup.size, place => Bird.asleep(lineup[place], place * 9))
+  birds.sorted_by(bird => Int(bird.hen))
+}
+
+pub fn Game.can_open_gate(self) -> Bool { @guest() is not none and @minute < bedtime }
+
+pub fn Game.open_gate(edit self) {
+  if not @can_open_gate() { return }
+  hen = @guest() else return
+  errand = Errand { purpose: :move_in, to: yard.gateway }
+  @birds[Int(hen)] = Bird { hen, at: @birds[Int(hen)].at, errand }
+  @note(:moved_in(hen))
 }
 
 pub fn Game.spare(self, kind: Kind) -> Int {

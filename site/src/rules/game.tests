@@ -40,3 +40,84 @@ test "the shed gives out only what it has" {
   game.put_away(screen)
   expect game.spare(:screen) == 1
 }
+
+fn morning_after(take game: Game) -> Game {
+  game.finish_day()
+  game.begin_next_day()
+  game
+}
+
+// The fence is no cure for a feud, so this leaves out rematches.
+fn squabbles_of_strangers(game: Game) -> Int {
+  game.diary.count(entry => {
+    :met(meeting) = entry.happening else return false
+    meeting.cause == :first_meeting and meeting.encounter.manner == :squabble
+  })
+}
+
+test "a full basket brings one newcomer, who waits in the pen and doesn't lay there" {
+  expect morning_after(Game(1)).guest() == :olive
+  game = morning_after(morning_after(Game(1)))
+  expect game.guest() == :olive and game.birds.size == 7 and game.eggs.total_of(:olive) == 0
+}
+
+test "a basket that isn't full brings nobody" {
+  var game = Game(1)
+  game.put_away(game.yard.all_of(:bath)[0].id)
+  expect morning_after(game).guest() is none
+}
+
+test "a day of bathing beside the fence saves squabbles" {
+  var hasty = morning_after(Game(each(0..10)))
+  hasty.move(hasty.yard.all_of(:bath)[0].id, Point(770, 450))
+  var patient = morning_after(hasty)
+  hasty.open_gate()
+  hasty.finish_day()
+  patient.open_gate()
+  patient.finish_day()
+  expect squabbles_of_strangers(patient) < squabbles_of_strangers(hasty)
+  expect not hasty.is_basket_full()
+}
+
+test "the gate stays shut after bedtime" {
+  var game = morning_after(Game(1))
+  while game.minute < bedtime { game.pass_minute() }
+  game.open_gate()
+  expect game.guest() == :olive
+}
+
+// A well-screened layout, in the order that a keeper would fill it.
+const good_layout: List<(Kind, Point)> = [
+  (:dish, Point(60, 240)), (:dish, Point(770, 240)), (:dish, Point(770, 600)),
+  (:dish, Point(400, 240)), (:bath, Point(60, 600)), (:bath, Point(500, 600)),
+  (:bath, Point(380, 600)), (:perch, Point(420, 420)), (:perch, Point(220, 420)),
+  (:perch, Point(620, 420)), (:screen, Point(630, 560)), (:screen, Point(450, 560)),
+  (:screen, Point(250, 320)), (:screen, Point(570, 320)),
+]
+
+// Arranges all that the shed has, and opens the gate once the guest has at most one rival.
+fn keep_with_care(edit game: Game) {
+  game.yard = Yard()
+  for (kind, at) in good_layout { _ = game.place(kind, at) }
+  if game.guest() is some(hen) and game.rivals_of(hen).size <= 1 { game.open_gate() }
+}
+
+test "a careful keeper gets a dozen eggs within a month" {
+  var game = Game(each(0..4))
+  while game.basket().size < 12 {
+    expect game.day < 30
+    game.begin_next_day()
+    keep_with_care(edit game)
+    game.finish_day()
+  }
+}
+
+test "the yard as it was found can't keep eight hens" {
+  var game = Game(each(0..3))
+  for _ in 0..15 {
+    game.open_gate()
+    game = morning_after(game)
+  }
+
+  expect 7 <= game.birds.size <= 8
+}

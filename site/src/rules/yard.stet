@@ -5,6 +5,8 @@ import ./geometry { Area, Point, Segment }
 pub const run = Area { left: 50, top: 235, right: 780, bottom: 605 }
 pub const pen = Area { left: 862, top: 270, right: 950, bottom: 590 }
 pub const coop_door = Point(160, 205)
+pub const hutch_door = Point(915, 215)
+pub const gateway = Point(760, 430)
 
 // A hen who's feeding or bathing won't have another do either within this distance, if she can see
 // her.
@@ -43,6 +45,16 @@ pub fn Fixture.base(self) -> Segment {
 pub type Yard { pub readonly fixtures: List<Fixture>, next_id: Int }
 
 pub fn Yard.new() -> Yard { Yard { fixtures: [], next_id: 1 } }
+
+// The yard of a new game, which is just enough for six hens.
+pub fn Yard.as_found() -> Yard {
+  var yard = Yard()
+  _ = yard.place(:dish, Point(400, 280))
+  _ = yard.place(:dish, Point(160, 520))
+  _ = yard.place(:bath, Point(520, 520))
+  _ = yard.place(:perch, Point(650, 300))
+  yard
+}
 
 pub fn Yard.get(self, id: Int) -> Fixture? { @fixtures.first_where(fixture => fixture.id == id) }
 
