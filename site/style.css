@@ -15,7 +15,7 @@
   --peace: #3d7a4a;
 }
 
-body { background: var(--paper); color: var(--ink); }
+body { min-height: 100dvh; background: var(--paper); color: var(--ink); }
 
 main {
   display: grid;
@@ -32,6 +32,8 @@ main {
 .masthead h1 { margin: 0 auto 0 0; font-size: 1.9rem; font-style: italic; color: var(--ink); }
 .outdoors { display: grid; gap: 0.6rem; align-content: start; }
 .stage { position: relative; overflow: hidden; border: 2px solid var(--ink); border-radius: 16px; }
+
+.tray { display: flex; flex-wrap: wrap; align-items: center; justify-content: space-between; gap: 0.5rem; }
 
 @media (max-width: 60rem) {
   main { grid-template-columns: minmax(0, 1fr); padding: 0.6rem; }

@@ -1,8 +1,47 @@
-import test_tabs { css, open_tab }
+import test_tabs { css, open_tab, role, wait }
+import ./driving { text_of }
 
 with test_tabs
 
 test "the first screen has six hens in a furnished yard" {
   tab = open_tab("/")
   expect tab.count(css(".yard-hen")) == 6 and tab.count(css(".fixture")) == 4
+}
+
+test "the clock runs only while the game is playing, and faster when asked" {
+  tab = open_tab("/")
+  wait(1s)
+  expect text_of(tab, ".time") == "Day 1 8:00 am"
+  tab.click("Play")
+  wait(2s)
+  tab.click("Pause")
+  wait(2s)
+  expect text_of(tab, ".time") == "Day 1 8:30 am"
+  tab.click("Fast")
+  tab.click("Play")
+  wait(1s)
+  expect text_of(tab, ".time") == "Day 1 9:30 am"
+}
+
+test "a day that's played through fills the basket with an egg from each hen" {
+  tab = open_tab("/")
+  tab.set_frame_rate(4)
+  tab.click("Fast")
+  tab.click("Play")
+  wait(15s)
+  expect text_of(tab, ".basket p") == "6 of 6 eggs today"
+  expect tab.count(css(".egg")) == 6
+  eggs = [
+    "Button's cream egg",
+    "Duchess's tan egg",
+    "Juniper's blue egg",
+    "Marigold's peach egg",
+    "Pepper's pink egg",
+    "Ruby's brown egg",
+  ]
+  expect eggs.all(egg => tab.count(role(:img, egg)) == 1)
+  tab.click("Next morning")
+  wait(1s)
+  expect text_of(tab, ".time") == "Day 2 6:00 am" and tab.is_visible("Let them out")
+  expect text_of(tab, ".basket p") == "0 of 6 eggs today" and tab.count(css(".missing")) == 6
 }

@@ -1,10 +1,11 @@
 // The game in progress, and the clock that drives it.
 import ./rules/game { Game }
 
-const minutes_a_second = 20.0
-
 pub var current = new_game()
 pub var is_playing = false
+pub var is_fast = false
+
+live minutes_a_second = if @is_fast { 60.0 } else { 18.0 }
 
 // The first day is under way already, so that there are hens to look at.
 fn new_game() -> Game {
@@ -22,7 +23,7 @@ task run_clock {
     now = await Window.next_frame()
 
     // A hidden tab gets no frames, so a long gap counts as a short one.
-    minutes_due += min(now - last_frame, 250.0) / 1000.0 * minutes_a_second
+    minutes_due += min(now - last_frame, 250.0) / 1000.0 * @minutes_a_second
     last_frame = now
     while minutes_due >= 1.0 {
       @current.pass_minute()
@@ -33,6 +34,23 @@ task run_clock {
   pause()
 }
 
-pub fn resume() { @is_playing = true }
+fn pause() { @is_playing = false }
 
-pub fn pause() { @is_playing = false }
+// Plays, pauses or wakes the flock. A new day starts paused, to give time for rearranging the yard.
+pub fn proceed() {
+  if @current.is_night() {
+    @current.begin_next_day()
+    pause()
+  } else if @is_playing {
+    pause()
+  } else {
+    @is_playing = true
+  }
+}
+
+pub fn switch_speed() { @is_fast = not @is_fast }
+
+pub fn skip_to_night() {
+  @current.finish_day()
+  pause()
+}

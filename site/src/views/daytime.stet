@@ -1,9 +1,14 @@
 // The yard by day.
+import math { pi }
 import ../art/scenery
 import ../play
+import ../rules/game { nightfall }
 import ./actors { Actors }
 
 pub view Daytime() {
+  live progress = F64(play.current.minute) / F64(nightfall)
+  live gloom = max(0.0, (@progress - 0.85) * 3.5)
+
   <svg
     id="yard"
     class.paused={not play.is_playing}
@@ -11,9 +16,24 @@ pub view Daytime() {
     role="group"
     aria-label="The yard"
   >
-    <rect width={scenery.width} height="200" fill="#cfe7ee"/>
+    <Sky progress={@progress}/>
     <scenery.Ground/>
     <scenery.Fence is_gate_open={play.current.birds.any(bird => bird.errand.purpose == :move_in)}/>
     <Actors/>
+    <rect class="gloom" width={scenery.width} height={scenery.height} opacity={@gloom}/>
   </svg>
+}
+
+// The sun crosses the sky as the day goes by, and colors it when it's low.
+view Sky(progress: F64) {
+  live elevation = (progress * pi).sin()
+
+  <rect width={scenery.width} height="200" fill="#cfe7ee"/>
+  <rect
+    width={scenery.width}
+    height="200"
+    fill="#fbbf8a"
+    opacity={max(0.0, 0.9 - @elevation * 1.8)}
+  />
+  <circle class="sun" cx={300.0 + progress * 540.0} cy={95.0 - @elevation * 62.0} r="19"/>
 }
