@@ -1,7 +1,11 @@
 // The game in progress, and the clock that drives it.
-import ./rules/game { Game }
+import storage
+import ./rules/game { Game, read_saved }
 
-pub var current = new_game()
+live saved =
+  storage.slot("game", Game(0), from_text: read_saved, on.outside_change: follow_other_tab())
+
+pub var current = @saved.found else new_game()
 pub var is_playing = false
 pub var is_fast = false
 
@@ -28,13 +32,25 @@ task run_clock {
     while minutes_due >= 1.0 {
       @current.pass_minute()
       minutes_due -= 1.0
+      if @current.minute % 60 == 0 { save() }
     }
   }
 
   pause()
 }
 
-fn pause() { @is_playing = false }
+fn save() { @saved.set(@current) }
+
+// There's one game, and whichever tab saved last is the one that's playing it.
+fn follow_other_tab() {
+  @is_playing = false
+  @current = @saved.found else return
+}
+
+pub fn pause() {
+  @is_playing = false
+  save()
+}
 
 // Plays, pauses or wakes the flock. A new day starts paused, to give time for rearranging the yard.
 pub fn proceed() {

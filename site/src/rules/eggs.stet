@@ -1,4 +1,5 @@
 // Every egg that has been laid.
+import json { Json }
 import ./hens { Hen }
 
 pub data Egg { hen: Hen, day: Int }
@@ -10,6 +11,8 @@ pub type Eggs { pub readonly laid: List<Egg> }
       @laid[earlier].hen != @laid[later].hen or @laid[earlier].day != @laid[later].day
     }
   }
+
+pub Eggs is Json
 
 pub fn Eggs.new() -> Eggs { Eggs { laid: [] } }
 

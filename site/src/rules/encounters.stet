@@ -1,4 +1,5 @@
 // What happened between two hens, and a ledger that keeps such results pair by pair.
+import json { Json }
 import ./hens { Hen }
 
 // A stare-down is a contest through the fence, where nobody can get hurt.
@@ -25,6 +26,8 @@ pub type Ledger { pub readonly encounters: List<Encounter> }
       if one.is_between(other.winner, other.loser) { one == other }
     }
   }
+
+pub Ledger is Json
 
 pub fn Ledger.new() -> Ledger { Ledger { encounters: [] } }
 

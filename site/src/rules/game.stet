@@ -1,4 +1,5 @@
 // The whole game as one value, which goes forward a minute at a time.
+import json { Json }
 import random
 import ./bird { Bird, Errand }
 import ./diary { Entry, Happening }
@@ -28,6 +29,16 @@ pub data Game {
   society: Society,
   eggs: Eggs = Eggs(),
   diary: List<Entry> = [],
+}
+
+pub Game is Json
+
+// Reads a saved game. The claims of its parts are checked as it's read, so a save that has two eggs
+// from a hen in a day, or a memory of something that she never saw, is refused.
+pub fn read_saved(text: Str) -> Game? {
+  game = try json.try_decode<Game>(text)
+  is_in_order = Hen.all.starts_with(game.birds.map(bird => bird.hen))
+  if is_in_order and game.flock().size >= founders and game.minute >= 0 { game } else { none }
 }
 
 pub fn Game.new(seed: Int) -> Game {

@@ -121,3 +121,21 @@ test "the yard as it was found can't keep eight hens" {
 
   expect 7 <= game.birds.size <= 8
 }
+
+test "a saved game reads back the same" {
+  var game = morning_after(Game(1))
+  game.open_gate()
+  for _ in 0..300 { game.pass_minute() }
+  expect read_saved(json.encode(game)) == game
+}
+
+test "a save that breaks a rule is refused" {
+  text = json.encode(morning_after(Game(1)))
+  (honest, forged) = each(
+    (`{"hen":"ruby","day":1}`, `{"hen":"button","day":1}`),
+    (`{"winner":"duchess","loser":"ruby"`, `{"winner":"olive","loser":"ruby"`),
+    (`{"hen":"ruby","at"`, `{"hen":"button","at"`),
+  )
+
+  expect read_saved(text) is not none and read_saved(text.replace(honest, forged)) is none
+}

@@ -1,5 +1,6 @@
 // What one hen remembers, and what she concludes from it. Her opinions are worked out from her
 // Memory alone, and a Memory can hold nothing that she didn't join or witness.
+import json { Json }
 import ./encounters { Encounter, Ledger }
 import ./hens { Hen }
 
@@ -26,6 +27,8 @@ pub type Memory { pub readonly owner: Hen, pub readonly known: Ledger }
   claim every encounter in @known.encounters {
     encounter.winner == @owner or encounter.loser == @owner or encounter.witnesses.has(@owner)
   }
+
+pub Memory is Json
 
 pub fn Memory.new(owner: Hen) -> Memory { Memory { owner, known: Ledger() } }
 

@@ -1,4 +1,5 @@
 // The flock's politics: every hen's memory, and what happens when two hens meet.
+import json { Json }
 import ./encounters { Encounter, Ledger, Manner }
 import ./hens { Hen, Luck }
 import ./memory { Memory, Opinion, Stance }
@@ -15,6 +16,8 @@ pub data Occasion {
 pub type Society { pub readonly results: Ledger, memories: List<Memory> }
   claim @memories.size == Hen.all.size
   claim every hen: Hen { @memories[Int(hen)].owner == hen }
+
+pub Society is Json
 
 pub fn Society.new() -> Society {
   Society { results: Ledger(), memories: Hen.all.map(hen => Memory(hen)) }

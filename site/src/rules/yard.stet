@@ -1,4 +1,5 @@
 // The ground, the things that the keeper puts on it, and who can see what.
+import json { Json }
 import ./geometry { Area, Point, Segment }
 
 // The flock lives in the run, and a newcomer waits in the pen beside it.
@@ -43,6 +44,8 @@ pub fn Fixture.base(self) -> Segment {
 }
 
 pub type Yard { pub readonly fixtures: List<Fixture>, next_id: Int }
+
+pub Yard is Json
 
 pub fn Yard.new() -> Yard { Yard { fixtures: [], next_id: 1 } }
 

@@ -1,0 +1,31 @@
+import test_tabs { open_blank_tab, open_tab, wait }
+import ./driving { text_of }
+
+with test_tabs
+
+test "the game is there after a reload" {
+  tab = open_tab("/")
+  tab.click("To night")
+  tab.reload()
+  expect text_of(tab, ".time") == "Day 1 8:00 pm"
+  expect text_of(tab, ".basket p") == "6 of 6 eggs today"
+}
+
+test "of two tabs that play at once, one stops and follows the other" {
+  first = open_tab("/")
+  second = open_tab("/")
+  first.click("Play")
+  wait(1s)
+  second.click("Play")
+  wait(4s)
+  expect first.is_visible("Pause") and second.is_visible("Play")
+  first.click("To night")
+  expect text_of(second, ".basket p") == "6 of 6 eggs today"
+}
+
+test "a save that can't be read gives a new game" {
+  tab = open_blank_tab()
+  tab.store(:local, "game", "feathers")
+  tab.visit("/")
+  expect text_of(tab, ".time") == "Day 1 8:00 am"
+}
