@@ -1,8 +1,10 @@
 // The Pecking Order: a game of settling new hens into a backyard flock.
 import widgets/tooltips
+import ./arranging
 import ./views/basket { Basket }
 import ./views/clock
 import ./views/daytime { Daytime }
+import ./views/tools
 
 view Page() {
   <main class="light">
@@ -11,8 +13,11 @@ view Page() {
       <clock.Controls/>
     </header>
     <div class="outdoors">
-      <div class="stage"><Daytime/></div>
-      <div class="tray"><Basket/></div>
+      <div class="stage">
+        <Daytime/>
+        if arranging.chosen is some(fixture) { <tools.FixtureButtons fixture={fixture}/> }
+      </div>
+      <div class="tray"><tools.Shed/><Basket/></div>
     </div>
     <tooltips.Tooltips/>
   </main>

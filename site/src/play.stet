@@ -1,6 +1,8 @@
 // The game in progress, and the clock that drives it.
 import storage
 import ./rules/game { Game, read_saved }
+import ./rules/geometry { Point }
+import ./rules/yard { Kind }
 
 live saved =
   storage.slot("game", Game(0), from_text: read_saved, on.outside_change: follow_other_tab())
@@ -39,7 +41,7 @@ task run_clock {
   pause()
 }
 
-fn save() { @saved.set(@current) }
+pub fn save() { @saved.set(@current) }
 
 // There's one game, and whichever tab saved last is the one that's playing it.
 fn follow_other_tab() {
@@ -69,4 +71,24 @@ pub fn switch_speed() { @is_fast = not @is_fast }
 pub fn skip_to_night() {
   @current.finish_day()
   pause()
+}
+
+pub fn place(kind: Kind) -> Int? {
+  spot = @current.yard.empty_spot()
+  id = @current.place(kind, spot)
+  save()
+  id
+}
+
+// A drag calls this many times a second, so it's left to the caller to save.
+pub fn move(id: Int, to: Point) { @current.move(id, to) }
+
+pub fn turn(id: Int) {
+  @current.yard.turn(id)
+  save()
+}
+
+pub fn put_away(id: Int) {
+  @current.put_away(id)
+  save()
 }

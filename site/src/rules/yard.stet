@@ -65,6 +65,13 @@ pub fn Yard.all_of(self, kind: Kind) -> List<Fixture> {
   @fixtures.filter(fixture => fixture.kind == kind)
 }
 
+// Somewhere near the middle of the run where a new fixture won't hide another.
+pub fn Yard.empty_spot(self) -> Point {
+  spots = [0.0, 130.0, -130.0, 260.0, -260.0].map(shift => run.center() + Point(shift, 0))
+  free = spots.first_where(spot => @fixtures.all(fixture => fixture.at.distance_to(spot) > 90.0))
+  free else (run.center() + Point(0, F64(@next_id % 5 * 30 - 60)))
+}
+
 // Returns the new fixture's id.
 pub fn Yard.place(edit self, kind: Kind, at: Point) -> Int {
   @fixtures.push(Fixture { id: @next_id, kind, at: run.nearest_to(at) })

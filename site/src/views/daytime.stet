@@ -1,9 +1,11 @@
 // The yard by day.
 import math { pi }
+import ../arranging
 import ../art/scenery
 import ../play
 import ../rules/game { nightfall }
 import ./actors { Actors }
+import ./tools
 
 pub view Daytime() {
   live progress = F64(play.current.minute) / F64(nightfall)
@@ -15,11 +17,18 @@ pub view Daytime() {
     viewBox="0 0 {scenery.width} {scenery.height}"
     role="group"
     aria-label="The yard"
+    on.pointermove={arranging.drag(event, scenery.width / event.width)}
+    on.pointerup={arranging.drop(event)}
+    on.pointercancel={arranging.cancel_drag()}
   >
-    <Sky progress={@progress}/>
-    <scenery.Ground/>
+    <g on.pointerdown={arranging.choose(none)}>
+      <Sky progress={@progress}/>
+      <scenery.Ground/>
+    </g>
+    <tools.Rivalries/>
     <scenery.Fence is_gate_open={play.current.birds.any(bird => bird.errand.purpose == :move_in)}/>
     <Actors/>
+    <tools.Handles/>
     <rect class="gloom" width={scenery.width} height={scenery.height} opacity={@gloom}/>
   </svg>
 }

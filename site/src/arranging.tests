@@ -1,0 +1,78 @@
+import test_tabs { BrowserTab, css, open_blank_tab, open_tab, wait }
+import ./driving { open_game, saved_game, text_of }
+import ./rules/game { Game }
+
+with test_tabs
+
+fn point(tab: BrowserTab, x: F64, y: F64) { tab.point_at(css("#yard"), x, y) }
+
+// Picks up the dust bath, which starts at (520, 520), and holds it close to both dishes.
+fn hold_bath_by_dishes(tab: BrowserTab) {
+  point(tab, 530, 520)
+  tab.pointer_down()
+  point(tab, 360, 450)
+}
+
+fn is_bath_at(tab: BrowserTab, place: Point) -> Bool {
+  saved_game(tab).yard.all_of(:bath)[0].at.distance_to(place) < 3.0
+}
+
+test "dragging the bath near the dishes draws a line to each, and a screen cuts one" {
+  tab = open_tab("/")
+  hold_bath_by_dishes(tab)
+  tab.pointer_up()
+  point(tab, 700, 500)
+  expect is_bath_at(tab, Point(350, 450)) and tab.count(css(".rivalry")) == 2
+  tab.click("Add screen")
+  start = saved_game(tab).yard.all_of(:screen)[0].at
+  point(tab, start.x, start.y - 30.0)
+  tab.pointer_down()
+  point(tab, 260, 450)
+  tab.pointer_up()
+  expect tab.count(css(".rivalry")) == 1
+}
+
+test "Escape puts a dragged fixture back" {
+  tab = open_tab("/")
+  hold_bath_by_dishes(tab)
+  tab.press("escape")
+  point(tab, 300, 400)
+  tab.pointer_up()
+  expect is_bath_at(tab, Point(520, 520))
+}
+
+test "a touch that's interrupted puts it back too" {
+  tab = open_blank_tab()
+  tab.add_touch_screen()
+  tab.visit("/")
+  tab.finger_down(css("#yard"), 520, 520)
+  tab.finger_move(css("#yard"), 350, 450)
+  expect tab.count(css(".rivalry")) == 2
+  tab.cancel_touch()
+  expect is_bath_at(tab, Point(520, 520))
+}
+
+test "a drag that night falls on is over by morning" {
+  tab = open_game(Game { ..Game(1), minute: 820 })
+  tab.click("Play")
+  hold_bath_by_dishes(tab)
+  wait(2s)
+  tab.pointer_up()
+  tab.click("Next morning")
+  point(tab, 700, 500)
+  tab.click("To night")
+  expect is_bath_at(tab, Point(350, 450))
+}
+
+test "a screen can be placed, moved, turned and put away by the keyboard" {
+  tab = open_tab("/")
+  tab.click("Add screen")
+  expect tab.is_disabled("Add screen") and text_of(tab, "#spare-screen") == "0 spare"
+  placed = saved_game(tab).yard.all_of(:screen)[0]
+  for name in ["left", "up", "up", "t"] { tab.press(name) }
+  tab.click("Turn")
+  expect saved_game(tab).yard.get(placed.id)
+    == Fixture { ..placed, at: placed.at - Point(20, 40), turn: 4 }
+  tab.press_in(css("#fixture-5"), "delete")
+  expect text_of(tab, "#spare-screen") == "1 spare" and not tab.is_visible("Turn")
+}
