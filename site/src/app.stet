@@ -1,9 +1,11 @@
 // The Pecking Order: a game of settling new hens into a backyard flock.
 import widgets/tooltips
 import ./arranging
+import ./play
 import ./views/basket { Basket }
 import ./views/clock
 import ./views/daytime { Daytime }
+import ./views/night { Night }
 import ./views/tools
 
 view Page() {
@@ -14,7 +16,7 @@ view Page() {
     </header>
     <div class="outdoors">
       <div class="stage">
-        <Daytime/>
+        if play.current.is_night() { <Night/> } else { <Daytime/> }
         if arranging.chosen is some(fixture) { <tools.FixtureButtons fixture={fixture}/> }
       </div>
       <div class="tray"><tools.Shed/><Basket/></div>

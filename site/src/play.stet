@@ -2,6 +2,7 @@
 import storage
 import ./rules/game { Game, read_saved }
 import ./rules/geometry { Point }
+import ./rules/ranking { Ranking }
 import ./rules/yard { Kind }
 
 live saved =
@@ -11,6 +12,8 @@ pub var current = @saved.found else new_game()
 pub var is_playing = false
 pub var is_fast = false
 
+live results = @current.society.results
+pub live ranks = Ranking(@results)
 live minutes_a_second = if @is_fast { 60.0 } else { 18.0 }
 
 // The first day is under way already, so that there are hens to look at.

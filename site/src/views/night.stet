@@ -1,0 +1,93 @@
+// The nightly lineup on the roost, with each hen's egg below her, or the reason that there's none.
+import ../art/coop
+import ../art/hen { Egg, Figure, egg_outline }
+import ../art/scenery
+import ../play
+import ../rules/bird { Bird }
+import ../rules/geometry { Point }
+import ../rules/roost
+import ../words
+import ./actors { translation }
+
+const roost_length = 920.0
+
+// The roost slopes down from the warm end.
+fn roost_height(x: F64) -> F64 { 355.0 + x * 0.06 }
+
+fn seat(place: Int, count: Int) -> Point {
+  x = 35.0 + (F64(place) + 0.5) * roost_length / F64(count)
+  Point(x, roost_height(x))
+}
+
+pub view Night() {
+  live lineup = roost.lineup(play.ranks, play.current.flock())
+  live scale = min(1.8, 12.6 / F64(@lineup.size))
+  live upsets = roost.out_of_order(@lineup, play.ranks.results)
+
+  <svg
+    id="night"
+    viewBox="0 0 {scenery.width} {scenery.height}"
+    role="group"
+    aria-label="The roost, from the warm end"
+  >
+    <coop.Interior/>
+    <text class="headline" x="480" y="80">{words.night_headline(play.current)}</text>
+    if not @upsets.is_empty() {
+      <text class="caption" x="480" y="114">
+        "The warm end goes to the winners. An arrow is a win that no lineup can fit in."
+      </text>
+    }
+    <path class="pole" d="M -10 {roost_height(-10) + 6.0} L 1010 {roost_height(1010) + 6.0}"/>
+    for place, sleeper in @lineup key sleeper.name {
+      bird = play.current.bird(sleeper) else continue
+      <Sleeper bird={bird} at={seat(place, @lineup.size)} scale={@scale}/>
+    }
+    for index, (winner, loser) in @upsets key index {
+      overhead = Point(0, -72.0 * @scale)
+      <Upset
+        from={seat(winner, @lineup.size) + overhead}
+        to={seat(loser, @lineup.size) + overhead}
+        label="{@lineup[winner].label} beats {@lineup[loser].label}"
+      />
+    }
+  </svg>
+}
+
+// A hen who has a score to settle in the coop sits up, glaring.
+view Sleeper(bird: Bird, at: Point, scale: F64) {
+  live is_awake = play.current.rivals_of(bird.hen).any(rival => rival != play.current.guest())
+
+  <g transform="{translation(at)} scale({-scale} {scale})">
+    <Figure
+      hen={bird.hen}
+      pose={if @is_awake { :glaring } else { :asleep }}
+      is_ruffled={bird.has_need(:calm)}
+    />
+  </g>
+  <text class="name" x={at.x} y={at.y + 42.0} font-size={10.0 + scale * 6.0}>{bird.hen.label}</text>
+  if @is_awake {
+    <text class="grudge" x={at.x} y={at.y + 62.0}>"at odds"</text>
+  }
+  <g class="nest" transform="translate({at.x} 535)">
+    <ellipse class="bedding" cy="18" rx="30" ry="10"/>
+    if play.current.basket().has(bird.hen) {
+      <g transform="scale(1.45)"><Egg hen={bird.hen}/></g>
+    } else {
+      <path class="no-egg" transform="scale(1.45)" d={egg_outline}/>
+      for line, complaint in words.why_no_egg(bird) key line {
+        <text class="complaint" y={54 + line * 19}>{complaint}</text>
+      }
+    }
+  </g>
+}
+
+view Upset(from: Point, to: Point, label: Str) {
+  live top = to.y - min(130.0, 30.0 + (from.x - to.x) * 0.2)
+
+  <path
+    class="upset"
+    role="img"
+    aria-label={label}
+    d="M {from.x - 18.0} {from.y} C {from.x - 18.0} {@top} {to.x} {@top} {to.x} {to.y} m -7 -12 l 7 12 l 10 -10"
+  />
+}
