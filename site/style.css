@@ -33,6 +33,7 @@ main {
 .outdoors { display: grid; gap: 0.6rem; align-content: start; }
 .stage { position: relative; overflow: hidden; border: 2px solid var(--ink); border-radius: 16px; }
 
+.notebook { border: 1px solid var(--rule); border-radius: 16px; background: var(--sheet); }
 .tray { display: flex; flex-wrap: wrap; align-items: center; justify-content: space-between; gap: 0.5rem; }
 
 @media (max-width: 60rem) {

@@ -3,6 +3,7 @@ import widgets/tooltips
 import ./arranging
 import ./play
 import ./views/basket { Basket }
+import ./views/chart { RankingChart }
 import ./views/clock
 import ./views/daytime { Daytime }
 import ./views/night { Night }
@@ -21,6 +22,7 @@ view Page() {
       </div>
       <div class="tray"><tools.Shed/><Basket/></div>
     </div>
+    <aside class="notebook"><RankingChart/></aside>
     <tooltips.Tooltips/>
   </main>
 }

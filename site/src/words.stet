@@ -29,3 +29,8 @@ pub fn night_headline(game: Game) -> Text {
   if game.is_basket_full() { return "A full basket" }
   (game.flock().size - game.basket().size).with_noun("empty nest", "empty nests")
 }
+
+pub fn circle(hens: [Hen]) -> Text {
+  losers = (hens[1..] + [hens[0]]).map(hen => hen.label)
+  "A circle: {hens[0].label} beats {losers.join(", who beats ")}."
+}

@@ -1,0 +1,107 @@
+// Works out where each hen and arrow goes on the ranking chart. The chart is centered on x = 0.
+import math { tau }
+import ./rules/encounters { Encounter }
+import ./rules/geometry { Point }
+import ./rules/hens { Hen }
+import ./rules/ranking { Group, Ranking }
+import ./rules/roost
+
+pub const node_radius = 19.0
+
+const least_width = 350.0
+const room_for_names = 75.0
+const tier_gap = 22.0
+
+pub data Node { key hen: Hen, at: Point, is_named_on_left: Bool }
+pub data Ring { center: Point, radius: F64 }
+
+// A distant result skips over a hen who's between the two, so it's drawn faintly and out of the
+// way.
+pub type ArrowKind = circular | close | distant
+
+pub data Arrow { winner: Node, loser: Node, kind: ArrowKind }
+
+pub data Chart {
+  width: F64 = least_width,
+  height: F64 = 0.0,
+  nodes: List<Node> = [],
+  rings: List<Ring> = [],
+  arrows: List<Arrow> = [],
+}
+
+pub fn lay_out(ranking: Ranking) -> Chart {
+  var chart = Chart {}
+
+  // Roosting order goes from winner to loser, so a ring's arrows run clockwise.
+  for tier in ranking.tiers() {
+    chart.add_tier(tier.map(group => roost.lineup(ranking, group)))
+  }
+
+  arrows = ranking.results.encounters.map(it => Arrow {
+    winner: chart.node_of(it.winner),
+    loser: chart.node_of(it.loser),
+    kind: kind_of(it, ranking),
+  })
+
+  Chart { ..chart, arrows }
+}
+
+fn Chart.node_of(self, hen: Hen) -> Node {
+  @nodes.first_where(node => node.hen == hen) else panic("a hen with a result is on a tier")
+}
+
+fn ring_radius(group: Group) -> F64 {
+  if group.size == 1 { 0.0 } else { 14.0 + F64(group.size) * 11.0 }
+}
+
+fn width_of(group: Group) -> F64 { 2.0 * (ring_radius(group) + room_for_names) }
+
+fn Chart.add_tier(edit self, groups: [Group]) {
+  var width = 0.0, half_height = 0.0
+  for group in groups {
+    width += width_of(group)
+    half_height = max(half_height, ring_radius(group) + node_radius + tier_gap / 2.0)
+  }
+
+  var left = -width / 2.0
+  for group in groups {
+    @add_group(group, Point(left + width_of(group) / 2.0, @height + half_height))
+    left += width_of(group)
+  }
+
+  @width = max(@width, width)
+  @height += 2.0 * half_height
+}
+
+fn Chart.add_group(edit self, group: Group, center: Point) {
+  radius = ring_radius(group)
+  if group.size > 1 { @rings.push(Ring { center, radius }) }
+  for place, hen in group {
+    angle = tau * (F64(place) - 0.5) / F64(group.size)
+    offset = Point(angle.sin(), -angle.cos()) * radius
+    @nodes.push(Node { hen, at: center + offset, is_named_on_left: offset.x < -1.0 })
+  }
+}
+
+fn kind_of(encounter: Encounter, ranking: Ranking) -> ArrowKind {
+  if ranking.circle_through(encounter) is not none { return :circular }
+  (winner, loser) = (encounter.winner, encounter.loser)
+  has_hen_between = Hen.all.any(hen => {
+    ranking.level(winner) < ranking.level(hen) < ranking.level(loser)
+      and ranking.results.has_beaten(winner, hen)
+      and ranking.results.has_beaten(hen, loser)
+  })
+
+  if has_hen_between { :distant } else { :close }
+}
+
+// The control point of an arrow's curve. A long arrow bows out, so as not to run through other
+// hens.
+pub fn Arrow.bend(self) -> Point {
+  middle = @winner.at.halfway_to(@loser.at)
+  drop = @loser.at.y - @winner.at.y
+  is_upright = (@winner.at.x - @loser.at.x).abs() < 1.0
+  is_in_the_clear = drop < 70.0 or (drop < 190.0 and not is_upright)
+  if @kind == :circular or (@kind == :close and is_in_the_clear) { return middle }
+  middle + Point(if middle.x > 1.0 { 1 } else { -1 }, 0) * min(drop * 0.6, 270.0)
+}

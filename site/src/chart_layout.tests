@@ -1,0 +1,28 @@
+import ./rules/samples { results_of }
+
+test "every result has an arrow, which points down unless it's in a ring" (
+  pairs: List<(Hen, Hen)>,
+) {
+  results = results_of(pairs)
+  chart = lay_out(Ranking(results))
+  expect chart.arrows.map(it => (it.winner.hen, it.loser.hen))
+    == results.encounters.map(it => (it.winner, it.loser))
+  for arrow in chart.arrows {
+    shares_a_ring = chart.rings.any(ring => is_on(ring, arrow.winner) and is_on(ring, arrow.loser))
+    expect shares_a_ring == (arrow.kind == :circular)
+    expect shares_a_ring or arrow.winner.at.y < arrow.loser.at.y
+  }
+}
+
+fn is_on(ring: Ring, node: Node) -> Bool {
+  node.at.distance_to(ring.center).is_near(ring.radius, 0.01)
+}
+
+test "no hen overlaps another, or the chart's edge" (pairs: List<(Hen, Hen)>) {
+  chart = lay_out(Ranking(results_of(pairs)))
+  for count, node in chart.nodes {
+    expect node.at.x.abs() + node_radius < chart.width / 2.0
+    expect node_radius < node.at.y < chart.height - node_radius
+    expect chart.nodes[..count].all(other => other.at.distance_to(node.at) > 2.0 * node_radius)
+  }
+}
