@@ -10,16 +10,16 @@ pub const node_radius = 19.0
 
 const least_width = 350.0
 const room_for_names = 75.0
-const tier_gap = 22.0
+const tier_gap = 26.0
 
 pub data Node { key hen: Hen, at: Point, is_named_on_left: Bool }
 pub data Ring { center: Point, radius: F64 }
 
-// A distant result skips over a hen who's between the two, so it's drawn faintly and out of the
-// way.
+// A distant result skips over a hen who's between the two, so it's drawn faintly.
 pub type ArrowKind = circular | close | distant
 
-pub data Arrow { winner: Node, loser: Node, kind: ArrowKind }
+// `bend` is the control point of the arrow's curve.
+pub data Arrow { winner: Node, loser: Node, bend: Point, kind: ArrowKind }
 
 pub data Chart {
   width: F64 = least_width,
@@ -37,10 +37,15 @@ pub fn lay_out(ranking: Ranking) -> Chart {
     chart.add_tier(tier.map(group => roost.lineup(ranking, group)))
   }
 
-  arrows = ranking.results.encounters.map(it => Arrow {
-    winner: chart.node_of(it.winner),
-    loser: chart.node_of(it.loser),
-    kind: kind_of(it, ranking),
+  arrows = ranking.results.encounters.map(it => {
+    (winner, loser) = (chart.node_of(it.winner), chart.node_of(it.loser))
+    bystanders = chart.nodes.filter(node => not it.involves(node.hen)).map(node => node.at)
+    Arrow {
+      winner,
+      loser,
+      bend: bend_around(bystanders, winner.at, loser.at),
+      kind: kind_of(it, ranking),
+    }
   })
 
   Chart { ..chart, arrows }
@@ -51,7 +56,7 @@ fn Chart.node_of(self, hen: Hen) -> Node {
 }
 
 fn ring_radius(group: Group) -> F64 {
-  if group.size == 1 { 0.0 } else { 14.0 + F64(group.size) * 11.0 }
+  if group.size == 1 { 0.0 } else { 30.0 + F64(group.size) * 9.0 }
 }
 
 fn width_of(group: Group) -> F64 { 2.0 * (ring_radius(group) + room_for_names) }
@@ -95,13 +100,31 @@ fn kind_of(encounter: Encounter, ranking: Ranking) -> ArrowKind {
   if has_hen_between { :distant } else { :close }
 }
 
-// The control point of an arrow's curve. A long arrow bows out, so as not to run through other
-// hens.
-pub fn Arrow.bend(self) -> Point {
-  middle = @winner.at.halfway_to(@loser.at)
-  drop = @loser.at.y - @winner.at.y
-  is_upright = (@winner.at.x - @loser.at.x).abs() < 1.0
-  is_in_the_clear = drop < 70.0 or (drop < 190.0 and not is_upright)
-  if @kind == :circular or (@kind == :close and is_in_the_clear) { return middle }
-  middle + Point(if middle.x > 1.0 { 1 } else { -1 }, 0) * min(drop * 0.6, 270.0)
+// An arrow that ran behind another hen would seem to come from her. This finds the gentlest curve
+// that clears them all, or else the one that comes closest to it.
+fn bend_around(bystanders: [Point], from: Point, to: Point) -> Point {
+  sideways = Point(from.y - to.y, to.x - from.x) / from.distance_to(to)
+  var best = from.halfway_to(to), best_room = 0.0
+  for bow in 0..=300 by 20 {
+    for side in [1, -1] {
+      bend = from.halfway_to(to) + sideways * F64(bow * side)
+      room = room_beside(from, bend, to, bystanders)
+      if room > node_radius + 5.0 { return bend }
+      if room > best_room { (best, best_room) = (bend, room) }
+    }
+  }
+
+  best
+}
+
+// How near a curve comes to any of the points.
+fn room_beside(from: Point, bend: Point, to: Point, points: [Point]) -> F64 {
+  var room = F64.infinity()
+  for step in 1..24 {
+    share = F64(step) / 24.0
+    spot = from * (1.0 - share).powi(2) + bend * (2.0 * share * (1.0 - share)) + to * share.powi(2)
+    for point in points { room = min(room, spot.distance_to(point)) }
+  }
+
+  room
 }

@@ -1,4 +1,5 @@
 import ./rules/samples { results_of }
+import ./rules/society { Society }
 
 test "every result has an arrow, which points down unless it's in a ring" (
   pairs: List<(Hen, Hen)>,
@@ -24,5 +25,14 @@ test "no hen overlaps another, or the chart's edge" (pairs: List<(Hen, Hen)>) {
     expect node.at.x.abs() + node_radius < chart.width / 2.0
     expect node_radius < node.at.y < chart.height - node_radius
     expect chart.nodes[..count].all(other => other.at.distance_to(node.at) > 2.0 * node_radius)
+  }
+}
+
+test "no arrow of the first flock runs behind a hen" {
+  chart = lay_out(Ranking(Society.settled(Hen.all[..6]).results))
+  for arrow in chart.arrows {
+    others =
+      chart.nodes.filter(node => node != arrow.winner and node != arrow.loser).map(node => node.at)
+    expect room_beside(arrow.winner.at, arrow.bend, arrow.loser.at, others) > node_radius
   }
 }

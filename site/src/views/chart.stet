@@ -55,7 +55,7 @@ view NamedCameo(node: Node) {
 
 // A curve between the two hens' rims, and then the barbs of its head.
 fn path_of(arrow: Arrow) -> Text {
-  bend = arrow.bend()
+  bend = arrow.bend
   from = arrow.winner.at.along(bend, node_radius + 2.0)
   to = arrow.loser.at.along(bend, node_radius + 3.0)
   back = to.along(bend, 7) - to
