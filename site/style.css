@@ -33,12 +33,19 @@ main {
 .outdoors { display: grid; gap: 0.6rem; align-content: start; }
 .stage { position: relative; overflow: hidden; border: 2px solid var(--ink); border-radius: 16px; }
 
-.notebook { border: 1px solid var(--rule); border-radius: 16px; background: var(--sheet); }
+
+/* The notebook takes the height of the yard's column, and scrolls inside it. */
+.notebook { display: flex; flex-direction: column; contain: size; overflow: hidden; border: 1px solid var(--rule); border-radius: 16px; background: var(--sheet); }
+.notebook [role="tablist"] { flex: none; margin: 0; padding: 0.2rem 0.8rem 0; }
+.notebook [role="tab"] { flex: 1; justify-content: center; font: 700 1.05rem var(--font-heading); }
+.notebook [role="tabpanel"] { flex: 1; margin: 0; padding: 0.7rem; overflow-y: auto; }
+
 .tray { display: flex; flex-wrap: wrap; align-items: center; justify-content: space-between; gap: 0.5rem; }
 
 @media (max-width: 60rem) {
   main { grid-template-columns: minmax(0, 1fr); padding: 0.6rem; }
   .masthead h1 { font-size: 1.5rem; }
+  .notebook { contain: none; min-height: 24rem; max-height: 90dvh; }
 }
 
 /* Each hen's plumage, and the color of her eggs. */

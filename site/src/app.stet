@@ -3,10 +3,10 @@ import widgets/tooltips
 import ./arranging
 import ./play
 import ./views/basket { Basket }
-import ./views/chart { RankingChart }
 import ./views/clock
 import ./views/daytime { Daytime }
 import ./views/night { Night }
+import ./views/notebook { Notebook }
 import ./views/tools
 
 view Page() {
@@ -22,7 +22,7 @@ view Page() {
       </div>
       <div class="tray"><tools.Shed/><Basket/></div>
     </div>
-    <aside class="notebook"><RankingChart/></aside>
+    <Notebook/>
     <tooltips.Tooltips/>
   </main>
 }

@@ -1,5 +1,7 @@
 // Puts the game's facts into English.
 import ./rules/bird { Bird, Need }
+import ./rules/diary { Happening, Meeting }
+import ./rules/encounters { Encounter }
 import ./rules/game { Game }
 import ./rules/hens { Hen }
 
@@ -33,4 +35,35 @@ pub fn night_headline(game: Game) -> Text {
 pub fn circle(hens: [Hen]) -> Text {
   losers = (hens[1..] + [hens[0]]).map(hen => hen.label)
   "A circle: {hens[0].label} beats {losers.join(", who beats ")}."
+}
+
+pub fn names(hens: [Hen]) -> Text {
+  last = hens.last() else return "nobody"
+  others = hens[..hens.size - 1].map(hen => hen.label)
+  if others.is_empty() { "{last.label}" } else { "{others.join(", ")} and {last.label}" }
+}
+
+expect names([]) == "nobody" and names([:ruby]) == "Ruby"
+expect names([:ruby, :olive, :pearl]) == "Ruby, Olive and Pearl"
+
+pub fn audience(encounter: Encounter) -> Text { "Seen by {names(encounter.witnesses)}." }
+
+pub fn happening(event: Happening) -> Text {
+  match event {
+    :met(it) => meeting(it)
+    :laid(hen) => "{hen.label} laid her {hen.egg} egg."
+    :arrived(hen) => "{hen.label} the {hen.breed} arrived in the pen."
+    :moved_in(hen) => "{hen.label} came in through the gate."
+  }
+}
+
+fn meeting(it: Meeting) -> Text {
+  (winner, loser) = (it.encounter.winner.label, it.encounter.loser.label)
+  match (it.encounter.manner, it.cause) {
+    (:squabble, :rematch) => "{winner} beat {loser} in a rematch."
+    (:squabble, _) => "{winner} beat {loser} in their first squabble."
+    (:stare_down, _) => "{winner} stared {loser} down through the fence."
+    (:gave_way, :jealousy) => "{winner} made {loser} wait her turn."
+    (:gave_way, _) => "{loser} gave way to {winner} without a contest."
+  }
 }

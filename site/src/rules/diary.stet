@@ -4,10 +4,17 @@ import ./geometry { Point }
 import ./hens { Hen }
 
 // What brought two hens together.
-pub type Cause = food | bath | first_meeting | rematch
+pub type Cause = jealousy | first_meeting | rematch
 
 pub data Meeting { encounter: Encounter, cause: Cause, at: Point }
 
 pub type Happening = met(Meeting) | laid(Hen) | arrived(Hen) | moved_in(Hen)
+
+pub fn Happening.subject(self) -> Hen {
+  match self {
+    :met(meeting) => meeting.encounter.winner
+    :laid(hen) | :arrived(hen) | :moved_in(hen) => hen
+  }
+}
 
 pub data Entry { minute: Int, happening: Happening }

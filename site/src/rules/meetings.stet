@@ -31,8 +31,7 @@ fn cause_to_meet(one: Bird, other: Bird, game: Game) -> Cause? {
   if not is_clash and not is_near { return none }
   if not game.society.results.have_met(one.hen, other.hen) { return :first_meeting }
   if game.society.are_at_odds(one.hen, other.hen) { return :rematch }
-  if not is_clash { return none }
-  if one.errand.purpose == :eat or other.errand.purpose == :eat { :food } else { :bath }
+  if is_clash { :jealousy } else { none }
 }
 
 fn are_clashing(one: Bird, other: Bird, game: Game) -> Bool {

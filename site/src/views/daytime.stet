@@ -5,6 +5,7 @@ import ../art/scenery
 import ../play
 import ../rules/game { nightfall }
 import ./actors { Actors }
+import ./commotion { Commotion }
 import ./tools
 
 pub view Daytime() {
@@ -29,6 +30,7 @@ pub view Daytime() {
     <scenery.Fence is_gate_open={play.current.birds.any(bird => bird.errand.purpose == :move_in)}/>
     <Actors/>
     <tools.Handles/>
+    <Commotion/>
     <rect class="gloom" width={scenery.width} height={scenery.height} opacity={@gloom}/>
   </svg>
 }
