@@ -1,9 +1,10 @@
 // Puts the game's facts into English.
 import ./rules/bird { Bird, Need }
 import ./rules/diary { Happening, Meeting }
-import ./rules/encounters { Encounter }
+import ./rules/encounters { Encounter, Manner }
 import ./rules/game { Game }
-import ./rules/hens { Hen }
+import ./rules/hens { Hen, Style }
+import ./rules/memory { Opinion }
 
 const dawn_hour = 6
 
@@ -66,4 +67,47 @@ fn meeting(it: Meeting) -> Text {
     (:gave_way, :jealousy) => "{winner} made {loser} wait her turn."
     (:gave_way, _) => "{loser} gave way to {winner} without a contest."
   }
+}
+
+pub fn condition(bird: Bird, game: Game) -> Text {
+  if bird.is_guest { return "in the pen" }
+  if game.eggs.has_laid(bird.hen, game.day) { return "has laid" }
+  if bird.needs().is_empty() { "content" } else { bird.needs().map(complaint).join(", ") }
+}
+
+pub table fighting_style(style: Style) -> Str {
+  :pecker  => "Her quick peck gets the better of hens who stare."
+  :starer  => "Her hard stare gets the better of hens who flap."
+  :flapper => "Her wild flapping gets the better of hens who peck."
+}
+
+// Why a hen challenges or yields, in her own words.
+pub fn reason(opinion: Opinion) -> Text {
+  thought = match opinion {
+    :stranger => "We haven't met, and I've seen no reason to fear her."
+    :beat_her(it) => "{own_win(it.manner)} {date_of(it)}."
+    :lost_to_her(it) => "{own_loss(it.manner)} {date_of(it)}."
+    :saw_her_lose(it) =>
+      "I saw her lose to {it.winner.label} {date_of(it)}, and I've beaten {it.winner.label}."
+    :saw_her_win(it) =>
+      "I saw her beat {it.loser.label} {date_of(it)}, and {it.loser.label} has beaten me."
+  }
+
+  "“{thought}”"
+}
+
+table own_win(manner: Manner) -> Str {
+  :squabble   => "I beat her in a squabble"
+  :stare_down => "I stared her down through the fence"
+  :gave_way   => "She gave way to me"
+}
+
+table own_loss(manner: Manner) -> Str {
+  :squabble   => "She beat me in a squabble"
+  :stare_down => "She stared me down through the fence"
+  :gave_way   => "I gave way to her"
+}
+
+fn date_of(encounter: Encounter) -> Text {
+  if encounter.day == 0 { "long ago" } else { "on day {encounter.day}" }
 }

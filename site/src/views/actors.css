@@ -1,2 +1,2 @@
 /* The game moves in whole minutes, and this glides a hen from one to the next. */
-.yard-hen { transition: transform 70ms linear; }
+.yard-hen { transition: transform 70ms linear; cursor: pointer; }

@@ -2,6 +2,7 @@
 import ../art/fixtures
 import ../art/hen { Figure, Pose }
 import ../play
+import ../reading
 import ../rules/bird { Bird }
 import ../rules/geometry { Point }
 import ../rules/yard { Fixture }
@@ -40,7 +41,11 @@ pub view Actors() {
 }
 
 view YardHen(bird: Bird) {
-  <g class="yard-hen" transform={translation(feet_of(bird))}>
+  <g
+    class="yard-hen"
+    transform={translation(feet_of(bird))}
+    on.pointerdown={reading.study(bird.hen)}
+  >
     <ellipse rx="24" ry="6" fill="#2c3a1426"/>
     <g transform="scale({if bird.faces_left { -1 } else { 1 }} 1)">
       <Figure hen={bird.hen} pose={pose_of(bird)} is_ruffled={bird.has_need(:calm)}/>

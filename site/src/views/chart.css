@@ -6,6 +6,7 @@
 .arrow.lit { stroke-width: 2; opacity: 1; }
 .arrow.dimmed { opacity: 0.06; }
 text { font-size: 13px; font-weight: 700; dominant-baseline: middle; fill: var(--ink); stroke: var(--sheet); stroke-width: 4; stroke-linejoin: round; paint-order: stroke; }
+.node { cursor: pointer; }
 .on-left { text-anchor: end; }
 .legend { margin: 0 0 0.7rem; font-size: 0.8rem; text-align: center; color: var(--faint-ink); }
 .remarks { display: grid; gap: 0.35rem; margin: 0; padding: 0; list-style: none; }

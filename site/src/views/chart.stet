@@ -2,6 +2,7 @@
 import ../art/hen { Cameo }
 import ../chart_layout { Arrow, Node, lay_out, node_radius }
 import ../play
+import ../reading
 import ../rules/geometry { Point }
 import ../rules/hens { Hen }
 import ../words
@@ -34,6 +35,11 @@ pub view RankingChart() {
     for node in @chart.nodes {
       <g
         class="node"
+        role="button"
+        tabindex="0"
+        on.click={reading.study(node.hen)}
+        on.keydown.enter={reading.study(node.hen)}
+        on.keydown.space.prevent={reading.study(node.hen)}
         transform={translation(node.at)}
         on.pointerenter={@pointed_at = node.hen}
         on.pointerleave={@pointed_at = none}

@@ -3,3 +3,6 @@
 
 .sun { fill: #ffd95a; stroke: #fff2b899; stroke-width: 14; paint-order: stroke; }
 .gloom { fill: #1f1b45; pointer-events: none; }
+
+.outlook { fill: #1f1b45; opacity: 0.25; }
+.spotlight { fill: #fff6; stroke: #fff; stroke-width: 3; }

@@ -3,6 +3,8 @@ import math { pi }
 import ../arranging
 import ../art/scenery
 import ../play
+import ../reading
+import ../rules/geometry { Point }
 import ../rules/game { nightfall }
 import ./actors { Actors }
 import ./commotion { Commotion }
@@ -25,6 +27,7 @@ pub view Daytime() {
     <g on.pointerdown={arranging.choose(none)}>
       <Sky progress={@progress}/>
       <scenery.Ground/>
+      if reading.studied is some(bird) and not bird.is_indoors() { <Outlook from={bird.at}/> }
     </g>
     <tools.Rivalries/>
     <scenery.Fence is_gate_open={play.current.birds.any(bird => bird.errand.purpose == :move_in)}/>
@@ -47,4 +50,18 @@ view Sky(progress: F64) {
     opacity={max(0.0, 0.9 - @elevation * 1.8)}
   />
   <circle class="sun" cx={300.0 + progress * 540.0} cy={95.0 - @elevation * 62.0} r="19"/>
+}
+
+// Rings the hen who's being studied, and shades the ground that screens hide from her.
+view Outlook(from: Point) {
+  <clipPath id="ground"><rect y="186" width={scenery.width} height={scenery.height}/></clipPath>
+  <g class="outlook" clip-path="url(#ground)">
+    for screen in play.current.yard.all_of(:screen) {
+      base = screen.base()
+      middle = from.along(base.from, 1).halfway_to(from.along(base.to, 1))
+      corners = [base.from, base.to] + [base.to, middle, base.from].map(it => from.along(it, 2000))
+      <polygon class="blind-spot" points={corners.map(it => "{it.x},{it.y}").join(" ")}/>
+    }
+  </g>
+  <ellipse class="spotlight" cx={from.x} cy={from.y} rx="44" ry="17"/>
 }

@@ -1,14 +1,10 @@
 // The keeper's notebook, which is the panel beside the yard.
 import widgets/tabs
+import ../reading { Section }
 import ./chart { RankingChart }
 import ./journal { Journal }
-
-table Section | label: Str {
-  ranking     | "Ranking"
-  diary       | "Diary"
-}
-
-var section = Section.ranking
+import ./profile { Profile }
+import ./roster { Roster }
 
 pub view Notebook() {
   <aside class="notebook" aria-label="Notebook">
@@ -16,14 +12,15 @@ pub view Notebook() {
       id="notebook"
       aria-label="Notebook sections"
       items={Section.all}
-      selected={@section}
-      on.select={@section = value}
+      selected={reading.section}
+      on.select={reading.turn_to(value)}
     >
       view label(item) { {item.label} }
     </tabs.Tabs>
     <tabs.Panel id="notebook">
-      match @section {
+      match reading.section {
         :ranking => <RankingChart/>
+        :hens => if reading.studied is some(bird) { <Profile bird={bird}/> } else { <Roster/> }
         :diary => <Journal/>
       }
     </tabs.Panel>

@@ -1,0 +1,60 @@
+// One hen's page of the notebook: how her day is going, and what she makes of each of the others.
+import icons { Icon }
+import ../art/hen { Egg, Figure, Portrait }
+import ../play
+import ../reading
+import ../rules/bird { Bird, full_bath, full_meal }
+import ../rules/hens { Hen }
+import ../rules/memory { Stance }
+import ../words
+
+pub view Profile(bird: Bird) {
+  <button class="ghost small" on.click={reading.turn_to(:hens)}>
+    <Icon name={icons.arrow_left}/>"All hens"
+  </button>
+  <header class="profile">
+    <svg viewBox="-46 -76 106 80" aria-hidden="true">
+      <Figure hen={bird.hen} is_ruffled={bird.has_need(:calm)}/>
+      <g transform="translate(44 -11) scale(0.7)"><Egg hen={bird.hen}/></g>
+    </svg>
+    <div>
+      <h2>{bird.hen.label}</h2>
+      <p>"{bird.hen.breed}. {words.fighting_style(bird.hen.style)}"</p>
+    </div>
+  </header>
+  if bird.is_guest {
+    <p>"She has all she needs in the pen, but won't lay there."</p>
+  } else {
+    <div class="needs">
+      <label>"Fed" <progress max={full_meal} value={bird.eaten}></progress></label>
+      <label>"Bathed" <progress max={full_bath} value={bird.bathed}></progress></label>
+      <p class.ruffled={bird.has_need(:calm)}>
+        if bird.has_need(:calm) { "Needs {bird.ruffle} min on a perch" } else { "Feathers smooth" }
+      </p>
+    </div>
+  }
+  <Opinions hen={bird.hen} stance={:challenges} heading="She challenges"/>
+  <Opinions hen={bird.hen} stance={:yields} heading="She yields to"/>
+}
+
+view Opinions(hen: Hen, stance: Stance, heading: Str) {
+  live society = play.current.society
+  live everyone = play.current.birds.map(bird => bird.hen)
+  live others = @everyone.filter(other => other != hen and @society.stance(hen, other) == stance)
+
+  <h3>
+    {heading} if @others.is_empty() { " nobody" }
+  </h3>
+  <ul class="opinions stance-{stance.name}">
+    for other in @others key other.name {
+      <li>
+        <Portrait hen={other}/>
+        <div>
+          <strong>{other.label}</strong>
+          if @society.are_at_odds(hen, other) { <span class="badge danger">"at odds"</span> }
+          <small>{words.reason(@society.opinion(hen, other))}</small>
+        </div>
+      </li>
+    }
+  </ul>
+}
