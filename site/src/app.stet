@@ -5,6 +5,7 @@ import ./play
 import ./views/basket { Basket }
 import ./views/clock
 import ./views/daytime { Daytime }
+import ./views/guide { Guide }
 import ./views/night { Night }
 import ./views/notebook { Notebook }
 import ./views/tools
@@ -20,6 +21,7 @@ view Page() {
         if play.current.is_night() { <Night/> } else { <Daytime/> }
         if arranging.chosen is some(fixture) { <tools.FixtureButtons fixture={fixture}/> }
       </div>
+      <Guide/>
       <div class="tray"><tools.Shed/><Basket/></div>
     </div>
     <Notebook/>

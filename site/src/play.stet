@@ -76,6 +76,11 @@ pub fn skip_to_night() {
   pause()
 }
 
+pub fn open_gate() {
+  @current.open_gate()
+  save()
+}
+
 pub fn place(kind: Kind) -> Int? {
   spot = @current.yard.empty_spot()
   id = @current.place(kind, spot)

@@ -17,4 +17,8 @@ pub fn Happening.subject(self) -> Hen {
   }
 }
 
+pub fn Happening.is_squabble(self) -> Bool {
+  self is :met(meeting) and meeting.encounter.manner == :squabble
+}
+
 pub data Entry { minute: Int, happening: Happening }

@@ -10,7 +10,7 @@ pub view Journal() {
   <ol class="journal">
     for index in reverse 0..@entries.size {
       entry = @entries.get(index) else continue
-      <li class.squabble={entry.happening is :met(it) and it.encounter.manner == :squabble}>
+      <li class.squabble={entry.happening.is_squabble()}>
         <Portrait hen={entry.happening.subject()}/>
         <div>
           <p>{words.happening(entry.happening)}</p>

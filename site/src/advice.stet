@@ -1,0 +1,107 @@
+// What the keeper most needs to know just now, and what to do about it.
+import ./rules/bird { Need }
+import ./rules/game { Game }
+import ./rules/hens { Hen }
+import ./words { names }
+
+pub data Advice { news: Text, tip: Text }
+
+pub fn for_game(game: Game) -> Advice {
+  if game.is_night() { return at_night(game) }
+  if game.guest() is some(guest) { return about_guest(guest, game) }
+  if about_quarrel(game) is some(advice) { return advice }
+  if game.day == 1 {
+    return Advice {
+      news: "Six hens, and everyone knows her place. Can you make it twelve?",
+      tip: "A hen lays once she's fed, bathed and unruffled, and a full basket brings a new hen. Press Play, drag things about, and click a hen to hear what she thinks.",
+    }
+  }
+
+  Advice {
+    news: "Nobody has a score to settle.",
+    tip: layout_tip(game) else "Watch the basket fill.",
+  }
+}
+
+fn at_night(game: Game) -> Advice {
+  if not game.is_basket_full() { return about_empty_nests(game) }
+  if game.next_arrival() is some(hen) {
+    return Advice {
+      news: "Every hen laid, and word has got round.",
+      tip: "A neighbor is bringing you {hen.label} the {hen.breed} in the morning.",
+    }
+  }
+
+  if game.guest() is some(guest) {
+    return Advice {
+      news: "{guest.label} is spending the night in the hutch.",
+      tip: "No more hens will come until she has moved in and laid with the rest.",
+    }
+  }
+
+  Advice {
+    news: "Twelve hens, and twelve eggs of twelve colors.",
+    tip: "That's the whole flock. Keep them as long as you like, or start over from Help and see how differently the politics turn out.",
+  }
+}
+
+fn about_empty_nests(game: Game) -> Advice {
+  eggless = game.flock().filter(hen => not game.eggs.has_laid(hen, game.day))
+  cause = if game.diary.any(entry => entry.happening.is_squabble()) {
+    "Each squabble cost two hens time on a perch."
+  } else {
+    "The day ran out."
+  }
+
+  cure =
+    layout_tip(game) else "Shorter walks between the coop, the dishes and the baths would help."
+  Advice { news: "{names(eggless)} didn't lay.", tip: "{cause} {cure}" }
+}
+
+fn about_guest(guest: Hen, game: Game) -> Advice {
+  rivals = game.rivals_of(guest)
+  if rivals.is_empty() {
+    when = if game.can_open_gate() { "now" } else { "in the morning" }
+    return Advice {
+      news: "{guest.label} isn't at odds with anyone.",
+      tip: "You can open the gate {when}. {layout_tip(game) else "The yard is ready for her."}",
+    }
+  }
+
+  whom = if rivals.size > 3 { "{rivals.size} hens" } else { names(rivals) }
+  Advice {
+    news: "{guest.label} is in the pen, and would squabble with {whom}.",
+    tip: "Hens can settle things harmlessly through the wire. Drag a bath or a dish up to the fence to bring them over.",
+  }
+}
+
+fn about_quarrel(game: Game) -> Advice? {
+  hen = try game.flock().last_where(it => not game.rivals_of(it).is_empty())
+  rival = game.rivals_of(hen)[0]
+  if not game.society.results.have_met(hen, rival) {
+    return Advice {
+      news: "{hen.label} and {rival.label} have yet to settle who's boss.",
+      tip: "A squabble ruffles both hens, and they'll each need a turn on a perch to preen.",
+    }
+  }
+
+  (loser, winner) = if game.society.results.has_beaten(hen, rival) {
+    (rival, hen)
+  } else {
+    (hen, rival)
+  }
+
+  Advice {
+    news: "{loser.label} saw {winner.label} lose, and wants a rematch.",
+    tip: "In a circle, each rematch gives a watcher ideas, and the feud goes round. It ends when a screen hides one from her.",
+  }
+}
+
+fn layout_tip(game: Game) -> Text? {
+  if Need.all.first_where(need => game.spare(need.met_by) > 0) is some(need) {
+    return "There's a spare {need.met_by.label.lower_ascii()} in the shed."
+  }
+
+  if game.yard.rivalries().is_empty() { return none }
+  "Two things joined by a red line can't be used at once, so move them apart or put a screen between."
+}

@@ -1,0 +1,40 @@
+import test_tabs { css }
+import ./driving { olive_meets_duchess, open_game, text_of }
+import ./rules/society { Occasion, Society }
+
+test "a newcomer is announced, introduced at the fence and let in to a yard that has too little"
+    with test_tabs {
+  tab = open_game(Game(1))
+  tab.click("To night")
+  expect text_of(tab, ".guide p")
+    == "A neighbor is bringing you Olive the Olive Egger in the morning."
+  tab.click("Next morning")
+  expect text_of(tab, ".guide strong") == "Olive is in the pen, and would squabble with 6 hens."
+  expect tab.is_visible("Olive hasn't met anyone yet.")
+  for _ in 0..13 { tab.press_in(css("#fixture-3"), "right") }
+  for label in ["To night", "Next morning"] { tab.click(label) }
+  expect tab.count(css(".node")) == 7 and text_of(tab, ".basket p") == "0 of 6 eggs today"
+  for label in ["Add dust bath", "Add perch", "Open the gate", "To night"] { tab.click(label) }
+  expect tab.texts(css("#night .name")).has("Olive") and not tab.is_visible("Open the gate")
+  expect text_of(tab, ".basket p") == "6 of 7 eggs today" and text_of(tab, ".complaint") == "hungry"
+  expect text_of(tab, ".guide strong") == "Olive didn't lay."
+  expect text_of(tab, ".guide p").ends_with("There's a spare dish in the shed.")
+}
+
+test "a rematch is put down to the hen who lost last time" {
+  var game = Game(1)
+  game.society = Society.settled([:marigold, :pepper])
+  game.birds = game.birds[1..4]
+  _ = game.society.meet(:pepper, :ruby, Occasion {})
+  _ = game.society.meet(:ruby, :marigold, Occasion { onlookers: [:pepper] })
+  expect for_game(game).news == "Pepper saw Marigold lose, and wants a rematch."
+}
+
+expect for_game(olive_meets_duchess()).news == "Olive and Marigold have yet to settle who's boss."
+
+test "empty nests are explained by what was left in the shed" {
+  var game = Game(1)
+  game.put_away(game.yard.all_of(:bath)[0].id)
+  game.finish_day()
+  expect for_game(game).tip == "The day ran out. There's a spare dust bath in the shed."
+}
