@@ -1,20 +1,24 @@
 // The Pecking Order: a game of settling new hens into a backyard flock.
+import widgets/dialog
 import widgets/tooltips
 import ./arranging
+import ./commands
 import ./play
 import ./views/basket { Basket }
 import ./views/clock
 import ./views/daytime { Daytime }
 import ./views/guide { Guide }
+import ./views/help { Help }
 import ./views/night { Night }
 import ./views/notebook { Notebook }
 import ./views/tools
 
 view Page() {
-  <main class="light">
+  <main class="light" on.keydown={commands.press(event)}>
     <header class="masthead">
       <h1>"The Pecking Order"</h1>
       <clock.Controls/>
+      <Help/>
     </header>
     <div class="outdoors">
       <div class="stage">
@@ -26,5 +30,6 @@ view Page() {
     </div>
     <Notebook/>
     <tooltips.Tooltips/>
+    <dialog.ConfirmDialog/>
   </main>
 }

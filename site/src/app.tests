@@ -45,3 +45,25 @@ test "a day that's played through fills the basket with an egg from each hen" {
   expect text_of(tab, ".time") == "Day 2 6:00 am" and tab.is_visible("Let them out")
   expect text_of(tab, ".basket p") == "0 of 6 eggs today" and tab.count(css(".missing")) == 6
 }
+
+test "the keys play and skip, and help stops the clock" {
+  tab = open_tab("/")
+  tab.press("p")
+  expect tab.is_visible("Pause")
+  tab.press("?")
+  wait(2s)
+  tab.click("Back to the yard")
+  expect text_of(tab, ".time") == "Day 1 8:00 am"
+  tab.press("n")
+  tab.press("n")
+  expect text_of(tab, ".time") == "Day 1 8:00 pm" and tab.count(css(".egg")) == 6
+}
+
+test "starting over asks first" {
+  tab = open_tab("/")
+  for label in ["To night", "Next morning", "Help", "Start over…", "Cancel"] { tab.click(label) }
+  expect text_of(tab, ".time") == "Day 2 6:00 am" and tab.is_visible("Open the gate")
+  for label in ["Help", "Start over…", "Start over"] { tab.click(label) }
+  tab.reload()
+  expect text_of(tab, ".time") == "Day 1 8:00 am" and not tab.is_visible("Open the gate")
+}

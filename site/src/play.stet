@@ -76,6 +76,11 @@ pub fn skip_to_night() {
   pause()
 }
 
+pub fn start_over() {
+  @current = new_game()
+  pause()
+}
+
 pub fn open_gate() {
   @current.open_gate()
   save()
