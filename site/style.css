@@ -26,6 +26,16 @@ main {
   margin: 0 auto;
   padding: 0.7rem 1rem;
   background: none;
+  color: var(--ink);
+}
+
+h2, h3 { font-family: var(--font-heading); letter-spacing: 0; }
+
+:is(.masthead, .guide, .fixture-buttons) button:not(.primary, [aria-pressed="true"]) {
+  border: 1px solid #cdbb98;
+  background: var(--sheet);
+
+  &:hover { background: white; }
 }
 
 .masthead { grid-column: 1 / -1; display: flex; flex-wrap: wrap; align-items: center; gap: 0.5rem 1rem; }
@@ -44,7 +54,9 @@ main {
 
 @media (max-width: 60rem) {
   main { grid-template-columns: minmax(0, 1fr); padding: 0.6rem; }
+  .masthead { column-gap: 0.6rem; }
   .masthead h1 { font-size: 1.5rem; }
+  .tray { justify-content: space-around; }
   .notebook { contain: none; min-height: 24rem; max-height: 90dvh; }
 }
 

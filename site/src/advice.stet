@@ -71,7 +71,7 @@ fn about_guest(guest: Hen, game: Game) -> Advice {
   whom = if rivals.size > 3 { "{rivals.size} hens" } else { names(rivals) }
   Advice {
     news: "{guest.label} is in the pen, and would squabble with {whom}.",
-    tip: "Hens can settle things harmlessly through the wire. Drag a bath or a dish up to the fence to bring them over.",
+    tip: "Hens can settle things harmlessly through the wire. Drag a bath or a dish up to the fence to bring them over, or open the gate and let them have it out.",
   }
 }
 

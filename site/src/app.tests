@@ -67,3 +67,12 @@ test "starting over asks first" {
   tab.reload()
   expect text_of(tab, ".time") == "Day 1 8:00 am" and not tab.is_visible("Open the gate")
 }
+
+test "the page fits a phone" {
+  tab = open_tab("/")
+  tab.resize(360, 740)
+  for label in ["To night", "Next morning", "Hens", "Diary"] {
+    tab.click(label)
+    expect not tab.overflows_horizontally(css("html"))
+  }
+}

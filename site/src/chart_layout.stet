@@ -1,6 +1,5 @@
 // Works out where each hen and arrow goes on the ranking chart. The chart is centered on x = 0.
 import math { tau }
-import ./rules/encounters { Encounter }
 import ./rules/geometry { Point }
 import ./rules/hens { Hen }
 import ./rules/ranking { Group, Ranking }
@@ -15,7 +14,7 @@ const tier_gap = 26.0
 pub data Node { key hen: Hen, at: Point, is_named_on_left: Bool }
 pub data Ring { center: Point, radius: F64 }
 
-// A distant result skips over a hen who's between the two, so it's drawn faintly.
+// Twelve hens have 66 arrows, so those between distant hens are drawn faintly.
 pub type ArrowKind = circular | close | distant
 
 // `bend` is the control point of the arrow's curve.
@@ -44,7 +43,7 @@ pub fn lay_out(ranking: Ranking) -> Chart {
       winner,
       loser,
       bend: bend_around(bystanders, winner.at, loser.at),
-      kind: kind_of(it, ranking),
+      kind: kind_of(winner, loser, ranking.circle_through(it) is not none),
     }
   })
 
@@ -88,16 +87,9 @@ fn Chart.add_group(edit self, group: Group, center: Point) {
   }
 }
 
-fn kind_of(encounter: Encounter, ranking: Ranking) -> ArrowKind {
-  if ranking.circle_through(encounter) is not none { return :circular }
-  (winner, loser) = (encounter.winner, encounter.loser)
-  has_hen_between = Hen.all.any(hen => {
-    ranking.level(winner) < ranking.level(hen) < ranking.level(loser)
-      and ranking.results.has_beaten(winner, hen)
-      and ranking.results.has_beaten(hen, loser)
-  })
-
-  if has_hen_between { :distant } else { :close }
+fn kind_of(winner: Node, loser: Node, is_in_circle: Bool) -> ArrowKind {
+  if is_in_circle { return :circular }
+  if winner.at.distance_to(loser.at) > 130.0 { :distant } else { :close }
 }
 
 // An arrow that ran behind another hen would seem to come from her. This finds the gentlest curve

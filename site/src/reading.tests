@@ -10,6 +10,7 @@ test "the table counts each hen's wins and eggs" {
   expect tab.texts(css("td.beats")) == ["5", "3", "3", "3", "1", "0", "0"]
   expect tab.texts(css("td.eggs")) == ["1", "1", "1", "1", "1", "1", "0"]
   expect tab.is_visible("in the pen")
+  expect tab.bounding_box(css(".roster table")).width <= tab.bounding_box(css(".roster")).width
 }
 
 test "a hen's page, opened from the chart, says whom she challenges and whom she yields to" {

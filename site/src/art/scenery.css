@@ -7,3 +7,5 @@
 .wire { fill: url(#mesh); stroke: #5c6660; stroke-width: 1.5; stroke-linejoin: round; }
 .post { stroke: #85603a; stroke-width: 7; stroke-linecap: round; }
 .gate { stroke: #b98748; stroke-width: 5; }
+
+.sign { font: italic 700 14px var(--font-heading); text-anchor: middle; fill: #3b2a20; stroke: none; }

@@ -79,6 +79,8 @@ view Hutch() {
     <path class="boards" d="M -36 0 V -80 M 36 0 V -80 M -12 -60 V -96 M 12 -60 V -96"/>
     <path fill="#6a5548" d="M -66 -58 L 0 -104 L 66 -58 v -12 L 0 -118 L -66 -70 z"/>
     <path class="opening" d="M -23 0 V -40 a 23 23 0 0 1 46 0 V 0"/>
+    <rect x="-29" y="-84" width="58" height="17" rx="3" fill="#f6ecd6"/>
+    <text class="sign" y="-71">"Guests"</text>
   </g>
 }
 

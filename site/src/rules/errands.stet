@@ -35,7 +35,7 @@ fn where_to_stroll(bird: Bird, game: Game, edit rng: Rng) -> Point {
     return spot_near(rival.at, 60, yard.run, edit rng)
   }
 
-  roomy_spot(bird.at, 220, game, edit rng)
+  roomy_spot(bird.at.step_toward(yard.run.center(), 130), 240, game, edit rng)
 }
 
 // A guest has all that she needs in her pen, and won't lay until she has moved in.

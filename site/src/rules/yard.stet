@@ -30,7 +30,7 @@ pub fn Kind.allowance(self, newcomers: Int) -> Int {
 pub fn Kind.is_fought_over(self) -> Bool { self is :dish | :bath }
 
 // None is 90, since a screen can't be seen edge on.
-const screen_angles = [0.0, 35.0, 72.0, 108.0, 145.0]
+const screen_angles = [0.0, 32.0, 64.0, 116.0, 148.0]
 
 pub type Turn = Int where 0 <= it < screen_angles.size
 

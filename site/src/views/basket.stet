@@ -32,5 +32,5 @@ const eggs_in_a_row = 6
 // The second row of eggs is heaped behind the first.
 fn spot_in_basket(place: Int) -> Text {
   (row, column) = (place / eggs_in_a_row, place % eggs_in_a_row)
-  "translate({column * 31 - 81 + row * 11} {-12 - row * 24}) rotate({column * 7 - 17})"
+  "translate({column * 31 - 81 + row * 11} {-12 - row * 19}) rotate({column * 7 - 17})"
 }

@@ -19,7 +19,12 @@ pub view RankingChart() {
     aria-label="Who has beaten whom"
   >
     for index, ring in @chart.rings key index {
-      <circle class="ring" cx={ring.center.x} cy={ring.center.y} r={ring.radius + 12.0}/>
+      <circle
+        class="ring"
+        cx={ring.center.x}
+        cy={ring.center.y}
+        r={ring.radius + node_radius + 4.0}
+      />
     }
     for index, arrow in @chart.arrows key index {
       is_hers = @pointed_at == arrow.winner.hen or @pointed_at == arrow.loser.hen
@@ -48,7 +53,9 @@ pub view RankingChart() {
       </g>
     }
   </svg>
-  <p class="legend">"Each arrow points from a winner to the hen she beat."</p>
+  <p class="legend">
+    "Each arrow points from a winner to the hen she beat. Point at a hen to pick out hers."
+  </p>
   <Remarks/>
 }
 

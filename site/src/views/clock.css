@@ -6,7 +6,7 @@
 [aria-pressed="true"] { background: var(--ink); color: var(--sheet); }
 
 @media (max-width: 44rem) {
-  .time { font-size: 1rem; }
+  .time { display: grid; justify-items: end; font-size: 0.9rem; line-height: 1.15; }
   .controls { order: 1; width: 100%; }
   .primary { flex: 1; min-width: 0; }
 }

@@ -17,3 +17,8 @@ text { font-weight: 700; text-anchor: middle; fill: var(--ink); stroke-linejoin:
 
 @keyframes billow { to { scale: 1.35; } }
 @keyframes scatter { from { translate: 0 0; } to { translate: 0 -70px; opacity: 0.2; } }
+
+@media (max-width: 44rem) {
+  .name { font-size: 21px; }
+  .cry { font-size: 32px; }
+}

@@ -52,7 +52,11 @@ fn head_of(hen: Hen) -> Point? {
 view Clash(meeting: Meeting) {
   for witness in meeting.encounter.witnesses key witness.name {
     eye = head_of(witness) else continue
-    <path class="gaze" d="M {eye.x} {eye.y} L {meeting.at.x} {meeting.at.y - 40.0}"/>
+    // She may have wandered behind a screen since she saw it.
+    if play.current.bird(witness) is some(bird)
+        and play.current.yard.is_in_sight(bird.at, meeting.at) {
+      <path class="gaze" d="M {eye.x} {eye.y} L {meeting.at.x} {meeting.at.y - 40.0}"/>
+    }
     <g class="witness" transform={translation(eye.along(meeting.at, 26))}>
       <path class="bubble" d="M -11 0 Q 0 -13 11 0 Q 0 13 -11 0"/>
       <circle r="3.5"/>

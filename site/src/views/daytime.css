@@ -1,4 +1,4 @@
-#yard { display: block; width: 100%; user-select: none; touch-action: none; }
+#yard { display: block; width: 100%; user-select: none; touch-action: pinch-zoom; }
 .paused { --motion: paused; }
 
 .sun { fill: #ffd95a; stroke: #fff2b899; stroke-width: 14; paint-order: stroke; }

@@ -42,11 +42,16 @@ pub view Daytime() {
 view Sky(progress: F64) {
   live elevation = (progress * pi).sin()
 
+  <linearGradient id="low-sun" x2="0" y2="0.55">
+    <stop offset="0" stop-color="#c3b5ec"/>
+    <stop offset="0.55" stop-color="#ffb3b8"/>
+    <stop offset="1" stop-color="#ffd27a"/>
+  </linearGradient>
   <rect width={scenery.width} height="200" fill="#cfe7ee"/>
   <rect
     width={scenery.width}
     height="200"
-    fill="#fbbf8a"
+    fill="url(#low-sun)"
     opacity={max(0.0, 0.9 - @elevation * 1.8)}
   />
   <circle class="sun" cx={300.0 + progress * 540.0} cy={95.0 - @elevation * 62.0} r="19"/>

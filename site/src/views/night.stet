@@ -34,7 +34,7 @@ pub view Night() {
     <text class="headline" x="480" y="80">{words.night_headline(play.current)}</text>
     if not @upsets.is_empty() {
       <text class="caption" x="480" y="114">
-        "The warm end goes to the winners. An arrow is a win that no lineup can fit in."
+        "The warm end goes to the winners. Arrows show the wins that circle back."
       </text>
     }
     <path class="pole" d="M -10 {roost_height(-10) + 6.0} L 1010 {roost_height(1010) + 6.0}"/>

@@ -17,7 +17,8 @@ pub view Notebook() {
     >
       view label(item) { {item.label} }
     </tabs.Tabs>
-    <tabs.Panel id="notebook">
+    // The key makes each page of the notebook open at its top.
+    <tabs.Panel id="notebook" key={reading.studied?.hen.name else reading.section.name}>
       match reading.section {
         :ranking => <RankingChart/>
         :hens => if reading.studied is some(bird) { <Profile bird={bird}/> } else { <Roster/> }

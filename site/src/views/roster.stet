@@ -23,10 +23,10 @@ fn row_for(bird: Bird, game: Game) -> Row {
 
 pub view Roster() {
   live columns = [
-    data_table.column("hen", "Hen", sortable: false),
-    data_table.column("today", "Today", sortable: false),
-    data_table.column("beats", "Beats", numeric: true, cell_class: "beats"),
-    data_table.column("eggs", "Eggs", numeric: true, cell_class: "eggs"),
+    data_table.column("hen", "Hen", sortable: false, width: 116),
+    data_table.column("today", "Today", sortable: false, width: 100),
+    data_table.column("beats", "Beats", width: 66, numeric: true, cell_class: "beats"),
+    data_table.column("eggs", "Eggs", width: 62, numeric: true, cell_class: "eggs"),
   ]
   live rows = play.current.birds.map(bird => row_for(bird, play.current))
   live table = data_table.table(@rows, row => row.hen.name, @columns, is_paged: false)
