@@ -13,7 +13,7 @@ pub fn for_game(game: Game) -> Advice {
   if game.day == 1 {
     return Advice {
       news: "Six hens, and everyone knows her place. Can you make it twelve?",
-      tip: "A hen lays once she's fed, bathed and unruffled, and a full basket brings a new hen. Press Play, drag things about, and click a hen to hear what she thinks.",
+      tip: "A hen lays once she's fed, bathed and at peace, and a full basket brings a new hen. Press Play, drag things about, and click a hen to hear what she thinks.",
     }
   }
 
@@ -81,7 +81,7 @@ fn about_quarrel(game: Game) -> Advice? {
   if not game.society.results.have_met(hen, rival) {
     return Advice {
       news: "{hen.label} and {rival.label} have yet to settle who's boss.",
-      tip: "A squabble ruffles both hens, and they'll each need a turn on a perch to preen.",
+      tip: "Neither will lay until they have, and a squabble will cost each of them a turn on a perch.",
     }
   }
 

@@ -16,8 +16,9 @@ test "a newcomer is announced, introduced at the fence and let in to a yard that
   expect tab.count(css(".node")) == 7 and text_of(tab, ".basket p") == "0 of 6 eggs today"
   for label in ["Add dust bath", "Add perch", "Open the gate", "To night"] { tab.click(label) }
   expect tab.texts(css("#night .name")).has("Olive") and not tab.is_visible("Open the gate")
-  expect text_of(tab, ".basket p") == "6 of 7 eggs today" and text_of(tab, ".complaint") == "hungry"
-  expect text_of(tab, ".guide strong") == "Olive didn't lay."
+  expect text_of(tab, ".basket p") == "4 of 7 eggs today" and tab.count(css(".no-egg")) == 3
+  expect tab.count(css(".grudge")) == 2 and tab.count(css(".complaint", text: "at odds")) == 2
+  expect text_of(tab, ".guide strong") == "Juniper, Button and Olive didn't lay."
   expect text_of(tab, ".guide p").ends_with("There's a spare dish in the shed.")
 }
 

@@ -16,15 +16,20 @@ pub fn time_of_day(minute: Int) -> Text {
 
 expect [0, 359, 360, 840].map(time_of_day) == ["6:00 am", "11:50 am", "12:00 pm", "8:00 pm"]
 
-pub table complaint(need: Need) -> Str {
+table complaint(need: Need) -> Str {
   :food => "hungry"
   :bath => "no bath"
   :calm => "ruffled"
 }
 
-pub fn why_no_egg(bird: Bird) -> List<Text> {
-  if bird.needs().is_empty() { return ["too late"] }
-  bird.needs().map(need => "{complaint(need)}")
+fn complaints(bird: Bird, game: Game) -> List<Text> {
+  unmet = bird.needs().map(need => "{complaint(need)}")
+  if game.is_at_peace(bird.hen) { unmet } else { unmet + ["at odds"] }
+}
+
+pub fn why_no_egg(bird: Bird, game: Game) -> List<Text> {
+  reasons = complaints(bird, game)
+  if reasons.is_empty() { ["too late"] } else { reasons }
 }
 
 pub fn night_headline(game: Game) -> Text {
@@ -72,7 +77,8 @@ fn meeting(it: Meeting) -> Text {
 pub fn condition(bird: Bird, game: Game) -> Text {
   if bird.is_guest { return "in the pen" }
   if game.eggs.has_laid(bird.hen, game.day) { return "has laid" }
-  if bird.needs().is_empty() { "content" } else { bird.needs().map(complaint).join(", ") }
+  reasons = complaints(bird, game)
+  if reasons.is_empty() { "content" } else { reasons.join(", ") }
 }
 
 pub table fighting_style(style: Style) -> Str {

@@ -10,7 +10,7 @@ pub fn choose(bird: Bird, game: Game, edit rng: Rng) -> Errand {
   if errand_for_need(bird, game) is some(errand) { return errand }
   if bird.needs().first() is some(need) { return queue_for(need.met_by, bird, game, edit rng) }
 
-  if not game.eggs.has_laid(bird.hen, game.day) {
+  if not game.eggs.has_laid(bird.hen, game.day) and game.is_at_peace(bird.hen) {
     return Errand { purpose: :lay, to: yard.coop_door, minutes: 18 }
   }
 
@@ -29,9 +29,10 @@ fn queue_for(kind: Kind, bird: Bird, game: Game, edit rng: Rng) -> Errand {
   Errand { purpose: :wait, to: spot, minutes: 5 }
 }
 
-// A hen with time on her hands often goes to have a look at one that she's at odds with.
+// She seeks out a flockmate that she's at odds with, and now and then goes to look at a guest.
 fn where_to_stroll(bird: Bird, game: Game, edit rng: Rng) -> Point {
-  if rng.chance(0.4) and nearest_rival(bird, game) is some(rival) {
+  is_keen = not game.is_at_peace(bird.hen) or rng.chance(0.4)
+  if is_keen and nearest_rival(bird, game) is some(rival) {
     return spot_near(rival.at, 60, yard.run, edit rng)
   }
 
@@ -46,8 +47,7 @@ fn pace_the_fence(guest: Bird, game: Game, edit rng: Rng) -> Errand {
 
 fn nearest_rival(bird: Bird, game: Game) -> Bird? {
   rivals = game.rivals_of(bird.hen).filter_map(hen => game.bird(hen))
-  in_sight = rivals.filter(it => not it.is_indoors() and game.yard.is_in_sight(bird.at, it.at))
-  in_sight.min_by(rival => bird.at.distance_to(rival.at).to_int_clamped())
+  rivals.min_by(rival => (rival.is_guest, bird.at.distance_to(rival.at).to_int_clamped()))
 }
 
 fn errand_for_need(bird: Bird, game: Game) -> Errand? {

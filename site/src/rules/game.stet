@@ -59,6 +59,11 @@ pub fn Game.rivals_of(self, hen: Hen) -> List<Hen> {
   @birds.map(bird => bird.hen).filter(other => @society.are_at_odds(hen, other))
 }
 
+// Whether she's getting along with all of the flock. A guest beyond the fence doesn't trouble her.
+pub fn Game.is_at_peace(self, hen: Hen) -> Bool {
+  not @flock().any(other => @society.are_at_odds(hen, other))
+}
+
 pub fn Game.bird(self, hen: Hen) -> Bird? { @birds.get(Int(hen)) }
 
 pub fn Game.fixture_of(self, bird: Bird) -> Fixture? { @yard.get(try bird.errand.fixture) }

@@ -139,3 +139,12 @@ test "a save that breaks a rule is refused" {
 
   expect read_saved(text) is not none and read_saved(text.replace(honest, forged)) is none
 }
+
+test "a hen who wants for nothing still won't lay while she's at odds with a flockmate" {
+  var game = morning_after(Game(1))
+  (game.birds[0].eaten, game.birds[0].bathed) = (bird.full_meal, bird.full_bath)
+  is_gate_opened = each(false, true)
+  if is_gate_opened { game.open_gate() }
+  game.pass_minute()
+  expect (game.birds[0].errand.purpose == :lay) == not is_gate_opened
+}

@@ -55,7 +55,7 @@ pub view Night() {
 
 // A hen who has a score to settle in the coop sits up, glaring.
 view Sleeper(bird: Bird, at: Point, scale: F64) {
-  live is_awake = play.current.rivals_of(bird.hen).any(rival => rival != play.current.guest())
+  live is_awake = not play.current.is_at_peace(bird.hen)
 
   <g transform="{translation(at)} scale({-scale} {scale})">
     <Figure
@@ -66,7 +66,7 @@ view Sleeper(bird: Bird, at: Point, scale: F64) {
   </g>
   <text class="name" x={at.x} y={at.y + 42.0} font-size={10.0 + scale * 6.0}>{bird.hen.label}</text>
   if @is_awake {
-    <text class="grudge" x={at.x} y={at.y + 62.0}>"at odds"</text>
+    <text class="grudge" x={at.x - 20.0 * scale} y={at.y - 76.0 * scale}>"Hmph!"</text>
   }
   <g class="nest" transform="translate({at.x} 535)">
     <ellipse class="bedding" cy="18" rx="30" ry="10"/>
@@ -74,8 +74,8 @@ view Sleeper(bird: Bird, at: Point, scale: F64) {
       <g transform="scale(1.45)"><Egg hen={bird.hen}/></g>
     } else {
       <path class="no-egg" transform="scale(1.45)" d={egg_outline}/>
-      for line, complaint in words.why_no_egg(bird) key line {
-        <text class="complaint" y={54 + line * 19}>{complaint}</text>
+      for line, complaint in words.why_no_egg(bird, play.current) key line {
+        <text class="complaint" y={48 + line * 17}>{complaint}</text>
       }
     }
   </g>
