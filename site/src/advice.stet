@@ -39,9 +39,10 @@ fn at_night(game: Game) -> Advice {
     }
   }
 
+  squabbles = game.squabbles.with_noun("squabble", "squabbles")
   Advice {
     news: "Twelve hens, and twelve eggs of twelve colors.",
-    tip: "That's the whole flock. Keep them as long as you like, or start over from Help and see how differently the politics turn out.",
+    tip: "In {game.day} days you've had {game.eggs.laid.size} eggs and {squabbles}. Keep the flock as long as you like, or start over from Help and try for a gentler history.",
   }
 }
 

@@ -1,5 +1,6 @@
 import test_tabs { css }
 import ./driving { olive_meets_duchess, open_game, text_of }
+import ./rules/bird { Bird }
 import ./rules/society { Occasion, Society }
 
 test "a newcomer is announced, introduced at the fence and let in to a yard that has too little"
@@ -38,4 +39,16 @@ test "empty nests are explained by what was left in the shed" {
   game.put_away(game.yard.all_of(:bath)[0].id)
   game.finish_day()
   expect for_game(game).tip == "The day ran out. There's a spare dust bath in the shed."
+}
+
+test "the ending adds up the days, eggs and squabbles" with test_tabs {
+  var game = Game { ..olive_meets_duchess(), day: 9, minute: 840 }
+  game.birds = Hen.all.map(hen => Bird.asleep(hen, 0))
+  game.eggs.lay(:ruby, 8)
+  for hen in Hen.all { game.eggs.lay(hen, 9) }
+  tab = open_game(game)
+  expect text_of(tab, ".headline") == "A perfect dozen!"
+  expect text_of(tab, ".guide p").starts_with("In 9 days you've had 13 eggs and 1 squabble.")
+  tab.click("Next morning")
+  expect text_of(tab, ".basket p") == "0 of 12 eggs today" and not tab.is_visible("Open the gate")
 }

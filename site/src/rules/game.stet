@@ -19,7 +19,8 @@ pub const founders = 6
 pub const bedtime = 750
 pub const nightfall = 840
 
-// `birds` is in the order of `Hen.all`.
+// `birds` is in the order of `Hen.all`. The diary is today's, and `squabbles` counts the whole
+// game's.
 pub data Game {
   seed: Int,
   day: Int = 1,
@@ -29,6 +30,7 @@ pub data Game {
   society: Society,
   eggs: Eggs = Eggs(),
   diary: List<Entry> = [],
+  squabbles: Int = 0,
 }
 
 pub Game is Json
@@ -87,6 +89,7 @@ pub fn Game.pass_minute(edit self) {
 }
 
 pub fn Game.note(edit self, happening: Happening) {
+  if happening.is_squabble() { @squabbles += 1 }
   @diary.push(Entry { minute: @minute, happening })
 }
 
