@@ -66,7 +66,6 @@ pub fn press_key(fixture: Fixture, event: KeyEvent) {
     "ArrowDown" => nudge(fixture, Point(0, 20))
     "t" | "T" => play.turn(fixture.id)
     "Delete" | "Backspace" => play.put_away(fixture.id)
-    "Enter" | " " => choose(fixture.id)
     "Escape" => if @grip is none { choose(none) } else { cancel_drag() }
     else => return
   }

@@ -73,6 +73,16 @@ test "a screen can be placed, moved, turned and put away by the keyboard" {
   tab.click("Turn")
   expect saved_game(tab).yard.get(placed.id)
     == Fixture { ..placed, at: placed.at - Point(20, 40), turn: 4 }
-  tab.press_in(css("#fixture-5"), "delete")
+  tab.press("delete")
   expect text_of(tab, "#spare-screen") == "1 spare" and not tab.is_visible("Turn")
+}
+
+test "tabbing to a fixture chooses it, and clicking the grass lets it go" {
+  tab = open_tab("/")
+  tab.focus(css("#fixture-1"))
+  expect tab.is_visible("Put away") and tab.count(css(".reach")) == 1
+  point(tab, 700, 600)
+  tab.pointer_down()
+  tab.pointer_up()
+  expect not tab.is_visible("Put away")
 }

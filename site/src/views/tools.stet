@@ -51,6 +51,7 @@ pub view Handles() {
       aria-label="{fixture.kind.label}, which the arrow keys move"
       on.pointerdown={arranging.grab(fixture, event)}
       on.pointermove={}
+      on.focus={arranging.choose(fixture.id)}
       on.keydown={arranging.press_key(fixture, event)}
     />
   }
@@ -76,6 +77,7 @@ pub view FixtureButtons(fixture: Fixture) {
   <div
     class="fixture-buttons"
     class.over={@is_over}
+    on.keydown={arranging.press_key(fixture, event)}
     style.--x="{fixture.at.x / scenery.width * 100.0}%"
     style.top="{@y / scenery.height * 100.0}%"
   >
