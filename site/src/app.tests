@@ -76,3 +76,9 @@ test "the page fits a phone" {
     expect not tab.overflows_horizontally(css("html"))
   }
 }
+
+test "the page stands up to random use" {
+  tab = open_tab("/")
+  tab.set_frame_rate(4)
+  tab.run_random_steps(40)
+}

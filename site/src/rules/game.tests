@@ -148,3 +148,49 @@ test "a hen who wants for nothing still won't lay while she's at odds with a flo
   game.pass_minute()
   expect (game.birds[0].errand.purpose == :lay) == not is_gate_opened
 }
+
+type Step = place(Kind, u8, u8) | move(u8, u8, u8) | put_away(u8) | open_gate | wait(u8)
+
+fn spot(x: u8, y: u8) -> Point { Point(50.0 + F64(x) * 3.0, 235.0 + F64(y) * 1.5) }
+
+test "whatever the keeper does, hens learn only by being there, and lay once a day" (
+  seed: u8,
+  steps: [Step; 12],
+) {
+  set_time_limit(120s)
+  var game = Game(seed)
+  game.birds = Hen.all[..8].map(hen => Bird.asleep(hen, 0)) + [Bird.guest(:pearl)]
+  for step in steps {
+    match step {
+      :place(kind, x, y) => _ = game.place(kind, spot(x, y))
+      :move(id, x, y) => game.move(id % 8, spot(x, y))
+      :put_away(id) => game.put_away(id % 8)
+      :open_gate => game.open_gate()
+      :wait(minutes) => for _ in 0..minutes { check_a_minute(edit game) }
+    }
+
+    for _ in 0..60 { check_a_minute(edit game) }
+  }
+}
+
+fn check_a_minute(edit game: Game) {
+  game.begin_next_day()
+  before = copy game.society
+  game.pass_minute()
+  expect game.diary.count(entry => entry.happening is :laid(_)) == game.basket().size
+  if game.is_night() {
+    expect game.birds.all(it => it.is_indoors() and it.errand.purpose == :sleep)
+  }
+
+  for it in game.birds {
+    expect game.society.memory_of(it.hen) == before.memory_of(it.hen) or was_at_a_meeting(it, game)
+  }
+}
+
+fn was_at_a_meeting(it: Bird, game: Game) -> Bool {
+  game.diary.any(entry => {
+    :met(meeting) = entry.happening else return false
+    could_see = not it.is_indoors() and game.yard.is_in_sight(it.at, meeting.at)
+    entry.minute == game.minute and (meeting.encounter.involves(it.hen) or could_see)
+  })
+}

@@ -36,6 +36,12 @@ pub fn Society.opinion(self, hen: Hen, other: Hen) -> Opinion {
 
 pub fn Society.stance(self, hen: Hen, other: Hen) -> Stance { @opinion(hen, other).stance }
 
+// However two flocks' histories differ, a hen with the same memory in both acts alike in both.
+pub proof fn memory_alone_decides(one: Society, another: Society, hen: Hen, other: Hen) {
+  require identical(one.memory_of(hen), another.memory_of(hen))
+  claim one.stance(hen, other) == another.stance(hen, other)
+}
+
 pub fn Society.are_at_odds(self, one: Hen, other: Hen) -> Bool {
   one != other and @stance(one, other) == :challenges and @stance(other, one) == :challenges
 }
