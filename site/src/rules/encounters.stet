@@ -21,6 +21,7 @@ pub fn Encounter.is_between(self, one: Hen, other: Hen) -> Bool {
 
 // The latest encounter of each pair, with the oldest first.
 pub type Ledger { pub readonly encounters: List<Encounter> }
+  // allow(slow-guard): Twelve hens make only 66 pairs.
   claim every one in @encounters {
     every other in @encounters {
       if one.is_between(other.winner, other.loser) { one == other }

@@ -15,7 +15,7 @@ pub data Occasion {
 // `results` is the keeper's record, which the chart is drawn from. No hen can consult it.
 pub type Society { pub readonly results: Ledger, memories: List<Memory> }
   claim @memories.size == Hen.all.size
-  claim every hen: Hen { @memories[Int(hen)].owner == hen }
+  claim every at, memory in @memories { Int(memory.owner) == at }
 
 pub Society is Json
 
