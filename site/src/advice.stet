@@ -82,7 +82,7 @@ fn about_quarrel(game: Game) -> Advice? {
   if not game.society.results.have_met(hen, rival) {
     return Advice {
       news: "{hen.label} and {rival.label} have yet to settle who's boss.",
-      tip: "Neither will lay until they have, and a squabble will cost each of them a turn on a perch.",
+      tip: "Hens don't lay while they're at odds, and a squabble will cost each of them a turn on a perch.",
     }
   }
 

@@ -89,7 +89,7 @@ fn Chart.add_group(edit self, group: Group, center: Point) {
 
 fn kind_of(winner: Node, loser: Node, is_in_circle: Bool) -> ArrowKind {
   if is_in_circle { return :circular }
-  if winner.at.distance_to(loser.at) > 130.0 { :distant } else { :close }
+  if winner.at.distance_to(loser.at) > 120.0 { :distant } else { :close }
 }
 
 // An arrow that ran behind another hen would seem to come from her. This finds the gentlest curve

@@ -75,7 +75,7 @@ view Clash(meeting: Meeting) {
 
 view Flurry(at: Point, loser: Hen) {
   <g class="hen-{loser.name}" transform={translation(at)}>
-    for x in [-48, -18, 14, 46] { <circle class="dust" cx={x} cy="-6" r="17"/> }
+    for x in [-48, -18, 14, 46] { <circle class="dust" cx={x} cy="-10" r="14"/> }
     for angle in [-75, -35, 10, 45, 80] {
       <g transform="translate(0 -35) rotate({angle})">
         <path class="feather" d="M 0 0 q -8 -10 0 -20 q 8 10 0 20 v 4"/>

@@ -33,6 +33,9 @@ pub view Profile(bird: Bird) {
       </p>
     </div>
   }
+  if not play.current.is_night() and not play.current.yard.all_of(:screen).is_empty() {
+    <p class="hint">"The shade in the yard is what screens hide from her."</p>
+  }
   <Opinions hen={bird.hen} stance={:challenges} heading="She challenges"/>
   <Opinions hen={bird.hen} stance={:yields} heading="She yields to"/>
 }
