@@ -45,3 +45,10 @@ pub fn olive_meets_duchess() -> Game {
   game.pass_minute()
   game
 }
+
+// The numbers in an attribute such as a path or a transform.
+pub fn numbers_in(tab: BrowserTab, target: Str, attribute: Str) -> List<F64> {
+  text = tab.attribute(target, attribute) else panic("there's no such attribute")
+  spaced = text.replace("(", " ").replace(")", " ")
+  spaced.words().list().filter_map(word => word.to_float())
+}

@@ -41,3 +41,12 @@ test "a hen's page shows her ruffled feathers, and shades what she can't see" {
   tab.click("All hens")
   expect tab.count(css(".blind-spot")) == 0
 }
+
+test "a hen's meters show how much she has eaten and bathed" {
+  var game = olive_meets_duchess()
+  (game.birds[3].eaten, game.birds[3].bathed) = (70, 10)
+  tab = open_game(game)
+  tab.click("Ruby")
+  expect tab.value(css("progress[max='100']")) == "70"
+    and tab.value(css("progress[max='50']")) == "10"
+}

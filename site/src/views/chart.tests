@@ -1,4 +1,5 @@
 import test_tabs { css, open_tab, role }
+import ../driving { numbers_in }
 
 with test_tabs
 
@@ -18,4 +19,15 @@ test "pointing at a hen picks out her five arrows" {
   tab = open_tab("/")
   tab.hover(css(".node", text: "Ruby"))
   expect tab.count(css(".lit")) == 5 and tab.count(css(".dimmed")) == 10
+}
+
+test "an arrow starts at its winner, and has its head at her loser" {
+  tab = open_tab("/")
+  for (winner, loser) in [("Pepper", "Ruby"), ("Duchess", "Button")] {
+    path = numbers_in(tab, role(:img, "{winner} over {loser}"), "d")
+    for (name, end) in [(winner, Point(path[0], path[1])), (loser, Point(path[8], path[9]))] {
+      center = numbers_in(tab, css(".node", text: name), "transform")
+      expect end.distance_to(Point(center[0], center[1])) < 23.0
+    }
+  }
 }

@@ -1,5 +1,5 @@
 import test_tabs { css, open_tab }
-import ../driving { open_game, text_of }
+import ../driving { numbers_in, open_game, text_of }
 import ../rules/game { Game }
 
 with test_tabs
@@ -22,4 +22,15 @@ test "an empty nest says what its hen went without" {
   tab.click("To night")
   expect tab.texts(css(".complaint")) == List.filled(6, "no bath")
   expect tab.count(css(".nest .shell")) == 0 and text_of(tab, ".headline") == "6 empty nests"
+}
+
+test "the arrow runs from Pepper back to Ruby, and each egg is its own hen's" {
+  tab = open_tab("/")
+  tab.click("To night")
+  path = numbers_in(tab, css(".upset"), "d")
+  expect path[0].is_near(numbers_in(tab, css("#night .name", text: "Pepper"), "x")[0], 20)
+  expect path[6].is_near(numbers_in(tab, css("#night .name", text: "Ruby"), "x")[0], 20)
+  for place, name in tab.texts(css("#night .name")) {
+    expect tab.count(css(":nth-child({place + 1} of .nest) .hen-{name.lower_ascii()}")) == 1
+  }
 }
