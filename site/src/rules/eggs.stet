@@ -6,7 +6,7 @@ pub data Egg { hen: Hen, day: Int }
 
 // No hen has two eggs from the same day.
 pub type Eggs { pub readonly laid: List<Egg> }
-  // allow(slow-guard): A game ends after a few hundred eggs, and a year of it has under 5,000.
+  // allow(slow-guard): Settling the flock takes some 150 eggs, and 365 days give under 5,000.
   claim every later in 0..@laid.size {
     every earlier in 0..later {
       @laid[earlier].hen != @laid[later].hen or @laid[earlier].day != @laid[later].day

@@ -12,7 +12,7 @@ pub data Occasion {
   luck: Luck = 0,
 }
 
-// `results` is the keeper's record, which the chart is drawn from. No hen can consult it.
+// `results` is the keeper's record, which the chart is drawn from. No hen's stance uses it.
 pub type Society { pub readonly results: Ledger, memories: List<Memory> }
   claim @memories.size == Hen.all.size
   claim every at, memory in @memories { Int(memory.owner) == at }
