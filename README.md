@@ -37,7 +37,7 @@ You start with six hens. A full basket brings another, and the aim is a dozen eg
 
 **The chart shows circles honestly, and doesn't force them into a ladder.**
 
-- Proved: the record has one result for each pair that has settled anything. Every winner is ranked
+- Proved: the record never holds two different results for the same pair. Every winner is ranked
   above the hen she beat, unless a real chain of wins leads back to her, and then the two are level.
 - Only tested: grouping those levels into rows and rings, drawing an arrow for each result, and the
   circles that are spelled out under the chart.
