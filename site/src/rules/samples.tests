@@ -1,4 +1,5 @@
 // Helpers that several files of tests share.
+import random
 import ./encounters { Encounter, Ledger }
 import ./hens { Hen }
 
@@ -10,4 +11,41 @@ pub fn results_of(pairs: [(Hen, Hen)]) -> Ledger {
   }
 
   results
+}
+
+// The results of a flock of twelve, which a generated list of pairs is too short to reach. Results
+// drawn freely would nearly always tie all the hens into one ring, so they're free only within a
+// class, and a better class beats a worse one.
+pub fn large_flock(seed: Int) -> Ledger {
+  var rng = random.new(seed), pairs = List<(Hen, Hen)>()
+  class_count = rng.between(1, 4)
+  classes = Hen.all.map(_ => rng.below(class_count))
+  share_met = [0.4, 0.8, 1.0][rng.below(3)]
+  for count, one in Hen.all {
+    for other in Hen.all[..count] {
+      if not rng.chance(share_met) { continue }
+      lead = classes[Int(one)] - classes[Int(other)]
+      one_wins = if lead == 0 { rng.chance(0.5) } else { lead > 0 }
+      pairs.push(if one_wins { (one, other) } else { (other, one) })
+    }
+  }
+
+  rng.shuffle(edit pairs)
+  results_of(pairs)
+}
+
+// A slow model of who leads to whom, which shares no code with the ranking. For each two hens, it
+// has the fewest wins that lead from the first to the second, if any do.
+pub fn fewest_wins(results: Ledger) -> Map<(Hen, Hen), Int> {
+  var wins = Map.of(results.encounters, it => ((it.winner, it.loser), 1))
+  for via in Hen.all {
+    for from in Hen.all {
+      for to in Hen.all {
+        (some(there), some(onward)) = (wins.get((from, via)), wins.get((via, to))) else continue
+        wins[(from, to)] = min(there + onward, wins.get((from, to)) else Int.max_value())
+      }
+    }
+  }
+
+  wins
 }

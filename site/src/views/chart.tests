@@ -1,5 +1,11 @@
-import test_tabs { css, open_tab, role }
-import ../driving { numbers_in }
+import test_tabs { BrowserTab, css, open_tab, role }
+import ../driving { numbers_in, open_game, saved_game }
+import ../rules/bird { Bird }
+import ../rules/encounters { Ledger }
+import ../rules/game { Game }
+import ../rules/samples { fewest_wins, large_flock, results_of }
+import ../rules/saves { Save }
+import ../rules/society { Society }
 
 with test_tabs
 
@@ -30,4 +36,98 @@ test "an arrow starts at its winner, and has its head at her loser" {
       expect end.distance_to(Point(center[0], center[1])) < 23.0
     }
   }
+}
+
+fn open_dozen(results: Ledger) -> BrowserTab {
+  var save = Save { ..Save(Game(1)), birds: Hen.all.map(hen => Bird.asleep(hen, 0)) }
+  save.set_results(results.encounters)
+  open_game(save.game())
+}
+
+test "twelve hens have all 66 arrows, and a ring for each tangle" {
+  results = Society.settled(Hen.all).results
+  tab = open_dozen(results)
+  expect tab.count(css(".arrow")) == 66 and tab.count(css(".ring")) == 3
+  expect_chart_of(results, tab)
+  expect tab.texts(css(".remarks li")) == [
+    "A circle: Duchess beats Hazel, who beats Cocoa, who beats Duchess.",
+    "A circle: Marigold beats Pepper, who beats Ruby, who beats Marigold.",
+    "A circle: Marigold beats Pepper, who beats Pearl, who beats Ruby, who beats Marigold.",
+    "A circle: Marigold beats Pepper, who beats Damson, who beats Marigold.",
+    "A circle: Marigold beats Pepper, who beats Damson, who beats Ruby, who beats Marigold.",
+    "There are more circles than these, in the rings above.",
+  ]
+}
+
+test "up to five circles are spelled out, and the page owns up to any more" {
+  thirds = Hen.all[2..2 + each(0..=6)]
+  pairs = thirds.flat_map(hen => [(Hen.marigold, hen), (hen, Hen.duchess)])
+  tab = open_dozen(results_of(pairs + [(:duchess, :marigold)]))
+  var expected =
+    thirds.map(hen => "A circle: Duchess beats Marigold, who beats {hen.label}, who beats Duchess.")
+  if thirds.size == 6 {
+    expected[5] = "There are more circles than these, in the rings above."
+  }
+
+  expect tab.texts(css(".remarks .circle")) == expected
+}
+
+test "the charts of large flocks of many shapes are drawn in full" {
+  results = large_flock(each(0..10))
+  expect_chart_of(results, open_dozen(results))
+}
+
+test "the chart keeps up as a large flock sorts itself out" {
+  tab = open_dozen(Ledger())
+  expect_chart_of(Ledger(), tab)
+  for _ in 0..3 {
+    for label in ["To night", "Next morning"] { tab.click(label) }
+    expect_chart_of(saved_game(tab).society.results, tab)
+  }
+
+  expect tab.count(css(".arrow")) > 50
+}
+
+// Reads the whole drawing back, and compares it with the results.
+fn expect_chart_of(results: Ledger, tab: BrowserTab) {
+  wins = fewest_wins(results)
+  hens = Hen.all.filter(hen => results.encounters.any(it => it.winner == hen or it.loser == hen))
+  expect tab.count(css(".node")) == hens.size
+  places = Map.of(hens, hen => (hen, place_of(hen, tab)))
+
+  // Two hens share a ring exactly when each leads to the other, and no ring is empty.
+  rings = List.filled_by(tab.count(css(".ring")), index => hens_in_ring(index, places, tab))
+  expect rings.all(ring => ring.size >= 3)
+  for one in hens {
+    for other in hens {
+      are_circled = wins.has((one, other)) and wins.has((other, one))
+      expect rings.count(ring => ring.has(one) and ring.has(other)) == Int(are_circled)
+    }
+  }
+
+  expect tab.count(css(".arrow")) == results.encounters.size
+  for it in results.encounters {
+    arrow = css(".arrow[aria-label='{it.winner.label} over {it.loser.label}']")
+    path = numbers_in(tab, arrow, "d")
+    expect Point(path[0], path[1]).distance_to(places[it.winner]) < 23.0
+    for end in [Point(path[4], path[5]), Point(path[8], path[9])] {
+      expect end.distance_to(places[it.loser]) < 23.0
+    }
+
+    is_on_a_circle = wins.has((it.loser, it.winner))
+    expect (tab.attribute(arrow, "class") == "arrow arrow-circular") == is_on_a_circle
+    expect is_on_a_circle or places[it.winner].y < places[it.loser].y
+  }
+}
+
+fn place_of(hen: Hen, tab: BrowserTab) -> Point {
+  numbers = numbers_in(tab, css(".node", text: hen.label), "transform")
+  Point(numbers[0], numbers[1])
+}
+
+fn hens_in_ring(index: Int, places: Map<Hen, Point>, tab: BrowserTab) -> List<Hen> {
+  ring = css(":nth-child({index + 1} of .ring)")
+  center = Point(numbers_in(tab, ring, "cx")[0], numbers_in(tab, ring, "cy")[0])
+  radius = numbers_in(tab, ring, "r")[0]
+  places.keys().filter(hen => places[hen].distance_to(center) < radius)
 }
