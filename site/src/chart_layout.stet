@@ -29,6 +29,14 @@ pub data Chart {
 }
 
 pub fn lay_out(ranking: Ranking) -> Chart {
+  // Each result has its own arrow, the right way round, and there are no others.
+  claim result.arrows.size == ranking.results.encounters.size
+  claim every at, it in ranking.results.encounters {
+    result.arrows[at].winner.hen == it.winner
+      and result.arrows[at].loser.hen == it.loser
+      and (result.arrows[at].kind == :circular) == (ranking.circle_through(it) is not none)
+  }
+
   var chart = Chart {}
 
   // Roosting order goes from winner to loser, so a ring's arrows run clockwise.

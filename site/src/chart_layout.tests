@@ -1,4 +1,4 @@
-import ./rules/samples { results_of }
+import ./rules/samples { large_flock, results_of }
 import ./rules/society { Society }
 
 test "every result has an arrow, which points down unless it's in a ring" (
@@ -19,8 +19,12 @@ fn is_on(ring: Ring, node: Node) -> Bool {
   node.at.distance_to(ring.center).is_near(ring.radius, 0.01)
 }
 
-test "no hen overlaps another, or the chart's edge" (pairs: List<(Hen, Hen)>) {
-  chart = lay_out(Ranking(results_of(pairs)))
+test "no hen overlaps another, or the chart's edge" (pairs: List<(Hen, Hen)>, seed: u16) {
+  expect_no_overlap(lay_out(Ranking(results_of(pairs))))
+  expect_no_overlap(lay_out(Ranking(large_flock(seed))))
+}
+
+fn expect_no_overlap(chart: Chart) {
   for count, node in chart.nodes {
     expect node.at.x.abs() + node_radius < chart.width / 2.0
     expect node_radius < node.at.y < chart.height - node_radius

@@ -91,20 +91,50 @@ proof fn never_climbs(ranking: Ranking, chain: [Hen], end: Int) {
   }
 }
 
+// Each hen has beaten the next, and the last has beaten the first.
+spec fn is_circle(results: Ledger, circle: [Hen]) -> Bool {
+  circle.size > 0
+    and is_chain(results, circle, circle[0], circle[circle.size - 1])
+    and results.has_beaten(circle[circle.size - 1], circle[0])
+}
+
+// The winner is ranked above the loser, or else they share one of these circles.
+spec fn Ranking.is_explained(self, encounter: Encounter, circles: [Chain]) -> Bool {
+  @level(encounter.winner) < @level(encounter.loser)
+    or any circle in circles { circle.has(encounter.winner) and circle.has(encounter.loser) }
+}
+
 // The shortest circle through each result that's on one. Each is listed once, from its senior hen.
 pub fn Ranking.circles(self) -> List<Chain> {
+  // No circle is made up, and none is left out that a result needs.
+  claim every circle in result { is_circle(@results, circle) }
+  claim every it in @results.encounters { @is_explained(it, result) }
+
   var circles = List<Chain>()
-  for encounter in @results.encounters {
-    circle = from_senior_hen(@circle_through(encounter) else continue)
+  for done, encounter in @results.encounters {
+    invariant every circle in circles { is_circle(@results, circle) }
+    invariant every it in @results.encounters[..done] { @is_explained(it, circles) }
+
+    proof overrules_no_result(self, encounter)
+    chain = @circle_through(encounter) else continue
+    start = place_of_senior_hen(chain)
+    circle = chain[start..] + chain[..start]
+    proof may_start_anywhere(@results, chain, start)
+    prove circle.has(encounter.winner) and circle.has(encounter.loser)
     if not circles.has(circle) { circles.push(circle) }
   }
 
   circles.sorted_by(circle => circle.map(hen => Int(hen)))
 }
 
-fn from_senior_hen(circle: [Hen]) -> Chain {
-  start = circle.find_where(hen => circle.all(other => Int(hen) <= Int(other))) else return []
-  circle[start..] + circle[..start]
+fn place_of_senior_hen(circle: [Hen]) -> Size {
+  circle.find_where(hen => circle.all(other => Int(hen) <= Int(other)))
+    else panic("a circle has hens in it")
+}
+
+proof fn may_start_anywhere(results: Ledger, circle: [Hen], start: Int) {
+  require is_circle(results, circle) and 0 <= start < circle.size
+  claim is_circle(results, circle[start..] + circle[..start])
 }
 
 // One hen by herself, or all the hens who are tied together by circles.

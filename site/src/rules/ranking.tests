@@ -1,4 +1,4 @@
-import ./samples { results_of }
+import ./samples { fewest_wins, large_flock, results_of }
 
 test "a ladder has a hen on each level, and no circle" {
   ranking = Ranking(results_of([(:ruby, :duchess), (:button, :ruby)]))
@@ -41,6 +41,50 @@ test "the tiers hold each hen once, and a winner is higher or in the loser's cir
       expect rows[winner_row + 1..].any(row => row.has(it.loser))
     } else {
       expect tiers.any(tier => tier.any(group => group.has(it.winner) and group.has(it.loser)))
+    }
+  }
+}
+
+test "two circles are both listed, and kept apart" {
+  ranking = Ranking(results_of([
+    (:olive, :juniper), (:juniper, :button), (:button, :olive),
+    (:ruby, :marigold), (:pepper, :ruby), (:marigold, :pepper),
+  ]))
+  expect ranking.circles() == [[:marigold, :pepper, :ruby], [:juniper, :button, :olive]]
+  expect ranking.tiers() == [[[:marigold, :pepper, :ruby], [:juniper, :button, :olive]]]
+}
+
+test "a large flock's circles are the shortest through each result, each listed once" (seed: u16) {
+  results = large_flock(seed)
+  wins = fewest_wins(results)
+  circles = Ranking(results).circles()
+  expect Set.of(circles).size == circles.size
+  expect circles.all(circle => circle[1..].all(hen => Int(circle[0]) < Int(hen)))
+  for it in results.encounters {
+    through_it = circles.filter(circle => {
+      any at, hen in circle {
+        hen == it.winner and circle[(at + 1) % circle.size] == it.loser
+      }
+    })
+
+    expect through_it.map(circle => circle.size - 1).min() == wins.get((it.loser, it.winner))
+  }
+}
+
+test "a large flock's groups are just the hens who lead to each other" (seed: u16) {
+  results = large_flock(seed)
+  wins = fewest_wins(results)
+  tiers = Ranking(results).tiers()
+  for hen in Hen.all.filter(hen => results.encounters.any(it => it.involves(hen))) {
+    hers = Hen.all.filter(it => it == hen or (wins.has((hen, it)) and wins.has((it, hen))))
+    expect tiers.flat_map(tier => tier.filter(group => group.has(hen))) == [hers]
+  }
+
+  // Nobody leads to a hen on a higher row.
+  rows = tiers.map(tier => tier.flat_map(group => group))
+  for count, row in rows {
+    for higher in rows[..count].flat_map(it => it) {
+      expect row.all(hen => not wins.has((hen, higher)))
     }
   }
 }

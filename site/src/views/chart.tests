@@ -94,6 +94,8 @@ fn expect_chart_of(results: Ledger, tab: BrowserTab) {
   hens = Hen.all.filter(hen => results.encounters.any(it => it.winner == hen or it.loser == hen))
   expect tab.count(css(".node")) == hens.size
   places = Map.of(hens, hen => (hen, place_of(hen, tab)))
+  [left, top, width, height] = numbers_in(tab, css("#chart"), "viewBox") else panic("no frame")
+  expect places.all((_, at) => left < at.x < left + width and top < at.y < top + height)
 
   // Two hens share a ring exactly when each leads to the other, and no ring is empty.
   rings = List.filled_by(tab.count(css(".ring")), index => hens_in_ring(index, places, tab))
