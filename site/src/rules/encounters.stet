@@ -28,11 +28,24 @@ pub type Ledger { pub readonly encounters: List<Encounter> }
     }
   }
 
+  // A copy would be drawn twice, and counted as two wins.
+  // allow(slow-guard): Twelve hens make only 66 pairs.
+  claim every later in 0..@encounters.size {
+    every earlier in 0..later { @encounters[earlier] != @encounters[later] }
+  }
+
 pub Ledger is Json
 
 pub fn Ledger.new() -> Ledger { Ledger { encounters: [] } }
 
+// This is `before` with one encounter added as its latest, in place of any between the same pair.
+pub spec fn Ledger.follows(self, before: Ledger, added: Encounter) -> Bool {
+  @encounters
+    == before.encounters.filter(it => not it.is_between(added.winner, added.loser)) + [added]
+}
+
 pub fn Ledger.record(edit self, encounter: Encounter) {
+  claim @follows(old self, encounter)
   claim @encounters.has(encounter)
   claim every kept in @encounters { kept == encounter or (old @encounters).has(kept) }
 

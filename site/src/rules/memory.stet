@@ -36,7 +36,7 @@ pub fn Memory.new(owner: Hen) -> Memory { Memory { owner, known: Ledger() } }
 pub fn Memory.notice(edit self, encounter: Encounter) {
   claim @owner == old @owner
   claim if encounter.involves(@owner) or encounter.witnesses.has(@owner) {
-    @known.encounters.has(encounter)
+    @known.encounters.has(encounter) and @known.follows(old @known, encounter)
   } else {
     identical(self, old self)
   }

@@ -44,8 +44,50 @@ pub fn Save.set_results(edit self, results: [Encounter]) {
   }
 }
 
-test "a save that's left alone is the same game" {
+fn first_night() -> Game {
   var game = Game(1)
   game.finish_day()
-  expect Save(game).load() == game
+  game
+}
+
+expect Save(first_night()).load() == first_night()
+
+// Has Button beat Duchess, in place of the other way round.
+fn SavedLedger.upset(edit self) {
+  @encounters.retain(it => not it.is_between(:button, :duchess))
+  @encounters.push(Encounter { winner: :button, loser: :duchess })
+}
+
+test "a save loads only if the record and both hens agree on who won" {
+  var save = Save(first_night())
+  is_upset = [each(false, true), each(false, true), each(false, true)]
+  if is_upset[0] { save.society.results.upset() }
+  if is_upset[1] { save.society.memories[Int(Hen.button)].known.upset() }
+  if is_upset[2] { save.society.memories[Int(Hen.duchess)].known.upset() }
+  expect (save.load() is not none) == is_upset.all(it => it == is_upset[0])
+}
+
+test "a save is refused if the record or a hen has lost a result, or has it twice" {
+  var save = Save(first_night())
+  edit ledger = if each(false, true) {
+    save.society.results
+  } else {
+    save.society.memories[0].known
+  }
+
+  if each(false, true) {
+    ledger.encounters.remove(0)
+  } else {
+    ledger.encounters.push(ledger.encounters[0])
+  }
+
+  expect save.load() is none
+}
+
+test "a hen may remember watching a result that's been overturned, but not two who never met" {
+  var save = Save(first_night())
+  winner = each(Hen.button, Hen.olive)
+  seen = Encounter { winner, loser: :duchess, witnesses: [:ruby] }
+  save.society.memories[Int(Hen.ruby)].known.encounters.push(seen)
+  expect (save.load() is not none) == (winner == :button)
 }

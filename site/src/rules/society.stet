@@ -17,6 +17,27 @@ pub type Society { pub readonly results: Ledger, memories: List<Memory> }
   claim @memories.size == Hen.all.size
   claim every at, memory in @memories { Int(memory.owner) == at }
 
+  // Both hens of each result on the record remember it.
+  // allow(slow-guard): Twelve hens make only 66 pairs.
+  claim every memory in @memories {
+    every it in @results.encounters {
+      if it.involves(memory.owner) { memory.known.encounters.has(it) }
+    }
+  }
+
+  // The record has all that a hen remembers doing. What she only watched may have been overturned
+  // since, behind her back, but those two did meet.
+  // allow(slow-guard): Twelve hens make only 66 pairs.
+  claim every memory in @memories {
+    every it in memory.known.encounters {
+      if it.involves(memory.owner) {
+        @results.encounters.has(it)
+      } else {
+        @results.have_met(it.winner, it.loser)
+      }
+    }
+  }
+
 pub Society is Json
 
 pub fn Society.new() -> Society {
@@ -34,7 +55,12 @@ pub fn Society.opinion(self, hen: Hen, other: Hen) -> Opinion {
   @memory_of(hen).opinion_of(other)
 }
 
-pub fn Society.stance(self, hen: Hen, other: Hen) -> Stance { @opinion(hen, other).stance }
+pub fn Society.stance(self, hen: Hen, other: Hen) -> Stance {
+  // The chart never has an arrow from a hen to one that she yields to.
+  claim if @results.has_beaten(hen, other) { result == :challenges }
+
+  @opinion(hen, other).stance
+}
 
 // However two flocks' histories differ, a hen with the same memory in both acts alike in both.
 pub proof fn memory_alone_decides(one: Society, another: Society, hen: Hen, other: Hen) {
@@ -44,6 +70,10 @@ pub proof fn memory_alone_decides(one: Society, another: Society, hen: Hen, othe
 
 pub fn Society.are_at_odds(self, one: Hen, other: Hen) -> Bool {
   one != other and @stance(one, other) == :challenges and @stance(other, one) == :challenges
+}
+
+spec fn gains_at_most(before: Ledger, now: Ledger, news: Encounter?) -> Bool {
+  now == before or (news is some(encounter) and now.follows(before, encounter))
 }
 
 // Returns none if both hens yield, since that settles nothing.
@@ -68,6 +98,29 @@ pub fn Society.meet(edit self, first: Hen, second: Hen, occasion: Occasion) -> E
       or occasion.onlookers.has(hen)
       or identical(@memory_of(hen), before.memory_of(hen))
   }
+
+  // Both hens remember who won. A contest is the latest memory of both, and of each onlooker.
+  claim if result is some(it) {
+    @memory_of(first).known.has_beaten(it.winner, it.loser)
+      and @memory_of(second).known.has_beaten(it.winner, it.loser)
+      and it.day == occasion.day
+      and it.witnesses == (if it.manner == :gave_way { [] } else { occasion.onlookers })
+  }
+
+  claim if result is some(it) and it.manner != :gave_way {
+    every hen: Hen {
+      if hen == first or hen == second or occasion.onlookers.has(hen) {
+        @memory_of(hen).known.follows(before.memory_of(hen).known, it)
+      }
+    }
+  }
+
+  // Nothing else is learned, forgotten or put out of order, by a hen or by the keeper.
+  claim every hen: Hen {
+    gains_at_most(before.memory_of(hen).known, @memory_of(hen).known, result)
+  }
+
+  claim gains_at_most(before.results, @results, result)
 
   encounter = try @outcome(first, second, occasion)
   is_routine =
