@@ -1,6 +1,8 @@
 import test_tabs { css }
 import ./driving { olive_meets_duchess, open_game, text_of }
 import ./rules/bird { Bird }
+import ./rules/eggs { Egg }
+import ./rules/saves { Save }
 import ./rules/society { Occasion, Society }
 
 test "a newcomer is announced, introduced at the fence and let in to a yard that has too little"
@@ -24,12 +26,11 @@ test "a newcomer is announced, introduced at the fence and let in to a yard that
 }
 
 test "a rematch is put down to the hen who lost last time" {
-  var game = Game(1)
-  game.society = Society.settled([:marigold, :pepper])
-  game.birds = game.birds[1..4]
-  _ = game.society.meet(:pepper, :ruby, Occasion {})
-  _ = game.society.meet(:ruby, :marigold, Occasion { onlookers: [:pepper] })
-  expect for_game(game).news == "Pepper saw Marigold lose, and wants a rematch."
+  var save = Save(Game(1)), society = Society.settled(Hen.all[..6].filter(hen => hen != :ruby))
+  for hen in [Hen.duchess, :pepper, :juniper, :button] { _ = society.meet(hen, :ruby, Occasion {}) }
+  _ = society.meet(:ruby, :marigold, Occasion { onlookers: [:pepper] })
+  save.set_society(society)
+  expect for_game(save.game()).news == "Pepper saw Marigold lose, and wants a rematch."
 }
 
 expect for_game(olive_meets_duchess()).news == "Olive and Marigold have yet to settle who's boss."
@@ -42,11 +43,10 @@ test "empty nests are explained by what was left in the shed" {
 }
 
 test "the ending adds up the days, eggs and squabbles" with test_tabs {
-  var game = Game { ..olive_meets_duchess(), day: 9, minute: 840 }
-  game.birds = Hen.all.map(hen => Bird.asleep(hen, 0))
-  game.eggs.lay(:ruby, 8)
-  for hen in Hen.all { game.eggs.lay(hen, 9) }
-  tab = open_game(game)
+  var save = Save { ..Save(olive_meets_duchess()), day: 9, minute: 840 }
+  save.birds = Hen.all.map(hen => Bird.asleep(hen, 0))
+  save.eggs.laid = [Egg { hen: :ruby, day: 8 }] + Hen.all.map(hen => Egg { hen, day: 9 })
+  tab = open_game(save.game())
   expect text_of(tab, ".headline") == "A perfect dozen!"
   expect text_of(tab, ".guide p").starts_with("In 9 days you've had 13 eggs and 1 squabble.")
   tab.click("Next morning")

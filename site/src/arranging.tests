@@ -1,6 +1,7 @@
 import test_tabs { BrowserTab, css, open_blank_tab, open_tab, wait }
 import ./driving { open_game, saved_game, text_of }
 import ./rules/game { Game }
+import ./rules/saves { Save }
 
 with test_tabs
 
@@ -53,7 +54,7 @@ test "a touch that's interrupted puts it back too" {
 }
 
 test "a drag that night falls on is over by morning" {
-  tab = open_game(Game { ..Game(1), minute: 820 })
+  tab = open_game(Save { ..Save(Game(1)), minute: 820 }.game())
   tab.click("Play")
   hold_bath_by_dishes(tab)
   wait(2s)

@@ -5,6 +5,7 @@ import ./rules/bird { Bird, Errand }
 import ./rules/game { Game, read_saved }
 import ./rules/geometry { Point }
 import ./rules/hens { Hen }
+import ./rules/saves { game_with }
 
 pub fn open_game(game: Game) -> BrowserTab {
   tab = open_blank_tab()
@@ -26,22 +27,18 @@ pub fn text_of(tab: BrowserTab, selector: Str) -> Text {
 // Olive has just run into Duchess. Marigold is in plain view, Pepper is behind a screen, and the
 // rest are still in the coop.
 pub fn olive_meets_duchess() -> Game {
-  var game = Game(1)
-  game.birds = Hen.all[..7].map(hen => Bird.asleep(hen, 60))
-  _ = game.place(:screen, Point(600, 400))
+  var birds = Hen.all[..7].map(hen => Bird.asleep(hen, 60))
   for (hen, at) in [
     (Hen.duchess, Point(300, 400)),
     (Hen.olive, Point(400, 400)),
     (Hen.marigold, Point(60, 600)),
     (Hen.pepper, Point(750, 400)),
   ] {
-    game.birds[Int(hen)] = Bird {
-      hen,
-      at,
-      errand: Errand { purpose: :scratch, to: at, minutes: 9 },
-    }
+    birds[Int(hen)] = Bird { hen, at, errand: Errand { purpose: :scratch, to: at, minutes: 9 } }
   }
 
+  var game = game_with(birds)
+  _ = game.place(:screen, Point(600, 400))
   game.pass_minute()
   game
 }

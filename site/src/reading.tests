@@ -1,5 +1,6 @@
 import test_tabs { css, open_tab }
 import ./driving { olive_meets_duchess, open_game, text_of }
+import ./rules/saves { Save }
 import ./rules/society { Occasion }
 
 with test_tabs
@@ -21,11 +22,12 @@ test "a hen's page, opened from the chart, says whom she challenges and whom she
 }
 
 test "only the hen who saw a squabble draws a conclusion from it" {
-  var game = olive_meets_duchess()
-  _ = game.society.meet(:olive, :juniper, Occasion { day: 1, onlookers: each([], [Hen.button]) })
-  tab = open_game(game)
+  var save = Save(olive_meets_duchess()), society = copy olive_meets_duchess().society
+  _ = society.meet(:olive, :juniper, Occasion { day: 1, onlookers: each([], [Hen.button]) })
+  save.set_society(society)
+  tab = open_game(save.game())
   tab.click("Button")
-  if game.society.results.encounters.last()?.witnesses == [Hen.button] {
+  if society.results.encounters.last()?.witnesses == [Hen.button] {
     expect tab.texts(css(".stance-yields small")).last()
       == "“I saw her beat Juniper on day 1, and Juniper has beaten me.”"
   } else {
@@ -43,9 +45,9 @@ test "a hen's page shows her ruffled feathers, and shades what she can't see" {
 }
 
 test "a hen's meters show how much she has eaten and bathed" {
-  var game = olive_meets_duchess()
-  (game.birds[3].eaten, game.birds[3].bathed) = (70, 10)
-  tab = open_game(game)
+  var save = Save(olive_meets_duchess())
+  (save.birds[3].eaten, save.birds[3].bathed) = (70, 10)
+  tab = open_game(save.game())
   tab.click("Ruby")
   expect tab.value(css("progress[max='100']")) == "70"
     and tab.value(css("progress[max='50']")) == "10"

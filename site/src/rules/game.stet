@@ -2,11 +2,11 @@
 import json { Json }
 import random
 import ./bird { Bird, Errand }
-import ./diary { Entry, Happening }
+import ./diary { Cause, Entry, Happening, Meeting }
 import ./eggs { Eggs }
 import ./errands
 import ./geometry { Point }
-import ./hens { Hen }
+import ./hens { Hen, Luck, most_luck }
 import ./meetings
 import ./ranking { Ranking }
 import ./roost
@@ -19,34 +19,35 @@ pub const founders = 6
 pub const bedtime = 750
 pub const nightfall = 840
 
-// `birds` is in the order of `Hen.all`. The diary is today's, and `squabbles` counts the whole
-// game's.
-pub data Game {
+// The diary is today's, and `squabbles` counts the whole game's.
+pub type Game {
   seed: Int,
-  day: Int = 1,
-  minute: Int = 0,
-  birds: List<Bird> = [],
-  yard: Yard,
-  society: Society,
-  eggs: Eggs = Eggs(),
-  diary: List<Entry> = [],
-  squabbles: Int = 0,
+  pub readonly day: Int = 1,
+  pub readonly minute: Int = 0,
+  pub readonly birds: List<Bird> = [],
+  pub yard: Yard,
+  pub readonly society: Society,
+  pub readonly eggs: Eggs = Eggs(),
+  pub readonly diary: List<Entry> = [],
+  pub readonly squabbles: Int = 0,
 }
+  claim @day >= 1 and @minute >= 0 and @birds.size >= founders
+
+  // Each hen is here once, in the order of `Hen.all`. Only the latest newcomer can be in the pen.
+  claim every at, bird in @birds {
+    Int(bird.hen) == at and (not bird.is_guest or (at >= founders and at == @birds.size - 1))
+  }
 
 pub Game is Json
 
-// Reads a saved game. The claims of its parts are checked as it's read, so a save that has two eggs
-// from a hen in a day, or a memory of something that she never saw, is refused.
-pub fn read_saved(text: Str) -> Game? {
-  game = try json.try_decode<Game>(text)
-  is_in_order = Hen.all.starts_with(game.birds.map(bird => bird.hen))
-  if is_in_order and game.flock().size >= founders and game.minute >= 0 { game } else { none }
-}
+// Reads a saved game, and refuses one that breaks a claim of Game or of any of its parts.
+pub fn read_saved(text: Str) -> Game? { json.try_decode<Game>(text) }
 
 pub fn Game.new(seed: Int) -> Game {
   flock = Hen.all[..founders]
   society = Society.settled(flock)
-  Game { seed, birds: waking(flock, society), yard: Yard.as_found(), society }
+  lineup = roost.lineup(Ranking(society.results), flock)
+  Game { seed, birds: flock.map(hen => waking(hen, lineup)), yard: Yard.as_found(), society }
 }
 
 pub fn Game.flock(self) -> List<Hen> {
@@ -85,10 +86,29 @@ pub fn Game.pass_minute(edit self) {
     @carry_on(index, edit rng)
   }
 
-  meetings.hold_all(edit self, edit rng)
+  @hold_meetings(edit rng)
 }
 
-pub fn Game.note(edit self, happening: Happening) {
+pub fn Game.hold_meetings(edit self, edit rng: random.Rng) {
+  for second in 0..@birds.size {
+    for first in 0..second {
+      cause = meetings.cause_to_meet(@birds[first], @birds[second], self) else continue
+      @hold_meeting(first, second, cause, rng.between(-most_luck, most_luck))
+    }
+  }
+}
+
+fn Game.hold_meeting(edit self, first: Int, second: Int, cause: Cause, luck: Luck) {
+  (one, other) = (@birds[first], @birds[second])
+  occasion = meetings.occasion_for(one, other, self, luck)
+  encounter = @society.meet(one.hen, other.hen, occasion) else return
+  meeting = Meeting { encounter, cause, at: one.at.halfway_to(other.at) }
+  meetings.react(edit @birds[first], meeting)
+  meetings.react(edit @birds[second], meeting)
+  @note(:met(meeting))
+}
+
+fn Game.note(edit self, happening: Happening) {
   if happening.is_squabble() { @squabbles += 1 }
   @diary.push(Entry { minute: @minute, happening })
 }
@@ -122,20 +142,21 @@ pub fn Game.next_arrival(self) -> Hen? {
 pub fn Game.begin_next_day(edit self) {
   if not @is_night() { return }
   arrival = @next_arrival()
-  guest = if arrival is none { @guest() } else { arrival }
+  lineup = roost.lineup(Ranking(@society.results), @flock())
   @day += 1
   @minute = 0
   @diary.clear()
-  @birds = waking(@flock(), @society)
-  if guest is some(hen) { @birds.push(Bird.guest(hen)) }
-  if arrival is some(hen) { @note(:arrived(hen)) }
+  @birds = @birds.map(it => if it.is_guest { Bird.guest(it.hen) } else { waking(it.hen, lineup) })
+  if arrival is some(hen) {
+    @birds.push(Bird.guest(hen))
+    @note(:arrived(hen))
+  }
 }
 
 // The hens leave the coop in the order that they roosted, so the top hen has first pick.
-fn waking(flock: [Hen], society: Society) -> List<Bird> {
-  lineup = roost.lineup(Ranking(society.results), flock)
-  birds = List.filled_by(lineup.size, place => Bird.asleep(lineup[place], place * 9))
-  birds.sorted_by(bird => Int(bird.hen))
+fn waking(hen: Hen, lineup: [Hen]) -> Bird {
+  place = lineup.find(hen) else panic("each hen of the flock has a place on the roost")
+  Bird.asleep(hen, place * 9)
 }
 
 pub fn Game.can_open_gate(self) -> Bool { @guest() is not none and @minute < bedtime }

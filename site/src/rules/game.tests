@@ -1,3 +1,5 @@
+import ./saves { game_with }
+
 test "six hens are easy to keep" {
   var game = Game(each(0..20))
   game.finish_day()
@@ -158,8 +160,8 @@ test "whatever the keeper does, hens learn only by being there, and lay once a d
   steps: [Step; 12],
 ) {
   set_time_limit(120s)
-  var game = Game(seed)
-  game.birds = Hen.all[..8].map(hen => Bird.asleep(hen, 0)) + [Bird.guest(:pearl)]
+  var game =
+    game_with(Hen.all[..8].map(hen => Bird.asleep(hen, 0)) + [Bird.guest(:pearl)], seed: seed)
   for step in steps {
     match step {
       :place(kind, x, y) => _ = game.place(kind, spot(x, y))

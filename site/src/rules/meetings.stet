@@ -1,10 +1,9 @@
 // Finds the hens who have run into each other, and acts out what their memories decide.
-import random { Rng }
 import ./bird { Bird, Errand }
 import ./diary { Cause, Meeting }
 import ./game { Game }
 import ./geometry { Point }
-import ./hens { Hen, most_luck }
+import ./hens { Hen, Luck }
 import ./society { Occasion }
 import ./yard
 
@@ -15,16 +14,7 @@ const notice_range = 190.0
 const winner_ruffle = 30
 const loser_ruffle = 60
 
-pub fn hold_all(edit game: Game, edit rng: Rng) {
-  for second in 0..game.birds.size {
-    for first in 0..second {
-      cause = cause_to_meet(game.birds[first], game.birds[second], game) else continue
-      hold(edit game, first, second, cause, edit rng)
-    }
-  }
-}
-
-fn cause_to_meet(one: Bird, other: Bird, game: Game) -> Cause? {
+pub fn cause_to_meet(one: Bird, other: Bird, game: Game) -> Cause? {
   if not one.errand.purpose.is_exposed or not other.errand.purpose.is_exposed { return none }
   is_clash = are_clashing(one, other, game)
   is_near = one.at.distance_to(other.at) < notice_range and game.yard.is_in_sight(one.at, other.at)
@@ -40,21 +30,14 @@ fn are_clashing(one: Bird, other: Bird, game: Game) -> Bool {
   game.yard.are_rivals(hers, theirs)
 }
 
-fn hold(edit game: Game, first: Int, second: Int, cause: Cause, edit rng: Rng) {
-  (one, other) = (game.birds[first], game.birds[second])
+pub fn occasion_for(one: Bird, other: Bird, game: Game, luck: Luck) -> Occasion {
   at = one.at.halfway_to(other.at)
-  occasion = Occasion {
+  Occasion {
     day: game.day,
     onlookers: who_can_see(at, game).filter(hen => hen != one.hen and hen != other.hen),
     is_through_fence: one.is_guest or other.is_guest,
-    luck: rng.between(-most_luck, most_luck),
+    luck,
   }
-
-  encounter = game.society.meet(one.hen, other.hen, occasion) else return
-  meeting = Meeting { encounter, cause, at }
-  react(edit game.birds[first], meeting)
-  react(edit game.birds[second], meeting)
-  game.note(:met(meeting))
 }
 
 fn who_can_see(spot: Point, game: Game) -> List<Hen> {
@@ -63,7 +46,7 @@ fn who_can_see(spot: Point, game: Game) -> List<Hen> {
     .map(bird => bird.hen)
 }
 
-fn react(edit bird: Bird, meeting: Meeting) {
+pub fn react(edit bird: Bird, meeting: Meeting) {
   has_lost = meeting.encounter.loser == bird.hen
   face_to_face = bird.bounds().nearest_to(meeting.at.along(bird.at, 30))
   bird.face(meeting.at)

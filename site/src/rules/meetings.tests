@@ -1,43 +1,51 @@
 import random
+import ./saves { Save }
 import ./society { Society }
 import ./yard { Yard }
 
-// The first few hens, who are strangers, standing at these points in an empty yard.
+// The first few hens, who are strangers, standing at these points in an empty yard. The rest are in
+// the coop.
 fn standing_at(points: [Point]) -> Game {
-  var game = Game { seed: 0, yard: Yard(), society: Society() }
+  var save = Save { ..Save(Game(0)), yard: Yard() }
+  save.set_results([])
   for index, at in points {
-    game.birds.push(Bird { hen: Hen.all[index], at, errand: Errand { purpose: :scratch, to: at } })
+    save.birds[index] = Bird {
+      hen: Hen.all[index],
+      at,
+      errand: Errand { purpose: :scratch, to: at },
+    }
   }
 
-  game
+  save.game()
 }
 
 fn let_them_meet(edit game: Game) {
   var rng = random.new(0)
-  hold_all(edit game, edit rng)
+  game.hold_meetings(edit rng)
 }
 
 // Duchess and Marigold, who know their places, each eating from her own dish.
 fn at_two_dishes() -> Game {
-  var game = standing_at([Point(200, 400), Point(500, 400)])
-  game.society = Society.settled([:duchess, :marigold])
-  for edit bird in game.birds {
-    bird.errand = Errand { purpose: :eat, to: bird.at, fixture: game.yard.place(:dish, bird.at) }
+  var save = Save(standing_at([Point(200, 400), Point(500, 400)]))
+  save.set_society(Society.settled([:duchess, :marigold]))
+  for edit bird in save.birds[..2] {
+    bird.errand = Errand { purpose: :eat, to: bird.at, fixture: save.yard.place(:dish, bird.at) }
   }
 
-  game
+  save.game()
 }
 
 test "a squabble is seen across the yard, but not from behind a screen or in the coop" {
-  var game =
-    standing_at([Point(300, 400), Point(400, 400), Point(750, 400), Point(60, 600), yard.coop_door])
-  game.birds[4].errand.purpose = :lay
+  points = [Point(300, 400), Point(400, 400), Point(750, 400), Point(60, 600), yard.coop_door]
+  var save = Save(standing_at(points))
+  save.birds[4].errand.purpose = :lay
+  var game = save.game()
   _ = game.yard.place(:screen, Point(600, 400))
   let_them_meet(edit game)
   expect game.society.results.encounters.map(it => it.witnesses) == [[:ruby]]
   expect game.birds.map(bird => game.society.memory_of(bird.hen).known.encounters.size)
-    == [1, 1, 0, 1, 0]
-  expect game.birds.map(bird => bird.ruffle) == [30, 60, 0, 0, 0]
+    == [1, 1, 0, 1, 0, 0]
+  expect game.birds.map(bird => bird.ruffle) == [30, 60, 0, 0, 0, 0]
 }
 
 test "strangers with a screen between them don't meet" {
@@ -50,12 +58,12 @@ test "strangers with a screen between them don't meet" {
 test "a hen drives a lesser one from a dish in her sight, and nobody is ruffled" {
   var game = at_two_dishes()
   let_them_meet(edit game)
-  expect game.birds.map(bird => (bird.errand.purpose, bird.ruffle)) == [(:eat, 0), (:flee, 0)]
+  expect game.birds[..2].map(bird => (bird.errand.purpose, bird.ruffle)) == [(:eat, 0), (:flee, 0)]
 }
 
 test "a screen lets them both eat" {
   var game = at_two_dishes()
   _ = game.yard.place(:screen, Point(350, 400))
   let_them_meet(edit game)
-  expect game.birds.all(bird => bird.errand.purpose == :eat)
+  expect game.birds[..2].all(bird => bird.errand.purpose == :eat)
 }

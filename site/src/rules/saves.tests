@@ -6,11 +6,12 @@ import ./eggs { Egg }
 import ./encounters { Encounter }
 import ./game { Game, read_saved }
 import ./hens { Hen }
+import ./society { Society }
 import ./yard { Yard }
 
 pub data SavedLedger { encounters: List<Encounter> }
 pub data SavedMemory { owner: Hen, known: SavedLedger }
-pub data SavedSociety { results: SavedLedger, memories: List<SavedMemory> }
+pub data SavedSociety is Json { results: SavedLedger, memories: List<SavedMemory> }
 pub data SavedEggs { laid: List<Egg> }
 
 pub data Save {
@@ -35,6 +36,13 @@ pub fn Save.new(game: Game) -> Save {
 pub fn Save.load(self) -> Game? { read_saved(json.encode(self)) }
 
 pub fn Save.game(self) -> Game { @load() else panic("this save breaks a rule") }
+
+// The first morning, with these birds in place of the usual six.
+pub fn game_with(birds: [Bird], seed: Int = 1) -> Game { Save { ..Save(Game(seed)), birds }.game() }
+
+pub fn Save.set_society(edit self, society: Society) {
+  @society = json.try_decode<SavedSociety>(json.encode(society)) else panic("the layouts differ")
+}
 
 // Makes these the flock's whole history, as if nobody had watched.
 pub fn Save.set_results(edit self, results: [Encounter]) {
@@ -90,4 +98,17 @@ test "a hen may remember watching a result that's been overturned, but not two w
   seen = Encounter { winner, loser: :duchess, witnesses: [:ruby] }
   save.society.memories[Int(Hen.ruby)].known.encounters.push(seen)
   expect (save.load() is not none) == (winner == :button)
+}
+
+test "a save is refused unless the hen in the pen is the latest newcomer" {
+  (count, guest) = each((8, 7), (8, 6), (8, 0), (6, 5))
+  var save = Save { ..Save(Game(1)), birds: Hen.all[..count].map(hen => Bird.asleep(hen, 0)) }
+  save.birds[guest].is_guest = true
+  expect (save.load() is not none) == (guest == 7)
+}
+
+test "a save is refused if a founder is missing, or its clock is before the first dawn" {
+  save = Save(Game(1))
+  expect Save { ..save, birds: save.birds[..5] }.load() is none
+  expect Save { ..save, day: 0 }.load() is none and Save { ..save, minute: -1 }.load() is none
 }
