@@ -1,6 +1,7 @@
 import test_tabs { css }
 import ./driving { olive_meets_duchess, open_game, text_of }
 import ./rules/bird { Bird }
+import ./rules/diary { Entry }
 import ./rules/eggs { Egg }
 import ./rules/saves { Save }
 import ./rules/society { Occasion, Society }
@@ -46,6 +47,7 @@ test "the ending adds up the days, eggs and squabbles" with test_tabs {
   var save = Save { ..Save(olive_meets_duchess()), day: 9, minute: 840 }
   save.birds = Hen.all.map(hen => Bird.asleep(hen, 0))
   save.eggs.laid = [Egg { hen: :ruby, day: 8 }] + Hen.all.map(hen => Egg { hen, day: 9 })
+  save.diary += Hen.all.map(hen => Entry { minute: 600, happening: :laid(hen) })
   tab = open_game(save.game())
   expect text_of(tab, ".headline") == "A perfect dozen!"
   expect text_of(tab, ".guide p").starts_with("In 9 days you've had 13 eggs and 1 squabble.")

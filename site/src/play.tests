@@ -1,5 +1,8 @@
+import json
 import test_tabs { open_blank_tab, open_tab, wait }
 import ./driving { text_of }
+import ./rules/eggs { Egg }
+import ./rules/saves { Save, first_night }
 
 with test_tabs
 
@@ -28,4 +31,14 @@ test "a save that can't be read gives a new game" {
   tab.store(:local, "game", "feathers")
   tab.visit("/")
   expect text_of(tab, ".time") == "Day 1 8:00 am"
+}
+
+test "a save with a forged egg gives a new game" {
+  var forged = Save(first_night())
+  forged.eggs.laid.push(each(Egg { hen: :damson, day: 1 }, Egg { hen: :ruby, day: 2 }))
+  tab = open_blank_tab()
+  tab.store(:local, "game", json.encode(forged))
+  tab.visit("/")
+  expect text_of(tab, ".time") == "Day 1 8:00 am"
+  expect text_of(tab, ".basket p") == "0 of 6 eggs today"
 }

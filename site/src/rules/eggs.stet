@@ -29,6 +29,7 @@ pub fn Eggs.lay(edit self, hen: Hen, day: Int) {
 // The hens whose eggs are in a day's basket, in the order that they laid.
 pub fn Eggs.basket(self, day: Int) -> List<Hen> {
   claim every hen: Hen { result.has(hen) == @has_laid(hen, day) }
+  claim result.all_distinct(hen => hen)
 
   @laid.filter(egg => egg.day == day).map(egg => egg.hen)
 }

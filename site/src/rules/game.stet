@@ -38,6 +38,26 @@ pub type Game {
     Int(bird.hen) == at and (not bird.is_guest or (at >= founders and at == @birds.size - 1))
   }
 
+  // Every egg is from a hen of the flock, on a day that has come.
+  claim every egg in @eggs.laid {
+    Int(egg.hen) < @birds.size and not @birds[Int(egg.hen)].is_guest and 1 <= egg.day <= @day
+  }
+
+  // Today's eggs are just those that the diary saw laid, so it has no hen laying twice.
+  // allow(slow-guard): There are only twelve hens.
+  claim every hen in Hen.all {
+    @diary.count(entry => entry.happening == :laid(hen)) == Int(@eggs.has_laid(hen, @day))
+  }
+
+  // No hen goes to the nest from the pen, or for a second egg.
+  // allow(slow-guard): There are only twelve hens.
+  claim every bird in @birds {
+    if bird.errand.purpose == :lay { not bird.is_guest and not @eggs.has_laid(bird.hen, @day) }
+  }
+
+  // No egg is ever lost, or put down to another hen or day.
+  claim every method { (old @eggs.laid).is_prefix_of(@eggs.laid) }
+
 pub Game is Json
 
 // Reads a saved game, and refuses one that breaks a claim of Game or of any of its parts.
@@ -71,7 +91,15 @@ pub fn Game.bird(self, hen: Hen) -> Bird? { @birds.get(Int(hen)) }
 
 pub fn Game.fixture_of(self, bird: Bird) -> Fixture? { @yard.get(try bird.errand.fixture) }
 
-pub fn Game.basket(self) -> List<Hen> { @eggs.basket(@day) }
+pub fn Game.basket(self) -> List<Hen> {
+  claim every hen: Hen { result.has(hen) == @eggs.has_laid(hen, @day) }
+
+  // The page can never say "7 of 6 eggs".
+  claim result.all(hen => @flock().has(hen)) and result.size <= @flock().size
+
+  proof pigeonhole(@eggs.basket(@day), hen => hen, @flock())
+  @eggs.basket(@day)
+}
 
 pub fn Game.is_basket_full(self) -> Bool { @flock().all(hen => @eggs.has_laid(hen, @day)) }
 
@@ -109,6 +137,8 @@ fn Game.hold_meeting(edit self, first: Int, second: Int, cause: Cause, luck: Luc
 }
 
 fn Game.note(edit self, happening: Happening) {
+  proved require happening is not :laid(_)  // That's for lay_egg, which adds the egg too.
+
   if happening.is_squabble() { @squabbles += 1 }
   @diary.push(Entry { minute: @minute, happening })
 }
@@ -118,16 +148,22 @@ fn Game.carry_on(edit self, index: Int, edit rng: random.Rng) {
   bird = @birds[index]
   is_laying = bird.errand.purpose == :lay
   if is_laying and not bird.has_finished() { return }
-  if is_laying {
-    @eggs.lay(bird.hen, @day)
-    @note(:laid(bird.hen))
-  }
+  if is_laying { @lay_egg(index) }
 
   if @minute >= bedtime {
     @birds[index].errand = Errand { purpose: :sleep, to: bird.door() }
   } else if bird.has_finished() {
     @birds[index].errand = errands.choose(bird, self, edit rng)
   }
+}
+
+fn Game.lay_egg(edit self, index: Int) {
+  proved require 0 <= index < @birds.size and @birds[index].errand.purpose == :lay
+
+  hen = @birds[index].hen
+  @eggs.lay(hen, @day)
+  @birds[index].drop_errand()
+  @diary.push(Entry { minute: @minute, happening: :laid(hen) })
 }
 
 pub fn Game.finish_day(edit self) {

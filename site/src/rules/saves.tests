@@ -52,7 +52,7 @@ pub fn Save.set_results(edit self, results: [Encounter]) {
   }
 }
 
-fn first_night() -> Game {
+pub fn first_night() -> Game {
   var game = Game(1)
   game.finish_day()
   game
@@ -111,4 +111,52 @@ test "a save is refused if a founder is missing, or its clock is before the firs
   save = Save(Game(1))
   expect Save { ..save, birds: save.birds[..5] }.load() is none
   expect Save { ..save, day: 0 }.load() is none and Save { ..save, minute: -1 }.load() is none
+}
+
+// Olive is in the pen, and nobody has laid yet today.
+fn second_morning() -> Game {
+  var game = first_night()
+  game.begin_next_day()
+  game
+}
+
+// An egg of today's goes in the diary too, so that it isn't the diary that gives it away.
+fn Save.add_egg(edit self, hen: Hen, day: Int) {
+  @eggs.laid.push(Egg { hen, day })
+  if day == @day {
+    @diary.push(Entry { minute: @minute, happening: :laid(hen) })
+  }
+}
+
+test "a save is refused for an egg of a hen or a day that hasn't come, or a second in a day" {
+  var save = Save(first_night())
+  (hen, day) = each((Hen.damson, 1), (Hen.ruby, 2), (Hen.ruby, 0), (Hen.ruby, 1))
+  save.add_egg(hen, day)
+  expect save.load() is none
+}
+
+test "a save may have an egg from the flock, but not from the pen" {
+  var save = Save { ..Save(second_morning()), minute: 400 }
+  hen = each(Hen.ruby, Hen.olive)
+  save.add_egg(hen, 2)
+  expect (save.load() is not none) == (hen == :ruby)
+}
+
+test "a save is refused if its basket and its diary disagree" {
+  var save = Save { ..Save(second_morning()), minute: 400 }
+  save.add_egg(:ruby, 2)
+  if each(false, true) { _ = save.diary.pop() } else { _ = save.eggs.laid.pop() }
+  expect save.load() is none
+}
+
+test "a save is refused if it sends a hen to lay twice, or from the pen" {
+  (game, hen, may_lay) = each(
+    (second_morning(), Hen.ruby, true),
+    (second_morning(), Hen.olive, false),
+    (first_night(), Hen.ruby, false),
+  )
+
+  var save = Save(game)
+  save.birds[Int(hen)].errand.purpose = :lay
+  expect (save.load() is not none) == may_lay
 }
