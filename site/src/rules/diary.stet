@@ -21,4 +21,9 @@ pub fn Happening.is_squabble(self) -> Bool {
   self is :met(meeting) and meeting.encounter.manner == :squabble
 }
 
+pub spec fn Happening.is_meeting_known_to(self, hen: Hen) -> Bool {
+  self is :met(meeting)
+    and (meeting.encounter.involves(hen) or meeting.encounter.witnesses.has(hen))
+}
+
 pub data Entry { minute: Int, happening: Happening }

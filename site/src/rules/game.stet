@@ -7,7 +7,7 @@ import ./eggs { Eggs }
 import ./errands
 import ./geometry { Point }
 import ./hens { Hen, Luck, most_luck }
-import ./meetings
+import ./meetings { Whereabouts }
 import ./ranking { Ranking }
 import ./roost
 import ./society { Society }
@@ -58,6 +58,24 @@ pub type Game {
   // No egg is ever lost, or put down to another hen or day.
   claim every method { (old @eggs.laid).is_prefix_of(@eggs.laid) }
 
+  // A hen remembers nothing until she comes, so she's on no chart, and nobody remembers tomorrow.
+  // allow(slow-guard): Twelve hens make only 66 pairs.
+  claim every hen in Hen.all {
+    every it in @society.memory_of(hen).known.encounters {
+      Int(hen) < @birds.size and it.day <= @day
+    }
+  }
+
+  // Nothing changes a hen's memory but a meeting that she joins or witnesses.
+  claim every method {
+    every hen: Hen {
+      @society.memory_of(hen) == (old @society).memory_of(hen)
+        or any at in (old @diary).size..@diary.size {
+          @diary[at].happening.is_meeting_known_to(hen)
+        }
+    }
+  }
+
 pub Game is Json
 
 // Reads a saved game, and refuses one that breaks a claim of Game or of any of its parts.
@@ -105,11 +123,27 @@ pub fn Game.is_basket_full(self) -> Bool { @flock().all(hen => @eggs.has_laid(he
 
 pub fn Game.is_night(self) -> Bool { @minute >= nightfall }
 
+// The diary has only grown, and each new meeting in it fits where the hens now stand.
+spec fn Game.has_met_fairly_since(self, before: Game) -> Bool {
+  before.diary.is_prefix_of(@diary) and every at in before.diary.size..@diary.size {
+    if @diary[at].happening is :met(meeting) { meetings.fits(meeting, @whereabouts(), @yard) }
+  }
+}
+
+spec fn Game.whereabouts(self) -> [Whereabouts] {
+  @birds.map(bird => meetings.whereabouts_of(bird))
+}
+
 pub fn Game.pass_minute(edit self) {
+  claim @has_met_fairly_since(old self)
+
   if @is_night() { return }
   @minute += 1
   var rng = random.stream(@seed, @day * nightfall + @minute)
   for index in 0..@birds.size {
+    invariant identical(@society, old @society) and (old @diary).is_prefix_of(@diary)
+    invariant every at in (old @diary).size..@diary.size { @diary[at].happening is :laid(_) }
+
     @birds[index].pass_minute()
     @carry_on(index, edit rng)
   }
@@ -118,8 +152,14 @@ pub fn Game.pass_minute(edit self) {
 }
 
 pub fn Game.hold_meetings(edit self, edit rng: random.Rng) {
+  claim @has_met_fairly_since(old self)
+
   for second in 0..@birds.size {
+    invariant @has_met_fairly_since(old self)
+
     for first in 0..second {
+      invariant @has_met_fairly_since(old self)
+
       cause = meetings.cause_to_meet(@birds[first], @birds[second], self) else continue
       @hold_meeting(first, second, cause, rng.between(-most_luck, most_luck))
     }
@@ -127,17 +167,43 @@ pub fn Game.hold_meetings(edit self, edit rng: random.Rng) {
 }
 
 fn Game.hold_meeting(edit self, first: Int, second: Int, cause: Cause, luck: Luck) {
+  proved require 0 <= first < second < @birds.size
+  proved require @birds[first].errand.purpose.is_exposed
+    and @birds[second].errand.purpose.is_exposed
+  claim @has_met_fairly_since(old self)
+  claim identical(@whereabouts(), (old self).whereabouts()) and identical(@yard, old @yard)
+
+  // What each hen is seen to do is what her stance says.
+  claim meetings.acts_on_her_stance(@birds[first], @birds[second].hen, old @society)
+  claim meetings.acts_on_her_stance(@birds[second], @birds[first].hen, old @society)
+
   (one, other) = (@birds[first], @birds[second])
   occasion = meetings.occasion_for(one, other, self, luck)
   encounter = @society.meet(one.hen, other.hen, occasion) else return
+  prove every hen: Hen {
+    every it in @society.memory_of(hen).known.encounters {
+      Int(hen) < @birds.size and it.day <= @day
+    }
+  }
+
   meeting = Meeting { encounter, cause, at: one.at.halfway_to(other.at) }
+  prove meetings.fits(meeting, (old self).whereabouts(), @yard)
   meetings.react(edit @birds[first], meeting)
   meetings.react(edit @birds[second], meeting)
+  spec noted = meeting
   @note(:met(meeting))
+  prove identical(@whereabouts(), (old self).whereabouts())
+  prove meetings.fits(noted, @whereabouts(), @yard)
+  prove @diary.size == (old @diary).size + 1
+  prove every hen: Hen {
+    @society.memory_of(hen) == (old @society).memory_of(hen)
+      or @diary[(old @diary).size].happening.is_meeting_known_to(hen)
+  }
 }
 
 fn Game.note(edit self, happening: Happening) {
   proved require happening is not :laid(_)  // That's for lay_egg, which adds the egg too.
+  claim identical(@diary, old @diary + [Entry { minute: @minute, happening }])
 
   if happening.is_squabble() { @squabbles += 1 }
   @diary.push(Entry { minute: @minute, happening })

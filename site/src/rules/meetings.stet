@@ -4,8 +4,8 @@ import ./diary { Cause, Meeting }
 import ./game { Game }
 import ./geometry { Point }
 import ./hens { Hen, Luck }
-import ./society { Occasion }
-import ./yard
+import ./society { Occasion, Society }
+import ./yard { Yard }
 
 // Hens who have something to settle do so when they come this close.
 const notice_range = 190.0
@@ -30,7 +30,50 @@ fn are_clashing(one: Bird, other: Bird, game: Game) -> Bool {
   game.yard.are_rivals(hers, theirs)
 }
 
+pub spec data Whereabouts { at: Point, is_indoors: Bool, is_in_pen: Bool }
+
+pub spec fn whereabouts_of(bird: Bird) -> Whereabouts {
+  Whereabouts { at: bird.at, is_indoors: bird.is_indoors(), is_in_pen: bird.is_guest }
+}
+
+// A meeting is midway between its two hens, and a contest is a stare-down just when the fence is
+// between them. Its witnesses are all the other hens who are outdoors, with no screen in the way.
+pub spec fn fits(meeting: Meeting, hens: [Whereabouts], ground: Yard) -> Bool {
+  opaque
+  it = meeting.encounter
+  (some(winner), some(loser)) =
+    (hens.get(Int(it.winner)), hens.get(Int(it.loser))) else return false
+  is_contest = it.manner != :gave_way
+  is_midway = identical(meeting.at, winner.at.halfway_to(loser.at))
+    or identical(meeting.at, loser.at.halfway_to(winner.at))
+  is_midway
+    and (it.manner == :stare_down) == (is_contest and (winner.is_in_pen or loser.is_in_pen))
+    and every hen: Hen {
+      can_see = hens.get(Int(hen)) is some(she)
+        and not she.is_indoors
+        and ground.is_in_sight(she.at, meeting.at)
+      it.witnesses.has(hen) == (is_contest and can_see and not it.involves(hen))
+    }
+}
+
+// She runs just when she yields to a challenge, and squares up just when both hens challenge.
+pub spec fn acts_on_her_stance(bird: Bird, other: Hen, society: Society) -> Bool {
+  hers = society.stance(bird.hen, other)
+  is_challenged = society.stance(other, bird.hen) == :challenges
+  (bird.errand.purpose == :flee) == (is_challenged and hers == :yields)
+    and (bird.errand.purpose is :squabble | :stare) == (is_challenged and hers == :challenges)
+}
+
 pub fn occasion_for(one: Bird, other: Bird, game: Game, luck: Luck) -> Occasion {
+  claim every hen: Hen {
+    result.onlookers.has(hen)
+      == (hen != one.hen
+        and hen != other.hen
+        and game.birds.get(Int(hen)) is some(bird)
+        and not bird.is_indoors()
+        and game.yard.is_in_sight(bird.at, one.at.halfway_to(other.at)))
+  }
+
   at = one.at.halfway_to(other.at)
   Occasion {
     day: game.day,
@@ -47,6 +90,14 @@ fn who_can_see(spot: Point, game: Game) -> List<Hen> {
 }
 
 pub fn react(edit bird: Bird, meeting: Meeting) {
+  claim identical(whereabouts_of(bird), whereabouts_of(old bird)) or (old bird).is_indoors()
+  claim bird.hen == old bird.hen and bird.is_guest == old bird.is_guest
+  claim bird.errand.purpose == match meeting.encounter.manner {
+    :squabble => :squabble
+    :stare_down => :stare
+    :gave_way => if meeting.encounter.loser == bird.hen { :flee } else { old bird.errand.purpose }
+  }
+
   has_lost = meeting.encounter.loser == bird.hen
   face_to_face = bird.bounds().nearest_to(meeting.at.along(bird.at, 30))
   bird.face(meeting.at)

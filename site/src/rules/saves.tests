@@ -160,3 +160,10 @@ test "a save is refused if it sends a hen to lay twice, or from the pen" {
   save.birds[Int(hen)].errand.purpose = :lay
   expect (save.load() is not none) == may_lay
 }
+
+test "a save is refused for a result of a hen or a day that hasn't come" {
+  var save = Save(second_morning())
+  (winner, day, has_come) = each((Hen.olive, 2, true), (Hen.cocoa, 2, false), (Hen.olive, 3, false))
+  save.set_results(save.society.results.encounters + [Encounter { winner, loser: :ruby, day }])
+  expect (save.load() is not none) == has_come
+}

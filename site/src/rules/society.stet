@@ -92,6 +92,7 @@ pub fn Society.meet(edit self, first: Hen, second: Hen, occasion: Occasion) -> E
 
   // Nobody fights through the fence, and no news reaches a hen who wasn't there.
   claim if occasion.is_through_fence { result?.manner != :squabble }
+  claim if not occasion.is_through_fence { result?.manner != :stare_down }
   claim every hen: Hen {
     hen == first
       or hen == second
@@ -115,12 +116,23 @@ pub fn Society.meet(edit self, first: Hen, second: Hen, occasion: Occasion) -> E
     }
   }
 
+  // Giving way, or settling nothing, teaches the onlookers nothing.
+  claim every hen: Hen {
+    (result is some(it) and (it.involves(hen) or it.witnesses.has(hen)))
+      or identical(@memory_of(hen), before.memory_of(hen))
+  }
+
   // Nothing else is learned, forgotten or put out of order, by a hen or by the keeper.
   claim every hen: Hen {
     gains_at_most(before.memory_of(hen).known, @memory_of(hen).known, result)
   }
 
   claim gains_at_most(before.results, @results, result)
+  claim every hen: Hen {
+    every it in @memory_of(hen).known.encounters {
+      it.day == occasion.day or before.memory_of(hen).known.encounters.has(it)
+    }
+  }
 
   encounter = try @outcome(first, second, occasion)
   is_routine =
@@ -162,10 +174,24 @@ fn Society.record(edit self, encounter: Encounter) {
 
 // A flock that sorted itself out long ago, a pair at a time and with nobody watching.
 pub fn Society.settled(flock: [Hen]) -> Society {
+  claim result.is_old_history_of(flock)
+
   var society = Society()
   for at, hen in flock {
-    for earlier in flock[..at] { _ = society.meet(earlier, hen, Occasion {}) }
+    invariant society.is_old_history_of(flock)
+
+    for earlier in flock[..at] {
+      invariant society.is_old_history_of(flock)
+
+      _ = society.meet(earlier, hen, Occasion {})
+    }
   }
 
   society
+}
+
+spec fn Society.is_old_history_of(self, flock: [Hen]) -> Bool {
+  every hen: Hen {
+    every it in @memory_of(hen).known.encounters { flock.has(hen) and it.day == 0 }
+  }
 }

@@ -1,3 +1,5 @@
+import random
+
 fn two_dishes(gap: F64) -> Yard {
   var yard = Yard()
   _ = yard.place(:dish, Point(200, 400))
@@ -39,3 +41,27 @@ test "nothing can be put outside the run" (x: i16, y: i16) {
 
 expect Kind.all.map(kind => kind.allowance(0)) == [2, 1, 1, 1]
 expect Kind.all.map(kind => kind.allowance(6)) == [4, 3, 3, 4]
+
+// The claims about witnesses take `is_in_sight` on trust, so this works it out another way.
+test "a view is blocked just where it meets any of the screens between its ends" (seed: u16) {
+  var rng = random.new(seed), yard = Yard()
+  for kind in [Kind.screen, :dish, :screen, :bath, :screen, :perch, :screen] {
+    id = yard.place(kind, anywhere(edit rng))
+    for _ in 0..rng.below(5) { yard.turn(id) }
+  }
+
+  (from, to) = (anywhere(edit rng), anywhere(edit rng))
+  is_blocked = yard.all_of(:screen).any(screen => {
+    angle = screen_angles[screen.turn].to_radians()
+    (gaze, gap, slant) = (to - from, screen.at - from, Point(angle.cos(), angle.sin()))
+    share = (gap.x * slant.y - gap.y * slant.x) / (gaze.x * slant.y - gaze.y * slant.x)
+    0.0 < share < 1.0 and (from + gaze * share).distance_to(screen.at) < 90.0
+  })
+
+  expect yard.is_in_sight(from, to) == not is_blocked
+  expect yard.is_in_sight(to, from) == not is_blocked
+}
+
+fn anywhere(edit rng: random.Rng) -> Point {
+  Point(50.0 + rng.float() * 900.0, 235.0 + rng.float() * 370.0)
+}
