@@ -3,6 +3,7 @@ import random { Rng }
 import ./bird { Bird, Errand, full_bath, full_meal }
 import ./game { Game }
 import ./geometry { Area, Point }
+import ./hens { Hen }
 import ./yard { Fixture, Kind }
 
 pub fn choose(bird: Bird, game: Game, edit rng: Rng) -> Errand {
@@ -117,4 +118,44 @@ fn room_at(spot: Point, taken: [Point]) -> F64 {
   for point in taken { room = min(room, spot.distance_to(point)) }
 
   room
+}
+
+// The same hens stand in the same yard, and this one has the same memory. The record, the diary and
+// the other hens' memories may differ in any way.
+pub spec fn look_alike_to(hen: Hen, one: Game, another: Game) -> Bool {
+  identical(one.birds, another.birds)
+    and identical(one.yard, another.yard)
+    and identical(one.society.memory_of(hen), another.society.memory_of(hen))
+}
+
+// Nothing that happened behind her back decides where she eats, bathes or preens.
+pub proof fn gives_way_by_memory_alone(bird: Bird, one: Game, another: Game) {
+  require look_alike_to(bird.hen, one, another)
+  claim identical(errand_for_need(bird, one), errand_for_need(bird, another))
+
+  prove every fixture: Fixture {
+    dares_to_use(fixture, bird, one) == dares_to_use(fixture, bird, another)
+  }
+
+  prove every kind: Kind {
+    identical(best_fixture(kind, bird, one), best_fixture(kind, bird, another))
+  }
+}
+
+// For her other errands, she also goes by whether she has laid, and by who's at odds with her.
+pub proof fn chooses_without_hearsay(bird: Bird, one: Game, another: Game, rng: Rng) {
+  require look_alike_to(bird.hen, one, another)
+  require one.eggs.has_laid(bird.hen, one.day) == another.eggs.has_laid(bird.hen, another.day)
+  require one.rivals_of(bird.hen) == another.rivals_of(bird.hen)
+  claim identical(choice(bird, one, rng), choice(bird, another, rng))
+
+  gives_way_by_memory_alone(bird, one, another)
+  prove identical(nearest_rival(bird, one), nearest_rival(bird, another))
+  prove one.is_at_peace(bird.hen) == another.is_at_peace(bird.hen)
+}
+
+// A claim can't call `choose` itself, since that edits its argument.
+fn choice(bird: Bird, game: Game, rng: Rng) -> Errand {
+  var own_rng = copy rng
+  choose(bird, game, edit own_rng)
 }

@@ -97,11 +97,17 @@ pub fn Game.guest(self) -> Hen? { @birds.first_where(bird => bird.is_guest)?.hen
 
 // The hens that she'd have a contest with, if they met now.
 pub fn Game.rivals_of(self, hen: Hen) -> List<Hen> {
+  claim every other: Hen {
+    result.has(other) == (Int(other) < @birds.size and @society.are_at_odds(hen, other))
+  }
+
   @birds.map(bird => bird.hen).filter(other => @society.are_at_odds(hen, other))
 }
 
 // Whether she's getting along with all of the flock. A guest beyond the fence doesn't trouble her.
 pub fn Game.is_at_peace(self, hen: Hen) -> Bool {
+  claim result == @rivals_of(hen).all(rival => @birds[Int(rival)].is_guest)
+
   not @flock().any(other => @society.are_at_odds(hen, other))
 }
 
@@ -211,6 +217,12 @@ fn Game.note(edit self, happening: Happening) {
 
 // Gives a hen her next errand if it's time for one. Only an egg can keep her from bed.
 fn Game.carry_on(edit self, index: Int, edit rng: random.Rng) {
+  claim identical(@birds[index], old @birds[index])
+    or @minute >= bedtime
+    or any errands.choose(bird, _, _) returned errand {
+      Int(bird.hen) == index and identical(@birds[index].errand, errand)
+    }
+
   bird = @birds[index]
   is_laying = bird.errand.purpose == :lay
   if is_laying and not bird.has_finished() { return }

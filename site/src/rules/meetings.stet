@@ -1,6 +1,7 @@
 // Finds the hens who have run into each other, and acts out what their memories decide.
 import ./bird { Bird, Errand }
 import ./diary { Cause, Meeting }
+import ./errands { look_alike_to }
 import ./game { Game }
 import ./geometry { Point }
 import ./hens { Hen, Luck }
@@ -19,9 +20,18 @@ pub fn cause_to_meet(one: Bird, other: Bird, game: Game) -> Cause? {
   is_clash = are_clashing(one, other, game)
   is_near = one.at.distance_to(other.at) < notice_range and game.yard.is_in_sight(one.at, other.at)
   if not is_clash and not is_near { return none }
-  if not game.society.results.have_met(one.hen, other.hen) { return :first_meeting }
+  if not game.society.memory_of(one.hen).known.have_met(one.hen, other.hen) {
+    return :first_meeting
+  }
+
   if game.society.are_at_odds(one.hen, other.hen) { return :rematch }
   if is_clash { :jealousy } else { none }
+}
+
+// Only their own memories, and where they are, decide whether two hens meet.
+pub proof fn meet_without_hearsay(first: Bird, second: Bird, one: Game, another: Game) {
+  require look_alike_to(first.hen, one, another) and look_alike_to(second.hen, one, another)
+  claim cause_to_meet(first, second, one) == cause_to_meet(first, second, another)
 }
 
 fn are_clashing(one: Bird, other: Bird, game: Game) -> Bool {

@@ -72,6 +72,12 @@ pub fn Society.are_at_odds(self, one: Hen, other: Hen) -> Bool {
   one != other and @stance(one, other) == :challenges and @stance(other, one) == :challenges
 }
 
+pub proof fn their_memories_alone_decide(one: Society, another: Society, hen: Hen, other: Hen) {
+  require identical(one.memory_of(hen), another.memory_of(hen))
+  require identical(one.memory_of(other), another.memory_of(other))
+  claim one.are_at_odds(hen, other) == another.are_at_odds(hen, other)
+}
+
 spec fn gains_at_most(before: Ledger, now: Ledger, news: Encounter?) -> Bool {
   now == before or (news is some(encounter) and now.follows(before, encounter))
 }
