@@ -2,16 +2,24 @@
 import json
 import test_tabs { BrowserTab, css, open_blank_tab }
 import ./rules/bird { Bird, Errand }
+import ./rules/encounters { Ledger }
 import ./rules/game { Game, read_saved }
 import ./rules/geometry { Point }
 import ./rules/hens { Hen }
-import ./rules/saves { game_with }
+import ./rules/saves { Save, game_with }
 
 pub fn open_game(game: Game) -> BrowserTab {
   tab = open_blank_tab()
   tab.store(:local, "game", json.encode(game))
   tab.visit("/")
   tab
+}
+
+// Dawn, for a flock of twelve with these results.
+pub fn open_dozen(results: Ledger) -> BrowserTab {
+  var save = Save(game_with(Hen.all.map(hen => Bird.asleep(hen, 0))))
+  save.set_results(results.encounters)
+  open_game(save.game())
 }
 
 pub fn saved_game(tab: BrowserTab) -> Game {

@@ -1,6 +1,8 @@
 import test_tabs { css, open_tab }
-import ./driving { olive_meets_duchess, open_game, text_of }
-import ./rules/saves { Save }
+import ./driving { olive_meets_duchess, open_dozen, open_game, text_of }
+import ./rules/bird { Bird }
+import ./rules/samples { large_flock }
+import ./rules/saves { Save, game_with }
 import ./rules/society { Occasion }
 
 with test_tabs
@@ -51,4 +53,27 @@ test "a hen's meters show how much she has eaten and bathed" {
   tab.click("Ruby")
   expect tab.value(css("progress[max='100']")) == "70"
     and tab.value(css("progress[max='50']")) == "10"
+}
+
+test "the table gives each of twelve hens her own eggs" {
+  var save = Save { ..Save(game_with(Hen.all.map(hen => Bird.asleep(hen, 0)))), day: 13 }
+  for hen in Hen.all {
+    for day in Int(hen) + 1..13 { save.add_egg(hen, day) }
+  }
+
+  tab = open_game(save.game())
+  tab.click("Hens")
+  expect tab.texts(css(".roster .who")) == Hen.all.map(hen => "{hen.label}")
+  expect tab.texts(css("td.eggs")).join(" ") == "12 11 10 9 8 7 6 5 4 3 2 1"
+}
+
+test "in a flock of twelve where nobody has watched, a hen yields to just those who beat her" {
+  results = large_flock(0)
+  hen = each(Hen.duchess, Hen.olive, Hen.damson)
+  tab = open_dozen(results)
+  tab.click(css(".node", text: hen.label))
+  betters = Hen.all.filter(other => results.has_beaten(other, hen))
+  rest = Hen.all.filter(other => other != hen and not betters.has(other))
+  expect tab.texts(css(".stance-yields strong")) == betters.map(it => "{it.label}")
+  expect tab.texts(css(".stance-challenges strong")) == rest.map(it => "{it.label}")
 }

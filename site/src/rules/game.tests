@@ -131,6 +131,20 @@ test "a saved game reads back the same" {
   expect read_saved(json.encode(game)) == game
 }
 
+test "every hourly save of a whole game reads back the same" {
+  set_time_limit(120s)
+  var game = Game(0)
+  while game.basket().size < 12 {
+    expect game.day < 30
+    game.begin_next_day()
+    keep_with_care(edit game)
+    while not game.is_night() {
+      expect read_saved(json.encode(game)) == game
+      for _ in 0..60 { game.pass_minute() }
+    }
+  }
+}
+
 test "a save that breaks a rule is refused" {
   text = json.encode(morning_after(Game(1)))
   (honest, forged) = each(

@@ -1,4 +1,4 @@
-import ./samples { results_of }
+import ./samples { large_flock, results_of }
 
 test "a ladder roosts from the top down" {
   results = results_of([(:ruby, :duchess), (:button, :ruby)])
@@ -14,8 +14,12 @@ test "a circle leaves one winner behind a hen she beat" {
   expect out_of_order(roost, results) == [(2, 0)]
 }
 
-test "only a circle puts a winner behind her loser" (pairs: List<(Hen, Hen)>) {
-  ranking = Ranking(results_of(pairs))
+test "only a circle puts a winner behind her loser" (pairs: List<(Hen, Hen)>, seed: u16) {
+  expect_upsets_only_in_circles(Ranking(results_of(pairs)))
+  expect_upsets_only_in_circles(Ranking(large_flock(seed)))
+}
+
+fn expect_upsets_only_in_circles(ranking: Ranking) {
   roost = lineup(ranking, Hen.all)
   for (winner, loser) in out_of_order(roost, ranking.results) {
     expect ranking.level(roost[winner]) == ranking.level(roost[loser])

@@ -52,6 +52,14 @@ pub fn Save.set_results(edit self, results: [Encounter]) {
   }
 }
 
+// An egg of today's goes in the diary too, as it would in play.
+pub fn Save.add_egg(edit self, hen: Hen, day: Int) {
+  @eggs.laid.push(Egg { hen, day })
+  if day == @day {
+    @diary.push(Entry { minute: @minute, happening: :laid(hen) })
+  }
+}
+
 pub fn first_night() -> Game {
   var game = Game(1)
   game.finish_day()
@@ -118,14 +126,6 @@ fn second_morning() -> Game {
   var game = first_night()
   game.begin_next_day()
   game
-}
-
-// An egg of today's goes in the diary too, so that it isn't the diary that gives it away.
-fn Save.add_egg(edit self, hen: Hen, day: Int) {
-  @eggs.laid.push(Egg { hen, day })
-  if day == @day {
-    @diary.push(Entry { minute: @minute, happening: :laid(hen) })
-  }
 }
 
 test "a save is refused for an egg of a hen or a day that hasn't come, or a second in a day" {

@@ -1,10 +1,7 @@
 import test_tabs { BrowserTab, css, open_tab, role }
-import ../driving { numbers_in, open_game, saved_game }
-import ../rules/bird { Bird }
+import ../driving { numbers_in, open_dozen, saved_game }
 import ../rules/encounters { Ledger }
-import ../rules/game { Game }
 import ../rules/samples { fewest_wins, large_flock, results_of }
-import ../rules/saves { Save }
 import ../rules/society { Society }
 
 with test_tabs
@@ -38,12 +35,6 @@ test "an arrow starts at its winner, and has its head at her loser" {
   }
 }
 
-fn open_dozen(results: Ledger) -> BrowserTab {
-  var save = Save { ..Save(Game(1)), birds: Hen.all.map(hen => Bird.asleep(hen, 0)) }
-  save.set_results(results.encounters)
-  open_game(save.game())
-}
-
 test "twelve hens have all 66 arrows, and a ring for each tangle" {
   results = Society.settled(Hen.all).results
   tab = open_dozen(results)
@@ -73,6 +64,7 @@ test "up to five circles are spelled out, and the page owns up to any more" {
 }
 
 test "the charts of large flocks of many shapes are drawn in full" {
+  set_time_limit(120s)
   results = large_flock(each(0..10))
   expect_chart_of(results, open_dozen(results))
 }

@@ -1,6 +1,10 @@
 import test_tabs { css, open_tab }
 import ../driving { numbers_in, open_game, text_of }
-import ../rules/game { Game }
+import ../rules/encounters { Ledger }
+import ../rules/game { Game, nightfall }
+import ../rules/hens { Hen }
+import ../rules/samples { fewest_wins, large_flock }
+import ../rules/saves { Save, game_with }
 
 with test_tabs
 
@@ -32,5 +36,44 @@ test "the arrow runs from Pepper back to Ruby, and each egg is its own hen's" {
   expect path[6].is_near(numbers_in(tab, css("#night .name", text: "Ruby"), "x")[0], 20)
   for place, name in tab.texts(css("#night .name")) {
     expect tab.count(css(":nth-child({place + 1} of .nest) .hen-{name.lower_ascii()}")) == 1
+  }
+}
+
+fn night_of_twelve(results: Ledger, layers: [Hen]) -> Game {
+  var save = Save(game_with(Hen.all.map(hen => Bird.asleep(hen, 0))))
+  (save.day, save.minute) = (9, nightfall)
+  save.set_results(results.encounters)
+  for hen in Hen.all { save.add_egg(hen, 8) }
+  for hen in layers { save.add_egg(hen, 9) }
+
+  save.game()
+}
+
+test "twelve hens all roost, with an arrow for each win that circles back" {
+  set_time_limit(120s)
+  results = large_flock(each(0..5))
+  tab = open_game(night_of_twelve(results, []))
+  names = tab.texts(css("#night .name"))
+  expect names.sorted() == Hen.all.map(hen => "{hen.label}").sorted()
+  places = Hen.all.map(hen => names.find_where(name => name == hen.label) else panic("no place"))
+  upsets = results.encounters.filter(it => places[Int(it.winner)] > places[Int(it.loser)])
+  expect tab.count(css(".upset")) == upsets.size
+  wins = fewest_wins(results)
+  for it in upsets {
+    expect wins.has((it.loser, it.winner))
+    expect tab.count(css(".upset[aria-label='{it.winner.label} beats {it.loser.label}']")) == 1
+  }
+}
+
+test "a large flock's basket and nests have one egg from each hen who laid today, and no other" {
+  layers = Hen.all.reversed().filter(hen => hen is not :marigold | :hazel)
+  tab = open_game(night_of_twelve(Ledger(), layers))
+  expect text_of(tab, ".basket p") == "10 of 12 eggs today" and tab.count(css(".missing")) == 2
+  expect text_of(tab, ".headline") == "2 empty nests"
+  for place, name in tab.texts(css("#night .name")) {
+    eggs = layers.count(hen => hen.label == name)
+    hers = ".hen-{name.lower_ascii()}"
+    expect tab.count(css(".basket .egg[aria-label^='{name}'] {hers}")) == eggs
+    expect tab.count(css(":nth-child({place + 1} of .nest) {hers}")) == eggs
   }
 }
