@@ -119,7 +119,6 @@ pub fn Ranking.circles(self) -> List<Chain> {
     chain = @circle_through(encounter) else continue
     start = place_of_senior_hen(chain)
     circle = chain[start..] + chain[..start]
-    proof may_start_anywhere(@results, chain, start)
     prove circle.has(encounter.winner) and circle.has(encounter.loser)
     if not circles.has(circle) { circles.push(circle) }
   }
@@ -130,11 +129,6 @@ pub fn Ranking.circles(self) -> List<Chain> {
 fn place_of_senior_hen(circle: [Hen]) -> Size {
   circle.find_where(hen => circle.all(other => Int(hen) <= Int(other)))
     else panic("a circle has hens in it")
-}
-
-proof fn may_start_anywhere(results: Ledger, circle: [Hen], start: Int) {
-  require is_circle(results, circle) and 0 <= start < circle.size
-  claim is_circle(results, circle[start..] + circle[..start])
 }
 
 // One hen by herself, or all the hens who are tied together by circles.

@@ -186,11 +186,7 @@ pub fn Society.settled(flock: [Hen]) -> Society {
   for at, hen in flock {
     invariant society.is_old_history_of(flock)
 
-    for earlier in flock[..at] {
-      invariant society.is_old_history_of(flock)
-
-      _ = society.meet(earlier, hen, Occasion {})
-    }
+    for earlier in flock[..at] { _ = society.meet(earlier, hen, Occasion {}) }
   }
 
   society
