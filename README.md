@@ -25,27 +25,46 @@ You start with six hens. A full basket brings another, and the aim is a dozen eg
 
 ## The rules that it keeps
 
+The page plays one `Game`, and what's proved of that type holds for every game: a new one, one
+that's been played in any way, and one that's loaded. No proof says what the page draws, or that a
+call never panics.
+
 **A hen challenges or yields based only on encounters that she joined or witnessed.**
 
 - Proved: her memory holds no other encounter, and her stance depends on her memory alone. Unless
   she takes the other hen for a stranger, her opinion rests on an encounter that she remembers.
-  A meeting changes the memory of nobody but the two hens and the onlookers.
-- Proved: a meeting is a contest exactly when both hens challenge, a hen who yields never wins, and
-  a meeting through the fence is never a squabble.
-- Only tested: who counts as an onlooker (screens and the coop's walls block the view), whether a
-  meeting is through the fence, that onlookers do learn, and which of her memories a hen goes by.
+- Proved: when two hens meet, both square up exactly when both challenge, and one runs exactly when
+  she yields to the other's challenge. A hen who yields never wins. A contest is a stare-down, and
+  not a squabble, exactly when one of them is in the pen.
+- Proved: both hens remember who won. The witnesses of a contest are just the other hens who are
+  outdoors with a line of sight to it, and it becomes the latest memory of each. It replaces only
+  that pair's earlier result. Nothing in play changes the memory of a hen who wasn't there.
+- Proved: which dish, bath or perch she dares to use depends only on her own memory, the yard, and
+  the hens as they stand in it. Her other errands also depend on chance, on whether she has laid,
+  and on who's at odds with her, which only her memory and that hen's decide. Whether two hens have
+  cause to meet depends on no memory but theirs. The record and the diary have no say in these.
+- Only tested: which lines of sight a screen blocks, which of her memories a hen goes by, that she
+  does keep clear of her betters, and that hens who come close do meet. The proofs about errands
+  and causes are each about one decision. That a whole minute adds no other is only tested.
 
 **The chart shows circles honestly, and doesn't force them into a ladder.**
 
-- Proved: the record never holds two different results for the same pair. Every winner is ranked
-  above the hen she beat, unless a real chain of wins leads back to her, and then the two are level.
-- Only tested: grouping those levels into rows and rings, drawing an arrow for each result, and the
-  circles that are spelled out under the chart.
+- Proved: the record that the chart is drawn from has at most one result for each pair, and it's
+  just the one that both of those hens remember. It has none from a hen or a day that hasn't come,
+  and no winner on it yields to the hen she beat.
+- Proved: every winner is ranked above the hen she beat, unless a real chain of wins leads back to
+  her. Then the two are level, and are together in one of the circles that are found. Each of those
+  circles is real. The layout has one arrow for each result, from its winner to its loser.
+- Only tested: grouping the levels into rows and rings, where each hen and arrow goes, that the
+  circles are the shortest, and that the page spells out five and says if there are more. Tests
+  read back each hen, ring and arrow of flocks of twelve, and compare them with a slow model.
 
 **Every egg belongs to one hen, and none lays twice in a day.**
 
-- Proved: each egg names one hen, and no two eggs have the same hen and day. A day's basket has just
-  the hens who laid that day.
+- Proved: each egg is from one hen of the flock, and not of the pen, on a day that has come. No two
+  eggs have the same hen and day, and play never loses or changes one.
+- Proved: today's basket has just the hens who laid today, once each, so it never has more eggs
+  than the flock has hens. The diary has one entry for each of those eggs, and for no other.
 - Only tested: when a hen lays, and the eggs and totals that the page shows.
 
 **The roost follows the politics.**
@@ -53,25 +72,38 @@ You start with six hens. A full basket brings another, and the aim is a dozen eg
 - Proved: each hen of the flock gets one place, and none sleeps directly behind a hen she has beaten.
 - Only tested: that nothing but a circle puts her anywhere behind one, and the drawing.
 
-Dragging, saving, the advice and the game's balance are only tested.
+**A save is checked as it's loaded.**
+
+- Checked at run time: the rules above on what memories, the record, the eggs and the diary's eggs
+  may hold, and that each hen is there once, with only the latest newcomer in the pen.
+- Not checked: that its history really happened. A forgery loads if it agrees with itself, such as
+  a result that's changed for the record and both hens, or an egg for a past day on which a hen of
+  the flock didn't lay, or hadn't yet come.
+
+Dragging, writing a save that reads back, the advice and the game's balance are only tested.
 
 ## What the brief left open
 
 - A hen keeps the latest result that she knows of for each pair. Giving way is quiet, so it has no
   witnesses. Grit, fighting style and luck decide who wins a contest, but never who starts one.
+- Giving way to a hen who has already beaten her changes no memory.
+- A hen can tell who would challenge her, wherever that hen is, but not why.
+- The roost, and so the order of waking, is worked out from the whole record. No hen challenges or
+  yields there.
 - If two hens each expect to lose, they settle nothing, and will even share a dish.
 - A hen goes to lay once she's fed, bathed, unruffled and at odds with no flockmate. A quarrel that
   starts after that doesn't take her egg back. A guest doesn't lay in the pen.
 - Hunger and ruffled feathers start afresh each morning, and memories last.
 - The shed gains equipment as newcomers arrive. The gate stays shut from 6:30 pm.
 - Two tabs share one game, and a tab pauses when the other saves. A save that can't be read, or
-  that breaks the rule on memories or on eggs, gives a new game.
+  that fails the checks above, gives a new game.
 
 ## The code
 
 In site/src, rules/ has the whole simulation and its claims, with no vars or views. play.stet,
 arranging.stet and reading.stet hold the page's state. art/ has the drawings, and views/ has the
-parts of the page.
+parts of the page. Only Game's own methods can change its hens, memories and eggs, so a test sets a
+scene by editing a save, with the helpers in rules/saves.tests.
 
 The page uses Stet's look, icons, tabs, dialog, tooltips, shortcuts and data_table. It leaves out
 extra/sortable, which orders lists and can't place a thing freely, and extra/zoomable, whose drag

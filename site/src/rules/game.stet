@@ -196,6 +196,8 @@ fn Game.hold_meeting(edit self, first: Int, second: Int, cause: Cause, luck: Luc
   meetings.react(edit @birds[second], meeting)
   spec noted = meeting
   @note(:met(meeting))
+
+  // Reacting moves nobody, so the meeting still fits, and its entry explains all that's learned.
   prove identical(@whereabouts(), (old self).whereabouts())
   prove meetings.fits(noted, @whereabouts(), @yard)
   prove @diary.size == (old @diary).size + 1
