@@ -1,6 +1,6 @@
 import test_tabs { css, open_tab }
 import ../driving { numbers_in, open_game, text_of }
-import ../rules/encounters { Ledger }
+import ../rules/encounters { Encounter, Ledger }
 import ../rules/game { Game, nightfall }
 import ../rules/hens { Hen }
 import ../rules/samples { fewest_wins, large_flock }
@@ -76,4 +76,20 @@ test "a large flock's basket and nests have one egg from each hen who laid today
     expect tab.count(css(".basket .egg[aria-label^='{name}'] {hers}")) == eggs
     expect tab.count(css(":nth-child({place + 1} of .nest) {hers}")) == eggs
   }
+}
+
+fn night_of_seven() -> Save {
+  Save { ..Save(game_with(Hen.all[..7].map(hen => Bird.asleep(hen, 0)))), minute: nightfall }
+}
+
+test "a newcomer who has only ever lost is at the cold end, and at the foot of the chart" {
+  var save = night_of_seven()
+  save.set_results(
+    Game(1).society.results.encounters + [Encounter { winner: :duchess, loser: :olive }]
+  )
+  tab = open_game(save.game())
+  expect tab.texts(css("#night .name"))
+    == ["Duchess", "Ruby", "Marigold", "Pepper", "Juniper", "Button", "Olive"]
+  expect numbers_in(tab, css(".node", text: "Olive"), "transform")[1]
+    == numbers_in(tab, css(".node", text: "Button"), "transform")[1]
 }
