@@ -71,6 +71,14 @@ pub proof fn overrules_no_result(ranking: Ranking, encounter: Encounter) {
   }
 }
 
+// Rank has to be won: a hen who has beaten nobody is above nobody, however few she has lost to.
+pub proof fn rank_is_earned(ranking: Ranking, hen: Hen, other: Hen) {
+  require every it in ranking.results.encounters { it.winner != hen }
+  claim ranking.level(other) <= ranking.level(hen)
+
+  prove every end: Hen { ranking.leads_to(hen, end) == (end == hen) }
+}
+
 proof fn winner_is_no_lower(ranking: Ranking, winner: Hen, loser: Hen) {
   require ranking.results.has_beaten(winner, loser)
   claim ranking.level(winner) <= ranking.level(loser)

@@ -25,3 +25,14 @@ fn expect_upsets_only_in_circles(ranking: Ranking) {
     expect ranking.level(roost[winner]) == ranking.level(roost[loser])
   }
 }
+
+test "every hen with a win sleeps ahead of every hen without one" (
+  pairs: List<(Hen, Hen)>,
+  seed: u16,
+) {
+  for results in [results_of(pairs), large_flock(seed)] {
+    is_winless =
+      lineup(Ranking(results), Hen.all).map(hen => results.encounters.all(it => it.winner != hen))
+    expect is_winless == is_winless.sorted()
+  }
+}
