@@ -49,8 +49,10 @@ pub fn Ranking.new(results: Ledger) -> Ranking {
 
 fn Ranking.leads_to(self, from: Hen, to: Hen) -> Bool { @chains[Int(from)].has(to) }
 
-// A smaller number is higher up.
-pub fn Ranking.level(self, hen: Hen) -> Int { Hen.all.count(other => @leads_to(other, hen)) }
+// How many hens her wins don't lead to, so a smaller number is higher up.
+pub fn Ranking.level(self, hen: Hen) -> Int {
+  Hen.all.size - Hen.all.count(other => @leads_to(hen, other))
+}
 
 // The chain that leads from a result's loser back round to its winner, if there is one.
 pub fn Ranking.circle_through(self, encounter: Encounter) -> Chain? {
@@ -82,10 +84,33 @@ pub proof fn rank_is_earned(ranking: Ranking, hen: Hen, other: Hen) {
 proof fn winner_is_no_lower(ranking: Ranking, winner: Hen, loser: Hen) {
   require ranking.results.has_beaten(winner, loser)
   claim ranking.level(winner) <= ranking.level(loser)
+  claim ranking.leads_to(loser, winner) or ranking.level(winner) < ranking.level(loser)
 
   prove every hen: Hen {
-    if ranking.leads_to(hen, winner) { ranking.leads_to(hen, loser) }
+    if ranking.leads_to(loser, hen) { ranking.leads_to(winner, hen) }
+  } by {
+    if ranking.chains[Int(loser)].get(hen) is some(chain) {
+      leads_along(ranking, winner, chain, chain.size - 1)
+    }
   }
+
+  // The winner leads to herself as well.
+  count_differs_at(
+    Hen.all,
+    Int(winner),
+    hen => ranking.leads_to(loser, hen),
+    hen => hen == winner or ranking.leads_to(loser, hen),
+  )
+  prove Hen.all.count(hen => hen == winner or ranking.leads_to(loser, hen))
+    <= Hen.all.count(hen => ranking.leads_to(winner, hen))
+}
+
+proof fn leads_along(ranking: Ranking, top: Hen, chain: [Hen], end: Int) {
+  require 0 <= end < chain.size and ranking.leads_to(top, chain[0])
+  require every at in 1..chain.size { ranking.results.has_beaten(chain[at - 1], chain[at]) }
+  claim ranking.leads_to(top, chain[end])
+
+  if end > 0 { leads_along(ranking, top, chain, end - 1) }
 }
 
 proof fn never_climbs(ranking: Ranking, chain: [Hen], end: Int) {
