@@ -93,3 +93,21 @@ test "a newcomer who has only ever lost is at the cold end, and at the foot of t
   expect numbers_in(tab, css(".node", text: "Olive"), "transform")[1]
     == numbers_in(tab, css(".node", text: "Button"), "transform")[1]
 }
+
+test "a hen gives up her place to a stranger whom she fears from watching" {
+  var save = night_of_seven()
+  save.set_results(
+    save.society.results.encounters + [Encounter { winner: :juniper, loser: :olive }]
+  )
+
+  // Juniper won the rematch, but Button missed that.
+  has_watched = each(false, true)
+  seen = Encounter { winner: :olive, loser: :juniper, witnesses: [:button] }
+  if has_watched {
+    save.society.memories[Int(Hen.button)].known.encounters.push(seen)
+  }
+
+  tab = open_game(save.game())
+  expect tab.texts(css("#night .name"))[5..]
+    == if has_watched { ["Olive", "Button"] } else { ["Button", "Olive"] }
+}
