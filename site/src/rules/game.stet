@@ -84,7 +84,7 @@ pub fn read_saved(text: Str) -> Game? { json.try_decode<Game>(text) }
 pub fn Game.new(seed: Int) -> Game {
   flock = Hen.all[..founders]
   society = Society.settled(flock)
-  lineup = roost.lineup(Ranking(society.results), flock)
+  lineup = roost.tonight(society, flock)
   Game { seed, birds: flock.map(hen => waking(hen, lineup)), yard: Yard.as_found(), society }
 }
 
@@ -256,7 +256,7 @@ pub fn Game.next_arrival(self) -> Hen? {
 pub fn Game.begin_next_day(edit self) {
   if not @is_night() { return }
   arrival = @next_arrival()
-  lineup = roost.lineup(Ranking(@society.results), @flock())
+  lineup = roost.tonight(@society, @flock())
   @day += 1
   @minute = 0
   @diary.clear()

@@ -2,6 +2,21 @@
 import ./encounters { Ledger }
 import ./hens { Hen }
 import ./ranking { Ranking }
+import ./society { Society }
+
+// The flock's places tonight, from the warm end.
+pub fn tonight(society: Society, flock: [Hen]) -> List<Hen> {
+  claim is_permutation(result, flock)
+
+  // No hen sleeps directly behind one that she has beaten, or one who would give way to her.
+  claim every at in 1..result.size { not society.results.has_beaten(result[at], result[at - 1]) }
+  claim every at in 1..result.size {
+    society.stance(result[at - 1], result[at]) == :challenges
+      or society.stance(result[at], result[at - 1]) == :yields
+  }
+
+  lineup(Ranking(society.results), flock)
+}
 
 // The lineup, from the warm end. The hens fly up from the top of the ranking down.
 pub fn lineup(ranking: Ranking, flock: [Hen]) -> List<Hen> {

@@ -1,4 +1,4 @@
-import ./samples { large_flock, results_of }
+import ./samples { fewest_wins, large_flock, results_of, unsettled_society }
 
 test "a ladder roosts from the top down" {
   results = results_of([(:ruby, :duchess), (:button, :ruby)])
@@ -34,5 +34,23 @@ test "every hen with a win sleeps ahead of every hen without one" (
     is_winless =
       lineup(Ranking(results), Hen.all).map(hen => results.encounters.all(it => it.winner != hen))
     expect is_winless == is_winless.sorted()
+  }
+}
+
+test "only a circle in the coop puts a hen behind one she beat, or one who'd give way" (seed: u16) {
+  society = unsettled_society(seed)
+  flock = Hen.all[..11]  // Damson is in the pen.
+  var pairs = List<(Hen, Hen)>()
+  for hen in flock {
+    for other in flock {
+      gives_way = (society.stance(hen, other), society.stance(other, hen)) is (:challenges, :yields)
+      if gives_way or society.results.has_beaten(hen, other) { pairs.push((hen, other)) }
+    }
+  }
+
+  leads = fewest_wins(results_of(pairs))
+  roost = tonight(society, flock)
+  for place, hen in roost {
+    expect roost[..place].all(warmer => not pairs.has((hen, warmer)) or leads.has((warmer, hen)))
   }
 }

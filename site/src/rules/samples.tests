@@ -1,7 +1,8 @@
 // Helpers that several files of tests share.
 import random
 import ./encounters { Encounter, Ledger }
-import ./hens { Hen }
+import ./hens { Hen, most_luck }
+import ./society { Occasion, Society }
 
 // Each pair is a winner and then a loser.
 pub fn results_of(pairs: [(Hen, Hen)]) -> Ledger {
@@ -48,4 +49,20 @@ pub fn fewest_wins(results: Ledger) -> Map<(Hen, Hen), Int> {
   }
 
   wins
+}
+
+// Twelve hens who are partway through sorting themselves out, each having watched some of it.
+pub fn unsettled_society(seed: Int) -> Society {
+  var rng = random.new(seed), society = Society()
+  for _ in 0..rng.below(120) {
+    (first, second) = (Hen.all[rng.below(12)], Hen.all[rng.below(12)])
+    if first == second { continue }
+    onlookers = Hen.all.filter(hen => hen != first and hen != second and rng.chance(0.5))
+    _ = society.meet(first, second, Occasion {
+      onlookers,
+      luck: rng.between(-most_luck, most_luck),
+    })
+  }
+
+  society
 }

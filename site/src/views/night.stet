@@ -20,7 +20,7 @@ fn seat(place: Int, count: Int) -> Point {
 }
 
 pub view Night() {
-  live lineup = roost.lineup(play.ranks, play.current.flock())
+  live lineup = roost.tonight(play.current.society, play.current.flock())
   live scale = min(1.8, 12.6 / F64(@lineup.size))
   live upsets = roost.out_of_order(@lineup, play.ranks.results)
 

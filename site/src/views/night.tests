@@ -1,9 +1,9 @@
 import test_tabs { css, open_tab }
-import ../driving { numbers_in, open_game, text_of }
+import ../driving { numbers_in, open_game, saved_game, text_of }
 import ../rules/encounters { Encounter, Ledger }
 import ../rules/game { Game, nightfall }
 import ../rules/hens { Hen }
-import ../rules/samples { fewest_wins, large_flock }
+import ../rules/samples { fewest_wins, large_flock, unsettled_society }
 import ../rules/saves { Save, game_with }
 
 with test_tabs
@@ -110,4 +110,14 @@ test "a hen gives up her place to a stranger whom she fears from watching" {
   tab = open_game(save.game())
   expect tab.texts(css("#night .name"))[5..]
     == if has_watched { ["Olive", "Button"] } else { ["Button", "Olive"] }
+}
+
+test "the hens wake in the order that they were seen to roost" {
+  var save = Save(night_of_twelve(Ledger(), []))
+  save.set_society(unsettled_society(each(0..4)))
+  tab = open_game(save.game())
+  names = tab.texts(css("#night .name"))
+  tab.click("Next morning")
+  expect saved_game(tab).birds.sorted_by(it => it.errand.minutes).map(it => "{it.hen.label}")
+    == names
 }
