@@ -1,7 +1,7 @@
 // Puts the game's facts into English.
 import ./rules/bird { Bird, Need }
 import ./rules/diary { Happening, Meeting }
-import ./rules/encounters { Encounter, Manner }
+import ./rules/encounters { Encounter, Ledger, Manner }
 import ./rules/game { Game }
 import ./rules/hens { Hen, Style }
 import ./rules/memory { Opinion }
@@ -36,6 +36,11 @@ pub fn night_headline(game: Game) -> Text {
   if game.basket().size == Hen.all.size { return "A perfect dozen!" }
   if game.is_basket_full() { return "A full basket" }
   (game.flock().size - game.basket().size).with_noun("empty nest", "empty nests")
+}
+
+pub fn precedence(first: Hen, second: Hen, results: Ledger) -> Text {
+  if results.has_beaten(first, second) { return "{first.label} beats {second.label}" }
+  "{second.label} yields to {first.label}"
 }
 
 pub fn circle(hens: [Hen]) -> Text {

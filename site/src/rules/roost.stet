@@ -1,5 +1,5 @@
 // The order in which the hens settle on the roost at night.
-import ./encounters { Ledger }
+import ./encounters { Encounter, Ledger }
 import ./hens { Hen }
 import ./ranking { Ranking }
 import ./society { Society }
@@ -15,7 +15,41 @@ pub fn tonight(society: Society, flock: [Hen]) -> List<Hen> {
       or society.stance(result[at], result[at - 1]) == :yields
   }
 
-  lineup(Ranking(society.results), flock)
+  lineup(Ranking(precedence(society, flock)), flock)
+}
+
+// A result stands until there's a rematch. Between strangers, it's who would give way if they met.
+fn goes_before(hen: Hen, other: Hen, society: Society) -> Bool {
+  society.results.has_beaten(hen, other)
+    or (society.stance(hen, other) == :challenges and society.stance(other, hen) == :yields)
+}
+
+// Who goes before whom in the coop, as results that can be ranked. They're no part of the record.
+pub fn precedence(society: Society, flock: [Hen]) -> Ledger {
+  claim every hen in flock {
+    every other in flock {
+      if goes_before(hen, other, society) { result.has_beaten(hen, other) }
+    }
+  }
+
+  var order = Ledger()
+  for done, winner in flock {
+    invariant every hen in flock[..done] {
+      every other in flock {
+        if goes_before(hen, other, society) { order.has_beaten(hen, other) }
+      }
+    }
+
+    for tried, loser in flock {
+      invariant every other in flock[..tried] {
+        if goes_before(winner, other, society) { order.has_beaten(winner, other) }
+      }
+
+      if goes_before(winner, loser, society) { order.record(Encounter { winner, loser }) }
+    }
+  }
+
+  order
 }
 
 // The lineup, from the warm end. The hens fly up from the top of the ranking down.

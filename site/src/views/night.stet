@@ -20,9 +20,10 @@ fn seat(place: Int, count: Int) -> Point {
 }
 
 pub view Night() {
-  live lineup = roost.tonight(play.current.society, play.current.flock())
+  live society = play.current.society
+  live lineup = roost.tonight(@society, play.current.flock())
   live scale = min(1.8, 12.6 / F64(@lineup.size))
-  live upsets = roost.out_of_order(@lineup, play.ranks.results)
+  live upsets = roost.out_of_order(@lineup, roost.precedence(@society, @lineup))
 
   <svg
     id="night"
@@ -34,7 +35,7 @@ pub view Night() {
     <text class="headline" x="480" y="80">{words.night_headline(play.current)}</text>
     if not @upsets.is_empty() {
       <text class="caption" x="480" y="114">
-        "The warm end goes to the winners. Arrows show the wins that circle back."
+        "The warm end goes to the winners. Arrows show where the order circles back."
       </text>
     }
     <path class="pole" d="M -10 {roost_height(-10) + 6.0} L 1010 {roost_height(1010) + 6.0}"/>
@@ -47,7 +48,7 @@ pub view Night() {
       <Upset
         from={seat(winner, @lineup.size) + overhead}
         to={seat(loser, @lineup.size) + overhead}
-        label="{@lineup[winner].label} beats {@lineup[loser].label}"
+        label={words.precedence(@lineup[winner], @lineup[loser], @society.results)}
       />
     }
   </svg>

@@ -3,7 +3,7 @@ import ../driving { numbers_in, open_game, saved_game, text_of }
 import ../rules/encounters { Encounter, Ledger }
 import ../rules/game { Game, nightfall }
 import ../rules/hens { Hen }
-import ../rules/samples { fewest_wins, large_flock, unsettled_society }
+import ../rules/samples { fewest_wins, large_flock, results_of, unsettled_society }
 import ../rules/saves { Save, game_with }
 
 with test_tabs
@@ -120,4 +120,22 @@ test "the hens wake in the order that they were seen to roost" {
   tab.click("Next morning")
   expect saved_game(tab).birds.sorted_by(it => it.errand.minutes).map(it => "{it.hen.label}")
     == names
+}
+
+test "when a circle puts a hen ahead of a stranger she fears, the arrow isn't called a win" {
+  var save = night_of_seven()
+  save.set_results(
+    results_of([
+      (:duchess, :marigold), (:marigold, :pepper), (:ruby, :duchess), (:pepper, :button),
+      (:button, :ruby),
+    ]).encounters
+  )
+  seen = Encounter { winner: :pepper, loser: :button, witnesses: [:ruby] }
+  save.society.memories[Int(Hen.ruby)].known.encounters.push(seen)
+  tab = open_game(save.game())
+  expect tab.texts(css("#night .name"))[..5] == ["Button", "Ruby", "Duchess", "Marigold", "Pepper"]
+  expect tab.count(css(".upset")) == 2
+  for label in ["Pepper beats Button", "Ruby yields to Pepper"] {
+    expect tab.count(css(".upset[aria-label='{label}']")) == 1
+  }
 }
