@@ -1,3 +1,4 @@
+import ./encounters { Encounter }
 import ./saves { Save, game_with }
 import ./society { Occasion, Society }
 import ./yard { Yard }
@@ -40,4 +41,37 @@ test "a win that she didn't see changes nothing that she does, minute by minute"
   }
 
   expect with_win.squabbles == 1
+}
+
+// Pepper saw Ruby beat Marigold, so she wants a rematch with Marigold once she has beaten Ruby.
+fn marigold_at_leisure(has_pepper_beaten_ruby: Bool) -> Game {
+  var save = Save(Game(1))
+  save.set_results(
+    save.society.results.encounters.filter(
+      it => has_pepper_beaten_ruby or not it.is_between(:pepper, :ruby)
+    )
+  )
+  seen = Encounter { winner: :ruby, loser: :marigold, witnesses: [:pepper] }
+  save.society.memories[Int(Hen.pepper)].known.encounters.push(seen)
+  save.birds[Int(Hen.marigold)] = at_leisure(:marigold, Point(700, 550))
+  save.add_egg(:marigold, 1)
+  save.game()
+}
+
+fn at_leisure(hen: Hen, at: Point) -> Bird {
+  Bird {
+    hen,
+    at,
+    errand: Errand { purpose: :scratch, to: at },
+    eaten: full_meal,
+    bathed: full_bath,
+  }
+}
+
+test "a hen doesn't go looking for a fight because of a squabble that she didn't see" {
+  var with_win = marigold_at_leisure(true), without = marigold_at_leisure(false)
+  expect with_win.rivals_of(:marigold) == [:pepper] and without.rivals_of(:marigold).is_empty()
+  with_win.pass_minute()
+  without.pass_minute()
+  expect with_win.bird(:marigold)?.errand == without.bird(:marigold)?.errand
 }
