@@ -142,16 +142,19 @@ pub proof fn gives_way_by_memory_alone(bird: Bird, one: Game, another: Game) {
   }
 }
 
-// For her other errands, she also goes by whether she has laid, and by who's at odds with her.
+// Nor does it decide where else she goes, or whom she seeks out. It can only keep her from laying.
 pub proof fn chooses_without_hearsay(bird: Bird, one: Game, another: Game, rng: Rng) {
   require look_alike_to(bird.hen, one, another)
-  require one.eggs.has_laid(bird.hen, one.day) == another.eggs.has_laid(bird.hen, another.day)
-  require one.rivals_of(bird.hen) == another.rivals_of(bird.hen)
-  claim identical(choice(bird, one, rng), choice(bird, another, rng))
+
+  spec here = choice(bird, one, rng)
+  spec there = choice(bird, another, rng)
+  claim identical(here, there) or here.purpose == :lay or there.purpose == :lay
+  claim identical(here, there)
+    or one.eggs.has_laid(bird.hen, one.day) != another.eggs.has_laid(bird.hen, another.day)
+    or one.is_at_peace(bird.hen) != another.is_at_peace(bird.hen)
 
   gives_way_by_memory_alone(bird, one, another)
   prove identical(nearest_rival(bird, one), nearest_rival(bird, another))
-  prove one.is_at_peace(bird.hen) == another.is_at_peace(bird.hen)
 }
 
 // A claim can't call `choose` itself, since that edits its argument.
