@@ -8,7 +8,7 @@ import ./rules/society { Occasion, Society }
 
 test "a newcomer is announced, introduced at the fence and let in to a yard that has too little"
     with test_tabs {
-  tab = open_game(Game(1))
+  tab = open_game(Game(12))
   tab.click("To night")
   expect text_of(tab, ".guide p")
     == "A neighbor is bringing you Olive the Olive Egger in the morning."

@@ -30,10 +30,9 @@ fn queue_for(kind: Kind, bird: Bird, game: Game, edit rng: Rng) -> Errand {
   Errand { purpose: :wait, to: spot, minutes: 5 }
 }
 
-// She seeks out a flockmate that she's at odds with, and now and then goes to look at a guest.
+// If she has a score to settle, she seeks out a flockmate, and a guest only now and then.
 fn where_to_stroll(bird: Bird, game: Game, edit rng: Rng) -> Point {
-  is_keen = not game.is_at_peace(bird.hen) or rng.chance(0.4)
-  if is_keen and nearest_rival(bird, game) is some(rival) {
+  if nearest_rival(bird, game) is some(rival) and (not rival.is_guest or rng.chance(0.4)) {
     return spot_near(rival.at, 60, yard.run, edit rng)
   }
 
@@ -47,7 +46,10 @@ fn pace_the_fence(guest: Bird, game: Game, edit rng: Rng) -> Errand {
 }
 
 fn nearest_rival(bird: Bird, game: Game) -> Bird? {
-  rivals = game.rivals_of(bird.hen).filter_map(hen => game.bird(hen))
+  memory = game.society.memory_of(bird.hen)
+  rivals = game.birds.filter(
+    other => other.hen != bird.hen and memory.opinion_of(other.hen).is_score_to_settle()
+  )
   rivals.min_by(rival => (rival.is_guest, bird.at.distance_to(rival.at).to_int_clamped()))
 }
 

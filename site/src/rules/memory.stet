@@ -15,6 +15,9 @@ pub table Opinion         | stance: Stance {
   saw_her_win(Encounter)  | :yields
 }
 
+// She goes looking for a hen that she'd challenge, unless she has beaten her already.
+pub fn Opinion.is_score_to_settle(self) -> Bool { self is :stranger | :saw_her_lose(_) }
+
 pub fn Opinion.evidence(self) -> Encounter? {
   match self {
     :stranger => none

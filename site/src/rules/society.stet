@@ -78,6 +78,13 @@ pub proof fn their_memories_alone_decide(one: Society, another: Society, hen: He
   claim one.are_at_odds(hen, other) == another.are_at_odds(hen, other)
 }
 
+// No two hens are left at odds with neither looking for the other.
+pub proof fn a_quarrel_has_a_seeker(society: Society, one: Hen, other: Hen) {
+  require society.are_at_odds(one, other)
+  claim society.opinion(one, other).is_score_to_settle()
+    or society.opinion(other, one).is_score_to_settle()
+}
+
 spec fn gains_at_most(before: Ledger, now: Ledger, news: Encounter?) -> Bool {
   now == before or (news is some(encounter) and now.follows(before, encounter))
 }
