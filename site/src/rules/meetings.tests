@@ -67,3 +67,18 @@ test "a screen lets them both eat" {
   let_them_meet(edit game)
   expect game.birds[..2].all(bird => bird.errand.purpose == :eat)
 }
+
+test "hens clash past the very end of a screen only if a red line says so" {
+  var save = Save(standing_at([Point(50, 280), Point(50, 520)]))
+  save.set_society(Society.settled([:duchess, :marigold]))
+  for index in each([0, 1], [1, 0]) {
+    at = save.birds[index].at
+    save.birds[index].errand = Errand { purpose: :eat, to: at, fixture: save.yard.place(:dish, at) }
+  }
+
+  screen = save.yard.place(:screen, Point(140, 400))
+  for _ in 0..3 { save.yard.turn(screen) }
+  var game = save.game()
+  let_them_meet(edit game)
+  expect game.diary.size == game.yard.rivalries().size
+}
