@@ -100,6 +100,11 @@ pub fn Yard.is_in_sight(self, from: Point, to: Point) -> Bool {
   )
 }
 
+// So a red line, a clash and a hen's caution agree, whichever end each of them looks from.
+pub proof fn sight_is_mutual(yard: Yard, here: Point, there: Point) {
+  claim yard.is_in_sight(here, there) == yard.is_in_sight(there, here)
+}
+
 // Whether hens who use these two at once will clash. That's always so if they're the same dish or
 // bath.
 pub fn Yard.are_rivals(self, one: Fixture, other: Fixture) -> Bool {
