@@ -28,9 +28,16 @@ fn Segment.has_on_its_left(self, point: Point) -> Bool {
   (@to.x - @from.x) * (point.y - @from.y) < (@to.y - @from.y) * (point.x - @from.x)
 }
 
+// Whether the two points are on opposite sides of its line, with neither on it.
+fn Segment.parts(self, one: Point, other: Point) -> Bool {
+  back = Segment { from: @to, to: @from }
+  (@has_on_its_left(one) and back.has_on_its_left(other))
+    or (@has_on_its_left(other) and back.has_on_its_left(one))
+}
+
+// Two segments that only touch don't cross.
 pub fn Segment.crosses(self, other: Segment) -> Bool {
-  @has_on_its_left(other.from) != @has_on_its_left(other.to)
-    and other.has_on_its_left(@from) != other.has_on_its_left(@to)
+  @parts(other.from, other.to) and other.parts(@from, @to)
 }
 
 pub data Area { left: F64, top: F64, right: F64, bottom: F64 }
