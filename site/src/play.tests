@@ -1,6 +1,6 @@
 import json
-import test_tabs { open_blank_tab, open_tab, wait }
-import ./driving { text_of }
+import test_tabs { becomes_true, css, open_blank_tab, open_tab, wait }
+import ./driving { open_game, text_of }
 import ./rules/eggs { Egg }
 import ./rules/saves { Save, first_night }
 
@@ -12,6 +12,15 @@ test "the game is there after a reload" {
   tab.reload()
   expect text_of(tab, ".time") == "Day 1 8:00 pm"
   expect text_of(tab, ".basket p") == "6 of 6 eggs today"
+}
+
+test "an egg that has just been laid is there after a reload" {
+  tab = open_game(Game(1))
+  tab.set_frame_rate(4)
+  tab.click("Let them out")
+  expect becomes_true(30s, () => tab.count(css(".egg")) == 1)
+  tab.reload()
+  expect text_of(tab, ".basket p") == "1 of 6 eggs today"
 }
 
 test "of two tabs that play at once, one stops and follows the other" {
