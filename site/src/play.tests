@@ -1,8 +1,9 @@
 import json
-import test_tabs { becomes_true, css, open_blank_tab, open_tab, wait }
-import ./driving { open_game, text_of }
+import test_tabs { BrowserTab, becomes_true, css, open_blank_tab, open_tab, wait }
+import ./driving { olive_meets_duchess, open_game, saved_game, text_of }
 import ./rules/eggs { Egg }
 import ./rules/saves { Save, first_night }
+import ./words
 
 with test_tabs
 
@@ -21,6 +22,43 @@ test "an egg that has just been laid is there after a reload" {
   expect becomes_true(30s, () => tab.count(css(".egg")) == 1)
   tab.reload()
   expect text_of(tab, ".basket p") == "1 of 6 eggs today"
+}
+
+test "all through a day, the save has the whole diary, and is less than an hour behind" {
+  set_time_limit(120s)
+  tab = open_game(olive_meets_duchess())
+  tab.set_frame_rate(8)
+  for label in ["Diary", "Fast", "Play"] { tab.click(label) }
+  while tab.is_visible("Pause") {
+    wait(125ms)
+    kept = saved_game(tab)
+    expect kept.diary.size == tab.count(css(".journal li"))
+    shown = text_of(tab, ".time span")
+    expect any lag in 0..60 { words.time_of_day(kept.minute + lag) == shown }
+  }
+
+  expect saved_game(tab).is_night()
+}
+
+fn all_that_shows(tab: BrowserTab) -> List<Text?> {
+  fixtures = List.filled_by(
+    tab.count(css(".handle")),
+    index => tab.attribute(css(":nth-child({index + 1} of .handle)"), "d"),
+  )
+  fixtures + [".time", ".guide", ".tray"].map(part => some(text_of(tab, part)))
+}
+
+test "each thing that the keeper does is saved at once" {
+  tab = open_game(first_night())
+  follower = open_tab("/")
+  for step in [
+    "Next morning", "Open the gate", "Add screen", "left", "t", "Turn", "Put away", "Add dish",
+    "delete", "To night",
+  ] {
+    before = all_that_shows(tab)
+    if step == step.lower_ascii() { tab.press(step) } else { tab.click(step) }
+    expect all_that_shows(tab) != before and all_that_shows(follower) == all_that_shows(tab)
+  }
 }
 
 test "of two tabs that play at once, one stops and follows the other" {
