@@ -35,13 +35,19 @@ task run_clock {
     minutes_due += min(now - last_frame, 250.0) / 1000.0 * @minutes_a_second
     last_frame = now
     while minutes_due >= 1.0 {
-      @current.pass_minute()
+      pass_minute()
       minutes_due -= 1.0
-      if @current.minute % 60 == 0 { save() }
     }
   }
 
   pause()
+}
+
+// Saving every minute would be slow, and the quiet ones play out the same way again.
+fn pass_minute() {
+  entries = @current.diary.size
+  @current.pass_minute()
+  if @current.diary.size > entries or @current.minute % 60 == 0 { save() }
 }
 
 pub fn save() { @saved.set(@current) }
