@@ -1,5 +1,5 @@
 import json
-import test_tabs { BrowserTab, becomes_true, css, open_blank_tab, open_tab, wait }
+import test_tabs { BrowserTab, becomes_true, css, open_blank_tab, open_tab, role, wait }
 import ./driving { olive_meets_duchess, open_game, saved_game, text_of }
 import ./rules/eggs { Egg }
 import ./rules/saves { Save, first_night }
@@ -73,11 +73,13 @@ test "of two tabs that play at once, one stops and follows the other" {
   expect text_of(second, ".basket p") == "6 of 6 eggs today"
 }
 
-test "a save that can't be read gives a new game" {
+test "a save that can't be read gives a new game, and a warning" {
   tab = open_blank_tab()
   tab.store(:local, "game", "feathers")
   tab.visit("/")
   expect text_of(tab, ".time") == "Day 1 8:00 am"
+  expect tab.texts(role(:alert))
+    == ["Your saved game couldn't be read. If you play on, the game shown here will replace it."]
 }
 
 test "a save with a forged egg gives a new game" {
