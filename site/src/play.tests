@@ -91,3 +91,22 @@ test "a save with a forged egg gives a new game" {
   expect text_of(tab, ".time") == "Day 1 8:00 am"
   expect text_of(tab, ".basket p") == "0 of 6 eggs today"
 }
+
+test "the page warns just while playing on would replace a save that it couldn't read" {
+  honest = json.encode(first_night())
+  text = each(
+    honest,
+    "\{}",
+    honest.first_bytes(2000),
+    honest.replace("duchess", "empress"),
+    json.encode(Save { ..Save(first_night()), day: 0 }),
+  )
+  tab = open_tab("/")
+  expect tab.count(css(".alert")) == 0
+  tab.store(:local, "game", text)  // The page takes this for another tab's save.
+  if each(false, true) { tab.reload() }
+  expect tab.count(css(".alert")) == Int(text != honest) and tab.stored(:local, "game") == text
+  tab.press("n")
+  expect tab.count(css(".alert")) == 0
+  expect text == honest or tab.stored(:local, "game.unread") == text
+}
