@@ -21,6 +21,11 @@ view Page() {
       <Help/>
     </header>
     <div class="outdoors">
+      if play.is_save_unreadable {
+        <p class="alert warning" role="alert">
+          "Your saved game couldn't be read. If you play on, the game shown here will replace it."
+        </p>
+      }
       <div class="stage">
         if play.current.is_night() { <Night/> } else { <Daytime/> }
         if arranging.chosen is some(fixture) { <tools.FixtureButtons fixture={fixture}/> }

@@ -12,6 +12,7 @@ pub var current = @saved.found else new_game()
 pub var is_playing = false
 pub var is_fast = false
 
+pub live is_save_unreadable = @saved.is_unreadable
 live results = @current.society.results
 pub live ranks = Ranking(@results)
 live minutes_a_second = if @is_fast { 60.0 } else { 18.0 }
