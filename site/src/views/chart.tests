@@ -24,6 +24,12 @@ test "pointing at a hen picks out her five arrows" {
   expect tab.count(css(".lit")) == 5 and tab.count(css(".dimmed")) == 10
 }
 
+test "tabbing to a hen picks out her five arrows too" {
+  tab = open_tab("/")
+  tab.focus(css(".node", text: "Ruby"))
+  expect tab.count(css(".lit")) == 5 and tab.count(css(".dimmed")) == 10
+}
+
 test "an arrow starts at its winner, and has its head at her loser" {
   tab = open_tab("/")
   for (winner, loser) in [("Pepper", "Ruby"), ("Duchess", "Button")] {
