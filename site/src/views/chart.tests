@@ -30,6 +30,22 @@ test "tabbing to a hen picks out her five arrows too" {
   expect tab.count(css(".lit")) == 5 and tab.count(css(".dimmed")) == 10
 }
 
+test "the pointer and the focus each pick out just the arrows of any hen, until they leave" {
+  results = large_flock(0)
+  tab = open_dozen(results)
+  uses_keys = each(false, true)
+  for hen in Hen.all {
+    node = css(".node", text: hen.label)
+    if uses_keys { tab.focus(node) } else { tab.hover(node) }
+    hers = results.encounters.count(it => it.involves(hen))
+    expect tab.count(css(".lit[aria-label*='{hen.label}']")) == hers
+    expect tab.count(css(".dimmed")) == results.encounters.size - hers
+  }
+
+  if uses_keys { tab.focus("Help") } else { tab.hover("Help") }
+  expect tab.count(css(".lit, .dimmed")) == 0
+}
+
 test "an arrow starts at its winner, and has its head at her loser" {
   tab = open_tab("/")
   for (winner, loser) in [("Pepper", "Ruby"), ("Duchess", "Button")] {
