@@ -10,6 +10,8 @@ import ./actors { translation }
 
 pub view RankingChart() {
   var pointed_at: Hen? = none
+  var focused: Hen? = none
+  live picked = if @pointed_at is none { @focused } else { @pointed_at }
   live chart = lay_out(play.ranks)
 
   <svg
@@ -27,11 +29,11 @@ pub view RankingChart() {
       />
     }
     for index, arrow in @chart.arrows key index {
-      is_hers = @pointed_at == arrow.winner.hen or @pointed_at == arrow.loser.hen
+      is_hers = @picked == arrow.winner.hen or @picked == arrow.loser.hen
       <path
         class="arrow arrow-{arrow.kind.name}"
         class.lit={is_hers}
-        class.dimmed={@pointed_at is not none and not is_hers}
+        class.dimmed={@picked is not none and not is_hers}
         d={path_of(arrow)}
         role="img"
         aria-label="{arrow.winner.hen.label} over {arrow.loser.hen.label}"
@@ -48,13 +50,15 @@ pub view RankingChart() {
         transform={translation(node.at)}
         on.pointerenter={@pointed_at = node.hen}
         on.pointerleave={@pointed_at = none}
+        on.focus={@focused = node.hen}
+        on.blur={@focused = none}
       >
         <NamedCameo node={node}/>
       </g>
     }
   </svg>
   <p class="legend">
-    "Each arrow points from a winner to the hen she beat. Point at a hen to pick out hers."
+    "Each arrow points from a winner to the hen she beat. Point at or tab to a hen to pick out hers."
   </p>
   <Remarks/>
 }
