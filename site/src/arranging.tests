@@ -1,5 +1,5 @@
 import test_tabs { BrowserTab, css, open_blank_tab, open_tab, wait }
-import ./driving { open_game, saved_game, text_of }
+import ./driving { olive_meets_duchess, open_game, saved_game, text_of }
 import ./rules/game { Game }
 import ./rules/saves { Save }
 
@@ -86,4 +86,22 @@ test "tabbing to a fixture chooses it, and clicking the grass lets it go" {
   tab.pointer_down()
   tab.pointer_up()
   expect not tab.is_visible("Put away")
+}
+
+test "Delete leaves alone a screen that Escape has let go of" {
+  tab = open_tab("/")
+  tab.click("Add screen")
+  for name in ["escape", "delete"] { tab.press(name) }
+  expect text_of(tab, "#spare-screen") == "0 spare"
+}
+
+test "the keys still move the chosen screen after a click on a hen" {
+  tab = open_game(olive_meets_duchess())
+  tab.focus(css("#fixture-5"))
+  point(tab, 60, 575)
+  tab.pointer_down()
+  tab.pointer_up()
+  expect tab.is_visible("All hens") and tab.is_visible("Turn")
+  tab.press("left")
+  expect saved_game(tab).yard.get(5)?.at == Point(580, 400)
 }
