@@ -105,3 +105,20 @@ test "the keys still move the chosen screen after a click on a hen" {
   tab.press("left")
   expect saved_game(tab).yard.get(5)?.at == Point(580, 400)
 }
+
+test "whatever was pressed in between, a key works just when a fixture is shown as chosen" {
+  set_time_limit(120s)
+  tab = open_tab("/")
+  tab.click("Add screen")
+  for _ in 0..2 {
+    step = each("Fast", "Diary", css("h1"), "escape", "f", "tab")
+    if step is "escape" | "f" | "tab" { tab.press(step) } else { tab.click(step) }
+  }
+
+  is_chosen = tab.count(css(".handle.chosen")) == 1
+  for name in ["up", "t", "delete"] {
+    before = saved_game(tab).yard
+    tab.press(name)
+    expect (saved_game(tab).yard != before) == is_chosen
+  }
+}
