@@ -14,7 +14,8 @@ import ./views/notebook { Notebook }
 import ./views/tools
 
 view Page() {
-  <main class="light" on.keydown={commands.press(event)}>
+  // A control outside the yard may need the arrow keys, so giving it the focus lets a fixture go.
+  <main class="light" on.keydown={commands.press(event)} on.focusin={arranging.choose(none)}>
     <header class="masthead">
       <h1>"The Pecking Order"</h1>
       <clock.Controls/>
@@ -26,7 +27,7 @@ view Page() {
           "Your saved game couldn't be read. If you play on, the game shown here will replace it."
         </p>
       }
-      <div class="stage">
+      <div class="stage" on.focusin={event.stop_propagation()}>
         if play.current.is_night() { <Night/> } else { <Daytime/> }
         if arranging.chosen is some(fixture) { <tools.FixtureButtons fixture={fixture}/> }
       </div>

@@ -57,7 +57,8 @@ pub fn cancel_drag() {
   play.save()
 }
 
-pub fn press_key(fixture: Fixture, event: KeyEvent) {
+pub fn press_key(event: KeyEvent) {
+  fixture = @chosen else return
   if event.ctrl or event.meta or event.alt { return }
   match event.key {
     "ArrowLeft" => nudge(fixture, Point(-20, 0))

@@ -88,11 +88,13 @@ test "tabbing to a fixture chooses it, and clicking the grass lets it go" {
   expect not tab.is_visible("Put away")
 }
 
-test "Delete leaves alone a screen that Escape has let go of" {
+test "Delete leaves alone a screen that Escape has let go of, until it's chosen again" {
   tab = open_tab("/")
   tab.click("Add screen")
   for name in ["escape", "delete"] { tab.press(name) }
   expect text_of(tab, "#spare-screen") == "0 spare"
+  for name in [each("enter", "space"), "delete"] { tab.press(name) }
+  expect text_of(tab, "#spare-screen") == "1 spare"
 }
 
 test "the keys still move the chosen screen after a click on a hen" {
@@ -109,16 +111,21 @@ test "the keys still move the chosen screen after a click on a hen" {
 test "whatever was pressed in between, a key works just when a fixture is shown as chosen" {
   set_time_limit(120s)
   tab = open_tab("/")
-  tab.click("Add screen")
-  for _ in 0..2 {
-    step = each("Fast", "Diary", css("h1"), "escape", "f", "tab")
-    if step is "escape" | "f" | "tab" { tab.press(step) } else { tab.click(step) }
-  }
+  steps: List<Text> = ["Fast", "Diary", css("h1"), "escape", "f", "tab"]
+  for pair in steps.flat_map(first => steps.map(second => [first, second])) {
+    tab.click("Add screen")
+    for step in pair {
+      if step is "escape" | "f" | "tab" { tab.press(step) } else { tab.click(step) }
+    }
 
-  is_chosen = tab.count(css(".handle.chosen")) == 1
-  for name in ["up", "t", "delete"] {
-    before = saved_game(tab).yard
-    tab.press(name)
-    expect (saved_game(tab).yard != before) == is_chosen
+    is_chosen = tab.count(css(".handle.chosen")) == 1
+    for name in ["up", "t", "delete"] {
+      before = saved_game(tab).yard
+      tab.press(name)
+      expect (saved_game(tab).yard != before) == is_chosen
+    }
+
+    if is_chosen { continue }
+    for name in ["enter", "delete"] { tab.press_in("Screen, which the arrow keys move", name) }
   }
 }

@@ -1,5 +1,6 @@
 // The keyboard's shortcuts.
 import widgets/shortcuts { Command }
+import ./arranging
 import ./play
 import ./views/help
 
@@ -15,6 +16,7 @@ pub const all: List<Command<Action>> = [
 var listener = shortcuts.Listener()
 
 pub fn press(event: KeyEvent) {
+  arranging.press_key(event)
   chosen = @listener.press(event, all) else return
   match chosen {
     :proceed => play.proceed()

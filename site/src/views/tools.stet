@@ -52,7 +52,8 @@ pub view Handles() {
       on.pointerdown={arranging.grab(fixture, event)}
       on.pointermove={}
       on.focus={arranging.choose(fixture.id)}
-      on.keydown={arranging.press_key(fixture, event)}
+      on.keydown.enter={arranging.choose(fixture.id)}
+      on.keydown.space.prevent={arranging.choose(fixture.id)}
     />
   }
 }
@@ -77,7 +78,6 @@ pub view FixtureButtons(fixture: Fixture) {
   <div
     class="fixture-buttons"
     class.over={@is_over}
-    on.keydown={arranging.press_key(fixture, event)}
     style.--x="{fixture.at.x / scenery.width * 100.0}%"
     style.top="{@y / scenery.height * 100.0}%"
   >
