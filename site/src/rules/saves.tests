@@ -167,3 +167,14 @@ test "a save is refused for a result of a hen or a day that hasn't come" {
   save.set_results(save.society.results.encounters + [Encounter { winner, loser: :ruby, day }])
   expect (save.load() is not none) == has_come
 }
+
+test "a save is refused if two fixtures have the same id, or soon would" {
+  text = json.encode(Game(1))
+  (honest, forged) = each((`"id":2`, `"id":1`), (`"next_id":5`, `"next_id":4`))
+  expect read_saved(text) is not none and read_saved(text.replace(honest, forged)) is none
+}
+
+test "a save is refused if its clock is past nightfall" {
+  save = Save(first_night())
+  expect Save { ..save, minute: save.minute + 1 }.load() is none
+}
