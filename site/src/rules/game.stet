@@ -31,7 +31,7 @@ pub type Game {
   pub readonly diary: List<Entry> = [],
   pub readonly squabbles: Int = 0,
 }
-  claim @day >= 1 and @minute >= 0 and @birds.size >= founders
+  claim @day >= 1 and 0 <= @minute <= nightfall and @birds.size >= founders
 
   // Each hen is here once, in the order of `Hen.all`. Only the latest newcomer can be in the pen.
   claim every at, bird in @birds {

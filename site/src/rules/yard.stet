@@ -44,6 +44,13 @@ pub fn Fixture.base(self) -> Segment {
 }
 
 pub type Yard { pub readonly fixtures: List<Fixture>, next_id: Int }
+  // Each fixture has an id of its own, so moving or removing one leaves the others alone.
+  // allow(slow-guard): The shed never has more than 14.
+  claim every later in 0..@fixtures.size {
+    every earlier in 0..later { @fixtures[earlier].id != @fixtures[later].id }
+  }
+
+  claim every fixture in @fixtures { fixture.id < @next_id }
 
 pub Yard is Json
 
