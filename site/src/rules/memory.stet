@@ -72,11 +72,26 @@ fn Memory.conclusion_from(self, encounter: Encounter, other: Hen) -> Opinion? {
   none
 }
 
+// She has lost to the other hen, or watched her beat one of her own betters.
+pub spec fn Memory.has_cause_to_fear(self, other: Hen) -> Bool {
+  any it in @known.encounters {
+    it.winner == other and (it.loser == @owner or @known.has_beaten(it.loser, @owner))
+  }
+}
+
+// She has beaten the other hen, or watched her lose to a hen that she has beaten.
+pub spec fn Memory.has_cause_to_hope(self, other: Hen) -> Bool {
+  any it in @known.encounters {
+    it.loser == other and (it.winner == @owner or @known.has_beaten(@owner, it.winner))
+  }
+}
+
 // What she has to remember in order to hold each opinion.
 spec fn Memory.supports(self, opinion: Opinion, other: Hen) -> Bool {
   remembered = @known.encounters
   match opinion {
     :stranger => remembered.all(it => not it.is_between(@owner, other))
+      and not @has_cause_to_fear(other) and not @has_cause_to_hope(other)
     :beat_her(it) => remembered.has(it) and it.winner == @owner and it.loser == other
     :lost_to_her(it) => remembered.has(it) and it.winner == other and it.loser == @owner
     :saw_her_lose(it) => remembered.has(it)
