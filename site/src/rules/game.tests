@@ -27,6 +27,14 @@ test "a hen stops eating when her dish is taken away" {
   expect game.birds[0].eaten == 10
 }
 
+test "a hen can't go on eating where her dish used to be" {
+  var game = Game(1)
+  while game.birds[0].eaten < 10 { game.pass_minute() }
+  for dish in game.yard.all_of(:dish) { game.move(dish.id, Point(780, 600)) }
+  for _ in 0..30 { game.pass_minute() }
+  expect game.birds[0].eaten == 10
+}
+
 test "morning comes only after night, and brings an empty basket" {
   var game = Game(1)
   game.finish_day()
