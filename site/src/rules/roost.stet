@@ -24,28 +24,27 @@ fn goes_before(hen: Hen, other: Hen, society: Society) -> Bool {
     or (society.stance(hen, other) == :challenges and society.stance(other, hen) == :yields)
 }
 
+spec fn has_her_precedence(order: Ledger, hen: Hen, others: [Hen], society: Society) -> Bool {
+  every other in others {
+    if goes_before(hen, other, society) { order.has_beaten(hen, other) }
+  }
+}
+
 // Who goes before whom in the coop, as results that can be ranked. They're no part of the record.
 pub fn precedence(society: Society, flock: [Hen]) -> Ledger {
-  claim every hen in flock {
-    every other in flock {
-      if goes_before(hen, other, society) { result.has_beaten(hen, other) }
-    }
-  }
+  claim every hen in flock { has_her_precedence(result, hen, flock, society) }
 
   var order = Ledger()
   for done, winner in flock {
-    invariant every hen in flock[..done] {
-      every other in flock {
-        if goes_before(hen, other, society) { order.has_beaten(hen, other) }
-      }
-    }
+    invariant every hen in flock[..done] { has_her_precedence(order, hen, flock, society) }
 
     for tried, loser in flock {
-      invariant every other in flock[..tried] {
-        if goes_before(winner, other, society) { order.has_beaten(winner, other) }
-      }
+      invariant every hen in flock[..done] { has_her_precedence(order, hen, flock, society) }
+      invariant has_her_precedence(order, winner, flock[..tried], society)
 
-      if goes_before(winner, loser, society) { order.record(Encounter { winner, loser }) }
+      if not goes_before(winner, loser, society) { continue }
+      prove not goes_before(loser, winner, society)  // So this replaces nothing that's needed.
+      order.record(Encounter { winner, loser })
     }
   }
 
