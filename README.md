@@ -11,6 +11,19 @@ been tried only in Chromium.
     stet test
     stet prove
 
+## Questions for the owner
+
+- **Should a hen stay off the nest for a grudge that she can't know of?** She won't lay while a
+  flockmate is at odds with her, even one who wants a rematch over something that she never saw. The
+  alternative is that only her own grudges stop her, so that the hen who's challenged still lays.
+- **Should a full basket count while a quarrel is open?** One that starts after its hens have gone to
+  lay leaves the basket full, as with up to 1 in 20 full baskets. That still brings a newcomer, or
+  the ending. The alternative is to hold those back until a peaceful night.
+- **Should a wish for a rematch change the roost?** A result stands until the rematch, and the two
+  hens only glare. The alternative is to have them fight for the place at dusk.
+- **Does it matter that a save can be forged?** One that agrees with itself loads, as told below.
+  Refusing it would take a log of all the keeper's moves, to replay on loading.
+
 ## How to play
 
 You start with six hens. A full basket brings another, and the aim is a dozen eggs of twelve colors.
@@ -33,6 +46,8 @@ call never panics.
 
 - Proved: her memory holds no other encounter, and her stance depends on her memory alone. Unless
   she takes the other hen for a stranger, her opinion rests on an encounter that she remembers.
+- Proved: she yields only to a hen that she remembers beating her or one of her betters. She always
+  does then, unless she also remembers that hen losing to her, or to one that she has beaten.
 - Proved: when two hens meet, both square up exactly when both challenge, and one runs exactly when
   she yields to the other's challenge. A hen who yields never wins. A contest is a stare-down, and
   not a squabble, exactly when one of them is in the pen.
@@ -40,12 +55,13 @@ call never panics.
   outdoors with a line of sight to it, and it becomes the latest memory of each. It replaces only
   that pair's earlier result. Nothing in play changes the memory of a hen who wasn't there.
 - Proved: which dish, bath or perch she dares to use depends only on her own memory, the yard, and
-  the hens as they stand in it. Her other errands also depend on chance, on whether she has laid,
-  and on who's at odds with her, which only her memory and that hen's decide. Whether two hens have
-  cause to meet depends on no memory but theirs. The record and the diary have no say in these.
-- Only tested: which lines of sight a screen blocks, which of her memories a hen goes by, that she
-  does keep clear of her betters, and that hens who come close do meet. The proofs about errands
-  and causes are each about one decision. That a whole minute adds no other is only tested.
+  the hens as they stand in it. Where else she goes, and whom she seeks out, depend on those and on
+  chance. Only whether she goes to lay instead depends on who's at odds with her. Whether two hens
+  have cause to meet depends on no memory but theirs. The record and the diary have no say in these.
+- Proved: a view is open or blocked alike from both of its ends.
+- Only tested: which lines of sight a screen blocks, which memory a hen goes by when two disagree,
+  that she does keep clear of her betters, and that hens who come close do meet. The proofs about
+  errands and causes are each about one decision. That a whole minute adds no other is only tested.
 
 **The chart shows circles honestly, and doesn't force them into a ladder.**
 
@@ -55,9 +71,12 @@ call never panics.
 - Proved: every winner is ranked above the hen she beat, unless a real chain of wins leads back to
   her. Then the two are level, and are together in one of the circles that are found. Each of those
   circles is real. The layout has one arrow for each result, from its winner to its loser.
+- Proved: a hen who has beaten nobody is ranked above nobody.
 - Only tested: grouping the levels into rows and rings, where each hen and arrow goes, that the
-  circles are the shortest, and that the page spells out five and says if there are more. Tests
-  read back each hen, ring and arrow of flocks of twelve, and compare them with a slow model.
+  circles found are the shortest through each result, and that the page spells out five of those
+  and says if it found more. Tests read back each hen, ring and arrow of flocks of twelve, and
+  compare them with a slow model.
+- Not promised: in about 1 in 200 charts, an arrow passes behind a third hen or over the edge.
 
 **Every egg belongs to one hen, and none lays twice in a day.**
 
@@ -69,34 +88,44 @@ call never panics.
 
 **The roost follows the politics.**
 
-- Proved: each hen of the flock gets one place, and none sleeps directly behind a hen she has beaten.
-- Only tested: that nothing but a circle puts her anywhere behind one, and the drawing.
+- Proved: each hen of the flock gets one place, and none sleeps directly behind a hen that she has
+  beaten, or who would give way to her.
+- Only tested: that nothing but a circle puts her anywhere behind one, that the hens wake in the
+  same order, and the drawing.
 
 **A save is checked as it's loaded.**
 
 - Checked at run time: the rules above on what memories, the record, the eggs and the diary's eggs
-  may hold, and that each hen is there once, with only the latest newcomer in the pen.
+  may hold, that each hen is there once, with only the latest newcomer in the pen, that each fixture
+  has its own id, and that the clock is between dawn and nightfall.
 - Not checked: that its history really happened. A forgery loads if it agrees with itself, such as
   a result that's changed for the record and both hens, or an egg for a past day on which a hen of
   the flock didn't lay, or hadn't yet come.
+- Not checked: where things stand, or how large the counts are. A count that's been edited up to
+  the limit of a number stops play with an error.
 
-Dragging, writing a save that reads back, the advice and the game's balance are only tested.
+Dragging, the keys, writing a save that reads back, the advice and the game's balance are only
+tested.
 
 ## What the brief left open
 
 - A hen keeps the latest result that she knows of for each pair. Giving way is quiet, so it has no
   witnesses. Grit, fighting style and luck decide who wins a contest, but never who starts one.
 - Giving way to a hen who has already beaten her changes no memory.
-- A hen can tell who would challenge her, wherever that hen is, but not why.
-- The roost, and so the order of waking, is worked out from the whole record. No hen challenges or
-  yields there.
+- A hen goes looking for a stranger that she doesn't fear, and for anyone she wants a rematch with.
+- A hen ranks by how many others her wins lead to. So two who haven't met can be on different rows
+  of the chart, and only an arrow says that one has beaten the other.
+- The roost, and so the order of waking, goes by each pair's result, or if they haven't met, by who
+  would give way. Nobody learns anything there.
 - If two hens each expect to lose, they settle nothing, and will even share a dish.
 - A hen goes to lay once she's fed, bathed, unruffled and at odds with no flockmate. A quarrel that
   starts after that doesn't take her egg back. A guest doesn't lay in the pen.
 - Hunger and ruffled feathers start afresh each morning, and memories last.
 - The shed gains equipment as newcomers arrive. The gate stays shut from 6:30 pm.
+- The game is saved after each thing that the keeper does, at each entry of the diary, and hourly.
 - Two tabs share one game, and a tab pauses when the other saves. A save that can't be read, or
-  that fails the checks above, gives a new game.
+  that fails the checks above, gives a warning and a new game. Playing on replaces it, and leaves
+  its text in the browser's storage as "game.unread".
 
 ## The code
 
