@@ -16,9 +16,9 @@ been tried only in Chromium.
 - **Should a hen stay off the nest for a grudge that she can't know of?** She won't lay while a
   flockmate is at odds with her, even one who wants a rematch over something that she never saw. The
   alternative is that only her own grudges stop her, so that the hen who's challenged still lays.
-- **Should a full basket count while a quarrel is open?** One that starts after its hens have gone to
-  lay leaves the basket full, as with up to 1 in 20 full baskets. That still brings a newcomer, or
-  the ending. The alternative is to hold those back until a peaceful night.
+- **Should a full basket count while a quarrel is open?** One that starts after its hens have gone
+  to lay leaves the basket full, as with up to 1 in 20 full baskets. That still brings a newcomer,
+  or the ending. The alternative is to hold those back until a peaceful night.
 - **Should a wish for a rematch change the roost?** A result stands until the rematch, and the two
   hens only glare. The alternative is to have them fight for the place at dusk.
 - **Does it matter that a save can be forged?** One that agrees with itself loads, as told below.

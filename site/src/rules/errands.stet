@@ -144,7 +144,7 @@ pub proof fn gives_way_by_memory_alone(bird: Bird, one: Game, another: Game) {
   }
 }
 
-// Nor does it decide where else she goes, or whom she seeks out. It can only keep her from laying.
+// What she didn't see can keep her from laying, but never decides where else she goes, or to whom.
 pub proof fn chooses_without_hearsay(bird: Bird, one: Game, another: Game, rng: Rng) {
   require look_alike_to(bird.hen, one, another)
 

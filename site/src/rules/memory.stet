@@ -91,7 +91,8 @@ spec fn Memory.supports(self, opinion: Opinion, other: Hen) -> Bool {
   remembered = @known.encounters
   match opinion {
     :stranger => remembered.all(it => not it.is_between(@owner, other))
-      and not @has_cause_to_fear(other) and not @has_cause_to_hope(other)
+      and not @has_cause_to_fear(other)
+      and not @has_cause_to_hope(other)
     :beat_her(it) => remembered.has(it) and it.winner == @owner and it.loser == other
     :lost_to_her(it) => remembered.has(it) and it.winner == other and it.loser == @owner
     :saw_her_lose(it) => remembered.has(it)

@@ -61,7 +61,11 @@ pub fn Society.stance(self, hen: Hen, other: Hen) -> Stance {
 
   // She never yields without cause, and always does if she remembers nothing to set against it.
   spec memory = @memory_of(hen)
-  claim if result == :yields { memory.has_cause_to_fear(other) } else { not memory.has_cause_to_fear(other) or memory.has_cause_to_hope(other) }
+  claim if result == :yields {
+    memory.has_cause_to_fear(other)
+  } else {
+    not memory.has_cause_to_fear(other) or memory.has_cause_to_hope(other)
+  }
 
   @opinion(hen, other).stance
 }
