@@ -11,22 +11,23 @@ been tried only in Chromium.
     stet test
     stet prove
 
-## Questions for the owner
+## What the owner has decided
 
-- **Should a hen stay off the nest for a grudge that she can't know of?** She won't lay while a
-  flockmate is at odds with her, even one who wants a rematch over something that she never saw. The
-  alternative is that only her own grudges stop her, so that the hen who's challenged still lays.
-- **Should a full basket count while a quarrel is open?** One that starts after its hens have gone
-  to lay leaves the basket full, as with up to 1 in 20 full baskets. That still brings a newcomer,
-  or the ending. The alternative is to hold those back until a peaceful night.
-- **Should a wish for a rematch change the roost?** A result stands until the rematch, and the two
-  hens only glare. The alternative is to have them fight for the place at dusk.
-- **Does it matter that a save can be forged?** One that agrees with itself loads, as told below.
-  Refusing it would take a log of all the keeper's moves, to replay on loading.
+- **A full basket must show that everyone is getting along.** A newcomer or the ending comes only
+  after a night when every hen of the flock has laid and no two of them are at odds. Such a night
+  always brings one, if the pen is free. Being at odds with the guest in the pen doesn't count.
+- **If every hen has laid but two are at odds,** the eggs stay and count. The headline is "A full
+  basket, but a quarrel", and the advice names each hen who's at odds with a flockmate, in the order
+  that they came to the yard, and says that a peaceful night is needed.
+- **Both hens of a quarrel keep off the nest,** even one who can't know of the other's grudge.
+- **A wish for a rematch doesn't change the roost.** A result stands until the rematch.
+- **A save that's been edited by hand may load,** and may stop play if its counts or positions are
+  absurd.
 
 ## How to play
 
-You start with six hens. A full basket brings another, and the aim is a dozen eggs of twelve colors.
+You start with six hens. A full basket on a peaceful night brings another, and the aim is such a
+night with a dozen eggs of twelve colors.
 
 - **Play** runs the day, and **To night** skips to the lineup on the roost.
 - Drag dishes, dust baths, perches and screens about, and take more from the shed under the yard.
