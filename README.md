@@ -87,6 +87,13 @@ call never panics.
   than the flock has hens. The diary has one entry for each of those eggs, and for no other.
 - Only tested: when a hen lays, and the eggs and totals that the page shows.
 
+**A full basket shows that everyone is getting along.**
+
+- Proved: a newcomer comes in the morning exactly when every hen of the flock laid, no two of them
+  were at odds at nightfall, the pen was free, and there were fewer than twelve. No hen comes or goes
+  during a day. A night is a perfect dozen exactly when the same holds of a flock of twelve.
+- Only tested: the headline and the advice that the page gives for each kind of night.
+
 **The roost follows the politics.**
 
 - Proved: each hen of the flock gets one place, and none sleeps directly behind a hen that she has

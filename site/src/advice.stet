@@ -13,7 +13,7 @@ pub fn for_game(game: Game) -> Advice {
   if game.day == 1 {
     return Advice {
       news: "Six hens, and everyone knows her place. Can you make it twelve?",
-      tip: "A hen lays once she's fed, bathed and at peace, and a full basket brings a new hen. Press Play, drag things about, and click a hen to hear what she thinks.",
+      tip: "A hen lays once she's fed, bathed and at peace, and a full basket on a peaceful night brings a new hen. Press Play, drag things about, and click a hen to hear what she thinks.",
     }
   }
 
@@ -25,6 +25,7 @@ pub fn for_game(game: Game) -> Advice {
 
 fn at_night(game: Game) -> Advice {
   if not game.is_basket_full() { return about_empty_nests(game) }
+  if not game.is_thriving() { return about_late_quarrel(game) }
   if game.next_arrival() is some(hen) {
     return Advice {
       news: "Every hen laid, and word has got round.",
@@ -57,6 +58,19 @@ fn about_empty_nests(game: Game) -> Advice {
   cure =
     layout_tip(game) else "Shorter walks between the coop, the dishes and the baths would help."
   Advice { news: "{names(eggless)} didn't lay.", tip: "{cause} {cure}" }
+}
+
+fn about_late_quarrel(game: Game) -> Advice {
+  reward = if game.birds.size == Hen.all.size {
+    "for a perfect dozen"
+  } else {
+    "to bring a new hen"
+  }
+
+  Advice {
+    news: "Every hen laid, but {names(game.quarrelers())} are at odds.",
+    tip: "The eggs still count, but it takes a full basket on a peaceful night {reward}.",
+  }
 }
 
 fn about_guest(guest: Hen, game: Game) -> Advice {

@@ -1,5 +1,7 @@
 import test_tabs { css }
-import ./driving { olive_meets_duchess, open_game, text_of }
+import ./driving {
+  full_basket, olive_meets_duchess, open_game, pepper_wants_a_rematch, saved_game, text_of,
+}
 import ./rules/bird { Bird }
 import ./rules/diary { Entry }
 import ./rules/eggs { Egg }
@@ -27,10 +29,8 @@ test "a newcomer is announced, introduced at the fence and let in to a yard that
 }
 
 test "a rematch is put down to the hen who lost last time" {
-  var save = Save(Game(1)), society = Society.settled(Hen.all[..6].filter(hen => hen != :ruby))
-  for hen in [Hen.duchess, :pepper, :juniper, :button] { _ = society.meet(hen, :ruby, Occasion {}) }
-  _ = society.meet(:ruby, :marigold, Occasion { onlookers: [:pepper] })
-  save.set_society(society)
+  var save = Save(Game(1))
+  save.set_society(pepper_wants_a_rematch())
   expect for_game(save.game()).news == "Pepper saw Marigold lose, and wants a rematch."
 }
 
@@ -46,6 +46,7 @@ test "empty nests are explained by what was left in the shed" {
 test "the ending adds up the days, eggs and squabbles" with test_tabs {
   var save = Save { ..Save(olive_meets_duchess()), day: 9, minute: 840 }
   save.birds = Hen.all.map(hen => Bird.asleep(hen, 0))
+  save.set_society(Society.settled(Hen.all))
   save.eggs.laid = [Egg { hen: :ruby, day: 8 }] + Hen.all.map(hen => Egg { hen, day: 9 })
   save.diary += Hen.all.map(hen => Entry { minute: 600, happening: :laid(hen) })
   tab = open_game(save.game())
@@ -53,4 +54,74 @@ test "the ending adds up the days, eggs and squabbles" with test_tabs {
   expect text_of(tab, ".guide p").starts_with("In 9 days you've had 13 eggs and 1 squabble.")
   tab.click("Next morning")
   expect text_of(tab, ".basket p") == "0 of 12 eggs today" and not tab.is_visible("Open the gate")
+}
+
+test "a full basket with a quarrel keeps its eggs, but brings nobody" with test_tabs {
+  tab = open_game(full_basket(6, pepper_wants_a_rematch()))
+  expect text_of(tab, ".headline") == "A full basket, but a quarrel"
+  expect text_of(tab, ".guide strong") == "Every hen laid, but Marigold and Pepper are at odds."
+  expect text_of(tab, ".guide p")
+    == "The eggs still count, but it takes a full basket on a peaceful night to bring a new hen."
+  expect text_of(tab, ".basket p") == "6 of 6 eggs today"
+  tab.click("Next morning")
+  expect saved_game(tab).birds.size == 6 and saved_game(tab).eggs.laid.size == 6
+}
+
+test "the same night without the quarrel brings Olive" with test_tabs {
+  tab = open_game(full_basket(6, Society.settled(Hen.all[..6])))
+  expect text_of(tab, ".headline") == "A full basket"
+  tab.click("Next morning")
+  expect saved_game(tab).guest() == :olive
+}
+
+// Has each two of these hens meet with nobody watching, except for one pair.
+fn introduce(edit society: Society, hens: [Hen], except: [Hen]) {
+  for count, one in hens {
+    for other in hens[..count] {
+      if except.has(one) and except.has(other) { continue }
+      if not society.results.have_met(one, other) { _ = society.meet(other, one, Occasion {}) }
+    }
+  }
+}
+
+test "twelve eggs are a perfect dozen only once the last quarrel is settled" with test_tabs {
+  var society = Society()
+  introduce(edit society, Hen.all, [:pepper, :damson])
+  tab = open_game(full_basket(12, society))
+  expect text_of(tab, ".headline") == "A full basket, but a quarrel"
+  expect text_of(tab, ".guide strong") == "Every hen laid, but Pepper and Damson are at odds."
+  expect text_of(tab, ".guide p").ends_with("on a peaceful night for a perfect dozen.")
+  expect text_of(tab, ".basket p") == "12 of 12 eggs today"
+  _ = society.meet(:pepper, :damson, Occasion {})
+  expect text_of(open_game(full_basket(12, society)), ".headline") == "A perfect dozen!"
+}
+
+test "a quarrel with the guest doesn't count, and she doesn't hide the flock's own" with test_tabs {
+  has_quarrel = each(false, true)
+  var society = if has_quarrel { pepper_wants_a_rematch() } else { Society.settled(Hen.all[..6]) }
+  introduce(edit society, Hen.all[..7], [:olive, :duchess])
+  expect society.are_at_odds(:olive, :duchess)
+  tab = open_game(full_basket(6, society, has_guest: true))
+  expect tab.texts(css(".headline, .guide strong"))
+    == if has_quarrel {
+      ["A full basket, but a quarrel", "Every hen laid, but Marigold and Pepper are at odds."]
+    } else {
+      ["A full basket", "Olive is spending the night in the hutch."]
+    }
+
+  expect text_of(tab, ".guide p").contains("peaceful night") == has_quarrel
+}
+
+test "the advice names each hen of several quarrels once, in the order that they came" {
+  var society = pepper_wants_a_rematch()
+  introduce(edit society, Hen.all[..8], [:cocoa, :duchess, :olive])
+  expect for_game(full_basket(8, society)).news
+    == "Every hen laid, but Duchess, Marigold, Pepper, Olive and Cocoa are at odds."
+}
+
+test "the first day's advice and Help both ask for a peaceful night" with test_tabs {
+  tab = open_game(Game(1))
+  expect text_of(tab, ".guide p").contains("a full basket on a peaceful night brings a new hen")
+  tab.click("Help")
+  expect tab.has_text(css(".help"), "A full basket on a peaceful night, with no two of the flock")
 }

@@ -3,10 +3,11 @@ import json
 import test_tabs { BrowserTab, css, open_blank_tab }
 import ./rules/bird { Bird, Errand }
 import ./rules/encounters { Ledger }
-import ./rules/game { Game, read_saved }
+import ./rules/game { Game, nightfall, read_saved }
 import ./rules/geometry { Point }
 import ./rules/hens { Hen }
 import ./rules/saves { Save, game_with }
+import ./rules/society { Occasion, Society }
 
 pub fn open_game(game: Game) -> BrowserTab {
   tab = open_blank_tab()
@@ -49,6 +50,24 @@ pub fn olive_meets_duchess() -> Game {
   _ = game.place(:screen, Point(600, 400))
   game.pass_minute()
   game
+}
+
+// The first night, when each hen of a flock of this size has laid.
+pub fn full_basket(size: Int, society: Society, has_guest: Bool = false) -> Game {
+  var save = Save { ..Save(game_with(Hen.all[..size].map(hen => Bird.asleep(hen, 0)))), minute: nightfall }
+  if has_guest { save.birds.push(Bird.guest(Hen.all[size])) }
+  save.set_society(society)
+  for hen in Hen.all[..size] { save.add_egg(hen, 1) }
+
+  save.game()
+}
+
+// The first six, after Pepper alone has watched Ruby beat Marigold.
+pub fn pepper_wants_a_rematch() -> Society {
+  var society = Society.settled(Hen.all[..6].filter(hen => hen != :ruby))
+  for hen in [Hen.duchess, :pepper, :juniper, :button] { _ = society.meet(hen, :ruby, Occasion {}) }
+  _ = society.meet(:ruby, :marigold, Occasion { day: 1, onlookers: [:pepper] })
+  society
 }
 
 // The numbers in an attribute such as a path or a transform.

@@ -33,8 +33,9 @@ pub fn why_no_egg(bird: Bird, game: Game) -> List<Text> {
 }
 
 pub fn night_headline(game: Game) -> Text {
-  if game.basket().size == Hen.all.size { return "A perfect dozen!" }
-  if game.is_basket_full() { return "A full basket" }
+  if game.is_perfect_dozen() { return "A perfect dozen!" }
+  if game.is_thriving() { return "A full basket" }
+  if game.is_basket_full() { return "A full basket, but a quarrel" }
   (game.flock().size - game.basket().size).with_noun("empty nest", "empty nests")
 }
 

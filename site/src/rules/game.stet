@@ -76,6 +76,9 @@ pub type Game {
     }
   }
 
+  // No hen comes or goes in the course of a day.
+  claim every method { @birds.size == (old @birds).size or @day > old @day }
+
 pub Game is Json
 
 // Reads a saved game, and refuses one that breaks a claim of Game or of any of its parts.
@@ -126,6 +129,28 @@ pub fn Game.basket(self) -> List<Hen> {
 }
 
 pub fn Game.is_basket_full(self) -> Bool { @flock().all(hen => @eggs.has_laid(hen, @day)) }
+
+// The hens of the flock who are at odds with a flockmate, in the order that they came to the yard.
+pub fn Game.quarrelers(self) -> List<Hen> { @flock().filter(hen => not @is_at_peace(hen)) }
+
+pub fn Game.is_thriving(self) -> Bool { @is_basket_full() and @quarrelers().is_empty() }
+
+// Every hen outside the pen has laid today, and no two of them would fight.
+spec fn Game.has_earned_a_reward(self) -> Bool {
+  every one in @birds {
+    one.is_guest
+      or (@eggs.has_laid(one.hen, @day) and every other in @birds {
+        other.is_guest or not @society.are_at_odds(one.hen, other.hen)
+      })
+  }
+}
+
+// Whether tonight shows the ending.
+pub fn Game.is_perfect_dozen(self) -> Bool {
+  claim result == (@has_earned_a_reward() and @birds.size == 12 and @guest() is none)
+
+  @is_thriving() and @guest() is none and @birds.size == Hen.all.size
+}
 
 pub fn Game.is_night(self) -> Bool { @minute >= nightfall }
 
@@ -248,12 +273,22 @@ pub fn Game.finish_day(edit self) {
   while not @is_night() { @pass_minute() }
 }
 
-// A full basket brings another hen in the morning, if the pen is free.
+// A full basket on a peaceful night brings another hen in the morning, if the pen is free.
 pub fn Game.next_arrival(self) -> Hen? {
-  if @is_basket_full() and @guest() is none { Hen.all.get(@birds.size) } else { none }
+  claim (result is not none) == (@has_earned_a_reward() and @birds.size < 12 and @guest() is none)
+
+  if @is_thriving() and @guest() is none { Hen.all.get(@birds.size) } else { none }
 }
 
 pub fn Game.begin_next_day(edit self) {
+  // The hen who was promised comes, to the pen, and no other does.
+  spec before = old self
+  claim if before.is_night() and before.next_arrival() is some(hen) {
+    @birds.size == before.birds.size + 1 and @guest() == hen
+  } else {
+    @birds.size == before.birds.size
+  }
+
   if not @is_night() { return }
   arrival = @next_arrival()
   lineup = roost.tonight(@society, @flock())

@@ -112,9 +112,9 @@ fn keep_with_care(edit game: Game) {
   if game.guest() is some(hen) and game.rivals_of(hen).size <= 1 { game.open_gate() }
 }
 
-test "a careful keeper gets a dozen eggs within a month" {
+test "a careful keeper gets a perfect dozen within a month" {
   var game = Game(each(0..4))
-  while game.basket().size < 12 {
+  while not (game.is_night() and game.is_perfect_dozen()) {
     expect game.day < 30
     game.begin_next_day()
     keep_with_care(edit game)
@@ -142,7 +142,7 @@ test "a saved game reads back the same" {
 test "every hourly save of a whole game reads back the same" {
   set_time_limit(120s)
   var game = Game(0)
-  while game.basket().size < 12 {
+  while not (game.is_night() and game.is_perfect_dozen()) {
     expect game.day < 30
     game.begin_next_day()
     keep_with_care(edit game)

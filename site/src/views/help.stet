@@ -41,7 +41,7 @@ pub view Help() {
     <dialog.Dialog class="help" aria-label="How to keep hens" on.close={@is_open = false}>
       <h2 tabindex="-1" autofocus>"How to keep hens"</h2>
       <p>
-        "A hen lays one egg a day, once she's fed, bathed, unruffled and at odds with none of the flock. Fill the basket and another hen arrives, until you have a dozen."
+        "A hen lays one egg a day, once she's fed, bathed, unruffled and at odds with none of the flock. A full basket on a peaceful night, with no two of the flock at odds, brings another hen. With twelve hens, it makes a perfect dozen."
       </p>
       <div class="topics">
         <section><Politics/></section>
