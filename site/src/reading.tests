@@ -3,7 +3,7 @@ import ./driving { olive_meets_duchess, open_dozen, open_game, text_of }
 import ./rules/bird { Bird }
 import ./rules/samples { large_flock }
 import ./rules/saves { Save, game_with }
-import ./rules/society { Occasion }
+import ./rules/society { Occasion, Society }
 
 with test_tabs
 
@@ -76,4 +76,21 @@ test "in a flock of twelve where nobody has watched, a hen yields to just those 
   rest = Hen.all.filter(other => other != hen and not betters.has(other))
   expect tab.texts(css(".stance-yields strong")) == betters.map(it => "{it.label}")
   expect tab.texts(css(".stance-challenges strong")) == rest.map(it => "{it.label}")
+}
+
+test "a hen who lost in person says so, and one who only watched says what she saw" {
+  var society = Society.settled([:duchess, :juniper])
+  for loser in [Hen.juniper, :olive] { _ = society.meet(:marigold, loser, Occasion {}) }
+  (watcher, day, reason) = each(
+    (Hen.juniper, 1, "“She beat me in a squabble long ago.”"),
+    (Hen.olive, 2, "“I saw her beat Marigold on day 2, and Marigold has beaten me.”"),
+  )
+
+  _ = society.meet(:duchess, :marigold, Occasion { day, onlookers: [watcher] })
+  var save = Save { ..Save(game_with(Hen.all[..7].map(hen => Bird.asleep(hen, 0)))), day }
+  save.set_society(society)
+  tab = open_game(save.game())
+  tab.click(css(".node", text: watcher.label))
+  expect tab.texts(css(".stance-yields strong")) == ["Duchess", "Marigold"]
+  expect tab.texts(css(".stance-yields small"))[0] == reason
 }
