@@ -54,7 +54,11 @@ pub fn olive_meets_duchess() -> Game {
 
 // The first night, when each hen of a flock of this size has laid.
 pub fn full_basket(size: Int, society: Society, has_guest: Bool = false) -> Game {
-  var save = Save { ..Save(game_with(Hen.all[..size].map(hen => Bird.asleep(hen, 0)))), minute: nightfall }
+  var save = Save {
+    ..Save(game_with(Hen.all[..size].map(hen => Bird.asleep(hen, 0)))),
+    minute: nightfall,
+  }
+
   if has_guest { save.birds.push(Bird.guest(Hen.all[size])) }
   save.set_society(society)
   for hen in Hen.all[..size] { save.add_egg(hen, 1) }

@@ -51,6 +51,13 @@ pub fn Memory.notice(edit self, encounter: Encounter) {
 pub fn Memory.opinion_of(self, other: Hen) -> Opinion {
   claim @supports(result, other)
 
+  // She never cites what she watched when their own last meeting says the same.
+  claim if result.stance == :yields and @known.has_beaten(other, @owner) {
+    result is :lost_to_her(_)
+  }
+
+  claim if @known.has_beaten(@owner, other) { result is :beat_her(_) }
+
   for at in reverse 0..@known.encounters.size {
     if @conclusion_from(@known.encounters[at], other) is some(opinion) { return opinion }
   }
