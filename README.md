@@ -49,6 +49,7 @@ call never panics.
   she takes the other hen for a stranger, her opinion rests on an encounter that she remembers.
 - Proved: she yields only to a hen that she remembers beating her or one of her betters. She always
   does then, unless she also remembers that hen losing to her, or to one that she has beaten.
+- Proved: if she yields to a hen who won their own last meeting, that meeting is her reason.
 - Proved: when two hens meet, both square up exactly when both challenge, and one runs exactly when
   she yields to the other's challenge. A hen who yields never wins. A contest is a stare-down, and
   not a squabble, exactly when one of them is in the pen.

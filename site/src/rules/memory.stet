@@ -47,7 +47,7 @@ pub fn Memory.notice(edit self, encounter: Encounter) {
   if encounter.involves(@owner) or encounter.witnesses.has(@owner) { @known.record(encounter) }
 }
 
-// She goes by the latest encounter that tells her anything about the other hen.
+// Her stance comes from the latest encounter that tells her anything about the other hen.
 pub fn Memory.opinion_of(self, other: Hen) -> Opinion {
   claim @supports(result, other)
 
@@ -75,8 +75,14 @@ fn Memory.conclusion_from(self, encounter: Encounter, other: Hen) -> Opinion? {
   // Nothing that she watches talks her out of a win of her own.
   if not encounter.involves(other) or @known.has_beaten(@owner, other) { return none }
   if loser == other and @known.has_beaten(@owner, winner) { return :saw_her_lose(encounter) }
-  if winner == other and @known.has_beaten(loser, @owner) { return :saw_her_win(encounter) }
-  none
+  if winner != other or not @known.has_beaten(loser, @owner) { return none }
+
+  // What she watched makes her yield, but a loss of her own is the better reason.
+  if @known.encounters.first_where(it => it.winner == other and it.loser == @owner) is some(loss) {
+    return :lost_to_her(loss)
+  }
+
+  :saw_her_win(encounter)
 }
 
 // She has lost to the other hen, or watched her beat one of her own betters.

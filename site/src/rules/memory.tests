@@ -44,3 +44,11 @@ test "her own win outweighs what she watches later" {
   memory = pepper_after([her_win, her_loss, watched(:ruby, :marigold)])
   expect memory.opinion_of(:ruby) == :beat_her(her_win)
 }
+
+test "seeing her better win again ends her doubt, and their own meeting is her reason" {
+  other_loss = Encounter { winner: :cocoa, loser: :pepper }
+  doubt = [her_win, her_loss, other_loss, watched(:ruby, :marigold)]
+  expect pepper_after(doubt).opinion_of(:marigold).stance == :challenges
+  expect pepper_after(doubt + [watched(:marigold, :cocoa)]).opinion_of(:marigold)
+    == :lost_to_her(her_loss)
+}
