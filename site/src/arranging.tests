@@ -1,7 +1,9 @@
 import test_tabs { BrowserTab, css, open_blank_tab, open_tab, wait }
 import ./driving { olive_meets_duchess, open_game, saved_game, text_of }
+import ./rules/bird { Bird, Errand, Purpose }
 import ./rules/game { Game }
-import ./rules/saves { Save }
+import ./rules/hens { Hen }
+import ./rules/saves { Save, game_with }
 
 with test_tabs
 
@@ -128,4 +130,26 @@ test "whatever was pressed in between, a key works just when a fixture is shown 
     if is_chosen { continue }
     for name in ["enter", "delete"] { tab.press_in("Screen, which the arrow keys move", name) }
   }
+}
+
+// Duchess is alone in the yard, and busy at this spot.
+fn duchess_at(at: Point, purpose: Purpose, fixture: Int? = none) -> Game {
+  var birds = Hen.all[..6].map(hen => Bird.asleep(hen, 60))
+  birds[0] = Bird { hen: :duchess, at, errand: Errand { purpose, to: at, minutes: 30, fixture } }
+  game_with(birds)
+}
+
+test "a click on a bathing hen opens her page, and her bath can still be dragged by its rim" {
+  game = duchess_at(Point(520, 520), :bathe, fixture: 3)
+  tab = open_game(game)
+  point(tab, 520, 495)
+  tab.pointer_down()
+  tab.pointer_up()
+  expect tab.texts(css(".profile h2")) == ["Duchess"] and not tab.is_visible("Put away")
+  expect saved_game(tab) == game and tab.count(css("#yard .pose-wallowing")) == 1
+  point(tab, 564, 520)
+  tab.pointer_down()
+  point(tab, 394, 450)
+  tab.pointer_up()
+  expect is_bath_at(tab, Point(350, 450)) and tab.is_visible("Put away")
 }
