@@ -1,9 +1,11 @@
+import json
 import test_tabs { BrowserTab, css, open_blank_tab, open_tab, wait }
 import ./driving { olive_meets_duchess, open_game, saved_game, text_of }
 import ./rules/bird { Bird, Errand, Purpose }
 import ./rules/game { Game }
 import ./rules/hens { Hen }
 import ./rules/saves { Save, game_with }
+import ./rules/yard { Yard }
 
 with test_tabs
 
@@ -152,4 +154,106 @@ test "a click on a bathing hen opens her page, and her bath can still be dragged
   point(tab, 394, 450)
   tab.pointer_up()
   expect is_bath_at(tab, Point(350, 450)) and tab.is_visible("Put away")
+}
+
+// Duchess and a fixture. The points are measured from the fixture, and say where she stands, where
+// she shows, and where it shows.
+data Scene {
+  kind: Kind,
+  purpose: Purpose = :wait,
+  stands: Point = Point(0, 0),
+  hers: List<Point>,
+  its: List<Point>,
+}
+
+// She uses each kind, stands in front of each, and stands behind each.
+fn scenes() -> List<Scene> {
+  using = [
+    Scene {
+      kind: :dish,
+      purpose: :eat,
+      hers: [Point(-36, -16), Point(-21, -38)],
+      its: [Point(18, 0)],
+    },
+    Scene {
+      kind: :bath,
+      purpose: :bathe,
+      hers: [Point(0, -5), Point(-30, -34)],
+      its: [Point(42, 2), Point(0, 19)],
+    },
+    Scene { kind: :perch, purpose: :preen, hers: [Point(0, -47)], its: [Point(44, -28)] },
+    Scene { kind: :screen, hers: [Point(0, -25), Point(17, -54)], its: [Point(30, 25)] },
+  ]
+
+  in_front = Kind.all.map(kind => Scene {
+    kind,
+    stands: Point(0, 25),
+    hers: [Point(0, 0), Point(17, -29), Point(-30, -20)],
+    its: [],
+  })
+
+  behind = Kind.all.map(kind => {
+    hidden = if kind.is_fought_over() { Point(5, -8) } else { Point(0, -28) }
+    Scene { kind, stands: Point(0, -3), hers: [Point(17, -57)], its: [hidden] }
+  })
+
+  using + in_front + behind
+}
+
+// Clicks or taps a spot, and returns the names on the open page and whether a fixture is chosen.
+fn answer_to_press(tab: BrowserTab, at: Point, by_finger: Bool) -> (List<Text>, Bool) {
+  if by_finger {
+    tab.finger_down(css("#yard"), at.x, at.y)
+    tab.finger_up()
+  } else {
+    point(tab, at.x, at.y)
+    tab.pointer_down()
+    tab.pointer_up()
+  }
+
+  answer = (tab.texts(css(".profile h2")), tab.is_visible("Put away"))
+  tab.press_in("Ranking", "enter")
+  answer
+}
+
+test "a click or a tap goes to the hen or the fixture that shows at that spot" {
+  set_time_limit(120s)
+  is_phone = each(false, true)
+  tab = open_blank_tab()
+  if is_phone {
+    tab.add_touch_screen()
+    tab.resize(390, 800)
+  }
+
+  tab.set_reduced_motion(true)  // So that she holds still.
+  middle = Point(400, 400)
+  var misses = List<(Kind, Point, Point)>()
+  for scene in scenes() {
+    var game = duchess_at(middle + scene.stands, scene.purpose, fixture: 1)
+    game.yard = Yard()
+    _ = game.yard.place(scene.kind, middle)
+    tab.store(:local, "game", json.encode(game))
+    tab.visit("/")
+    for spot in scene.hers + scene.its {
+      due: (List<Text>, Bool) = if scene.hers.has(spot) { (["Duchess"], false) } else { ([], true) }
+      if answer_to_press(tab, middle + spot, is_phone) != due {
+        misses.push((scene.kind, scene.stands, spot))
+      }
+    }
+  }
+
+  expect misses == []
+}
+
+test "a hen can be clicked through the shadow of a hen or a fixture in front of her" {
+  var save = Save(duchess_at(Point(300, 400), :wait))
+  if each(false, true) {
+    // Ruby is on a perch, and her shadow is up there with her.
+    at = Point(330, 412)
+    save.birds[3] = Bird { hen: :ruby, at, errand: Errand { purpose: :preen, to: at, minutes: 9 } }
+  } else {
+    _ = save.yard.place(:screen, Point(320, 401))
+  }
+
+  expect answer_to_press(open_game(save.game()), Point(309, 380), false) == (["Duchess"], false)
 }
