@@ -35,6 +35,7 @@ night with a dozen eggs of twelve colors.
 - A newcomer waits in the pen. Put a dish or a bath by the fence so that the others settle things
   with her through the wire, and then **open the gate**.
 - Click a hen to see whom she challenges, whom she yields to and why, and what screens hide from her.
+  A click or tap goes to what shows at that spot, so drag a fixture by a part that no hen covers.
 - **Help** has the rest, with the keys. The game is saved in the browser.
 
 ## The rules that it keeps

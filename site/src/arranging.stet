@@ -11,16 +11,20 @@ const slip = 4.0
 
 var chosen_id: Int? = none
 var grip: Grip? = none
+pub var pointed_at: Int? = none
 
+pub live is_dragging = @grip is not none
 pub live chosen = if @chosen_id is some(id) { play.current.yard.get(id) } else { none }
 
 // The yard isn't drawn at night, so it wouldn't hear the end of a drag.
 task let_go_at_night {
   run while play.current.is_night()
 
-  @grip = none
+  (@grip, @pointed_at) = (none, none)
   choose(none)
 }
+
+pub fn point_at(id: Int?) { @pointed_at = id }
 
 pub fn choose(id: Int?) { @chosen_id = id }
 
@@ -46,8 +50,10 @@ pub fn drag(event: PointerEvent, units_a_pixel: F64) {
 }
 
 pub fn drop(event: PointerEvent) {
-  if @grip?.pointer != event.id { return }
+  held = @grip else return
+  if held.pointer != event.id { return }
   @grip = none
+  Window.focus("fixture-{held.fixture}")
   play.save()
 }
 

@@ -226,14 +226,14 @@ test "a click or a tap goes to the hen or the fixture that shows at that spot" {
   }
 
   tab.set_reduced_motion(true)  // So that she holds still.
+  tab.visit("/")
   middle = Point(400, 400)
   var misses = List<(Kind, Point, Point)>()
   for scene in scenes() {
     var game = duchess_at(middle + scene.stands, scene.purpose, fixture: 1)
     game.yard = Yard()
     _ = game.yard.place(scene.kind, middle)
-    tab.store(:local, "game", json.encode(game))
-    tab.visit("/")
+    tab.store(:local, "game", json.encode(game))  // The page takes this for another tab's save.
     for spot in scene.hers + scene.its {
       due: (List<Text>, Bool) = if scene.hers.has(spot) { (["Duchess"], false) } else { ([], true) }
       if answer_to_press(tab, middle + spot, is_phone) != due {
@@ -256,4 +256,24 @@ test "a hen can be clicked through the shadow of a hen or a fixture in front of 
   }
 
   expect answer_to_press(open_game(save.game()), Point(309, 380), false) == (["Duchess"], false)
+}
+
+test "a fixture lights up under the pointer, and follows a drag past hens and out of the yard" {
+  tab = open_game(duchess_at(Point(300, 400), :wait))
+  point(tab, each(520.0, 576.0), 520)  // That's the bath itself, or the margin around it.
+  expect tab.count(css("#fixture-3.pointed-at")) == 1
+  tab.pointer_down()
+  for y in [380.0, 250.0, -20.0] { point(tab, 520, y) }
+  tab.pointer_up()
+  expect saved_game(tab).yard.get(3)?.at.y == 235.0 and tab.is_focused(css("#fixture-3"))
+  point(tab, 700, 600)
+  expect tab.count(css(".pointed-at, .dragging")) == 0
+}
+
+test "a finger keeps hold of a fixture that passes behind a hen" {
+  tab = open_game(duchess_at(Point(300, 400), :wait))
+  tab.finger_down(css("#yard"), 520, 520)
+  for y in [380.0, 250.0] { tab.finger_move(css("#yard"), 520, y) }
+  tab.finger_up()
+  expect is_bath_at(tab, Point(520, 250))
 }

@@ -1,5 +1,6 @@
 .drawing { stroke: #3b2a20; stroke-width: 1.3; stroke-linejoin: round; stroke-linecap: round; }
 .shade { fill: #2c3a1426; stroke: none; }
+.shade, .screen-shade { pointer-events: none; }
 .grains { stroke: #b9821c; stroke-width: 2.5; }
 .screen-shade { stroke: #2c3a1430; stroke-width: 9; }
 .cloth { fill: #3d8079; stroke-width: 0.8; }

@@ -6,6 +6,7 @@ import ../reading
 import ../rules/bird { Bird }
 import ../rules/geometry { Point }
 import ../rules/yard { Fixture }
+import ./tools { Grabbable }
 
 type Actor = bird(Bird) | fixture(Fixture)
 
@@ -34,7 +35,7 @@ pub view Actors() {
     match actor {
       :bird(it) => <YardHen bird={it}/>
       :fixture(it) => <g class="fixture" transform={translation(it.at)}>
-        <fixtures.Drawing fixture={it}/>
+        <Grabbable fixture={it}><fixtures.Drawing fixture={it}/></Grabbable>
       </g>
     }
   }
@@ -46,7 +47,7 @@ view YardHen(bird: Bird) {
     transform={translation(feet_of(bird))}
     on.pointerdown={reading.study(bird.hen)}
   >
-    <ellipse rx="24" ry="6" fill="#2c3a1426"/>
+    <ellipse class="shade" rx="24" ry="6"/>
     <g transform="scale({if bird.faces_left { -1 } else { 1 }} 1)">
       <Figure hen={bird.hen} pose={pose_of(bird)} is_ruffled={bird.has_need(:calm)}/>
     </g>

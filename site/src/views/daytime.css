@@ -1,4 +1,5 @@
 #yard { display: block; width: 100%; user-select: none; touch-action: pinch-zoom; }
+.dragging { cursor: grabbing; }
 .paused { --motion: paused; }
 
 .sun { fill: #ffd95a; stroke: #fff2b899; stroke-width: 14; paint-order: stroke; }

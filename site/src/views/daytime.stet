@@ -17,10 +17,13 @@ pub view Daytime() {
   <svg
     id="yard"
     class.paused={not play.is_playing}
+    class.dragging={arranging.is_dragging}
     viewBox="0 0 {scenery.width} {scenery.height}"
     role="group"
     aria-label="The yard"
+    on.pointerdown={}  // With this, a drag goes on even outside the yard.
     on.pointermove={arranging.drag(event, scenery.width / event.width)}
+    on.pointerleave={arranging.point_at(none)}
     on.pointerup={arranging.drop(event)}
     on.pointercancel={arranging.cancel_drag()}
   >
@@ -31,6 +34,7 @@ pub view Daytime() {
     </g>
     <tools.Rivalries/>
     <scenery.Fence is_gate_open={play.current.birds.any(bird => bird.errand.purpose == :move_in)}/>
+    <tools.Margins/>
     <Actors/>
     <tools.Handles/>
     <Commotion/>

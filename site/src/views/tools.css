@@ -9,11 +9,12 @@
 .rivalry { stroke: var(--trouble); stroke-width: 3.5; stroke-dasharray: 9 8; stroke-linecap: round; }
 .rivalry-label { font-size: 15px; font-weight: 700; text-anchor: middle; dominant-baseline: middle; fill: var(--trouble); stroke: var(--sheet); stroke-width: 6; stroke-linejoin: round; paint-order: stroke; }
 
-.handle { fill: #fff; stroke: #fff; stroke-width: 26; stroke-linejoin: round; opacity: 0; outline: none; cursor: grab; }
-.handle:hover { opacity: 0.16; }
+.grabbable { cursor: grab; }
+.handle, .margin { fill: #fff; stroke: #fff; stroke-width: 26; stroke-linejoin: round; opacity: 0; }
+.handle { outline: none; pointer-events: none; }
+.handle.pointed-at { opacity: 0.16; }
 .handle.chosen { opacity: 0.28; }
 .handle:focus-visible { opacity: 0.45; }
-.handle:active { cursor: grabbing; }
 
 .fixture-buttons { position: absolute; left: clamp(5.5rem, var(--x), 100% - 5.5rem); display: flex; gap: 0.25rem; translate: -50% 0; white-space: nowrap; }
 .fixture-buttons.over { translate: -50% -100%; }

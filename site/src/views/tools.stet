@@ -38,19 +38,39 @@ pub view Rivalries() {
   }
 }
 
-// These lie over the fixtures in an order that never changes, so that a drag keeps its focus.
+// Lets the pointer pick up a fixture. This has no focus, click handler or :hover style, since a
+// phone would then hand it the taps that land on a hen nearby.
+pub view Grabbable(fixture: Fixture, children: view()) {
+  <g
+    class="grabbable"
+    on.pointerdown={arranging.grab(fixture, event)}
+    on.pointerenter={arranging.point_at(fixture.id)}
+    on.pointerleave={arranging.point_at(none)}
+  >
+    children()
+  </g>
+}
+
+// Some room around each fixture, to make it easier to pick up. These lie under all of the hens.
+pub view Margins() {
+  for fixture in play.current.yard.fixtures {
+    <Grabbable fixture={fixture}><path class="margin" d={outline(fixture)}/></Grabbable>
+  }
+}
+
+// These light up the fixtures and take the keyboard's focus, but let the pointer through. Their
+// order never changes, so that a fixture keeps the focus as it moves.
 pub view Handles() {
   for fixture in play.current.yard.fixtures {
     <path
       id="fixture-{fixture.id}"
       class="handle"
+      class.pointed-at={arranging.pointed_at == fixture.id}
       class.chosen={arranging.chosen?.id == fixture.id}
       d={outline(fixture)}
       role="button"
       tabindex="0"
       aria-label="{fixture.kind.label}, which the arrow keys move"
-      on.pointerdown={arranging.grab(fixture, event)}
-      on.pointermove={}
       on.focus={arranging.choose(fixture.id)}
       on.keydown.enter={arranging.choose(fixture.id)}
       on.keydown.space.prevent={arranging.choose(fixture.id)}
