@@ -1,6 +1,6 @@
 // Steps that several files of page tests share.
 import json
-import test_tabs { BrowserTab, css, open_blank_tab }
+import test_tabs { BoundingBox, BrowserTab, css, open_blank_tab }
 import ./rules/bird { Bird, Errand }
 import ./rules/encounters { Ledger }
 import ./rules/game { Game, nightfall, read_saved }
@@ -79,4 +79,13 @@ pub fn numbers_in(tab: BrowserTab, target: Str, attribute: Str) -> List<F64> {
   text = tab.attribute(target, attribute) else panic("there's no such attribute")
   spaced = text.replace("(", " ").replace(")", " ")
   spaced.words().list().filter_map(word => word.to_float())
+}
+
+pub fn is_inside(box: BoundingBox, frame: BoundingBox) -> Bool {
+  frame.x <= box.x and box.x + box.width <= frame.x + frame.width
+    and frame.y <= box.y and box.y + box.height <= frame.y + frame.height
+}
+
+pub fn expect_apart(boxes: [BoundingBox]) {
+  for count, box in boxes { expect boxes[..count].filter(other => other.overlaps(box)) == [] }
 }

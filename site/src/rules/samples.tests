@@ -14,6 +14,24 @@ pub fn results_of(pairs: [(Hen, Hen)]) -> Ledger {
   results
 }
 
+// Each hen has beaten all who follow her, except for the upsets.
+pub fn ladder(order: [Hen], upsets: [(Hen, Hen)] = []) -> Ledger {
+  var pairs = List<(Hen, Hen)>()
+  for place, winner in order {
+    for loser in order[place + 1..] { pairs.push((winner, loser)) }
+  }
+
+  results_of(pairs + upsets)
+}
+
+// Eight rows, of which two are rings of three.
+pub fn tall_flock() -> Ledger {
+  ladder(
+    [:hazel, :cocoa, :duchess, :damson, :marigold, :pepper, :ruby, :pearl, :juniper, :button, :olive, :clover],
+    upsets: [(:ruby, :marigold), (:olive, :juniper)],
+  )
+}
+
 // The results of a flock of twelve, which a generated list of pairs is too short to reach. Results
 // drawn freely would nearly always tie all the hens into one ring, so they're free only within a
 // class, and a better class beats a worse one.

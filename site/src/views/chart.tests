@@ -1,7 +1,7 @@
-import test_tabs { BrowserTab, css, open_tab, role }
-import ../driving { numbers_in, open_dozen, saved_game }
+import test_tabs { BoundingBox, BrowserTab, css, open_tab, role }
+import ../driving { expect_apart, is_inside, numbers_in, open_dozen, saved_game }
 import ../rules/encounters { Ledger }
-import ../rules/samples { fewest_wins, large_flock, results_of }
+import ../rules/samples { fewest_wins, large_flock, results_of, tall_flock }
 import ../rules/society { Society }
 
 with test_tabs
@@ -146,4 +146,22 @@ fn hens_in_ring(index: Int, places: Map<Hen, Point>, tab: BrowserTab) -> List<He
   center = Point(numbers_in(tab, ring, "cx")[0], numbers_in(tab, ring, "cy")[0])
   radius = numbers_in(tab, ring, "r")[0]
   places.keys().filter(hen => places[hen].distance_to(center) < radius)
+}
+
+test "all twelve hens of a tall chart are in view" { expect_all_in_view(tall_flock()) }
+
+// At 1280 by 800, each picture and name is on the chart, in its panel and in the window. The names
+// are at least 11 pixels in size, which makes a line 12 high, and none touches another.
+fn expect_all_in_view(results: Ledger) {
+  tab = open_dozen(results)
+  tab.resize(1280, 800)
+  (pictures, names) =
+    (tab.bounding_boxes(css(".node .disc")), tab.bounding_boxes(css(".node text")))
+  window = BoundingBox { x: 0, y: 0, width: 1280, height: 800 }
+  for frame in [window, tab.bounding_box(css("#chart")), tab.bounding_box(role(:tabpanel))] {
+    expect (pictures + names).all(box => is_inside(box, frame))
+  }
+
+  expect names.all(name => name.height >= 12.0)
+  expect_apart(names)
 }
