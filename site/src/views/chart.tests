@@ -1,7 +1,7 @@
 import test_tabs { BoundingBox, BrowserTab, css, open_tab, role }
 import ../driving { expect_apart, is_inside, numbers_in, open_dozen, saved_game }
 import ../rules/encounters { Ledger }
-import ../rules/samples { fewest_wins, large_flock, results_of, tall_flock }
+import ../rules/samples { fewest_wins, ladder, large_flock, results_of, tall_flock }
 import ../rules/society { Society }
 
 with test_tabs
@@ -149,6 +149,22 @@ fn hens_in_ring(index: Int, places: Map<Hen, Point>, tab: BrowserTab) -> List<He
 }
 
 test "all twelve hens of a tall chart are in view" { expect_all_in_view(tall_flock()) }
+
+test "every hen is in view with her name readable, however tall or wide the chart" {
+  set_time_limit(120s)
+  tall = [
+    ladder(Hen.all),
+    results_of(rings_of(3) + [(:duchess, :ruby), (:ruby, :olive), (:olive, :hazel)]),
+  ]
+  wide = [3, 4, 11].map(count => results_of(Hen.all[1..=count].map(hen => (Hen.duchess, hen))))
+  round = [3, 4, 6, 9, 10, 11, 12].map(size => results_of(rings_of(size)))
+  expect_all_in_view(each(tall + wide + round + [0, 1, 2, 3].map(seed => large_flock(seed))))
+}
+
+// As many separate rings of this size as the flock can make.
+fn rings_of(size: Int) -> List<(Hen, Hen)> {
+  List.filled_by(12 / size * size, at => (Hen.all[at], Hen.all[at / size * size + (at + 1) % size]))
+}
 
 // At 1280 by 800, each picture and name is on the chart, in its panel and in the window. The names
 // are at least 11 pixels in size, which makes a line 12 high, and none touches another.
