@@ -125,6 +125,8 @@ tested.
 - A hen goes looking for a stranger that she doesn't fear, and for anyone she wants a rematch with.
 - A hen ranks by how many others her wins lead to. So two who haven't met can be on different rows
   of the chart, and only an arrow says that one has beaten the other.
+- The chart shrinks to fit its panel at 1280 by 800. Hens who are level go on to another row if
+  theirs would be too wide for their names to be read.
 - The roost, and so the order of waking, goes by each pair's result, or if they haven't met, by who
   would give way. Nobody learns anything there.
 - If two hens each expect to lose, they settle nothing, and will even share a dish.

@@ -8,8 +8,8 @@ import ./rules/roost
 pub const node_radius = 19.0
 
 const least_width = 350.0
-const room_for_names = 75.0
-const tier_gap = 26.0
+const room_for_names = 86.0
+const row_gap = 26.0
 
 pub data Node { key hen: Hen, at: Point, is_named_on_left: Bool }
 pub data Ring { center: Point, radius: F64 }
@@ -41,7 +41,7 @@ pub fn lay_out(ranking: Ranking) -> Chart {
 
   // Roosting order goes from winner to loser, so a ring's arrows run clockwise.
   for tier in ranking.tiers() {
-    chart.add_tier(tier.map(group => roost.lineup(ranking, group)))
+    for row in rows_of(tier.map(group => roost.lineup(ranking, group))) { chart.add_row(row) }
   }
 
   arrows = ranking.results.encounters.map(it => {
@@ -66,22 +66,45 @@ fn ring_radius(group: Group) -> F64 {
   if group.size == 1 { 0.0 } else { 30.0 + F64(group.size) * 9.0 }
 }
 
-fn width_of(group: Group) -> F64 { 2.0 * (ring_radius(group) + room_for_names) }
+// There's room for the name on its left, and a ring has names of its own on that side.
+fn gap_before(group: Group) -> F64 {
+  room_for_names + (if group.size == 1 { 2.0 * node_radius } else { room_for_names })
+}
 
-fn Chart.add_tier(edit self, groups: [Group]) {
-  var width = 0.0, half_height = 0.0
-  for group in groups {
-    width += width_of(group)
-    half_height = max(half_height, ring_radius(group) + node_radius + tier_gap / 2.0)
+fn width_of(row: [Group]) -> F64 {
+  2.0 * (row.sum(ring_radius) + room_for_names) + row[1..].sum(gap_before)
+}
+
+// A wide chart shrinks to fit its panel, so no row may be wider than a ring of all the hens.
+const widest = width_of([copy Hen.all])
+
+fn rows_of(tier: [Group]) -> List<List<Group>> {
+  var rows = List<List<Group>>()
+  for group in tier {
+    if edit rows.last() is some(row) and width_of(row + [group]) <= widest {
+      row.push(group)
+    } else {
+      rows.push([group])
+    }
   }
 
-  var left = -width / 2.0
-  for group in groups {
-    @add_group(group, Point(left + width_of(group) / 2.0, @height + half_height))
-    left += width_of(group)
+  rows
+}
+
+fn Chart.add_row(edit self, row: [Group]) {
+  var half_height = 0.0
+  for group in row {
+    half_height = max(half_height, ring_radius(group) + node_radius + row_gap / 2.0)
   }
 
-  @width = max(@width, width)
+  var x = room_for_names - width_of(row) / 2.0
+  for place, group in row {
+    if place > 0 { x += gap_before(group) }
+    @add_group(group, Point(x + ring_radius(group), @height + half_height))
+    x += 2.0 * ring_radius(group)
+  }
+
+  @width = max(@width, width_of(row))
   @height += 2.0 * half_height
 }
 

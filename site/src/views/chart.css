@@ -1,11 +1,12 @@
-#chart { display: block; width: 100%; }
+/* A tall chart shrinks to the height that its panel has at 1280 by 800. */
+#chart { display: block; width: 100%; max-height: 41rem; }
 .ring { fill: #f3e4f7; }
 .arrow { fill: none; stroke: #8d7a64; stroke-width: 1.5; stroke-linecap: round; stroke-linejoin: round; transition: opacity 0.15s; }
 .arrow-circular { stroke: var(--circle); stroke-width: 2; }
 .arrow-distant { stroke-width: 1; opacity: 0.22; }
 .arrow.lit { stroke-width: 2; opacity: 1; }
 .arrow.dimmed { opacity: 0.06; }
-text { font-size: 13px; font-weight: 700; dominant-baseline: middle; fill: var(--ink); stroke: var(--sheet); stroke-width: 4; stroke-linejoin: round; paint-order: stroke; }
+text { font-size: 14px; font-weight: 700; dominant-baseline: middle; fill: var(--ink); stroke: var(--sheet); stroke-width: 4; stroke-linejoin: round; paint-order: stroke; }
 .node { cursor: pointer; }
 .on-left { text-anchor: end; }
 .legend { margin: 0 0 0.7rem; font-size: 0.8rem; text-align: center; color: var(--faint-ink); }
