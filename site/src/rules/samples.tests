@@ -32,6 +32,14 @@ pub fn tall_flock() -> Ledger {
   )
 }
 
+// A ring of six above a ring of four, with two hens between them.
+pub fn two_ring_flock() -> Ledger {
+  ladder(
+    [:damson, :duchess, :hazel, :cocoa, :marigold, :pepper, :pearl, :ruby, :juniper, :clover, :button, :olive],
+    upsets: [(:cocoa, :damson), (:pepper, :damson), (:olive, :juniper)],
+  )
+}
+
 // The results of a flock of twelve, which a generated list of pairs is too short to reach. Results
 // drawn freely would nearly always tie all the hens into one ring, so they're free only within a
 // class, and a better class beats a worse one.

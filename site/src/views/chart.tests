@@ -1,7 +1,7 @@
 import test_tabs { BoundingBox, BrowserTab, css, open_tab, role }
 import ../driving { expect_apart, is_inside, numbers_in, open_dozen, saved_game }
 import ../rules/encounters { Ledger }
-import ../rules/samples { fewest_wins, ladder, large_flock, results_of, tall_flock }
+import ../rules/samples { fewest_wins, ladder, large_flock, results_of, tall_flock, two_ring_flock }
 import ../rules/society { Society }
 
 with test_tabs
@@ -146,6 +146,42 @@ fn hens_in_ring(index: Int, places: Map<Hen, Point>, tab: BrowserTab) -> List<He
   center = Point(numbers_in(tab, ring, "cx")[0], numbers_in(tab, ring, "cy")[0])
   radius = numbers_in(tab, ring, "r")[0]
   places.keys().filter(hen => places[hen].distance_to(center) < radius)
+}
+
+test "all 66 arrows are whole and clear, on a tall chart and on one with two large rings" {
+  results = each(tall_flock(), two_ring_flock())
+  tab = open_dozen(results)
+  places = Map.of(Hen.all, hen => (hen, place_of(hen, tab)))
+  frame = numbers_in(tab, css("#chart"), "viewBox")
+  expect tab.count(css(".arrow")) == 66
+  strays = results.encounters.filter(it => {
+    path = numbers_in(tab, css(".arrow[aria-label='{it.winner.label} over {it.loser.label}']"), "d")
+    not is_whole_and_clear(
+      path,
+      frame,
+      Hen.all.filter(hen => not it.involves(hen)).map(hen => places[hen]),
+    )
+  })
+
+  expect strays.map(it => (it.winner, it.loser)) == []
+}
+
+// Walks along an arrow's path and its barbs. With their strokes, a picture and an arrow touch if
+// they're under 21 apart.
+fn is_whole_and_clear(path: [F64], frame: [F64], others: [Point]) -> Bool {
+  [from, bend, to, left, tip, right] =
+    path.chunks(2).map(it => Point(it[0], it[1])) else panic("that isn't an arrow")
+  curve = List.filled_by(201, step => {
+    share = F64(step) / 200.0
+    (early, late) = (from + (bend - from) * share, bend + (to - bend) * share)
+    early + (late - early) * share
+  })
+
+  (curve + [left, tip, right]).all(
+    spot => 1.0 < spot.x - frame[0] < frame[2] - 1.0
+      and 1.0 < spot.y - frame[1] < frame[3] - 1.0
+      and others.all(other => spot.distance_to(other) > 21.0)
+  )
 }
 
 test "all twelve hens of a tall chart are in view" { expect_all_in_view(tall_flock()) }
