@@ -1,6 +1,7 @@
 import test_tabs { BoundingBox, BrowserTab, css, open_tab, role }
 import ../driving { expect_apart, is_inside, numbers_in, open_dozen, saved_game }
 import ../rules/encounters { Ledger }
+import ../rules/ranking { Ranking }
 import ../rules/samples { fewest_wins, ladder, large_flock, results_of, tall_flock, two_ring_flock }
 import ../rules/society { Society }
 
@@ -164,6 +165,39 @@ test "all 66 arrows are whole and clear, on a tall chart and on one with two lar
   })
 
   expect strays.map(it => (it.winner, it.loser)) == []
+}
+
+test "every arrow is whole and clear, however the rings are stacked and whoever has met" {
+  set_time_limit(120s)
+  flocks = stacks_of_rings(Hen.all).map(upsets => ladder(Hen.all, upsets))
+    + List.filled_by(300, seed => large_flock(seed))
+  expect flocks.count(results => not are_all_whole_and_clear(results)) == 0
+}
+
+test "so is every arrow of any other chart" (pairs: List<(Hen, Hen)>, seed: u16) {
+  expect are_all_whole_and_clear(results_of(pairs)) and are_all_whole_and_clear(large_flock(seed))
+}
+
+// The upsets that cut a ladder into single hens and rings, in every way. A ring's last hen beats
+// its first.
+fn stacks_of_rings(hens: [Hen]) -> List<List<(Hen, Hen)>> {
+  if hens.is_empty() { return [[]] }
+  var stacks = stacks_of_rings(hens[1..])
+  for size in 3..=hens.size {
+    stacks += stacks_of_rings(hens[size..]).map(upsets => upsets + [(hens[size - 1], hens[0])])
+  }
+
+  stacks
+}
+
+fn are_all_whole_and_clear(results: Ledger) -> Bool {
+  chart = lay_out(Ranking(results))
+  frame = [-chart.width / 2.0, 0.0, chart.width, chart.height]
+  chart.arrows.all(arrow => {
+    path = path_of(arrow).words().list().filter_map(word => word.to_float())
+    others = chart.nodes.filter(node => node != arrow.winner and node != arrow.loser)
+    is_whole_and_clear(path, frame, others.map(node => node.at))
+  })
 }
 
 // Walks along an arrow's path and its barbs. With their strokes, a picture and an arrow touch if
