@@ -79,7 +79,9 @@ call never panics.
   circles found are the shortest through each result, and that the page spells out five of those
   and says if it found more. Tests read back each hen, ring and arrow of flocks of twelve, and
   compare them with a slow model.
-- Not promised: in about 1 in 200 charts, an arrow passes behind a third hen or over the edge.
+- Checked as each arrow is laid out: it stays inside the chart, and clear of every third hen's
+  picture. That there's always such a curve is only tested, on every shape that a chart can have.
+- Only tested: at 1280 by 800 every hen is in view, with a name of at least 11 pixels.
 
 **Every egg belongs to one hen, and none lays twice in a day.**
 

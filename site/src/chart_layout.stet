@@ -11,14 +11,19 @@ const least_width = 350.0
 const room_for_names = 86.0
 const row_gap = 26.0
 
+// How far an arrow keeps from other hens, and from the edge.
+const elbow_room = 5.0
+
 pub data Node { key hen: Hen, at: Point, is_named_on_left: Bool }
 pub data Ring { center: Point, radius: F64 }
 
 // Twelve hens have 66 arrows, so those between distant hens are drawn faintly.
 pub type ArrowKind = circular | close | distant
 
-// `bend` is the control point of the arrow's curve.
-pub data Arrow { winner: Node, loser: Node, bend: Point, kind: ArrowKind }
+// It runs from one hen's rim to the other's, and `bend` is its control point.
+pub data Curve { from: Point, bend: Point, to: Point }
+
+pub data Arrow { winner: Node, loser: Node, curve: Curve, kind: ArrowKind }
 
 pub data Chart {
   width: F64 = least_width,
@@ -44,16 +49,13 @@ pub fn lay_out(ranking: Ranking) -> Chart {
     for row in rows_of(tier.map(group => roost.lineup(ranking, group))) { chart.add_row(row) }
   }
 
-  arrows = ranking.results.encounters.map(it => {
+  var arrows = List<Arrow>()
+  for it in ranking.results.encounters {
     (winner, loser) = (chart.node_of(it.winner), chart.node_of(it.loser))
-    bystanders = chart.nodes.filter(node => not it.involves(node.hen)).map(node => node.at)
-    Arrow {
-      winner,
-      loser,
-      bend: bend_around(bystanders, winner.at, loser.at),
-      kind: kind_of(winner, loser, ranking.circle_through(it) is not none),
-    }
-  })
+    curve = chart.make_way(winner, loser)
+    kind = kind_of(winner, loser, ranking.circle_through(it) is not none)
+    arrows.push(Arrow { winner, loser, curve, kind })
+  }
 
   Chart { ..chart, arrows }
 }
@@ -123,31 +125,51 @@ fn kind_of(winner: Node, loser: Node, is_in_circle: Bool) -> ArrowKind {
   if winner.at.distance_to(loser.at) > 120.0 { :distant } else { :close }
 }
 
-// An arrow that ran behind another hen would seem to come from her. This finds the gentlest curve
-// that clears them all, or else the one that comes closest to it.
-fn bend_around(bystanders: [Point], from: Point, to: Point) -> Point {
-  sideways = Point(from.y - to.y, to.x - from.x) / from.distance_to(to)
-  var best = from.halfway_to(to), best_room = 0.0
-  for bow in 0..=300 by 20 {
-    for side in [1, -1] {
-      bend = from.halfway_to(to) + sideways * F64(bow * side)
-      room = room_beside(from, bend, to, bystanders)
-      if room > node_radius + 5.0 { return bend }
-      if room > best_room { (best, best_room) = (bend, room) }
+// Now and then a long arrow needs a wider chart. A test tries every arrow of every shape of chart.
+fn Chart.make_way(edit self, winner: Node, loser: Node) -> Curve {
+  if @curve_between(winner, loser) is some(curve) { return curve }
+  @width = widest
+  @curve_between(winner, loser) else panic("the widest chart has room for any arrow")
+}
+
+// An arrow that ran behind another hen would seem to come from her, and one that left the chart
+// would seem to come from nowhere. This finds the gentlest even curve that does neither, or failing
+// that, a lopsided one.
+fn Chart.curve_between(self, winner: Node, loser: Node) -> Curve? {
+  bystanders = @nodes.filter(it => it.hen != winner.hen and it.hen != loser.hen).map(it => it.at)
+  ahead = loser.at - winner.at
+  sideways = Point(-ahead.y, ahead.x) / winner.at.distance_to(loser.at)
+  for share in [0.5, 0.4, 0.6, 0.3, 0.7, 0.2, 0.8, 0.1, 0.9] {
+    for bow in 0..=440 by 10 {
+      for side in [1, -1] {
+        bend = winner.at + ahead * share + sideways * F64(bow * side)
+        curve = Curve {
+          from: winner.at.along(bend, node_radius + 2.0),
+          bend,
+          to: loser.at.along(bend, node_radius + 3.0),
+        }
+
+        if @has_room_for(curve, bystanders) { return curve }
+      }
     }
   }
 
-  best
+  none
 }
 
-// How near a curve comes to any of the points.
-fn room_beside(from: Point, bend: Point, to: Point, points: [Point]) -> F64 {
-  var room = F64.infinity()
-  for step in 1..24 {
-    share = F64(step) / 24.0
-    spot = from * (1.0 - share).powi(2) + bend * (2.0 * share * (1.0 - share)) + to * share.powi(2)
-    for point in points { room = min(room, spot.distance_to(point)) }
+// The spots that are tried are at most 6 apart, so the curve can't touch a hen between two of
+// them.
+fn Chart.has_room_for(self, curve: Curve, bystanders: [Point]) -> Bool {
+  longer_arm = max(curve.from.distance_to(curve.bend), curve.bend.distance_to(curve.to))
+  steps = (longer_arm / 3.0).ceil().to_int_clamped()
+  every step in 0..=steps {
+    spot = curve.spot_at(F64(step) / F64(steps))
+    spot.x.abs() < @width / 2.0 - elbow_room
+      and elbow_room < spot.y < @height - elbow_room
+      and bystanders.all(it => spot.distance_to(it) > node_radius + elbow_room)
   }
+}
 
-  room
+fn Curve.spot_at(self, share: F64) -> Point {
+  @from * (1.0 - share).powi(2) + @bend * (2.0 * share * (1.0 - share)) + @to * share.powi(2)
 }

@@ -32,11 +32,51 @@ fn expect_no_overlap(chart: Chart) {
   }
 }
 
-test "no arrow of the first flock runs behind a hen" {
-  chart = lay_out(Ranking(Society.settled(Hen.all[..6]).results))
-  for arrow in chart.arrows {
-    others =
-      chart.nodes.filter(node => node != arrow.winner and node != arrow.loser).map(node => node.at)
-    expect room_beside(arrow.winner.at, arrow.bend, arrow.loser.at, others) > node_radius
+// How many hens are in each group of each row.
+type Shape = List<List<Int>>
+
+// Every way to lay out up to this many hens. No ring has just two.
+fn shapes(hens: Int) -> List<Shape> {
+  var found: List<Shape> = [[]]
+  for size in 1..=hens {
+    if size == 2 { continue }
+    for above in shapes(hens - size) {
+      found.push(above + [[size]])
+      row = above.last() else continue
+      if rows_of((row + [size]).map(count => Hen.all[..count])).size == 1 {
+        found.push(above[..above.size - 1] + [row + [size]])
+      }
+    }
   }
+
+  found
+}
+
+fn chart_shaped(shape: Shape) -> Chart {
+  var chart = Chart {}, waiting: List<Hen> = Hen.all
+  for row in shape {
+    chart.add_row(row.map(size => List.filled_by(size, _ => waiting.remove(0))))
+  }
+
+  chart
+}
+
+test "every shape of chart has room for every arrow that it could have" {
+  set_time_limit(120s)
+  for shape in shapes(Hen.all.size) {
+    chart = Chart { ..chart_shaped(shape), width: widest }
+    expect_no_overlap(chart)
+    for winner in chart.nodes {
+      for loser in chart.nodes {
+        shares_a_ring = chart.rings.any(ring => is_on(ring, winner) and is_on(ring, loser))
+        if winner.at.y < loser.at.y or (shares_a_ring and winner != loser) {
+          expect chart.curve_between(winner, loser) is not none
+        }
+      }
+    }
+  }
+}
+
+test "the first flock's chart, which has room to spare, isn't widened" {
+  expect lay_out(Ranking(Society.settled(Hen.all[..6]).results)).width == least_width
 }

@@ -1,6 +1,6 @@
 // The ranking chart, which has an arrow from each winner to the hen she beat.
 import ../art/hen { Cameo }
-import ../chart_layout { Arrow, Node, lay_out, node_radius }
+import ../chart_layout { Arrow, Curve, Node, lay_out, node_radius }
 import ../play
 import ../reading
 import ../rules/geometry { Point }
@@ -72,9 +72,7 @@ view NamedCameo(node: Node) {
 
 // A curve between the two hens' rims, and then the barbs of its head.
 fn path_of(arrow: Arrow) -> Text {
-  bend = arrow.bend
-  from = arrow.winner.at.along(bend, node_radius + 2.0)
-  to = arrow.loser.at.along(bend, node_radius + 3.0)
+  Curve { from, bend, to } = arrow.curve
   back = to.along(bend, 7) - to
   across = Point(-back.y, back.x) * 0.55
   (left, right) = (to + back + across, to + back - across)

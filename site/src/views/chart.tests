@@ -171,6 +171,7 @@ test "every arrow is whole and clear, however the rings are stacked and whoever 
   set_time_limit(120s)
   flocks = stacks_of_rings(Hen.all).map(upsets => ladder(Hen.all, upsets))
     + List.filled_by(300, seed => large_flock(seed))
+    + [Society.settled(Hen.all[..6]).results]
   expect flocks.count(results => not are_all_whole_and_clear(results)) == 0
 }
 
