@@ -76,8 +76,8 @@ call never panics.
   circles is real. The layout has one arrow for each result, from its winner to its loser.
 - Proved: a hen who has beaten nobody is ranked above nobody.
 - Only tested: grouping the levels into rows and rings, where each hen and arrow goes, that the
-  circles found are the shortest through each result, and that the page spells out five of those
-  and says if it found more. Tests read back each hen, ring and arrow of flocks of twelve, and
+  circles found are the shortest through each result, which five of those the page spells out, and
+  that it says if it found more. Tests read back each hen, ring and arrow of flocks of twelve, and
   compare them with a slow model.
 - Checked as each arrow is laid out: it stays inside the chart, and clear of every third hen's
   picture. That there's always such a curve is only tested, on every shape that a chart can have.
@@ -129,6 +129,9 @@ tested.
   of the chart, and only an arrow says that one has beaten the other.
 - The chart shrinks to fit its panel at 1280 by 800. Hens who are level go on to another row if
   theirs would be too wide for their names to be read.
+- The circles to spell out are chosen from the shortest through each result: first the shortest of
+  each ring, then the shortest of the rest, up to five. They're listed shortest first, and ties go by
+  the order in which their hens came to the yard.
 - The roost, and so the order of waking, goes by each pair's result, or if they haven't met, by who
   would give way. Nobody learns anything there.
 - If two hens each expect to lose, they settle nothing, and will even share a dish.

@@ -159,6 +159,23 @@ pub fn Ranking.circles(self) -> List<Chain> {
   circles.sorted_by(circle => circle.map(hen => Int(hen)))
 }
 
+// Some circles to spell out: the shortest of each ring, and then the shortest of the rest. They're
+// listed shortest first, and ties keep the order of `circles`.
+pub fn Ranking.plainest_circles(self, most: Size) -> List<Chain> {
+  claim every circle in result { is_circle(@results, circle) }
+
+  by_size = @circles().sorted_by(circle => circle.size)
+  leaders =
+    by_size.filter(circle => by_size.first_where(it => @share_a_ring(it[0], circle[0])) == circle)
+  by_merit = leaders + by_size.filter(circle => not leaders.has(circle))
+  chosen = by_merit[..min(most, by_merit.size)]
+  by_size.filter(circle => chosen.has(circle))
+}
+
+fn Ranking.share_a_ring(self, one: Hen, other: Hen) -> Bool {
+  @leads_to(one, other) and @leads_to(other, one)
+}
+
 fn place_of_senior_hen(circle: [Hen]) -> Size {
   circle.find_where(hen => circle.all(other => Int(hen) <= Int(other)))
     else panic("a circle has hens in it")
@@ -172,7 +189,7 @@ pub fn Ranking.tiers(self) -> List<List<Group>> {
   ranked = Hen.all.filter(hen => @results.encounters.any(it => it.involves(hen)))
   var tiers = Map<Int, List<Group>>()
   for hen in ranked.sorted_by(it => @level(it)) {
-    group = ranked.filter(other => @leads_to(hen, other) and @leads_to(other, hen))
+    group = ranked.filter(other => @share_a_ring(hen, other))
     if group.first() == hen { tiers.get_or_insert(@level(hen), []).push(group) }
   }
 

@@ -88,3 +88,34 @@ test "a large flock's groups are just the hens who lead to each other" (seed: u1
     }
   }
 }
+
+test "the five circles to spell out are each ring's shortest, and then the shortest of the rest" (
+  seed: u16,
+) {
+  results = large_flock(seed)
+  wins = fewest_wins(results)
+  found = Ranking(results).circles()
+  var chosen = List<Int>()
+  for wants_new_ring in [true, false] {
+    for size in 3..=12 {
+      for at, circle in found {
+        is_new_ring = chosen.all(
+          it => not wins.has((circle[0], found[it][0])) or not wins.has((found[it][0], circle[0]))
+        )
+        is_wanted = if wants_new_ring { is_new_ring } else { not chosen.has(at) }
+        if circle.size == size and is_wanted and chosen.size < 5 { chosen.push(at) }
+      }
+    }
+  }
+
+  expect Ranking(results).plainest_circles(5)
+    == chosen.sorted_by(at => (found[at].size, at)).map(at => found[at])
+}
+
+test "a ring's only circle is spelled out however long it is, and comes last" {
+  long = [(Hen.duchess, Hen.marigold), (:marigold, :pepper), (:pepper, :ruby), (:ruby, :duchess)]
+  short = Hen.all[6..].flat_map(hen => [(Hen.button, hen), (hen, Hen.juniper)])
+  ranking = Ranking(results_of(long + short + [(:juniper, :button)]))
+  expect ranking.plainest_circles(5).map(circle => circle[2])
+    == [:olive, :cocoa, :pearl, :hazel, :pepper]
+}

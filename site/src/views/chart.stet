@@ -83,7 +83,8 @@ fn path_of(arrow: Arrow) -> Text {
 const most_circles_listed = 5
 
 view Remarks() {
-  live circles = play.ranks.circles()
+  live circles = play.ranks.plainest_circles(most_circles_listed)
+  live has_more = play.ranks.circles().size > @circles.size
 
   <ul class="remarks">
     for bird in play.current.birds {
@@ -91,10 +92,10 @@ view Remarks() {
         <li>"{bird.hen.label} hasn't met anyone yet."</li>
       }
     }
-    for index, circle in @circles[..min(@circles.size, most_circles_listed)] key index {
+    for index, circle in @circles key index {
       <li class="circle">{words.circle(circle)}</li>
     }
-    if @circles.size > most_circles_listed {
+    if @has_more {
       <li class="circle">"There are more circles than these, in the rings above."</li>
     }
   </ul>

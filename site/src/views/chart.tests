@@ -66,9 +66,20 @@ test "twelve hens have all 66 arrows, and a ring for each tangle" {
   expect tab.texts(css(".remarks li")) == [
     "A circle: Duchess beats Hazel, who beats Cocoa, who beats Duchess.",
     "A circle: Marigold beats Pepper, who beats Ruby, who beats Marigold.",
-    "A circle: Marigold beats Pepper, who beats Pearl, who beats Ruby, who beats Marigold.",
     "A circle: Marigold beats Pepper, who beats Damson, who beats Marigold.",
-    "A circle: Marigold beats Pepper, who beats Damson, who beats Ruby, who beats Marigold.",
+    "A circle: Marigold beats Pearl, who beats Ruby, who beats Marigold.",
+    "A circle: Juniper beats Button, who beats Olive, who beats Juniper.",
+    "There are more circles than these, in the rings above.",
+  ]
+}
+
+test "the circles that are spelled out are short, and leave out no ring" {
+  expect open_dozen(two_ring_flock()).texts(css(".remarks li")) == [
+    "A circle: Duchess beats Pepper, who beats Damson, who beats Duchess.",
+    "A circle: Duchess beats Cocoa, who beats Damson, who beats Duchess.",
+    "A circle: Marigold beats Pepper, who beats Damson, who beats Marigold.",
+    "A circle: Pepper beats Damson, who beats Hazel, who beats Pepper.",
+    "A circle: Juniper beats Button, who beats Olive, who beats Juniper.",
     "There are more circles than these, in the rings above.",
   ]
 }
