@@ -1,7 +1,9 @@
-import test_tabs { css }
-import ../driving { expect_apart, open_game }
+import random
+import test_tabs { BrowserTab, css, wait }
+import ../driving { expect_apart, is_inside, open_game }
 import ../rules/bird { Errand }
 import ../rules/saves { game_with }
+import ../rules/yard
 
 with test_tabs
 
@@ -30,4 +32,55 @@ test "the names of four hens at one dish all show, and none overlaps another" {
   tab.resize(each(1280, 390), 800)
   expect tab.texts(css("#yard .name")).sorted() == ["Juniper", "Marigold", "Pepper", "Ruby"]
   expect_apart(tab.bounding_boxes(css("#yard .name")))
+}
+
+// Twelve hens who stand within `spread` of a spot, each way.
+fn crowd_at(spot: Point, spread: Int) -> List<Bird> {
+  var rng = random.new(spread)
+  Hen.all.map(hen => {
+    step = Point(F64(rng.between(-spread, spread)), F64(rng.between(-spread, spread)))
+    standing(hen, yard.run.nearest_to(spot + step))
+  })
+}
+
+test "however twelve hens crowd together, each name is in the yard, apart and near its hen" {
+  set_time_limit(120s)
+  (spot, spread) = each(
+    (Point(400, 400), 0),
+    (Point(400, 400), 30),
+    (Point(400, 400), 90),
+    (Point(400, 400), 300),
+    (Point(50, 605), 0),
+    (Point(780, 605), 60),
+  )
+
+  birds = crowd_at(spot, spread)
+  tab = open_game(game_with(birds))
+  for (width, reach) in [(1280, 130.0), (705, 130.0), (704, 200.0), (390, 200.0), (320, 200.0)] {
+    tab.resize(width, 800)
+    expect_legible_names(tab, 12)
+    frame = tab.bounding_box(css("#yard"))
+    for bird in birds {
+      name = tab.bounding_box(css("#yard .name", text: bird.hen.label))
+      middle = Point(name.x + name.width / 2.0 - frame.x, name.y + name.height / 2.0 - frame.y)
+      expect (middle * (1000.0 / frame.width)).distance_to(bird.at) < reach
+    }
+  }
+}
+
+test "names stay apart while the hens are on the move" {
+  set_time_limit(120s)
+  tab = open_game(game_with(crowd_at(Point(400, 400), 60)))
+  tab.resize(each(1280, 390), 800)
+  tab.click("Let them out")
+  for _ in 0..20 {
+    wait(100ms)
+    expect_legible_names(tab, tab.count(css(".yard-hen")))
+  }
+}
+
+fn expect_legible_names(tab: BrowserTab, count: Int) {
+  (names, frame) = (tab.bounding_boxes(css("#yard .name")), tab.bounding_box(css("#yard")))
+  expect names.size == count and names.all(name => is_inside(name, frame))
+  expect_apart(names)
 }
