@@ -132,6 +132,7 @@ tested.
 - The circles to spell out are chosen from the shortest through each result: first the shortest of
   each ring, then the shortest of the rest, up to five. They're listed shortest first, and ties go by
   the order in which their hens came to the yard.
+- A name in the yard is under its hen's feet, or at the nearest free spot if another is in the way.
 - The roost, and so the order of waking, goes by each pair's result, or if they haven't met, by who
   would give way. Nobody learns anything there.
 - If two hens each expect to lose, they settle nothing, and will even share a dish.

@@ -1,7 +1,7 @@
-.follower, .clash { pointer-events: none; }
+.follower, .names, .clash { pointer-events: none; }
 .follower { transition: transform 70ms linear; }
 text { font-weight: 700; text-anchor: middle; fill: var(--ink); stroke-linejoin: round; paint-order: stroke; }
-.name { font-size: 13px; stroke: #f4f0ccbb; stroke-width: 3.5; }
+.name { stroke: #f4f0ccbb; stroke-width: 3.5; }
 .cry { font: italic 700 19px var(--font-heading); stroke: var(--sheet); stroke-width: 6; }
 .squawk { font-size: 27px; fill: var(--trouble); }
 .bubble { fill: var(--sheet); stroke: #3b2a20aa; stroke-width: 1.2; }
@@ -19,6 +19,5 @@ text { font-weight: 700; text-anchor: middle; fill: var(--ink); stroke-linejoin:
 @keyframes scatter { from { translate: 0 0; } to { translate: 0 -70px; opacity: 0.2; } }
 
 @media (max-width: 44rem) {
-  .name { font-size: 21px; }
   .cry { font-size: 32px; }
 }

@@ -1,6 +1,7 @@
 // What's drawn over the hens to show what they want, who has clashed, and who saw it.
 import ../art/fixtures { Miniature }
 import ../art/hen { Egg }
+import ../name_layout
 import ../play
 import ../rules/bird { Bird }
 import ../rules/diary { Meeting }
@@ -12,17 +13,49 @@ const minutes_shown = 30
 
 pub view Commotion() {
   for bird in actors.outdoors {
-    <g class="follower" transform={translation(feet_of(bird))}>
-      <text class="name" y="20">{bird.hen.label}</text>
-      <Wish bird={bird}/>
-    </g>
+    <g class="follower" transform={translation(feet_of(bird))}><Wish bird={bird}/></g>
   }
+  <Names/>
   for index, entry in play.current.diary key index {
     age = F64(play.current.minute - entry.minute) / F64(minutes_shown)
     if age < 1.0 and entry.happening is :met(meeting) {
       <g class="clash" opacity={min(1.0, 3.0 - 3.0 * age)}><Clash meeting={meeting}/></g>
     }
   }
+}
+
+// The yard is drawn small on a phone, so its names are larger.
+fn size_for_names() -> F64 {
+  if Window.matches_media("(max-width: 44rem)") { 21.0 } else { 13.0 }
+}
+
+// Names don't glide as the hens do, since two might then cross on the way.
+view Names() {
+  var font_size = size_for_names()
+
+  // Hens who are standing still have first pick, so that a passer-by doesn't jog their names.
+  live hens = actors.outdoors.sorted_by(it => not it.has_arrived()).map(it => (it.hen, feet_of(it)))
+  live names = name_layout.lay_out(@hens, @font_size)
+
+  task follow_window {
+    loop {
+      await Window.wait_for(["resize"])
+      @font_size = size_for_names()
+    }
+  }
+
+  <g class="names" font-size={@font_size}>
+    for name in @names {
+      <text
+        class="name"
+        transform={translation(name.at)}
+        textLength={name.length}
+        lengthAdjust="spacingAndGlyphs"
+      >
+        {name.hen.label}
+      </text>
+    }
+  </g>
 }
 
 // A thought bubble with the thing that she's waiting for, or the egg that she's off to lay.
