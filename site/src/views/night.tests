@@ -1,5 +1,7 @@
-import test_tabs { css, open_tab }
-import ../driving { numbers_in, open_game, saved_game, text_of }
+import test_tabs { BoundingBox, BrowserTab, css, open_tab }
+import ../driving {
+  full_basket, numbers_in, open_game, pepper_wants_a_rematch, saved_game, text_of,
+}
 import ../rules/encounters { Encounter, Ledger }
 import ../rules/game { Game, nightfall }
 import ../rules/hens { Hen }
@@ -137,5 +139,32 @@ test "when a circle puts a hen ahead of a stranger she fears, the arrow isn't ca
   expect tab.count(css(".upset")) == 2
   for label in ["Pepper beats Button", "Ruby yields to Pepper"] {
     expect tab.count(css(".upset[aria-label='{label}']")) == 1
+  }
+}
+
+test "neither Marigold's Hmph nor Pepper's has the arrow through it" {
+  tab = open_game(full_basket(6, pepper_wants_a_rematch()))
+  expect tab.count(css(".grudge")) == 2 and tab.count(css(".upset")) == 1
+  expect_arrows_clear_of(".grudge", tab)
+}
+
+// Walks along each arrow and its barbs, with a dot as thick as its stroke.
+fn expect_arrows_clear_of(selector: Str, tab: BrowserTab) {
+  (frame, texts) = (tab.bounding_box(css("#night")), tab.bounding_boxes(css(selector)))
+  for index in 0..tab.count(css(".upset")) {
+    numbers = numbers_in(tab, css(":nth-child({index + 1} of .upset)"), "d")
+    [from, rise, fall, to, left, _, right] =
+      numbers.chunks(2).map(it => Point(it[0], it[1])) else panic("that isn't an arrow")
+    curve = List.filled_by(201, step => {
+      (done, due) = (F64(step) / 200.0, 1.0 - F64(step) / 200.0)
+      from * due.powi(3) + (rise * due + fall * done) * (3.0 * due * done) + to * done.powi(3)
+    })
+
+    for spot in curve + [to + left, to + right] {
+      corner = (spot - Point(1.5, 1.5)) * (frame.width / 1000.0)
+      size = 3.0 * frame.width / 1000.0
+      dot = BoundingBox { x: frame.x + corner.x, y: frame.y + corner.y, width: size, height: size }
+      expect not texts.any(text => text.overlaps(dot))
+    }
   }
 }
