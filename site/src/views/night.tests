@@ -7,6 +7,7 @@ import ../rules/game { Game, nightfall }
 import ../rules/hens { Hen }
 import ../rules/samples { fewest_wins, large_flock, results_of, unsettled_society }
 import ../rules/saves { Save, game_with }
+import ../rules/society { Society }
 
 with test_tabs
 
@@ -146,6 +147,23 @@ test "neither Marigold's Hmph nor Pepper's has the arrow through it" {
   tab = open_game(full_basket(6, pepper_wants_a_rematch()))
   expect tab.count(css(".grudge")) == 2 and tab.count(css(".upset")) == 1
   expect_arrows_clear_of(".grudge", tab)
+}
+
+test "no arrow crosses a Hmph or the caption, on a roost of any size" {
+  set_time_limit(120s)
+  hens = Hen.all[..each(6..=12)]
+
+  // The hens make one circle, so an arrow spans the roost, and strangers leave them all glaring.
+  circle = List.filled_by(hens.size, at => (hens[at], hens[(at + 1) % hens.size]))
+  tangle = large_flock(4).encounters.filter(it => hens.has(it.winner) and hens.has(it.loser))
+  var save = Save(full_basket(hens.size, Society()))
+  save.set_results(each(results_of(circle).encounters, tangle))
+  tab = open_game(save.game())
+  expect tab.count(css(".upset")) > 0 and tab.count(css(".grudge")) > 0
+  for width in [1280, 390] {
+    tab.resize(width, 800)
+    expect_arrows_clear_of(".grudge, .caption", tab)
+  }
 }
 
 // Walks along each arrow and its barbs, with a dot as thick as its stroke.
