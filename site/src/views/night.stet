@@ -10,6 +10,7 @@ import ../words
 import ./actors { translation }
 
 const roost_length = 920.0
+const grudge_height = 76.0
 
 // The roost slopes down from the warm end.
 fn roost_height(x: F64) -> F64 { 355.0 + x * 0.06 }
@@ -24,6 +25,13 @@ pub view Night() {
   live lineup = roost.tonight(@society, play.current.flock())
   live scale = min(1.8, 12.6 / F64(@lineup.size))
   live upsets = roost.out_of_order(@lineup, roost.precedence(@society, @lineup))
+
+  // An arrow arches up from its two ends, so if those are above the grudges, all of it is.
+  live overhead = if play.current.quarrelers().is_empty() {
+    Point(0, -72.0 * @scale)
+  } else {
+    Point(0, -grudge_height * @scale - 22.0)
+  }
 
   <svg
     id="night"
@@ -44,10 +52,9 @@ pub view Night() {
       <Sleeper bird={bird} at={seat(place, @lineup.size)} scale={@scale}/>
     }
     for index, (winner, loser) in @upsets key index {
-      overhead = Point(0, -72.0 * @scale)
       <Upset
-        from={seat(winner, @lineup.size) + overhead}
-        to={seat(loser, @lineup.size) + overhead}
+        from={seat(winner, @lineup.size) + @overhead}
+        to={seat(loser, @lineup.size) + @overhead}
         label={words.precedence(@lineup[winner], @lineup[loser], @society.results)}
       />
     }
@@ -67,7 +74,7 @@ view Sleeper(bird: Bird, at: Point, scale: F64) {
   </g>
   <text class="name" x={at.x} y={at.y + 42.0} font-size={10.0 + scale * 6.0}>{bird.hen.label}</text>
   if @is_awake {
-    <text class="grudge" x={at.x - 20.0 * scale} y={at.y - 76.0 * scale}>"Hmph!"</text>
+    <text class="grudge" x={at.x - 20.0 * scale} y={at.y - grudge_height * scale}>"Hmph!"</text>
   }
   <g class="nest" transform="translate({at.x} 535)">
     <ellipse class="bedding" cy="18" rx="30" ry="10"/>
@@ -83,7 +90,8 @@ view Sleeper(bird: Bird, at: Point, scale: F64) {
 }
 
 view Upset(from: Point, to: Point, label: Str) {
-  live top = to.y - min(130.0, 30.0 + (from.x - to.x) * 0.2)
+  // A longer arrow arches higher, but stays under the caption.
+  live top = max(100.0, to.y - min(130.0, 30.0 + (from.x - to.x) * 0.2))
 
   <path
     class="upset"
