@@ -94,8 +94,8 @@ call never panics.
 **A full basket shows that everyone is getting along.**
 
 - Proved: a newcomer comes in the morning exactly when every hen of the flock laid, no two of them
-  were at odds at nightfall, the pen was free, and there were fewer than twelve. No hen comes or goes
-  during a day. A night is a perfect dozen exactly when the same holds of a flock of twelve.
+  were at odds at nightfall, the pen was free, and there were fewer than twelve. No hen comes or
+  goes during a day. A night is a perfect dozen exactly when the same holds of a flock of twelve.
 - Only tested: the headline and the advice that the page gives for each kind of night.
 
 **The roost follows the politics.**
@@ -116,8 +116,14 @@ call never panics.
 - Not checked: where things stand, or how large the counts are. A count that's been edited up to
   the limit of a number stops play with an error.
 
-Dragging, the keys, writing a save that reads back, the advice and the game's balance are only
-tested.
+**Words don't overprint.**
+
+- Checked as each name in the yard is laid out: the space that's kept for it overlaps no other's.
+- Only tested: that there's always such a space near its hen, that the drawn name fits in it on a
+  desktop and a phone, and that no arrow on the roost crosses a "Hmph!".
+
+Clicks and taps, dragging, the keys, writing a save that reads back, the advice and the game's
+balance are only tested.
 
 ## What the brief left open
 
@@ -130,8 +136,8 @@ tested.
 - The chart shrinks to fit its panel at 1280 by 800. Hens who are level go on to another row if
   theirs would be too wide for their names to be read.
 - The circles to spell out are chosen from the shortest through each result: first the shortest of
-  each ring, then the shortest of the rest, up to five. They're listed shortest first, and ties go by
-  the order in which their hens came to the yard.
+  each ring, then the shortest of the rest, up to five. They're listed shortest first, and ties go
+  by the order in which their hens came to the yard.
 - A name in the yard is under its hen's feet, or at the nearest free spot if another is in the way.
 - The roost, and so the order of waking, goes by each pair's result, or if they haven't met, by who
   would give way. Nobody learns anything there.
@@ -148,9 +154,10 @@ tested.
 ## The code
 
 In site/src, rules/ has the whole simulation and its claims, with no vars or views. play.stet,
-arranging.stet and reading.stet hold the page's state. art/ has the drawings, and views/ has the
-parts of the page. Only Game's own methods can change its hens, memories and eggs, so a test sets a
-scene by editing a save, with the helpers in rules/saves.tests.
+arranging.stet and reading.stet hold the page's state. chart_layout.stet and name_layout.stet work
+out where things go, art/ has the drawings, and views/ has the parts of the page. Only Game's own
+methods can change its hens, memories and eggs, so a test sets a scene by editing a save, with the
+helpers in rules/saves.tests.
 
 The page uses Stet's look, icons, tabs, dialog, tooltips, shortcuts and data_table. It leaves out
 extra/sortable, which orders lists and can't place a thing freely, and extra/zoomable, whose drag

@@ -157,8 +157,7 @@ fn Chart.curve_between(self, winner: Node, loser: Node) -> Curve? {
   none
 }
 
-// The spots that are tried are at most 6 apart, so the curve can't touch a hen between two of
-// them.
+// The spots that are tried are at most 6 apart, so the curve can't touch a hen in between.
 fn Chart.has_room_for(self, curve: Curve, bystanders: [Point]) -> Bool {
   longer_arm = max(curve.from.distance_to(curve.bend), curve.bend.distance_to(curve.to))
   steps = (longer_arm / 3.0).ceil().to_int_clamped()

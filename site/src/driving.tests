@@ -82,10 +82,14 @@ pub fn numbers_in(tab: BrowserTab, target: Str, attribute: Str) -> List<F64> {
 }
 
 pub fn is_inside(box: BoundingBox, frame: BoundingBox) -> Bool {
-  frame.x <= box.x and box.x + box.width <= frame.x + frame.width
-    and frame.y <= box.y and box.y + box.height <= frame.y + frame.height
+  frame.x <= box.x
+    and box.x + box.width <= frame.x + frame.width
+    and frame.y <= box.y
+    and box.y + box.height <= frame.y + frame.height
 }
 
 pub fn expect_apart(boxes: [BoundingBox]) {
-  for count, box in boxes { expect boxes[..count].filter(other => other.overlaps(box)) == [] }
+  for count, box in boxes {
+    expect boxes[..count].filter(other => other.overlaps(box)) == []
+  }
 }

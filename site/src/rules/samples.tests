@@ -27,7 +27,10 @@ pub fn ladder(order: [Hen], upsets: [(Hen, Hen)] = []) -> Ledger {
 // Eight rows, of which two are rings of three.
 pub fn tall_flock() -> Ledger {
   ladder(
-    [:hazel, :cocoa, :duchess, :damson, :marigold, :pepper, :ruby, :pearl, :juniper, :button, :olive, :clover],
+    [
+      :hazel, :cocoa, :duchess, :damson, :marigold, :pepper, :ruby, :pearl, :juniper, :button,
+      :olive, :clover,
+    ],
     upsets: [(:ruby, :marigold), (:olive, :juniper)],
   )
 }
@@ -35,7 +38,10 @@ pub fn tall_flock() -> Ledger {
 // A ring of six above a ring of four, with two hens between them.
 pub fn two_ring_flock() -> Ledger {
   ladder(
-    [:damson, :duchess, :hazel, :cocoa, :marigold, :pepper, :pearl, :ruby, :juniper, :clover, :button, :olive],
+    [
+      :damson, :duchess, :hazel, :cocoa, :marigold, :pepper, :pearl, :ruby, :juniper, :clover,
+      :button, :olive,
+    ],
     upsets: [(:cocoa, :damson), (:pepper, :damson), (:olive, :juniper)],
   )
 }
