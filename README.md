@@ -95,7 +95,7 @@ call never panics.
 
 - Proved: a newcomer comes in the morning exactly when every hen of the flock laid, no two of them
   were at odds at nightfall, the pen was free, and there were fewer than twelve. No hen comes or
-  goes during a day. A night is a perfect dozen exactly when the same holds of a flock of twelve.
+  goes during a day. A night is a perfect dozen exactly when a flock of twelve has laid in peace.
 - Only tested: the headline and the advice that the page gives for each kind of night.
 
 **The roost follows the politics.**
