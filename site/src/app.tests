@@ -78,6 +78,7 @@ test "the page fits a phone" {
 }
 
 test "the page stands up to random use" {
+  set_time_limit(120s)
   tab = open_tab("/")
   tab.set_frame_rate(4)
   tab.run_random_steps(40)
