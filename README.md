@@ -15,7 +15,7 @@ been tried only in Chromium.
 
 - **A full basket must show that everyone is getting along.** A newcomer or the ending comes only
   after a night when every hen of the flock has laid and no two of them are at odds. Such a night
-  always brings one, if the pen is free. Being at odds with the guest in the pen doesn't count.
+  always brings one, if the pen is free. Being at odds with a newcomer in the pen doesn't count.
 - **If every hen has laid but two are at odds,** the eggs stay and count. The headline is "A full
   basket, but a quarrel", and the advice names each hen who's at odds with a flockmate, in the order
   that they came to the yard, and says that a peaceful night is needed.
@@ -23,6 +23,38 @@ been tried only in Chromium.
 - **A wish for a rematch doesn't change the roost.** A result stands until the rematch.
 - **A save that's been edited by hand may load,** and may stop play if its counts or positions are
   absurd.
+
+### Bare patches
+
+- **A hen who loses a squabble gains a bare patch,** up to four. Wins, stare-downs and giving way
+  leave none. Patches are drawn on her, and her page counts them.
+- **With two or more she's sore, and doesn't lay.** An egg that she has already laid still counts.
+  Patches never change whom she challenges, or who wins.
+- **Overnight, a hen who lost no squabble that day heals** one patch, or all of them if she sleeps
+  in the hutch.
+- "sore" comes first among her troubles, in the list of hens and under her empty nest. When soreness
+  leaves a nest empty, the night's tip says how she can heal.
+
+### A rest in the pen
+
+- **Any hen can be put in the pen,** from her page, if it's empty and the gate hasn't shut at 6:30 pm.
+  She goes at once, even from the coop, and drops what she was doing, even an unfinished egg. She
+  stays, overnight too, until the gate is opened.
+- **Like a newcomer,** she paces the fence, watches what she can see, has stare-downs in place of
+  squabbles, and doesn't lay. While she's there, being at odds with her keeps nobody off the nest.
+- **Her meal, bath and ruffled feathers stay as they were,** until she's back or a new day starts.
+- **She's still one of the flock.** Her eggs stay hers, the basket isn't full without her egg, her
+  quarrels count at nightfall, and she stays on the chart.
+- **She sleeps in the hutch,** and is shown apart. The others roost as though she weren't there.
+- **No newcomer or ending comes while she's in the pen.** A full basket on a peaceful night is then
+  headed "A full basket", even with twelve.
+- By day, the advice says who's in the pen, whether she's sore, and whom she's at odds with.
+
+Patches and the pen are saved. A save from before them opens with no patches. One with two hens in
+the pen, or a count of patches outside 0 to 4, is refused.
+
+On a phone 390 pixels wide, "too close" and the names on the roost are at least 9 pixels, and no
+names overlap.
 
 ## How to play
 
