@@ -7,6 +7,12 @@ import ./yard
 pub const full_meal = 100
 pub const full_bath = 50
 
+const most_patches = 4
+const sore_patches = 2
+
+// The bare patches that lost squabbles have left on her.
+pub type Patches = Int where 0 <= it <= most_patches
+
 // `stride` is how far she goes in a minute. A hen who's `exposed` can be confronted by another.
 pub table Purpose | stride: F64 | is_exposed: Bool {
   scratch         | 3.5         | true
@@ -35,6 +41,7 @@ pub data Bird {
   eaten: Int = 0,
   bathed: Int = 0,
   ruffle: Int = 0,
+  patches: Patches = 0,
 }
 
 pub fn Bird.asleep(hen: Hen, minutes: Int) -> Bird {
@@ -61,6 +68,13 @@ pub fn Bird.has_need(self, need: Need) -> Bool {
     :bath => @bathed < full_bath
     :calm => @ruffle > 0
   }
+}
+
+// A sore hen doesn't lay, however well she's kept.
+pub fn Bird.is_sore(self) -> Bool { @patches >= sore_patches }
+
+pub fn Bird.gain_patch(edit self) {
+  if @patches < most_patches { @patches += 1 }
 }
 
 pub fn Bird.bounds(self) -> Area {

@@ -21,6 +21,10 @@ pub fn Happening.is_squabble(self) -> Bool {
   self is :met(meeting) and meeting.encounter.manner == :squabble
 }
 
+pub fn Happening.is_squabble_lost_by(self, hen: Hen) -> Bool {
+  self is :met(meeting) and meeting.encounter.manner == :squabble and meeting.encounter.loser == hen
+}
+
 pub spec fn Happening.is_meeting_known_to(self, hen: Hen) -> Bool {
   self is :met(meeting)
     and (meeting.encounter.involves(hen) or meeting.encounter.witnesses.has(hen))

@@ -11,7 +11,9 @@ pub fn choose(bird: Bird, game: Game, edit rng: Rng) -> Errand {
   if errand_for_need(bird, game) is some(errand) { return errand }
   if bird.needs().first() is some(need) { return queue_for(need.met_by, bird, game, edit rng) }
 
-  if not game.eggs.has_laid(bird.hen, game.day) and game.is_at_peace(bird.hen) {
+  if not bird.is_sore()
+      and not game.eggs.has_laid(bird.hen, game.day)
+      and game.is_at_peace(bird.hen) {
     return Errand { purpose: :lay, to: yard.coop_door, minutes: 18 }
   }
 

@@ -1,7 +1,7 @@
 // The whole game as one value, which goes forward a minute at a time.
 import json { Json }
 import random
-import ./bird { Bird, Errand }
+import ./bird { Bird, Errand, Patches }
 import ./diary { Cause, Entry, Happening, Meeting }
 import ./eggs { Eggs }
 import ./errands
@@ -49,10 +49,12 @@ pub type Game {
     @diary.count(entry => entry.happening == :laid(hen)) == Int(@eggs.has_laid(hen, @day))
   }
 
-  // No hen goes to the nest from the pen, or for a second egg.
+  // No hen goes to the nest from the pen, while she's sore, or for a second egg.
   // allow(slow-guard): There are only twelve hens.
   claim every bird in @birds {
-    if bird.errand.purpose == :lay { not bird.is_guest and not @eggs.has_laid(bird.hen, @day) }
+    if bird.errand.purpose == :lay {
+      not bird.is_guest and not bird.is_sore() and not @eggs.has_laid(bird.hen, @day)
+    }
   }
 
   // No egg is ever lost, or put down to another hen or day.
@@ -88,7 +90,7 @@ pub fn Game.new(seed: Int) -> Game {
   flock = Hen.all[..founders]
   society = Society.settled(flock)
   lineup = roost.tonight(society, flock)
-  Game { seed, birds: flock.map(hen => waking(hen, lineup)), yard: Yard.as_found(), society }
+  Game { seed, birds: flock.map(hen => leaving_roost(hen, lineup)), yard: Yard.as_found(), society }
 }
 
 pub fn Game.flock(self) -> List<Hen> {
@@ -292,18 +294,28 @@ pub fn Game.begin_next_day(edit self) {
   if not @is_night() { return }
   arrival = @next_arrival()
   lineup = roost.tonight(@society, @flock())
+  @birds = @birds.map(it => Bird { ..waking(it, lineup), patches: @patches_by_morning(it) })
   @day += 1
   @minute = 0
   @diary.clear()
-  @birds = @birds.map(it => if it.is_guest { Bird.guest(it.hen) } else { waking(it.hen, lineup) })
   if arrival is some(hen) {
     @birds.push(Bird.guest(hen))
     @note(:arrived(hen))
   }
 }
 
+// She heals only after a day on which she lost no squabble.
+fn Game.patches_by_morning(self, bird: Bird) -> Patches {
+  if @diary.any(entry => entry.happening.is_squabble_lost_by(bird.hen)) { return bird.patches }
+  max(bird.patches - 1, 0)
+}
+
+fn waking(bird: Bird, lineup: [Hen]) -> Bird {
+  if bird.is_guest { Bird.guest(bird.hen) } else { leaving_roost(bird.hen, lineup) }
+}
+
 // The hens leave the coop in the order that they roosted, so the top hen has first pick.
-fn waking(hen: Hen, lineup: [Hen]) -> Bird {
+fn leaving_roost(hen: Hen, lineup: [Hen]) -> Bird {
   place = lineup.find(hen) else panic("each hen of the flock has a place on the roost")
   Bird.asleep(hen, place * 9)
 }
@@ -314,7 +326,7 @@ pub fn Game.open_gate(edit self) {
   if not @can_open_gate() { return }
   hen = @guest() else return
   errand = Errand { purpose: :move_in, to: yard.gateway }
-  @birds[Int(hen)] = Bird { hen, at: @birds[Int(hen)].at, errand }
+  @birds[Int(hen)] = Bird { ..@birds[Int(hen)], errand, is_guest: false }
   @note(:moved_in(hen))
 }
 

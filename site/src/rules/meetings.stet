@@ -114,6 +114,7 @@ pub fn react(edit bird: Bird, meeting: Meeting) {
   match meeting.encounter.manner {
     :squabble => {
       bird.ruffle += if has_lost { loser_ruffle } else { winner_ruffle }
+      if has_lost { bird.gain_patch() }
       bird.errand = Errand { purpose: :squabble, to: face_to_face, minutes: 28 }
     }
     :stare_down => bird.errand = Errand { purpose: :stare, to: face_to_face, minutes: 28 }

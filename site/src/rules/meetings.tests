@@ -48,6 +48,17 @@ test "a squabble is seen across the yard, but not from behind a screen or in the
   expect game.birds.map(bird => bird.ruffle) == [30, 60, 0, 0, 0, 0]
 }
 
+test "the loser of a squabble gains a patch, up to four, and patches have no say in who wins" {
+  var save = Save(standing_at([Point(300, 400), Point(400, 400)]))
+  (before, after) = each((0, 1), (1, 2), (3, 4), (4, 4))
+  winners = each(0, 4)
+  (save.birds[0].patches, save.birds[1].patches) = (winners, before)
+  var game = save.game()
+  let_them_meet(edit game)
+  expect game.squabbles == 1 and game.society.results.has_beaten(:duchess, :marigold)
+  expect game.birds.map(bird => bird.patches) == [winners, after, 0, 0, 0, 0]
+}
+
 test "strangers with a screen between them don't meet" {
   var game = standing_at([Point(300, 400), Point(400, 400)])
   _ = game.yard.place(:screen, Point(350, 400))
@@ -59,6 +70,7 @@ test "a hen drives a lesser one from a dish in her sight, and nobody is ruffled"
   var game = at_two_dishes()
   let_them_meet(edit game)
   expect game.birds[..2].map(bird => (bird.errand.purpose, bird.ruffle)) == [(:eat, 0), (:flee, 0)]
+  expect game.birds.all(bird => bird.patches == 0)
 }
 
 test "a screen lets them both eat" {

@@ -178,3 +178,20 @@ test "a save is refused if its clock is past nightfall" {
   save = Save(first_night())
   expect Save { ..save, minute: save.minute + 1 }.load() is none
 }
+
+test "a save is refused for a count of patches outside 0 to 4" {
+  count = each(-1, 0, 4, 5)
+  text = json.encode(first_night()).replace(`"patches":0`, `"patches":` + "{count}")
+  expect read_saved(text)?.birds[0].patches == if count is 0 | 4 { some(count) } else { none }
+}
+
+test "a save is refused if it sends a sore hen to lay" {
+  var save = Save(second_morning())
+  (save.birds[3].errand.purpose, save.birds[3].patches) = (:lay, each(1, 2))
+  expect (save.load() is not none) == (save.birds[3].patches == 1)
+}
+
+test "a save from before there were patches opens with none" {
+  text = json.encode(second_morning()).replace(`,"patches":0`, "")
+  expect not text.contains("patches") and read_saved(text) == second_morning()
+}
