@@ -1,5 +1,5 @@
 // What the keeper most needs to know just now, and what to do about it.
-import ./rules/bird { Need }
+import ./rules/bird { Bird, Need }
 import ./rules/game { Game }
 import ./rules/hens { Hen }
 import ./words { names }
@@ -49,6 +49,21 @@ fn at_night(game: Game) -> Advice {
 
 fn about_empty_nests(game: Game) -> Advice {
   eggless = game.flock().filter(hen => not game.eggs.has_laid(hen, game.day))
+  sore = eggless.filter(hen => game.birds[Int(hen)].is_sore())
+  var tips = List<Text>()
+  if not sore.is_empty() { tips.push(healing_tip(sore)) }
+  if eggless.any(hen => lacked_time(game.birds[Int(hen)])) { tips.push(lost_time_tip(game)) }
+  Advice { news: "{names(eggless)} didn't lay.", tip: tips.join(" ") }
+}
+
+// A better yard does nothing for a sore hen who had all that she needed.
+fn lacked_time(eggless: Bird) -> Bool { not eggless.is_sore() or not eggless.needs().is_empty() }
+
+fn healing_tip(sore: [Hen]) -> Text {
+  "{names(sore)} {if sore.size == 1 { "is" } else { "are" }} sore. After a day without losing a squabble, a hen heals one patch overnight, or all of them if she sleeps in the hutch."
+}
+
+fn lost_time_tip(game: Game) -> Text {
   cause = if game.diary.any(entry => entry.happening.is_squabble()) {
     "Each squabble cost two hens time on a perch."
   } else {
@@ -57,7 +72,7 @@ fn about_empty_nests(game: Game) -> Advice {
 
   cure =
     layout_tip(game) else "Shorter walks between the coop, the dishes and the baths would help."
-  Advice { news: "{names(eggless)} didn't lay.", tip: "{cause} {cure}" }
+  "{cause} {cure}"
 }
 
 fn about_late_quarrel(game: Game) -> Advice {

@@ -27,8 +27,18 @@ fn complaints(bird: Bird, game: Game) -> List<Text> {
   if game.is_at_peace(bird.hen) { unmet } else { unmet + ["at odds"] }
 }
 
+// Soreness outlasts the day, so it comes before anything else that's said of her.
+fn with_soreness(bird: Bird, take rest: List<Text>) -> List<Text> {
+  if bird.is_sore() { rest.insert(0, "sore") }
+  rest
+}
+
+pub fn patches(count: Int) -> Text {
+  if count == 0 { "No bare patches" } else { count.with_noun("bare patch", "bare patches") }
+}
+
 pub fn why_no_egg(bird: Bird, game: Game) -> List<Text> {
-  reasons = complaints(bird, game)
+  reasons = with_soreness(bird, complaints(bird, game))
   if reasons.is_empty() { ["too late"] } else { reasons }
 }
 
@@ -82,8 +92,8 @@ fn meeting(it: Meeting) -> Text {
 
 pub fn condition(bird: Bird, game: Game) -> Text {
   if bird.is_guest { return "in the pen" }
-  if game.eggs.has_laid(bird.hen, game.day) { return "has laid" }
-  reasons = complaints(bird, game)
+  has_laid = game.eggs.has_laid(bird.hen, game.day)
+  reasons = with_soreness(bird, if has_laid { ["has laid"] } else { complaints(bird, game) })
   if reasons.is_empty() { "content" } else { reasons.join(", ") }
 }
 

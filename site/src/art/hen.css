@@ -10,6 +10,7 @@
 .leg { fill: none; stroke: #c98a1e; stroke-width: 2.6; transform-origin: 0 -14px; }
 .marks { fill: none; stroke: #0003; }
 .bars { stroke: #f1eee6; stroke-width: 2.6; stroke-dasharray: 2 4.5; }
+.patch { fill: #f7a9a0; stroke: #a8352a; stroke-width: 1.1; }
 .trunk { transform-origin: 0 -16px; }
 .head { transform-origin: 12px -35px; }
 .arm { transform-origin: 9px -30px; }

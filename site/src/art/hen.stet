@@ -1,19 +1,27 @@
 // Drawings of a hen and her egg. Each hen's colors are in style.css.
+import ../rules/bird { Patches }
 import ../rules/hens { Hen }
 
 pub type Pose = standing | walking | pecking | wallowing | preening | fighting | glaring | asleep
 
 // She's drawn with her feet at the origin, facing right.
-pub view Figure(hen: Hen, pose: Pose = :standing, is_ruffled: Bool = false) {
+pub view Figure(hen: Hen, pose: Pose = :standing, is_ruffled: Bool = false, patches: Patches = 0) {
   <g class="figure hen-{hen.name} pose-{pose.name}">
     <path class="leg far" d="M -4 -14 V -1 h 7 m -7 0 l -3 1"/>
     <path class="leg" d="M 5 -14 V 0 h 7 m -7 0 l -3 1"/>
     <g class="trunk">
       <Body hen={hen} is_ruffled={is_ruffled}/>
       <Head hen={hen} pose={pose}/>
+      for index, (x, y) in patch_spots[..patches] key index {
+        <path class="patch" transform="translate({x} {y})" d={patch_outline}/>
+      }
     </g>
   </g>
 }
+
+// On her back, her breast, her wing and her belly.
+const patch_spots = [(-17, -32), (16, -22), (-1, -32), (-3, -17)]
+const patch_outline = "M -7 0 l 2 -2 l 0 -3 l 4 1 l 3 -2 l 2 3 l 3 1 l -1 3 l 0 3 l -4 0 l -3 2 l -2 -3 z"
 
 view Body(hen: Hen, is_ruffled: Bool) {
   if hen == :button {

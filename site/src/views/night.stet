@@ -70,13 +70,14 @@ view Sleeper(bird: Bird, at: Point, scale: F64) {
       hen={bird.hen}
       pose={if @is_awake { :glaring } else { :asleep }}
       is_ruffled={bird.has_need(:calm)}
+      patches={bird.patches}
     />
   </g>
   <text class="name" x={at.x} y={at.y + 42.0} font-size={10.0 + scale * 6.0}>{bird.hen.label}</text>
   if @is_awake {
     <text class="grudge" x={at.x - 20.0 * scale} y={at.y - grudge_height * scale}>"Hmph!"</text>
   }
-  <g class="nest" transform="translate({at.x} 535)">
+  <g class="nest" transform="translate({at.x} 518)">
     <ellipse class="bedding" cy="18" rx="30" ry="10"/>
     if play.current.basket().has(bird.hen) {
       <g transform="scale(1.45)"><Egg hen={bird.hen}/></g>

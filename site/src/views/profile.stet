@@ -14,7 +14,7 @@ pub view Profile(bird: Bird) {
   </button>
   <header class="profile">
     <svg viewBox="-46 -76 106 80" aria-hidden="true">
-      <Figure hen={bird.hen} is_ruffled={bird.has_need(:calm)}/>
+      <Figure hen={bird.hen} is_ruffled={bird.has_need(:calm)} patches={bird.patches}/>
       <g transform="translate(44 -11) scale(0.7)"><Egg hen={bird.hen}/></g>
     </svg>
     <div>
@@ -33,6 +33,10 @@ pub view Profile(bird: Bird) {
       </p>
     </div>
   }
+  <p class="patches">
+    <span>{words.patches(bird.patches)}</span>
+    if bird.is_sore() { <span class="badge danger">"sore"</span> }
+  </p>
   if not play.current.is_night() and not play.current.yard.all_of(:screen).is_empty() {
     <p class="hint">"The shade in the yard is what screens hide from her."</p>
   }

@@ -1,0 +1,70 @@
+// What the page shows of bare patches.
+import test_tabs { css }
+import ./driving { expect_apart, is_inside, open_game, text_of }
+import ./rules/bird { Bird }
+import ./rules/game { nightfall }
+import ./rules/hens { Hen }
+import ./rules/saves { Save, game_with }
+import ./rules/scenes { button_is_sore_after_laying, olive_after_losses, sleep_on }
+
+with test_tabs
+
+test "a hen's patches are drawn on her and counted on her page, also after a reload" {
+  (losses, patches, shown) = each(
+    (0, 0, "No bare patches"),
+    (1, 1, "1 bare patch"),
+    (2, 2, "2 bare patches"),
+    (5, 4, "4 bare patches"),
+  )
+
+  tab = open_game(olive_after_losses(losses))
+  expect tab.count(css("#yard .hen-olive .patch")) == patches
+  tab.click("To night")
+  tab.reload()
+  tab.click("Olive")
+  expect tab.texts(css(".patches span")) == if patches < 2 { [shown] } else { [shown, "sore"] }
+  for part in ["#night", ".profile"] {
+    expect tab.count(css("{part} .hen-olive .patch")) == patches
+  }
+}
+
+test "sore comes first in the list of hens, even for one who has laid" {
+  tab = open_game(olive_after_losses(2))
+  tab.click("Hens")
+  expect tab.texts(css(".roster tbody td:nth-child(2)"))[6] == "sore, hungry, no bath, ruffled"
+  laid = open_game(button_is_sore_after_laying())
+  laid.click("Hens")
+  expect laid.texts(css(".roster tbody td:nth-child(2)"))[4..] == ["has laid", "sore, has laid"]
+}
+
+test "when soreness alone leaves a nest empty, the nest says so and the tip says how she can heal" {
+  var game = olive_after_losses(3)
+  sleep_on(edit game)
+  tab = open_game(game)
+  tab.click("To night")
+  expect tab.texts(css(".complaint")) == ["sore"]
+  expect text_of(tab, ".guide strong") == "Olive didn't lay."
+  expect text_of(tab, ".guide p")
+    == "Olive is sore. After a day without losing a squabble, a hen heals one patch overnight, or all of them if she sleeps in the hutch."
+}
+
+test "a sore hen who has laid keeps her egg, and the basket is full" {
+  tab = open_game(button_is_sore_after_laying())
+  tab.click("To night")
+  expect text_of(tab, ".headline") == "A full basket" and tab.count(css(".complaint")) == 0
+  expect text_of(tab, ".guide strong") == "Every hen laid, and word has got round."
+}
+
+test "all five troubles fit under a nest, and the tip still covers the yard" {
+  var save = Save { ..Save(game_with(Hen.all.map(hen => Bird.asleep(hen, 0)))), minute: nightfall }
+  save.set_results([])
+  for edit bird in save.birds[..2] { (bird.patches, bird.ruffle) = (2, 60) }
+  tab = open_game(save.game())
+  expect tab.texts(css(".complaint"))[..5] == ["sore", "hungry", "no bath", "ruffled", "at odds"]
+  expect tab.count(css(".complaint", text: "sore")) == 2
+  tip = text_of(tab, ".guide p")
+  expect tip.starts_with("Duchess and Marigold are sore. After a day")
+  expect tip.ends_with("hutch. The day ran out. There's a spare dish in the shed.")
+  frame = tab.bounding_box(css("#night"))
+  expect tab.bounding_boxes(css(".complaint")).all(box => is_inside(box, frame))
+}
