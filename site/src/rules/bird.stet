@@ -31,12 +31,14 @@ pub table Purpose | stride: F64 | is_exposed: Bool {
 // She walks to a place, and then spends some minutes there.
 pub data Errand { purpose: Purpose, to: Point, minutes: Int = 0, fixture: Int? = none }
 
+// A guest is a newcomer who waits in the pen, and a hen who's resting there is one of the flock.
 // `ruffle` is how many minutes of preening her feathers need.
 pub data Bird {
   key hen: Hen,
   at: Point,
   errand: Errand,
   is_guest: Bool = false,
+  is_resting: Bool = false,
   faces_left: Bool = false,
   eaten: Int = 0,
   bathed: Int = 0,
@@ -48,10 +50,14 @@ pub fn Bird.asleep(hen: Hen, minutes: Int) -> Bird {
   Bird { hen, at: yard.coop_door, errand: Errand { purpose: :sleep, to: yard.coop_door, minutes } }
 }
 
-pub fn Bird.guest(hen: Hen) -> Bird {
+pub fn Bird.guest(hen: Hen) -> Bird { Bird.leaving_hutch(hen, true) }
+
+pub fn Bird.leaving_hutch(hen: Hen, is_guest: Bool) -> Bird {
   errand = Errand { purpose: :scratch, to: yard.pen.center() }
-  Bird { hen, at: yard.hutch_door, errand, is_guest: true }
+  Bird { hen, at: yard.hutch_door, errand, is_guest, is_resting: not is_guest }
 }
+
+pub fn Bird.is_in_pen(self) -> Bool { @is_guest or @is_resting }
 
 pub table Need | met_by: yard.Kind {
   food         | :dish
@@ -78,11 +84,11 @@ pub fn Bird.gain_patch(edit self) {
 }
 
 pub fn Bird.bounds(self) -> Area {
-  if @is_guest { yard.pen } else { yard.run }
+  if @is_in_pen() { yard.pen } else { yard.run }
 }
 
 pub fn Bird.door(self) -> Point {
-  if @is_guest { yard.hutch_door } else { yard.coop_door }
+  if @is_in_pen() { yard.hutch_door } else { yard.coop_door }
 }
 
 pub fn Bird.has_arrived(self) -> Bool { @at == @errand.to }

@@ -8,12 +8,12 @@ pub type Cause = jealousy | first_meeting | rematch
 
 pub data Meeting { encounter: Encounter, cause: Cause, at: Point }
 
-pub type Happening = met(Meeting) | laid(Hen) | arrived(Hen) | moved_in(Hen)
+pub type Happening = met(Meeting) | laid(Hen) | arrived(Hen) | moved_in(Hen) | put_in_pen(Hen)
 
 pub fn Happening.subject(self) -> Hen {
   match self {
     :met(meeting) => meeting.encounter.winner
-    :laid(hen) | :arrived(hen) | :moved_in(hen) => hen
+    :laid(hen) | :arrived(hen) | :moved_in(hen) | :put_in_pen(hen) => hen
   }
 }
 

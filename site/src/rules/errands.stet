@@ -7,13 +7,13 @@ import ./hens { Hen }
 import ./yard { Fixture, Kind }
 
 pub fn choose(bird: Bird, game: Game, edit rng: Rng) -> Errand {
-  if bird.is_guest { return pace_the_fence(bird, game, edit rng) }
+  if bird.is_in_pen() { return pace_the_fence(bird, game, edit rng) }
   if errand_for_need(bird, game) is some(errand) { return errand }
   if bird.needs().first() is some(need) { return queue_for(need.met_by, bird, game, edit rng) }
 
   if not bird.is_sore()
       and not game.eggs.has_laid(bird.hen, game.day)
-      and game.is_at_peace(bird.hen) {
+      and not game.has_rival_in_run(bird.hen) {
     return Errand { purpose: :lay, to: yard.coop_door, minutes: 18 }
   }
 
@@ -32,18 +32,19 @@ fn queue_for(kind: Kind, bird: Bird, game: Game, edit rng: Rng) -> Errand {
   Errand { purpose: :wait, to: spot, minutes: 5 }
 }
 
-// If she has a score to settle, she seeks out a flockmate, and a guest only now and then.
+// If she has a score to settle, she seeks out a hen in the run, and one in the pen only now and
+// then.
 fn where_to_stroll(bird: Bird, game: Game, edit rng: Rng) -> Point {
-  if nearest_rival(bird, game) is some(rival) and (not rival.is_guest or rng.chance(0.4)) {
+  if nearest_rival(bird, game) is some(rival) and (not rival.is_in_pen() or rng.chance(0.4)) {
     return spot_near(rival.at, 60, yard.run, edit rng)
   }
 
   roomy_spot(bird.at.step_toward(yard.run.center(), 130), 240, game, edit rng)
 }
 
-// A guest has all that she needs in her pen, and won't lay until she has moved in.
-fn pace_the_fence(guest: Bird, game: Game, edit rng: Rng) -> Errand {
-  focus = nearest_rival(guest, game)?.at else guest.at
+// A hen in the pen doesn't eat, bathe, preen or lay until the gate is opened.
+fn pace_the_fence(bird: Bird, game: Game, edit rng: Rng) -> Errand {
+  focus = nearest_rival(bird, game)?.at else bird.at
   Errand { purpose: :wait, to: spot_near(focus, 70, yard.pen, edit rng), minutes: 10 }
 }
 
@@ -52,7 +53,7 @@ fn nearest_rival(bird: Bird, game: Game) -> Bird? {
   rivals = game.birds.filter(
     other => other.hen != bird.hen and memory.opinion_of(other.hen).is_score_to_settle()
   )
-  rivals.min_by(rival => (rival.is_guest, bird.at.distance_to(rival.at).to_int_clamped()))
+  rivals.min_by(rival => (rival.is_in_pen(), bird.at.distance_to(rival.at).to_int_clamped()))
 }
 
 fn errand_for_need(bird: Bird, game: Game) -> Errand? {
@@ -155,7 +156,7 @@ pub proof fn chooses_without_hearsay(bird: Bird, one: Game, another: Game, rng: 
   claim identical(here, there) or here.purpose == :lay or there.purpose == :lay
   claim identical(here, there)
     or one.eggs.has_laid(bird.hen, one.day) != another.eggs.has_laid(bird.hen, another.day)
-    or one.is_at_peace(bird.hen) != another.is_at_peace(bird.hen)
+    or one.has_rival_in_run(bird.hen) != another.has_rival_in_run(bird.hen)
 
   gives_way_by_memory_alone(bird, one, another)
   prove identical(nearest_rival(bird, one), nearest_rival(bird, another))

@@ -33,9 +33,18 @@ pub type Game {
 }
   claim @day >= 1 and 0 <= @minute <= nightfall and @birds.size >= founders
 
-  // Each hen is here once, in the order of `Hen.all`. Only the latest newcomer can be in the pen.
+  // Each hen is here once, in the order of `Hen.all`. Only the latest newcomer can be a guest.
   claim every at, bird in @birds {
     Int(bird.hen) == at and (not bird.is_guest or (at >= founders and at == @birds.size - 1))
+  }
+
+  // The pen holds one hen at most, who's either a guest or resting.
+  // allow(slow-guard): There are only twelve hens.
+  claim every at, bird in @birds {
+    if bird.is_resting {
+      not bird.is_guest
+        and every other_at, other in @birds { other_at == at or not other.is_in_pen() }
+    }
   }
 
   // Every egg is from a hen of the flock, on a day that has come.
@@ -53,7 +62,7 @@ pub type Game {
   // allow(slow-guard): There are only twelve hens.
   claim every bird in @birds {
     if bird.errand.purpose == :lay {
-      not bird.is_guest and not bird.is_sore() and not @eggs.has_laid(bird.hen, @day)
+      not bird.is_in_pen() and not bird.is_sore() and not @eggs.has_laid(bird.hen, @day)
     }
   }
 
@@ -97,6 +106,16 @@ pub fn Game.flock(self) -> List<Hen> {
   @birds.filter(bird => not bird.is_guest).map(bird => bird.hen)
 }
 
+// The flock, without any hen who's resting in the pen. These sleep on the roost.
+pub fn Game.hens_in_run(self) -> List<Hen> {
+  @birds.filter(bird => not bird.is_in_pen()).map(bird => bird.hen)
+}
+
+pub fn Game.hen_in_pen(self) -> Hen? { @birds.first_where(bird => bird.is_in_pen())?.hen }
+
+// The hen of the flock who's in the pen.
+pub fn Game.resting(self) -> Bird? { @birds.first_where(bird => bird.is_resting) }
+
 // The newcomer who's in the pen.
 pub fn Game.guest(self) -> Hen? { @birds.first_where(bird => bird.is_guest)?.hen }
 
@@ -114,6 +133,13 @@ pub fn Game.is_at_peace(self, hen: Hen) -> Bool {
   claim result == @rivals_of(hen).all(rival => @birds[Int(rival)].is_guest)
 
   not @flock().any(other => @society.are_at_odds(hen, other))
+}
+
+// A quarrel keeps her off the nest only if the other hen is in the run.
+pub fn Game.has_rival_in_run(self, hen: Hen) -> Bool {
+  claim result == @rivals_of(hen).any(rival => not @birds[Int(rival)].is_in_pen())
+
+  @hens_in_run().any(other => @society.are_at_odds(hen, other))
 }
 
 pub fn Game.bird(self, hen: Hen) -> Bird? { @birds.get(Int(hen)) }
@@ -137,21 +163,21 @@ pub fn Game.quarrelers(self) -> List<Hen> { @flock().filter(hen => not @is_at_pe
 
 pub fn Game.is_thriving(self) -> Bool { @is_basket_full() and @quarrelers().is_empty() }
 
-// Every hen outside the pen has laid today, and no two of them would fight.
+// The pen is empty, every hen has laid today, and no two of them would fight.
 spec fn Game.has_earned_a_reward(self) -> Bool {
   every one in @birds {
-    one.is_guest
-      or (@eggs.has_laid(one.hen, @day) and every other in @birds {
-        other.is_guest or not @society.are_at_odds(one.hen, other.hen)
-      })
+    not one.is_guest
+      and not one.is_resting
+      and @eggs.has_laid(one.hen, @day)
+      and every other in @birds { not @society.are_at_odds(one.hen, other.hen) }
   }
 }
 
 // Whether tonight shows the ending.
 pub fn Game.is_perfect_dozen(self) -> Bool {
-  claim result == (@has_earned_a_reward() and @birds.size == 12 and @guest() is none)
+  claim result == (@has_earned_a_reward() and @birds.size == 12)
 
-  @is_thriving() and @guest() is none and @birds.size == Hen.all.size
+  @is_thriving() and @hen_in_pen() is none and @birds.size == Hen.all.size
 }
 
 pub fn Game.is_night(self) -> Bool { @minute >= nightfall }
@@ -277,9 +303,9 @@ pub fn Game.finish_day(edit self) {
 
 // A full basket on a peaceful night brings another hen in the morning, if the pen is free.
 pub fn Game.next_arrival(self) -> Hen? {
-  claim (result is not none) == (@has_earned_a_reward() and @birds.size < 12 and @guest() is none)
+  claim (result is not none) == (@has_earned_a_reward() and @birds.size < 12)
 
-  if @is_thriving() and @guest() is none { Hen.all.get(@birds.size) } else { none }
+  if @is_thriving() and @hen_in_pen() is none { Hen.all.get(@birds.size) } else { none }
 }
 
 pub fn Game.begin_next_day(edit self) {
@@ -293,7 +319,7 @@ pub fn Game.begin_next_day(edit self) {
 
   if not @is_night() { return }
   arrival = @next_arrival()
-  lineup = roost.tonight(@society, @flock())
+  lineup = roost.tonight(@society, @hens_in_run())
   @birds = @birds.map(it => Bird { ..waking(it, lineup), patches: @patches_by_morning(it) })
   @day += 1
   @minute = 0
@@ -307,11 +333,15 @@ pub fn Game.begin_next_day(edit self) {
 // She heals only after a day on which she lost no squabble.
 fn Game.patches_by_morning(self, bird: Bird) -> Patches {
   if @diary.any(entry => entry.happening.is_squabble_lost_by(bird.hen)) { return bird.patches }
-  max(bird.patches - 1, 0)
+  if bird.is_in_pen() { 0 } else { max(bird.patches - 1, 0) }
 }
 
 fn waking(bird: Bird, lineup: [Hen]) -> Bird {
-  if bird.is_guest { Bird.guest(bird.hen) } else { leaving_roost(bird.hen, lineup) }
+  if bird.is_in_pen() {
+    Bird.leaving_hutch(bird.hen, bird.is_guest)
+  } else {
+    leaving_roost(bird.hen, lineup)
+  }
 }
 
 // The hens leave the coop in the order that they roosted, so the top hen has first pick.
@@ -320,13 +350,30 @@ fn leaving_roost(hen: Hen, lineup: [Hen]) -> Bird {
   Bird.asleep(hen, place * 9)
 }
 
-pub fn Game.can_open_gate(self) -> Bool { @guest() is not none and @minute < bedtime }
+// Why no hen can be put in the pen.
+pub type Obstacle = gate_shut | pen_taken
+
+pub fn Game.obstacle_to_pen(self) -> Obstacle? {
+  if @minute >= bedtime { return :gate_shut }
+  if @hen_in_pen() is none { none } else { :pen_taken }
+}
+
+// She goes at once, from wherever she is, and drops what she was doing.
+pub fn Game.put_in_pen(edit self, hen: Hen) {
+  if @obstacle_to_pen() is not none or @bird(hen) is none { return }
+  edit bird = @birds[Int(hen)]
+  (bird.at, bird.is_resting) = (yard.pen.center(), true)
+  bird.drop_errand()
+  @note(:put_in_pen(hen))
+}
+
+pub fn Game.can_open_gate(self) -> Bool { @hen_in_pen() is not none and @minute < bedtime }
 
 pub fn Game.open_gate(edit self) {
   if not @can_open_gate() { return }
-  hen = @guest() else return
+  hen = @hen_in_pen() else return
   errand = Errand { purpose: :move_in, to: yard.gateway }
-  @birds[Int(hen)] = Bird { ..@birds[Int(hen)], errand, is_guest: false }
+  @birds[Int(hen)] = Bird { ..@birds[Int(hen)], errand, is_guest: false, is_resting: false }
   @note(:moved_in(hen))
 }
 

@@ -43,7 +43,7 @@ fn are_clashing(one: Bird, other: Bird, game: Game) -> Bool {
 pub spec data Whereabouts { at: Point, is_indoors: Bool, is_in_pen: Bool }
 
 pub spec fn whereabouts_of(bird: Bird) -> Whereabouts {
-  Whereabouts { at: bird.at, is_indoors: bird.is_indoors(), is_in_pen: bird.is_guest }
+  Whereabouts { at: bird.at, is_indoors: bird.is_indoors(), is_in_pen: bird.is_in_pen() }
 }
 
 // A meeting is midway between its two hens, and a contest is a stare-down just when the fence is
@@ -88,7 +88,7 @@ pub fn occasion_for(one: Bird, other: Bird, game: Game, luck: Luck) -> Occasion 
   Occasion {
     day: game.day,
     onlookers: who_can_see(at, game).filter(hen => hen != one.hen and hen != other.hen),
-    is_through_fence: one.is_guest or other.is_guest,
+    is_through_fence: one.is_in_pen() or other.is_in_pen(),
     luck,
   }
 }
@@ -101,7 +101,9 @@ fn who_can_see(spot: Point, game: Game) -> List<Hen> {
 
 pub fn react(edit bird: Bird, meeting: Meeting) {
   claim identical(whereabouts_of(bird), whereabouts_of(old bird)) or (old bird).is_indoors()
-  claim bird.hen == old bird.hen and bird.is_guest == old bird.is_guest
+  claim bird.hen == old bird.hen
+    and bird.is_guest == old bird.is_guest
+    and bird.is_resting == old bird.is_resting
   claim bird.errand.purpose == match meeting.encounter.manner {
     :squabble => :squabble
     :stare_down => :stare

@@ -108,7 +108,7 @@ test "a hen may remember watching a result that's been overturned, but not two w
   expect (save.load() is not none) == (winner == :button)
 }
 
-test "a save is refused unless the hen in the pen is the latest newcomer" {
+test "a save is refused unless its guest is the latest newcomer" {
   (count, guest) = each((8, 7), (8, 6), (8, 0), (6, 5))
   var save = Save { ..Save(Game(1)), birds: Hen.all[..count].map(hen => Bird.asleep(hen, 0)) }
   save.birds[guest].is_guest = true
@@ -191,7 +191,24 @@ test "a save is refused if it sends a sore hen to lay" {
   expect (save.load() is not none) == (save.birds[3].patches == 1)
 }
 
-test "a save from before there were patches opens with none" {
-  text = json.encode(second_morning()).replace(`,"patches":0`, "")
-  expect not text.contains("patches") and read_saved(text) == second_morning()
+test "a save from before patches and rests opens with neither" {
+  text =
+    json.encode(second_morning()).replace(`,"patches":0`, "").replace(`,"is_resting":false`, "")
+  expect not text.contains("patches") and not text.contains("resting")
+  expect read_saved(text) == second_morning()
+}
+
+test "a save is refused if it has two hens in the pen, or a guest who's also one of the flock" {
+  var save = Save(second_morning())
+  has_guest = each(false, true)
+  resting: List<Int> = each([3], [6], [0, 3])
+  save.birds[6].is_guest = has_guest
+  for index in resting { save.birds[index].is_resting = true }
+  expect (save.load() is not none) == (resting.size == 1 and not has_guest)
+}
+
+test "a save is refused if it sends a resting hen to lay" {
+  var save = Save(Game(1))
+  (save.birds[3].errand.purpose, save.birds[3].is_resting) = (:lay, true)
+  expect save.load() is none
 }

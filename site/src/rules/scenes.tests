@@ -1,5 +1,6 @@
-// Scenes with bare patches in them, which the tests of the rules and of the page share.
+// Scenes with bare patches or a rest in the pen, which the tests of the rules and of the page share.
 import ./bird { Bird, Errand, full_bath, full_meal }
+import ./encounters { Encounter }
 import ./game { Game }
 import ./geometry { Point }
 import ./hens { Hen }
@@ -10,6 +11,10 @@ import ./society { Society }
 pub fn sleep_on(edit game: Game) {
   game.finish_day()
   game.begin_next_day()
+}
+
+pub fn pass_time(edit game: Game, until: Int) {
+  while game.minute < until { game.pass_minute() }
 }
 
 // She's fed and bathed, and stands here for a few minutes.
@@ -63,11 +68,34 @@ pub fn olive_after_losses(count: Int) -> Game {
   game
 }
 
-// All six have laid on day 1, and then Button has lost two squabbles.
-pub fn button_is_sore_after_laying() -> Game {
+pub fn all_six_have_laid() -> Game {
   var game = Game(1)
   while not game.is_basket_full() { game.pass_minute() }
+
+  game
+}
+
+// All six have laid on day 1, and then Button has lost two squabbles.
+pub fn button_is_sore_after_laying() -> Game {
+  var game = all_six_have_laid()
   for winner in [Hen.duchess, :marigold] { stage_contest(edit game, winner, :button) }
 
+  game
+}
+
+// Pepper, who's at odds with Marigold, has just been put in the pen. Marigold has one patch and all
+// that she needs, and is the only one who hasn't laid.
+pub fn pepper_rests_from_marigold(marigold_at: Point) -> Game {
+  var save = Save { ..Save(Game(1)), minute: 600 }
+  seen = Encounter { winner: :ruby, loser: :marigold, day: 1, witnesses: [:pepper] }
+  save.society.memories[Int(Hen.pepper)].known.encounters.push(seen)
+  for hen in Hen.all[..6] {
+    save.birds[Int(hen)] = content_at(hen, Point(100.0 + F64(Int(hen)) * 40.0, 600))
+    if hen != :marigold { save.add_egg(hen, 1) }
+  }
+
+  save.birds[Int(Hen.marigold)] = Bird { ..content_at(:marigold, marigold_at), patches: 1 }
+  var game = save.game()
+  game.put_in_pen(:pepper)
   game
 }

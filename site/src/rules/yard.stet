@@ -2,7 +2,7 @@
 import json { Json }
 import ./geometry { Area, Point, Segment }
 
-// The flock lives in the run, and a newcomer waits in the pen beside it.
+// The flock lives in the run, and a newcomer waits, or a hen rests, in the pen beside it.
 pub const run = Area { left: 50, top: 235, right: 780, bottom: 605 }
 pub const pen = Area { left: 862, top: 270, right: 950, bottom: 590 }
 pub const coop_door = Point(160, 205)

@@ -1,0 +1,148 @@
+// A rest in the pen, for a hen of the flock.
+import ./bird { Bird, full_bath }
+import ./game { Game, bedtime }
+import ./geometry { Point }
+import ./hens { Hen }
+import ./saves { Save }
+import ./scenes {
+  all_six_have_laid, button_is_sore_after_laying, content_at, olive_after_losses, pass_time,
+  pepper_rests_from_marigold, sleep_on, stage_contest,
+}
+import ./yard
+
+const noon = 360
+
+// Olive has slept in the hutch after losing three squabbles, and has now lost a stare-down.
+fn olive_rests_on_day_3() -> Game {
+  var game = olive_after_losses(3)
+  game.put_in_pen(:olive)
+  sleep_on(edit game)
+  expect (game.day, game.birds[6].patches) == (3, 3)
+  stage_contest(edit game, :duchess, :olive)
+  expect game.diary.last()?.happening is :met(it) and it.encounter.manner == :stare_down
+  game
+}
+
+test "a night in the hutch heals every patch, after a day with no squabble lost" {
+  var game = olive_rests_on_day_3()
+  sleep_on(edit game)
+  expect game.birds[6].patches == 0 and game.hen_in_pen() == :olive
+  game.open_gate()
+  game.finish_day()
+  expect game.day == 4 and game.basket().has(:olive)
+}
+
+test "a hen who's let back before night heals just one patch" {
+  var game = olive_rests_on_day_3()
+  pass_time(edit game, noon)
+  game.open_gate()
+  sleep_on(edit game)
+  expect (game.day, game.birds[6].patches) == (4, 2)
+}
+
+test "a hen goes from the coop to the pen at once, and stays there without laying" {
+  var game = Game(each(0..5))
+  game.put_in_pen(:ruby)
+  expect yard.pen.has(game.birds[3].at) and not game.birds[3].is_indoors()
+  game.finish_day()
+  expect game.basket().size == 5 and game.flock().size == 6 and not game.is_basket_full()
+  expect game.birds[3].at == yard.hutch_door and game.birds[3].is_indoors()
+  game.begin_next_day()
+  expect game.resting()?.hen == :ruby and game.birds.size == 6
+}
+
+test "the others wake in the order that they roosted without her" {
+  var game = Game(1)
+  game.put_in_pen(:marigold)
+  sleep_on(edit game)
+  expect game.hens_in_run().sorted_by(hen => game.birds[Int(hen)].errand.minutes)
+    == [:duchess, :pepper, :ruby, :juniper, :button]
+}
+
+test "her egg stays hers, but the newcomer comes only if she's let back" {
+  var game = all_six_have_laid()
+  game.put_in_pen(:ruby)
+  pass_time(edit game, bedtime - 10)
+  is_let_back = each(false, true)
+  if is_let_back { game.open_gate() }
+  game.finish_day()
+  expect game.basket().size == 6 and game.eggs.total_of(:ruby) == 1
+  expect game.birds[3].at == if is_let_back { yard.coop_door } else { yard.hutch_door }
+  game.begin_next_day()
+  expect (game.guest() == :olive) == is_let_back
+}
+
+test "a quarrel with a resting hen keeps nobody off the nest, but counts at nightfall" {
+  var game = pepper_rests_from_marigold(Point(200, 300))
+  is_let_back = each(false, true)
+  if is_let_back { game.open_gate() }
+  pass_time(edit game, 610)
+  expect (game.birds[1].errand.purpose == :lay) == not is_let_back
+  expect game.quarrelers() == [:marigold, :pepper]
+}
+
+test "at the fence they have a stare-down, which is on the record and hurts neither" {
+  var game = pepper_rests_from_marigold(Point(780, 430))
+  game.pass_minute()
+  latest = game.society.results.encounters.last() else panic("the flock has a history")
+  expect latest.is_between(:marigold, :pepper) and latest.manner == :stare_down and latest.day == 1
+  expect game.birds[1..3].map(it => (it.patches, it.ruffle)) == [(1, 0), (0, 0)]
+}
+
+test "a resting hen watches a squabble in the run" {
+  var save = Save(Game(1))
+  save.set_results(
+    save.society.results.encounters.filter(it => not it.is_between(:duchess, :button))
+  )
+  for hen in [Hen.duchess, :button] { save.birds[Int(hen)] = content_at(hen, Point(300, 400)) }
+  var game = save.game()
+  game.put_in_pen(:ruby)
+  game.pass_minute()
+  expect game.society.memory_of(:ruby).known.has_beaten(:duchess, :button)
+}
+
+test "her meal, bath and feathers stay as they were, until a new day" {
+  var save = Save(Game(1))
+  save.birds[4] = Bird { ..content_at(:juniper, Point(300, 400)), eaten: 40, ruffle: 60 }
+  var game = save.game()
+  game.put_in_pen(:juniper)
+  pass_time(edit game, 120)
+  is_let_back = each(false, true)
+  if is_let_back { game.open_gate() } else { sleep_on(edit game) }
+  juniper = game.birds[4]
+  expect (juniper.eaten, juniper.bathed, juniper.ruffle)
+    == if is_let_back { (40, full_bath, 60) } else { (0, 0, 0) }
+}
+
+test "a hen who's taken off the nest drops that egg, and lays one when she's back" {
+  var game = Game(1)
+  while not (game.birds[0].errand.purpose == :lay and game.birds[0].errand.minutes == 1) {
+    game.pass_minute()
+  }
+
+  game.put_in_pen(:duchess)
+  pass_time(edit game, game.minute + 60)
+  expect not game.basket().has(:duchess)
+  game.open_gate()
+  game.finish_day()
+  expect game.eggs.total_of(:duchess) == 1
+}
+
+test "nobody goes in once the gate has shut, and a hen who hasn't come never does" {
+  var game = Game(1)
+  (minute, hen, goes_in) =
+    each((bedtime - 1, Hen.ruby, true), (bedtime, Hen.ruby, false), (0, Hen.olive, false))
+  pass_time(edit game, minute)
+  game.put_in_pen(hen)
+  expect (game.hen_in_pen() is not none) == goes_in
+}
+
+test "a sore hen can't go in until the newcomer has moved in" {
+  var game = button_is_sore_after_laying()
+  sleep_on(edit game)
+  game.put_in_pen(:button)
+  expect game.hen_in_pen() == :olive and game.resting() is none
+  game.open_gate()
+  game.put_in_pen(:button)
+  expect game.hen_in_pen() == :button and game.birds[5].patches == 2
+}
