@@ -6,9 +6,12 @@ import ./words { names }
 
 pub data Advice { news: Text, tip: Text }
 
+const how_to_heal = "After a day without losing a squabble, a hen heals one patch overnight, or all of them if she sleeps in the hutch."
+
 pub fn for_game(game: Game) -> Advice {
   if game.is_night() { return at_night(game) }
   if game.guest() is some(guest) { return about_guest(guest, game) }
+  if game.resting() is some(bird) { return about_rest(bird, game) }
   if about_quarrel(game) is some(advice) { return advice }
   if game.day == 1 {
     return Advice {
@@ -60,7 +63,7 @@ fn about_empty_nests(game: Game) -> Advice {
 fn lacked_time(eggless: Bird) -> Bool { not eggless.is_sore() or not eggless.needs().is_empty() }
 
 fn healing_tip(sore: [Hen]) -> Text {
-  "{names(sore)} {if sore.size == 1 { "is" } else { "are" }} sore. After a day without losing a squabble, a hen heals one patch overnight, or all of them if she sleeps in the hutch."
+  "{names(sore)} {if sore.size == 1 { "is" } else { "are" }} sore. {how_to_heal}"
 }
 
 fn lost_time_tip(game: Game) -> Text {
@@ -91,10 +94,9 @@ fn about_late_quarrel(game: Game) -> Advice {
 fn about_guest(guest: Hen, game: Game) -> Advice {
   rivals = game.rivals_of(guest)
   if rivals.is_empty() {
-    when = if game.can_open_gate() { "now" } else { "in the morning" }
     return Advice {
       news: "{guest.label} isn't at odds with anyone.",
-      tip: "You can open the gate {when}. {layout_tip(game) else "The yard is ready for her."}",
+      tip: "{gate_tip(game)} {layout_tip(game) else "The yard is ready for her."}",
     }
   }
 
@@ -103,6 +105,30 @@ fn about_guest(guest: Hen, game: Game) -> Advice {
     news: "{guest.label} is in the pen, and would squabble with {whom}.",
     tip: "Hens can settle things harmlessly through the wire. Drag a bath or a dish up to the fence to bring them over, or open the gate and let them have it out.",
   }
+}
+
+fn about_rest(bird: Bird, game: Game) -> Advice {
+  rivals = game.rivals_of(bird.hen)
+  health = if bird.is_sore() { "She's sore" } else { "She isn't sore" }
+  standing = if rivals.is_empty() {
+    "isn't at odds with anyone"
+  } else {
+    "is at odds with {names(rivals)}"
+  }
+
+  tip = if bird.is_sore() {
+    how_to_heal
+  } else if rivals.is_empty() {
+    "She won't lay there. {gate_tip(game)}"
+  } else {
+    "She won't lay there, but she can settle things harmlessly through the wire."
+  }
+
+  Advice { news: "{bird.hen.label} is in the pen. {health}, and {standing}.", tip }
+}
+
+fn gate_tip(game: Game) -> Text {
+  "You can open the gate {if game.can_open_gate() { "now" } else { "in the morning" }}."
 }
 
 fn about_quarrel(game: Game) -> Advice? {

@@ -2,6 +2,7 @@
 import storage
 import ./rules/game { Game, read_saved }
 import ./rules/geometry { Point }
+import ./rules/hens { Hen }
 import ./rules/ranking { Ranking }
 import ./rules/yard { Kind }
 
@@ -86,6 +87,11 @@ pub fn skip_to_night() {
 pub fn start_over() {
   @current = new_game()
   pause()
+}
+
+pub fn put_in_pen(hen: Hen) {
+  @current.put_in_pen(hen)
+  save()
 }
 
 pub fn open_gate() {

@@ -50,10 +50,11 @@ fn all_that_shows(tab: BrowserTab) -> List<Text?> {
 
 test "each thing that the keeper does is saved at once" {
   tab = open_game(first_night())
+  tab.click("Ruby")
   follower = open_tab("/")
   for step in [
-    "Next morning", "Open the gate", "Add screen", "left", "t", "Turn", "Put away", "Add dish",
-    "delete", "To night",
+    "Next morning", "Open the gate", "Put her in the pen", "Add screen", "left", "t", "Turn",
+    "Put away", "Add dish", "delete", "To night",
   ] {
     before = all_that_shows(tab)
     if step == step.lower_ascii() { tab.press(step) } else { tab.click(step) }

@@ -2,7 +2,7 @@
 import ./rules/bird { Bird, Need }
 import ./rules/diary { Happening, Meeting }
 import ./rules/encounters { Encounter, Ledger, Manner }
-import ./rules/game { Game }
+import ./rules/game { Game, Obstacle }
 import ./rules/hens { Hen, Style }
 import ./rules/memory { Opinion }
 
@@ -23,8 +23,9 @@ table complaint(need: Need) -> Str {
 }
 
 fn complaints(bird: Bird, game: Game) -> List<Text> {
+  if bird.is_in_pen() { return ["in the pen"] }
   unmet = bird.needs().map(need => "{complaint(need)}")
-  if game.is_at_peace(bird.hen) { unmet } else { unmet + ["at odds"] }
+  if game.has_rival_in_run(bird.hen) { unmet + ["at odds"] } else { unmet }
 }
 
 // Soreness outlasts the day, so it comes before anything else that's said of her.
@@ -92,10 +93,14 @@ fn meeting(it: Meeting) -> Text {
 }
 
 pub fn condition(bird: Bird, game: Game) -> Text {
-  if bird.is_guest { return "in the pen" }
-  has_laid = game.eggs.has_laid(bird.hen, game.day)
-  reasons = with_soreness(bird, if has_laid { ["has laid"] } else { complaints(bird, game) })
+  is_done = game.eggs.has_laid(bird.hen, game.day) and not bird.is_in_pen()
+  reasons = with_soreness(bird, if is_done { ["has laid"] } else { complaints(bird, game) })
   if reasons.is_empty() { "content" } else { reasons.join(", ") }
+}
+
+pub table why_no_pen(obstacle: Obstacle) -> Str {
+  :gate_shut => "The gate is shut for the night."
+  :pen_taken => "The pen is taken."
 }
 
 pub table fighting_style(style: Style) -> Str {

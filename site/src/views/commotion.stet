@@ -63,7 +63,7 @@ view Wish(bird: Bird) {
   if bird.errand.purpose == :lay {
     <Bubble><g transform="scale(0.7)"><Egg hen={bird.hen}/></g></Bubble>
   } else if bird.errand.purpose == :wait
-      and not bird.is_guest
+      and not bird.is_in_pen()
       and bird.needs().first() is some(need) {
     <Bubble><g transform="scale(0.75)"><Miniature kind={need.met_by}/></g></Bubble>
   }

@@ -8,13 +8,14 @@ pub view Guide() {
 
   <div class="guide">
     <div role="status"><strong>{@latest.news}</strong><p>{@latest.tip}</p></div>
-    if play.current.guest() is some(guest) {
+    if play.current.hen_in_pen() is some(hen) {
+      is_sore = play.current.birds[Int(hen)].is_sore()
       <button
-        class.primary={play.current.rivals_of(guest).is_empty()}
+        class.primary={play.current.rivals_of(hen).is_empty() and not is_sore}
         disabled={not play.current.can_open_gate()}
         on.click={play.open_gate()}
       >
-        <Portrait hen={guest}/>"Open the gate"
+        <Portrait hen={hen}/>"Open the gate"
       </button>
     }
   </div>

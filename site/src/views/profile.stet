@@ -37,11 +37,27 @@ pub view Profile(bird: Bird) {
     <span>{words.patches(bird.patches)}</span>
     if bird.is_sore() { <span class="badge danger">"sore"</span> }
   </p>
+  if bird.is_resting {
+    <p class="pen">"She's in the pen, and won't eat, bathe, preen or lay until she's back."</p>
+  } else if not bird.is_guest {
+    <PenButton hen={bird.hen}/>
+  }
   if not play.current.is_night() and not play.current.yard.all_of(:screen).is_empty() {
     <p class="hint">"The shade in the yard is what screens hide from her."</p>
   }
   <Opinions hen={bird.hen} stance={:challenges} heading="She challenges"/>
   <Opinions hen={bird.hen} stance={:yields} heading="She yields to"/>
+}
+
+view PenButton(hen: Hen) {
+  live obstacle = play.current.obstacle_to_pen()
+
+  <p class="pen">
+    <button class="small" disabled={@obstacle is not none} on.click={play.put_in_pen(hen)}>
+      "Put her in the pen"
+    </button>
+    if @obstacle is some(obstacle) { <span>{words.why_no_pen(obstacle)}</span> }
+  </p>
 }
 
 view Opinions(hen: Hen, stance: Stance, heading: Str) {
