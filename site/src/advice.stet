@@ -36,10 +36,14 @@ fn at_night(game: Game) -> Advice {
     }
   }
 
-  if game.guest() is some(guest) {
+  if game.hen_in_pen() is some(hen) {
     return Advice {
-      news: "{guest.label} is spending the night in the hutch.",
-      tip: "No more hens will come until she has moved in and laid with the rest.",
+      news: "{hen.label} is spending the night in the hutch.",
+      tip: if game.guest() == hen {
+        "No more hens will come until she has moved in and laid with the rest."
+      } else {
+        "The eggs still count, but the pen has to be empty {reward(game)}."
+      },
     }
   }
 
@@ -55,12 +59,18 @@ fn about_empty_nests(game: Game) -> Advice {
   sore = eggless.filter(hen => game.birds[Int(hen)].is_sore())
   var tips = List<Text>()
   if not sore.is_empty() { tips.push(healing_tip(sore)) }
+  if game.resting() is some(bird) and eggless.has(bird.hen) {
+    tips.push("{bird.hen.label} won't lay until you open the gate.")
+  }
+
   if eggless.any(hen => lacked_time(game.birds[Int(hen)])) { tips.push(lost_time_tip(game)) }
   Advice { news: "{names(eggless)} didn't lay.", tip: tips.join(" ") }
 }
 
-// A better yard does nothing for a sore hen who had all that she needed.
-fn lacked_time(eggless: Bird) -> Bool { not eggless.is_sore() or not eggless.needs().is_empty() }
+// A better yard does nothing for a hen in the pen, or a sore one who had all that she needed.
+fn lacked_time(eggless: Bird) -> Bool {
+  not eggless.is_in_pen() and (not eggless.is_sore() or not eggless.needs().is_empty())
+}
 
 fn healing_tip(sore: [Hen]) -> Text {
   "{names(sore)} {if sore.size == 1 { "is" } else { "are" }} sore. {how_to_heal}"
@@ -78,16 +88,14 @@ fn lost_time_tip(game: Game) -> Text {
   "{cause} {cure}"
 }
 
-fn about_late_quarrel(game: Game) -> Advice {
-  reward = if game.birds.size == Hen.all.size {
-    "for a perfect dozen"
-  } else {
-    "to bring a new hen"
-  }
+fn reward(game: Game) -> Str {
+  if game.birds.size == Hen.all.size { "for a perfect dozen" } else { "to bring a new hen" }
+}
 
+fn about_late_quarrel(game: Game) -> Advice {
   Advice {
     news: "Every hen laid, but {names(game.quarrelers())} are at odds.",
-    tip: "The eggs still count, but it takes a full basket on a peaceful night {reward}.",
+    tip: "The eggs still count, but it takes a full basket on a peaceful night {reward(game)}.",
   }
 }
 

@@ -1,10 +1,14 @@
 // What the page shows of a hen who rests in the pen.
 import test_tabs { BrowserTab, css, open_tab }
-import ./driving { open_game, saved_game, text_of }
+import ./driving { full_basket, open_game, saved_game, text_of }
 import ./rules/game { Game, bedtime, nightfall }
 import ./rules/geometry { Point }
+import ./rules/hens { Hen }
 import ./rules/saves { Save, first_night }
-import ./rules/scenes { olive_after_losses, pass_time, pepper_rests_from_marigold }
+import ./rules/scenes {
+  all_six_have_laid, olive_after_losses, pass_time, pepper_rests_from_marigold,
+}
+import ./rules/society { Society }
 
 with test_tabs
 
@@ -76,7 +80,7 @@ test "the button works only while the pen is empty and the gate isn't shut, and 
   minute = each(0, bedtime - 10, bedtime, nightfall)
   pass_time(edit game, minute)
   tab = open_game(game)
-  study(tab, "Duchess")
+  tab.click("Duchess")
   why: List<Text> = if minute >= bedtime {
     ["The gate is shut for the night."]
   } else if is_taken {
@@ -86,8 +90,16 @@ test "the button works only while the pen is empty and the gate isn't shut, and 
   }
 
   expect tab.texts(css(".pen span")) == why and tab.is_disabled(pen_button) == (why != [])
+}
+
+test "a newcomer's page has no such button until she has moved in" {
+  var game = first_night()
+  game.begin_next_day()
+  tab = open_game(game)
   study(tab, "Olive")
-  expect tab.is_visible(pen_button) == not is_taken
+  expect text_of(tab, ".profile h2") == "Olive" and not tab.is_visible(pen_button)
+  tab.click("Open the gate")
+  expect not tab.is_disabled(pen_button)
 }
 
 test "a hen who's put in the pen in one tab takes the pen in the other" {
@@ -99,4 +111,91 @@ test "a hen who's put in the pen in one tab takes the pen in the other" {
   second.click("Open the gate")
   second.click(pen_button)
   expect first.is_disabled(pen_button) and saved_game(first).hen_in_pen() == :duchess
+}
+
+fn on_roost(tab: BrowserTab) -> List<Text> { tab.texts(css("#night > .name")) }
+
+fn verdict(tab: BrowserTab) -> List<Text> { tab.texts(css(".headline, .guide strong")) }
+
+test "a hen who spends the day in the pen sleeps apart, over an empty nest, and is there next day" {
+  set_time_limit(120s)
+  tab = open_game(Game(1))
+  put_in_pen(tab, "Ruby")
+  tab.click("To night")
+  expect text_of(tab, ".basket p") == "5 of 6 eggs today"
+  expect verdict(tab) == ["1 empty nest", "Ruby didn't lay."]
+  expect text_of(tab, ".guide p") == "Ruby won't lay until you open the gate."
+  expect on_roost(tab) == ["Duchess", "Marigold", "Pepper", "Juniper", "Button"]
+  expect tab.count(css(".upset")) == 0 and tab.count(css(".hutch .no-egg")) == 1
+  expect tab.texts(css(".hutch text")) == ["Ruby", "in the pen"]
+  tab.click("Ranking")
+  expect tab.count(css("#chart .arrow")) == 15
+  expect tab.is_visible("A circle: Marigold beats Pepper, who beats Ruby, who beats Marigold.")
+  tab.click("Next morning")
+  tab.reload()
+  expect text_of(tab, ".guide strong").starts_with("Ruby is in the pen.")
+  expect text_of(tab, ".time") == "Day 2 6:00 am" and saved_game(tab).birds.size == 6
+}
+
+test "without Marigold, Pepper roosts ahead of Ruby" {
+  var game = Game(1)
+  game.put_in_pen(:marigold)
+  game.finish_day()
+  expect on_roost(open_game(game)) == ["Duchess", "Pepper", "Ruby", "Juniper", "Button"]
+}
+
+test "a sore hen's nest in the hutch says so first, and the tip says how she can heal" {
+  var game = olive_after_losses(3)
+  game.put_in_pen(:olive)
+  game.finish_day()
+  tab = open_game(game)
+  expect tab.texts(css(".hutch .complaint")) == ["sore", "in the pen"]
+  expect tab.count(css(".hutch .patch")) == 3
+  expect text_of(tab, ".guide p").starts_with("Olive is sore. After a day without losing")
+}
+
+test "a hen who has laid keeps her egg in the hutch, but the newcomer waits until she's back" {
+  var game = all_six_have_laid()
+  game.put_in_pen(:ruby)
+  pass_time(edit game, bedtime - 10)
+  tab = open_game(game)
+  expect text_of(tab, ".basket p") == "6 of 6 eggs today" and tab.count(css(".alert")) == 0
+  is_let_back = each(false, true)
+  if is_let_back { tab.click("Open the gate") }
+  tab.click("To night")
+  expect verdict(tab) == [
+    "A full basket",
+    if is_let_back {
+      "Every hen laid, and word has got round."
+    } else {
+      "Ruby is spending the night in the hutch."
+    },
+  ]
+  expect on_roost(tab).has("Ruby") == is_let_back and tab.count(css(".nest .shell")) == 6
+  expect tab.count(css(".hutch .nest .hen-ruby")) == Int(not is_let_back)
+  tab.click("Next morning")
+  expect (saved_game(tab).guest() == :olive) == is_let_back
+}
+
+test "twelve eggs in peace aren't the ending while a hen is in the hutch" {
+  var save = Save(full_basket(12, Society.settled(Hen.all)))
+  save.birds[Int(Hen.ruby)].is_resting = true
+  tab = open_game(save.game())
+  expect verdict(tab) == ["A full basket", "Ruby is spending the night in the hutch."]
+  expect text_of(tab, ".guide p")
+    == "The eggs still count, but the pen has to be empty for a perfect dozen."
+  expect text_of(tab, ".basket p") == "12 of 12 eggs today" and on_roost(tab).size == 11
+}
+
+test "a quarrel with the hen in the hutch spoils a full basket" {
+  var game = pepper_rests_from_marigold(Point(200, 300))
+  pass_time(edit game, 610)
+
+  // Marigold is off to lay, and bedtime comes before the two can meet at the fence.
+  game = Save { ..Save(game), minute: bedtime }.game()
+  game.finish_day()
+  tab = open_game(game)
+  expect verdict(tab)
+    == ["A full basket, but a quarrel", "Every hen laid, but Marigold and Pepper are at odds."]
+  expect tab.count(css(".grudge")) == 2 and tab.count(css(".hutch .grudge")) == 1
 }

@@ -1,4 +1,5 @@
-// The inside of the coop at night, with a lantern at the warm end.
+// The inside of the coop at night, with a lantern at the warm end, and the hutch beside it.
+import ../rules/geometry { Point }
 import ./scenery { height, width }
 
 pub view Interior() {
@@ -39,5 +40,23 @@ pub view Interior() {
     <rect x="-17" y="-24" width="34" height="48" rx="10" fill="#ffe6a0"/>
     <path fill="#ff9d3c" d="M 0 -10 q 14 20 0 24 q -14 -4 0 -24"/>
     <path fill="#33221b" d="M -2 -110 h 4 v 70 l 21 20 h -46 l 21 -20 z M -21 21 h 42 v 8 h -42 z"/>
+  </g>
+}
+
+// Where the coop ends if the hutch is shown, and the middle of the hutch's perch.
+pub const outer_wall = 815.0
+pub const hutch_perch = Point(912, 400)
+
+// A strip of the night outside, with the hutch cut open in it. It's painted over the coop's end.
+pub view Hutch() {
+  <rect x={outer_wall} width={width - outer_wall} height={height} fill="#161a3a"/>
+  <rect x={outer_wall} y="500" width={width - outer_wall} height={height - 500.0} fill="#26392f"/>
+  <rect x={outer_wall - 6.0} width="12" height={height} fill="#7a5f47"/>
+  <g transform="translate({hutch_perch.x} {hutch_perch.y})">
+    <path fill="#f8efc8" d="M 8 -340 a 27 27 0 1 0 24 42 a 26 26 0 0 1 -24 -42"/>
+    <path fill="#2b4550" stroke="#6f9ba6" stroke-width="6" d="M -76 200 V -140 L 0 -194 L 76 -140 V 200 z"/>
+    <path fill="#54452f" d="M -73 96 h 146 v 101 h -146 z"/>
+    <path fill="#6a5548" d="M -86 -128 L 0 -188 L 86 -128 v -16 L 0 -206 L -86 -144 z"/>
+    <path stroke="#a67c4e" stroke-width="14" d="M -73 6 h 146"/>
   </g>
 }

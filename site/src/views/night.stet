@@ -9,21 +9,26 @@ import ../rules/roost
 import ../words
 import ./actors { translation }
 
-const roost_length = 920.0
+// The roost is shorter when the picture has to hold the hutch too.
+const full_length = 920.0
+const length_beside_hutch = 760.0
 const grudge_height = 76.0
 
 // The roost slopes down from the warm end.
 fn roost_height(x: F64) -> F64 { 355.0 + x * 0.06 }
 
-fn seat(place: Int, count: Int) -> Point {
-  x = 35.0 + (F64(place) + 0.5) * roost_length / F64(count)
+fn seat(place: Int, spacing: F64) -> Point {
+  x = 35.0 + (F64(place) + 0.5) * spacing
   Point(x, roost_height(x))
 }
 
 pub view Night() {
   live society = play.current.society
-  live lineup = roost.tonight(@society, play.current.flock())
-  live scale = min(1.8, 12.6 / F64(@lineup.size))
+  live lineup = roost.tonight(@society, play.current.hens_in_run())
+  live resting = play.current.resting()
+  live length = if @resting is none { full_length } else { length_beside_hutch }
+  live spacing = @length / F64(@lineup.size)
+  live scale = min(1.8, @spacing / 73.0)
   live upsets = roost.out_of_order(@lineup, roost.precedence(@society, @lineup))
 
   // An arrow arches up from its two ends, so if those are above the grudges, all of it is.
@@ -49,19 +54,25 @@ pub view Night() {
     <path class="pole" d="M -10 {roost_height(-10) + 6.0} L 1010 {roost_height(1010) + 6.0}"/>
     for place, sleeper in @lineup key sleeper.name {
       bird = play.current.bird(sleeper) else continue
-      <Sleeper bird={bird} at={seat(place, @lineup.size)} scale={@scale}/>
+      <Sleeper bird={bird} at={seat(place, @spacing)} scale={@scale}/>
     }
     for index, (winner, loser) in @upsets key index {
       <Upset
-        from={seat(winner, @lineup.size) + @overhead}
-        to={seat(loser, @lineup.size) + @overhead}
+        from={seat(winner, @spacing) + @overhead}
+        to={seat(loser, @spacing) + @overhead}
         label={words.precedence(@lineup[winner], @lineup[loser], @society.results)}
       />
+    }
+    if @resting is some(bird) {
+      <g class="hutch" role="group" aria-label="The hutch">
+        <coop.Hutch/>
+        <Sleeper bird={bird} at={coop.hutch_perch} scale={min(1.5, @scale)}/>
+      </g>
     }
   </svg>
 }
 
-// A hen who has a score to settle in the coop sits up, glaring.
+// A hen who has a quarrel in the flock sits up, glaring.
 view Sleeper(bird: Bird, at: Point, scale: F64) {
   live is_awake = not play.current.is_at_peace(bird.hen)
 
