@@ -14,6 +14,9 @@ const full_length = 920.0
 const length_beside_hutch = 760.0
 const grudge_height = 76.0
 
+// With less room than this for each hen, a phone puts every other name on a second line.
+const room_for_a_large_name = 140.0
+
 // The roost slopes down from the warm end.
 fn roost_height(x: F64) -> F64 { 355.0 + x * 0.06 }
 
@@ -54,7 +57,8 @@ pub view Night() {
     <path class="pole" d="M -10 {roost_height(-10) + 6.0} L 1010 {roost_height(1010) + 6.0}"/>
     for place, sleeper in @lineup key sleeper.name {
       bird = play.current.bird(sleeper) else continue
-      <Sleeper bird={bird} at={seat(place, @spacing)} scale={@scale}/>
+      is_named_low = place % 2 == 1 and @spacing < room_for_a_large_name
+      <Sleeper bird={bird} at={seat(place, @spacing)} scale={@scale} is_named_low={is_named_low}/>
     }
     for index, (winner, loser) in @upsets key index {
       <Upset
@@ -73,8 +77,9 @@ pub view Night() {
 }
 
 // A hen who has a quarrel in the flock sits up, glaring.
-view Sleeper(bird: Bird, at: Point, scale: F64) {
+view Sleeper(bird: Bird, at: Point, scale: F64, is_named_low: Bool = false) {
   live is_awake = not play.current.is_at_peace(bird.hen)
+  live font_size = min(10.0 + scale * 6.0, scale * 15.6)
 
   <g transform="{translation(at)} scale({-scale} {scale})">
     <Figure
@@ -84,7 +89,7 @@ view Sleeper(bird: Bird, at: Point, scale: F64) {
       patches={bird.patches}
     />
   </g>
-  <text class="name" x={at.x} y={at.y + 42.0} font-size={10.0 + scale * 6.0}>{bird.hen.label}</text>
+  <text class="name" class.low={is_named_low} x={at.x} y={at.y + 42.0} font-size={@font_size}>{bird.hen.label}</text>
   if @is_awake {
     <text class="grudge" x={at.x - 20.0 * scale} y={at.y - grudge_height * scale}>"Hmph!"</text>
   }

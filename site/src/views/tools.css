@@ -18,3 +18,7 @@
 
 .fixture-buttons { position: absolute; left: clamp(5.5rem, var(--x), 100% - 5.5rem); display: flex; gap: 0.25rem; translate: -50% 0; white-space: nowrap; }
 .fixture-buttons.over { translate: -50% -100%; }
+
+@media (max-width: 44rem) {
+  .rivalry-label { font-size: 26px; }
+}

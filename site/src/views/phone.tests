@@ -1,0 +1,52 @@
+// Words that have to be read on a phone, where the picture is about a third of its size.
+import json
+import test_tabs { BoundingBox, css }
+import ../driving { expect_apart, full_basket, is_inside, open_game }
+import ../rules/game { Game }
+import ../rules/geometry { Point }
+import ../rules/hens { Hen }
+import ../rules/samples { ladder }
+import ../rules/saves { Save }
+import ../rules/society { Society }
+
+with test_tabs
+
+// Words of 9 pixels make a line 10 high. A line is whole pixels, which can be measured as 9.99998.
+fn expect_readable(words: [BoundingBox], frame: BoundingBox) {
+  expect words.all(it => it.height.round() >= 10.0 and is_inside(it, frame))
+}
+
+test "too close can be read on a phone, even at the edge of the yard" {
+  var game = Game(1)
+  game.move(1, Point(50, 300))
+  game.move(2, Point(50, 520))
+  tab = open_game(game)
+  tab.resize(390, 800)
+  expect tab.texts(css(".rivalry-label")) == ["too close"]
+  expect_readable(tab.bounding_boxes(css(".rivalry-label")), tab.bounding_box(css("#yard")))
+}
+
+test "the names on a roost of any size can be read, and overlap neither each other nor a nest" {
+  set_time_limit(120s)
+  tab = open_game(Game(1))
+  size = each(6..=12)
+
+  // The longest names are side by side, at the warm end and then at the cold one.
+  longest_first = Hen.all[..size].sorted_by(hen => -hen.label.size)
+  for order in [longest_first, longest_first.reversed()] {
+    for has_hutch in [false, true] {
+      var save = Save(full_basket(size, Society()))
+      save.set_results(ladder(order).encounters)
+      save.birds[Int(Hen.ruby)].is_resting = has_hutch
+      tab.store(:local, "game", json.encode(save))
+      expect tab.count(css(".hutch")) == Int(has_hutch)
+      for width in [390, 704, 705, 1280] {
+        tab.resize(width, 800)
+        names = tab.bounding_boxes(css("#night .name"))
+        expect names.size == size
+        expect_readable(names, tab.bounding_box(css("#night")))
+        expect_apart(names + tab.bounding_boxes(css(".nest .shell")))
+      }
+    }
+  }
+}
