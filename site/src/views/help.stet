@@ -41,11 +41,13 @@ pub view Help() {
     <dialog.Dialog class="help" aria-label="How to keep hens" on.close={@is_open = false}>
       <h2 tabindex="-1" autofocus>"How to keep hens"</h2>
       <p>
-        "A hen lays one egg a day, once she's fed, bathed, unruffled and at odds with none of the flock. A full basket on a peaceful night, with no two of the flock at odds, brings another hen. With twelve hens, it makes a perfect dozen."
+        "A hen lays one egg a day, once she's fed, bathed, unruffled and at odds with no hen in the run, unless she's sore or in the pen. A full basket on a peaceful night, with no two of the flock at odds, brings another hen if the pen is empty. With twelve hens, it makes a perfect dozen."
       </p>
       <div class="topics">
         <section><Politics/></section>
         <section><Equipment/></section>
+        <section><Patches/></section>
+        <section><Pen/></section>
       </div>
       <footer>
         <button on.click={start_over()}>"Start over…"</button>
@@ -70,6 +72,26 @@ view Politics() {
   <h3>"The fence"</h3>
   <p>
     "When two hens both challenge, they squabble. Through the fence they can only stare, which settles the matter and ruffles nobody."
+  </p>
+}
+
+view Patches() {
+  <h3>"Bare patches"</h3>
+  <p>
+    "A hen who loses a squabble gains a bare patch, up to four. Wins, stare-downs and giving way leave none. With two or more she's sore, and doesn't lay, though an egg that she has already laid still counts. Patches never change whom she challenges, or who wins."
+  </p>
+  <p>
+    "Overnight, a hen who lost no squabble that day heals one patch, or all of them if she sleeps in the hutch."
+  </p>
+}
+
+view Pen() {
+  <h3>"A rest in the pen"</h3>
+  <p>
+    "Until the gate shuts at 6:30 pm, you can put any hen in the empty pen from her page. She drops what she was doing, even an unfinished egg, and stays until you open the gate. She watches, has stare-downs and sleeps in the hutch, but doesn't lay. Her meal, bath and feathers stay as they were until she's back or a new day starts."
+  </p>
+  <p>
+    "While she's there, being at odds with her keeps nobody off the nest. But she's still one of the flock: the basket isn't full without her egg, her quarrels count at nightfall, and no newcomer or ending comes until she's back."
   </p>
 }
 
