@@ -54,7 +54,12 @@ pub view Hutch() {
   <rect x={outer_wall - 6.0} width="12" height={height} fill="#7a5f47"/>
   <g transform="translate({hutch_perch.x} {hutch_perch.y})">
     <path fill="#f8efc8" d="M 8 -340 a 27 27 0 1 0 24 42 a 26 26 0 0 1 -24 -42"/>
-    <path fill="#2b4550" stroke="#6f9ba6" stroke-width="6" d="M -76 200 V -140 L 0 -194 L 76 -140 V 200 z"/>
+    <path
+      fill="#2b4550"
+      stroke="#6f9ba6"
+      stroke-width="6"
+      d="M -76 200 V -140 L 0 -194 L 76 -140 V 200 z"
+    />
     <path fill="#54452f" d="M -73 96 h 146 v 101 h -146 z"/>
     <path fill="#6a5548" d="M -86 -128 L 0 -188 L 86 -128 v -16 L 0 -206 L -86 -144 z"/>
     <path stroke="#a67c4e" stroke-width="14" d="M -73 6 h 146"/>

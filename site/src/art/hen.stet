@@ -21,7 +21,9 @@ pub view Figure(hen: Hen, pose: Pose = :standing, is_ruffled: Bool = false, patc
 
 // On her back, her breast, her wing and her belly.
 const patch_spots = [(-17, -32), (16, -22), (-1, -32), (-3, -17)]
-const patch_outline = "M -7 0 l 2 -2 l 0 -3 l 4 1 l 3 -2 l 2 3 l 3 1 l -1 3 l 0 3 l -4 0 l -3 2 l -2 -3 z"
+
+const patch_outline =
+  "M -7 0 l 2 -2 l 0 -3 l 4 1 l 3 -2 l 2 3 l 3 1 l -1 3 l 0 3 l -4 0 l -3 2 l -2 -3 z"
 
 view Body(hen: Hen, is_ruffled: Bool) {
   if hen == :button {

@@ -1,4 +1,5 @@
-// Scenes with bare patches or a rest in the pen, which the tests of the rules and of the page share.
+// Scenes with bare patches or a rest in the pen, which the tests of the rules and of the page
+// share.
 import ./bird { Bird, Errand, full_bath, full_meal }
 import ./encounters { Encounter }
 import ./game { Game }

@@ -49,7 +49,12 @@ view YardHen(bird: Bird) {
   >
     <ellipse class="shade" rx="24" ry="6"/>
     <g transform="scale({if bird.faces_left { -1 } else { 1 }} 1)">
-      <Figure hen={bird.hen} pose={pose_of(bird)} is_ruffled={bird.has_need(:calm)} patches={bird.patches}/>
+      <Figure
+        hen={bird.hen}
+        pose={pose_of(bird)}
+        is_ruffled={bird.has_need(:calm)}
+        patches={bird.patches}
+      />
     </g>
   </g>
 }

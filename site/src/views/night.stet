@@ -89,7 +89,9 @@ view Sleeper(bird: Bird, at: Point, scale: F64, is_named_low: Bool = false) {
       patches={bird.patches}
     />
   </g>
-  <text class="name" class.low={is_named_low} x={at.x} y={at.y + 42.0} font-size={@font_size}>{bird.hen.label}</text>
+  <text class="name" class.low={is_named_low} x={at.x} y={at.y + 42.0} font-size={@font_size}>
+    {bird.hen.label}
+  </text>
   if @is_awake {
     <text class="grudge" x={at.x - 20.0 * scale} y={at.y - grudge_height * scale}>"Hmph!"</text>
   }

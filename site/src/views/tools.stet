@@ -33,9 +33,7 @@ pub view Rivalries() {
   }
   for index, line in play.current.yard.rivalries() key index {
     <path class="rivalry" d="M {line.from.x} {line.from.y} L {line.to.x} {line.to.y}"/>
-    <text class="rivalry-label" transform={translation(label_spot(line))}>
-      "too close"
-    </text>
+    <text class="rivalry-label" transform={translation(label_spot(line))}>"too close"</text>
   }
 }
 
