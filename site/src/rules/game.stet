@@ -66,6 +66,12 @@ pub type Game {
     }
   }
 
+  // A resting hen has no dish, bath or perch.
+  // allow(slow-guard): There are only twelve hens.
+  claim every bird in @birds {
+    if bird.is_resting { bird.errand.purpose is not :eat | :bathe | :preen }
+  }
+
   // No egg is ever lost, or put down to another hen or day.
   claim every method { (old @eggs.laid).is_prefix_of(@eggs.laid) }
 
@@ -89,6 +95,50 @@ pub type Game {
 
   // No hen comes or goes in the course of a day.
   claim every method { @birds.size == (old @birds).size or @day > old @day }
+
+  // A hen who's sore, or in the pen, never lays.
+  claim every method {
+    every was in old @birds {
+      if was.patches >= 2 or was.is_guest or was.is_resting {
+        @eggs.total_of(was.hen) == (old @eggs).total_of(was.hen)
+      }
+    }
+  }
+
+  // By day, a hen gains a patch for each squabble that she loses, up to four, and none heals.
+  // `note` only writes down a squabble that has already left its patch.
+  claim every method except [note, begin_next_day] {
+    @day == old @day and @birds.size == (old @birds).size and every at, was in old @birds {
+      losses = losses_in(@diary, was.hen) - losses_in(old @diary, was.hen)
+      losses >= 0 and @birds[at].patches == min(was.patches + losses, 4)
+    }
+  }
+
+  // Only the keeper moves a hen in or out of the pen.
+  claim every method except [put_in_pen, open_gate] {
+    @birds.size >= (old @birds).size and every at, was in old @birds {
+      @birds[at].is_guest == was.is_guest and @birds[at].is_resting == was.is_resting
+    }
+  }
+
+  // While she rests, her meal, bath and feathers stay as they were for the rest of the day.
+  claim every method except [begin_next_day] {
+    every at, was in old @birds {
+      if was.is_resting { @birds.get(at) is some(now) and has_same_needs(now, was) }
+    }
+  }
+
+spec fn losses_in(entries: [Entry], hen: Hen) -> Int {
+  entries.count(
+    entry => entry.happening is :met(it)
+      and it.encounter.manner == :squabble
+      and it.encounter.loser == hen
+  )
+}
+
+spec fn has_same_needs(one: Bird, other: Bird) -> Bool {
+  one.eaten == other.eaten and one.bathed == other.bathed and one.ruffle == other.ruffle
+}
 
 pub Game is Json
 
@@ -202,6 +252,9 @@ pub fn Game.pass_minute(edit self) {
   for index in 0..@birds.size {
     invariant identical(@society, old @society) and (old @diary).is_prefix_of(@diary)
     invariant every at in (old @diary).size..@diary.size { @diary[at].happening is :laid(_) }
+    invariant @birds.size == (old @birds).size and every at, was in old @birds {
+      if was.is_resting { @birds[at].is_resting and has_same_needs(@birds[at], was) }
+    }
 
     @birds[index].pass_minute()
     @carry_on(index, edit rng)
@@ -317,6 +370,20 @@ pub fn Game.begin_next_day(edit self) {
     @birds.size == before.birds.size
   }
 
+  // A hen who lost no squabble heals one patch, or all of them in the hutch. A newcomer has none.
+  claim every at, bird in @birds {
+    bird.patches == match before.birds.get(at) {
+      none => 0
+      some(was) => if not before.is_night() or losses_in(before.diary, was.hen) > 0 {
+        was.patches
+      } else if was.is_guest or was.is_resting {
+        0
+      } else {
+        max(was.patches - 1, 0)
+      }
+    }
+  }
+
   if not @is_night() { return }
   arrival = @next_arrival()
   lineup = roost.tonight(@society, @hens_in_run())
@@ -358,8 +425,24 @@ pub fn Game.obstacle_to_pen(self) -> Obstacle? {
   if @hen_in_pen() is none { none } else { :pen_taken }
 }
 
+// No memory, result, egg or patch differs, and nor does what any hen still needs.
+spec fn Game.differs_only_in_place(self, other: Game) -> Bool {
+  identical(@society, other.society)
+    and identical(@eggs, other.eggs)
+    and @birds.size == other.birds.size
+    and every at, bird in @birds {
+      bird.patches == other.birds[at].patches and has_same_needs(bird, other.birds[at])
+    }
+}
+
 // She goes at once, from wherever she is, and drops what she was doing.
 pub fn Game.put_in_pen(edit self, hen: Hen) {
+  claim @differs_only_in_place(old self)
+  spec may_go = old @minute < bedtime
+    and Int(hen) < (old @birds).size
+    and (old @birds).all(it => not it.is_in_pen())
+  claim if may_go { @resting()?.hen == hen } else { identical(self, old self) }
+
   if @obstacle_to_pen() is not none or @bird(hen) is none { return }
   edit bird = @birds[Int(hen)]
   (bird.at, bird.is_resting) = (yard.pen.center(), true)
@@ -370,6 +453,13 @@ pub fn Game.put_in_pen(edit self, hen: Hen) {
 pub fn Game.can_open_gate(self) -> Bool { @hen_in_pen() is not none and @minute < bedtime }
 
 pub fn Game.open_gate(edit self) {
+  claim @differs_only_in_place(old self)
+  claim if old @minute < bedtime {
+    @birds.all(it => not it.is_in_pen())
+  } else {
+    identical(self, old self)
+  }
+
   if not @can_open_gate() { return }
   hen = @hen_in_pen() else return
   errand = Errand { purpose: :move_in, to: yard.gateway }
