@@ -173,7 +173,13 @@ test "a hen who wants for nothing still won't lay while she's at odds with a flo
   expect (game.birds[0].errand.purpose == :lay) == not is_gate_opened
 }
 
-type Step = place(Kind, u8, u8) | move(u8, u8, u8) | put_away(u8) | open_gate | wait(u8)
+type Step =
+  | place(Kind, u8, u8)
+  | move(u8, u8, u8)
+  | put_away(u8)
+  | open_gate
+  | put_in_pen(Hen)
+  | wait(u8)
 
 fn spot(x: u8, y: u8) -> Point { Point(50.0 + F64(x) * 3.0, 235.0 + F64(y) * 1.5) }
 
@@ -190,6 +196,7 @@ test "whatever the keeper does, hens learn only by being there, and lay once a d
       :move(id, x, y) => game.move(id % 8, spot(x, y))
       :put_away(id) => game.put_away(id % 8)
       :open_gate => game.open_gate()
+      :put_in_pen(hen) => game.put_in_pen(hen)
       :wait(minutes) => for _ in 0..minutes { check_a_minute(edit game) }
     }
 

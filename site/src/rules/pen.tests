@@ -1,9 +1,10 @@
 // A rest in the pen, for a hen of the flock.
+import json
 import ./bird { Bird, full_bath }
-import ./game { Game, bedtime }
+import ./game { Game, bedtime, read_saved }
 import ./geometry { Point }
 import ./hens { Hen }
-import ./saves { Save }
+import ./saves { Save, game_with }
 import ./scenes {
   all_six_have_laid, button_is_sore_after_laying, content_at, olive_after_losses, pass_time,
   pepper_rests_from_marigold, sleep_on, stage_contest,
@@ -145,4 +146,52 @@ test "a sore hen can't go in until the newcomer has moved in" {
   game.open_gate()
   game.put_in_pen(:button)
   expect game.hen_in_pen() == :button and game.birds[5].patches == 2
+}
+
+// A slow model of the patches and the pen, from the owner's words.
+data Model { patches: List<Int>, losers_today: List<Hen> = [], in_pen: Hen? = none }
+
+fn Model.follow_a_minute(edit self, edit game: Game) {
+  if game.is_night() {
+    for hen in Hen.all {
+      if @losers_today.has(hen) or @patches[Int(hen)] == 0 { continue }
+      @patches[Int(hen)] -= if @in_pen == hen { @patches[Int(hen)] } else { 1 }
+    }
+
+    @losers_today.clear()
+    game.begin_next_day()
+  }
+
+  entries = game.diary.size
+  game.pass_minute()
+  for entry in game.diary[entries..] {
+    if entry.happening is :laid(hen) { expect @patches[Int(hen)] < 2 and @in_pen != hen }
+    if entry.happening is :met(it) and it.encounter.manner == :squabble {
+      expect @in_pen != it.encounter.winner and @in_pen != it.encounter.loser
+      @losers_today.push(it.encounter.loser)
+      if @patches[Int(it.encounter.loser)] < 4 { @patches[Int(it.encounter.loser)] += 1 }
+    }
+  }
+}
+
+// Each turn, the keeper puts a hen in or opens the gate, and then waits for up to half a day.
+test "whoever goes in and out, twelve hens agree with the model, and every save reads back" (
+  seed: u8,
+  turns: [(Hen?, u8); 8],
+) {
+  set_time_limit(120s)
+  var game = game_with(Hen.all.map(hen => Bird.asleep(hen, 0)), seed: seed)
+  var model = Model { patches: List.filled(12, 0) }
+  for (hen, wait) in turns {
+    if hen is some(chosen) { game.put_in_pen(chosen) } else { game.open_gate() }
+    if game.minute < 750 and (hen is none or model.in_pen is none) { model.in_pen = hen }
+    expect read_saved(json.encode(game)) == game
+    for _ in 0..Int(wait) + 165 {
+      model.follow_a_minute(edit game)
+      expect game.birds.map(it => Int(it.patches)) == model.patches
+      expect game.hen_in_pen() == model.in_pen
+      if game.resting() is some(bird) { expect bird.at.x >= yard.pen.left }
+      if game.is_night() { expect game.birds.all(it => it.is_indoors()) }
+    }
+  }
 }
