@@ -100,6 +100,8 @@ test "the page warns just while playing on would replace a save that it couldn't
     "\{}",
     honest.first_bytes(2000),
     honest.replace("duchess", "empress"),
+    honest.replace(`"patches":0`, `"patches":5`),
+    honest.replace(`"is_resting":false`, `"is_resting":true`),
     json.encode(Save { ..Save(first_night()), day: 0 }),
   )
   tab = open_tab("/")
