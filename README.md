@@ -66,6 +66,8 @@ night with a dozen eggs of twelve colors.
   Hens clash over two things that a red line joins. Distance or a screen cuts the line.
 - A newcomer waits in the pen. Put a dish or a bath by the fence so that the others settle things
   with her through the wire, and then **open the gate**.
+- Losing squabbles leaves a hen sore, and off her lay. **Put her in the pen** from her page to let
+  her heal, or to part her from a rival.
 - Click a hen to see whom she challenges, whom she yields to and why, and what screens hide from her.
   A click or tap goes to what shows at that spot, so drag a fixture by a part that no hen covers.
 - **Help** has the rest, with the keys. The game is saved in the browser.
@@ -91,8 +93,9 @@ call never panics.
   that pair's earlier result. Nothing in play changes the memory of a hen who wasn't there.
 - Proved: which dish, bath or perch she dares to use depends only on her own memory, the yard, and
   the hens as they stand in it. Where else she goes, and whom she seeks out, depend on those and on
-  chance. Only whether she goes to lay instead depends on who's at odds with her. Whether two hens
-  have cause to meet depends on no memory but theirs. The record and the diary have no say in these.
+  chance. Only whether she goes to lay instead depends on who in the run is at odds with her.
+  Whether two hens have cause to meet depends on no memory but theirs. The record and the diary have
+  no say in these.
 - Proved: a view is open or blocked alike from both of its ends.
 - Only tested: which lines of sight a screen blocks, which memory a hen goes by when two disagree,
   that she does keep clear of her betters, and that hens who come close do meet. The proofs about
@@ -117,34 +120,56 @@ call never panics.
 
 **Every egg belongs to one hen, and none lays twice in a day.**
 
-- Proved: each egg is from one hen of the flock, and not of the pen, on a day that has come. No two
-  eggs have the same hen and day, and play never loses or changes one.
+- Proved: each egg is from one hen of the flock, never a newcomer in the pen, on a day that has
+  come. No two eggs have the same hen and day, and play never loses or changes one.
 - Proved: today's basket has just the hens who laid today, once each, so it never has more eggs
   than the flock has hens. The diary has one entry for each of those eggs, and for no other.
 - Only tested: when a hen lays, and the eggs and totals that the page shows.
+
+**A sore hen never lays. A patch comes only from a lost squabble, and heals only overnight.**
+
+- Proved: a hen with two or more patches lays no egg, and is never on her way to the nest.
+- Proved: by day, a hen gains one patch for each squabble that the diary has her losing, up to four,
+  and her patches change in no other way.
+- Proved: overnight, a hen who lost no squabble heals one patch, or all of them if she's in the pen,
+  and one who lost any keeps them all. A newcomer arrives with none.
+- Only tested: that a hen does lay again once she has healed, that patches have no say in who wins,
+  and all that the page draws and says of them.
+
+**The pen holds one hen at most, and going in or out changes nothing else.**
+
+- Proved: there's never more than one hen in the pen, and she lays no egg there.
+- Proved: a hen who has come goes in exactly when the pen is empty and it's before 6:30 pm. Opening
+  the gate before then empties the pen. Nothing else moves a hen in or out, but a newcomer's arrival.
+- Proved: going in or out changes no memory, result, egg or patch, and no hen's meal, bath or
+  feathers. A resting hen's meal, bath and feathers don't change until she's back or it's morning.
+- Only tested: that she stays inside the fence and sleeps in the hutch, that a hen who's at odds
+  with her alone does go to lay, the button, and the night's picture.
 
 **A full basket shows that everyone is getting along.**
 
 - Proved: a newcomer comes in the morning exactly when every hen of the flock laid, no two of them
   were at odds at nightfall, the pen was free, and there were fewer than twelve. No hen comes or
-  goes during a day. A night is a perfect dozen exactly when a flock of twelve has laid in peace.
+  goes during a day. A night is a perfect dozen exactly when a flock of twelve has laid in peace,
+  and the pen is empty.
 - Only tested: the headline and the advice that the page gives for each kind of night.
 
 **The roost follows the politics.**
 
-- Proved: each hen of the flock gets one place, and none sleeps directly behind a hen that she has
-  beaten, or who would give way to her.
-- Only tested: that nothing but a circle puts her anywhere behind one, that the hens wake in the
-  same order, and the drawing.
+- Proved: each hen who sleeps in the coop gets one place, and none sleeps directly behind a hen that
+  she has beaten, or who would give way to her.
+- Only tested: that those are just the hens outside the pen, that nothing but a circle puts a hen
+  anywhere behind one she beat, that the hens wake in the same order, and the drawing.
 
 **A save is checked as it's loaded.**
 
 - Checked at run time: the rules above on what memories, the record, the eggs and the diary's eggs
-  may hold, that each hen is there once, with only the latest newcomer in the pen, that each fixture
-  has its own id, and that the clock is between dawn and nightfall.
+  may hold, that each hen is there once, with 0 to 4 patches, that the pen has one hen at most, who's
+  of the flock or the latest newcomer, that each fixture has its own id, and that the clock is
+  between dawn and nightfall.
 - Not checked: that its history really happened. A forgery loads if it agrees with itself, such as
   a result that's changed for the record and both hens, or an egg for a past day on which a hen of
-  the flock didn't lay, or hadn't yet come.
+  the flock didn't lay, or hadn't yet come, or a patch that no squabble left.
 - Not checked: where things stand, or how large the counts are. A count that's been edited up to
   the limit of a number stops play with an error.
 
@@ -153,6 +178,8 @@ call never panics.
 - Checked as each name in the yard is laid out: the space that's kept for it overlaps no other's.
 - Only tested: that there's always such a space near its hen, that the drawn name fits in it on a
   desktop and a phone, and that no arrow on the roost crosses a "Hmph!".
+- Only tested: that the names on the roost are apart, and that they and "too close" are large
+  enough on a phone.
 
 Clicks and taps, dragging, the keys, writing a save that reads back, the advice and the game's
 balance are only tested.
@@ -174,9 +201,14 @@ balance are only tested.
 - The roost, and so the order of waking, goes by each pair's result, or if they haven't met, by who
   would give way. Nobody learns anything there.
 - If two hens each expect to lose, they settle nothing, and will even share a dish.
-- A hen goes to lay once she's fed, bathed, unruffled and at odds with no flockmate. A quarrel that
-  starts after that doesn't take her egg back. A guest doesn't lay in the pen.
+- A hen goes to lay once she's fed, bathed, unruffled and at odds with no hen in the run, unless
+  she's sore. A quarrel that starts after that doesn't take her egg back.
 - Hunger and ruffled feathers start afresh each morning, and memories last.
+- The list of hens says "sore" even of one who has laid, or is in the pen. It and the nests say "at
+  odds" only if that keeps her off the nest, but any quarrel in the flock gets a "Hmph!" at night.
+- The night's tip leaves out the yard if only the pen or soreness can be blamed for the empty nests.
+- On a phone, every other name on a crowded roost goes on a second line.
+- A new game opens at 8:00 am, with the hens already out. Each later day starts at dawn.
 - The shed gains equipment as newcomers arrive. The gate stays shut from 6:30 pm.
 - The game is saved after each thing that the keeper does, at each entry of the diary, and hourly.
 - Two tabs share one game, and a tab pauses when the other saves. A save that can't be read, or
@@ -189,7 +221,7 @@ In site/src, rules/ has the whole simulation and its claims, with no vars or vie
 arranging.stet and reading.stet hold the page's state. chart_layout.stet and name_layout.stet work
 out where things go, art/ has the drawings, and views/ has the parts of the page. Only Game's own
 methods can change its hens, memories and eggs, so a test sets a scene by editing a save, with the
-helpers in rules/saves.tests.
+helpers in rules/saves.tests and rules/scenes.tests.
 
 The page uses Stet's look, icons, tabs, dialog, tooltips, shortcuts and data_table. It leaves out
 extra/sortable, which orders lists and can't place a thing freely, and extra/zoomable, whose drag
