@@ -37,7 +37,7 @@ been tried only in Chromium.
 
 ### A rest in the pen
 
-- **Any hen can be put in the pen,** from her page, if it's empty and the gate hasn't shut at 6:30 pm.
+- **Any hen can be put in the pen,** from her page, if it's empty, until the gate shuts at 6:30 pm.
   She goes at once, even from the coop, and drops what she was doing, even an unfinished egg. She
   stays, overnight too, until the gate is opened.
 - **Like a newcomer,** she paces the fence, watches what she can see, has stare-downs in place of
