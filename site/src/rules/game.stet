@@ -311,6 +311,18 @@ fn Game.hold_meeting(edit self, first: Int, second: Int, cause: Cause, luck: Luc
     @society.memory_of(hen) == (old @society).memory_of(hen)
       or @diary[(old @diary).size].happening.is_meeting_known_to(hen)
   }
+
+  // The entry is a loss for just the hen who has gained a patch.
+  spec is_squabble = noted.encounter.manner == :squabble
+  prove every hen: Hen {
+    losses_in(@diary, hen)
+      == losses_in(old @diary, hen) + Int(is_squabble and noted.encounter.loser == hen)
+  }
+
+  prove every at, was in old @birds {
+    @birds[at].patches
+      == min(was.patches + Int(is_squabble and noted.encounter.loser == was.hen), 4)
+  }
 }
 
 fn Game.note(edit self, happening: Happening) {
