@@ -298,6 +298,7 @@ fn Game.hold_meeting(edit self, first: Int, second: Int, cause: Cause, luck: Luc
 
   meeting = Meeting { encounter, cause, at: one.at.halfway_to(other.at) }
   prove meetings.fits(meeting, (old self).whereabouts(), @yard)
+  prove meeting.encounter.manner != :squabble or not (one.is_resting or other.is_resting)
   meetings.react(edit @birds[first], meeting)
   meetings.react(edit @birds[second], meeting)
   spec noted = meeting
@@ -317,6 +318,10 @@ fn Game.hold_meeting(edit self, first: Int, second: Int, cause: Cause, luck: Luc
   prove every hen: Hen {
     losses_in(@diary, hen)
       == losses_in(old @diary, hen) + Int(is_squabble and noted.encounter.loser == hen)
+  }
+
+  prove every at, was in old @birds {
+    was.hen == one.hen or was.hen == other.hen or identical(@birds[at], was)
   }
 
   prove every at, was in old @birds {

@@ -110,6 +110,10 @@ pub fn react(edit bird: Bird, meeting: Meeting) {
     :gave_way => if meeting.encounter.loser == bird.hen { :flee } else { old bird.errand.purpose }
   }
 
+  spec is_hurt = meeting.encounter.manner == :squabble and meeting.encounter.loser == old bird.hen
+  claim bird.patches == if is_hurt { min(old bird.patches + 1, 4) } else { old bird.patches }
+  claim meeting.encounter.manner == :squabble or bird.ruffle == old bird.ruffle
+
   has_lost = meeting.encounter.loser == bird.hen
   face_to_face = bird.bounds().nearest_to(meeting.at.along(bird.at, 30))
   bird.face(meeting.at)
