@@ -34,6 +34,9 @@ been tried only in Chromium.
   in the hutch.
 - "sore" comes first among her troubles, in the list of hens and under her empty nest. When soreness
   leaves a nest empty, the night's tip says how she can heal.
+- By day, the advice never says "Nobody has a score to settle." while a sore hen hasn't laid. In its
+  place it says "Olive is sore, and won't lay today.", naming each such hen in the order that they
+  came to the yard, and the tip says how she can heal.
 
 ### A rest in the pen
 
@@ -55,6 +58,24 @@ the pen, or a count of patches outside 0 to 4, is refused.
 
 On a phone 390 pixels wide, "too close" and the names on the roost are at least 9 pixels, and no
 names overlap.
+
+### The crown
+
+- **The top hen wears a small gold crown.** She's the one at the top of the chart. Of hens who share
+  its top row and haven't met, it's the one who came to the yard first.
+- She wears it in the yard, at night, on the chart and in the list of hens. Her page says "Top hen",
+  and a screen reader is told so in the list. It covers no name, on a desktop or a phone.
+- **It moves as soon as a result changes who's on top,** and the diary says nothing of it. Being
+  sore or in the pen doesn't cost her the crown, and a newcomer can win it through the fence.
+- **No two hens wear it at once,** and every part of the page agrees about it.
+- **It changes nothing in play:** no memory, result, egg, patch or place on the roost.
+
+## A question for the owner
+
+**Who wears the crown when a circle is at the top of the chart?** For now, nobody does. The hens of
+a circle are level, and each has been beaten by another of them, so to crown one would force them
+into a ladder, which the brief rules out. If a circle shares the top row with a hen who's outside
+it, she wears the crown only if she came to the yard before all the others on that row.
 
 ## How to play
 
