@@ -184,9 +184,11 @@ fn place_of_senior_hen(circle: [Hen]) -> Size {
 // One hen by herself, or all the hens who are tied together by circles.
 pub type Group = List<Hen>
 
+fn Ranking.is_ranked(self, hen: Hen) -> Bool { @results.encounters.any(it => it.involves(hen)) }
+
 // The groups on each level, from the top. A hen who has no results yet isn't on any.
 pub fn Ranking.tiers(self) -> List<List<Group>> {
-  ranked = Hen.all.filter(hen => @results.encounters.any(it => it.involves(hen)))
+  ranked = Hen.all.filter(hen => @is_ranked(hen))
   var tiers = Map<Int, List<Group>>()
   for hen in ranked.sorted_by(it => @level(it)) {
     group = ranked.filter(other => @share_a_ring(hen, other))
@@ -194,4 +196,39 @@ pub fn Ranking.tiers(self) -> List<List<Group>> {
   }
 
   tiers.values()
+}
+
+// Of the hens on the chart's top row, she's the one who came to the yard first.
+spec fn Ranking.is_headed_by(self, hen: Hen) -> Bool {
+  @is_ranked(hen) and every other: Hen {
+    not @is_ranked(other)
+      or @level(hen) < @level(other)
+      or (@level(hen) == @level(other) and Int(hen) <= Int(other))
+  }
+}
+
+// The hen who wears the crown. It never goes to a hen of a circle, since that would put her above
+// hens who are level with her, one of whom has beaten her.
+pub fn Ranking.top_hen(self) -> Hen? {
+  claim every hen: Hen {
+    (result == hen) == (@is_headed_by(hen) and not @is_in_circle(hen))
+  }
+
+  // She has won something, and the crown never puts her over a hen who has beaten her.
+  claim if result is some(hen) {
+    (any it in @results.encounters { it.winner == hen })
+      and every other: Hen { not @results.has_beaten(other, hen) }
+  }
+
+  first = try Hen.all.filter(hen => @is_ranked(hen)).min_by(hen => @level(hen))
+  if @is_in_circle(first) { return none }
+
+  // Outside a circle, a hen who had beaten her would be higher.
+  prove every it in @results.encounters { it.loser != first } by { overrules_no_result(self, it) }
+
+  first
+}
+
+fn Ranking.is_in_circle(self, hen: Hen) -> Bool {
+  @results.encounters.any(it => it.loser == hen and @circle_through(it) is not none)
 }

@@ -119,3 +119,50 @@ test "a ring's only circle is spelled out however long it is, and comes last" {
   expect ranking.plainest_circles(5).map(circle => circle[2])
     == [:olive, :cocoa, :pearl, :hazel, :pepper]
 }
+
+fn top_of(pairs: [(Hen, Hen)]) -> Hen? { Ranking(results_of(pairs)).top_hen() }
+
+expect top_of([]) is none
+
+test "the top hen is the one whose wins lead furthest, and not the one with the most" {
+  expect top_of([
+    (:duchess, :juniper), (:duchess, :button), (:olive, :ruby), (:ruby, :pepper), (:pepper, :cocoa),
+  ]) == :olive
+}
+
+test "of strangers who share the top row, the top hen came first, whoever won first" {
+  pairs = [(Hen.cocoa, Hen.duchess), (:ruby, :duchess), (:olive, :duchess)]
+  expect top_of(pairs) == :ruby and top_of(pairs.reversed()) == :ruby
+}
+
+const ring: List<(Hen, Hen)> = [(:marigold, :pepper), (:pepper, :ruby), (:ruby, :marigold)]
+
+test "a circle at the top has no top hen, until it's broken or a hen rises above it" {
+  expect top_of(ring) is none and top_of(ring + [(:ruby, :duchess), (:olive, :button)]) is none
+  expect top_of(ring + [(:ruby, :pepper)]) == :ruby
+  expect top_of(ring + [(:olive, :pepper)]) == :olive
+}
+
+test "a hen who shares the top row with a circle is the top hen only if she came first" {
+  expect top_of(ring + [(:duchess, :juniper), (:duchess, :button)]) == :duchess
+  expect top_of(ring + [(:olive, :juniper), (:olive, :button)]) is none
+}
+
+test "the top hen is the slow model's, and is first on the top tier" (
+  pairs: List<(Hen, Hen)>,
+  seed: u16,
+) {
+  for results in [results_of(pairs), large_flock(seed)] {
+    wins = fewest_wins(results)
+    var first: Hen? = none, furthest = 0
+    for hen in Hen.all {
+      reach = Hen.all.count(other => other != hen and wins.has((hen, other)))
+      if reach > furthest { (first, furthest) = (hen, reach) }
+    }
+
+    ranking = Ranking(results)
+    is_circled = first is some(hen) and wins.has((hen, hen))
+    expect ranking.top_hen() == if is_circled { none } else { first }
+    if ranking.top_hen() is some(hen) { expect ranking.tiers()[0][0] == [hen] }
+  }
+}
