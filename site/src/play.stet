@@ -16,6 +16,7 @@ pub var is_fast = false
 pub live is_save_unreadable = @saved.is_unreadable
 live results = @current.society.results
 pub live ranks = Ranking(@results)
+pub live top_hen = @ranks.top_hen()
 live minutes_a_second = if @is_fast { 60.0 } else { 18.0 }
 
 // The first day is under way already, so that there are hens to look at.

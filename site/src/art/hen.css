@@ -5,6 +5,7 @@
 .tail { fill: var(--tail); }
 .comb { fill: #dc3f34; }
 .beak { fill: #f2b63c; }
+.crown { fill: #ffcf24; }
 .eye { fill: #20150f; stroke: #fff4dc; stroke-width: 1; }
 .lid { fill: none; stroke: var(--lid, #20150f); stroke-width: 1.8; }
 .leg { fill: none; stroke: #c98a1e; stroke-width: 2.6; transform-origin: 0 -14px; }

@@ -5,13 +5,19 @@ import ../rules/hens { Hen }
 pub type Pose = standing | walking | pecking | wallowing | preening | fighting | glaring | asleep
 
 // She's drawn with her feet at the origin, facing right.
-pub view Figure(hen: Hen, pose: Pose = :standing, is_ruffled: Bool = false, patches: Patches = 0) {
+pub view Figure(
+  hen: Hen,
+  pose: Pose = :standing,
+  is_ruffled: Bool = false,
+  patches: Patches = 0,
+  is_crowned: Bool = false,
+) {
   <g class="figure hen-{hen.name} pose-{pose.name}">
     <path class="leg far" d="M -4 -14 V -1 h 7 m -7 0 l -3 1"/>
     <path class="leg" d="M 5 -14 V 0 h 7 m -7 0 l -3 1"/>
     <g class="trunk">
       <Body hen={hen} is_ruffled={is_ruffled}/>
-      <Head hen={hen} pose={pose}/>
+      <Head hen={hen} pose={pose} is_crowned={is_crowned}/>
       for index, (x, y) in patch_spots[..patches] key index {
         <path class="patch" transform="translate({x} {y})" d={patch_outline}/>
       }
@@ -56,7 +62,7 @@ view Body(hen: Hen, is_ruffled: Bool) {
   }
 }
 
-view Head(hen: Hen, pose: Pose) {
+view Head(hen: Hen, pose: Pose, is_crowned: Bool) {
   <g class="head">
     if hen is :duchess | :juniper | :olive {
       <path class="comb" d="M 14 -62 q 1 -6 5 -4 q 5 -2 6 6 z"/>
@@ -81,6 +87,9 @@ view Head(hen: Hen, pose: Pose) {
     } else if hen == :clover {
       <path class="tail" d="M 13 -62 q -7 -9 -12 -4 q 1 6 8 9 z"/>
     }
+    if is_crowned {
+      <path class="crown" d="M 9 -61 L 6 -75 l 6.5 5 l 4.5 -8 l 4.5 8 l 6.5 -5 L 25 -61 z"/>
+    }
     <Eye pose={pose}/>
   </g>
 }
@@ -97,16 +106,20 @@ view Eye(pose: Pose) {
 }
 
 // Her head and shoulders in a disc of radius 22, around the origin.
-pub view Cameo(hen: Hen) {
+pub view Cameo(hen: Hen, is_crowned: Bool) {
   <g class="figure hen-{hen.name}">
     <circle class="disc" r="22"/>
-    <g transform="scale(0.85) translate(-17 51)"><Head hen={hen} pose={:standing}/></g>
+    <g transform="scale(0.85) translate(-17 51)">
+      <Head hen={hen} pose={:standing} is_crowned={is_crowned}/>
+    </g>
   </g>
 }
 
 // A cameo to put beside her name in text.
-pub view Portrait(hen: Hen) {
-  <svg class="portrait" viewBox="-24 -24 48 48" aria-hidden="true"><Cameo hen={hen}/></svg>
+pub view Portrait(hen: Hen, is_crowned: Bool = false) {
+  <svg class="portrait" viewBox="-24 -24 48 48" aria-hidden="true">
+    <Cameo hen={hen} is_crowned={is_crowned}/>
+  </svg>
 }
 
 pub const egg_outline = "M 0 -17 C 8 -17 13 -4 13 4 A 13 13 0 0 1 -13 4 C -13 -4 -8 -17 0 -17 z"

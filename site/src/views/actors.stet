@@ -54,6 +54,7 @@ view YardHen(bird: Bird) {
         pose={pose_of(bird)}
         is_ruffled={bird.has_need(:calm)}
         patches={bird.patches}
+        is_crowned={play.top_hen == bird.hen}
       />
     </g>
   </g>

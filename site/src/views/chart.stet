@@ -64,7 +64,9 @@ pub view RankingChart() {
 }
 
 view NamedCameo(node: Node) {
-  <g transform="scale({node_radius / 22.0})"><Cameo hen={node.hen}/></g>
+  <g transform="scale({node_radius / 22.0})">
+    <Cameo hen={node.hen} is_crowned={play.top_hen == node.hen}/>
+  </g>
   <text class.on-left={node.is_named_on_left} x={if node.is_named_on_left { -24 } else { 24 }}>
     {node.hen.label}
   </text>

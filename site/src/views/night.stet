@@ -87,6 +87,7 @@ view Sleeper(bird: Bird, at: Point, scale: F64, is_named_low: Bool = false) {
       pose={if @is_awake { :glaring } else { :asleep }}
       is_ruffled={bird.has_need(:calm)}
       patches={bird.patches}
+      is_crowned={play.top_hen == bird.hen}
     />
   </g>
   <text class="name" class.low={is_named_low} x={at.x} y={at.y + 42.0} font-size={@font_size}>

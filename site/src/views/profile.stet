@@ -9,16 +9,26 @@ import ../rules/memory { Stance }
 import ../words
 
 pub view Profile(bird: Bird) {
+  live is_top = play.top_hen == bird.hen
+
   <button class="ghost small" on.click={reading.turn_to(:hens)}>
     <Icon name={icons.arrow_left}/>"All hens"
   </button>
   <header class="profile">
-    <svg viewBox="-46 -76 106 80" aria-hidden="true">
-      <Figure hen={bird.hen} is_ruffled={bird.has_need(:calm)} patches={bird.patches}/>
+    <svg viewBox="-46 -80 106 84" aria-hidden="true">
+      <Figure
+        hen={bird.hen}
+        is_ruffled={bird.has_need(:calm)}
+        patches={bird.patches}
+        is_crowned={@is_top}
+      />
       <g transform="translate(44 -11) scale(0.7)"><Egg hen={bird.hen}/></g>
     </svg>
     <div>
-      <h2>{bird.hen.label}</h2>
+      <div class="row">
+        <h2>{bird.hen.label}</h2>
+        if @is_top { <span class="badge warning">"Top hen"</span> }
+      </div>
       <p>"{bird.hen.breed}. {words.fighting_style(bird.hen.style)}"</p>
     </div>
   </header>

@@ -34,12 +34,24 @@ pub view Roster() {
   <data_table.Table table={@table} label="The flock" cards={false} class="roster">
     view cell(row, field) {
       match field {
-        "hen" => <button class="plain who" on.click={reading.study(row.hen)}>
-          <Portrait hen={row.hen}/>{row.hen.label}
-        </button>
+        "hen" => <Who hen={row.hen}/>
         else => "{@table.cell_text(row, field)}"
       }
     }
   </data_table.Table>
   <p class="muted">"Choose a hen to see what she remembers."</p>
+}
+
+// A screen reader hears of the crown whether it reads the table or tabs from button to button.
+view Who(hen: Hen) {
+  live is_top = play.top_hen == hen
+
+  <button
+    class="plain who"
+    aria-describedby={if @is_top { "top-hen" } else { none }}
+    on.click={reading.study(hen)}
+  >
+    <Portrait hen={hen} is_crowned={@is_top}/>{hen.label}
+  </button>
+  if @is_top { <span id="top-hen" class="sr-only">"Top hen"</span> }
 }

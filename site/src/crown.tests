@@ -1,0 +1,134 @@
+// What the page shows of the top hen.
+import json
+import test_tabs { BrowserTab, css, open_tab, wait }
+import ./driving { numbers_in, open_game, saved_game, text_of }
+import ./rules/bird { Bird }
+import ./rules/diary { Entry, Meeting }
+import ./rules/encounters { Encounter }
+import ./rules/game { Game, bedtime }
+import ./rules/geometry { Point }
+import ./rules/hens { Hen }
+import ./rules/saves { Save, first_night, game_with }
+import ./rules/scenes { content_at, stage_contest }
+import ./rules/society { Society }
+
+with test_tabs
+
+// The hens who are drawn with a crown in one part of the page, once for each crown.
+fn crowned_in(tab: BrowserTab, part: Str) -> List<Hen> {
+  Hen.all.flat_map(hen => List.filled(tab.count(css("{part} .hen-{hen.name} .crown")), hen))
+}
+
+// The chart, the list and each hen's page all name just these hens.
+fn expect_notebook_crowns(tab: BrowserTab, hens: [Hen]) {
+  labels = hens.map(hen => "{hen.label}")
+  tab.click("Ranking")
+  expect crowned_in(tab, "#chart") == hens
+  tab.click("Hens")
+  expect crowned_in(tab, ".roster") == hens
+  expect tab.texts(css(".who[aria-describedby='top-hen']")) == labels
+  expect tab.texts(css(".who + #top-hen.sr-only")) == List<Text>.filled(hens.size, "Top hen")
+  for name in tab.texts(css(".who")) {
+    tab.click(name)
+    expect tab.has_text(css(".notebook"), "Top hen") == labels.has(name)
+    expect tab.count(css(".profile .crown")) == Int(labels.has(name))
+    tab.click("All hens")
+  }
+}
+
+test "in a new game Duchess alone wears the crown, by day and on the roost" {
+  set_time_limit(120s)
+  tab = open_tab("/")
+  expect crowned_in(tab, "#yard") == [:duchess]
+  expect_notebook_crowns(tab, [:duchess])
+  tab.click("To night")
+  expect crowned_in(tab, "#night") == [:duchess] and tab.count(css(".pose-asleep .crown")) == 1
+}
+
+test "she keeps it in the pen and asleep in the hutch, sore or not" {
+  set_time_limit(120s)
+  var save = Save(Game(1))
+  save.birds[0].patches = each(0, 2)
+  tab = open_game(save.game())
+  for label in ["Duchess", "Put her in the pen"] { tab.click(label) }
+  expect crowned_in(tab, "#yard") == [:duchess]
+  tab.click("To night")
+  expect crowned_in(tab, "#night") == [:duchess]
+  expect tab.count(css(".hutch .pose-asleep .crown")) == 1
+  expect_notebook_crowns(tab, [:duchess])
+}
+
+// On day 2 Olive is in the pen, and has stared these hens down. She's too weak to do that in play.
+fn olive_has_stared_down(losers: [Hen]) -> Game {
+  var game = first_night()
+  game.begin_next_day()
+  var save = Save(game)
+  save.birds[0] = content_at(:duchess, Point(400, 400))
+  for loser in losers {
+    encounter = Encounter { winner: :olive, loser, manner: :stare_down, day: 2 }
+    save.set_results(save.society.results.encounters + [encounter])
+    meeting = Meeting { encounter, cause: :first_meeting, at: Point(820, 400) }
+    save.diary.push(Entry { minute: 0, happening: :met(meeting) })
+  }
+
+  save.game()
+}
+
+test "Duchess keeps it when a stranger shares her row, and when she then beats her" {
+  set_time_limit(120s)
+  var game = olive_has_stared_down([:marigold])
+  have_met = each(false, true)
+  if have_met { stage_contest(edit game, :duchess, :olive) }
+  tab = open_game(game)
+  expect (row_of(tab, "Olive") == row_of(tab, "Duchess")) == not have_met
+  expect crowned_in(tab, "#yard") == [:duchess]
+  expect_notebook_crowns(tab, [:duchess])
+}
+
+fn row_of(tab: BrowserTab, name: Str) -> F64 {
+  numbers_in(tab, css(".node", text: name), "transform")[1]
+}
+
+test "Olive takes it through the fence, and Duchess has the warm end without it" {
+  set_time_limit(120s)
+  tab = open_game(olive_has_stared_down([:marigold]))
+  tab.click("Duchess")
+  expect tab.is_visible("Top hen")
+  game = olive_has_stared_down([:marigold, :duchess])
+  tab.store(:local, "game", json.encode(game))
+  expect text_of(tab, ".profile h2") == "Duchess" and not tab.is_visible("Top hen")
+  expect crowned_in(tab, "#yard") == [:olive] and tab.is_visible("Open the gate")
+  tab.click("Diary")
+  expect tab.texts(css(".journal p")) == [
+    "Olive stared Duchess down through the fence.",
+    "Olive stared Marigold down through the fence.",
+    "Olive the Olive Egger arrived in the pen.",
+  ]
+
+  tab.reload()
+  expect crowned_in(tab, "#yard") == [:olive]
+  expect_notebook_crowns(tab, [:olive])
+  tab.store(:local, "game", json.encode(Save { ..Save(game), minute: bedtime }))
+  tab.click("To night")
+  expect tab.texts(css("#night .name"))[0] == "Duchess" and crowned_in(tab, "#night") == []
+  expect_notebook_crowns(tab, [:olive])
+}
+
+test "in play it goes to the winner in the very minute, with nothing more in the diary" {
+  (seed, winner, loser) = each((1, Hen.duchess, Hen.cocoa), (2, Hen.cocoa, Hen.duchess))
+  var save = Save(game_with(Hen.all[..8].map(hen => Bird.asleep(hen, 60)), seed: seed))
+  save.set_society(Society.settled(Hen.all[..7]))
+  save.birds[0] = content_at(:duchess, Point(780, 400))
+  save.birds[7] = Bird { ..content_at(:cocoa, Point(862, 400)), is_guest: true }
+  tab = open_game(save.game())
+  expect crowned_in(tab, "main") == [:duchess, :duchess]
+  tab.click("Let them out")
+  wait(90ms)
+  expect crowned_in(tab, "main") == [winner, winner]
+  expect saved_game(tab).minute == 1 and saved_game(tab).guest() == :cocoa
+  tab.reload()
+  tab.click("Diary")
+  expect crowned_in(tab, "main") == [winner]
+  expect tab.texts(css(".journal p"))
+    == ["{winner.label} stared {loser.label} down through the fence."]
+}
