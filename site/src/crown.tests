@@ -1,13 +1,14 @@
 // What the page shows of the top hen.
 import json
 import test_tabs { BrowserTab, css, open_tab, wait }
-import ./driving { numbers_in, open_game, saved_game, text_of }
+import ./driving { full_basket, is_inside, numbers_in, open_game, saved_game, text_of }
 import ./rules/bird { Bird }
 import ./rules/diary { Entry, Meeting }
 import ./rules/encounters { Encounter }
 import ./rules/game { Game, bedtime }
 import ./rules/geometry { Point }
 import ./rules/hens { Hen }
+import ./rules/samples { ladder, large_flock, results_of }
 import ./rules/saves { Save, first_night, game_with }
 import ./rules/scenes { content_at, stage_contest }
 import ./rules/society { Society }
@@ -131,4 +132,55 @@ test "in play it goes to the winner in the very minute, with nothing more in the
   expect crowned_in(tab, "main") == [winner]
   expect tab.texts(css(".journal p"))
     == ["{winner.label} stared {loser.label} down through the fence."]
+}
+
+// The one crown in this part of the page is whole, and touches none of its words.
+fn expect_crown_clear(tab: BrowserTab, part: Str) {
+  crown = tab.bounding_box(css("{part} .crown"))
+  words = tab.bounding_boxes(css("{part} text"))
+  expect is_inside(crown, tab.bounding_box(css(part)))
+  expect not words.is_empty() and words.filter(it => it.overlaps(crown)) == []
+}
+
+test "a save of twelve opens with the crown on Cocoa, uncut and clear of every name" {
+  set_time_limit(120s)
+  others = Hen.all.filter(hen => hen != :cocoa)
+  below = each(ladder(others), large_flock(0), Society.settled(Hen.all).results)
+  var save = Save(full_basket(12, Society()))
+  save.set_results(
+    below.encounters.filter(it => not it.involves(:cocoa))
+      + others.map(loser => Encounter { winner: :cocoa, loser })
+  )
+
+  tab = open_game(save.game())
+  for width in [1280, 390] {
+    tab.resize(width, 800)
+    for part in ["#chart", "#night"] {
+      expect crowned_in(tab, part) == [:cocoa]
+      expect_crown_clear(tab, part)
+    }
+
+    picture = tab.bounding_box(css("#chart .hen-cocoa"))
+    for frame in [css("#chart"), css("[role='tabpanel']")] {
+      expect is_inside(picture, tab.bounding_box(frame))
+    }
+  }
+}
+
+test "when she sits up with a quarrel, her Hmph is clear of the crown" {
+  set_time_limit(120s)
+  var save = Save(full_basket(each(6, 12), Society()))
+  save.set_results(results_of([(:marigold, :pepper)]).encounters)
+  save.birds[Int(Hen.marigold)].is_resting = each(false, true)
+  tab = open_game(save.game())
+  expect tab.count(css(".pose-glaring .crown")) == 1
+  for width in [1280, 390] {
+    tab.resize(width, 800)
+    expect_crown_clear(tab, "#night")
+  }
+}
+
+test "in the yard, where hens cross each other's names, the names are painted over the crown" {
+  tab = open_tab("/")
+  expect tab.count(css("#yard > :has(.crown) ~ .names .name")) == 6
 }

@@ -12,7 +12,9 @@ import ./actors { translation }
 // The roost is shorter when the picture has to hold the hutch too.
 const full_length = 920.0
 const length_beside_hutch = 760.0
-const grudge_height = 76.0
+
+// A "Hmph!" is high enough to clear a crown.
+const grudge_height = 88.0
 
 // With less room than this for each hen, a phone puts every other name on a second line.
 const room_for_a_large_name = 140.0
