@@ -1,10 +1,10 @@
 // What the page shows of the top hen.
 import json
 import test_tabs { BrowserTab, css, open_tab, wait }
-import ./driving { full_basket, is_inside, numbers_in, open_game, saved_game, text_of }
+import ./driving { full_basket, is_inside, numbers_in, open_dozen, open_game, saved_game, text_of }
 import ./rules/bird { Bird }
 import ./rules/diary { Entry, Meeting }
-import ./rules/encounters { Encounter }
+import ./rules/encounters { Encounter, Ledger }
 import ./rules/game { Game, bedtime }
 import ./rules/geometry { Point }
 import ./rules/hens { Hen }
@@ -183,4 +183,37 @@ test "when she sits up with a quarrel, her Hmph is clear of the crown" {
 test "in the yard, where hens cross each other's names, the names are painted over the crown" {
   tab = open_tab("/")
   expect tab.count(css("#yard > :has(.crown) ~ .names .name")) == 6
+}
+
+const why_no_crown = "Nobody wears the crown, since a circle is at the top."
+
+test "with a circle at the top nobody wears it anywhere, and the chart says why" {
+  set_time_limit(120s)
+  society = Society.settled(Hen.all)
+  var save = Save(game_with(Hen.all.map(hen => content_at(hen, Point(400, 400)))))
+  save.set_society(society)
+  tab = open_game(save.game())
+  expect tab.count(css(".yard-hen")) == 12 and crowned_in(tab, "main") == []
+  expect tab.is_visible(why_no_crown)
+  tab.store(:local, "game", json.encode(full_basket(12, society)))
+  expect tab.count(css("#night .name")) == 12 and crowned_in(tab, "main") == []
+  expect_notebook_crowns(tab, [])
+}
+
+test "no circle is blamed if it's lower down, or if the chart is empty" {
+  expect not open_tab("/").is_visible(why_no_crown)
+  tab = open_dozen(Ledger())
+  expect crowned_in(tab, "main") == [] and not tab.is_visible(why_no_crown)
+}
+
+test "Help says who wears it" {
+  tab = open_tab("/")
+  tab.click("Help")
+  for rule in [
+    "The hen at the top of the chart wears the crown",
+    "the one who came to the yard first",
+    "If she's in a circle, nobody wears it",
+  ] {
+    expect tab.has_text(css(".help"), rule)
+  }
 }

@@ -60,6 +60,9 @@ pub view RankingChart() {
   <p class="legend">
     "Each arrow points from a winner to the hen she beat. Point at or tab to a hen to pick out hers."
   </p>
+  if play.top_hen is none and not @chart.nodes.is_empty() {
+    <p class="legend">"Nobody wears the crown, since a circle is at the top."</p>
+  }
   <Remarks/>
 }
 

@@ -69,6 +69,10 @@ view Politics() {
   <p>
     "Pecking has the edge over staring, staring over flapping, and flapping over pecking, so wins can run in a circle. A circle is peaceful until its hens see each other lose."
   </p>
+  <h3>"The crown"</h3>
+  <p>
+    "The hen at the top of the chart wears the crown, even if she's sore or in the pen. Of hens who share its top row and haven't met, it's the one who came to the yard first. If she's in a circle, nobody wears it, since no hen of a circle is above the rest. It changes nothing in play."
+  </p>
   <h3>"The fence"</h3>
   <p>
     "When two hens both challenge, they squabble. Through the fence they can only stare, which settles the matter and ruffles nobody."
