@@ -20,6 +20,11 @@ pub fn for_game(game: Game) -> Advice {
     }
   }
 
+  sore = sore_and_eggless(game)
+  if not sore.is_empty() {
+    return Advice { news: "{are_sore(sore)}, and won't lay today.", tip: how_to_heal }
+  }
+
   Advice {
     news: "Nobody has a score to settle.",
     tip: layout_tip(game) else "Watch the basket fill.",
@@ -54,11 +59,18 @@ fn at_night(game: Game) -> Advice {
   }
 }
 
+fn yet_to_lay(game: Game) -> List<Hen> {
+  game.flock().filter(hen => not game.eggs.has_laid(hen, game.day))
+}
+
+fn sore_and_eggless(game: Game) -> List<Hen> {
+  yet_to_lay(game).filter(hen => game.birds[Int(hen)].is_sore())
+}
+
 fn about_empty_nests(game: Game) -> Advice {
-  eggless = game.flock().filter(hen => not game.eggs.has_laid(hen, game.day))
-  sore = eggless.filter(hen => game.birds[Int(hen)].is_sore())
+  (eggless, sore) = (yet_to_lay(game), sore_and_eggless(game))
   var tips = List<Text>()
-  if not sore.is_empty() { tips.push(healing_tip(sore)) }
+  if not sore.is_empty() { tips.push("{are_sore(sore)}. {how_to_heal}") }
   if game.resting() is some(bird) and eggless.has(bird.hen) {
     tips.push("{bird.hen.label} won't lay until you open the gate.")
   }
@@ -72,8 +84,8 @@ fn lacked_time(eggless: Bird) -> Bool {
   not eggless.is_in_pen() and (not eggless.is_sore() or not eggless.needs().is_empty())
 }
 
-fn healing_tip(sore: [Hen]) -> Text {
-  "{names(sore)} {if sore.size == 1 { "is" } else { "are" }} sore. {how_to_heal}"
+fn are_sore(sore: [Hen]) -> Text {
+  "{names(sore)} {if sore.size == 1 { "is" } else { "are" }} sore"
 }
 
 fn lost_time_tip(game: Game) -> Text {

@@ -1,11 +1,12 @@
 // What the page shows of bare patches.
 import test_tabs { css }
-import ./driving { expect_apart, is_inside, open_game, text_of }
-import ./rules/bird { Bird }
+import ./driving { expect_apart, is_inside, open_game, pepper_wants_a_rematch, text_of }
+import ./rules/bird { Bird, Patches }
 import ./rules/game { nightfall }
 import ./rules/hens { Hen }
 import ./rules/saves { Save, game_with }
 import ./rules/scenes { button_is_sore_after_laying, olive_after_losses, sleep_on }
+import ./rules/society { Society }
 
 with test_tabs
 
@@ -67,4 +68,51 @@ test "all five troubles fit under a nest, and the tip still covers the yard" {
   expect tip.ends_with("hutch. The day ran out. There's a spare dish in the shed.")
   frame = tab.bounding_box(css("#night"))
   expect tab.bounding_boxes(css(".complaint")).all(box => is_inside(box, frame))
+}
+
+// Seven hens at peace on day 3, who all laid yesterday.
+fn day_3_with(patches: [(Hen, Patches)]) -> Save {
+  var save = Save { ..Save(game_with(Hen.all[..7].map(hen => Bird.asleep(hen, 0)))), day: 3 }
+  save.set_society(Society.settled(Hen.all[..7]))
+  for hen in Hen.all[..7] { save.add_egg(hen, 2) }
+  for (hen, count) in patches { save.birds[Int(hen)].patches = count }
+
+  save
+}
+
+fn news_of(save: Save) -> Text { text_of(open_game(save.game()), ".guide strong") }
+
+test "by day the advice says that a sore hen won't lay and how she can heal, until she's in the pen" {
+  tab = open_game(day_3_with([(:olive, 3)]).game())
+  expect text_of(tab, ".guide strong") == "Olive is sore, and won't lay today."
+  expect text_of(tab, ".guide p")
+    == "After a day without losing a squabble, a hen heals one patch overnight, or all of them if she sleeps in the hutch."
+  for label in ["Olive", "Put her in the pen"] { tab.click(label) }
+  expect text_of(tab, ".guide strong")
+    == "Olive is in the pen. She's sore, and isn't at odds with anyone."
+}
+
+test "it names each sore hen who hasn't laid, in the order that they came" {
+  expect news_of(day_3_with([(:olive, 3), (:ruby, 2)]))
+    == "Ruby and Olive are sore, and won't lay today."
+  var save = day_3_with([(:olive, 3), (:ruby, 2), (:button, 4), (:pepper, 2), (:juniper, 1)])
+  save.add_egg(:pepper, 3)
+  expect news_of(save) == "Ruby, Button and Olive are sore, and won't lay today."
+}
+
+test "a sore hen who has laid, or a hen with one patch, leaves the advice as it was" {
+  var save = day_3_with([(:button, 2), (:juniper, 1)])
+  save.add_egg(:button, 3)
+  expect news_of(save) == "Nobody has a score to settle."
+}
+
+test "a quarrel, a hen in the pen and the first day all come before a sore hen in the run" {
+  var save = day_3_with([(:button, 2)])
+  save.birds[Int(Hen.ruby)].is_resting = true
+  expect news_of(save).starts_with("Ruby is in the pen.")
+  save = Save(game_with(day_3_with([(:button, 2)]).birds[..6]))
+  expect news_of(save).starts_with("Six hens, and everyone knows her place.")
+  save.day = 3
+  save.set_society(pepper_wants_a_rematch())
+  expect news_of(save) == "Pepper saw Marigold lose, and wants a rematch."
 }
