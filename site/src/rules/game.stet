@@ -245,6 +245,7 @@ spec fn Game.whereabouts(self) -> [Whereabouts] {
 
 pub fn Game.pass_minute(edit self) {
   claim @has_met_fairly_since(old self)
+  claim Ranking.top_hen never called  // The crown has no say in play.
 
   if @is_night() { return }
   @minute += 1
@@ -379,6 +380,8 @@ pub fn Game.next_arrival(self) -> Hen? {
 }
 
 pub fn Game.begin_next_day(edit self) {
+  claim Ranking.top_hen never called
+
   // The hen who was promised comes, to the pen, and no other does.
   spec before = old self
   claim if before.is_night() and before.next_arrival() is some(hen) {
@@ -428,7 +431,7 @@ fn waking(bird: Bird, lineup: [Hen]) -> Bird {
   }
 }
 
-// The hens leave the coop in the order that they roosted, so the top hen has first pick.
+// The hens leave the coop in the order that they roosted, so the warm end has first pick.
 fn leaving_roost(hen: Hen, lineup: [Hen]) -> Bird {
   place = lineup.find(hen) else panic("each hen of the flock has a place on the roost")
   Bird.asleep(hen, place * 9)

@@ -15,6 +15,9 @@ pub fn tonight(society: Society, flock: [Hen]) -> List<Hen> {
       or society.stance(result[at], result[at - 1]) == :yields
   }
 
+  // The crown wins her no place.
+  claim Ranking.top_hen never called
+
   lineup(Ranking(precedence(society, flock)), flock)
 }
 
