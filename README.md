@@ -77,6 +77,9 @@ a circle are level, and each has been beaten by another of them, so to crown one
 into a ladder, which the brief rules out. If a circle shares the top row with a hen who's outside
 it, she wears the crown only if she came to the yard before all the others on that row.
 
+This is common late in a game, since Duchess, Hazel and Cocoa tend to beat each other in a circle.
+Of 20 games played by the tests' careful keeper, 8 ended with no crown. The chart and Help say why.
+
 ## How to play
 
 You start with six hens. A full basket on a peaceful night brings another, and the aim is such a
@@ -138,6 +141,16 @@ call never panics.
 - Checked as each arrow is laid out: it stays inside the chart, and clear of every third hen's
   picture. That there's always such a curve is only tested, on every shape that a chart can have.
 - Only tested: at 1280 by 800 every hen is in view, with a name of at least 11 pixels.
+
+**One hen at most wears the crown, and it changes nothing in play.**
+
+- Proved: the top hen is the first to have come of the hens who are ranked highest. There's none
+  only if that hen is in a circle, or if no two hens have met.
+- Proved: the top hen has a win on the record, and no loss there.
+- Proved: a minute of play, the start of a day and the order on the roost never ask who she is. The
+  crown isn't saved, but worked out from the record.
+- Only tested: that she's on the chart's top row, that each part of the page shows the crown on her
+  alone and moves it at once, and that it covers no name.
 
 **Every egg belongs to one hen, and none lays twice in a day.**
 
@@ -219,6 +232,10 @@ balance are only tested.
   each ring, then the shortest of the rest, up to five. They're listed shortest first, and ties go
   by the order in which their hens came to the yard.
 - A name in the yard is under its hen's feet, or at the nearest free spot if another is in the way.
+  It's painted over any hen or crown that's there.
+- The night's picture doesn't show a newcomer, so it has no crown while she's the top hen.
+- The top hen's picture on her own page has the crown. The small ones in the diary, on other hens'
+  pages and on the gate's button never do.
 - The roost, and so the order of waking, goes by each pair's result, or if they haven't met, by who
   would give way. Nobody learns anything there.
 - If two hens each expect to lose, they settle nothing, and will even share a dish.
