@@ -98,16 +98,22 @@ night with a dozen eggs of twelve colors.
 
 ## The rules that it keeps
 
-The page plays one `Game`, and what's proved of that type holds for every game: a new one, one
-that's been played in any way, and one that's loaded. No proof says what the page draws, or that a
-call never panics.
+What's proved holds for every game, whether it's new, played or loaded. No proof says what the page
+draws or says, or that play never stops with an error.
+
+A hen's *stance* is whether she'd challenge another hen or yield to her, and her *betters* are the
+hens who have beaten her. Two hens are *at odds* when each would challenge the other. A *contest*
+is a squabble or a stare-down. The *record* is the keeper's list of results.
+
+The proofs take the game's word for three things, which are only tested: which hens are at odds,
+which are outdoors, and which lines of sight a screen blocks.
 
 **A hen challenges or yields based only on encounters that she joined or witnessed.**
 
 - Proved: her memory holds no other encounter, and her stance depends on her memory alone. Unless
   she takes the other hen for a stranger, her opinion rests on an encounter that she remembers.
-- Proved: she yields only to a hen that she remembers beating her or one of her betters. She always
-  does then, unless she also remembers that hen losing to her, or to one that she has beaten.
+- Proved: she yields only if she remembers that the other hen beat her, or beat one of her betters.
+  She always does then, unless she also remembers that hen losing to her, or to one she has beaten.
 - Proved: if she yields to a hen who won their own last meeting, that meeting is her reason.
 - Proved: when two hens meet, both square up exactly when both challenge, and one runs exactly when
   she yields to the other's challenge. A hen who yields never wins. A contest is a stare-down, and
@@ -121,9 +127,9 @@ call never panics.
   Whether two hens have cause to meet depends on no memory but theirs. The record and the diary have
   no say in these.
 - Proved: a view is open or blocked alike from both of its ends.
-- Only tested: which lines of sight a screen blocks, which memory a hen goes by when two disagree,
-  that she does keep clear of her betters, and that hens who come close do meet. The proofs about
-  errands and causes are each about one decision. That a whole minute adds no other is only tested.
+- Only tested: which memory a hen goes by when two disagree, that she does keep clear of her
+  betters, and that hens who come close do meet. Where she goes and whom she meets are proved one
+  decision at a time. That nothing else in a minute of play sways them is only tested.
 
 **The chart shows circles honestly, and doesn't force them into a ladder.**
 
@@ -144,11 +150,10 @@ call never panics.
 
 **One hen at most wears the crown, and it changes nothing in play.**
 
-- Proved: the top hen is the first to have come of the hens who are ranked highest. There's none
-  only if that hen is in a circle, or if no two hens have met.
-- Proved: the top hen has a win on the record, and no loss there.
-- Proved: a minute of play, the start of a day and the order on the roost never ask who she is. The
-  crown isn't saved, but worked out from the record.
+- Proved: if there's a top hen, she's ranked highest, and came to the yard before any hen who's
+  level with her. She has a win on the record, and no loss there.
+- Proved: a minute of play, the start of a day and the order on the roost never ask who she is.
+- Only tested: that there is a top hen, unless a circle is at the top or no two hens have met.
 - Only tested: that she's on the chart's top row, that each part of the page shows the crown on her
   alone and moves it at once, and that it covers no name.
 
@@ -172,9 +177,10 @@ call never panics.
 
 **The pen holds one hen at most, and going in or out changes nothing else.**
 
-- Proved: there's never more than one hen in the pen, and she lays no egg there.
-- Proved: a hen who has come goes in exactly when the pen is empty and it's before 6:30 pm. Opening
-  the gate before then empties the pen. Nothing else moves a hen in or out, but a newcomer's arrival.
+- Proved: there's never more than one hen in the pen, and she lays no egg there. She counts as out
+  as soon as the gate is opened, though she still has to walk through it.
+- Proved: putting a hen in works exactly when the pen is empty and it's before 6:30 pm. Opening the
+  gate before then empties the pen. Nothing else moves a hen in or out, but a newcomer's arrival.
 - Proved: going in or out changes no memory, result, egg or patch, and no hen's meal, bath or
   feathers. A resting hen's meal, bath and feathers don't change until she's back or it's morning.
 - Only tested: that she stays inside the fence and sleeps in the hutch, that a hen who's at odds
@@ -191,19 +197,19 @@ call never panics.
 **The roost follows the politics.**
 
 - Proved: each hen who sleeps in the coop gets one place, and none sleeps directly behind a hen that
-  she has beaten, or who would give way to her.
-- Only tested: that those are just the hens outside the pen, that nothing but a circle puts a hen
-  anywhere behind one she beat, that the hens wake in the same order, and the drawing.
+  she has beaten, or who would give way to her. That's only about neighbors: in a circle, a hen can
+  sleep ahead of several who have beaten her.
+- Only tested: that every hen outside the pen sleeps in the coop, and no other, that nothing but a
+  circle puts a hen anywhere behind one she beat, that the hens wake in the same order, and the
+  drawing.
 
 **A save is checked as it's loaded.**
 
-- Checked at run time: the rules above on what memories, the record, the eggs and the diary's eggs
-  may hold, that each hen is there once, with 0 to 4 patches, that the pen has one hen at most, who's
-  of the flock or the latest newcomer, that each fixture has its own id, and that the clock is
-  between dawn and nightfall.
-- Not checked: that its history really happened. A forgery loads if it agrees with itself, such as
-  a result that's changed for the record and both hens, or an egg for a past day on which a hen of
-  the flock didn't lay, or hadn't yet come, or a patch that no squabble left.
+- Checked: its memories, record and eggs keep the rules above. Each hen is there once, with 0 to 4
+  patches. The pen has one hen at most, and only the latest hen can be a newcomer. Each fixture has
+  its own id, and the clock is between dawn and nightfall.
+- Not checked: that its history really happened. A forgery loads if it agrees with itself. It could
+  change a result for the record and both hens, add an egg on a past day, or add a patch.
 - Not checked: where things stand, or how large the counts are. A count that's been edited up to
   the limit of a number stops play with an error.
 
@@ -214,6 +220,7 @@ call never panics.
   desktop and a phone, and that no arrow on the roost crosses a "Hmph!".
 - Only tested: that the names on the roost are apart, and that they and "too close" are large
   enough on a phone.
+- Not kept yet: a cry in the yard, such as "Mine!", can cover a name or another cry. See REVIEWS.md.
 
 Clicks and taps, dragging, the keys, writing a save that reads back, the advice and the game's
 balance are only tested.
@@ -234,6 +241,7 @@ balance are only tested.
 - A name in the yard is under its hen's feet, or at the nearest free spot if another is in the way.
   It's painted over any hen or crown that's there.
 - The night's picture doesn't show a newcomer, so it has no crown while she's the top hen.
+- The crown isn't saved, but worked out from the record.
 - The top hen's picture on her own page has the crown. The small ones in the diary, on other hens'
   pages and on the gate's button never do.
 - The roost, and so the order of waking, goes by each pair's result, or if they haven't met, by who
