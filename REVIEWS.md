@@ -53,3 +53,60 @@ I found one small bug, in the drawing, and none in the rules or the saves.
   opens in 0.3 seconds and plays smoothly.
 
 I tried no other browser, and no screen reader.
+
+## 2027-01-08, a second review, of f715c70
+
+I found two bugs, in scrolling and in the drawing, and none in the rules or the saves. The bug with
+"Mine!" above is still there.
+
+### Bug: on a phone that's held sideways, a swipe doesn't scroll the page by day
+
+- **Input:** a touch screen of 844 by 390. In a new game, press To night and then Next morning. Put
+  one finger on bare grass and swipe up, to get to "Open the gate".
+- **Right answer:** the page scrolls, as it does for the same swipe at night. The advice, the gate's
+  button, the shed and the notebook are all below the screen, and the game can't be won without the
+  gate.
+- **What it did:** nothing moved. The yard is 525 pixels tall there, so once the page has been
+  scrolled a little, it fills the screen, and no swipe on it goes down to the gate or back up to
+  Play. From there, only two fingers scrolled, or one in the margin, which is 10 pixels wide. One
+  finger did no better at 667 by 375, 800 by 360 or 932 by 430.
+
+### Bug: "too close" is printed over another "too close"
+
+- **Input:** in a new game, press To night, Next morning, and then Dish and Dust bath in the shed.
+  Move nothing.
+- **Right answer:** each label can be read. README.md gives "Words don't overprint" as a rule, and
+  makes an exception only of cries.
+- **What it did:** at 390 pixels wide, six of the seven labels run into each other in pairs, and two
+  pairs read like "too ctoo close". At 1280 by 800, two pairs run together as "too closetoo close".
+  They stay that way until something is moved.
+
+### For the owner to decide
+
+- **Should a hen who's ready to lay drop what she's doing?** README.md says that she goes once she's
+  fed, bathed, unruffled and at odds with nobody in the run, but she finishes her stroll first. In
+  800 days of play, the longest wait was 3 hours and 43 minutes. One hen was ready for the last 58
+  minutes before 6:30 pm, and went to bed without laying.
+- **Should the page fit a phone narrower than 390 pixels?** At 360, the list of hens cuts off the
+  last digit under Eggs until it's swiped sideways, so 20 reads as 2, and 8 as nothing. At 320, the
+  page is 355 wide. Even at 390, "Beats" is headed "Be…".
+- **Should a tap on a hen bring her page into view on a phone?** It opens, but her name is 816 pixels
+  down at 390 wide, and the page doesn't scroll to it.
+- **Should Start over close a hen's page for good?** If Olive's was open, the list of hens takes its
+  place, and then her page opens by itself when she arrives in the new game.
+
+### What I tried
+
+- 354 saves from eight played games, by day and night, each at four sizes from 320 to 1280 wide. I
+  measured whether words overlap or are cut off in the yard, on the roost and on the chart. Cries
+  aside, none were in those games, whose yards were well laid out.
+- 114 runs of random clicks and keys on the built page, with the clock running. After each, the page
+  matched a fresh load of its save, and a sorted list of hens was still in order. 170 reasons on
+  hens' pages matched their saved memories.
+- 40 games of 20 days, with the gate and the pen used at random, and some days with everything in
+  one corner, along the fence or scattered. No hen left the pen by herself, or was out at nightfall.
+- Swipes and taps at phones' sizes, the keyboard alone, a held key, Delete during a drag,
+  dark mode, forced colors, blocked storage (which warns), and backing out of Start over.
+
+All of it was in Chromium or `stet eval`. Touch was emulated, and I tried no real phone or screen
+reader.
