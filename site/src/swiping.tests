@@ -1,7 +1,12 @@
 // What a finger does on the yard by day: it scrolls the page, unless it has hold of a fixture.
+import json
 import test_tabs { BrowserTab, css, open_blank_tab }
 import ./driving { saved_game }
+import ./rules/game { Game }
 import ./rules/geometry { Point }
+import ./rules/saves { Save }
+import ./rules/scenes { content_at }
+import ./rules/yard { Kind, Yard }
 
 with test_tabs
 
@@ -59,4 +64,68 @@ test "a swipe up that starts on a dish moves the dish, and the page stays still"
   for label in ["To night", "Next morning"] { tab.tap(label) }
   expect swipe(tab, Point(400, 280), Point(400, 200)) == 0.0
   expect saved_game(tab).yard.get(1)?.at == Point(400, 235)
+}
+
+// One fixture of each kind and a hen, all high enough to show on a phone that's held sideways.
+fn furnished_yard() -> Game {
+  var save = Save { ..Save(Game(1)), yard: Yard() }
+  for (kind, x) in [(Kind.dish, 100.0), (:bath, 370.0), (:perch, 560.0), (:screen, 730.0)] {
+    _ = save.yard.place(kind, Point(x, 330))
+  }
+
+  save.birds[0] = content_at(:duchess, Point(230, 440))
+  save.game()
+}
+
+// A spot on each part of that picture, and the fixture that it belongs to.
+table Part | x: F64 | y: F64 | fixture: Kind? {
+  sky      | 600    | 70     | none
+  coop     | 160    | 150    | none
+  hutch    | 915    | 150    | none
+  grass    | 470    | 430    | none
+  gate     | 832    | 400    | none
+  pen      | 920    | 400    | none
+  red_line | 235    | 330    | none
+  hen      | 230    | 410    | none
+  dish     | 100    | 330    | :dish
+  margin   | 100    | 358    | :dish
+  bath     | 370    | 330    | :bath
+  perch    | 560    | 302    | :perch
+  screen   | 730    | 300    | :screen
+}
+
+// Lays the yard out afresh, with the page at its top and nothing chosen.
+fn start_afresh(tab: BrowserTab) {
+  tab.store(:local, "game", json.encode(furnished_yard()))
+  tab.press_in("Help", "escape")
+}
+
+fn kinds_moved(tab: BrowserTab) -> List<Kind> {
+  before = furnished_yard().yard
+  saved_game(tab).yard.fixtures.filter(it => before.get(it.id) != it).map(it => it.kind)
+}
+
+test "wherever a swipe starts, it drags the fixture that's there or else scrolls, and never both" {
+  set_time_limit(120s)
+  (width, height) = each((844, 390), (390, 800))
+  tab = open_phone(width, height)
+  var misses = List<Part>()
+  for part in Part.all {
+    start_afresh(tab)
+    has_scrolled = swipe(tab, Point(part.x, part.y), Point(part.x, part.y - 65.0)) != 0.0
+    due: List<Kind> = if part.fixture is some(kind) { [kind] } else { [] }
+    if kinds_moved(tab) != due or has_scrolled != due.is_empty() { misses.push(part) }
+  }
+
+  expect misses == []
+}
+
+test "the page stays still when a fixture is dropped at the edge of the screen" {
+  set_time_limit(120s)
+  tab = open_phone(844, 390)
+  for part in Part.all.filter(it => it.fixture is not none) {
+    start_afresh(tab)
+    expect swipe(tab, Point(part.x, part.y), Point(part.x, 470)) == 0.0
+    expect kinds_moved(tab).first() == part.fixture
+  }
 }
