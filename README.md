@@ -88,6 +88,7 @@ night with a dozen eggs of twelve colors.
 - **Play** runs the day, and **To night** skips to the lineup on the roost.
 - Drag dishes, dust baths, perches and screens about, and take more from the shed under the yard.
   Hens clash over two things that a red line joins. Distance or a screen cuts the line.
+- On a touch screen, a swipe that starts on one of those drags it, and any other scrolls the page.
 - A newcomer waits in the pen. Put a dish or a bath by the fence so that the others settle things
   with her through the wire, and then **open the gate**.
 - Losing squabbles leaves a hen sore, and off her lay. **Put her in the pen** from her page to let
@@ -222,8 +223,8 @@ which are outdoors, and which lines of sight a screen blocks.
   enough on a phone.
 - Not kept yet: a cry in the yard, such as "Mine!", can cover a name or another cry. See REVIEWS.md.
 
-Clicks and taps, dragging, the keys, writing a save that reads back, the advice and the game's
-balance are only tested.
+Clicks and taps, dragging and swiping, the keys, writing a save that reads back, the advice and the
+game's balance are only tested.
 
 ## What the brief left open
 

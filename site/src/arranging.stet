@@ -53,7 +53,9 @@ pub fn drop(event: PointerEvent) {
   held = @grip else return
   if held.pointer != event.id { return }
   @grip = none
-  Window.focus("fixture-{held.fixture}")
+
+  // The focus would scroll to a fixture at the edge of the screen, and a finger's drag mustn't.
+  if not (event.touch and held.has_moved) { Window.focus("fixture-{held.fixture}") }
   play.save()
 }
 

@@ -98,6 +98,7 @@ table Part | x: F64 | y: F64 | fixture: Kind? {
 fn start_afresh(tab: BrowserTab) {
   tab.store(:local, "game", json.encode(furnished_yard()))
   tab.press_in("Help", "escape")
+  tab.scroll_by(css("#yard"), 0, -1000)
 }
 
 fn kinds_moved(tab: BrowserTab) -> List<Kind> {

@@ -1,4 +1,4 @@
-#yard { display: block; width: 100%; user-select: none; touch-action: pinch-zoom; }
+#yard { display: block; width: 100%; user-select: none; touch-action: manipulation; }
 .dragging { cursor: grabbing; }
 .paused { --motion: paused; }
 

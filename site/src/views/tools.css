@@ -9,7 +9,8 @@
 .rivalry { stroke: var(--trouble); stroke-width: 3.5; stroke-dasharray: 9 8; stroke-linecap: round; }
 .rivalry-label { font-size: 15px; font-weight: 700; text-anchor: middle; dominant-baseline: middle; fill: var(--trouble); stroke: var(--sheet); stroke-width: 6; stroke-linejoin: round; paint-order: stroke; }
 
-.grabbable { cursor: grab; }
+/* A finger drags these, and scrolls anywhere else. Chromium ignores touch-action if they're inline. */
+.grabbable { display: block; cursor: grab; touch-action: pinch-zoom; }
 .handle, .margin { fill: #fff; stroke: #fff; stroke-width: 26; stroke-linejoin: round; opacity: 0; }
 .handle { outline: none; pointer-events: none; }
 .handle.pointed-at { opacity: 0.16; }
