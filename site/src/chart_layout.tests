@@ -1,4 +1,4 @@
-import ./rules/samples { large_flock, results_of }
+import ./rules/samples { large_flock, results_of, tangled_flock }
 import ./rules/society { Society }
 
 test "every result has an arrow, which points down unless it's in a ring" (
@@ -79,4 +79,10 @@ test "every shape of chart has room for every arrow that it could have" {
 
 test "the first flock's chart, which has room to spare, isn't widened" {
   expect lay_out(Ranking(Society.settled(Hen.all[..6]).results)).width == least_width
+}
+
+// Were this order to change, a saved game would open with another chart.
+test "round a ring, each hen goes ahead of the first that she has beaten" {
+  expect lay_out(Ranking(tangled_flock())).nodes[..8].map(node => node.hen)
+    == [:damson, :duchess, :hazel, :cocoa, :pearl, :ruby, :marigold, :pepper]
 }

@@ -46,6 +46,17 @@ pub fn two_ring_flock() -> Ledger {
   )
 }
 
+// The first eight are one ring, in which Damson has fewer wins than Duchess, whom she has beaten.
+pub fn tangled_flock() -> Ledger {
+  ladder(
+    [
+      :duchess, :hazel, :cocoa, :damson, :marigold, :pepper, :pearl, :ruby, :juniper, :button,
+      :clover, :olive,
+    ],
+    upsets: [(:damson, :duchess), (:pepper, :damson), (:ruby, :marigold)],
+  )
+}
+
 // The results of a flock of twelve, which a generated list of pairs is too short to reach. Results
 // drawn freely would nearly always tie all the hens into one ring, so they're free only within a
 // class, and a better class beats a worse one.

@@ -5,7 +5,7 @@ import ../driving {
 import ../rules/encounters { Encounter, Ledger }
 import ../rules/game { Game, nightfall }
 import ../rules/hens { Hen }
-import ../rules/samples { fewest_wins, large_flock, results_of, unsettled_society }
+import ../rules/samples { fewest_wins, large_flock, results_of, tangled_flock, unsettled_society }
 import ../rules/saves { Save, game_with }
 import ../rules/society { Society }
 
@@ -68,6 +68,15 @@ test "twelve hens all roost, with an arrow for each win that circles back" {
   }
 }
 
+test "three upsets make three arrows, and the warm end goes to the winners" {
+  tab = open_game(night_of_twelve(tangled_flock(), []))
+  names = tab.texts(css("#night .name"))
+  expect tab.count(css(".upset")) == 3
+  expect names[..3] == ["Duchess", "Hazel", "Cocoa"]
+  expect names[8..] == ["Juniper", "Button", "Clover", "Olive"]
+  expect tab.count(css("#chart .ring")) == 1 and tab.count(css(".crown")) == 0
+}
+
 test "a large flock's basket and nests have one egg from each hen who laid today, and no other" {
   layers = Hen.all.reversed().filter(hen => hen is not :marigold | :hazel)
   tab = open_game(night_of_twelve(Ledger(), layers))
@@ -95,6 +104,16 @@ test "a newcomer who has only ever lost is at the cold end, and at the foot of t
     == ["Duchess", "Ruby", "Marigold", "Pepper", "Juniper", "Button", "Olive"]
   expect numbers_in(tab, css(".node", text: "Olive"), "transform")[1]
     == numbers_in(tab, css(".node", text: "Button"), "transform")[1]
+}
+
+test "of three in a circle, the one with a fourth win has the warmest place" {
+  var save = night_of_seven()
+  save.set_results(
+    Game(1).society.results.encounters + [Encounter { winner: :marigold, loser: :olive }]
+  )
+  tab = open_game(save.game())
+  expect tab.texts(css("#night .name"))[..4] == ["Duchess", "Marigold", "Pepper", "Ruby"]
+  expect tab.attribute(css(".upset"), "aria-label") == "Ruby beats Marigold"
 }
 
 test "a hen gives up her place to a stranger whom she fears from watching" {
