@@ -8,6 +8,9 @@ import ./society { Society }
 pub fn tonight(society: Society, flock: [Hen]) -> List<Hen> {
   claim is_permutation(result, flock)
 
+  // No other order has fewer arrows.
+  claim has_fewest_arrows(result, flock, precedence(society, flock))
+
   // No hen sleeps directly behind one that she has beaten, or one who would give way to her.
   claim every at in 1..result.size { not society.results.has_beaten(result[at], result[at - 1]) }
   claim every at in 1..result.size {
@@ -19,6 +22,20 @@ pub fn tonight(society: Society, flock: [Hen]) -> List<Hen> {
   claim Ranking.top_hen never called
 
   lineup(Ranking(precedence(society, flock)), flock)
+}
+
+// There's an arrow to each hen from every hen behind her who goes before her.
+spec fn arrows_on(roost: [Hen], order: Ledger) -> Int {
+  claim result >= 0
+
+  first = roost.first() else return 0
+  roost[1..].count(hen => order.has_beaten(hen, first)) + arrows_on(roost[1..], order)
+}
+
+spec fn has_fewest_arrows(roost: [Hen], hens: [Hen], order: Ledger) -> Bool {
+  is_permutation(roost, hens) and every other: List<Hen> {
+    if is_permutation(other, hens) { arrows_on(roost, order) <= arrows_on(other, order) }
+  }
 }
 
 // A result stands until there's a rematch. Between strangers, it's who would give way if they met.
@@ -36,6 +53,7 @@ spec fn has_her_precedence(order: Ledger, hen: Hen, others: [Hen], society: Soci
 // Who goes before whom in the coop, as results that can be ranked. They're no part of the record.
 pub fn precedence(society: Society, flock: [Hen]) -> Ledger {
   claim every hen in flock { has_her_precedence(result, hen, flock, society) }
+  claim every it in result.encounters { goes_before(it.winner, it.loser, society) }
 
   var order = Ledger()
   for done, winner in flock {
@@ -79,10 +97,18 @@ fn place_for(hen: Hen, roost: [Hen], results: Ledger) -> Size {
 // A roost is a line, so it has to cut each circle somewhere. These are the places of each winner
 // who sleeps further from the warm end than a hen she beat, and of that hen.
 pub fn out_of_order(roost: [Hen], results: Ledger) -> List<(Int, Int)> {
+  claim result.size == arrows_on(roost, results)
+
   var pairs = List<(Int, Int)>()
-  for place, hen in roost {
-    for warmer in 0..place {
-      if results.has_beaten(hen, roost[warmer]) { pairs.push((place, warmer)) }
+  for warmer, loser in roost {
+    invariant pairs.size + arrows_on(roost[warmer..], results) == arrows_on(roost, results)
+
+    spec earlier = pairs.size
+    for place in warmer + 1..roost.size {
+      invariant pairs.size
+        == earlier + roost[warmer + 1..place].count(hen => results.has_beaten(hen, loser))
+
+      if results.has_beaten(roost[place], loser) { pairs.push((place, warmer)) }
     }
   }
 
