@@ -70,6 +70,13 @@ names overlap.
 - **No two hens wear it at once,** and every part of the page agrees about it.
 - **It changes nothing in play:** no memory, result, egg, patch or place on the roost.
 
+### The roost
+
+- **It has as few arrows as any order could.** An arrow goes from a hen to each one ahead of her
+  whom she has beaten, or who would give way to her.
+- **Where orders tie, a circle's warmest place goes to the hen who has beaten most hens on the
+  roost,** of those who could have it. The hens wake in the roost's order.
+
 ## A question for the owner
 
 **Who wears the crown when a circle is at the top of the chart?** For now, nobody does. The hens of
@@ -198,11 +205,11 @@ which are outdoors, and which lines of sight a screen blocks.
 **The roost follows the politics.**
 
 - Proved: each hen who sleeps in the coop gets one place, and none sleeps directly behind a hen that
-  she has beaten, or who would give way to her. That's only about neighbors: in a circle, a hen can
-  sleep ahead of several who have beaten her.
+  she has beaten, or who would give way to her.
+- Proved: no other order of those hens has fewer arrows.
 - Only tested: that every hen outside the pen sleeps in the coop, and no other, that nothing but a
-  circle puts a hen anywhere behind one she beat, that the hens wake in the same order, and the
-  drawing.
+  circle puts a hen anywhere behind one she beat, which order wins a tie, that the hens wake in the
+  same order, and the drawing. Ties are compared with a model that tries every order of up to seven.
 
 **A save is checked as it's loaded.**
 
@@ -247,6 +254,10 @@ game's balance are only tested.
   pages and on the gate's button never do.
 - The roost, and so the order of waking, goes by each pair's result, or if they haven't met, by who
   would give way. Nobody learns anything there.
+- Among orders with the fewest arrows, the roost fills from the warm end. A hen who leads to more
+  others goes first, and of level hens the one who came to the yard first, with all of her circle.
+  Each place in a circle goes to the most wins on the roost, of the hens who could have it, and then
+  to the one who came to the yard last. A hen who would only give way to her isn't a win.
 - If two hens each expect to lose, they settle nothing, and will even share a dish.
 - A hen goes to lay once she's fed, bathed, unruffled and at odds with no hen in the run, unless
   she's sore. A quarrel that starts after that doesn't take her egg back.

@@ -1,9 +1,9 @@
 // Works out where each hen and arrow goes on the ranking chart. The chart is centered on x = 0.
 import math { tau }
+import ./rules/encounters { Ledger }
 import ./rules/geometry { Point }
 import ./rules/hens { Hen }
 import ./rules/ranking { Group, Ranking }
-import ./rules/roost
 
 pub const node_radius = 19.0
 
@@ -43,10 +43,8 @@ pub fn lay_out(ranking: Ranking) -> Chart {
   }
 
   var chart = Chart {}
-
-  // Roosting order goes from winner to loser, so a ring's arrows run clockwise.
   for tier in ranking.tiers() {
-    for row in rows_of(tier.map(group => roost.lineup(ranking, group))) { chart.add_row(row) }
+    for row in rows_of(tier.map(group => clockwise(group, ranking.results))) { chart.add_row(row) }
   }
 
   var arrows = List<Arrow>()
@@ -58,6 +56,22 @@ pub fn lay_out(ranking: Ranking) -> Chart {
   }
 
   Chart { ..chart, arrows }
+}
+
+// Each hen goes in ahead of the first that she has beaten, so a ring's arrows run clockwise.
+fn clockwise(group: Group, results: Ledger) -> Group {
+  claim is_permutation(result, group)
+  claim every at in 1..result.size { not results.has_beaten(result[at], result[at - 1]) }
+
+  var ring = List<Hen>()
+  for count, hen in group {
+    invariant is_permutation(ring, group[..count])
+    invariant every at in 1..ring.size { not results.has_beaten(ring[at], ring[at - 1]) }
+
+    ring.insert(ring.find_where(other => results.has_beaten(hen, other)) else ring.size, hen)
+  }
+
+  ring
 }
 
 fn Chart.node_of(self, hen: Hen) -> Node {

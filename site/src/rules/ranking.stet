@@ -172,7 +172,7 @@ pub fn Ranking.plainest_circles(self, most: Size) -> List<Chain> {
   by_size.filter(circle => chosen.has(circle))
 }
 
-fn Ranking.share_a_ring(self, one: Hen, other: Hen) -> Bool {
+pub fn Ranking.share_a_ring(self, one: Hen, other: Hen) -> Bool {
   @leads_to(one, other) and @leads_to(other, one)
 }
 

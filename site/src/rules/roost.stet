@@ -21,7 +21,14 @@ pub fn tonight(society: Society, flock: [Hen]) -> List<Hen> {
   // The crown wins her no place.
   claim Ranking.top_hen never called
 
-  lineup(Ranking(precedence(society, flock)), flock)
+  order = precedence(society, flock)
+  var known = Map<List<Hen>, Lineup>()
+  roost = best_lineup(by_merit(flock, Ranking(order), society.results), order, edit known).hens
+  prove every at in 1..roost.size { not order.has_beaten(roost[at], roost[at - 1]) } by {
+    if order.has_beaten(roost[at], roost[at - 1]) { changing_places(roost, at, order) }
+  }
+
+  roost
 }
 
 // There's an arrow to each hen from every hen behind her who goes before her.
@@ -72,26 +79,85 @@ pub fn precedence(society: Society, flock: [Hen]) -> Ledger {
   order
 }
 
-// The lineup, from the warm end. The hens fly up from the top of the ranking down.
-pub fn lineup(ranking: Ranking, flock: [Hen]) -> List<Hen> {
+// The hens in the order that settles a tie. The ranking's higher levels come first, and on each
+// level, whoever came to the yard first, with all of her circle. In a circle it goes by wins on the
+// roost, and then to the hen who came last.
+fn by_merit(flock: [Hen], ranking: Ranking, results: Ledger) -> List<Hen> {
   claim is_permutation(result, flock)
-  claim every at in 1..result.size { not ranking.results.has_beaten(result[at], result[at - 1]) }
 
-  var roost = List<Hen>()
-  arrivals = flock.sorted_by(hen => ranking.level(hen))
-  for count, hen in arrivals {
-    invariant is_permutation(roost, arrivals[..count])
-    invariant every at in 1..roost.size { not ranking.results.has_beaten(roost[at], roost[at - 1]) }
-
-    roost.insert(place_for(hen, roost, ranking.results), hen)
-  }
-
-  roost
+  flock.sorted_by(hen => {
+    senior = Hen.all.find_where(other => ranking.share_a_ring(hen, other))
+      else panic("a hen is in her own ring")
+    wins = flock.count(other => results.has_beaten(hen, other))
+    (ranking.level(hen), senior, -wins, -Int(hen))
+  })
 }
 
-// She pushes in ahead of the first hen that she has beaten.
-fn place_for(hen: Hen, roost: [Hen], results: Ledger) -> Size {
-  roost.find_where(other => results.has_beaten(hen, other)) else roost.size
+data Lineup { hens: List<Hen>, arrows: Int }
+
+spec fn Lineup.is_best_for(self, hens: [Hen], order: Ledger) -> Bool {
+  @arrows == arrows_on(@hens, order) and has_fewest_arrows(@hens, hens, order)
+}
+
+// Tries each hen at the warm end, with the best lineup of the rest behind her. A tie goes to the
+// earlier in `hens`. With `known`, twelve hens make at most 4,096 such searches.
+fn best_lineup(hens: [Hen], order: Ledger, edit known: Map<List<Hen>, Lineup>) -> Lineup {
+  proved require every group, lineup in known { lineup.is_best_for(group, order) }
+  claim every group, lineup in known { lineup.is_best_for(group, order) }
+  claim result.is_best_for(hens, order)
+
+  if known.get(hens) is some(lineup) { return lineup }
+  var best: Lineup? = none
+  for at, first in hens {
+    invariant every group, lineup in known { lineup.is_best_for(group, order) }
+    invariant match best {
+      none => at == 0
+      some(it) => it.arrows == arrows_on(it.hens, order)
+        and is_permutation(it.hens, hens)
+        and every other: List<Hen> {
+          if is_permutation(other, hens) and hens[..at].has(other[0]) {
+            it.arrows <= arrows_on(other, order)
+          }
+        }
+    }
+
+    others = hens[..at] + hens[at + 1..]
+    hers = others.count(hen => order.has_beaten(hen, first))
+    prove every other: List<Hen> {
+      if is_permutation(other, hens) and other[0] == first {
+        is_permutation(other[1..], others)
+          and arrows_on(other, order) == hers + arrows_on(other[1..], order)
+      }
+    }
+
+    if best is some(it) and it.arrows <= hers { continue }
+    rest = best_lineup(others, order, edit known)
+    if best is some(it) and it.arrows <= hers + rest.arrows { continue }
+    best = Lineup { hens: [first] + rest.hens, arrows: hers + rest.arrows }
+  }
+
+  lineup = best else Lineup { hens: [], arrows: 0 }
+  known[hens] = lineup
+  lineup
+}
+
+// If a hen slept directly behind one that she goes before, changing places would save an arrow.
+proof fn changing_places(roost: [Hen], at: Int, order: Ledger) {
+  require 1 <= at < roost.size and order.has_beaten(roost[at], roost[at - 1])
+
+  spec changed = roost[..at - 1] + [roost[at], roost[at - 1]] + roost[at + 1..]
+  claim is_permutation(changed, roost) and arrows_on(changed, order) < arrows_on(roost, order)
+
+  if at > 1 {
+    changing_places(roost[1..], at - 1, order)
+  } else {
+    prove not order.has_beaten(roost[0], roost[1])
+    prove changed[1..] == [roost[0]] + roost[2..] and roost[1..] == [roost[1]] + roost[2..]
+    prove arrows_on(changed[1..], order)
+      == roost[2..].count(hen => order.has_beaten(hen, roost[0])) + arrows_on(roost[2..], order)
+    prove arrows_on(roost[1..], order)
+      == roost[2..].count(hen => order.has_beaten(hen, roost[1])) + arrows_on(roost[2..], order)
+  }
 }
 
 // A roost is a line, so it has to cut each circle somewhere. These are the places of each winner

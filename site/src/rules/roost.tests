@@ -5,14 +5,14 @@ import ./samples { fewest_wins, large_flock, results_of, unsettled_society }
 
 test "a ladder roosts from the top down" {
   results = results_of([(:ruby, :duchess), (:button, :ruby)])
-  roost = lineup(Ranking(results), [:duchess, :ruby, :button])
+  roost = tonight(society_with(results), [:duchess, :ruby, :button])
   expect roost == [:button, :ruby, :duchess]
   expect out_of_order(roost, results).is_empty()
 }
 
 test "a circle leaves one winner behind a hen she beat" {
   results = results_of([(:ruby, :marigold), (:pepper, :ruby), (:marigold, :pepper)])
-  roost = lineup(Ranking(results), [:marigold, :pepper, :ruby])
+  roost = tonight(society_with(results), [:marigold, :pepper, :ruby])
   expect roost == [:ruby, :marigold, :pepper]
   expect out_of_order(roost, results) == [(2, 0)]
 }
@@ -23,7 +23,7 @@ test "only a circle puts a winner behind her loser" (pairs: List<(Hen, Hen)>, se
 }
 
 fn expect_upsets_only_in_circles(ranking: Ranking) {
-  roost = lineup(ranking, Hen.all)
+  roost = tonight(society_with(ranking.results), Hen.all)
   for (winner, loser) in out_of_order(roost, ranking.results) {
     expect ranking.level(roost[winner]) == ranking.level(roost[loser])
   }
@@ -34,8 +34,8 @@ test "every hen with a win sleeps ahead of every hen without one" (
   seed: u16,
 ) {
   for results in [results_of(pairs), large_flock(seed)] {
-    is_winless =
-      lineup(Ranking(results), Hen.all).map(hen => results.encounters.all(it => it.winner != hen))
+    is_winless = tonight(society_with(results), Hen.all)
+      .map(hen => results.encounters.all(it => it.winner != hen))
     expect is_winless == is_winless.sorted()
   }
 }

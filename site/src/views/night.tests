@@ -145,19 +145,21 @@ test "the hens wake in the order that they were seen to roost" {
 }
 
 test "when a circle puts a hen ahead of a stranger she fears, the arrow isn't called a win" {
+  // Three chains lead from Ruby to Pepper, so it takes fewer arrows to cut the two that lead back.
   var save = night_of_seven()
   save.set_results(
     results_of([
       (:duchess, :marigold), (:marigold, :pepper), (:ruby, :duchess), (:pepper, :button),
-      (:button, :ruby),
+      (:button, :ruby), (:ruby, :juniper), (:juniper, :pepper), (:ruby, :olive), (:olive, :pepper),
     ]).encounters
   )
   seen = Encounter { winner: :pepper, loser: :button, witnesses: [:ruby] }
   save.society.memories[Int(Hen.ruby)].known.encounters.push(seen)
   tab = open_game(save.game())
-  expect tab.texts(css("#night .name"))[..5] == ["Button", "Ruby", "Duchess", "Marigold", "Pepper"]
+  expect tab.texts(css("#night .name"))
+    == ["Ruby", "Olive", "Juniper", "Duchess", "Marigold", "Pepper", "Button"]
   expect tab.count(css(".upset")) == 2
-  for label in ["Pepper beats Button", "Ruby yields to Pepper"] {
+  for label in ["Button beats Ruby", "Ruby yields to Pepper"] {
     expect tab.count(css(".upset[aria-label='{label}']")) == 1
   }
 }
