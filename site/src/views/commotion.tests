@@ -1,8 +1,10 @@
 import random
-import test_tabs { BrowserTab, css, wait }
+import test_tabs { BrowserTab, css, open_tab, wait }
 import ../driving { expect_apart, is_inside, open_game }
 import ../rules/bird { Errand }
+import ../rules/game { Game }
 import ../rules/saves { game_with }
+import ../rules/scenes { pass_time }
 import ../rules/yard
 
 with test_tabs
@@ -83,4 +85,24 @@ fn expect_legible_names(tab: BrowserTab, count: Int) {
   (names, frame) = (tab.bounding_boxes(css("#yard .name")), tab.bounding_box(css("#yard")))
   expect names.size == count and names.all(name => is_inside(name, frame))
   expect_apart(names)
+}
+
+test "on a first screen with two cries by a dish, all six names and a Mine! can be read" {
+  var game = Game(173386)
+  pass_time(edit game, 120)
+  tab = open_game(game)
+  tab.resize(each(1280, 390), 800)
+  expect_legible_names(tab, 6)
+  expect tab.texts(css("#yard .cry")).has("Mine!")
+  expect_apart(tab.bounding_boxes(css("#yard text")))
+}
+
+test "a dish and a bath from the shed make seven red lines, whose labels are apart" {
+  tab = open_tab("/")
+  tab.resize(each(1280, 390), 800)
+  for label in ["To night", "Next morning", "Add dish", "Add dust bath"] { tab.click(label) }
+  labels = tab.bounding_boxes(css(".rivalry-label", text: "too close"))
+  expect tab.count(css(".rivalry")) == 7 and tab.texts(css("#yard .name")) == ["Olive"]
+  expect labels.size >= 3 and labels.all(label => label.height.round() >= 10.0)
+  expect_apart(tab.bounding_boxes(css("#yard text")))
 }
