@@ -1,11 +1,14 @@
+import json
 import random
 import test_tabs { BrowserTab, css, open_tab, wait }
 import ../driving { expect_apart, is_inside, open_game }
 import ../rules/bird { Errand }
+import ../rules/encounters { Encounter, Manner }
+import ../rules/diary { Entry }
 import ../rules/game { Game }
-import ../rules/saves { game_with }
+import ../rules/saves { Save, game_with }
 import ../rules/scenes { pass_time }
-import ../rules/yard
+import ../rules/yard { Yard }
 
 with test_tabs
 
@@ -105,4 +108,62 @@ test "a dish and a bath from the shed make seven red lines, whose labels are apa
   expect tab.count(css(".rivalry")) == 7 and tab.texts(css("#yard .name")) == ["Olive"]
   expect labels.size >= 3 and labels.all(label => label.height.round() >= 10.0)
   expect_apart(tab.bounding_boxes(css("#yard text")))
+}
+
+// Twelve hens, all the dishes and baths that the shed can hold, and a dozen meetings of every kind,
+// within `spread` of a spot. Damson is in the pen.
+fn uproar_at(spot: Point, spread: Int) -> Game {
+  var rng = random.new(spread)
+  var save = Save { ..Save(game_with(crowd_at(spot, spread))), yard: Yard() }
+  save.birds[11] = Bird { ..standing(:damson, yard.pen.nearest_to(spot)), is_guest: true }
+  for count, winner in Hen.all {
+    loser = Hen.all[(count + rng.between(1, 11)) % 12]
+    encounter = Encounter { winner, loser, manner: Manner.all[count % 3] }
+    at = save.birds[count].at.halfway_to(save.birds[Int(loser)].at)
+    save.diary.push(Entry {
+      minute: 0,
+      happening: :met(Meeting { encounter, cause: :jealousy, at }),
+    })
+  }
+
+  for count, bird in crowd_at(spot, spread + 1)[..7] {
+    _ = save.yard.place(if count < 4 { :dish } else { :bath }, bird.at)
+  }
+
+  save.game()
+}
+
+// This measures whatever text the yard has, so it covers any kind of word that's added later.
+fn expect_legible_yard(tab: BrowserTab) {
+  (words, frame) = (tab.bounding_boxes(css("#yard text")), tab.bounding_box(css("#yard")))
+  expect_apart(words)
+  expect words.all(word => is_inside(word, frame))
+  expect tab.count(css("#yard .name")) == tab.count(css(".yard-hen"))
+}
+
+test "in any uproar no two words touch, each hen keeps her name, and each red line is drawn" {
+  set_time_limit(120s)
+  tab = open_game(Game(1))
+  spot = each(Point(400, 400), Point(50, 235), Point(50, 605), Point(780, 235), Point(780, 605))
+  for spread in [0, 40, 120, 300] {
+    game = uproar_at(spot, spread)
+    tab.store(:local, "game", json.encode(game))
+    expect tab.count(css(".yard-hen")) == 12
+    expect tab.count(css(".rivalry")) == game.yard.rivalries().size
+    for width in [1280, 705, 704, 390] {
+      tab.resize(width, 800)
+      expect_legible_yard(tab)
+    }
+  }
+}
+
+test "no two words touch while an uproar plays on" {
+  set_time_limit(120s)
+  tab = open_game(uproar_at(Point(400, 400), 150))
+  tab.resize(each(1280, 390), 800)
+  tab.click("Let them out")
+  for _ in 0..20 {
+    wait(200ms)
+    expect_legible_yard(tab)
+  }
 }
