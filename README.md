@@ -77,6 +77,13 @@ names overlap.
 - **Where orders tie, a circle's warmest place goes to the hen who has beaten most hens on the
   roost,** of those who could have it. The hens wake in the roost's order.
 
+### Words in the yard
+
+- **No name, cry or "too close" touches another,** on a desktop or a phone. Every hen who's outdoors
+  keeps her name, and every red line is drawn.
+- A cry or a label may move a little, and is left out only where there's no room for it nearby. The
+  "Put away" button may cover words while it shows.
+
 ## A question for the owner
 
 **Who wears the crown when a circle is at the top of the chart?** For now, nobody does. The hens of
@@ -223,12 +230,13 @@ which are outdoors, and which lines of sight a screen blocks.
 
 **Words don't overprint.**
 
-- Checked as each name in the yard is laid out: the space that's kept for it overlaps no other's.
-- Only tested: that there's always such a space near its hen, that the drawn name fits in it on a
-  desktop and a phone, and that no arrow on the roost crosses a "Hmph!".
+- Checked as each name, cry and label in the yard is laid out: the space that's kept for it overlaps
+  no other's, and no name is left out.
+- Only tested: that there's always such a space near each hen, that a cry or a label is left out only
+  for want of room, that each drawn word fits in its space on a desktop and a phone, and that no
+  arrow on the roost crosses a "Hmph!".
 - Only tested: that the names on the roost are apart, and that they and "too close" are large
   enough on a phone.
-- Not kept yet: a cry in the yard, such as "Mine!", can cover a name or another cry. See REVIEWS.md.
 
 Clicks and taps, dragging and swiping, the keys, writing a save that reads back, the advice and the
 game's balance are only tested.
@@ -248,6 +256,9 @@ game's balance are only tested.
   by the order in which their hens came to the yard.
 - A name in the yard is under its hen's feet, or at the nearest free spot if another is in the way.
   It's painted over any hen or crown that's there.
+- Names have first pick of the room, then cries from the oldest, then labels. A cry or a label moves
+  by two of its own lines at most. All keep off the hutch's sign. A label lies on the ground with its
+  red line, so a hen or a fixture can stand in front of it.
 - The night's picture doesn't show a newcomer, so it has no crown while she's the top hen.
 - The crown isn't saved, but worked out from the record.
 - The top hen's picture on her own page has the crown. The small ones in the diary, on other hens'
@@ -276,7 +287,7 @@ game's balance are only tested.
 ## The code
 
 In site/src, rules/ has the whole simulation and its claims, with no vars or views. play.stet,
-arranging.stet and reading.stet hold the page's state. chart_layout.stet and name_layout.stet work
+arranging.stet and reading.stet hold the page's state. chart_layout.stet and word_layout.stet work
 out where things go, art/ has the drawings, and views/ has the parts of the page. Only Game's own
 methods can change its hens, memories and eggs, so a test sets a scene by editing a save, with the
 helpers in rules/saves.tests and rules/scenes.tests.

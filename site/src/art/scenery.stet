@@ -1,8 +1,12 @@
 // The parts of the yard's picture that never move.
+import ../rules/geometry { Point }
 import ../rules/yard { coop_door, hutch_door }
 
 pub const width = 1000.0
 pub const height = 640.0
+
+// The middle of the baseline of the word on the hutch.
+pub const sign_at = hutch_door - Point(0, 71)
 
 pub view Ground() {
   <defs>
@@ -80,7 +84,7 @@ view Hutch() {
     <path fill="#6a5548" d="M -66 -58 L 0 -104 L 66 -58 v -12 L 0 -118 L -66 -70 z"/>
     <path class="opening" d="M -23 0 V -40 a 23 23 0 0 1 46 0 V 0"/>
     <rect x="-29" y="-84" width="58" height="17" rx="3" fill="#f6ecd6"/>
-    <text class="sign" y="-71">"Guests"</text>
+    <text class="sign" y={sign_at.y - hutch_door.y}>"Guests"</text>
   </g>
 }
 

@@ -5,6 +5,7 @@ import ../play
 import ../reading
 import ../rules/bird { Bird }
 import ../rules/geometry { Point }
+import ../rules/hens { Hen }
 import ../rules/yard { Fixture }
 import ./tools { Grabbable }
 
@@ -72,6 +73,11 @@ pub fn feet_of(bird: Bird) -> Point {
 
   nearness = max(0.0, 1.0 - bird.at.distance_to(bird.errand.to) / 60.0)
   bird.at + offset * nearness
+}
+
+pub fn head_of(hen: Hen) -> Point? {
+  bird = try play.current.bird(hen)
+  feet_of(bird) + Point(if bird.faces_left { -22 } else { 22 }, -55)
 }
 
 fn pose_of(bird: Bird) -> Pose {

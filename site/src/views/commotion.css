@@ -1,9 +1,5 @@
-.follower, .names, .clash { pointer-events: none; }
+.follower, .clash { pointer-events: none; }
 .follower { transition: transform 70ms linear; }
-text { font-weight: 700; text-anchor: middle; fill: var(--ink); stroke-linejoin: round; paint-order: stroke; }
-.name { stroke: #f4f0ccbb; stroke-width: 3.5; }
-.cry { font: italic 700 19px var(--font-heading); stroke: var(--sheet); stroke-width: 6; }
-.squawk { font-size: 27px; fill: var(--trouble); }
 .bubble { fill: var(--sheet); stroke: #3b2a20aa; stroke-width: 1.2; }
 .gaze { stroke: #fffbf1; stroke-width: 2.5; stroke-dasharray: 0 8; stroke-linecap: round; }
 .dust { fill: #f1e6cbcc; transform-box: fill-box; transform-origin: center; }
@@ -17,7 +13,3 @@ text { font-weight: 700; text-anchor: middle; fill: var(--ink); stroke-linejoin:
 
 @keyframes billow { to { scale: 1.35; } }
 @keyframes scatter { from { translate: 0 0; } to { translate: 0 -70px; opacity: 0.2; } }
-
-@media (max-width: 44rem) {
-  .cry { font-size: 32px; }
-}

@@ -1,61 +1,40 @@
 // What's drawn over the hens to show what they want, who has clashed, and who saw it.
 import ../art/fixtures { Miniature }
 import ../art/hen { Egg }
-import ../name_layout
 import ../play
 import ../rules/bird { Bird }
 import ../rules/diary { Meeting }
+import ../rules/game { Game }
 import ../rules/geometry { Point }
 import ../rules/hens { Hen }
-import ./actors { feet_of, translation }
+import ./actors { feet_of, head_of, translation }
 
 const minutes_shown = 30
+
+// A meeting stays in the picture for a while, and then fades. `entry` is its place in the diary.
+pub data Recent { key entry: Int, meeting: Meeting, opacity: F64 }
+
+pub live clashes = recent_meetings(play.current)
+
+fn recent_meetings(game: Game) -> List<Recent> {
+  var recent = List<Recent>()
+  for index, entry in game.diary {
+    age = F64(game.minute - entry.minute) / F64(minutes_shown)
+    if age < 1.0 and entry.happening is :met(meeting) {
+      recent.push(Recent { entry: index, meeting, opacity: min(1.0, 3.0 - 3.0 * age) })
+    }
+  }
+
+  recent
+}
 
 pub view Commotion() {
   for bird in actors.outdoors {
     <g class="follower" transform={translation(feet_of(bird))}><Wish bird={bird}/></g>
   }
-  <Names/>
-  for index, entry in play.current.diary key index {
-    age = F64(play.current.minute - entry.minute) / F64(minutes_shown)
-    if age < 1.0 and entry.happening is :met(meeting) {
-      <g class="clash" opacity={min(1.0, 3.0 - 3.0 * age)}><Clash meeting={meeting}/></g>
-    }
+  for it in @clashes {
+    <g class="clash" opacity={it.opacity}><Clash meeting={it.meeting}/></g>
   }
-}
-
-// The yard is drawn small on a phone, so its names are larger.
-fn size_for_names() -> F64 {
-  if Window.matches_media("(max-width: 44rem)") { 21.0 } else { 13.0 }
-}
-
-// Names don't glide as the hens do, since two might then cross on the way.
-view Names() {
-  var font_size = size_for_names()
-
-  // Hens who are standing still have first pick, so that a passer-by doesn't jog their names.
-  live hens = actors.outdoors.sorted_by(it => not it.has_arrived()).map(it => (it.hen, feet_of(it)))
-  live names = name_layout.lay_out(@hens, @font_size)
-
-  task follow_window {
-    loop {
-      await Window.wait_for(["resize"])
-      @font_size = size_for_names()
-    }
-  }
-
-  <g class="names" font-size={@font_size}>
-    for name in @names {
-      <text
-        class="name"
-        transform={translation(name.at)}
-        textLength={name.length}
-        lengthAdjust="spacingAndGlyphs"
-      >
-        {name.hen.label}
-      </text>
-    }
-  </g>
 }
 
 // A thought bubble with the thing that she's waiting for, or the egg that she's off to lay.
@@ -77,11 +56,6 @@ view Bubble(children: view()) {
   </g>
 }
 
-fn head_of(hen: Hen) -> Point? {
-  bird = try play.current.bird(hen)
-  feet_of(bird) + Point(if bird.faces_left { -22 } else { 22 }, -55)
-}
-
 view Clash(meeting: Meeting) {
   for witness in meeting.encounter.witnesses key witness.name {
     eye = head_of(witness) else continue
@@ -95,14 +69,8 @@ view Clash(meeting: Meeting) {
       <circle r="3.5"/>
     </g>
   }
-  match meeting.encounter.manner {
-    :squabble => <Flurry at={meeting.at} loser={meeting.encounter.loser}/>
-    :stare_down => <text class="cry stare" x={meeting.at.x} y={meeting.at.y - 80.0}>
-      "stare-down"
-    </text>
-    :gave_way => if head_of(meeting.encounter.winner) is some(head) {
-      <text class="cry" x={head.x} y={head.y - 20.0}>"Mine!"</text>
-    }
+  if meeting.encounter.manner == :squabble {
+    <Flurry at={meeting.at} loser={meeting.encounter.loser}/>
   }
 }
 
@@ -114,6 +82,5 @@ view Flurry(at: Point, loser: Hen) {
         <path class="feather" d="M 0 0 q -8 -10 0 -20 q 8 10 0 20 v 4"/>
       </g>
     }
-    <text class="cry squawk" y="-92">"SQUAWK!"</text>
   </g>
 }

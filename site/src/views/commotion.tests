@@ -1,7 +1,7 @@
 import json
 import random
 import test_tabs { BrowserTab, css, open_tab, wait }
-import ../driving { expect_apart, is_inside, open_game }
+import ../driving { expect_apart, is_inside, numbers_in, open_game }
 import ../rules/bird { Errand }
 import ../rules/encounters { Encounter, Manner }
 import ../rules/diary { Entry }
@@ -166,4 +166,25 @@ test "no two words touch while an uproar plays on" {
     wait(200ms)
     expect_legible_yard(tab)
   }
+}
+
+test "each kind of meeting has its own cry, which fades and goes" {
+  (manner, cry) = each(
+    (Manner.squabble, "SQUAWK!"),
+    (Manner.stare_down, "stare-down"),
+    (Manner.gave_way, "Mine!"),
+  )
+
+  var save = Save(Game(1))
+  (save.birds[0], save.birds[1]) =
+    (standing(:duchess, Point(600, 450)), standing(:marigold, Point(660, 450)))
+  encounter = Encounter { winner: :duchess, loser: :marigold, manner }
+  meeting = Meeting { encounter, cause: :jealousy, at: Point(630, 450) }
+  save.diary.push(Entry { minute: 0, happening: :met(meeting) })
+  tab = open_game(save.game())
+  expect tab.texts(css(".cry")) == [cry] and numbers_in(tab, css(".cry"), "opacity") == [1.0]
+  tab.store(:local, "game", json.encode(Save { ..save, minute: 25 }))
+  expect numbers_in(tab, css(".cry"), "opacity") == [0.5]
+  tab.store(:local, "game", json.encode(Save { ..save, minute: 30 }))
+  expect tab.count(css(".cry")) == 0
 }

@@ -8,6 +8,7 @@ import ../rules/geometry { Point }
 import ../rules/game { nightfall }
 import ./actors { Actors }
 import ./commotion { Commotion }
+import ./lettering
 import ./tools
 
 pub view Daytime() {
@@ -33,11 +34,13 @@ pub view Daytime() {
       if reading.studied is some(bird) and not bird.is_indoors() { <Outlook from={bird.at}/> }
     </g>
     <tools.Rivalries/>
+    <lettering.Labels/>
     <scenery.Fence is_gate_open={play.current.birds.any(bird => bird.errand.purpose == :move_in)}/>
     <tools.Margins/>
     <Actors/>
     <tools.Handles/>
     <Commotion/>
+    <lettering.NamesAndCries/>
     <rect class="gloom" width={scenery.width} height={scenery.height} opacity={@gloom}/>
   </svg>
 }

@@ -7,7 +7,6 @@
 
 .reach { fill: #bb3a2610; stroke: #bb3a2666; stroke-width: 2; stroke-dasharray: 3 8; stroke-linecap: round; pointer-events: none; }
 .rivalry { stroke: var(--trouble); stroke-width: 3.5; stroke-dasharray: 9 8; stroke-linecap: round; }
-.rivalry-label { font-size: 15px; font-weight: 700; text-anchor: middle; dominant-baseline: middle; fill: var(--trouble); stroke: var(--sheet); stroke-width: 6; stroke-linejoin: round; paint-order: stroke; }
 
 /* A finger drags these, and scrolls anywhere else. Chromium ignores touch-action if they're inline. */
 .grabbable { display: block; cursor: grab; touch-action: pinch-zoom; }
@@ -19,7 +18,3 @@
 
 .fixture-buttons { position: absolute; left: clamp(5.5rem, var(--x), 100% - 5.5rem); display: flex; gap: 0.25rem; translate: -50% 0; white-space: nowrap; }
 .fixture-buttons.over { translate: -50% -100%; }
-
-@media (max-width: 44rem) {
-  .rivalry-label { font-size: 26px; }
-}

@@ -4,9 +4,7 @@ import ../arranging
 import ../art/fixtures { Miniature, cloth_between }
 import ../art/scenery
 import ../play
-import ../rules/geometry { Point, Segment }
 import ../rules/yard { Fixture, Kind, jealousy_range }
-import ./actors { translation }
 
 pub view Shed() {
   <div class="shed" role="group" aria-label="The shed">
@@ -33,14 +31,7 @@ pub view Rivalries() {
   }
   for index, line in play.current.yard.rivalries() key index {
     <path class="rivalry" d="M {line.from.x} {line.from.y} L {line.to.x} {line.to.y}"/>
-    <text class="rivalry-label" transform={translation(label_spot(line))}>"too close"</text>
   }
-}
-
-// The middle of the line, or far enough from the left edge that a phone doesn't cut the words off.
-fn label_spot(line: Segment) -> Point {
-  middle = line.from.halfway_to(line.to)
-  Point(max(middle.x, 72.0), middle.y)
 }
 
 // Lets the pointer pick up a fixture. This has no focus, click handler or :hover style, since a
