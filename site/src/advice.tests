@@ -5,7 +5,10 @@ import ./driving {
 import ./rules/bird { Bird }
 import ./rules/diary { Entry }
 import ./rules/eggs { Egg }
-import ./rules/saves { Save }
+import ./rules/game { nightfall }
+import ./rules/geometry { Point }
+import ./rules/saves { Save, game_with }
+import ./rules/scenes { content_at }
 import ./rules/society { Occasion, Society }
 
 test "a newcomer is announced, introduced at the fence and let in to a yard that has too little"
@@ -117,6 +120,48 @@ test "the advice names each hen of several quarrels once, in the order that they
   introduce(edit society, Hen.all[..8], [:cocoa, :duchess, :olive])
   expect for_game(full_basket(8, society)).news
     == "Every hen laid, but Duchess, Marigold, Pepper, Olive and Cocoa are at odds."
+}
+
+// The night of day 3. Every hen has had all that she needs, and has laid unless she's eggless. The
+// rivals haven't met each other, so they're at odds.
+fn night_of_quarrel(size: Int, rivals: [Hen], eggless: [Hen]) -> Save {
+  flock = Hen.all[..size]
+  var save = Save(game_with(flock.map(hen => content_at(hen, Point(400, 400)))))
+  var society = Society()
+  (save.day, save.minute) = (3, nightfall)
+  introduce(edit society, flock, rivals)
+  save.set_society(society)
+  for hen in flock.filter(it => not eggless.has(it)) { save.add_egg(hen, 3) }
+
+  save
+}
+
+const how_to_settle = "Put one of the rivals in the pen, and they can settle it through the wire."
+
+test "when a quarrel alone leaves nests empty, the tip says so, and doesn't blame the yard"
+    with test_tabs {
+  has_juniper_laid = each(false, true)
+  eggless: List<Hen> = if has_juniper_laid { [:olive] } else { [:juniper, :olive] }
+  who = if has_juniper_laid { "Olive" } else { "Juniper and Olive" }
+  tab = open_game(night_of_quarrel(7, [:juniper, :olive], eggless).game())
+  expect tab.texts(css(".complaint")) == List.filled(eggless.size, "at odds")
+  expect text_of(tab, ".guide strong") == "{who} didn't lay."
+  expect text_of(tab, ".guide p") == "A quarrel kept {who} off the nest. {how_to_settle}"
+}
+
+test "the tip has soreness, then the quarrel, and then the yard if a hen went without"
+    with test_tabs {
+  var save = night_of_quarrel(9, [:pepper, :pearl], [:pepper, :ruby, :pearl])
+  for hen in [Hen.ruby, :pearl] { save.birds[Int(hen)].patches = 2 }
+  went_without = each(true, false)
+  if went_without { (save.birds[8].bathed, save.birds[8].ruffle) = (0, 30) }
+  tab = open_game(save.game())
+  pearls: List<Text> = if went_without { ["no bath", "ruffled"] } else { [] }
+  expect tab.texts(css(".complaint")).sorted()
+    == (["at odds", "at odds", "sore", "sore"] + pearls).sorted()
+  yard = if went_without { " The day ran out. There's a spare dish in the shed." } else { "" }
+  expect text_of(tab, ".guide p")
+    == "Ruby and Pearl are sore. {how_to_heal} A quarrel kept Pepper and Pearl off the nest. {how_to_settle}{yard}"
 }
 
 test "the first day's advice and Help both ask for a peaceful night" with test_tabs {
