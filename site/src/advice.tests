@@ -1,4 +1,6 @@
-import test_tabs { css }
+import json
+import random
+import test_tabs { BrowserTab, css }
 import ./driving {
   full_basket, olive_meets_duchess, open_game, pepper_wants_a_rematch, saved_game, text_of,
 }
@@ -162,6 +164,68 @@ test "the tip has soreness, then the quarrel, and then the yard if a hen went wi
   yard = if went_without { " The day ran out. There's a spare dish in the shed." } else { "" }
   expect text_of(tab, ".guide p")
     == "Ruby and Pearl are sore. {how_to_heal} A quarrel kept Pepper and Pearl off the nest. {how_to_settle}{yard}"
+}
+
+// A few empty nests, with any mix of troubles, and perhaps a hen or a newcomer in the pen.
+fn troubled_night(seed: Int) -> Save {
+  var rng = random.new(seed)
+  flock = Hen.all[..8]
+  unlucky = flock[rng.below(8)]
+  eggless = flock.filter(hen => hen == unlucky or rng.chance(0.2))
+  var save = night_of_quarrel(8, flock.filter(_ => rng.chance(0.3)), eggless)
+  for edit bird in save.birds {
+    if rng.chance(0.3) { bird.patches = 2 }
+    if rng.chance(0.1) { bird.eaten = 0 }
+    if rng.chance(0.1) { bird.bathed = 0 }
+    if rng.chance(0.1) { bird.ruffle = 30 }
+  }
+
+  match rng.below(4) {
+    0 => save.birds.push(Bird.guest(:pearl))
+    1 => save.birds[Int(unlucky)].is_resting = true
+    2 => save.birds[rng.below(8)].is_resting = true
+    else => {}
+  }
+
+  save
+}
+
+// The hens whose nests say this on the page, in the order that they came.
+fn nests_saying(complaint: Str, tab: BrowserTab) -> List<Hen> {
+  var sayers = List<Text>()
+  for part in ["#night", ".hutch"] {
+    for place, name in tab.texts(css("{part} > .name")) {
+      nest = "{part} > :nth-child({place + 1} of .nest)"
+      if tab.texts(css("{nest} .complaint")).has(complaint) { sayers.push(name) }
+    }
+  }
+
+  Hen.all.filter(hen => sayers.has(hen.label))
+}
+
+test "the night's tip answers all that the nests say, in order, and nothing else" with test_tabs {
+  set_time_limit(120s)
+  tab = open_game(Game(1))
+  for seed in 0..40 {
+    game = troubled_night(seed).game()
+    tab.store(:local, "game", json.encode(game))
+    var due = List<Text>()
+    (sore, rivals) = (nests_saying("sore", tab), nests_saying("at odds", tab))
+    if not sore.is_empty() { due.push("{are_sore(sore)}. {how_to_heal}") }
+    for hen in nests_saying("in the pen", tab) {
+      due.push("{hen.label} won't lay until you open the gate.")
+    }
+
+    if not rivals.is_empty() {
+      due.push("A quarrel kept {names(rivals)} off the nest. {how_to_settle}")
+    }
+
+    if tab.texts(css(".complaint")).any(it => it is "hungry" | "no bath" | "ruffled" | "too late") {
+      due.push("The day ran out. There's a spare dish in the shed.")
+    }
+
+    expect text_of(tab, ".guide p") == due.join(" ")
+  }
 }
 
 test "the first day's advice and Help both ask for a peaceful night" with test_tabs {
