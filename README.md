@@ -20,6 +20,10 @@ been tried only in Chromium.
   basket, but a quarrel", and the advice names each hen who's at odds with a flockmate, in the order
   that they came to the yard, and says that a peaceful night is needed.
 - **Both hens of a quarrel keep off the nest,** even one who can't know of the other's grudge.
+- **The night's tip answers what the nests say.** After soreness and the pen, it names each hen whose
+  nest says "at odds", in the order that they came to the yard, and says to put one of the rivals in
+  the pen. Lost time and the yard come last, and only if some nest says "hungry", "no bath",
+  "ruffled" or "too late".
 - **A wish for a rematch doesn't change the roost.** A result stands until the rematch.
 - **A save that's been edited by hand may load,** and may stop play if its counts or positions are
   absurd.
@@ -275,7 +279,6 @@ game's balance are only tested.
 - Hunger and ruffled feathers start afresh each morning, and memories last.
 - The list of hens says "sore" even of one who has laid, or is in the pen. It and the nests say "at
   odds" only if that keeps her off the nest, but any quarrel in the flock gets a "Hmph!" at night.
-- The night's tip leaves out the yard if only the pen or soreness can be blamed for the empty nests.
 - On a phone, every other name on a crowded roost goes on a second line.
 - A new game opens at 8:00 am, with the hens already out. Each later day starts at dawn.
 - The shed gains equipment as newcomers arrive. The gate stays shut from 6:30 pm.

@@ -2,7 +2,7 @@
 import ./rules/bird { Bird, Need }
 import ./rules/game { Game }
 import ./rules/hens { Hen }
-import ./words { names }
+import ./words { names, why_no_egg }
 
 pub data Advice { news: Text, tip: Text }
 
@@ -75,13 +75,15 @@ fn about_empty_nests(game: Game) -> Advice {
     tips.push("{bird.hen.label} won't lay until you open the gate.")
   }
 
-  if eggless.any(hen => lacked_time(game.birds[Int(hen)])) { tips.push(lost_time_tip(game)) }
-  Advice { news: "{names(eggless)} didn't lay.", tip: tips.join(" ") }
-}
+  rivals = eggless.filter(hen => why_no_egg(game.birds[Int(hen)], game).has(:at_odds))
+  if not rivals.is_empty() {
+    tips.push("A quarrel kept {names(rivals)} off the nest.")
+    tips.push("Put one of the rivals in the pen, and they can settle it through the wire.")
+  }
 
-// A better yard does nothing for a hen in the pen, or a sore one who had all that she needed.
-fn lacked_time(eggless: Bird) -> Bool {
-  not eggless.is_in_pen() and (not eggless.is_sore() or not eggless.needs().is_empty())
+  complaints = eggless.flat_map(hen => why_no_egg(game.birds[Int(hen)], game))
+  if complaints.any(it => it.is_lost_time) { tips.push(lost_time_tip(game)) }
+  Advice { news: "{names(eggless)} didn't lay.", tip: tips.join(" ") }
 }
 
 fn are_sore(sore: [Hen]) -> Text {

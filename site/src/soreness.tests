@@ -65,7 +65,9 @@ test "all five troubles fit under a nest, and the tip still covers the yard" {
   expect tab.count(css(".complaint", text: "sore")) == 2
   tip = text_of(tab, ".guide p")
   expect tip.starts_with("Duchess and Marigold are sore. After a day")
-  expect tip.ends_with("hutch. The day ran out. There's a spare dish in the shed.")
+  expect tip.ends_with(
+    "hutch. A quarrel kept Duchess, Marigold, Pepper, Ruby, Juniper, Button, Olive, Cocoa, Pearl, Hazel, Clover and Damson off the nest. Put one of the rivals in the pen, and they can settle it through the wire. The day ran out. There's a spare dish in the shed."
+  )
   frame = tab.bounding_box(css("#night"))
   expect tab.bounding_boxes(css(".complaint")).all(box => is_inside(box, frame))
 }

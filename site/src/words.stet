@@ -16,21 +16,32 @@ pub fn time_of_day(minute: Int) -> Text {
 
 expect [0, 359, 360, 840].map(time_of_day) == ["6:00 am", "11:50 am", "12:00 pm", "8:00 pm"]
 
-table complaint(need: Need) -> Str {
-  :food => "hungry"
-  :bath => "no bath"
-  :calm => "ruffled"
+// What a nest can say. A better yard helps only with lost time.
+pub table Complaint | label: Str   | is_lost_time: Bool {
+  sore              | "sore"       | false
+  in_pen            | "in the pen" | false
+  hungry            | "hungry"     | true
+  no_bath           | "no bath"    | true
+  ruffled           | "ruffled"    | true
+  at_odds           | "at odds"    | false
+  too_late          | "too late"   | true
 }
 
-fn complaints(bird: Bird, game: Game) -> List<Text> {
-  if bird.is_in_pen() { return ["in the pen"] }
-  unmet = bird.needs().map(need => "{complaint(need)}")
-  if game.has_rival_in_run(bird.hen) { unmet + ["at odds"] } else { unmet }
+table complaint(need: Need) -> Complaint {
+  :food => :hungry
+  :bath => :no_bath
+  :calm => :ruffled
+}
+
+fn complaints(bird: Bird, game: Game) -> List<Complaint> {
+  if bird.is_in_pen() { return [:in_pen] }
+  unmet = bird.needs().map(complaint)
+  if game.has_rival_in_run(bird.hen) { unmet + [Complaint.at_odds] } else { unmet }
 }
 
 // Soreness outlasts the day, so it comes before anything else that's said of her.
-fn with_soreness(bird: Bird, take rest: List<Text>) -> List<Text> {
-  if bird.is_sore() { rest.insert(0, "sore") }
+fn with_soreness(bird: Bird, take rest: List<Complaint>) -> List<Complaint> {
+  if bird.is_sore() { rest.insert(0, :sore) }
   rest
 }
 
@@ -38,9 +49,9 @@ pub fn patches(count: Int) -> Text {
   if count == 0 { "No bare patches" } else { count.with_noun("bare patch", "bare patches") }
 }
 
-pub fn why_no_egg(bird: Bird, game: Game) -> List<Text> {
+pub fn why_no_egg(bird: Bird, game: Game) -> List<Complaint> {
   reasons = with_soreness(bird, complaints(bird, game))
-  if reasons.is_empty() { ["too late"] } else { reasons }
+  if reasons.is_empty() { [:too_late] } else { reasons }
 }
 
 pub fn night_headline(game: Game) -> Text {
@@ -94,7 +105,9 @@ fn meeting(it: Meeting) -> Text {
 
 pub fn condition(bird: Bird, game: Game) -> Text {
   is_done = game.eggs.has_laid(bird.hen, game.day) and not bird.is_in_pen()
-  reasons = with_soreness(bird, if is_done { ["has laid"] } else { complaints(bird, game) })
+  troubles = with_soreness(bird, if is_done { [] } else { complaints(bird, game) })
+  var reasons = troubles.map(it => it.label)
+  if is_done { reasons.push("has laid") }
   if reasons.is_empty() { "content" } else { reasons.join(", ") }
 }
 

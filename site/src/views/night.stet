@@ -105,7 +105,7 @@ view Sleeper(bird: Bird, at: Point, scale: F64, is_named_low: Bool = false) {
     } else {
       <path class="no-egg" transform="scale(1.45)" d={egg_outline}/>
       for line, complaint in words.why_no_egg(bird, play.current) key line {
-        <text class="complaint" y={48 + line * 17}>{complaint}</text>
+        <text class="complaint" y={48 + line * 17}>{complaint.label}</text>
       }
     }
   </g>
