@@ -115,6 +115,12 @@ test "Olive takes it through the fence, and Duchess has the warm end without it"
   expect_notebook_crowns(tab, [:olive])
 }
 
+test "a newcomer whose only result is a win over Duchess wears it in the hutch" {
+  tab = open_game(Save { ..Save(olive_has_stared_down([:duchess])), minute: bedtime }.game())
+  tab.click("To night")
+  expect crowned_in(tab, "#night") == [:olive] and crowned_in(tab, ".hutch") == [:olive]
+}
+
 test "in play it goes to the winner in the very minute, with nothing more in the diary" {
   (seed, winner, loser) = each((1, Hen.duchess, Hen.cocoa), (2, Hen.cocoa, Hen.duchess))
   var save = Save(game_with(Hen.all[..8].map(hen => Bird.asleep(hen, 60)), seed: seed))

@@ -177,6 +177,17 @@ test "a hen who has laid keeps her egg in the hutch, but the newcomer waits unti
   expect (saved_game(tab).guest() == :olive) == is_let_back
 }
 
+test "a newcomer sleeps in the hutch, with no nest or Hmph, and the basket doesn't count her" {
+  tab = open_game(Game(1))
+  for label in ["To night", "Next morning", "To night"] { tab.click(label) }
+  expect not saved_game(tab).rivals_of(:olive).is_empty()
+  expect verdict(tab) == ["A full basket", "Olive is spending the night in the hutch."]
+  expect tab.texts(css(".hutch text")) == ["Olive"] and on_roost(tab).size == 6
+  expect tab.count(css(".hutch .hen-olive.pose-asleep")) == 1
+  expect tab.count(css(".hutch .nest")) == 0 and tab.count(css(".nest .shell")) == 6
+  expect text_of(tab, ".basket p") == "6 of 6 eggs today"
+}
+
 test "twelve eggs in peace aren't the ending while a hen is in the hutch" {
   var save = Save(full_basket(12, Society.settled(Hen.all)))
   save.birds[Int(Hen.ruby)].is_resting = true
