@@ -1,3 +1,4 @@
+import json
 import test_tabs { BoundingBox, BrowserTab, css, open_tab }
 import ../driving {
   full_basket, numbers_in, open_game, pepper_wants_a_rematch, saved_game, text_of,
@@ -5,7 +6,9 @@ import ../driving {
 import ../rules/encounters { Encounter, Ledger }
 import ../rules/game { Game, nightfall }
 import ../rules/hens { Hen }
-import ../rules/samples { fewest_wins, large_flock, results_of, tangled_flock, unsettled_society }
+import ../rules/samples {
+  fewest_wins, ladder, large_flock, results_of, tangled_flock, unsettled_society,
+}
 import ../rules/saves { Save, game_with }
 import ../rules/society { Society }
 
@@ -161,6 +164,33 @@ test "when a circle puts a hen ahead of a stranger she fears, the arrow isn't ca
   expect tab.count(css(".upset")) == 2
   for label in ["Button beats Ruby", "Ruby yields to Pepper"] {
     expect tab.count(css(".upset[aria-label='{label}']")) == 1
+  }
+}
+
+test "every hen is in the night's picture once, by name and where she sleeps, and so is the crown" {
+  set_time_limit(120s)
+  tab = open_game(Game(1))
+  hens = Hen.all[..each(7..=12)]
+  last = hens[hens.size - 1]
+  for (is_guest, is_resting) in [(false, false), (false, true), (true, false)] {
+    // She has met nobody, or she's at the foot of a ladder, or at its top.
+    for order in [hens[..hens.size - 1], hens, hens.reversed()] {
+      var save = Save { ..Save(game_with(hens.map(hen => Bird.asleep(hen, 0)))), minute: nightfall }
+      save.birds[Int(last)] = Bird { ..Bird.asleep(last, 0), is_guest, is_resting }
+      save.set_results(ladder(order).encounters)
+      tab.store(:local, "game", json.encode(save))
+      for hen in hens {
+        part = if hen == last and (is_guest or is_resting) { ".hutch" } else { "#night" }
+        expect tab.count(css("{part} > g > .figure.hen-{hen.name}")) == 1
+        expect tab.count(css("{part} > .name", text: hen.label)) == 1
+      }
+
+      expect tab.count(css("#night .figure")) == hens.size
+      expect tab.count(css("#night .nest")) == hens.size - Int(is_guest)
+      expect tab.count(css("#night .crown")) == 1
+      expect tab.count(css("#night .hen-{order[0].name} .crown")) == 1
+      expect tab.count(css(".hutch .grudge")) == Int(is_resting and not order.has(last))
+    }
   }
 }
 

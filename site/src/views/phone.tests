@@ -50,3 +50,12 @@ test "the names on a roost of any size can be read, and overlap neither each oth
     }
   }
 }
+
+test "with Damson in the hutch and eleven on the roost, no names overlap" {
+  tab = open_game(full_basket(11, Society.settled(Hen.all[..11]), has_guest: true))
+  tab.resize(390, 800)
+  names = tab.bounding_boxes(css("#night .name"))
+  expect names.size == 12 and tab.texts(css(".hutch .name")) == ["Damson"]
+  expect_readable(names, tab.bounding_box(css("#night")))
+  expect_apart(names)
+}
