@@ -24,6 +24,8 @@ been tried only in Chromium.
   nest says "at odds", in the order that they came to the yard, and says to put one of the rivals in
   the pen. Lost time and the yard come last, and only if some nest says "hungry", "no bath",
   "ruffled" or "too late".
+- **A newcomer is drawn asleep in the hutch,** with her name, and with the crown if it's hers. She has
+  no nest and no "Hmph!", and the headline and the basket don't count her.
 - **A wish for a rematch doesn't change the roost.** A result stands until the rematch.
 - **A save that's been edited by hand may load,** and may stop play if its counts or positions are
   absurd.
@@ -263,7 +265,6 @@ game's balance are only tested.
 - Names have first pick of the room, then cries from the oldest, then labels. A cry or a label moves
   by two of its own lines at most. All keep off the hutch's sign. A label lies on the ground with its
   red line, so a hen or a fixture can stand in front of it.
-- The night's picture doesn't show a newcomer, so it has no crown while she's the top hen.
 - The crown isn't saved, but worked out from the record.
 - The top hen's picture on her own page has the crown. The small ones in the diary, on other hens'
   pages and on the gate's button never do.

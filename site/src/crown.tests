@@ -111,7 +111,7 @@ test "Olive takes it through the fence, and Duchess has the warm end without it"
   expect_notebook_crowns(tab, [:olive])
   tab.store(:local, "game", json.encode(Save { ..Save(game), minute: bedtime }))
   tab.click("To night")
-  expect tab.texts(css("#night .name"))[0] == "Duchess" and crowned_in(tab, "#night") == []
+  expect tab.texts(css("#night .name"))[0] == "Duchess" and crowned_in(tab, "#night") == [:olive]
   expect_notebook_crowns(tab, [:olive])
 }
 

@@ -1,5 +1,5 @@
-// The names, cries and labels in the yard, which are laid out together so that none touches another.
-// They don't glide as the hens do, since two might then cross on the way.
+// The names, cries and labels in the yard, which are laid out together so that none touches
+// another. They don't glide as the hens do, since two might then cross on the way.
 import ../play
 import ../rules/diary { Meeting }
 import ../rules/geometry { Point }
@@ -21,9 +21,9 @@ task follow_window {
 // Hens who are standing still have first pick, so that a passer-by doesn't jog their names.
 live hens = actors.outdoors.sorted_by(it => not it.has_arrived()).map(it => (it.hen, feet_of(it)))
 live cries = commotion.clashes.filter_map(it => cry_at(it.meeting, it.opacity))
-live labels = play.current.yard.rivalries().map(
-  line => Word { wording: :too_close, home: line.from.halfway_to(line.to) + Point(0, 5) }
-)
+
+live labels = play.current.yard.rivalries()
+  .map(line => Word { wording: :too_close, home: line.from.halfway_to(line.to) + Point(0, 5) })
 
 live placed = word_layout.lay_out(@hens, @cries + @labels, @is_phone)
 

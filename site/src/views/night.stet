@@ -30,8 +30,8 @@ fn seat(place: Int, spacing: F64) -> Point {
 pub view Night() {
   live society = play.current.society
   live lineup = roost.tonight(@society, play.current.hens_in_run())
-  live resting = play.current.resting()
-  live length = if @resting is none { full_length } else { length_beside_hutch }
+  live in_hutch = play.current.birds.first_where(bird => bird.is_in_pen())
+  live length = if @in_hutch is none { full_length } else { length_beside_hutch }
   live spacing = @length / F64(@lineup.size)
   live scale = min(1.8, @spacing / 73.0)
   live upsets = roost.out_of_order(@lineup, roost.precedence(@society, @lineup))
@@ -69,7 +69,7 @@ pub view Night() {
         label={words.precedence(@lineup[winner], @lineup[loser], @society.results)}
       />
     }
-    if @resting is some(bird) {
+    if @in_hutch is some(bird) {
       <g class="hutch" role="group" aria-label="The hutch">
         <coop.Hutch/>
         <Sleeper bird={bird} at={coop.hutch_perch} scale={min(1.5, @scale)}/>
@@ -78,9 +78,10 @@ pub view Night() {
   </svg>
 }
 
-// A hen who has a quarrel in the flock sits up, glaring.
+// A hen who has a quarrel in the flock sits up, glaring. A newcomer isn't of the flock yet, so she
+// sleeps soundly, and has no nest.
 view Sleeper(bird: Bird, at: Point, scale: F64, is_named_low: Bool = false) {
-  live is_awake = not play.current.is_at_peace(bird.hen)
+  live is_awake = not bird.is_guest and not play.current.is_at_peace(bird.hen)
   live font_size = min(10.0 + scale * 6.0, scale * 15.6)
 
   <g transform="{translation(at)} scale({-scale} {scale})">
@@ -98,7 +99,11 @@ view Sleeper(bird: Bird, at: Point, scale: F64, is_named_low: Bool = false) {
   if @is_awake {
     <text class="grudge" x={at.x - 20.0 * scale} y={at.y - grudge_height * scale}>"Hmph!"</text>
   }
-  <g class="nest" transform="translate({at.x} 518)">
+  if not bird.is_guest { <Nest bird={bird} x={at.x}/> }
+}
+
+view Nest(bird: Bird, x: F64) {
+  <g class="nest" transform="translate({x} 518)">
     <ellipse class="bedding" cy="18" rx="30" ry="10"/>
     if play.current.basket().has(bird.hen) {
       <g transform="scale(1.45)"><Egg hen={bird.hen}/></g>
