@@ -13,6 +13,8 @@ been tried only in Chromium.
 
 ## What the owner has decided
 
+The questions about the crown, the gate, a stroll and narrow screens are settled, as given here.
+
 - **A full basket must show that everyone is getting along.** A newcomer or the ending comes only
   after a night when every hen of the flock has laid and no two of them are at odds. Such a night
   always brings one, if the pen is free. Being at odds with a newcomer in the pen doesn't count.
@@ -20,15 +22,17 @@ been tried only in Chromium.
   basket, but a quarrel", and the advice names each hen who's at odds with a flockmate, in the order
   that they came to the yard, and says that a peaceful night is needed.
 - **Both hens of a quarrel keep off the nest,** even one who can't know of the other's grudge.
-- **The night's tip answers what the nests say.** After soreness and the pen, it names each hen whose
-  nest says "at odds", in the order that they came to the yard, and says to put one of the rivals in
-  the pen. Lost time and the yard come last, and only if some nest says "hungry", "no bath",
-  "ruffled" or "too late".
-- **A newcomer is drawn asleep in the hutch,** with her name, and with the crown if it's hers. She has
-  no nest and no "Hmph!", and the headline and the basket don't count her.
+- **The night's tip answers what the nests say.** After soreness and the pen, it names each hen
+  whose nest says "at odds", in the order that they came to the yard, and says to put one of the
+  rivals in the pen. Lost time and the yard come last, and only if some nest says "hungry", "no
+  bath", "ruffled" or "too late".
+- **A newcomer is drawn asleep in the hutch,** with her name, and with the crown if it's hers. She
+  has no nest and no "Hmph!", and the headline and the basket don't count her.
+- **A hen finishes her stroll before she goes to lay.**
 - **A wish for a rematch doesn't change the roost.** A result stands until the rematch.
 - **A save that's been edited by hand may load,** and may stop play if its counts or positions are
   absurd.
+- **The page is made for screens at least 390 pixels wide.**
 
 ### Bare patches
 
@@ -49,6 +53,7 @@ been tried only in Chromium.
 - **Any hen can be put in the pen,** from her page, if it's empty, until the gate shuts at 6:30 pm.
   She goes at once, even from the coop, and drops what she was doing, even an unfinished egg. She
   stays, overnight too, until the gate is opened.
+- **The pen is free as soon as the gate is opened,** though she still has to walk out.
 - **Like a newcomer,** she paces the fence, watches what she can see, has stare-downs in place of
   squabbles, and doesn't lay. While she's there, being at odds with her keeps nobody off the nest.
 - **Her meal, bath and ruffled feathers stay as they were,** until she's back or a new day starts.
@@ -69,8 +74,11 @@ names overlap.
 
 - **The top hen wears a small gold crown.** She's the one at the top of the chart. Of hens who share
   its top row and haven't met, it's the one who came to the yard first.
-- She wears it in the yard, at night, on the chart and in the list of hens. Her page says "Top hen",
-  and a screen reader is told so in the list. It covers no name, on a desktop or a phone.
+- **Nobody wears it when a circle is at the top,** which is common late in a game. The chart and
+  Help say why. If a circle shares the top row with a hen who's outside it, she wears the crown only
+  if she came to the yard before all the others on that row.
+- The top hen wears it in the yard, at night, on the chart and in the list of hens. Her page says
+  "Top hen", and a screen reader is told so in the list. It covers no name, on a desktop or a phone.
 - **It moves as soon as a result changes who's on top,** and the diary says nothing of it. Being
   sore or in the pen doesn't cost her the crown, and a newcomer can win it through the fence.
 - **No two hens wear it at once,** and every part of the page agrees about it.
@@ -90,16 +98,6 @@ names overlap.
 - A cry or a label may move a little, and is left out only where there's no room for it nearby. The
   "Put away" button may cover words while it shows.
 
-## A question for the owner
-
-**Who wears the crown when a circle is at the top of the chart?** For now, nobody does. The hens of
-a circle are level, and each has been beaten by another of them, so to crown one would force them
-into a ladder, which the brief rules out. If a circle shares the top row with a hen who's outside
-it, she wears the crown only if she came to the yard before all the others on that row.
-
-This is common late in a game, since Duchess, Hazel and Cocoa tend to beat each other in a circle.
-Of 20 games played by the tests' careful keeper, 8 ended with no crown. The chart and Help say why.
-
 ## How to play
 
 You start with six hens. A full basket on a peaceful night brings another, and the aim is such a
@@ -113,8 +111,9 @@ night with a dozen eggs of twelve colors.
   with her through the wire, and then **open the gate**.
 - Losing squabbles leaves a hen sore, and off her lay. **Put her in the pen** from her page to let
   her heal, or to part her from a rival.
-- Click a hen to see whom she challenges, whom she yields to and why, and what screens hide from her.
-  A click or tap goes to what shows at that spot, so drag a fixture by a part that no hen covers.
+- Click a hen to see whom she challenges, whom she yields to and why, and what screens hide from
+  her. A click or tap goes to what shows at that spot, so drag a fixture by a part that no hen
+  covers.
 - **Help** has the rest, with the keys. The game is saved in the browser.
 
 ## The rules that it keeps
@@ -238,9 +237,9 @@ which are outdoors, and which lines of sight a screen blocks.
 
 - Checked as each name, cry and label in the yard is laid out: the space that's kept for it overlaps
   no other's, and no name is left out.
-- Only tested: that there's always such a space near each hen, that a cry or a label is left out only
-  for want of room, that each drawn word fits in its space on a desktop and a phone, and that no
-  arrow on the roost crosses a "Hmph!".
+- Only tested: that there's always such a space near each hen, that a cry or a label is left out
+  only for want of room, that each drawn word fits in its space on a desktop and a phone, and that
+  no arrow on the roost crosses a "Hmph!".
 - Only tested: that the names on the roost are apart, and that they and "too close" are large
   enough on a phone.
 
@@ -263,8 +262,8 @@ game's balance are only tested.
 - A name in the yard is under its hen's feet, or at the nearest free spot if another is in the way.
   It's painted over any hen or crown that's there.
 - Names have first pick of the room, then cries from the oldest, then labels. A cry or a label moves
-  by two of its own lines at most. All keep off the hutch's sign. A label lies on the ground with its
-  red line, so a hen or a fixture can stand in front of it.
+  by two of its own lines at most. All keep off the hutch's sign. A label lies on the ground with
+  its red line, so a hen or a fixture can stand in front of it.
 - The crown isn't saved, but worked out from the record.
 - The top hen's picture on her own page has the crown. The small ones in the diary, on other hens'
   pages and on the gate's button never do.
@@ -275,7 +274,7 @@ game's balance are only tested.
   Each place in a circle goes to the most wins on the roost, of the hens who could have it, and then
   to the one who came to the yard last. A hen who would only give way to her isn't a win.
 - If two hens each expect to lose, they settle nothing, and will even share a dish.
-- A hen goes to lay once she's fed, bathed, unruffled and at odds with no hen in the run, unless
+- A hen is ready to lay once she's fed, bathed, unruffled and at odds with no hen in the run, unless
   she's sore. A quarrel that starts after that doesn't take her egg back.
 - Hunger and ruffled feathers start afresh each morning, and memories last.
 - The list of hens says "sore" even of one who has laid, or is in the pen. It and the nests say "at
