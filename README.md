@@ -53,7 +53,6 @@ The questions about the crown, the gate, a stroll and narrow screens are settled
 - **Any hen can be put in the pen,** from her page, if it's empty, until the gate shuts at 6:30 pm.
   She goes at once, even from the coop, and drops what she was doing, even an unfinished egg. She
   stays, overnight too, until the gate is opened.
-- **The pen is free as soon as the gate is opened,** though she still has to walk out.
 - **Like a newcomer,** she paces the fence, watches what she can see, has stare-downs in place of
   squabbles, and doesn't lay. While she's there, being at odds with her keeps nobody off the nest.
 - **Her meal, bath and ruffled feathers stay as they were,** until she's back or a new day starts.
@@ -62,6 +61,7 @@ The questions about the crown, the gate, a stroll and narrow screens are settled
 - **She sleeps in the hutch,** and is shown apart. The others roost as though she weren't there.
 - **No newcomer or ending comes while she's in the pen.** A full basket on a peaceful night is then
   headed "A full basket", even with twelve.
+- **The pen is free as soon as the gate is opened,** though she still has to walk out.
 - By day, the advice says who's in the pen, whether she's sore, and whom she's at odds with.
 
 Patches and the pen are saved. A save from before them opens with no patches. One with two hens in
@@ -74,11 +74,11 @@ names overlap.
 
 - **The top hen wears a small gold crown.** She's the one at the top of the chart. Of hens who share
   its top row and haven't met, it's the one who came to the yard first.
+- She wears it in the yard, at night, on the chart and in the list of hens. Her page says "Top hen",
+  and a screen reader is told so in the list. It covers no name, on a desktop or a phone.
 - **Nobody wears it when a circle is at the top,** which is common late in a game. The chart and
   Help say why. If a circle shares the top row with a hen who's outside it, she wears the crown only
   if she came to the yard before all the others on that row.
-- The top hen wears it in the yard, at night, on the chart and in the list of hens. Her page says
-  "Top hen", and a screen reader is told so in the list. It covers no name, on a desktop or a phone.
 - **It moves as soon as a result changes who's on top,** and the diary says nothing of it. Being
   sore or in the pen doesn't cost her the crown, and a newcomer can win it through the fence.
 - **No two hens wear it at once,** and every part of the page agrees about it.
@@ -106,7 +106,7 @@ night with a dozen eggs of twelve colors.
 - **Play** runs the day, and **To night** skips to the lineup on the roost.
 - Drag dishes, dust baths, perches and screens about, and take more from the shed under the yard.
   Hens clash over two things that a red line joins. Distance or a screen cuts the line.
-- On a touch screen, a swipe that starts on one of those drags it, and any other scrolls the page.
+  On a touch screen, a swipe that starts anywhere else in the yard scrolls the page.
 - A newcomer waits in the pen. Put a dish or a bath by the fence so that the others settle things
   with her through the wire, and then **open the gate**.
 - Losing squabbles leaves a hen sore, and off her lay. **Put her in the pen** from her page to let

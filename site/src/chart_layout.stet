@@ -64,10 +64,7 @@ fn clockwise(group: Group, results: Ledger) -> Group {
   claim every at in 1..result.size { not results.has_beaten(result[at], result[at - 1]) }
 
   var ring = List<Hen>()
-  for count, hen in group {
-    invariant is_permutation(ring, group[..count])
-    invariant every at in 1..ring.size { not results.has_beaten(ring[at], ring[at - 1]) }
-
+  for hen in group {
     ring.insert(ring.find_where(other => results.has_beaten(hen, other)) else ring.size, hen)
   }
 

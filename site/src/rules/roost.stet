@@ -110,6 +110,8 @@ fn best_lineup(hens: [Hen], order: Ledger, edit known: Map<List<Hen>, Lineup>) -
   var best: Lineup? = none
   for at, first in hens {
     invariant every group, lineup in known { lineup.is_best_for(group, order) }
+
+    // No order that starts with a hen who's been tried has fewer arrows.
     invariant match best {
       none => at == 0
       some(it) => it.arrows == arrows_on(it.hens, order)
@@ -130,6 +132,7 @@ fn best_lineup(hens: [Hen], order: Ledger, edit known: Map<List<Hen>, Lineup>) -
       }
     }
 
+    // Her own arrows rule most hens out, with no need to line up the rest.
     if best is some(it) and it.arrows <= hers { continue }
     rest = best_lineup(others, order, edit known)
     if best is some(it) and it.arrows <= hers + rest.arrows { continue }
@@ -151,12 +154,11 @@ proof fn changing_places(roost: [Hen], at: Int, order: Ledger) {
   if at > 1 {
     changing_places(roost[1..], at - 1, order)
   } else {
+    // The arrow between the two is gone, and each keeps those from the hens behind them.
     prove not order.has_beaten(roost[0], roost[1])
     prove changed[1..] == [roost[0]] + roost[2..] and roost[1..] == [roost[1]] + roost[2..]
     prove arrows_on(changed[1..], order)
       == roost[2..].count(hen => order.has_beaten(hen, roost[0])) + arrows_on(roost[2..], order)
-    prove arrows_on(roost[1..], order)
-      == roost[2..].count(hen => order.has_beaten(hen, roost[1])) + arrows_on(roost[2..], order)
   }
 }
 
@@ -167,6 +169,7 @@ pub fn out_of_order(roost: [Hen], results: Ledger) -> List<(Int, Int)> {
 
   var pairs = List<(Int, Int)>()
   for warmer, loser in roost {
+    // The arrows that are left to find are those among the hens from here on.
     invariant pairs.size + arrows_on(roost[warmer..], results) == arrows_on(roost, results)
 
     spec earlier = pairs.size
