@@ -5,11 +5,12 @@ import ./driving {
   full_basket, olive_meets_duchess, open_game, pepper_wants_a_rematch, saved_game, text_of,
 }
 import ./rules/bird { Bird }
-import ./rules/diary { Entry }
+import ./rules/diary { Entry, Meeting }
 import ./rules/eggs { Egg }
-import ./rules/game { nightfall }
+import ./rules/encounters { Encounter }
+import ./rules/game { bedtime, nightfall }
 import ./rules/geometry { Point }
-import ./rules/saves { Save, game_with }
+import ./rules/saves { Save, first_night, game_with }
 import ./rules/scenes { content_at }
 import ./rules/society { Occasion, Society }
 
@@ -247,4 +248,98 @@ test "Help gives the rules of patches and of the pen" with test_tabs {
   ] {
     expect tab.has_text(css(".help"), rule)
   }
+}
+
+fn advice_on(tab: BrowserTab) -> List<Text> { tab.texts(css(".guide strong, .guide p")) }
+
+// At dawn on day 2 Olive is in the pen, and has lost stare-downs that nobody saw to these hens.
+fn olive_stared_down_by(winners: [Hen]) -> Save {
+  var game = first_night()
+  game.begin_next_day()
+  var save = Save(game)
+  losses = winners.map(winner => Encounter { winner, loser: :olive, manner: :stare_down, day: 2 })
+  save.set_results(save.society.results.encounters + losses)
+  save
+}
+
+test "a newcomer's rivals are counted if she has four, and named if she has three" with test_tabs {
+  has_met_pepper = each(false, true)
+  winners = if has_met_pepper { Hen.all[..3] } else { Hen.all[..2] }
+  whom = if has_met_pepper { "Ruby, Juniper and Button" } else { "4 hens" }
+  expect advice_on(open_game(olive_stared_down_by(winners).game())) == [
+    "Olive is in the pen, and would squabble with {whom}.",
+    "Hens can settle things harmlessly through the wire. Drag a bath or a dish up to the fence to bring them over, or open the gate and let them have it out.",
+  ]
+}
+
+test "once a newcomer has no rival, the tip says when to open the gate" with test_tabs {
+  (minute, when) = each((0, "now"), (bedtime, "in the morning"))
+  tab = open_game(Save { ..olive_stared_down_by(Hen.all[..6]), minute }.game())
+  expect advice_on(tab) == [
+    "Olive isn't at odds with anyone.",
+    "You can open the gate {when}. There's a spare dish in the shed.",
+  ]
+}
+
+test "with nothing left to lay out and no red line, the yard is ready for her" with test_tabs {
+  var game = olive_stared_down_by(Hen.all[..6]).game()
+  game.move(game.yard.all_of(:bath)[0].id, Point(500, 600))
+  _ = game.place(:dish, Point(780, 400))
+  _ = game.place(:bath, Point(50, 235))
+  _ = game.place(:perch, Point(300, 420))
+  game.move(game.yard.all_of(:dish)[1].id, Point(160, 600))
+  tab = open_game(game)
+  expect tab.count(css(".rivalry")) == 0
+  expect ["Add dish", "Add dust bath", "Add perch"].all(label => tab.is_disabled(label))
+  expect text_of(tab, ".guide p") == "You can open the gate now. The yard is ready for her."
+}
+
+test "on a quiet day the tip is about a red line, for as long as there is one" with test_tabs {
+  var game = Save { ..Save(Game(1)), day: 2 }.game()
+  expect advice_on(open_game(game)) == [
+    "Nobody has a score to settle.",
+    "Two things joined by a red line can't be used at once, so move them apart or put a screen between.",
+  ]
+
+  game.move(game.yard.all_of(:bath)[0].id, Point(700, 560))
+  expect advice_on(open_game(game)) == ["Nobody has a score to settle.", "Watch the basket fill."]
+}
+
+test "a hen who wanted for nothing was too late, and the tip blames a squabble or the walks"
+    with test_tabs {
+  var save = Save { ..Save(Game(1)), minute: nightfall }
+  save.yard.move(save.yard.all_of(:bath)[0].id, Point(700, 560))
+  save.birds[Int(Hen.ruby)] = content_at(:ruby, Point(400, 400))
+  for hen in Hen.all[..6].filter(it => it != :ruby) { save.add_egg(hen, 1) }
+  has_squabble = each(false, true)
+  if has_squabble {
+    encounter = Encounter { winner: :duchess, loser: :button, day: 1 }
+    meeting = Meeting { encounter, cause: :rematch, at: Point(400, 400) }
+    save.diary.push(Entry { minute: 0, happening: :met(meeting) })
+  }
+
+  tab = open_game(save.game())
+  expect text_of(tab, ".headline") == "1 empty nest" and nests_saying("too late", tab) == [:ruby]
+  expect tab.texts(css(".complaint")) == ["too late"]
+  cause = if has_squabble {
+    "Each squabble cost two hens time on a perch."
+  } else {
+    "The day ran out."
+  }
+
+  expect text_of(tab, ".guide p")
+    == "{cause} Shorter walks between the coop, the dishes and the baths would help."
+}
+
+test "the tip says how a feud ends, until one of its hens is put in the pen" with test_tabs {
+  var save = Save { ..Save(Game(1)), day: 2 }
+  save.set_society(pepper_wants_a_rematch())
+  tab = open_game(save.game())
+  expect text_of(tab, ".guide p")
+    == "In a circle, each rematch gives a watcher ideas, and the feud goes round. It ends when a screen hides one from her."
+  for label in ["Pepper", "Put her in the pen"] { tab.click(label) }
+  expect text_of(tab, ".guide p")
+    == "She won't lay there, but she can settle things harmlessly through the wire."
+  expect text_of(tab, ".pen")
+    == "She's in the pen, and won't eat, bathe, preen or lay until she's back."
 }

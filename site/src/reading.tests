@@ -1,8 +1,9 @@
 import test_tabs { css, open_tab }
 import ./driving { olive_meets_duchess, open_dozen, open_game, text_of }
 import ./rules/bird { Bird }
+import ./rules/encounters { Encounter }
 import ./rules/samples { large_flock }
-import ./rules/saves { Save, game_with }
+import ./rules/saves { Save, first_night, game_with }
 import ./rules/society { Occasion, Society }
 
 with test_tabs
@@ -93,4 +94,43 @@ test "a hen who lost in person says so, and one who only watched says what she s
   tab.click(css(".node", text: watcher.label))
   expect tab.texts(css(".stance-yields strong")) == ["Duchess", "Marigold"]
   expect tab.texts(css(".stance-yields small"))[0] == reason
+}
+
+test "a newcomer's page has no meters and six strangers, and no hen comes while she's in the pen" {
+  tab = open_tab("/")
+  for label in ["To night", "Next morning", "Hens", "Olive"] { tab.click(label) }
+  expect tab.is_visible("She has all she needs in the pen, but won't lay there.")
+  expect tab.count(css("progress")) == 0
+  expect tab.texts(css(".notebook h3")) == ["She challenges", "She yields to nobody"]
+  expect tab.texts(css(".stance-challenges strong"))
+    == ["Duchess", "Marigold", "Pepper", "Ruby", "Juniper", "Button"]
+  expect tab.texts(css(".stance-challenges .badge")) == List.filled(6, "at odds")
+  expect tab.texts(css(".stance-challenges small"))
+    == List.filled(6, "“We haven't met, and I've seen no reason to fear her.”")
+  tab.click("To night")
+  expect text_of(tab, ".guide p")
+    == "No more hens will come until she has moved in and laid with the rest."
+}
+
+test "each hen of a stare-down, or of giving way, tells it from her own side" {
+  var game = first_night()
+  game.begin_next_day()
+  var save = Save(game)
+  save.set_results(
+    save.society.results.encounters + [
+      Encounter { winner: :duchess, loser: :olive, manner: :stare_down, day: 2 },
+      Encounter { winner: :ruby, loser: :olive, manner: :gave_way, day: 2 },
+    ]
+  )
+
+  (name, other, reason) = each(
+    ("Olive", "duchess", "“She stared me down through the fence on day 2.”"),
+    ("Olive", "ruby", "“I gave way to her on day 2.”"),
+    ("Duchess", "olive", "“I stared her down through the fence on day 2.”"),
+    ("Ruby", "olive", "“She gave way to me on day 2.”"),
+  )
+
+  tab = open_game(save.game())
+  tab.click(name)
+  expect text_of(tab, ".opinions li:has(.hen-{other}) small") == reason
 }

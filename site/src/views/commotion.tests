@@ -2,7 +2,7 @@ import json
 import random
 import test_tabs { BrowserTab, css, open_tab, wait }
 import ../driving { expect_apart, is_inside, numbers_in, open_game }
-import ../rules/bird { Errand }
+import ../rules/bird { Errand, full_bath, full_meal }
 import ../rules/encounters { Encounter, Manner }
 import ../rules/diary { Entry }
 import ../rules/game { Game }
@@ -187,4 +187,24 @@ test "each kind of meeting has its own cry, which fades and goes" {
   expect numbers_in(tab, css(".cry"), "opacity") == [0.5]
   tab.store(:local, "game", json.encode(Save { ..save, minute: 30 }))
   expect tab.count(css(".cry")) == 0
+}
+
+test "a thought bubble has the egg that she's off to lay, or the first thing that she's waiting for" {
+  var birds = Hen.all[..6].map(hen => Bird {
+    ..standing(hen, Point(100.0 + F64(Int(hen)) * 120.0, 400)),
+    eaten: full_meal,
+    bathed: full_bath,
+  })
+
+  birds[0].errand = Errand { purpose: :lay, to: yard.coop_door, minutes: 18 }
+  (birds[1].eaten, birds[1].bathed, birds[1].ruffle) = (0, 0, 30)
+  (birds[2].bathed, birds[2].ruffle) = (0, 30)
+  birds[3].ruffle = 30
+  (birds[5].eaten, birds[5].errand.purpose) = (0, :scratch)
+  tab = open_game(game_with(birds))
+  expect tab.count(css(".follower")) == 6 and tab.count(css(".follower:has(.bubble)")) == 4
+  wishes = [".hen-duchess .shell", ".miniature-dish", ".miniature-bath", ".miniature-perch"]
+  for place, wish in wishes {
+    expect tab.count(css(":nth-child({place + 1} of .follower):has(.bubble) {wish}")) == 1
+  }
 }
