@@ -293,7 +293,7 @@ In site/src, rules/ has the whole simulation and its claims, with no vars or vie
 arranging.stet and reading.stet hold the page's state. chart_layout.stet and word_layout.stet work
 out where things go, art/ has the drawings, and views/ has the parts of the page. Only Game's own
 methods can change its hens, memories and eggs, so a test sets a scene by editing a save, with the
-helpers in rules/saves.tests and rules/scenes.tests.
+helpers in helpers/.
 
 The page uses Stet's look, icons, tabs, dialog, tooltips, shortcuts and data_table. It leaves out
 extra/sortable, which orders lists and can't place a thing freely, and extra/zoomable, whose drag

@@ -1,17 +1,16 @@
 import json
 import random
 import test_tabs { BrowserTab, css }
-import ./driving {
-  full_basket, olive_meets_duchess, open_game, pepper_wants_a_rematch, saved_game, text_of,
-}
-import ./rules/bird { Bird }
+import ./helpers/birds { content_at }
+import ./helpers/games { first_night, full_basket, game_with, olive_meets_duchess }
+import ./helpers/results { pepper_wants_a_rematch }
+import ./helpers/saves { Save }
+import ./helpers/tabs { open_game, saved_game, text_of }
 import ./rules/diary { Entry, Meeting }
 import ./rules/eggs { Egg }
 import ./rules/encounters { Encounter }
 import ./rules/game { bedtime, nightfall }
 import ./rules/geometry { Point }
-import ./rules/saves { Save, first_night, game_with }
-import ./rules/scenes { content_at }
 import ./rules/society { Occasion, Society }
 
 test "a newcomer is announced, introduced at the fence and let in to a yard that has too little"

@@ -1,5 +1,5 @@
 import test_tabs { css, open_tab, role, wait }
-import ./driving { text_of }
+import ./helpers/tabs { text_of }
 
 with test_tabs
 

@@ -1,10 +1,11 @@
 import json
 import test_tabs { BrowserTab, css, open_blank_tab, open_tab, wait }
-import ./driving { olive_meets_duchess, open_game, saved_game, text_of }
+import ./helpers/games { game_with, olive_meets_duchess }
+import ./helpers/saves { Save }
+import ./helpers/tabs { open_game, saved_game, text_of }
 import ./rules/bird { Bird, Errand, Purpose }
 import ./rules/game { Game }
 import ./rules/hens { Hen }
-import ./rules/saves { Save, game_with }
 import ./rules/yard { Yard }
 
 with test_tabs

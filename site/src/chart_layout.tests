@@ -1,4 +1,4 @@
-import ./rules/samples { large_flock, results_of, tangled_flock }
+import ./helpers/results { large_flock, results_of, tangled_flock }
 import ./rules/society { Society }
 
 test "every result has an arrow, which points down unless it's in a ring" (

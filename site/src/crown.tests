@@ -1,16 +1,17 @@
 // What the page shows of the top hen.
 import json
 import test_tabs { BrowserTab, css, open_tab, wait }
-import ./driving { full_basket, is_inside, numbers_in, open_dozen, open_game, saved_game, text_of }
+import ./helpers/birds { content_at }
+import ./helpers/games { first_night, full_basket, game_with, stage_contest }
+import ./helpers/results { ladder, large_flock, results_of }
+import ./helpers/saves { Save }
+import ./helpers/tabs { is_inside, numbers_in, open_dozen, open_game, saved_game, text_of }
 import ./rules/bird { Bird }
 import ./rules/diary { Entry, Meeting }
 import ./rules/encounters { Encounter, Ledger }
 import ./rules/game { Game, bedtime }
 import ./rules/geometry { Point }
 import ./rules/hens { Hen }
-import ./rules/samples { ladder, large_flock, results_of }
-import ./rules/saves { Save, first_night, game_with }
-import ./rules/scenes { content_at, stage_contest }
 import ./rules/society { Society }
 
 with test_tabs

@@ -1,8 +1,9 @@
 import json
 import test_tabs { BrowserTab, becomes_true, css, open_blank_tab, open_tab, role, wait }
-import ./driving { olive_meets_duchess, open_game, saved_game, text_of }
+import ./helpers/games { first_night, olive_meets_duchess }
+import ./helpers/saves { Save }
+import ./helpers/tabs { open_game, saved_game, text_of }
 import ./rules/eggs { Egg }
-import ./rules/saves { Save, first_night }
 import ./words
 
 with test_tabs

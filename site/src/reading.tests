@@ -1,9 +1,10 @@
 import test_tabs { css, open_tab }
-import ./driving { olive_meets_duchess, open_dozen, open_game, text_of }
+import ./helpers/games { first_night, game_with, olive_meets_duchess }
+import ./helpers/results { large_flock }
+import ./helpers/saves { Save }
+import ./helpers/tabs { open_dozen, open_game, text_of }
 import ./rules/bird { Bird }
 import ./rules/encounters { Encounter }
-import ./rules/samples { large_flock }
-import ./rules/saves { Save, first_night, game_with }
 import ./rules/society { Occasion, Society }
 
 with test_tabs

@@ -1,13 +1,14 @@
 // What the page shows of a hen who rests in the pen.
 import test_tabs { BrowserTab, css, open_tab }
-import ./driving { full_basket, open_game, saved_game, text_of }
+import ./helpers/games {
+  all_six_have_laid, first_night, full_basket, olive_after_losses, pass_time,
+  pepper_rests_from_marigold,
+}
+import ./helpers/saves { Save }
+import ./helpers/tabs { open_game, saved_game, text_of }
 import ./rules/game { Game, bedtime, nightfall }
 import ./rules/geometry { Point }
 import ./rules/hens { Hen }
-import ./rules/saves { Save, first_night }
-import ./rules/scenes {
-  all_six_have_laid, olive_after_losses, pass_time, pepper_rests_from_marigold,
-}
 import ./rules/society { Society }
 
 with test_tabs

@@ -1,11 +1,12 @@
 // What the page shows of bare patches.
 import test_tabs { css }
-import ./driving { expect_apart, is_inside, open_game, pepper_wants_a_rematch, text_of }
+import ./helpers/games { button_is_sore_after_laying, game_with, olive_after_losses, sleep_on }
+import ./helpers/results { pepper_wants_a_rematch }
+import ./helpers/saves { Save }
+import ./helpers/tabs { is_inside, open_game, text_of }
 import ./rules/bird { Bird, Patches }
 import ./rules/game { nightfall }
 import ./rules/hens { Hen }
-import ./rules/saves { Save, game_with }
-import ./rules/scenes { button_is_sore_after_laying, olive_after_losses, sleep_on }
 import ./rules/society { Society }
 
 with test_tabs

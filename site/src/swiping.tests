@@ -1,11 +1,11 @@
 // What a finger does on the yard by day: it scrolls the page, unless it has hold of a fixture.
 import json
 import test_tabs { BrowserTab, css, open_blank_tab }
-import ./driving { saved_game }
+import ./helpers/birds { content_at }
+import ./helpers/saves { Save }
+import ./helpers/tabs { saved_game }
 import ./rules/game { Game }
 import ./rules/geometry { Point }
-import ./rules/saves { Save }
-import ./rules/scenes { content_at }
 import ./rules/yard { Kind, Yard }
 
 with test_tabs

@@ -1,5 +1,6 @@
+import ../helpers/games { game_with }
+import ../helpers/saves { Save }
 import ./encounters { Encounter }
-import ./saves { Save, game_with }
 import ./society { Occasion, Society }
 import ./yard { Yard }
 

@@ -1,4 +1,4 @@
-import ./saves { game_with }
+import ../helpers/games { game_with }
 
 test "six hens are easy to keep" {
   var game = Game(each(0..20))

@@ -1,7 +1,5 @@
 import random
-import ./saves { Save }
-import ./society { Society }
-import ./yard { Yard }
+import ../helpers/saves { Save }
 
 // The first few hens, who are strangers, standing at these points in an empty yard. The rest are in
 // the coop.

@@ -1,5 +1,5 @@
 // Bare patches, from one day to the next.
-import ./scenes { button_is_sore_after_laying, olive_after_losses, sleep_on }
+import ../helpers/games { button_is_sore_after_laying, olive_after_losses, sleep_on }
 
 test "a hen is sore from her second lost squabble, and has four patches at most" {
   (losses, patches, is_sore) = each((0, 0, false), (1, 1, false), (2, 2, true), (5, 4, true))

@@ -1,4 +1,4 @@
-import ./samples { fewest_wins, large_flock, results_of }
+import ../helpers/results { fewest_wins, large_flock, results_of }
 
 test "a ladder has a hen on each level, and no circle" {
   ranking = Ranking(results_of([(:ruby, :duchess), (:button, :ruby)]))

@@ -1,7 +1,8 @@
 import random
-import ./saves { Save, game_with }
+import ../helpers/games { game_with }
+import ../helpers/results { fewest_wins, large_flock, results_of, unsettled_society }
+import ../helpers/saves { Save }
 import ./bird { Bird }
-import ./samples { fewest_wins, large_flock, results_of, unsettled_society }
 
 test "a ladder roosts from the top down" {
   results = results_of([(:ruby, :duchess), (:button, :ruby)])

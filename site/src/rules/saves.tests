@@ -1,70 +1,11 @@
-// A saved game as plain data that keeps no rules, so that a test can set a scene or forge a save.
-import json { Json }
+// Which saves open, and which are refused.
+import json
+import ../helpers/games { first_night, second_morning }
+import ../helpers/saves { Save, SavedLedger }
 import ./bird { Bird }
-import ./diary { Entry }
-import ./eggs { Egg }
 import ./encounters { Encounter }
 import ./game { Game, read_saved }
 import ./hens { Hen }
-import ./society { Society }
-import ./yard { Yard }
-
-pub data SavedLedger { encounters: List<Encounter> }
-pub data SavedMemory { owner: Hen, known: SavedLedger }
-pub data SavedSociety is Json { results: SavedLedger, memories: List<SavedMemory> }
-pub data SavedEggs { laid: List<Egg> }
-
-pub data Save {
-  seed: Int,
-  day: Int,
-  minute: Int,
-  birds: List<Bird>,
-  yard: Yard,
-  society: SavedSociety,
-  eggs: SavedEggs,
-  diary: List<Entry>,
-  squabbles: Int,
-}
-
-pub Save is Json
-
-pub fn Save.new(game: Game) -> Save {
-  json.try_decode<Save>(json.encode(game)) else panic("a Save has the layout of a Game")
-}
-
-// Returns none if the page would refuse it.
-pub fn Save.load(self) -> Game? { read_saved(json.encode(self)) }
-
-pub fn Save.game(self) -> Game { @load() else panic("this save breaks a rule") }
-
-// The first morning, with these birds in place of the usual six.
-pub fn game_with(birds: [Bird], seed: Int = 1) -> Game { Save { ..Save(Game(seed)), birds }.game() }
-
-pub fn Save.set_society(edit self, society: Society) {
-  @society = json.try_decode<SavedSociety>(json.encode(society)) else panic("the layouts differ")
-}
-
-// Makes these the flock's whole history, as if nobody had watched.
-pub fn Save.set_results(edit self, results: [Encounter]) {
-  @society.results.encounters = results
-  for edit memory in @society.memories {
-    memory.known.encounters = results.filter(it => it.involves(memory.owner))
-  }
-}
-
-// An egg of today's goes in the diary too, as it would in play.
-pub fn Save.add_egg(edit self, hen: Hen, day: Int) {
-  @eggs.laid.push(Egg { hen, day })
-  if day == @day {
-    @diary.push(Entry { minute: @minute, happening: :laid(hen) })
-  }
-}
-
-pub fn first_night() -> Game {
-  var game = Game(1)
-  game.finish_day()
-  game
-}
 
 expect Save(first_night()).load() == first_night()
 
@@ -119,13 +60,6 @@ test "a save is refused if a founder is missing, or its clock is before the firs
   save = Save(Game(1))
   expect Save { ..save, birds: save.birds[..5] }.load() is none
   expect Save { ..save, day: 0 }.load() is none and Save { ..save, minute: -1 }.load() is none
-}
-
-// Olive is in the pen, and nobody has laid yet today.
-fn second_morning() -> Game {
-  var game = first_night()
-  game.begin_next_day()
-  game
 }
 
 test "a save is refused for an egg of a hen or a day that hasn't come, or a second in a day" {

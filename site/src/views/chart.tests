@@ -1,8 +1,10 @@
 import test_tabs { BoundingBox, BrowserTab, css, open_tab, role }
-import ../driving { expect_apart, is_inside, numbers_in, open_dozen, saved_game }
+import ../helpers/results {
+  fewest_wins, ladder, large_flock, results_of, tall_flock, two_ring_flock,
+}
+import ../helpers/tabs { expect_apart, is_inside, numbers_in, open_dozen, saved_game }
 import ../rules/encounters { Ledger }
 import ../rules/ranking { Ranking }
-import ../rules/samples { fewest_wins, ladder, large_flock, results_of, tall_flock, two_ring_flock }
 import ../rules/society { Society }
 
 with test_tabs

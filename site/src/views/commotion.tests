@@ -1,13 +1,12 @@
 import json
 import random
 import test_tabs { BrowserTab, css, open_tab, wait }
-import ../driving { expect_apart, is_inside, numbers_in, open_game }
+import ../helpers/games { game_with, pass_time }
+import ../helpers/saves { Save }
+import ../helpers/tabs { expect_apart, is_inside, numbers_in, open_game }
 import ../rules/bird { Errand, full_bath, full_meal }
-import ../rules/encounters { Encounter, Manner }
 import ../rules/diary { Entry }
-import ../rules/game { Game }
-import ../rules/saves { Save, game_with }
-import ../rules/scenes { pass_time }
+import ../rules/encounters { Encounter, Manner }
 import ../rules/yard { Yard }
 
 with test_tabs

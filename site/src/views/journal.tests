@@ -1,5 +1,6 @@
 import test_tabs { css }
-import ../driving { olive_meets_duchess, open_game }
+import ../helpers/games { olive_meets_duchess }
+import ../helpers/tabs { open_game }
 
 with test_tabs
 

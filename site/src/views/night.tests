@@ -1,15 +1,15 @@
 import json
 import test_tabs { BoundingBox, BrowserTab, css, open_tab }
-import ../driving {
-  full_basket, numbers_in, open_game, pepper_wants_a_rematch, saved_game, text_of,
+import ../helpers/games { full_basket, game_with }
+import ../helpers/results {
+  fewest_wins, ladder, large_flock, pepper_wants_a_rematch, results_of, tangled_flock,
+  unsettled_society,
 }
+import ../helpers/saves { Save }
+import ../helpers/tabs { numbers_in, open_game, saved_game, text_of }
 import ../rules/encounters { Encounter, Ledger }
 import ../rules/game { Game, nightfall }
 import ../rules/hens { Hen }
-import ../rules/samples {
-  fewest_wins, ladder, large_flock, results_of, tangled_flock, unsettled_society,
-}
-import ../rules/saves { Save, game_with }
 import ../rules/society { Society }
 
 with test_tabs

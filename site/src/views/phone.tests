@@ -1,12 +1,13 @@
 // Words that have to be read on a phone, where the picture is about a third of its size.
 import json
 import test_tabs { BoundingBox, css }
-import ../driving { expect_apart, full_basket, is_inside, open_game }
+import ../helpers/games { full_basket }
+import ../helpers/results { ladder }
+import ../helpers/saves { Save }
+import ../helpers/tabs { expect_apart, is_inside, open_game }
 import ../rules/game { Game }
 import ../rules/geometry { Point }
 import ../rules/hens { Hen }
-import ../rules/samples { ladder }
-import ../rules/saves { Save }
 import ../rules/society { Society }
 
 with test_tabs

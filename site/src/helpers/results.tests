@@ -1,8 +1,8 @@
-// Helpers that several files of tests share.
+// Helpers that make or read a Ledger or a Society, which say who has beaten whom.
 import random
-import ./encounters { Encounter, Ledger }
-import ./hens { Hen, most_luck }
-import ./society { Occasion, Society }
+import ../rules/encounters { Encounter, Ledger }
+import ../rules/hens { Hen, most_luck }
+import ../rules/society { Occasion, Society }
 
 // Each pair is a winner and then a loser.
 pub fn results_of(pairs: [(Hen, Hen)]) -> Ledger {
@@ -107,5 +107,13 @@ pub fn unsettled_society(seed: Int) -> Society {
     })
   }
 
+  society
+}
+
+// The first six, after Pepper alone has watched Ruby beat Marigold.
+pub fn pepper_wants_a_rematch() -> Society {
+  var society = Society.settled(Hen.all[..6].filter(hen => hen != :ruby))
+  for hen in [Hen.duchess, :pepper, :juniper, :button] { _ = society.meet(hen, :ruby, Occasion {}) }
+  _ = society.meet(:ruby, :marigold, Occasion { day: 1, onlookers: [:pepper] })
   society
 }

@@ -1,12 +1,12 @@
-// Scenes with bare patches or a rest in the pen, which the tests of the rules and of the page
-// share.
-import ./bird { Bird, Errand, full_bath, full_meal }
-import ./encounters { Encounter }
-import ./game { Game }
-import ./geometry { Point }
-import ./hens { Hen }
-import ./saves { Save, first_night }
-import ./society { Society }
+// Helpers that make a Game, or play one on.
+import ../rules/bird { Bird, Errand }
+import ../rules/encounters { Encounter }
+import ../rules/game { Game, nightfall }
+import ../rules/geometry { Point }
+import ../rules/hens { Hen }
+import ../rules/society { Society }
+import ./birds { content_at }
+import ./saves { Save }
 
 // Plays on to the next morning.
 pub fn sleep_on(edit game: Game) {
@@ -18,10 +18,17 @@ pub fn pass_time(edit game: Game, until: Int) {
   while game.minute < until { game.pass_minute() }
 }
 
-// She's fed and bathed, and stands here for a few minutes.
-pub fn content_at(hen: Hen, at: Point) -> Bird {
-  errand = Errand { purpose: :scratch, to: at, minutes: 9 }
-  Bird { hen, at, errand, eaten: full_meal, bathed: full_bath }
+pub fn first_night() -> Game {
+  var game = Game(1)
+  game.finish_day()
+  game
+}
+
+// Olive is in the pen, and nobody has laid yet today.
+pub fn second_morning() -> Game {
+  var game = first_night()
+  game.begin_next_day()
+  game
 }
 
 // Has these two meet as strangers while the others are in the coop, so that no feud comes of it.
@@ -100,3 +107,39 @@ pub fn pepper_rests_from_marigold(marigold_at: Point) -> Game {
   game.put_in_pen(:pepper)
   game
 }
+
+// Olive has just run into Duchess. Marigold is in plain view, Pepper is behind a screen, and the
+// rest are still in the coop.
+pub fn olive_meets_duchess() -> Game {
+  var birds = Hen.all[..7].map(hen => Bird.asleep(hen, 60))
+  for (hen, at) in [
+    (Hen.duchess, Point(300, 400)),
+    (Hen.olive, Point(400, 400)),
+    (Hen.marigold, Point(60, 600)),
+    (Hen.pepper, Point(750, 400)),
+  ] {
+    birds[Int(hen)] = Bird { hen, at, errand: Errand { purpose: :scratch, to: at, minutes: 9 } }
+  }
+
+  var game = game_with(birds)
+  _ = game.place(:screen, Point(600, 400))
+  game.pass_minute()
+  game
+}
+
+// The first night, when each hen of a flock of this size has laid.
+pub fn full_basket(size: Int, society: Society, has_guest: Bool = false) -> Game {
+  var save = Save {
+    ..Save(game_with(Hen.all[..size].map(hen => Bird.asleep(hen, 0)))),
+    minute: nightfall,
+  }
+
+  if has_guest { save.birds.push(Bird.guest(Hen.all[size])) }
+  save.set_society(society)
+  for hen in Hen.all[..size] { save.add_egg(hen, 1) }
+
+  save.game()
+}
+
+// The first morning, with these birds in place of the usual six.
+pub fn game_with(birds: [Bird], seed: Int = 1) -> Game { Save { ..Save(Game(seed)), birds }.game() }

@@ -1,0 +1,59 @@
+// Helpers that make or edit a Save, which is a game as plain data that keeps no rules. Only Game's
+// own methods can change its hens, memories and eggs, so this is how a test sets a scene.
+import json { Json }
+import ../rules/bird { Bird }
+import ../rules/diary { Entry }
+import ../rules/eggs { Egg }
+import ../rules/encounters { Encounter }
+import ../rules/game { Game, read_saved }
+import ../rules/hens { Hen }
+import ../rules/society { Society }
+import ../rules/yard { Yard }
+
+pub data SavedLedger { encounters: List<Encounter> }
+pub data SavedMemory { owner: Hen, known: SavedLedger }
+pub data SavedSociety is Json { results: SavedLedger, memories: List<SavedMemory> }
+pub data SavedEggs { laid: List<Egg> }
+
+pub data Save {
+  seed: Int,
+  day: Int,
+  minute: Int,
+  birds: List<Bird>,
+  yard: Yard,
+  society: SavedSociety,
+  eggs: SavedEggs,
+  diary: List<Entry>,
+  squabbles: Int,
+}
+
+pub Save is Json
+
+pub fn Save.new(game: Game) -> Save {
+  json.try_decode<Save>(json.encode(game)) else panic("a Save has the layout of a Game")
+}
+
+// Returns none if the page would refuse it.
+pub fn Save.load(self) -> Game? { read_saved(json.encode(self)) }
+
+pub fn Save.game(self) -> Game { @load() else panic("this save breaks a rule") }
+
+pub fn Save.set_society(edit self, society: Society) {
+  @society = json.try_decode<SavedSociety>(json.encode(society)) else panic("the layouts differ")
+}
+
+// Makes these the flock's whole history, as if nobody had watched.
+pub fn Save.set_results(edit self, results: [Encounter]) {
+  @society.results.encounters = results
+  for edit memory in @society.memories {
+    memory.known.encounters = results.filter(it => it.involves(memory.owner))
+  }
+}
+
+// An egg of today's goes in the diary too, as it would in play.
+pub fn Save.add_egg(edit self, hen: Hen, day: Int) {
+  @eggs.laid.push(Egg { hen, day })
+  if day == @day {
+    @diary.push(Entry { minute: @minute, happening: :laid(hen) })
+  }
+}

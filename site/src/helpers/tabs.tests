@@ -1,0 +1,53 @@
+// Helpers that open a page in a BrowserTab, or read what it shows.
+import json
+import test_tabs { BoundingBox, BrowserTab, css, open_blank_tab }
+import ../rules/bird { Bird }
+import ../rules/encounters { Ledger }
+import ../rules/game { Game, read_saved }
+import ../rules/hens { Hen }
+import ./games { game_with }
+import ./saves { Save }
+
+pub fn open_game(game: Game) -> BrowserTab {
+  tab = open_blank_tab()
+  tab.store(:local, "game", json.encode(game))
+  tab.visit("/")
+  tab
+}
+
+// Dawn, for a flock of twelve with these results.
+pub fn open_dozen(results: Ledger) -> BrowserTab {
+  var save = Save(game_with(Hen.all.map(hen => Bird.asleep(hen, 0))))
+  save.set_results(results.encounters)
+  open_game(save.game())
+}
+
+pub fn saved_game(tab: BrowserTab) -> Game {
+  read_saved(tab.stored(:local, "game") else "") else panic("no game is saved")
+}
+
+// The text of the one element that a selector finds.
+pub fn text_of(tab: BrowserTab, selector: Str) -> Text {
+  [text] = tab.texts(css(selector)) else panic("there isn't exactly one such element")
+  text
+}
+
+// The numbers in an attribute such as a path or a transform.
+pub fn numbers_in(tab: BrowserTab, target: Str, attribute: Str) -> List<F64> {
+  text = tab.attribute(target, attribute) else panic("there's no such attribute")
+  spaced = text.replace("(", " ").replace(")", " ")
+  spaced.words().list().filter_map(word => word.to_float())
+}
+
+pub fn is_inside(box: BoundingBox, frame: BoundingBox) -> Bool {
+  frame.x <= box.x
+    and box.x + box.width <= frame.x + frame.width
+    and frame.y <= box.y
+    and box.y + box.height <= frame.y + frame.height
+}
+
+pub fn expect_apart(boxes: [BoundingBox]) {
+  for count, box in boxes {
+    expect boxes[..count].filter(other => other.overlaps(box)) == []
+  }
+}
