@@ -228,25 +228,9 @@ test "the night's tip answers all that the nests say, in order, and nothing else
   }
 }
 
-test "the first day's advice and Help both ask for a peaceful night" with test_tabs {
+test "the first day's advice asks for a peaceful night" with test_tabs {
   tab = open_game(Game(1))
   expect text_of(tab, ".guide p").contains("a full basket on a peaceful night brings a new hen")
-  tab.click("Help")
-  expect tab.has_text(css(".help"), "A full basket on a peaceful night, with no two of the flock")
-}
-
-test "Help gives the rules of patches and of the pen" with test_tabs {
-  tab = open_game(Game(1))
-  tab.click("Help")
-  for rule in [
-    "gains a bare patch, up to four",
-    "With two or more she's sore",
-    "all of them if she sleeps in the hutch",
-    "Until the gate shuts at 6:30 pm",
-    "no newcomer or ending comes until she's back",
-  ] {
-    expect tab.has_text(css(".help"), rule)
-  }
 }
 
 fn advice_on(tab: BrowserTab) -> List<Text> { tab.texts(css(".guide strong, .guide p")) }

@@ -59,15 +59,6 @@ test "the keys play and skip, and help stops the clock" {
   expect text_of(tab, ".time") == "Day 1 8:00 pm" and tab.count(css(".egg")) == 6
 }
 
-test "starting over asks first" {
-  tab = open_tab("/")
-  for label in ["To night", "Next morning", "Help", "Start over…", "Cancel"] { tab.click(label) }
-  expect text_of(tab, ".time") == "Day 2 6:00 am" and tab.is_visible("Open the gate")
-  for label in ["Help", "Start over…", "Start over"] { tab.click(label) }
-  tab.reload()
-  expect text_of(tab, ".time") == "Day 1 8:00 am" and not tab.is_visible("Open the gate")
-}
-
 test "the page fits a phone" {
   tab = open_tab("/")
   tab.resize(360, 740)

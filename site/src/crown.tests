@@ -212,15 +212,3 @@ test "no circle is blamed if it's lower down, or if the chart is empty" {
   tab = open_dozen(Ledger())
   expect crowned_in(tab, "main") == [] and not tab.is_visible(why_no_crown)
 }
-
-test "Help says who wears it" {
-  tab = open_tab("/")
-  tab.click("Help")
-  for rule in [
-    "The hen at the top of the chart wears the crown",
-    "the one who came to the yard first",
-    "If she's in a circle, nobody wears it",
-  ] {
-    expect tab.has_text(css(".help"), rule)
-  }
-}

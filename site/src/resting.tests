@@ -1,9 +1,6 @@
 // What the page shows of a hen who rests in the pen.
 import test_tabs { BrowserTab, css, open_tab }
-import ./helpers/games {
-  all_six_have_laid, first_night, full_basket, olive_after_losses, pass_time,
-  pepper_rests_from_marigold,
-}
+import ./helpers/games { all_six_have_laid, first_night, full_basket, olive_after_losses, pass_time, pepper_rests_from_marigold }
 import ./helpers/saves { Save }
 import ./helpers/tabs { open_game, saved_game, text_of }
 import ./rules/game { Game, bedtime, nightfall }

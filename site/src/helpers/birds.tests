@@ -8,3 +8,7 @@ pub fn content_at(hen: Hen, at: Point) -> Bird {
   errand = Errand { purpose: :scratch, to: at, minutes: 9 }
   Bird { hen, at, errand, eaten: full_meal, bathed: full_bath }
 }
+
+pub fn standing(hen: Hen, at: Point) -> Bird {
+  Bird { hen, at, errand: Errand { purpose: :wait, to: at, minutes: 9 } }
+}

@@ -5,6 +5,7 @@ import ../rules/game { Game, nightfall }
 import ../rules/geometry { Point }
 import ../rules/hens { Hen }
 import ../rules/society { Society }
+import ../rules/yard { Kind, Yard }
 import ./birds { content_at }
 import ./saves { Save }
 
@@ -143,3 +144,25 @@ pub fn full_basket(size: Int, society: Society, has_guest: Bool = false) -> Game
 
 // The first morning, with these birds in place of the usual six.
 pub fn game_with(birds: [Bird], seed: Int = 1) -> Game { Save { ..Save(Game(seed)), birds }.game() }
+
+pub fn morning_after(take game: Game) -> Game {
+  game.finish_day()
+  game.begin_next_day()
+  game
+}
+
+// A well-screened layout, in the order that a keeper would fill it.
+const good_layout: List<(Kind, Point)> = [
+  (:dish, Point(60, 240)), (:dish, Point(770, 240)), (:dish, Point(770, 600)),
+  (:dish, Point(400, 240)), (:bath, Point(60, 600)), (:bath, Point(500, 600)),
+  (:bath, Point(380, 600)), (:perch, Point(420, 420)), (:perch, Point(220, 420)),
+  (:perch, Point(620, 420)), (:screen, Point(630, 560)), (:screen, Point(450, 560)),
+  (:screen, Point(250, 320)), (:screen, Point(570, 320)),
+]
+
+// Arranges all that the shed has, and opens the gate once the guest has at most one rival.
+pub fn keep_with_care(edit game: Game) {
+  game.yard = Yard()
+  for (kind, at) in good_layout { _ = game.place(kind, at) }
+  if game.guest() is some(hen) and game.rivals_of(hen).size <= 1 { game.open_gate() }
+}

@@ -1,4 +1,4 @@
-import ../helpers/games { game_with }
+import ../helpers/games { game_with, keep_with_care, morning_after }
 
 test "six hens are easy to keep" {
   var game = Game(each(0..20))
@@ -51,12 +51,6 @@ test "the shed gives out only what it has" {
   expect game.spare(:screen) == 1
 }
 
-fn morning_after(take game: Game) -> Game {
-  game.finish_day()
-  game.begin_next_day()
-  game
-}
-
 // The fence is no cure for a feud, so this leaves out rematches.
 fn squabbles_of_strangers(game: Game) -> Int {
   game.diary.count(entry => {
@@ -96,22 +90,6 @@ test "the gate stays shut after bedtime" {
   expect game.guest() == :olive
 }
 
-// A well-screened layout, in the order that a keeper would fill it.
-const good_layout: List<(Kind, Point)> = [
-  (:dish, Point(60, 240)), (:dish, Point(770, 240)), (:dish, Point(770, 600)),
-  (:dish, Point(400, 240)), (:bath, Point(60, 600)), (:bath, Point(500, 600)),
-  (:bath, Point(380, 600)), (:perch, Point(420, 420)), (:perch, Point(220, 420)),
-  (:perch, Point(620, 420)), (:screen, Point(630, 560)), (:screen, Point(450, 560)),
-  (:screen, Point(250, 320)), (:screen, Point(570, 320)),
-]
-
-// Arranges all that the shed has, and opens the gate once the guest has at most one rival.
-fn keep_with_care(edit game: Game) {
-  game.yard = Yard()
-  for (kind, at) in good_layout { _ = game.place(kind, at) }
-  if game.guest() is some(hen) and game.rivals_of(hen).size <= 1 { game.open_gate() }
-}
-
 test "a careful keeper gets a perfect dozen within a month" {
   var game = Game(each(0..4))
   while not (game.is_night() and game.is_perfect_dozen()) {
@@ -130,38 +108,6 @@ test "the yard as it was found can't keep eight hens" {
   }
 
   expect 7 <= game.birds.size <= 8
-}
-
-test "a saved game reads back the same" {
-  var game = morning_after(Game(1))
-  game.open_gate()
-  for _ in 0..300 { game.pass_minute() }
-  expect read_saved(json.encode(game)) == game
-}
-
-test "every hourly save of a whole game reads back the same" {
-  set_time_limit(120s)
-  var game = Game(0)
-  while not (game.is_night() and game.is_perfect_dozen()) {
-    expect game.day < 30
-    game.begin_next_day()
-    keep_with_care(edit game)
-    while not game.is_night() {
-      expect read_saved(json.encode(game)) == game
-      for _ in 0..60 { game.pass_minute() }
-    }
-  }
-}
-
-test "a save that breaks a rule is refused" {
-  text = json.encode(morning_after(Game(1)))
-  (honest, forged) = each(
-    (`{"hen":"ruby","day":1}`, `{"hen":"button","day":1}`),
-    (`{"winner":"duchess","loser":"ruby"`, `{"winner":"olive","loser":"ruby"`),
-    (`{"hen":"ruby","at"`, `{"hen":"button","at"`),
-  )
-
-  expect read_saved(text) is not none and read_saved(text.replace(honest, forged)) is none
 }
 
 test "a hen who wants for nothing still won't lay while she's at odds with a flockmate" {

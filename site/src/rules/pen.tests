@@ -1,10 +1,7 @@
 // A rest in the pen, for a hen of the flock.
 import json
 import ../helpers/birds { content_at }
-import ../helpers/games {
-  all_six_have_laid, button_is_sore_after_laying, game_with, olive_after_losses, pass_time,
-  pepper_rests_from_marigold, sleep_on, stage_contest,
-}
+import ../helpers/games { all_six_have_laid, button_is_sore_after_laying, game_with, olive_after_losses, pass_time, pepper_rests_from_marigold, sleep_on, stage_contest }
 import ../helpers/saves { Save }
 import ./bird { Bird, full_bath }
 import ./game { Game, bedtime, read_saved }

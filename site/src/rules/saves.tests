@@ -1,6 +1,6 @@
 // Which saves open, and which are refused.
 import json
-import ../helpers/games { first_night, second_morning }
+import ../helpers/games { first_night, keep_with_care, morning_after, second_morning }
 import ../helpers/saves { Save, SavedLedger }
 import ./bird { Bird }
 import ./encounters { Encounter }
@@ -8,6 +8,38 @@ import ./game { Game, read_saved }
 import ./hens { Hen }
 
 expect Save(first_night()).load() == first_night()
+
+test "a saved game reads back the same" {
+  var game = morning_after(Game(1))
+  game.open_gate()
+  for _ in 0..300 { game.pass_minute() }
+  expect read_saved(json.encode(game)) == game
+}
+
+test "every hourly save of a whole game reads back the same" {
+  set_time_limit(120s)
+  var game = Game(0)
+  while not (game.is_night() and game.is_perfect_dozen()) {
+    expect game.day < 30
+    game.begin_next_day()
+    keep_with_care(edit game)
+    while not game.is_night() {
+      expect read_saved(json.encode(game)) == game
+      for _ in 0..60 { game.pass_minute() }
+    }
+  }
+}
+
+test "a save that breaks a rule is refused" {
+  text = json.encode(morning_after(Game(1)))
+  (honest, forged) = each(
+    (`{"hen":"ruby","day":1}`, `{"hen":"button","day":1}`),
+    (`{"winner":"duchess","loser":"ruby"`, `{"winner":"olive","loser":"ruby"`),
+    (`{"hen":"ruby","at"`, `{"hen":"button","at"`),
+  )
+
+  expect read_saved(text) is not none and read_saved(text.replace(honest, forged)) is none
+}
 
 // Has Button beat Duchess, in place of the other way round.
 fn SavedLedger.upset(edit self) {

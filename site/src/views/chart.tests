@@ -1,7 +1,5 @@
 import test_tabs { BoundingBox, BrowserTab, css, open_tab, role }
-import ../helpers/results {
-  fewest_wins, ladder, large_flock, results_of, tall_flock, two_ring_flock,
-}
+import ../helpers/results { fewest_wins, ladder, large_flock, results_of, tall_flock, two_ring_flock }
 import ../helpers/tabs { expect_apart, is_inside, numbers_in, open_dozen, saved_game }
 import ../rules/encounters { Ledger }
 import ../rules/ranking { Ranking }

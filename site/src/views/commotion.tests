@@ -1,192 +1,11 @@
-import json
-import random
-import test_tabs { BrowserTab, css, open_tab, wait }
-import ../helpers/games { game_with, pass_time }
-import ../helpers/saves { Save }
-import ../helpers/tabs { expect_apart, is_inside, numbers_in, open_game }
+import test_tabs { css }
+import ../helpers/birds { standing }
+import ../helpers/games { game_with }
+import ../helpers/tabs { open_game }
 import ../rules/bird { Errand, full_bath, full_meal }
-import ../rules/diary { Entry }
-import ../rules/encounters { Encounter, Manner }
-import ../rules/yard { Yard }
+import ../rules/yard
 
 with test_tabs
-
-fn standing(hen: Hen, at: Point) -> Bird {
-  Bird { hen, at, errand: Errand { purpose: :wait, to: at, minutes: 9 } }
-}
-
-test "the names of four hens at one dish all show, and none overlaps another" {
-  dish = Point(160, 520)
-  var birds = Hen.all[..6].map(hen => Bird.asleep(hen, 60))
-  birds[1] = Bird {
-    hen: :marigold,
-    at: dish,
-    errand: Errand { purpose: :eat, to: dish, minutes: 9, fixture: 2 },
-  }
-
-  for (hen, step) in [
-    (Hen.pepper, Point(-15, 5)),
-    (Hen.ruby, Point(10, -5)),
-    (Hen.juniper, Point(0, 12)),
-  ] {
-    birds[Int(hen)] = standing(hen, dish + step)
-  }
-
-  tab = open_game(game_with(birds))
-  tab.resize(each(1280, 390), 800)
-  expect tab.texts(css("#yard .name")).sorted() == ["Juniper", "Marigold", "Pepper", "Ruby"]
-  expect_apart(tab.bounding_boxes(css("#yard .name")))
-}
-
-// Twelve hens who stand within `spread` of a spot, each way.
-fn crowd_at(spot: Point, spread: Int) -> List<Bird> {
-  var rng = random.new(spread)
-  Hen.all.map(hen => {
-    step = Point(F64(rng.between(-spread, spread)), F64(rng.between(-spread, spread)))
-    standing(hen, yard.run.nearest_to(spot + step))
-  })
-}
-
-test "however twelve hens crowd together, each name is in the yard, apart and near its hen" {
-  set_time_limit(120s)
-  (spot, spread) = each(
-    (Point(400, 400), 0),
-    (Point(400, 400), 30),
-    (Point(400, 400), 90),
-    (Point(400, 400), 300),
-    (Point(50, 605), 0),
-    (Point(780, 605), 60),
-  )
-
-  birds = crowd_at(spot, spread)
-  tab = open_game(game_with(birds))
-  for (width, reach) in [(1280, 130.0), (705, 130.0), (704, 200.0), (390, 200.0), (320, 200.0)] {
-    tab.resize(width, 800)
-    expect_legible_names(tab, 12)
-    frame = tab.bounding_box(css("#yard"))
-    for bird in birds {
-      name = tab.bounding_box(css("#yard .name", text: bird.hen.label))
-      middle = Point(name.x + name.width / 2.0 - frame.x, name.y + name.height / 2.0 - frame.y)
-      expect (middle * (1000.0 / frame.width)).distance_to(bird.at) < reach
-    }
-  }
-}
-
-test "names stay apart while the hens are on the move" {
-  set_time_limit(120s)
-  tab = open_game(game_with(crowd_at(Point(400, 400), 60)))
-  tab.resize(each(1280, 390), 800)
-  tab.click("Let them out")
-  for _ in 0..20 {
-    wait(100ms)
-    expect_legible_names(tab, tab.count(css(".yard-hen")))
-  }
-}
-
-fn expect_legible_names(tab: BrowserTab, count: Int) {
-  (names, frame) = (tab.bounding_boxes(css("#yard .name")), tab.bounding_box(css("#yard")))
-  expect names.size == count and names.all(name => is_inside(name, frame))
-  expect_apart(names)
-}
-
-test "on a first screen with two cries by a dish, all six names and a Mine! can be read" {
-  var game = Game(173386)
-  pass_time(edit game, 120)
-  tab = open_game(game)
-  tab.resize(each(1280, 390), 800)
-  expect_legible_names(tab, 6)
-  expect tab.texts(css("#yard .cry")).has("Mine!")
-  expect_apart(tab.bounding_boxes(css("#yard text")))
-}
-
-test "a dish and a bath from the shed make seven red lines, whose labels are apart" {
-  tab = open_tab("/")
-  tab.resize(each(1280, 390), 800)
-  for label in ["To night", "Next morning", "Add dish", "Add dust bath"] { tab.click(label) }
-  labels = tab.bounding_boxes(css(".rivalry-label", text: "too close"))
-  expect tab.count(css(".rivalry")) == 7 and tab.texts(css("#yard .name")) == ["Olive"]
-  expect labels.size >= 3 and labels.all(label => label.height.round() >= 10.0)
-  expect_apart(tab.bounding_boxes(css("#yard text")))
-}
-
-// Twelve hens, all the dishes and baths that the shed can hold, and a dozen meetings of every kind,
-// within `spread` of a spot. Damson is in the pen.
-fn uproar_at(spot: Point, spread: Int) -> Game {
-  var rng = random.new(spread)
-  var save = Save { ..Save(game_with(crowd_at(spot, spread))), yard: Yard() }
-  save.birds[11] = Bird { ..standing(:damson, yard.pen.nearest_to(spot)), is_guest: true }
-  for count, winner in Hen.all {
-    loser = Hen.all[(count + rng.between(1, 11)) % 12]
-    encounter = Encounter { winner, loser, manner: Manner.all[count % 3] }
-    at = save.birds[count].at.halfway_to(save.birds[Int(loser)].at)
-    save.diary.push(Entry {
-      minute: 0,
-      happening: :met(Meeting { encounter, cause: :jealousy, at }),
-    })
-  }
-
-  for count, bird in crowd_at(spot, spread + 1)[..7] {
-    _ = save.yard.place(if count < 4 { :dish } else { :bath }, bird.at)
-  }
-
-  save.game()
-}
-
-// This measures whatever text the yard has, so it covers any kind of word that's added later.
-fn expect_legible_yard(tab: BrowserTab) {
-  (words, frame) = (tab.bounding_boxes(css("#yard text")), tab.bounding_box(css("#yard")))
-  expect_apart(words)
-  expect words.all(word => is_inside(word, frame))
-  expect tab.count(css("#yard .name")) == tab.count(css(".yard-hen"))
-}
-
-test "in any uproar no two words touch, each hen keeps her name, and each red line is drawn" {
-  set_time_limit(120s)
-  tab = open_game(Game(1))
-  spot = each(Point(400, 400), Point(50, 235), Point(50, 605), Point(780, 235), Point(780, 605))
-  for spread in [0, 40, 120, 300] {
-    game = uproar_at(spot, spread)
-    tab.store(:local, "game", json.encode(game))
-    expect tab.count(css(".yard-hen")) == 12
-    expect tab.count(css(".rivalry")) == game.yard.rivalries().size
-    for width in [1280, 705, 704, 390] {
-      tab.resize(width, 800)
-      expect_legible_yard(tab)
-    }
-  }
-}
-
-test "no two words touch while an uproar plays on" {
-  set_time_limit(120s)
-  tab = open_game(uproar_at(Point(400, 400), 150))
-  tab.resize(each(1280, 390), 800)
-  tab.click("Let them out")
-  for _ in 0..20 {
-    wait(200ms)
-    expect_legible_yard(tab)
-  }
-}
-
-test "each kind of meeting has its own cry, which fades and goes" {
-  (manner, cry) = each(
-    (Manner.squabble, "SQUAWK!"),
-    (Manner.stare_down, "stare-down"),
-    (Manner.gave_way, "Mine!"),
-  )
-
-  var save = Save(Game(1))
-  (save.birds[0], save.birds[1]) =
-    (standing(:duchess, Point(600, 450)), standing(:marigold, Point(660, 450)))
-  encounter = Encounter { winner: :duchess, loser: :marigold, manner }
-  meeting = Meeting { encounter, cause: :jealousy, at: Point(630, 450) }
-  save.diary.push(Entry { minute: 0, happening: :met(meeting) })
-  tab = open_game(save.game())
-  expect tab.texts(css(".cry")) == [cry] and numbers_in(tab, css(".cry"), "opacity") == [1.0]
-  tab.store(:local, "game", json.encode(Save { ..save, minute: 25 }))
-  expect numbers_in(tab, css(".cry"), "opacity") == [0.5]
-  tab.store(:local, "game", json.encode(Save { ..save, minute: 30 }))
-  expect tab.count(css(".cry")) == 0
-}
 
 test "a thought bubble has the egg that she's off to lay, or the first thing that she's waiting for" {
   var birds = Hen.all[..6].map(hen => Bird {

@@ -1,10 +1,7 @@
 import json
 import test_tabs { BoundingBox, BrowserTab, css, open_tab }
 import ../helpers/games { full_basket, game_with }
-import ../helpers/results {
-  fewest_wins, ladder, large_flock, pepper_wants_a_rematch, results_of, tangled_flock,
-  unsettled_society,
-}
+import ../helpers/results { fewest_wins, ladder, large_flock, pepper_wants_a_rematch, results_of, tangled_flock, unsettled_society }
 import ../helpers/saves { Save }
 import ../helpers/tabs { numbers_in, open_game, saved_game, text_of }
 import ../rules/encounters { Encounter, Ledger }
