@@ -1,15 +1,13 @@
 import json
 import random
 import test_tabs { BrowserTab, css }
-import ./helpers/birds { content_at }
-import ./helpers/games { first_night, full_basket, game_with, olive_meets_duchess }
-import ./helpers/results { pepper_wants_a_rematch }
-import ./helpers/saves { Save }
+import ./helpers/games { first_night, olive_meets_duchess }
+import ./helpers/results { introduced, pepper_wants_a_rematch, usual_society }
+import ./helpers/saves { Save, flock_of, night_of }
 import ./helpers/tabs { open_game, saved_game, text_of }
 import ./rules/diary { Entry, Meeting }
-import ./rules/eggs { Egg }
 import ./rules/encounters { Encounter }
-import ./rules/game { bedtime, nightfall }
+import ./rules/game { bedtime }
 import ./rules/geometry { Point }
 import ./rules/society { Occasion, Society }
 
@@ -34,9 +32,8 @@ test "a newcomer is announced, introduced at the fence and let in to a yard that
 }
 
 test "a rematch is put down to the hen who lost last time" {
-  var save = Save(Game(1))
-  save.set_society(pepper_wants_a_rematch())
-  expect for_game(save.game()).news == "Pepper saw Marigold lose, and wants a rematch."
+  game = flock_of(6, pepper_wants_a_rematch()).game()
+  expect for_game(game).news == "Pepper saw Marigold lose, and wants a rematch."
 }
 
 expect for_game(olive_meets_duchess()).news == "Olive and Marigold have yet to settle who's boss."
@@ -49,11 +46,8 @@ test "empty nests are explained by what was left in the shed" {
 }
 
 test "the ending adds up the days, eggs and squabbles" with test_tabs {
-  var save = Save { ..Save(olive_meets_duchess()), day: 9, minute: 840 }
-  save.birds = Hen.all.map(hen => Bird.asleep(hen, 0))
-  save.set_society(Society.settled(Hen.all))
-  save.eggs.laid = [Egg { hen: :ruby, day: 8 }] + Hen.all.map(hen => Egg { hen, day: 9 })
-  save.diary += Hen.all.map(hen => Entry { minute: 600, happening: :laid(hen) })
+  var save = Save { ..night_of(12, Society.settled(Hen.all), day: 9), squabbles: 1 }
+  save.add_egg(:ruby, 8)
   tab = open_game(save.game())
   expect text_of(tab, ".headline") == "A perfect dozen!"
   expect text_of(tab, ".guide p").starts_with("In 9 days you've had 13 eggs and 1 squabble.")
@@ -62,7 +56,7 @@ test "the ending adds up the days, eggs and squabbles" with test_tabs {
 }
 
 test "a full basket with a quarrel keeps its eggs, but brings nobody" with test_tabs {
-  tab = open_game(full_basket(6, pepper_wants_a_rematch()))
+  tab = open_game(night_of(6, pepper_wants_a_rematch()).game())
   expect text_of(tab, ".headline") == "A full basket, but a quarrel"
   expect text_of(tab, ".guide strong") == "Every hen laid, but Marigold and Pepper are at odds."
   expect text_of(tab, ".guide p")
@@ -73,40 +67,31 @@ test "a full basket with a quarrel keeps its eggs, but brings nobody" with test_
 }
 
 test "the same night without the quarrel brings Olive" with test_tabs {
-  tab = open_game(full_basket(6, Society.settled(Hen.all[..6])))
+  tab = open_game(night_of(6).game())
   expect text_of(tab, ".headline") == "A full basket"
   tab.click("Next morning")
   expect saved_game(tab).guest() == :olive
 }
 
-// Has each two of these hens meet with nobody watching, except for one pair.
-fn introduce(edit society: Society, hens: [Hen], except: [Hen]) {
-  for count, one in hens {
-    for other in hens[..count] {
-      if except.has(one) and except.has(other) { continue }
-      if not society.results.have_met(one, other) { _ = society.meet(other, one, Occasion {}) }
-    }
-  }
-}
-
 test "twelve eggs are a perfect dozen only once the last quarrel is settled" with test_tabs {
-  var society = Society()
-  introduce(edit society, Hen.all, [:pepper, :damson])
-  tab = open_game(full_basket(12, society))
+  var society = introduced(Hen.all, [:pepper, :damson])
+  tab = open_game(night_of(12, society).game())
   expect text_of(tab, ".headline") == "A full basket, but a quarrel"
   expect text_of(tab, ".guide strong") == "Every hen laid, but Pepper and Damson are at odds."
   expect text_of(tab, ".guide p").ends_with("on a peaceful night for a perfect dozen.")
   expect text_of(tab, ".basket p") == "12 of 12 eggs today"
   _ = society.meet(:pepper, :damson, Occasion {})
-  expect text_of(open_game(full_basket(12, society)), ".headline") == "A perfect dozen!"
+  expect text_of(open_game(night_of(12, society).game()), ".headline") == "A perfect dozen!"
 }
 
 test "a quarrel with the guest doesn't count, and she doesn't hide the flock's own" with test_tabs {
   has_quarrel = each(false, true)
-  var society = if has_quarrel { pepper_wants_a_rematch() } else { Society.settled(Hen.all[..6]) }
-  introduce(edit society, Hen.all[..7], [:olive, :duchess])
+  founders = if has_quarrel { pepper_wants_a_rematch() } else { usual_society() }
+  society = introduced(Hen.all[..7], [:olive, :duchess], founders)
   expect society.are_at_odds(:olive, :duchess)
-  tab = open_game(full_basket(6, society, has_guest: true))
+  var save = night_of(6, society)
+  save.birds.push(Bird.guest(:olive))
+  tab = open_game(save.game())
   expect tab.texts(css(".headline, .guide strong"))
     == if has_quarrel {
       ["A full basket, but a quarrel", "Every hen laid, but Marigold and Pepper are at odds."]
@@ -118,24 +103,9 @@ test "a quarrel with the guest doesn't count, and she doesn't hide the flock's o
 }
 
 test "the advice names each hen of several quarrels once, in the order that they came" {
-  var society = pepper_wants_a_rematch()
-  introduce(edit society, Hen.all[..8], [:cocoa, :duchess, :olive])
-  expect for_game(full_basket(8, society)).news
+  society = introduced(Hen.all[..8], [:cocoa, :duchess, :olive], pepper_wants_a_rematch())
+  expect for_game(night_of(8, society).game()).news
     == "Every hen laid, but Duchess, Marigold, Pepper, Olive and Cocoa are at odds."
-}
-
-// The night of day 3. Every hen has had all that she needs, and has laid unless she's eggless. The
-// rivals haven't met each other, so they're at odds.
-fn night_of_quarrel(size: Int, rivals: [Hen], eggless: [Hen]) -> Save {
-  flock = Hen.all[..size]
-  var save = Save(game_with(flock.map(hen => content_at(hen, Point(400, 400)))))
-  var society = Society()
-  (save.day, save.minute) = (3, nightfall)
-  introduce(edit society, flock, rivals)
-  save.set_society(society)
-  for hen in flock.filter(it => not eggless.has(it)) { save.add_egg(hen, 3) }
-
-  save
 }
 
 const how_to_settle = "Put one of the rivals in the pen, and they can settle it through the wire."
@@ -145,7 +115,8 @@ test "when a quarrel alone leaves nests empty, the tip says so, and doesn't blam
   has_juniper_laid = each(false, true)
   eggless: List<Hen> = if has_juniper_laid { [:olive] } else { [:juniper, :olive] }
   who = if has_juniper_laid { "Olive" } else { "Juniper and Olive" }
-  tab = open_game(night_of_quarrel(7, [:juniper, :olive], eggless).game())
+  society = introduced(Hen.all[..7], [:juniper, :olive])
+  tab = open_game(night_of(7, society, day: 3, eggless: eggless).game())
   expect tab.texts(css(".complaint")) == List.filled(eggless.size, "at odds")
   expect text_of(tab, ".guide strong") == "{who} didn't lay."
   expect text_of(tab, ".guide p") == "A quarrel kept {who} off the nest. {how_to_settle}"
@@ -153,7 +124,8 @@ test "when a quarrel alone leaves nests empty, the tip says so, and doesn't blam
 
 test "the tip has soreness, then the quarrel, and then the yard if a hen went without"
     with test_tabs {
-  var save = night_of_quarrel(9, [:pepper, :pearl], [:pepper, :ruby, :pearl])
+  society = introduced(Hen.all[..9], [:pepper, :pearl])
+  var save = night_of(9, society, day: 3, eggless: [:pepper, :ruby, :pearl])
   for hen in [Hen.ruby, :pearl] { save.birds[Int(hen)].patches = 2 }
   went_without = each(true, false)
   if went_without { (save.birds[8].bathed, save.birds[8].ruffle) = (0, 30) }
@@ -172,7 +144,8 @@ fn troubled_night(seed: Int) -> Save {
   flock = Hen.all[..8]
   unlucky = flock[rng.below(8)]
   eggless = flock.filter(hen => hen == unlucky or rng.chance(0.2))
-  var save = night_of_quarrel(8, flock.filter(_ => rng.chance(0.3)), eggless)
+  society = introduced(flock, flock.filter(_ => rng.chance(0.3)))
+  var save = night_of(8, society, day: 3, eggless: eggless)
   for edit bird in save.birds {
     if rng.chance(0.3) { bird.patches = 2 }
     if rng.chance(0.1) { bird.eaten = 0 }
@@ -278,7 +251,7 @@ test "with nothing left to lay out and no red line, the yard is ready for her" w
 }
 
 test "on a quiet day the tip is about a red line, for as long as there is one" with test_tabs {
-  var game = Save { ..Save(Game(1)), day: 2 }.game()
+  var game = flock_of(6, day: 2).game()
   expect advice_on(open_game(game)) == [
     "Nobody has a score to settle.",
     "Two things joined by a red line can't be used at once, so move them apart or put a screen between.",
@@ -290,10 +263,8 @@ test "on a quiet day the tip is about a red line, for as long as there is one" w
 
 test "a hen who wanted for nothing was too late, and the tip blames a squabble or the walks"
     with test_tabs {
-  var save = Save { ..Save(Game(1)), minute: nightfall }
+  var save = night_of(6, eggless: [:ruby])
   save.yard.move(save.yard.all_of(:bath)[0].id, Point(700, 560))
-  save.birds[Int(Hen.ruby)] = content_at(:ruby, Point(400, 400))
-  for hen in Hen.all[..6].filter(it => it != :ruby) { save.add_egg(hen, 1) }
   has_squabble = each(false, true)
   if has_squabble {
     encounter = Encounter { winner: :duchess, loser: :button, day: 1 }
@@ -315,9 +286,7 @@ test "a hen who wanted for nothing was too late, and the tip blames a squabble o
 }
 
 test "the tip says how a feud ends, until one of its hens is put in the pen" with test_tabs {
-  var save = Save { ..Save(Game(1)), day: 2 }
-  save.set_society(pepper_wants_a_rematch())
-  tab = open_game(save.game())
+  tab = open_game(flock_of(6, pepper_wants_a_rematch(), day: 2).game())
   expect text_of(tab, ".guide p")
     == "In a circle, each rematch gives a watcher ideas, and the feud goes round. It ends when a screen hides one from her."
   for label in ["Pepper", "Put her in the pen"] { tab.click(label) }

@@ -1,11 +1,10 @@
 import json
 import test_tabs { BrowserTab, css, open_blank_tab, open_tab, wait }
-import ./helpers/games { game_with, olive_meets_duchess }
-import ./helpers/saves { Save }
+import ./helpers/games { olive_meets_duchess }
+import ./helpers/saves { Save, flock_of }
 import ./helpers/tabs { open_game, saved_game, text_of }
 import ./rules/bird { Bird, Errand, Purpose }
 import ./rules/game { Game }
-import ./rules/hens { Hen }
 import ./rules/yard { Yard }
 
 with test_tabs
@@ -137,9 +136,14 @@ test "whatever was pressed in between, a key works just when a fixture is shown 
 
 // Duchess is alone in the yard, and busy at this spot.
 fn duchess_at(at: Point, purpose: Purpose, fixture: Int? = none) -> Game {
-  var birds = Hen.all[..6].map(hen => Bird.asleep(hen, 60))
-  birds[0] = Bird { hen: :duchess, at, errand: Errand { purpose, to: at, minutes: 30, fixture } }
-  game_with(birds)
+  var save = flock_of(6, asleep_for: 60)
+  save.birds[0] = Bird {
+    hen: :duchess,
+    at,
+    errand: Errand { purpose, to: at, minutes: 30, fixture },
+  }
+
+  save.game()
 }
 
 test "a click on a bathing hen opens her page, and her bath can still be dragged by its rim" {

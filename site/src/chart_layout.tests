@@ -1,5 +1,4 @@
-import ./helpers/results { large_flock, results_of, tangled_flock }
-import ./rules/society { Society }
+import ./helpers/results { large_flock, results_of, tangled_flock, usual_society }
 
 test "every result has an arrow, which points down unless it's in a ring" (
   pairs: List<(Hen, Hen)>,
@@ -78,7 +77,7 @@ test "every shape of chart has room for every arrow that it could have" {
 }
 
 test "the first flock's chart, which has room to spare, isn't widened" {
-  expect lay_out(Ranking(Society.settled(Hen.all[..6]).results)).width == least_width
+  expect lay_out(Ranking(usual_society().results)).width == least_width
 }
 
 // Were this order to change, a saved game would open with another chart.

@@ -2,9 +2,9 @@
 import json
 import test_tabs { BrowserTab, css, open_tab, wait }
 import ./helpers/birds { content_at }
-import ./helpers/games { first_night, full_basket, game_with, stage_contest }
-import ./helpers/results { ladder, large_flock, results_of }
-import ./helpers/saves { Save }
+import ./helpers/games { first_night, stage_contest }
+import ./helpers/results { ladder, large_flock, results_of, society_with }
+import ./helpers/saves { Save, flock_of, night_of }
 import ./helpers/tabs { is_inside, numbers_in, open_dozen, open_game, saved_game, text_of }
 import ./rules/bird { Bird }
 import ./rules/diary { Entry, Meeting }
@@ -124,8 +124,7 @@ test "a newcomer whose only result is a win over Duchess wears it in the hutch" 
 
 test "in play it goes to the winner in the very minute, with nothing more in the diary" {
   (seed, winner, loser) = each((1, Hen.duchess, Hen.cocoa), (2, Hen.cocoa, Hen.duchess))
-  var save = Save(game_with(Hen.all[..8].map(hen => Bird.asleep(hen, 60)), seed: seed))
-  save.set_society(Society.settled(Hen.all[..7]))
+  var save = flock_of(8, Society.settled(Hen.all[..7]), asleep_for: 60, seed: seed)
   save.birds[0] = content_at(:duchess, Point(780, 400))
   save.birds[7] = Bird { ..content_at(:cocoa, Point(862, 400)), is_guest: true }
   tab = open_game(save.game())
@@ -153,7 +152,7 @@ test "a save of twelve opens with the crown on Cocoa, uncut and clear of every n
   set_time_limit(120s)
   others = Hen.all.filter(hen => hen != :cocoa)
   below = each(ladder(others), large_flock(0), Society.settled(Hen.all).results)
-  var save = Save(full_basket(12, Society()))
+  var save = night_of(12)
   save.set_results(
     below.encounters.filter(it => not it.involves(:cocoa))
       + others.map(loser => Encounter { winner: :cocoa, loser })
@@ -176,8 +175,7 @@ test "a save of twelve opens with the crown on Cocoa, uncut and clear of every n
 
 test "when she sits up with a quarrel, her Hmph is clear of the crown" {
   set_time_limit(120s)
-  var save = Save(full_basket(each(6, 12), Society()))
-  save.set_results(results_of([(:marigold, :pepper)]).encounters)
+  var save = night_of(each(6, 12), society_with(results_of([(:marigold, :pepper)])))
   save.birds[Int(Hen.marigold)].is_resting = each(false, true)
   tab = open_game(save.game())
   expect tab.count(css(".pose-glaring .crown")) == 1
@@ -197,12 +195,11 @@ const why_no_crown = "Nobody wears the crown, since a circle is at the top."
 test "with a circle at the top nobody wears it anywhere, and the chart says why" {
   set_time_limit(120s)
   society = Society.settled(Hen.all)
-  var save = Save(game_with(Hen.all.map(hen => content_at(hen, Point(400, 400)))))
-  save.set_society(society)
-  tab = open_game(save.game())
+  birds = Hen.all.map(hen => content_at(hen, Point(400, 400)))
+  tab = open_game(Save { ..flock_of(12, society), birds }.game())
   expect tab.count(css(".yard-hen")) == 12 and crowned_in(tab, "main") == []
   expect tab.is_visible(why_no_crown)
-  tab.store(:local, "game", json.encode(full_basket(12, society)))
+  tab.store(:local, "game", json.encode(night_of(12, society).game()))
   expect tab.count(css("#night .name")) == 12 and crowned_in(tab, "main") == []
   expect_notebook_crowns(tab, [])
 }

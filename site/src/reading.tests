@@ -1,9 +1,8 @@
 import test_tabs { css, open_tab }
-import ./helpers/games { first_night, game_with, olive_meets_duchess }
+import ./helpers/games { first_night, olive_meets_duchess }
 import ./helpers/results { large_flock }
-import ./helpers/saves { Save }
+import ./helpers/saves { Save, flock_of }
 import ./helpers/tabs { open_dozen, open_game, text_of }
-import ./rules/bird { Bird }
 import ./rules/encounters { Encounter }
 import ./rules/society { Occasion, Society }
 
@@ -58,7 +57,7 @@ test "a hen's meters show how much she has eaten and bathed" {
 }
 
 test "the table gives each of twelve hens her own eggs" {
-  var save = Save { ..Save(game_with(Hen.all.map(hen => Bird.asleep(hen, 0)))), day: 13 }
+  var save = flock_of(12, day: 13)
   for hen in Hen.all {
     for day in Int(hen) + 1..13 { save.add_egg(hen, day) }
   }
@@ -89,9 +88,7 @@ test "a hen who lost in person says so, and one who only watched says what she s
   )
 
   _ = society.meet(:duchess, :marigold, Occasion { day, onlookers: [watcher] })
-  var save = Save { ..Save(game_with(Hen.all[..7].map(hen => Bird.asleep(hen, 0)))), day }
-  save.set_society(society)
-  tab = open_game(save.game())
+  tab = open_game(flock_of(7, society, day: day).game())
   tab.click(css(".node", text: watcher.label))
   expect tab.texts(css(".stance-yields strong")) == ["Duchess", "Marigold"]
   expect tab.texts(css(".stance-yields small"))[0] == reason

@@ -1,7 +1,9 @@
 // What the page shows of a hen who rests in the pen.
 import test_tabs { BrowserTab, css, open_tab }
-import ./helpers/games { all_six_have_laid, first_night, full_basket, olive_after_losses, pass_time, pepper_rests_from_marigold }
-import ./helpers/saves { Save }
+import ./helpers/games {
+  all_six_have_laid, first_night, olive_after_losses, pass_time, pepper_rests_from_marigold,
+}
+import ./helpers/saves { Save, flock_of, night_of }
 import ./helpers/tabs { open_game, saved_game, text_of }
 import ./rules/game { Game, bedtime, nightfall }
 import ./rules/geometry { Point }
@@ -62,9 +64,7 @@ test "the advice names each hen that she's at odds with, though that troubles no
     == "Pepper is in the pen. She isn't sore, and is at odds with Marigold."
   expect conditions(tab)[..3] == ["has laid", "content", "in the pen"]
 
-  var strangers = Save(Game(1))
-  strangers.set_results([])
-  crowded = open_game(strangers.game())
+  crowded = open_game(flock_of(6, Society()).game())
   put_in_pen(crowded, "Ruby")
   expect text_of(crowded, ".guide strong")
     .ends_with("at odds with Duchess, Marigold, Pepper, Juniper and Button.")
@@ -187,7 +187,7 @@ test "a newcomer sleeps in the hutch, with no nest or Hmph, and the basket doesn
 }
 
 test "twelve eggs in peace aren't the ending while a hen is in the hutch" {
-  var save = Save(full_basket(12, Society.settled(Hen.all)))
+  var save = night_of(12, Society.settled(Hen.all))
   save.birds[Int(Hen.ruby)].is_resting = true
   tab = open_game(save.game())
   expect verdict(tab) == ["A full basket", "Ruby is spending the night in the hutch."]

@@ -1,11 +1,10 @@
 // What the page shows of bare patches.
 import test_tabs { css }
-import ./helpers/games { button_is_sore_after_laying, game_with, olive_after_losses, sleep_on }
+import ./helpers/games { button_is_sore_after_laying, olive_after_losses, sleep_on }
 import ./helpers/results { pepper_wants_a_rematch }
-import ./helpers/saves { Save }
+import ./helpers/saves { Save, flock_of, night_of }
 import ./helpers/tabs { is_inside, open_game, text_of }
-import ./rules/bird { Bird, Patches }
-import ./rules/game { nightfall }
+import ./rules/bird { Patches }
 import ./rules/hens { Hen }
 import ./rules/society { Society }
 
@@ -58,8 +57,8 @@ test "a sore hen who has laid keeps her egg, and the basket is full" {
 }
 
 test "all five troubles fit under a nest, and the tip still covers the yard" {
-  var save = Save { ..Save(game_with(Hen.all.map(hen => Bird.asleep(hen, 0)))), minute: nightfall }
-  save.set_results([])
+  var save = night_of(12, Society(), eggless: Hen.all)
+  for edit bird in save.birds { (bird.eaten, bird.bathed) = (0, 0) }
   for edit bird in save.birds[..2] { (bird.patches, bird.ruffle) = (2, 60) }
   tab = open_game(save.game())
   expect tab.texts(css(".complaint"))[..5] == ["sore", "hungry", "no bath", "ruffled", "at odds"]
@@ -75,8 +74,7 @@ test "all five troubles fit under a nest, and the tip still covers the yard" {
 
 // Seven hens at peace on day 3, who all laid yesterday.
 fn day_3_with(patches: [(Hen, Patches)]) -> Save {
-  var save = Save { ..Save(game_with(Hen.all[..7].map(hen => Bird.asleep(hen, 0)))), day: 3 }
-  save.set_society(Society.settled(Hen.all[..7]))
+  var save = flock_of(7, Society.settled(Hen.all[..7]), day: 3)
   for hen in Hen.all[..7] { save.add_egg(hen, 2) }
   for (hen, count) in patches { save.birds[Int(hen)].patches = count }
 
@@ -113,7 +111,8 @@ test "a quarrel, a hen in the pen and the first day all come before a sore hen i
   var save = day_3_with([(:button, 2)])
   save.birds[Int(Hen.ruby)].is_resting = true
   expect news_of(save).starts_with("Ruby is in the pen.")
-  save = Save(game_with(day_3_with([(:button, 2)]).birds[..6]))
+  save = flock_of(6)
+  save.birds[Int(Hen.button)].patches = 2
   expect news_of(save).starts_with("Six hens, and everyone knows her place.")
   save.day = 3
   save.set_society(pepper_wants_a_rematch())

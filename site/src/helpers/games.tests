@@ -1,13 +1,13 @@
 // Helpers that make a Game, or play one on.
 import ../rules/bird { Bird, Errand }
 import ../rules/encounters { Encounter }
-import ../rules/game { Game, nightfall }
+import ../rules/game { Game }
 import ../rules/geometry { Point }
 import ../rules/hens { Hen }
 import ../rules/society { Society }
 import ../rules/yard { Kind, Yard }
 import ./birds { content_at }
-import ./saves { Save }
+import ./saves { Save, flock_of }
 
 // Plays on to the next morning.
 pub fn sleep_on(edit game: Game) {
@@ -112,38 +112,25 @@ pub fn pepper_rests_from_marigold(marigold_at: Point) -> Game {
 // Olive has just run into Duchess. Marigold is in plain view, Pepper is behind a screen, and the
 // rest are still in the coop.
 pub fn olive_meets_duchess() -> Game {
-  var birds = Hen.all[..7].map(hen => Bird.asleep(hen, 60))
+  var save = flock_of(7, asleep_for: 60)
   for (hen, at) in [
     (Hen.duchess, Point(300, 400)),
     (Hen.olive, Point(400, 400)),
     (Hen.marigold, Point(60, 600)),
     (Hen.pepper, Point(750, 400)),
   ] {
-    birds[Int(hen)] = Bird { hen, at, errand: Errand { purpose: :scratch, to: at, minutes: 9 } }
+    save.birds[Int(hen)] = Bird {
+      hen,
+      at,
+      errand: Errand { purpose: :scratch, to: at, minutes: 9 },
+    }
   }
 
-  var game = game_with(birds)
+  var game = save.game()
   _ = game.place(:screen, Point(600, 400))
   game.pass_minute()
   game
 }
-
-// The first night, when each hen of a flock of this size has laid.
-pub fn full_basket(size: Int, society: Society, has_guest: Bool = false) -> Game {
-  var save = Save {
-    ..Save(game_with(Hen.all[..size].map(hen => Bird.asleep(hen, 0)))),
-    minute: nightfall,
-  }
-
-  if has_guest { save.birds.push(Bird.guest(Hen.all[size])) }
-  save.set_society(society)
-  for hen in Hen.all[..size] { save.add_egg(hen, 1) }
-
-  save.game()
-}
-
-// The first morning, with these birds in place of the usual six.
-pub fn game_with(birds: [Bird], seed: Int = 1) -> Game { Save { ..Save(Game(seed)), birds }.game() }
 
 pub fn morning_after(take game: Game) -> Game {
   game.finish_day()

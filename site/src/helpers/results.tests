@@ -3,6 +3,7 @@ import random
 import ../rules/encounters { Encounter, Ledger }
 import ../rules/hens { Hen, most_luck }
 import ../rules/society { Occasion, Society }
+import ./saves { flock_of }
 
 // Each pair is a winner and then a loser.
 pub fn results_of(pairs: [(Hen, Hen)]) -> Ledger {
@@ -115,5 +116,28 @@ pub fn pepper_wants_a_rematch() -> Society {
   var society = Society.settled(Hen.all[..6].filter(hen => hen != :ruby))
   for hen in [Hen.duchess, :pepper, :juniper, :button] { _ = society.meet(hen, :ruby, Occasion {}) }
   _ = society.meet(:ruby, :marigold, Occasion { day: 1, onlookers: [:pepper] })
+  society
+}
+
+// The six founders with their usual results, as in a new game.
+pub fn usual_society() -> Society { Society.settled(Hen.all[..6]) }
+
+// A flock with these results, none of which anybody watched.
+pub fn society_with(results: Ledger) -> Society {
+  var save = flock_of(12)
+  save.set_results(results.encounters)
+  save.game().society
+}
+
+// Has each two of these hens meet with nobody watching, if they haven't yet. The `rivals` don't
+// meet each other, so they stay at odds.
+pub fn introduced(hens: [Hen], rivals: [Hen], take society: Society = Society()) -> Society {
+  for count, one in hens {
+    for other in hens[..count] {
+      if rivals.has(one) and rivals.has(other) { continue }
+      if not society.results.have_met(one, other) { _ = society.meet(other, one, Occasion {}) }
+    }
+  }
+
   society
 }

@@ -1,14 +1,15 @@
 // Helpers that make or edit a Save, which is a game as plain data that keeps no rules. Only Game's
 // own methods can change its hens, memories and eggs, so this is how a test sets a scene.
 import json { Json }
-import ../rules/bird { Bird }
+import ../rules/bird { Bird, full_bath, full_meal }
 import ../rules/diary { Entry }
 import ../rules/eggs { Egg }
 import ../rules/encounters { Encounter }
-import ../rules/game { Game, read_saved }
+import ../rules/game { Game, nightfall, read_saved }
 import ../rules/hens { Hen }
 import ../rules/society { Society }
 import ../rules/yard { Yard }
+import ./results { usual_society }
 
 pub data SavedLedger { encounters: List<Encounter> }
 pub data SavedMemory { owner: Hen, known: SavedLedger }
@@ -37,6 +38,35 @@ pub fn Save.new(game: Game) -> Save {
 pub fn Save.load(self) -> Game? { read_saved(json.encode(self)) }
 
 pub fn Save.game(self) -> Game { @load() else panic("this save breaks a rule") }
+
+// Dawn in the yard as it was found, with this many hens in the coop. They get up after
+// `asleep_for` minutes.
+pub fn flock_of(
+  size: Int,
+  society: Society = usual_society(),
+  day: Int = 1,
+  asleep_for: Int = 0,
+  seed: Int = 1,
+) -> Save {
+  birds = Hen.all[..size].map(hen => Bird.asleep(hen, asleep_for))
+  var save = Save { ..Save(Game(seed)), day, birds }
+  save.set_society(society)
+  save
+}
+
+// The same at nightfall. Each hen has had all that she needs, and has laid unless she's `eggless`.
+pub fn night_of(
+  size: Int,
+  society: Society = usual_society(),
+  day: Int = 1,
+  eggless: [Hen] = [],
+) -> Save {
+  var save = Save { ..flock_of(size, society, day), minute: nightfall }
+  for edit bird in save.birds { (bird.eaten, bird.bathed) = (full_meal, full_bath) }
+  for hen in Hen.all[..size].filter(it => not eggless.has(it)) { save.add_egg(hen, day) }
+
+  save
+}
 
 pub fn Save.set_society(edit self, society: Society) {
   @society = json.try_decode<SavedSociety>(json.encode(society)) else panic("the layouts differ")

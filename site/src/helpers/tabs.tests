@@ -1,12 +1,10 @@
 // Helpers that open a page in a BrowserTab, or read what it shows.
 import json
 import test_tabs { BoundingBox, BrowserTab, css, open_blank_tab }
-import ../rules/bird { Bird }
 import ../rules/encounters { Ledger }
 import ../rules/game { Game, read_saved }
-import ../rules/hens { Hen }
-import ./games { game_with }
-import ./saves { Save }
+import ./results { society_with }
+import ./saves { flock_of }
 
 pub fn open_game(game: Game) -> BrowserTab {
   tab = open_blank_tab()
@@ -17,9 +15,7 @@ pub fn open_game(game: Game) -> BrowserTab {
 
 // Dawn, for a flock of twelve with these results.
 pub fn open_dozen(results: Ledger) -> BrowserTab {
-  var save = Save(game_with(Hen.all.map(hen => Bird.asleep(hen, 0))))
-  save.set_results(results.encounters)
-  open_game(save.game())
+  open_game(flock_of(12, society_with(results)).game())
 }
 
 pub fn saved_game(tab: BrowserTab) -> Game {

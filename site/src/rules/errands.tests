@@ -1,17 +1,12 @@
-import ../helpers/games { game_with }
-import ../helpers/saves { Save }
+import ../helpers/results { usual_society }
+import ../helpers/saves { Save, flock_of }
 import ./encounters { Encounter }
 import ./society { Occasion, Society }
 import ./yard { Yard }
 
 // Olive, a stranger to Button, is at the only dish, and Button is hungry. The rest are in the coop.
 fn olive_at_the_dish(society: Society) -> Game {
-  var save = Save {
-    ..Save(game_with(Hen.all[..7].map(hen => Bird.asleep(hen, 200)))),
-    yard: Yard(),
-  }
-
-  save.set_society(society)
+  var save = Save { ..flock_of(7, society, asleep_for: 200), yard: Yard() }
   at = Point(600, 400)
   errand = Errand { purpose: :eat, to: at, minutes: 100, fixture: save.yard.place(:dish, at) }
   save.birds[Int(Hen.olive)] = Bird { hen: :olive, at, errand }
@@ -20,7 +15,7 @@ fn olive_at_the_dish(society: Society) -> Game {
 }
 
 fn after_olive_beats_juniper(onlookers: List<Hen>) -> Society {
-  var society = Society.settled(Hen.all[..6])
+  var society = usual_society()
   expect society.meet(:olive, :juniper, Occasion { onlookers })?.winner == :olive
   society
 }
@@ -34,7 +29,7 @@ test "a hen keeps clear of a stranger who beat her better, but only if she saw i
 
 test "a win that she didn't see changes nothing that she does, minute by minute" {
   var with_win = olive_at_the_dish(after_olive_beats_juniper([:ruby]))
-  var without = olive_at_the_dish(Society.settled(Hen.all[..6]))
+  var without = olive_at_the_dish(usual_society())
   for _ in 0..150 {
     with_win.pass_minute()
     without.pass_minute()

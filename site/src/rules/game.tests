@@ -1,4 +1,5 @@
-import ../helpers/games { game_with, keep_with_care, morning_after }
+import ../helpers/games { keep_with_care, morning_after }
+import ../helpers/saves { flock_of }
 
 test "six hens are easy to keep" {
   var game = Game(each(0..20))
@@ -134,8 +135,9 @@ test "whatever the keeper does, hens learn only by being there, and lay once a d
   steps: [Step; 12],
 ) {
   set_time_limit(120s)
-  var game =
-    game_with(Hen.all[..8].map(hen => Bird.asleep(hen, 0)) + [Bird.guest(:pearl)], seed: seed)
+  var save = flock_of(8, seed: seed)
+  save.birds.push(Bird.guest(:pearl))
+  var game = save.game()
   for step in steps {
     match step {
       :place(kind, x, y) => _ = game.place(kind, spot(x, y))

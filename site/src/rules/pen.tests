@@ -1,8 +1,11 @@
 // A rest in the pen, for a hen of the flock.
 import json
 import ../helpers/birds { content_at }
-import ../helpers/games { all_six_have_laid, button_is_sore_after_laying, game_with, olive_after_losses, pass_time, pepper_rests_from_marigold, sleep_on, stage_contest }
-import ../helpers/saves { Save }
+import ../helpers/games {
+  all_six_have_laid, button_is_sore_after_laying, olive_after_losses, pass_time,
+  pepper_rests_from_marigold, sleep_on, stage_contest,
+}
+import ../helpers/saves { Save, flock_of }
 import ./bird { Bird, full_bath }
 import ./game { Game, bedtime, read_saved }
 import ./geometry { Point }
@@ -178,7 +181,7 @@ test "whoever goes in and out, twelve hens agree with the model, and every save 
   turns: [(Hen?, u8); 8],
 ) {
   set_time_limit(120s)
-  var game = game_with(Hen.all.map(hen => Bird.asleep(hen, 0)), seed: seed)
+  var game = flock_of(12, seed: seed).game()
   var model = Model { patches: List.filled(12, 0) }
   for (hen, wait) in turns {
     if hen is some(chosen) { game.put_in_pen(chosen) } else { game.open_gate() }

@@ -1,8 +1,5 @@
 import random
-import ../helpers/games { game_with }
-import ../helpers/results { fewest_wins, large_flock, results_of, unsettled_society }
-import ../helpers/saves { Save }
-import ./bird { Bird }
+import ../helpers/results { fewest_wins, large_flock, results_of, society_with, unsettled_society }
 
 test "a ladder roosts from the top down" {
   results = results_of([(:ruby, :duchess), (:button, :ruby)])
@@ -57,13 +54,6 @@ test "only a circle in the coop puts a hen behind one she beat, or one who'd giv
   for place, hen in roost {
     expect roost[..place].all(warmer => not pairs.has((hen, warmer)) or leads.has((warmer, hen)))
   }
-}
-
-// A flock with these results, none of which anybody watched.
-fn society_with(results: Ledger) -> Society {
-  var save = Save(game_with(Hen.all.map(hen => Bird.asleep(hen, 0))))
-  save.set_results(results.encounters)
-  save.game().society
 }
 
 fn all_orders(hens: [Hen]) -> List<List<Hen>> {

@@ -1,8 +1,7 @@
 // Which saves open, and which are refused.
 import json
 import ../helpers/games { first_night, keep_with_care, morning_after, second_morning }
-import ../helpers/saves { Save, SavedLedger }
-import ./bird { Bird }
+import ../helpers/saves { Save, SavedLedger, flock_of }
 import ./encounters { Encounter }
 import ./game { Game, read_saved }
 import ./hens { Hen }
@@ -83,7 +82,7 @@ test "a hen may remember watching a result that's been overturned, but not two w
 
 test "a save is refused unless its guest is the latest newcomer" {
   (count, guest) = each((8, 7), (8, 6), (8, 0), (6, 5))
-  var save = Save { ..Save(Game(1)), birds: Hen.all[..count].map(hen => Bird.asleep(hen, 0)) }
+  var save = flock_of(count)
   save.birds[guest].is_guest = true
   expect (save.load() is not none) == (guest == 7)
 }

@@ -1,5 +1,7 @@
 import test_tabs { BoundingBox, BrowserTab, css, open_tab, role }
-import ../helpers/results { fewest_wins, ladder, large_flock, results_of, tall_flock, two_ring_flock }
+import ../helpers/results {
+  fewest_wins, ladder, large_flock, results_of, tall_flock, two_ring_flock, usual_society,
+}
 import ../helpers/tabs { expect_apart, is_inside, numbers_in, open_dozen, saved_game }
 import ../rules/encounters { Ledger }
 import ../rules/ranking { Ranking }
@@ -182,7 +184,7 @@ test "every arrow is whole and clear, however the rings are stacked and whoever 
   set_time_limit(120s)
   flocks = stacks_of_rings(Hen.all).map(upsets => ladder(Hen.all, upsets))
     + List.filled_by(300, seed => large_flock(seed))
-    + [Society.settled(Hen.all[..6]).results]
+    + [usual_society().results]
   expect flocks.count(results => not are_all_whole_and_clear(results)) == 0
 }
 

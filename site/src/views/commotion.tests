@@ -1,6 +1,6 @@
 import test_tabs { css }
 import ../helpers/birds { standing }
-import ../helpers/games { game_with }
+import ../helpers/saves { Save, flock_of }
 import ../helpers/tabs { open_game }
 import ../rules/bird { Errand, full_bath, full_meal }
 import ../rules/yard
@@ -19,7 +19,7 @@ test "a thought bubble has the egg that she's off to lay, or the first thing tha
   (birds[2].bathed, birds[2].ruffle) = (0, 30)
   birds[3].ruffle = 30
   (birds[5].eaten, birds[5].errand.purpose) = (0, :scratch)
-  tab = open_game(game_with(birds))
+  tab = open_game(Save { ..flock_of(6), birds }.game())
   expect tab.count(css(".follower")) == 6 and tab.count(css(".follower:has(.bubble)")) == 4
   wishes = [".hen-duchess .shell", ".miniature-dish", ".miniature-bath", ".miniature-perch"]
   for place, wish in wishes {

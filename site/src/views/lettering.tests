@@ -2,8 +2,8 @@ import json
 import random
 import test_tabs { BrowserTab, css, open_tab, wait }
 import ../helpers/birds { standing }
-import ../helpers/games { game_with, pass_time }
-import ../helpers/saves { Save }
+import ../helpers/games { pass_time }
+import ../helpers/saves { Save, flock_of }
 import ../helpers/tabs { expect_apart, is_inside, numbers_in, open_game }
 import ../rules/bird { Bird, Errand }
 import ../rules/diary { Entry }
@@ -16,8 +16,8 @@ with test_tabs
 
 test "the names of four hens at one dish all show, and none overlaps another" {
   dish = Point(160, 520)
-  var birds = Hen.all[..6].map(hen => Bird.asleep(hen, 60))
-  birds[1] = Bird {
+  var save = flock_of(6, asleep_for: 60)
+  save.birds[1] = Bird {
     hen: :marigold,
     at: dish,
     errand: Errand { purpose: :eat, to: dish, minutes: 9, fixture: 2 },
@@ -28,10 +28,10 @@ test "the names of four hens at one dish all show, and none overlaps another" {
     (Hen.ruby, Point(10, -5)),
     (Hen.juniper, Point(0, 12)),
   ] {
-    birds[Int(hen)] = standing(hen, dish + step)
+    save.birds[Int(hen)] = standing(hen, dish + step)
   }
 
-  tab = open_game(game_with(birds))
+  tab = open_game(save.game())
   tab.resize(each(1280, 390), 800)
   expect tab.texts(css("#yard .name")).sorted() == ["Juniper", "Marigold", "Pepper", "Ruby"]
   expect_apart(tab.bounding_boxes(css("#yard .name")))
@@ -58,7 +58,7 @@ test "however twelve hens crowd together, each name is in the yard, apart and ne
   )
 
   birds = crowd_at(spot, spread)
-  tab = open_game(game_with(birds))
+  tab = open_game(Save { ..flock_of(12), birds }.game())
   for (width, reach) in [(1280, 130.0), (705, 130.0), (704, 200.0), (390, 200.0), (320, 200.0)] {
     tab.resize(width, 800)
     expect_legible_names(tab, 12)
@@ -73,7 +73,7 @@ test "however twelve hens crowd together, each name is in the yard, apart and ne
 
 test "names stay apart while the hens are on the move" {
   set_time_limit(120s)
-  tab = open_game(game_with(crowd_at(Point(400, 400), 60)))
+  tab = open_game(Save { ..flock_of(12), birds: crowd_at(Point(400, 400), 60) }.game())
   tab.resize(each(1280, 390), 800)
   tab.click("Let them out")
   for _ in 0..20 {
@@ -112,7 +112,7 @@ test "a dish and a bath from the shed make seven red lines, whose labels are apa
 // within `spread` of a spot. Damson is in the pen.
 fn uproar_at(spot: Point, spread: Int) -> Game {
   var rng = random.new(spread)
-  var save = Save { ..Save(game_with(crowd_at(spot, spread))), yard: Yard() }
+  var save = Save { ..flock_of(12), birds: crowd_at(spot, spread), yard: Yard() }
   save.birds[11] = Bird { ..standing(:damson, yard.pen.nearest_to(spot)), is_guest: true }
   for count, winner in Hen.all {
     loser = Hen.all[(count + rng.between(1, 11)) % 12]

@@ -1,11 +1,13 @@
 import json
 import test_tabs { BoundingBox, BrowserTab, css, open_tab }
-import ../helpers/games { full_basket, game_with }
-import ../helpers/results { fewest_wins, ladder, large_flock, pepper_wants_a_rematch, results_of, tangled_flock, unsettled_society }
-import ../helpers/saves { Save }
+import ../helpers/results {
+  fewest_wins, ladder, large_flock, pepper_wants_a_rematch, results_of, society_with, tangled_flock,
+  unsettled_society,
+}
+import ../helpers/saves { night_of }
 import ../helpers/tabs { numbers_in, open_game, saved_game, text_of }
-import ../rules/encounters { Encounter, Ledger }
-import ../rules/game { Game, nightfall }
+import ../rules/encounters { Encounter }
+import ../rules/game { Game }
 import ../rules/hens { Hen }
 import ../rules/society { Society }
 
@@ -42,20 +44,10 @@ test "the arrow runs from Pepper back to Ruby, and each egg is its own hen's" {
   }
 }
 
-fn night_of_twelve(results: Ledger, layers: [Hen]) -> Game {
-  var save = Save(game_with(Hen.all.map(hen => Bird.asleep(hen, 0))))
-  (save.day, save.minute) = (9, nightfall)
-  save.set_results(results.encounters)
-  for hen in Hen.all { save.add_egg(hen, 8) }
-  for hen in layers { save.add_egg(hen, 9) }
-
-  save.game()
-}
-
 test "twelve hens all roost, with an arrow for each win that circles back" {
   set_time_limit(120s)
   results = large_flock(each(0..5))
-  tab = open_game(night_of_twelve(results, []))
+  tab = open_game(night_of(12, society_with(results)).game())
   names = tab.texts(css("#night .name"))
   expect names.sorted() == Hen.all.map(hen => "{hen.label}").sorted()
   places = Hen.all.map(hen => names.find_where(name => name == hen.label) else panic("no place"))
@@ -69,7 +61,7 @@ test "twelve hens all roost, with an arrow for each win that circles back" {
 }
 
 test "three upsets make three arrows, and the warm end goes to the winners" {
-  tab = open_game(night_of_twelve(tangled_flock(), []))
+  tab = open_game(night_of(12, society_with(tangled_flock())).game())
   names = tab.texts(css("#night .name"))
   expect tab.count(css(".upset")) == 3
   expect names[..3] == ["Duchess", "Hazel", "Cocoa"]
@@ -79,7 +71,10 @@ test "three upsets make three arrows, and the warm end goes to the winners" {
 
 test "a large flock's basket and nests have one egg from each hen who laid today, and no other" {
   layers = Hen.all.reversed().filter(hen => hen is not :marigold | :hazel)
-  tab = open_game(night_of_twelve(Ledger(), layers))
+  var save = night_of(12, Society(), day: 9, eggless: Hen.all)
+  for hen in Hen.all { save.add_egg(hen, 8) }
+  for hen in layers { save.add_egg(hen, 9) }
+  tab = open_game(save.game())
   expect text_of(tab, ".basket p") == "10 of 12 eggs today" and tab.count(css(".missing")) == 2
   expect text_of(tab, ".headline") == "2 empty nests"
   for place, name in tab.texts(css("#night .name")) {
@@ -90,12 +85,8 @@ test "a large flock's basket and nests have one egg from each hen who laid today
   }
 }
 
-fn night_of_seven() -> Save {
-  Save { ..Save(game_with(Hen.all[..7].map(hen => Bird.asleep(hen, 0)))), minute: nightfall }
-}
-
 test "a newcomer who has only ever lost is at the cold end, and at the foot of the chart" {
-  var save = night_of_seven()
+  var save = night_of(7)
   save.set_results(
     Game(1).society.results.encounters + [Encounter { winner: :duchess, loser: :olive }]
   )
@@ -107,7 +98,7 @@ test "a newcomer who has only ever lost is at the cold end, and at the foot of t
 }
 
 test "of three in a circle, the one with a fourth win has the warmest place" {
-  var save = night_of_seven()
+  var save = night_of(7)
   save.set_results(
     Game(1).society.results.encounters + [Encounter { winner: :marigold, loser: :olive }]
   )
@@ -117,7 +108,7 @@ test "of three in a circle, the one with a fourth win has the warmest place" {
 }
 
 test "a hen gives up her place to a stranger whom she fears from watching" {
-  var save = night_of_seven()
+  var save = night_of(7)
   save.set_results(
     save.society.results.encounters + [Encounter { winner: :juniper, loser: :olive }]
   )
@@ -135,9 +126,7 @@ test "a hen gives up her place to a stranger whom she fears from watching" {
 }
 
 test "the hens wake in the order that they were seen to roost" {
-  var save = Save(night_of_twelve(Ledger(), []))
-  save.set_society(unsettled_society(each(0..4)))
-  tab = open_game(save.game())
+  tab = open_game(night_of(12, unsettled_society(each(0..4))).game())
   names = tab.texts(css("#night .name"))
   tab.click("Next morning")
   expect saved_game(tab).birds.sorted_by(it => it.errand.minutes).map(it => "{it.hen.label}")
@@ -146,7 +135,7 @@ test "the hens wake in the order that they were seen to roost" {
 
 test "when a circle puts a hen ahead of a stranger she fears, the arrow isn't called a win" {
   // Three chains lead from Ruby to Pepper, so it takes fewer arrows to cut the two that lead back.
-  var save = night_of_seven()
+  var save = night_of(7)
   save.set_results(
     results_of([
       (:duchess, :marigold), (:marigold, :pepper), (:ruby, :duchess), (:pepper, :button),
@@ -172,9 +161,8 @@ test "every hen is in the night's picture once, by name and where she sleeps, an
   for (is_guest, is_resting) in [(false, false), (false, true), (true, false)] {
     // She has met nobody, or she's at the foot of a ladder, or at its top.
     for order in [hens[..hens.size - 1], hens, hens.reversed()] {
-      var save = Save { ..Save(game_with(hens.map(hen => Bird.asleep(hen, 0)))), minute: nightfall }
+      var save = night_of(hens.size, society_with(ladder(order)), eggless: hens)
       save.birds[Int(last)] = Bird { ..Bird.asleep(last, 0), is_guest, is_resting }
-      save.set_results(ladder(order).encounters)
       tab.store(:local, "game", json.encode(save))
       for hen in hens {
         part = if hen == last and (is_guest or is_resting) { ".hutch" } else { "#night" }
@@ -192,7 +180,7 @@ test "every hen is in the night's picture once, by name and where she sleeps, an
 }
 
 test "neither Marigold's Hmph nor Pepper's has the arrow through it" {
-  tab = open_game(full_basket(6, pepper_wants_a_rematch()))
+  tab = open_game(night_of(6, pepper_wants_a_rematch()).game())
   expect tab.count(css(".grudge")) == 2 and tab.count(css(".upset")) == 1
   expect_arrows_clear_of(".grudge", tab)
 }
@@ -204,7 +192,7 @@ test "no arrow crosses a Hmph or the caption, on a roost of any size" {
   // The hens make one circle, so an arrow spans the roost, and strangers leave them all glaring.
   circle = List.filled_by(hens.size, at => (hens[at], hens[(at + 1) % hens.size]))
   tangle = large_flock(4).encounters.filter(it => hens.has(it.winner) and hens.has(it.loser))
-  var save = Save(full_basket(hens.size, Society()))
+  var save = night_of(hens.size)
   save.set_results(each(results_of(circle).encounters, tangle))
   tab = open_game(save.game())
   expect tab.count(css(".upset")) > 0 and tab.count(css(".grudge")) > 0

@@ -1,10 +1,10 @@
 // Words that have to be read on a phone, where the picture is about a third of its size.
 import json
 import test_tabs { BoundingBox, css }
-import ../helpers/games { full_basket }
-import ../helpers/results { ladder }
-import ../helpers/saves { Save }
+import ../helpers/results { ladder, society_with }
+import ../helpers/saves { night_of }
 import ../helpers/tabs { expect_apart, is_inside, open_game }
+import ../rules/bird { Bird }
 import ../rules/game { Game }
 import ../rules/geometry { Point }
 import ../rules/hens { Hen }
@@ -36,8 +36,7 @@ test "the names on a roost of any size can be read, and overlap neither each oth
   longest_first = Hen.all[..size].sorted_by(hen => -hen.label.size)
   for order in [longest_first, longest_first.reversed()] {
     for has_hutch in [false, true] {
-      var save = Save(full_basket(size, Society()))
-      save.set_results(ladder(order).encounters)
+      var save = night_of(size, society_with(ladder(order)))
       save.birds[Int(Hen.ruby)].is_resting = has_hutch
       tab.store(:local, "game", json.encode(save))
       expect tab.count(css(".hutch")) == Int(has_hutch)
@@ -53,7 +52,9 @@ test "the names on a roost of any size can be read, and overlap neither each oth
 }
 
 test "with Damson in the hutch and eleven on the roost, no names overlap" {
-  tab = open_game(full_basket(11, Society.settled(Hen.all[..11]), has_guest: true))
+  var save = night_of(11, Society.settled(Hen.all[..11]))
+  save.birds.push(Bird.guest(:damson))
+  tab = open_game(save.game())
   tab.resize(390, 800)
   names = tab.bounding_boxes(css("#night .name"))
   expect names.size == 12 and tab.texts(css(".hutch .name")) == ["Damson"]
