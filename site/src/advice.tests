@@ -1,7 +1,7 @@
 import json
 import random
 import test_tabs { BrowserTab, css }
-import ./helpers/games { first_night, olive_meets_duchess }
+import ./helpers/games { game_with_no_bath, olive_meets_duchess, second_morning }
 import ./helpers/results { introduced, pepper_wants_a_rematch, usual_society }
 import ./helpers/saves { Save, flock_of, night_of }
 import ./helpers/tabs { open_game, saved_game, text_of }
@@ -39,8 +39,7 @@ test "a rematch is put down to the hen who lost last time" {
 expect for_game(olive_meets_duchess()).news == "Olive and Marigold have yet to settle who's boss."
 
 test "empty nests are explained by what was left in the shed" {
-  var game = Game(1)
-  game.put_away(game.yard.all_of(:bath)[0].id)
+  var game = game_with_no_bath()
   game.finish_day()
   expect for_game(game).tip == "The day ran out. There's a spare dust bath in the shed."
 }
@@ -210,9 +209,7 @@ fn advice_on(tab: BrowserTab) -> List<Text> { tab.texts(css(".guide strong, .gui
 
 // At dawn on day 2 Olive is in the pen, and has lost stare-downs that nobody saw to these hens.
 fn olive_stared_down_by(winners: [Hen]) -> Save {
-  var game = first_night()
-  game.begin_next_day()
-  var save = Save(game)
+  var save = Save(second_morning())
   losses = winners.map(winner => Encounter { winner, loser: :olive, manner: :stare_down, day: 2 })
   save.set_results(save.society.results.encounters + losses)
   save

@@ -1,9 +1,10 @@
 import json
 import test_tabs { BrowserTab, css, open_blank_tab, open_tab, wait }
+import ./helpers/birds { standing }
 import ./helpers/games { olive_meets_duchess }
 import ./helpers/saves { Save, flock_of }
 import ./helpers/tabs { open_game, saved_game, text_of }
-import ./rules/bird { Bird, Errand, Purpose }
+import ./rules/bird { Purpose }
 import ./rules/game { Game }
 import ./rules/yard { Yard }
 
@@ -137,12 +138,7 @@ test "whatever was pressed in between, a key works just when a fixture is shown 
 // Duchess is alone in the yard, and busy at this spot.
 fn duchess_at(at: Point, purpose: Purpose, fixture: Int? = none) -> Game {
   var save = flock_of(6, asleep_for: 60)
-  save.birds[0] = Bird {
-    hen: :duchess,
-    at,
-    errand: Errand { purpose, to: at, minutes: 30, fixture },
-  }
-
+  save.birds[0] = standing(:duchess, at, purpose, minutes: 30, fixture: fixture)
   save.game()
 }
 
@@ -254,8 +250,7 @@ test "a hen can be clicked through the shadow of a hen or a fixture in front of 
   var save = Save(duchess_at(Point(300, 400), :wait))
   if each(false, true) {
     // Ruby is on a perch, and her shadow is up there with her.
-    at = Point(330, 412)
-    save.birds[3] = Bird { hen: :ruby, at, errand: Errand { purpose: :preen, to: at, minutes: 9 } }
+    save.birds[3] = standing(:ruby, Point(330, 412), :preen)
   } else {
     _ = save.yard.place(:screen, Point(320, 401))
   }

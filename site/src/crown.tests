@@ -1,8 +1,8 @@
 // What the page shows of the top hen.
 import json
 import test_tabs { BrowserTab, css, open_tab, wait }
-import ./helpers/birds { content_at }
-import ./helpers/games { first_night, stage_contest }
+import ./helpers/birds { standing }
+import ./helpers/games { second_morning, stage_contest }
 import ./helpers/results { ladder, large_flock, results_of, society_with }
 import ./helpers/saves { Save, flock_of, night_of }
 import ./helpers/tabs { is_inside, numbers_in, open_dozen, open_game, saved_game, text_of }
@@ -62,10 +62,8 @@ test "she keeps it in the pen and asleep in the hutch, sore or not" {
 
 // On day 2 Olive is in the pen, and has stared these hens down. She's too weak to do that in play.
 fn olive_has_stared_down(losers: [Hen]) -> Game {
-  var game = first_night()
-  game.begin_next_day()
-  var save = Save(game)
-  save.birds[0] = content_at(:duchess, Point(400, 400))
+  var save = Save(second_morning())
+  save.birds[0] = standing(:duchess, Point(400, 400), is_content: true)
   for loser in losers {
     encounter = Encounter { winner: :olive, loser, manner: :stare_down, day: 2 }
     save.set_results(save.society.results.encounters + [encounter])
@@ -125,8 +123,8 @@ test "a newcomer whose only result is a win over Duchess wears it in the hutch" 
 test "in play it goes to the winner in the very minute, with nothing more in the diary" {
   (seed, winner, loser) = each((1, Hen.duchess, Hen.cocoa), (2, Hen.cocoa, Hen.duchess))
   var save = flock_of(8, Society.settled(Hen.all[..7]), asleep_for: 60, seed: seed)
-  save.birds[0] = content_at(:duchess, Point(780, 400))
-  save.birds[7] = Bird { ..content_at(:cocoa, Point(862, 400)), is_guest: true }
+  save.birds[0] = standing(:duchess, Point(780, 400), is_content: true)
+  save.birds[7] = Bird { ..standing(:cocoa, Point(862, 400), is_content: true), is_guest: true }
   tab = open_game(save.game())
   expect crowned_in(tab, "main") == [:duchess, :duchess]
   tab.click("Let them out")
@@ -195,7 +193,7 @@ const why_no_crown = "Nobody wears the crown, since a circle is at the top."
 test "with a circle at the top nobody wears it anywhere, and the chart says why" {
   set_time_limit(120s)
   society = Society.settled(Hen.all)
-  birds = Hen.all.map(hen => content_at(hen, Point(400, 400)))
+  birds = Hen.all.map(hen => standing(hen, Point(400, 400), is_content: true))
   tab = open_game(Save { ..flock_of(12, society), birds }.game())
   expect tab.count(css(".yard-hen")) == 12 and crowned_in(tab, "main") == []
   expect tab.is_visible(why_no_crown)

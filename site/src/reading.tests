@@ -1,5 +1,5 @@
 import test_tabs { css, open_tab }
-import ./helpers/games { first_night, olive_meets_duchess }
+import ./helpers/games { olive_meets_duchess, second_morning }
 import ./helpers/results { large_flock }
 import ./helpers/saves { Save, flock_of }
 import ./helpers/tabs { open_dozen, open_game, text_of }
@@ -111,9 +111,7 @@ test "a newcomer's page has no meters and six strangers, and no hen comes while 
 }
 
 test "each hen of a stare-down, or of giving way, tells it from her own side" {
-  var game = first_night()
-  game.begin_next_day()
-  var save = Save(game)
+  var save = Save(second_morning())
   save.set_results(
     save.society.results.encounters + [
       Encounter { winner: :duchess, loser: :olive, manner: :stare_down, day: 2 },

@@ -1,7 +1,7 @@
 // What the page shows of a hen who rests in the pen.
 import test_tabs { BrowserTab, css, open_tab }
 import ./helpers/games {
-  all_six_have_laid, first_night, olive_after_losses, pass_time, pepper_rests_from_marigold,
+  all_six_have_laid, olive_after_losses, pass_time, pepper_rests_from_marigold, second_morning,
 }
 import ./helpers/saves { Save, flock_of, night_of }
 import ./helpers/tabs { open_game, saved_game, text_of }
@@ -71,8 +71,7 @@ test "the advice names each hen that she's at odds with, though that troubles no
 }
 
 test "the button works only while the pen is empty and the gate isn't shut, and says why not" {
-  var game = first_night()
-  game.begin_next_day()
+  var game = second_morning()
   is_taken = each(false, true)
   if not is_taken { game.open_gate() }
   minute = each(0, bedtime - 10, bedtime, nightfall)
@@ -91,9 +90,7 @@ test "the button works only while the pen is empty and the gate isn't shut, and 
 }
 
 test "a newcomer's page has no such button until she has moved in" {
-  var game = first_night()
-  game.begin_next_day()
-  tab = open_game(game)
+  tab = open_game(second_morning())
   study(tab, "Olive")
   expect text_of(tab, ".profile h2") == "Olive" and not tab.is_visible(pen_button)
   tab.click("Open the gate")

@@ -1,6 +1,6 @@
 // What the page shows of bare patches.
 import test_tabs { css }
-import ./helpers/games { button_is_sore_after_laying, olive_after_losses, sleep_on }
+import ./helpers/games { button_is_sore_after_laying, morning_after, olive_after_losses }
 import ./helpers/results { pepper_wants_a_rematch }
 import ./helpers/saves { Save, flock_of, night_of }
 import ./helpers/tabs { is_inside, open_game, text_of }
@@ -39,9 +39,7 @@ test "sore comes first in the list of hens, even for one who has laid" {
 }
 
 test "when soreness alone leaves a nest empty, the nest says so and the tip says how she can heal" {
-  var game = olive_after_losses(3)
-  sleep_on(edit game)
-  tab = open_game(game)
+  tab = open_game(morning_after(olive_after_losses(3)))
   tab.click("To night")
   expect tab.texts(css(".complaint")) == ["sore"]
   expect text_of(tab, ".guide strong") == "Olive didn't lay."

@@ -1,7 +1,7 @@
 // What a finger does on the yard by day: it scrolls the page, unless it has hold of a fixture.
 import json
 import test_tabs { BrowserTab, css, open_blank_tab }
-import ./helpers/birds { content_at }
+import ./helpers/birds { standing }
 import ./helpers/saves { Save }
 import ./helpers/tabs { saved_game }
 import ./rules/game { Game }
@@ -73,7 +73,7 @@ fn furnished_yard() -> Game {
     _ = save.yard.place(kind, Point(x, 330))
   }
 
-  save.birds[0] = content_at(:duchess, Point(230, 440))
+  save.birds[0] = standing(:duchess, Point(230, 440), is_content: true)
   save.game()
 }
 

@@ -1,18 +1,18 @@
 // Helpers that make a Game, or play one on.
 import ../rules/bird { Bird, Errand }
-import ../rules/encounters { Encounter }
 import ../rules/game { Game }
 import ../rules/geometry { Point }
 import ../rules/hens { Hen }
 import ../rules/society { Society }
 import ../rules/yard { Kind, Yard }
-import ./birds { content_at }
+import ./birds { standing }
+import ./results { pepper_wants_a_rematch }
 import ./saves { Save, flock_of }
 
-// Plays on to the next morning.
-pub fn sleep_on(edit game: Game) {
+pub fn morning_after(take game: Game) -> Game {
   game.finish_day()
   game.begin_next_day()
+  game
 }
 
 pub fn pass_time(edit game: Game, until: Int) {
@@ -26,9 +26,11 @@ pub fn first_night() -> Game {
 }
 
 // Olive is in the pen, and nobody has laid yet today.
-pub fn second_morning() -> Game {
-  var game = first_night()
-  game.begin_next_day()
+pub fn second_morning() -> Game { morning_after(Game(1)) }
+
+pub fn game_with_no_bath() -> Game {
+  var game = Game(1)
+  game.put_away(game.yard.all_of(:bath)[0].id)
   game
 }
 
@@ -55,8 +57,7 @@ pub fn stage_contest(edit game: Game, winner: Hen, loser: Hen) {
 // On day 2 Olive has moved in to a yard with enough for seven, and has beaten Juniper. She knows
 // her place among the rest, so any other squabble has to be staged.
 pub fn olive_moves_in() -> Game {
-  var game = first_night()
-  game.begin_next_day()
+  var game = second_morning()
   game.open_gate()
   _ = game.place(:dish, Point(770, 600))
   _ = game.place(:bath, Point(60, 240))
@@ -95,15 +96,17 @@ pub fn button_is_sore_after_laying() -> Game {
 // Pepper, who's at odds with Marigold, has just been put in the pen. Marigold has one patch and all
 // that she needs, and is the only one who hasn't laid.
 pub fn pepper_rests_from_marigold(marigold_at: Point) -> Game {
-  var save = Save { ..Save(Game(1)), minute: 600 }
-  seen = Encounter { winner: :ruby, loser: :marigold, day: 1, witnesses: [:pepper] }
-  save.society.memories[Int(Hen.pepper)].known.encounters.push(seen)
+  var save = Save { ..flock_of(6, pepper_wants_a_rematch()), minute: 600 }
   for hen in Hen.all[..6] {
-    save.birds[Int(hen)] = content_at(hen, Point(100.0 + F64(Int(hen)) * 40.0, 600))
+    save.birds[Int(hen)] = standing(hen, Point(100.0 + F64(Int(hen)) * 40.0, 600), is_content: true)
     if hen != :marigold { save.add_egg(hen, 1) }
   }
 
-  save.birds[Int(Hen.marigold)] = Bird { ..content_at(:marigold, marigold_at), patches: 1 }
+  save.birds[Int(Hen.marigold)] = Bird {
+    ..standing(:marigold, marigold_at, is_content: true),
+    patches: 1,
+  }
+
   var game = save.game()
   game.put_in_pen(:pepper)
   game
@@ -119,22 +122,12 @@ pub fn olive_meets_duchess() -> Game {
     (Hen.marigold, Point(60, 600)),
     (Hen.pepper, Point(750, 400)),
   ] {
-    save.birds[Int(hen)] = Bird {
-      hen,
-      at,
-      errand: Errand { purpose: :scratch, to: at, minutes: 9 },
-    }
+    save.birds[Int(hen)] = standing(hen, at)
   }
 
   var game = save.game()
   _ = game.place(:screen, Point(600, 400))
   game.pass_minute()
-  game
-}
-
-pub fn morning_after(take game: Game) -> Game {
-  game.finish_day()
-  game.begin_next_day()
   game
 }
 

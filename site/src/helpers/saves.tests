@@ -80,6 +80,14 @@ pub fn Save.set_results(edit self, results: [Encounter]) {
   }
 }
 
+// As if these two had never met. All else that's remembered stays.
+pub fn Save.make_strangers(edit self, one: Hen, other: Hen) {
+  @society.results.encounters.retain(it => not it.is_between(one, other))
+  for edit memory in @society.memories {
+    memory.known.encounters.retain(it => not it.is_between(one, other))
+  }
+}
+
 // An egg of today's goes in the diary too, as it would in play.
 pub fn Save.add_egg(edit self, hen: Hen, day: Int) {
   @eggs.laid.push(Egg { hen, day })

@@ -1,6 +1,6 @@
-import ../helpers/results { usual_society }
+import ../helpers/birds { standing }
+import ../helpers/results { pepper_wants_a_rematch, usual_society }
 import ../helpers/saves { Save, flock_of }
-import ./encounters { Encounter }
 import ./society { Occasion, Society }
 import ./yard { Yard }
 
@@ -8,8 +8,8 @@ import ./yard { Yard }
 fn olive_at_the_dish(society: Society) -> Game {
   var save = Save { ..flock_of(7, society, asleep_for: 200), yard: Yard() }
   at = Point(600, 400)
-  errand = Errand { purpose: :eat, to: at, minutes: 100, fixture: save.yard.place(:dish, at) }
-  save.birds[Int(Hen.olive)] = Bird { hen: :olive, at, errand }
+  dish = save.yard.place(:dish, at)
+  save.birds[Int(Hen.olive)] = standing(:olive, at, :eat, minutes: 100, fixture: dish)
   save.birds[Int(Hen.button)] = Bird.asleep(:button, 0)
   save.game()
 }
@@ -39,33 +39,20 @@ test "a win that she didn't see changes nothing that she does, minute by minute"
   expect with_win.squabbles == 1
 }
 
-// Pepper saw Ruby beat Marigold, so she wants a rematch with Marigold once she has beaten Ruby.
-fn marigold_at_leisure(has_pepper_beaten_ruby: Bool) -> Game {
-  var save = Save(Game(1))
-  save.set_results(
-    save.society.results.encounters.filter(
-      it => has_pepper_beaten_ruby or not it.is_between(:pepper, :ruby)
-    )
-  )
-  seen = Encounter { winner: :ruby, loser: :marigold, witnesses: [:pepper] }
-  save.society.memories[Int(Hen.pepper)].known.encounters.push(seen)
-  save.birds[Int(Hen.marigold)] = at_leisure(:marigold, Point(700, 550))
+// Marigold has laid, and is about to choose where to stroll.
+fn marigold_at_leisure(take save: Save) -> Game {
+  save.birds[Int(Hen.marigold)] = standing(:marigold, Point(700, 550), minutes: 0, is_content: true)
   save.add_egg(:marigold, 1)
   save.game()
 }
 
-fn at_leisure(hen: Hen, at: Point) -> Bird {
-  Bird {
-    hen,
-    at,
-    errand: Errand { purpose: :scratch, to: at },
-    eaten: full_meal,
-    bathed: full_bath,
-  }
-}
-
 test "a hen doesn't go looking for a fight because of a squabble that she didn't see" {
-  var with_win = marigold_at_leisure(true), without = marigold_at_leisure(false)
+  var save = flock_of(6, pepper_wants_a_rematch(), asleep_for: 9)
+  var with_win = marigold_at_leisure(save)
+
+  // Without her own win over Ruby, what Pepper saw gives her no ideas.
+  save.make_strangers(:pepper, :ruby)
+  var without = marigold_at_leisure(save)
   expect with_win.rivals_of(:marigold) == [:pepper] and without.rivals_of(:marigold).is_empty()
   with_win.pass_minute()
   without.pass_minute()

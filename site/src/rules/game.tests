@@ -1,4 +1,4 @@
-import ../helpers/games { keep_with_care, morning_after }
+import ../helpers/games { game_with_no_bath, keep_with_care, morning_after, second_morning }
 import ../helpers/saves { flock_of }
 
 test "six hens are easy to keep" {
@@ -14,8 +14,7 @@ test "the top hen is the first to finish her meal" {
 }
 
 test "nobody lays without a dust bath" {
-  var game = Game(1)
-  game.put_away(game.yard.all_of(:bath)[0].id)
+  var game = game_with_no_bath()
   game.finish_day()
   expect game.basket().is_empty() and game.birds.all(bird => bird.needs() == [:bath])
 }
@@ -61,15 +60,13 @@ fn squabbles_of_strangers(game: Game) -> Int {
 }
 
 test "a full basket brings one newcomer, who waits in the pen and doesn't lay there" {
-  expect morning_after(Game(1)).guest() == :olive
-  game = morning_after(morning_after(Game(1)))
+  expect second_morning().guest() == :olive
+  game = morning_after(second_morning())
   expect game.guest() == :olive and game.birds.size == 7 and game.eggs.total_of(:olive) == 0
 }
 
 test "a basket that isn't full brings nobody" {
-  var game = Game(1)
-  game.put_away(game.yard.all_of(:bath)[0].id)
-  expect morning_after(game).guest() is none
+  expect morning_after(game_with_no_bath()).guest() is none
 }
 
 test "a day of bathing beside the fence saves squabbles" {
@@ -85,7 +82,7 @@ test "a day of bathing beside the fence saves squabbles" {
 }
 
 test "the gate stays shut after bedtime" {
-  var game = morning_after(Game(1))
+  var game = second_morning()
   while game.minute < bedtime { game.pass_minute() }
   game.open_gate()
   expect game.guest() == :olive
@@ -112,7 +109,7 @@ test "the yard as it was found can't keep eight hens" {
 }
 
 test "a hen who wants for nothing still won't lay while she's at odds with a flockmate" {
-  var game = morning_after(Game(1))
+  var game = second_morning()
   (game.birds[0].eaten, game.birds[0].bathed) = (bird.full_meal, bird.full_bath)
   is_gate_opened = each(false, true)
   if is_gate_opened { game.open_gate() }

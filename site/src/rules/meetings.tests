@@ -1,18 +1,13 @@
 import random
+import ../helpers/birds { standing }
 import ../helpers/saves { Save }
 
 // The first few hens, who are strangers, standing at these points in an empty yard. The rest are in
 // the coop.
-fn standing_at(points: [Point]) -> Game {
+fn strangers_at(points: [Point]) -> Game {
   var save = Save { ..Save(Game(0)), yard: Yard() }
   save.set_results([])
-  for index, at in points {
-    save.birds[index] = Bird {
-      hen: Hen.all[index],
-      at,
-      errand: Errand { purpose: :scratch, to: at },
-    }
-  }
+  for index, at in points { save.birds[index] = standing(Hen.all[index], at, minutes: 0) }
 
   save.game()
 }
@@ -24,7 +19,7 @@ fn let_them_meet(edit game: Game) {
 
 // Duchess and Marigold, who know their places, each eating from her own dish.
 fn at_two_dishes() -> Game {
-  var save = Save(standing_at([Point(200, 400), Point(500, 400)]))
+  var save = Save(strangers_at([Point(200, 400), Point(500, 400)]))
   save.set_society(Society.settled([:duchess, :marigold]))
   for edit bird in save.birds[..2] {
     bird.errand = Errand { purpose: :eat, to: bird.at, fixture: save.yard.place(:dish, bird.at) }
@@ -35,7 +30,7 @@ fn at_two_dishes() -> Game {
 
 test "a squabble is seen across the yard, but not from behind a screen or in the coop" {
   points = [Point(300, 400), Point(400, 400), Point(750, 400), Point(60, 600), yard.coop_door]
-  var save = Save(standing_at(points))
+  var save = Save(strangers_at(points))
   save.birds[4].errand.purpose = :lay
   var game = save.game()
   _ = game.yard.place(:screen, Point(600, 400))
@@ -47,7 +42,7 @@ test "a squabble is seen across the yard, but not from behind a screen or in the
 }
 
 test "the loser of a squabble gains a patch, up to four, and patches have no say in who wins" {
-  var save = Save(standing_at([Point(300, 400), Point(400, 400)]))
+  var save = Save(strangers_at([Point(300, 400), Point(400, 400)]))
   (before, after) = each((0, 1), (1, 2), (3, 4), (4, 4))
   winners = each(0, 4)
   (save.birds[0].patches, save.birds[1].patches) = (winners, before)
@@ -58,7 +53,7 @@ test "the loser of a squabble gains a patch, up to four, and patches have no say
 }
 
 test "strangers with a screen between them don't meet" {
-  var game = standing_at([Point(300, 400), Point(400, 400)])
+  var game = strangers_at([Point(300, 400), Point(400, 400)])
   _ = game.yard.place(:screen, Point(350, 400))
   let_them_meet(edit game)
   expect game.diary.is_empty()
@@ -79,7 +74,7 @@ test "a screen lets them both eat" {
 }
 
 test "hens clash past the very end of a screen only if a red line says so" {
-  var save = Save(standing_at([Point(50, 280), Point(50, 520)]))
+  var save = Save(strangers_at([Point(50, 280), Point(50, 520)]))
   save.set_society(Society.settled([:duchess, :marigold]))
   for index in each([0, 1], [1, 0]) {
     at = save.birds[index].at

@@ -1,12 +1,12 @@
 // Bare patches, from one day to the next.
-import ../helpers/games { button_is_sore_after_laying, olive_after_losses, sleep_on }
+import ../helpers/games { button_is_sore_after_laying, morning_after, olive_after_losses }
 
 test "a hen is sore from her second lost squabble, and has four patches at most" {
   (losses, patches, is_sore) = each((0, 0, false), (1, 1, false), (2, 2, true), (5, 4, true))
   var game = olive_after_losses(losses)
   expect (game.birds[6].patches, game.birds[6].is_sore()) == (patches, is_sore)
   if losses == 0 { return }
-  sleep_on(edit game)
+  game = morning_after(game)
   expect game.birds[6].patches == patches
 }
 
@@ -25,7 +25,7 @@ test "after three losses Olive heals a patch a night, and has no egg before day 
 test "an egg that was laid before she was sore still counts, and brings the newcomer" {
   var game = button_is_sore_after_laying()
   expect game.birds[5].is_sore() and game.basket().has(:button)
-  sleep_on(edit game)
+  game = morning_after(game)
   expect game.guest() == :olive and game.birds[5].patches == 2
   game.finish_day()
   expect game.birds[5].needs().is_empty() and not game.basket().has(:button)

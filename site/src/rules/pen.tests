@@ -1,9 +1,9 @@
 // A rest in the pen, for a hen of the flock.
 import json
-import ../helpers/birds { content_at }
+import ../helpers/birds { standing }
 import ../helpers/games {
-  all_six_have_laid, button_is_sore_after_laying, olive_after_losses, pass_time,
-  pepper_rests_from_marigold, sleep_on, stage_contest,
+  all_six_have_laid, button_is_sore_after_laying, morning_after, olive_after_losses, pass_time,
+  pepper_rests_from_marigold, stage_contest,
 }
 import ../helpers/saves { Save, flock_of }
 import ./bird { Bird, full_bath }
@@ -18,7 +18,7 @@ const noon = 360
 fn olive_rests_on_day_3() -> Game {
   var game = olive_after_losses(3)
   game.put_in_pen(:olive)
-  sleep_on(edit game)
+  game = morning_after(game)
   expect (game.day, game.birds[6].patches) == (3, 3)
   stage_contest(edit game, :duchess, :olive)
   expect game.diary.last()?.happening is :met(it) and it.encounter.manner == :stare_down
@@ -26,8 +26,7 @@ fn olive_rests_on_day_3() -> Game {
 }
 
 test "a night in the hutch heals every patch, after a day with no squabble lost" {
-  var game = olive_rests_on_day_3()
-  sleep_on(edit game)
+  var game = morning_after(olive_rests_on_day_3())
   expect game.birds[6].patches == 0 and game.hen_in_pen() == :olive
   game.open_gate()
   game.finish_day()
@@ -38,7 +37,7 @@ test "a hen who's let back before night heals just one patch" {
   var game = olive_rests_on_day_3()
   pass_time(edit game, noon)
   game.open_gate()
-  sleep_on(edit game)
+  game = morning_after(game)
   expect (game.day, game.birds[6].patches) == (4, 2)
 }
 
@@ -56,7 +55,7 @@ test "a hen goes from the coop to the pen at once, and stays there without layin
 test "the others wake in the order that they roosted without her" {
   var game = Game(1)
   game.put_in_pen(:marigold)
-  sleep_on(edit game)
+  game = morning_after(game)
   expect game.hens_in_run().sorted_by(hen => game.birds[Int(hen)].errand.minutes)
     == [:duchess, :pepper, :ruby, :juniper, :button]
 }
@@ -93,10 +92,11 @@ test "at the fence they have a stare-down, which is on the record and hurts neit
 
 test "a resting hen watches a squabble in the run" {
   var save = Save(Game(1))
-  save.set_results(
-    save.society.results.encounters.filter(it => not it.is_between(:duchess, :button))
-  )
-  for hen in [Hen.duchess, :button] { save.birds[Int(hen)] = content_at(hen, Point(300, 400)) }
+  save.make_strangers(:duchess, :button)
+  for hen in [Hen.duchess, :button] {
+    save.birds[Int(hen)] = standing(hen, Point(300, 400), is_content: true)
+  }
+
   var game = save.game()
   game.put_in_pen(:ruby)
   game.pass_minute()
@@ -105,12 +105,17 @@ test "a resting hen watches a squabble in the run" {
 
 test "her meal, bath and feathers stay as they were, until a new day" {
   var save = Save(Game(1))
-  save.birds[4] = Bird { ..content_at(:juniper, Point(300, 400)), eaten: 40, ruffle: 60 }
+  save.birds[4] = Bird {
+    ..standing(:juniper, Point(300, 400), is_content: true),
+    eaten: 40,
+    ruffle: 60,
+  }
+
   var game = save.game()
   game.put_in_pen(:juniper)
   pass_time(edit game, 120)
   is_let_back = each(false, true)
-  if is_let_back { game.open_gate() } else { sleep_on(edit game) }
+  if is_let_back { game.open_gate() } else { game = morning_after(game) }
   juniper = game.birds[4]
   expect (juniper.eaten, juniper.bathed, juniper.ruffle)
     == if is_let_back { (40, full_bath, 60) } else { (0, 0, 0) }
@@ -140,8 +145,7 @@ test "nobody goes in once the gate has shut, and a hen who hasn't come never doe
 }
 
 test "a sore hen can't go in until the newcomer has moved in" {
-  var game = button_is_sore_after_laying()
-  sleep_on(edit game)
+  var game = morning_after(button_is_sore_after_laying())
   game.put_in_pen(:button)
   expect game.hen_in_pen() == :olive and game.resting() is none
   game.open_gate()

@@ -1,6 +1,6 @@
 // Which saves open, and which are refused.
 import json
-import ../helpers/games { first_night, keep_with_care, morning_after, second_morning }
+import ../helpers/games { first_night, keep_with_care, second_morning }
 import ../helpers/saves { Save, SavedLedger, flock_of }
 import ./encounters { Encounter }
 import ./game { Game, read_saved }
@@ -9,7 +9,7 @@ import ./hens { Hen }
 expect Save(first_night()).load() == first_night()
 
 test "a saved game reads back the same" {
-  var game = morning_after(Game(1))
+  var game = second_morning()
   game.open_gate()
   for _ in 0..300 { game.pass_minute() }
   expect read_saved(json.encode(game)) == game
@@ -30,7 +30,7 @@ test "every hourly save of a whole game reads back the same" {
 }
 
 test "a save that breaks a rule is refused" {
-  text = json.encode(morning_after(Game(1)))
+  text = json.encode(second_morning())
   (honest, forged) = each(
     (`{"hen":"ruby","day":1}`, `{"hen":"button","day":1}`),
     (`{"winner":"duchess","loser":"ruby"`, `{"winner":"olive","loser":"ruby"`),

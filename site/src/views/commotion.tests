@@ -2,17 +2,15 @@ import test_tabs { css }
 import ../helpers/birds { standing }
 import ../helpers/saves { Save, flock_of }
 import ../helpers/tabs { open_game }
-import ../rules/bird { Errand, full_bath, full_meal }
+import ../rules/bird { Errand }
 import ../rules/yard
 
 with test_tabs
 
 test "a thought bubble has the egg that she's off to lay, or the first thing that she's waiting for" {
-  var birds = Hen.all[..6].map(hen => Bird {
-    ..standing(hen, Point(100.0 + F64(Int(hen)) * 120.0, 400)),
-    eaten: full_meal,
-    bathed: full_bath,
-  })
+  var birds = Hen.all[..6].map(
+    hen => standing(hen, Point(100.0 + F64(Int(hen)) * 120.0, 400), :wait, is_content: true)
+  )
 
   birds[0].errand = Errand { purpose: :lay, to: yard.coop_door, minutes: 18 }
   (birds[1].eaten, birds[1].bathed, birds[1].ruffle) = (0, 0, 30)

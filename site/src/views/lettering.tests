@@ -5,7 +5,7 @@ import ../helpers/birds { standing }
 import ../helpers/games { pass_time }
 import ../helpers/saves { Save, flock_of }
 import ../helpers/tabs { expect_apart, is_inside, numbers_in, open_game }
-import ../rules/bird { Bird, Errand }
+import ../rules/bird { Bird }
 import ../rules/diary { Entry }
 import ../rules/encounters { Encounter, Manner }
 import ../rules/game { Game }
@@ -17,18 +17,13 @@ with test_tabs
 test "the names of four hens at one dish all show, and none overlaps another" {
   dish = Point(160, 520)
   var save = flock_of(6, asleep_for: 60)
-  save.birds[1] = Bird {
-    hen: :marigold,
-    at: dish,
-    errand: Errand { purpose: :eat, to: dish, minutes: 9, fixture: 2 },
-  }
-
+  save.birds[1] = standing(:marigold, dish, :eat, fixture: 2)
   for (hen, step) in [
     (Hen.pepper, Point(-15, 5)),
     (Hen.ruby, Point(10, -5)),
     (Hen.juniper, Point(0, 12)),
   ] {
-    save.birds[Int(hen)] = standing(hen, dish + step)
+    save.birds[Int(hen)] = standing(hen, dish + step, :wait)
   }
 
   tab = open_game(save.game())
@@ -42,7 +37,7 @@ fn crowd_at(spot: Point, spread: Int) -> List<Bird> {
   var rng = random.new(spread)
   Hen.all.map(hen => {
     step = Point(F64(rng.between(-spread, spread)), F64(rng.between(-spread, spread)))
-    standing(hen, yard.run.nearest_to(spot + step))
+    standing(hen, yard.run.nearest_to(spot + step), :wait)
   })
 }
 
@@ -113,7 +108,7 @@ test "a dish and a bath from the shed make seven red lines, whose labels are apa
 fn uproar_at(spot: Point, spread: Int) -> Game {
   var rng = random.new(spread)
   var save = Save { ..flock_of(12), birds: crowd_at(spot, spread), yard: Yard() }
-  save.birds[11] = Bird { ..standing(:damson, yard.pen.nearest_to(spot)), is_guest: true }
+  save.birds[11] = Bird { ..standing(:damson, yard.pen.nearest_to(spot), :wait), is_guest: true }
   for count, winner in Hen.all {
     loser = Hen.all[(count + rng.between(1, 11)) % 12]
     encounter = Encounter { winner, loser, manner: Manner.all[count % 3] }
@@ -175,7 +170,7 @@ test "each kind of meeting has its own cry, which fades and goes" {
 
   var save = Save(Game(1))
   (save.birds[0], save.birds[1]) =
-    (standing(:duchess, Point(600, 450)), standing(:marigold, Point(660, 450)))
+    (standing(:duchess, Point(600, 450), :wait), standing(:marigold, Point(660, 450), :wait))
   encounter = Encounter { winner: :duchess, loser: :marigold, manner }
   meeting = Meeting { encounter, cause: :jealousy, at: Point(630, 450) }
   save.diary.push(Entry { minute: 0, happening: :met(meeting) })

@@ -1,5 +1,6 @@
 import json
 import test_tabs { BoundingBox, BrowserTab, css, open_tab }
+import ../helpers/games { game_with_no_bath }
 import ../helpers/results {
   fewest_wins, ladder, large_flock, pepper_wants_a_rematch, results_of, society_with, tangled_flock,
   unsettled_society,
@@ -25,9 +26,7 @@ test "the hens roost in order, and an arrow shows where their circle was cut" {
 }
 
 test "an empty nest says what its hen went without" {
-  var game = Game(1)
-  game.put_away(game.yard.all_of(:bath)[0].id)
-  tab = open_game(game)
+  tab = open_game(game_with_no_bath())
   tab.click("To night")
   expect tab.texts(css(".complaint")) == List.filled(6, "no bath")
   expect tab.count(css(".nest .shell")) == 0 and text_of(tab, ".headline") == "6 empty nests"
