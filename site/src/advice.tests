@@ -1,11 +1,9 @@
-import json
 import random
 import test_tabs { BrowserTab, css }
 import ./helpers/games { game_with_no_bath, olive_meets_duchess, second_morning }
 import ./helpers/results { introduced, pepper_wants_a_rematch, usual_society }
 import ./helpers/saves { Save, flock_of, night_of }
-import ./helpers/tabs { open_game, saved_game, text_of }
-import ./rules/diary { Entry, Meeting }
+import ./helpers/tabs { open_game, saved_game, show_game, text_of }
 import ./rules/encounters { Encounter }
 import ./rules/game { bedtime }
 import ./rules/geometry { Point }
@@ -125,9 +123,12 @@ test "the tip has soreness, then the quarrel, and then the yard if a hen went wi
     with test_tabs {
   society = introduced(Hen.all[..9], [:pepper, :pearl])
   var save = night_of(9, society, day: 3, eggless: [:pepper, :ruby, :pearl])
-  for hen in [Hen.ruby, :pearl] { save.birds[Int(hen)].patches = 2 }
+  for hen in [Hen.ruby, :pearl] { save.bird(hen).patches = 2 }
   went_without = each(true, false)
-  if went_without { (save.birds[8].bathed, save.birds[8].ruffle) = (0, 30) }
+  if went_without {
+    (save.bird(:pearl).bathed, save.bird(:pearl).ruffle) = (0, 30)
+  }
+
   tab = open_game(save.game())
   pearls: List<Text> = if went_without { ["no bath", "ruffled"] } else { [] }
   expect tab.texts(css(".complaint")).sorted()
@@ -154,8 +155,8 @@ fn troubled_night(seed: Int) -> Save {
 
   match rng.below(4) {
     0 => save.birds.push(Bird.guest(:pearl))
-    1 => save.birds[Int(unlucky)].is_resting = true
-    2 => save.birds[rng.below(8)].is_resting = true
+    1 => save.bird(unlucky).is_resting = true
+    2 => save.bird(flock[rng.below(8)]).is_resting = true
     else => {}
   }
 
@@ -180,7 +181,7 @@ test "the night's tip answers all that the nests say, in order, and nothing else
   tab = open_game(Game(1))
   for seed in 0..40 {
     game = troubled_night(seed).game()
-    tab.store(:local, "game", json.encode(game))
+    show_game(tab, game)
     var due = List<Text>()
     (sore, rivals) = (nests_saying("sore", tab), nests_saying("at odds", tab))
     if not sore.is_empty() { due.push("{are_sore(sore)}. {how_to_heal}") }
@@ -211,7 +212,7 @@ fn advice_on(tab: BrowserTab) -> List<Text> { tab.texts(css(".guide strong, .gui
 fn olive_stared_down_by(winners: [Hen]) -> Save {
   var save = Save(second_morning())
   losses = winners.map(winner => Encounter { winner, loser: :olive, manner: :stare_down, day: 2 })
-  save.set_results(save.society.results.encounters + losses)
+  save.add_results(losses)
   save
 }
 
@@ -265,8 +266,7 @@ test "a hen who wanted for nothing was too late, and the tip blames a squabble o
   has_squabble = each(false, true)
   if has_squabble {
     encounter = Encounter { winner: :duchess, loser: :button, day: 1 }
-    meeting = Meeting { encounter, cause: :rematch, at: Point(400, 400) }
-    save.diary.push(Entry { minute: 0, happening: :met(meeting) })
+    save.add_meeting(encounter, :rematch, Point(400, 400))
   }
 
   tab = open_game(save.game())

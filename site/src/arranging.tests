@@ -1,9 +1,8 @@
-import json
 import test_tabs { BrowserTab, css, open_blank_tab, open_tab, wait }
 import ./helpers/birds { standing }
 import ./helpers/games { olive_meets_duchess }
 import ./helpers/saves { Save, flock_of }
-import ./helpers/tabs { open_game, saved_game, text_of }
+import ./helpers/tabs { open_game, saved_game, show_game, text_of }
 import ./rules/bird { Purpose }
 import ./rules/game { Game }
 import ./rules/yard { Yard }
@@ -138,7 +137,7 @@ test "whatever was pressed in between, a key works just when a fixture is shown 
 // Duchess is alone in the yard, and busy at this spot.
 fn duchess_at(at: Point, purpose: Purpose, fixture: Int? = none) -> Game {
   var save = flock_of(6, asleep_for: 60)
-  save.birds[0] = standing(:duchess, at, purpose, minutes: 30, fixture: fixture)
+  save.put(standing(:duchess, at, purpose, minutes: 30, fixture: fixture))
   save.game()
 }
 
@@ -234,7 +233,7 @@ test "a click or a tap goes to the hen or the fixture that shows at that spot" {
     var game = duchess_at(middle + scene.stands, scene.purpose, fixture: 1)
     game.yard = Yard()
     _ = game.yard.place(scene.kind, middle)
-    tab.store(:local, "game", json.encode(game))  // The page takes this for another tab's save.
+    show_game(tab, game)
     for spot in scene.hers + scene.its {
       due: (List<Text>, Bool) = if scene.hers.has(spot) { (["Duchess"], false) } else { ([], true) }
       if answer_to_press(tab, middle + spot, is_phone) != due {
@@ -250,7 +249,7 @@ test "a hen can be clicked through the shadow of a hen or a fixture in front of 
   var save = Save(duchess_at(Point(300, 400), :wait))
   if each(false, true) {
     // Ruby is on a perch, and her shadow is up there with her.
-    save.birds[3] = standing(:ruby, Point(330, 412), :preen)
+    save.put(standing(:ruby, Point(330, 412), :preen))
   } else {
     _ = save.yard.place(:screen, Point(320, 401))
   }

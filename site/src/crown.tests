@@ -1,13 +1,13 @@
 // What the page shows of the top hen.
-import json
 import test_tabs { BrowserTab, css, open_tab, wait }
 import ./helpers/birds { standing }
 import ./helpers/games { second_morning, stage_contest }
 import ./helpers/results { ladder, large_flock, results_of, society_with }
 import ./helpers/saves { Save, flock_of, night_of }
-import ./helpers/tabs { is_inside, numbers_in, open_dozen, open_game, saved_game, text_of }
+import ./helpers/tabs {
+  is_inside, numbers_in, open_dozen, open_game, saved_game, show_game, text_of,
+}
 import ./rules/bird { Bird }
-import ./rules/diary { Entry, Meeting }
 import ./rules/encounters { Encounter, Ledger }
 import ./rules/game { Game, bedtime }
 import ./rules/geometry { Point }
@@ -50,7 +50,7 @@ test "in a new game Duchess alone wears the crown, by day and on the roost" {
 test "she keeps it in the pen and asleep in the hutch, sore or not" {
   set_time_limit(120s)
   var save = Save(Game(1))
-  save.birds[0].patches = each(0, 2)
+  save.bird(:duchess).patches = each(0, 2)
   tab = open_game(save.game())
   for label in ["Duchess", "Put her in the pen"] { tab.click(label) }
   expect crowned_in(tab, "#yard") == [:duchess]
@@ -63,12 +63,11 @@ test "she keeps it in the pen and asleep in the hutch, sore or not" {
 // On day 2 Olive is in the pen, and has stared these hens down. She's too weak to do that in play.
 fn olive_has_stared_down(losers: [Hen]) -> Game {
   var save = Save(second_morning())
-  save.birds[0] = standing(:duchess, Point(400, 400), is_content: true)
+  save.put(standing(:duchess, Point(400, 400), is_content: true))
   for loser in losers {
     encounter = Encounter { winner: :olive, loser, manner: :stare_down, day: 2 }
-    save.set_results(save.society.results.encounters + [encounter])
-    meeting = Meeting { encounter, cause: :first_meeting, at: Point(820, 400) }
-    save.diary.push(Entry { minute: 0, happening: :met(meeting) })
+    save.add_results([encounter])
+    save.add_meeting(encounter, :first_meeting, Point(820, 400))
   }
 
   save.game()
@@ -95,7 +94,7 @@ test "Olive takes it through the fence, and Duchess has the warm end without it"
   tab.click("Duchess")
   expect tab.is_visible("Top hen")
   game = olive_has_stared_down([:marigold, :duchess])
-  tab.store(:local, "game", json.encode(game))
+  show_game(tab, game)
   expect text_of(tab, ".profile h2") == "Duchess" and not tab.is_visible("Top hen")
   expect crowned_in(tab, "#yard") == [:olive] and tab.is_visible("Open the gate")
   tab.click("Diary")
@@ -108,7 +107,7 @@ test "Olive takes it through the fence, and Duchess has the warm end without it"
   tab.reload()
   expect crowned_in(tab, "#yard") == [:olive]
   expect_notebook_crowns(tab, [:olive])
-  tab.store(:local, "game", json.encode(Save { ..Save(game), minute: bedtime }))
+  show_game(tab, Save { ..Save(game), minute: bedtime }.game())
   tab.click("To night")
   expect tab.texts(css("#night .name"))[0] == "Duchess" and crowned_in(tab, "#night") == [:olive]
   expect_notebook_crowns(tab, [:olive])
@@ -123,8 +122,8 @@ test "a newcomer whose only result is a win over Duchess wears it in the hutch" 
 test "in play it goes to the winner in the very minute, with nothing more in the diary" {
   (seed, winner, loser) = each((1, Hen.duchess, Hen.cocoa), (2, Hen.cocoa, Hen.duchess))
   var save = flock_of(8, Society.settled(Hen.all[..7]), asleep_for: 60, seed: seed)
-  save.birds[0] = standing(:duchess, Point(780, 400), is_content: true)
-  save.birds[7] = Bird { ..standing(:cocoa, Point(862, 400), is_content: true), is_guest: true }
+  save.put(standing(:duchess, Point(780, 400), is_content: true))
+  save.put(Bird { ..standing(:cocoa, Point(862, 400), is_content: true), is_guest: true })
   tab = open_game(save.game())
   expect crowned_in(tab, "main") == [:duchess, :duchess]
   tab.click("Let them out")
@@ -174,7 +173,7 @@ test "a save of twelve opens with the crown on Cocoa, uncut and clear of every n
 test "when she sits up with a quarrel, her Hmph is clear of the crown" {
   set_time_limit(120s)
   var save = night_of(each(6, 12), society_with(results_of([(:marigold, :pepper)])))
-  save.birds[Int(Hen.marigold)].is_resting = each(false, true)
+  save.bird(:marigold).is_resting = each(false, true)
   tab = open_game(save.game())
   expect tab.count(css(".pose-glaring .crown")) == 1
   for width in [1280, 390] {
@@ -197,7 +196,7 @@ test "with a circle at the top nobody wears it anywhere, and the chart says why"
   tab = open_game(Save { ..flock_of(12, society), birds }.game())
   expect tab.count(css(".yard-hen")) == 12 and crowned_in(tab, "main") == []
   expect tab.is_visible(why_no_crown)
-  tab.store(:local, "game", json.encode(night_of(12, society).game()))
+  show_game(tab, night_of(12, society).game())
   expect tab.count(css("#night .name")) == 12 and crowned_in(tab, "main") == []
   expect_notebook_crowns(tab, [])
 }

@@ -2,7 +2,7 @@ import json
 import test_tabs { BrowserTab, becomes_true, css, open_blank_tab, open_tab, role, wait }
 import ./helpers/games { first_night, olive_meets_duchess }
 import ./helpers/saves { Save }
-import ./helpers/tabs { open_game, saved_game, text_of }
+import ./helpers/tabs { open_game, saved_game, store_save, text_of }
 import ./rules/eggs { Egg }
 import ./words
 
@@ -77,7 +77,7 @@ test "of two tabs that play at once, one stops and follows the other" {
 
 test "a save that can't be read gives a new game, and a warning" {
   tab = open_blank_tab()
-  tab.store(:local, "game", "feathers")
+  store_save(tab, "feathers")
   tab.visit("/")
   expect text_of(tab, ".time") == "Day 1 8:00 am"
   expect tab.texts(role(:alert))
@@ -88,7 +88,7 @@ test "a save with a forged egg gives a new game" {
   var forged = Save(first_night())
   forged.eggs.laid.push(each(Egg { hen: :damson, day: 1 }, Egg { hen: :ruby, day: 2 }))
   tab = open_blank_tab()
-  tab.store(:local, "game", json.encode(forged))
+  store_save(tab, json.encode(forged))
   tab.visit("/")
   expect text_of(tab, ".time") == "Day 1 8:00 am"
   expect text_of(tab, ".basket p") == "0 of 6 eggs today"
@@ -107,7 +107,7 @@ test "the page warns just while playing on would replace a save that it couldn't
   )
   tab = open_tab("/")
   expect tab.count(css(".alert")) == 0
-  tab.store(:local, "game", text)  // The page takes this for another tab's save.
+  store_save(tab, text)
   if each(false, true) { tab.reload() }
   expect tab.count(css(".alert")) == Int(text != honest) and tab.stored(:local, "game") == text
   tab.press("n")

@@ -49,7 +49,7 @@ test "a hen's page shows her ruffled feathers, and shades what she can't see" {
 
 test "a hen's meters show how much she has eaten and bathed" {
   var save = Save(olive_meets_duchess())
-  (save.birds[3].eaten, save.birds[3].bathed) = (70, 10)
+  (save.bird(:ruby).eaten, save.bird(:ruby).bathed) = (70, 10)
   tab = open_game(save.game())
   tab.click("Ruby")
   expect tab.value(css("progress[max='100']")) == "70"
@@ -112,12 +112,10 @@ test "a newcomer's page has no meters and six strangers, and no hen comes while 
 
 test "each hen of a stare-down, or of giving way, tells it from her own side" {
   var save = Save(second_morning())
-  save.set_results(
-    save.society.results.encounters + [
-      Encounter { winner: :duchess, loser: :olive, manner: :stare_down, day: 2 },
-      Encounter { winner: :ruby, loser: :olive, manner: :gave_way, day: 2 },
-    ]
-  )
+  save.add_results([
+    Encounter { winner: :duchess, loser: :olive, manner: :stare_down, day: 2 },
+    Encounter { winner: :ruby, loser: :olive, manner: :gave_way, day: 2 },
+  ])
 
   (name, other, reason) = each(
     ("Olive", "duchess", "“She stared me down through the fence on day 2.”"),

@@ -4,7 +4,7 @@ import ./helpers/games {
   all_six_have_laid, olive_after_losses, pass_time, pepper_rests_from_marigold, second_morning,
 }
 import ./helpers/saves { Save, flock_of, night_of }
-import ./helpers/tabs { open_game, saved_game, text_of }
+import ./helpers/tabs { condition_of, list_hens, open_game, saved_game, text_of }
 import ./rules/game { Game, bedtime, nightfall }
 import ./rules/geometry { Point }
 import ./rules/hens { Hen }
@@ -13,10 +13,6 @@ import ./rules/society { Society }
 with test_tabs
 
 const pen_button = "Put her in the pen"
-
-fn list_hens(tab: BrowserTab) {
-  tab.click(if tab.is_visible("All hens") { "All hens" } else { "Hens" })
-}
 
 fn study(tab: BrowserTab, name: Str) {
   list_hens(tab)
@@ -28,11 +24,6 @@ fn put_in_pen(tab: BrowserTab, name: Str) {
   tab.click(pen_button)
 }
 
-fn conditions(tab: BrowserTab) -> List<Text> {
-  list_hens(tab)
-  tab.texts(css(".roster tbody td:nth-child(2)"))
-}
-
 test "a hen is put in the pen from her page, and let back by the gate" {
   tab = open_game(Game(1))
   expect tab.count(css(".yard-hen")) == 0 and not tab.is_visible("Open the gate")
@@ -42,7 +33,8 @@ test "a hen is put in the pen from her page, and let back by the gate" {
   expect text_of(tab, ".guide strong")
     == "Ruby is in the pen. She isn't sore, and isn't at odds with anyone."
   expect text_of(tab, ".guide p") == "She won't lay there. You can open the gate now."
-  expect text_of(tab, ".basket p") == "0 of 6 eggs today" and conditions(tab)[3] == "in the pen"
+  expect text_of(tab, ".basket p") == "0 of 6 eggs today"
+    and condition_of(tab, :ruby) == "in the pen"
   tab.click("Open the gate")
   tab.click("Diary")
   expect tab.texts(css(".journal p"))
@@ -55,14 +47,15 @@ test "the advice says that she's sore, and so does the list of hens" {
   expect text_of(tab, ".guide strong")
     == "Olive is in the pen. She's sore, and isn't at odds with anyone."
   expect text_of(tab, ".guide p").ends_with("or all of them if she sleeps in the hutch.")
-  expect conditions(tab)[6] == "sore, in the pen"
+  expect condition_of(tab, :olive) == "sore, in the pen"
 }
 
 test "the advice names each hen that she's at odds with, though that troubles none of them" {
   tab = open_game(pepper_rests_from_marigold(Point(200, 300)))
   expect text_of(tab, ".guide strong")
     == "Pepper is in the pen. She isn't sore, and is at odds with Marigold."
-  expect conditions(tab)[..3] == ["has laid", "content", "in the pen"]
+  expect [Hen.duchess, :marigold, :pepper].map(hen => condition_of(tab, hen))
+    == ["has laid", "content", "in the pen"]
 
   crowded = open_game(flock_of(6, Society()).game())
   put_in_pen(crowded, "Ruby")
@@ -185,7 +178,7 @@ test "a newcomer sleeps in the hutch, with no nest or Hmph, and the basket doesn
 
 test "twelve eggs in peace aren't the ending while a hen is in the hutch" {
   var save = night_of(12, Society.settled(Hen.all))
-  save.birds[Int(Hen.ruby)].is_resting = true
+  save.bird(:ruby).is_resting = true
   tab = open_game(save.game())
   expect verdict(tab) == ["A full basket", "Ruby is spending the night in the hutch."]
   expect text_of(tab, ".guide p")

@@ -3,7 +3,7 @@ import test_tabs { css }
 import ./helpers/games { button_is_sore_after_laying, morning_after, olive_after_losses }
 import ./helpers/results { pepper_wants_a_rematch }
 import ./helpers/saves { Save, flock_of, night_of }
-import ./helpers/tabs { is_inside, open_game, text_of }
+import ./helpers/tabs { condition_of, is_inside, open_game, text_of }
 import ./rules/bird { Patches }
 import ./rules/hens { Hen }
 import ./rules/society { Society }
@@ -31,11 +31,10 @@ test "a hen's patches are drawn on her and counted on her page, also after a rel
 
 test "sore comes first in the list of hens, even for one who has laid" {
   tab = open_game(olive_after_losses(2))
-  tab.click("Hens")
-  expect tab.texts(css(".roster tbody td:nth-child(2)"))[6] == "sore, hungry, no bath, ruffled"
+  expect condition_of(tab, :olive) == "sore, hungry, no bath, ruffled"
   laid = open_game(button_is_sore_after_laying())
-  laid.click("Hens")
-  expect laid.texts(css(".roster tbody td:nth-child(2)"))[4..] == ["has laid", "sore, has laid"]
+  expect condition_of(laid, :juniper) == "has laid"
+  expect condition_of(laid, :button) == "sore, has laid"
 }
 
 test "when soreness alone leaves a nest empty, the nest says so and the tip says how she can heal" {
@@ -57,7 +56,7 @@ test "a sore hen who has laid keeps her egg, and the basket is full" {
 test "all five troubles fit under a nest, and the tip still covers the yard" {
   var save = night_of(12, Society(), eggless: Hen.all)
   for edit bird in save.birds { (bird.eaten, bird.bathed) = (0, 0) }
-  for edit bird in save.birds[..2] { (bird.patches, bird.ruffle) = (2, 60) }
+  for hen in [Hen.duchess, :marigold] { (save.bird(hen).patches, save.bird(hen).ruffle) = (2, 60) }
   tab = open_game(save.game())
   expect tab.texts(css(".complaint"))[..5] == ["sore", "hungry", "no bath", "ruffled", "at odds"]
   expect tab.count(css(".complaint", text: "sore")) == 2
@@ -74,7 +73,7 @@ test "all five troubles fit under a nest, and the tip still covers the yard" {
 fn day_3_with(patches: [(Hen, Patches)]) -> Save {
   var save = flock_of(7, Society.settled(Hen.all[..7]), day: 3)
   for hen in Hen.all[..7] { save.add_egg(hen, 2) }
-  for (hen, count) in patches { save.birds[Int(hen)].patches = count }
+  for (hen, count) in patches { save.bird(hen).patches = count }
 
   save
 }
@@ -107,10 +106,10 @@ test "a sore hen who has laid, or a hen with one patch, leaves the advice as it 
 
 test "a quarrel, a hen in the pen and the first day all come before a sore hen in the run" {
   var save = day_3_with([(:button, 2)])
-  save.birds[Int(Hen.ruby)].is_resting = true
+  save.bird(:ruby).is_resting = true
   expect news_of(save).starts_with("Ruby is in the pen.")
   save = flock_of(6)
-  save.birds[Int(Hen.button)].patches = 2
+  save.bird(:button).patches = 2
   expect news_of(save).starts_with("Six hens, and everyone knows her place.")
   save.day = 3
   save.set_society(pepper_wants_a_rematch())

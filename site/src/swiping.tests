@@ -1,9 +1,8 @@
 // What a finger does on the yard by day: it scrolls the page, unless it has hold of a fixture.
-import json
 import test_tabs { BrowserTab, css, open_blank_tab }
 import ./helpers/birds { standing }
 import ./helpers/saves { Save }
-import ./helpers/tabs { saved_game }
+import ./helpers/tabs { saved_game, show_game }
 import ./rules/game { Game }
 import ./rules/geometry { Point }
 import ./rules/yard { Kind, Yard }
@@ -73,7 +72,7 @@ fn furnished_yard() -> Game {
     _ = save.yard.place(kind, Point(x, 330))
   }
 
-  save.birds[0] = standing(:duchess, Point(230, 440), is_content: true)
+  save.put(standing(:duchess, Point(230, 440), is_content: true))
   save.game()
 }
 
@@ -96,7 +95,7 @@ table Part | x: F64 | y: F64 | fixture: Kind? {
 
 // Lays the yard out afresh, with the page at its top and nothing chosen.
 fn start_afresh(tab: BrowserTab) {
-  tab.store(:local, "game", json.encode(furnished_yard()))
+  show_game(tab, furnished_yard())
   tab.press_in("Help", "escape")
   tab.scroll_by(css("#yard"), 0, -1000)
 }

@@ -9,6 +9,8 @@ import ./birds { standing }
 import ./results { pepper_wants_a_rematch }
 import ./saves { Save, flock_of }
 
+pub fn bird_of(game: Game, hen: Hen) -> Bird { game.bird(hen) else panic("she hasn't come yet") }
+
 pub fn morning_after(take game: Game) -> Game {
   game.finish_day()
   game.begin_next_day()
@@ -98,14 +100,11 @@ pub fn button_is_sore_after_laying() -> Game {
 pub fn pepper_rests_from_marigold(marigold_at: Point) -> Game {
   var save = Save { ..flock_of(6, pepper_wants_a_rematch()), minute: 600 }
   for hen in Hen.all[..6] {
-    save.birds[Int(hen)] = standing(hen, Point(100.0 + F64(Int(hen)) * 40.0, 600), is_content: true)
+    save.put(standing(hen, Point(100.0 + F64(Int(hen)) * 40.0, 600), is_content: true))
     if hen != :marigold { save.add_egg(hen, 1) }
   }
 
-  save.birds[Int(Hen.marigold)] = Bird {
-    ..standing(:marigold, marigold_at, is_content: true),
-    patches: 1,
-  }
+  save.put(Bird { ..standing(:marigold, marigold_at, is_content: true), patches: 1 })
 
   var game = save.game()
   game.put_in_pen(:pepper)
@@ -122,7 +121,7 @@ pub fn olive_meets_duchess() -> Game {
     (Hen.marigold, Point(60, 600)),
     (Hen.pepper, Point(750, 400)),
   ] {
-    save.birds[Int(hen)] = standing(hen, at)
+    save.put(standing(hen, at))
   }
 
   var game = save.game()

@@ -2,10 +2,11 @@
 // own methods can change its hens, memories and eggs, so this is how a test sets a scene.
 import json { Json }
 import ../rules/bird { Bird, full_bath, full_meal }
-import ../rules/diary { Entry }
+import ../rules/diary { Cause, Entry, Meeting }
 import ../rules/eggs { Egg }
 import ../rules/encounters { Encounter }
 import ../rules/game { Game, nightfall, read_saved }
+import ../rules/geometry { Point }
 import ../rules/hens { Hen }
 import ../rules/society { Society }
 import ../rules/yard { Yard }
@@ -68,6 +69,11 @@ pub fn night_of(
   save
 }
 
+pub fn Save.bird(self, hen: Hen) -> edit Bird { @birds[Int(hen)] }
+
+// Puts this bird in place of the same hen's.
+pub fn Save.put(edit self, bird: Bird) { @birds[Int(bird.hen)] = bird }
+
 pub fn Save.set_society(edit self, society: Society) {
   @society = json.try_decode<SavedSociety>(json.encode(society)) else panic("the layouts differ")
 }
@@ -78,6 +84,21 @@ pub fn Save.set_results(edit self, results: [Encounter]) {
   for edit memory in @society.memories {
     memory.known.encounters = results.filter(it => it.involves(memory.owner))
   }
+}
+
+// Adds these to the record. Like set_results, it leaves nobody having watched anything.
+pub fn Save.add_results(edit self, results: [Encounter]) {
+  @set_results(@society.results.encounters + results)
+}
+
+// Its witnesses remember it, and nobody else does.
+pub fn Save.add_sighting(edit self, seen: Encounter) {
+  for hen in seen.witnesses { @society.memories[Int(hen)].known.encounters.push(seen) }
+}
+
+// It goes in the diary alone.
+pub fn Save.add_meeting(edit self, encounter: Encounter, cause: Cause, at: Point) {
+  @diary.push(Entry { minute: @minute, happening: :met(Meeting { encounter, cause, at }) })
 }
 
 // As if these two had never met. All else that's remembered stays.

@@ -3,12 +3,19 @@ import json
 import test_tabs { BoundingBox, BrowserTab, css, open_blank_tab }
 import ../rules/encounters { Ledger }
 import ../rules/game { Game, read_saved }
+import ../rules/hens { Hen }
 import ./results { society_with }
 import ./saves { flock_of }
 
+// A page that's open takes this for another tab's save, and follows it.
+pub fn store_save(tab: BrowserTab, text: Str) { tab.store(:local, "game", text) }
+
+// Has the tab show this game in place of its own, with no reload.
+pub fn show_game(tab: BrowserTab, game: Game) { store_save(tab, json.encode(game)) }
+
 pub fn open_game(game: Game) -> BrowserTab {
   tab = open_blank_tab()
-  tab.store(:local, "game", json.encode(game))
+  show_game(tab, game)
   tab.visit("/")
   tab
 }
@@ -46,4 +53,14 @@ pub fn expect_apart(boxes: [BoundingBox]) {
   for count, box in boxes {
     expect boxes[..count].filter(other => other.overlaps(box)) == []
   }
+}
+
+pub fn list_hens(tab: BrowserTab) {
+  tab.click(if tab.is_visible("All hens") { "All hens" } else { "Hens" })
+}
+
+// What the list of hens says of her day.
+pub fn condition_of(tab: BrowserTab, hen: Hen) -> Text {
+  list_hens(tab)
+  text_of(tab, ".roster tr:has(.hen-{hen.name}) td:nth-child(2)")
 }

@@ -9,8 +9,8 @@ fn olive_at_the_dish(society: Society) -> Game {
   var save = Save { ..flock_of(7, society, asleep_for: 200), yard: Yard() }
   at = Point(600, 400)
   dish = save.yard.place(:dish, at)
-  save.birds[Int(Hen.olive)] = standing(:olive, at, :eat, minutes: 100, fixture: dish)
-  save.birds[Int(Hen.button)] = Bird.asleep(:button, 0)
+  save.put(standing(:olive, at, :eat, minutes: 100, fixture: dish))
+  save.put(Bird.asleep(:button, 0))
   save.game()
 }
 
@@ -41,7 +41,7 @@ test "a win that she didn't see changes nothing that she does, minute by minute"
 
 // Marigold has laid, and is about to choose where to stroll.
 fn marigold_at_leisure(take save: Save) -> Game {
-  save.birds[Int(Hen.marigold)] = standing(:marigold, Point(700, 550), minutes: 0, is_content: true)
+  save.put(standing(:marigold, Point(700, 550), minutes: 0, is_content: true))
   save.add_egg(:marigold, 1)
   save.game()
 }

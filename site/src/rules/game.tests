@@ -1,5 +1,8 @@
-import ../helpers/games { game_with_no_bath, keep_with_care, morning_after, second_morning }
-import ../helpers/saves { flock_of }
+import ../helpers/games {
+  bird_of, game_with_no_bath, keep_with_care, morning_after, second_morning,
+}
+import ../helpers/saves { Save, flock_of }
+import ./bird { full_bath, full_meal }
 
 test "six hens are easy to keep" {
   var game = Game(each(0..20))
@@ -21,18 +24,18 @@ test "nobody lays without a dust bath" {
 
 test "a hen stops eating when her dish is taken away" {
   var game = Game(1)
-  while game.birds[0].eaten < 10 { game.pass_minute() }
+  while bird_of(game, :duchess).eaten < 10 { game.pass_minute() }
   for dish in game.yard.all_of(:dish) { game.put_away(dish.id) }
   game.finish_day()
-  expect game.birds[0].eaten == 10
+  expect bird_of(game, :duchess).eaten == 10
 }
 
 test "a hen can't go on eating where her dish used to be" {
   var game = Game(1)
-  while game.birds[0].eaten < 10 { game.pass_minute() }
+  while bird_of(game, :duchess).eaten < 10 { game.pass_minute() }
   for dish in game.yard.all_of(:dish) { game.move(dish.id, Point(780, 600)) }
   for _ in 0..30 { game.pass_minute() }
-  expect game.birds[0].eaten == 10
+  expect bird_of(game, :duchess).eaten == 10
 }
 
 test "morning comes only after night, and brings an empty basket" {
@@ -109,12 +112,13 @@ test "the yard as it was found can't keep eight hens" {
 }
 
 test "a hen who wants for nothing still won't lay while she's at odds with a flockmate" {
-  var game = second_morning()
-  (game.birds[0].eaten, game.birds[0].bathed) = (bird.full_meal, bird.full_bath)
+  var save = Save(second_morning())
+  (save.bird(:duchess).eaten, save.bird(:duchess).bathed) = (full_meal, full_bath)
+  var game = save.game()
   is_gate_opened = each(false, true)
   if is_gate_opened { game.open_gate() }
   game.pass_minute()
-  expect (game.birds[0].errand.purpose == :lay) == not is_gate_opened
+  expect (bird_of(game, :duchess).errand.purpose == :lay) == not is_gate_opened
 }
 
 type Step =

@@ -2,8 +2,8 @@
 import json
 import ../helpers/birds { standing }
 import ../helpers/games {
-  all_six_have_laid, button_is_sore_after_laying, morning_after, olive_after_losses, pass_time,
-  pepper_rests_from_marigold, stage_contest,
+  all_six_have_laid, bird_of, button_is_sore_after_laying, morning_after, olive_after_losses,
+  pass_time, pepper_rests_from_marigold, stage_contest,
 }
 import ../helpers/saves { Save, flock_of }
 import ./bird { Bird, full_bath }
@@ -19,7 +19,7 @@ fn olive_rests_on_day_3() -> Game {
   var game = olive_after_losses(3)
   game.put_in_pen(:olive)
   game = morning_after(game)
-  expect (game.day, game.birds[6].patches) == (3, 3)
+  expect (game.day, bird_of(game, :olive).patches) == (3, 3)
   stage_contest(edit game, :duchess, :olive)
   expect game.diary.last()?.happening is :met(it) and it.encounter.manner == :stare_down
   game
@@ -27,7 +27,7 @@ fn olive_rests_on_day_3() -> Game {
 
 test "a night in the hutch heals every patch, after a day with no squabble lost" {
   var game = morning_after(olive_rests_on_day_3())
-  expect game.birds[6].patches == 0 and game.hen_in_pen() == :olive
+  expect bird_of(game, :olive).patches == 0 and game.hen_in_pen() == :olive
   game.open_gate()
   game.finish_day()
   expect game.day == 4 and game.basket().has(:olive)
@@ -38,16 +38,16 @@ test "a hen who's let back before night heals just one patch" {
   pass_time(edit game, noon)
   game.open_gate()
   game = morning_after(game)
-  expect (game.day, game.birds[6].patches) == (4, 2)
+  expect (game.day, bird_of(game, :olive).patches) == (4, 2)
 }
 
 test "a hen goes from the coop to the pen at once, and stays there without laying" {
   var game = Game(each(0..5))
   game.put_in_pen(:ruby)
-  expect yard.pen.has(game.birds[3].at) and not game.birds[3].is_indoors()
+  expect yard.pen.has(bird_of(game, :ruby).at) and not bird_of(game, :ruby).is_indoors()
   game.finish_day()
   expect game.basket().size == 5 and game.flock().size == 6 and not game.is_basket_full()
-  expect game.birds[3].at == yard.hutch_door and game.birds[3].is_indoors()
+  expect bird_of(game, :ruby).at == yard.hutch_door and bird_of(game, :ruby).is_indoors()
   game.begin_next_day()
   expect game.resting()?.hen == :ruby and game.birds.size == 6
 }
@@ -56,7 +56,7 @@ test "the others wake in the order that they roosted without her" {
   var game = Game(1)
   game.put_in_pen(:marigold)
   game = morning_after(game)
-  expect game.hens_in_run().sorted_by(hen => game.birds[Int(hen)].errand.minutes)
+  expect game.hens_in_run().sorted_by(hen => bird_of(game, hen).errand.minutes)
     == [:duchess, :pepper, :ruby, :juniper, :button]
 }
 
@@ -68,7 +68,7 @@ test "her egg stays hers, but the newcomer comes only if she's let back" {
   if is_let_back { game.open_gate() }
   game.finish_day()
   expect game.basket().size == 6 and game.eggs.total_of(:ruby) == 1
-  expect game.birds[3].at == if is_let_back { yard.coop_door } else { yard.hutch_door }
+  expect bird_of(game, :ruby).at == if is_let_back { yard.coop_door } else { yard.hutch_door }
   game.begin_next_day()
   expect (game.guest() == :olive) == is_let_back
 }
@@ -78,7 +78,7 @@ test "a quarrel with a resting hen keeps nobody off the nest, but counts at nigh
   is_let_back = each(false, true)
   if is_let_back { game.open_gate() }
   pass_time(edit game, 610)
-  expect (game.birds[1].errand.purpose == :lay) == not is_let_back
+  expect (bird_of(game, :marigold).errand.purpose == :lay) == not is_let_back
   expect game.quarrelers() == [:marigold, :pepper]
 }
 
@@ -87,15 +87,14 @@ test "at the fence they have a stare-down, which is on the record and hurts neit
   game.pass_minute()
   latest = game.society.results.encounters.last() else panic("the flock has a history")
   expect latest.is_between(:marigold, :pepper) and latest.manner == :stare_down and latest.day == 1
-  expect game.birds[1..3].map(it => (it.patches, it.ruffle)) == [(1, 0), (0, 0)]
+  expect [Hen.marigold, :pepper].map(hen => bird_of(game, hen)).map(it => (it.patches, it.ruffle))
+    == [(1, 0), (0, 0)]
 }
 
 test "a resting hen watches a squabble in the run" {
   var save = Save(Game(1))
   save.make_strangers(:duchess, :button)
-  for hen in [Hen.duchess, :button] {
-    save.birds[Int(hen)] = standing(hen, Point(300, 400), is_content: true)
-  }
+  for hen in [Hen.duchess, :button] { save.put(standing(hen, Point(300, 400), is_content: true)) }
 
   var game = save.game()
   game.put_in_pen(:ruby)
@@ -105,25 +104,22 @@ test "a resting hen watches a squabble in the run" {
 
 test "her meal, bath and feathers stay as they were, until a new day" {
   var save = Save(Game(1))
-  save.birds[4] = Bird {
-    ..standing(:juniper, Point(300, 400), is_content: true),
-    eaten: 40,
-    ruffle: 60,
-  }
+  save.put(Bird { ..standing(:juniper, Point(300, 400), is_content: true), eaten: 40, ruffle: 60 })
 
   var game = save.game()
   game.put_in_pen(:juniper)
   pass_time(edit game, 120)
   is_let_back = each(false, true)
   if is_let_back { game.open_gate() } else { game = morning_after(game) }
-  juniper = game.birds[4]
+  juniper = bird_of(game, :juniper)
   expect (juniper.eaten, juniper.bathed, juniper.ruffle)
     == if is_let_back { (40, full_bath, 60) } else { (0, 0, 0) }
 }
 
 test "a hen who's taken off the nest drops that egg, and lays one when she's back" {
   var game = Game(1)
-  while not (game.birds[0].errand.purpose == :lay and game.birds[0].errand.minutes == 1) {
+  while not (bird_of(game, :duchess).errand.purpose == :lay
+      and bird_of(game, :duchess).errand.minutes == 1) {
     game.pass_minute()
   }
 
@@ -150,7 +146,7 @@ test "a sore hen can't go in until the newcomer has moved in" {
   expect game.hen_in_pen() == :olive and game.resting() is none
   game.open_gate()
   game.put_in_pen(:button)
-  expect game.hen_in_pen() == :button and game.birds[5].patches == 2
+  expect game.hen_in_pen() == :button and bird_of(game, :button).patches == 2
 }
 
 // A slow model of the patches and the pen, from the owner's words.

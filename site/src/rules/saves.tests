@@ -60,7 +60,7 @@ test "a save is refused if the record or a hen has lost a result, or has it twic
   edit ledger = if each(false, true) {
     save.society.results
   } else {
-    save.society.memories[0].known
+    save.society.memories[Int(Hen.duchess)].known
   }
 
   if each(false, true) {
@@ -76,15 +76,15 @@ test "a hen may remember watching a result that's been overturned, but not two w
   var save = Save(first_night())
   winner = each(Hen.button, Hen.olive)
   seen = Encounter { winner, loser: :duchess, witnesses: [:ruby] }
-  save.society.memories[Int(Hen.ruby)].known.encounters.push(seen)
+  save.add_sighting(seen)
   expect (save.load() is not none) == (winner == :button)
 }
 
 test "a save is refused unless its guest is the latest newcomer" {
-  (count, guest) = each((8, 7), (8, 6), (8, 0), (6, 5))
+  (count, guest) = each((8, Hen.cocoa), (8, Hen.olive), (8, Hen.duchess), (6, Hen.button))
   var save = flock_of(count)
-  save.birds[guest].is_guest = true
-  expect (save.load() is not none) == (guest == 7)
+  save.bird(guest).is_guest = true
+  expect (save.load() is not none) == (guest == :cocoa)
 }
 
 test "a save is refused if a founder is missing, or its clock is before the first dawn" {
@@ -122,14 +122,14 @@ test "a save is refused if it sends a hen to lay twice, or from the pen" {
   )
 
   var save = Save(game)
-  save.birds[Int(hen)].errand.purpose = :lay
+  save.bird(hen).errand.purpose = :lay
   expect (save.load() is not none) == may_lay
 }
 
 test "a save is refused for a result of a hen or a day that hasn't come" {
   var save = Save(second_morning())
   (winner, day, has_come) = each((Hen.olive, 2, true), (Hen.cocoa, 2, false), (Hen.olive, 3, false))
-  save.set_results(save.society.results.encounters + [Encounter { winner, loser: :ruby, day }])
+  save.add_results([Encounter { winner, loser: :ruby, day }])
   expect (save.load() is not none) == has_come
 }
 
@@ -147,13 +147,14 @@ test "a save is refused if its clock is past nightfall" {
 test "a save is refused for a count of patches outside 0 to 4" {
   count = each(-1, 0, 4, 5)
   text = json.encode(first_night()).replace(`"patches":0`, `"patches":` + "{count}")
-  expect read_saved(text)?.birds[0].patches == if count is 0 | 4 { some(count) } else { none }
+  expect read_saved(text)?.bird(:duchess)?.patches
+    == if count is 0 | 4 { some(count) } else { none }
 }
 
 test "a save is refused if it sends a sore hen to lay" {
   var save = Save(second_morning())
-  (save.birds[3].errand.purpose, save.birds[3].patches) = (:lay, each(1, 2))
-  expect (save.load() is not none) == (save.birds[3].patches == 1)
+  (save.bird(:ruby).errand.purpose, save.bird(:ruby).patches) = (:lay, each(1, 2))
+  expect (save.load() is not none) == (save.bird(:ruby).patches == 1)
 }
 
 test "a save from before patches and rests opens with neither" {
@@ -166,14 +167,14 @@ test "a save from before patches and rests opens with neither" {
 test "a save is refused if it has two hens in the pen, or a guest who's also one of the flock" {
   var save = Save(second_morning())
   has_guest = each(false, true)
-  resting: List<Int> = each([3], [6], [0, 3])
-  save.birds[6].is_guest = has_guest
-  for index in resting { save.birds[index].is_resting = true }
+  resting: List<Hen> = each([Hen.ruby], [Hen.olive], [Hen.duchess, :ruby])
+  save.bird(:olive).is_guest = has_guest
+  for hen in resting { save.bird(hen).is_resting = true }
   expect (save.load() is not none) == (resting.size == 1 and not has_guest)
 }
 
 test "a save is refused if it sends a resting hen to lay" {
   var save = Save(Game(1))
-  (save.birds[3].errand.purpose, save.birds[3].is_resting) = (:lay, true)
+  (save.bird(:ruby).errand.purpose, save.bird(:ruby).is_resting) = (:lay, true)
   expect save.load() is none
 }

@@ -1,12 +1,10 @@
-import json
 import random
 import test_tabs { BrowserTab, css, open_tab, wait }
 import ../helpers/birds { standing }
 import ../helpers/games { pass_time }
 import ../helpers/saves { Save, flock_of }
-import ../helpers/tabs { expect_apart, is_inside, numbers_in, open_game }
+import ../helpers/tabs { expect_apart, is_inside, numbers_in, open_game, show_game }
 import ../rules/bird { Bird }
-import ../rules/diary { Entry }
 import ../rules/encounters { Encounter, Manner }
 import ../rules/game { Game }
 import ../rules/hens { Hen }
@@ -17,13 +15,13 @@ with test_tabs
 test "the names of four hens at one dish all show, and none overlaps another" {
   dish = Point(160, 520)
   var save = flock_of(6, asleep_for: 60)
-  save.birds[1] = standing(:marigold, dish, :eat, fixture: 2)
+  save.put(standing(:marigold, dish, :eat, fixture: 2))
   for (hen, step) in [
     (Hen.pepper, Point(-15, 5)),
     (Hen.ruby, Point(10, -5)),
     (Hen.juniper, Point(0, 12)),
   ] {
-    save.birds[Int(hen)] = standing(hen, dish + step, :wait)
+    save.put(standing(hen, dish + step, :wait))
   }
 
   tab = open_game(save.game())
@@ -108,15 +106,11 @@ test "a dish and a bath from the shed make seven red lines, whose labels are apa
 fn uproar_at(spot: Point, spread: Int) -> Game {
   var rng = random.new(spread)
   var save = Save { ..flock_of(12), birds: crowd_at(spot, spread), yard: Yard() }
-  save.birds[11] = Bird { ..standing(:damson, yard.pen.nearest_to(spot), :wait), is_guest: true }
+  save.put(Bird { ..standing(:damson, yard.pen.nearest_to(spot), :wait), is_guest: true })
   for count, winner in Hen.all {
     loser = Hen.all[(count + rng.between(1, 11)) % 12]
     encounter = Encounter { winner, loser, manner: Manner.all[count % 3] }
-    at = save.birds[count].at.halfway_to(save.birds[Int(loser)].at)
-    save.diary.push(Entry {
-      minute: 0,
-      happening: :met(Meeting { encounter, cause: :jealousy, at }),
-    })
+    save.add_meeting(encounter, :jealousy, save.bird(winner).at.halfway_to(save.bird(loser).at))
   }
 
   for count, bird in crowd_at(spot, spread + 1)[..7] {
@@ -140,7 +134,7 @@ test "in any uproar no two words touch, each hen keeps her name, and each red li
   spot = each(Point(400, 400), Point(50, 235), Point(50, 605), Point(780, 235), Point(780, 605))
   for spread in [0, 40, 120, 300] {
     game = uproar_at(spot, spread)
-    tab.store(:local, "game", json.encode(game))
+    show_game(tab, game)
     expect tab.count(css(".yard-hen")) == 12
     expect tab.count(css(".rivalry")) == game.yard.rivalries().size
     for width in [1280, 705, 704, 390] {
@@ -169,15 +163,14 @@ test "each kind of meeting has its own cry, which fades and goes" {
   )
 
   var save = Save(Game(1))
-  (save.birds[0], save.birds[1]) =
-    (standing(:duchess, Point(600, 450), :wait), standing(:marigold, Point(660, 450), :wait))
+  save.put(standing(:duchess, Point(600, 450), :wait))
+  save.put(standing(:marigold, Point(660, 450), :wait))
   encounter = Encounter { winner: :duchess, loser: :marigold, manner }
-  meeting = Meeting { encounter, cause: :jealousy, at: Point(630, 450) }
-  save.diary.push(Entry { minute: 0, happening: :met(meeting) })
+  save.add_meeting(encounter, :jealousy, Point(630, 450))
   tab = open_game(save.game())
   expect tab.texts(css(".cry")) == [cry] and numbers_in(tab, css(".cry"), "opacity") == [1.0]
-  tab.store(:local, "game", json.encode(Save { ..save, minute: 25 }))
+  show_game(tab, Save { ..save, minute: 25 }.game())
   expect numbers_in(tab, css(".cry"), "opacity") == [0.5]
-  tab.store(:local, "game", json.encode(Save { ..save, minute: 30 }))
+  show_game(tab, Save { ..save, minute: 30 }.game())
   expect tab.count(css(".cry")) == 0
 }

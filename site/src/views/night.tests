@@ -1,4 +1,3 @@
-import json
 import test_tabs { BoundingBox, BrowserTab, css, open_tab }
 import ../helpers/games { game_with_no_bath }
 import ../helpers/results {
@@ -6,7 +5,7 @@ import ../helpers/results {
   unsettled_society,
 }
 import ../helpers/saves { night_of }
-import ../helpers/tabs { numbers_in, open_game, saved_game, text_of }
+import ../helpers/tabs { numbers_in, open_game, saved_game, show_game, text_of }
 import ../rules/encounters { Encounter }
 import ../rules/game { Game }
 import ../rules/hens { Hen }
@@ -86,9 +85,7 @@ test "a large flock's basket and nests have one egg from each hen who laid today
 
 test "a newcomer who has only ever lost is at the cold end, and at the foot of the chart" {
   var save = night_of(7)
-  save.set_results(
-    Game(1).society.results.encounters + [Encounter { winner: :duchess, loser: :olive }]
-  )
+  save.add_results([Encounter { winner: :duchess, loser: :olive }])
   tab = open_game(save.game())
   expect tab.texts(css("#night .name"))
     == ["Duchess", "Ruby", "Marigold", "Pepper", "Juniper", "Button", "Olive"]
@@ -98,9 +95,7 @@ test "a newcomer who has only ever lost is at the cold end, and at the foot of t
 
 test "of three in a circle, the one with a fourth win has the warmest place" {
   var save = night_of(7)
-  save.set_results(
-    Game(1).society.results.encounters + [Encounter { winner: :marigold, loser: :olive }]
-  )
+  save.add_results([Encounter { winner: :marigold, loser: :olive }])
   tab = open_game(save.game())
   expect tab.texts(css("#night .name"))[..4] == ["Duchess", "Marigold", "Pepper", "Ruby"]
   expect tab.attribute(css(".upset"), "aria-label") == "Ruby beats Marigold"
@@ -108,17 +103,12 @@ test "of three in a circle, the one with a fourth win has the warmest place" {
 
 test "a hen gives up her place to a stranger whom she fears from watching" {
   var save = night_of(7)
-  save.set_results(
-    save.society.results.encounters + [Encounter { winner: :juniper, loser: :olive }]
-  )
+  save.add_results([Encounter { winner: :juniper, loser: :olive }])
 
   // Juniper won the rematch, but Button missed that.
   has_watched = each(false, true)
   seen = Encounter { winner: :olive, loser: :juniper, witnesses: [:button] }
-  if has_watched {
-    save.society.memories[Int(Hen.button)].known.encounters.push(seen)
-  }
-
+  if has_watched { save.add_sighting(seen) }
   tab = open_game(save.game())
   expect tab.texts(css("#night .name"))[5..]
     == if has_watched { ["Olive", "Button"] } else { ["Button", "Olive"] }
@@ -142,7 +132,7 @@ test "when a circle puts a hen ahead of a stranger she fears, the arrow isn't ca
     ]).encounters
   )
   seen = Encounter { winner: :pepper, loser: :button, witnesses: [:ruby] }
-  save.society.memories[Int(Hen.ruby)].known.encounters.push(seen)
+  save.add_sighting(seen)
   tab = open_game(save.game())
   expect tab.texts(css("#night .name"))
     == ["Ruby", "Olive", "Juniper", "Duchess", "Marigold", "Pepper", "Button"]
@@ -161,8 +151,8 @@ test "every hen is in the night's picture once, by name and where she sleeps, an
     // She has met nobody, or she's at the foot of a ladder, or at its top.
     for order in [hens[..hens.size - 1], hens, hens.reversed()] {
       var save = night_of(hens.size, society_with(ladder(order)), eggless: hens)
-      save.birds[Int(last)] = Bird { ..Bird.asleep(last, 0), is_guest, is_resting }
-      tab.store(:local, "game", json.encode(save))
+      save.put(Bird { ..Bird.asleep(last, 0), is_guest, is_resting })
+      show_game(tab, save.game())
       for hen in hens {
         part = if hen == last and (is_guest or is_resting) { ".hutch" } else { "#night" }
         expect tab.count(css("{part} > g > .figure.hen-{hen.name}")) == 1

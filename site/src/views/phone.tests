@@ -1,9 +1,8 @@
 // Words that have to be read on a phone, where the picture is about a third of its size.
-import json
 import test_tabs { BoundingBox, css }
 import ../helpers/results { ladder, society_with }
 import ../helpers/saves { night_of }
-import ../helpers/tabs { expect_apart, is_inside, open_game }
+import ../helpers/tabs { expect_apart, is_inside, open_game, show_game }
 import ../rules/bird { Bird }
 import ../rules/game { Game }
 import ../rules/geometry { Point }
@@ -37,8 +36,8 @@ test "the names on a roost of any size can be read, and overlap neither each oth
   for order in [longest_first, longest_first.reversed()] {
     for has_hutch in [false, true] {
       var save = night_of(size, society_with(ladder(order)))
-      save.birds[Int(Hen.ruby)].is_resting = has_hutch
-      tab.store(:local, "game", json.encode(save))
+      save.bird(:ruby).is_resting = has_hutch
+      show_game(tab, save.game())
       expect tab.count(css(".hutch")) == Int(has_hutch)
       for width in [390, 704, 705, 1280] {
         tab.resize(width, 800)
