@@ -178,3 +178,21 @@ test "a save is refused if it sends a resting hen to lay" {
   (save.bird(:ruby).errand.purpose, save.bird(:ruby).is_resting) = (:lay, true)
   expect save.load() is none
 }
+
+// The names in a save are older than some of those in the code, and must stay as they are.
+test "a save spells who's in the pen, and who has left it, as it always has" {
+  var game = second_morning()
+  expect json.encode(game).contains(`"is_guest":true,"is_resting":false,"faces_left"`)
+  game.open_gate()
+  game.put_in_pen(:ruby)
+  text = json.encode(game)
+  for part in [
+    `"is_guest":false,"is_resting":true,"faces_left":false,"eaten":0,"bathed":0,"ruffle":0,"patches":0}`,
+    `"purpose":"move_in"`,
+    `"happening":{"moved_in":"olive"}`,
+  ] {
+    expect text.contains(part)
+  }
+
+  expect read_saved(text) == game
+}
