@@ -81,13 +81,14 @@ test "twelve eggs are a perfect dozen only once the last quarrel is settled" wit
   expect text_of(open_game(night_of(12, society).game()), ".headline") == "A perfect dozen!"
 }
 
-test "a quarrel with the guest doesn't count, and she doesn't hide the flock's own" with test_tabs {
+test "a quarrel with the newcomer doesn't count, and she doesn't hide the flock's own"
+    with test_tabs {
   has_quarrel = each(false, true)
   founders = if has_quarrel { pepper_wants_a_rematch() } else { usual_society() }
   society = introduced(Hen.all[..7], [:olive, :duchess], founders)
   expect society.are_at_odds(:olive, :duchess)
   var save = night_of(6, society)
-  save.birds.push(Bird.guest(:olive))
+  save.birds.push(Bird.newcomer(:olive))
   tab = open_game(save.game())
   expect tab.texts(css(".headline, .guide strong"))
     == if has_quarrel {
@@ -154,9 +155,9 @@ fn troubled_night(seed: Int) -> Save {
   }
 
   match rng.below(4) {
-    0 => save.birds.push(Bird.guest(:pearl))
-    1 => save.bird(unlucky).is_resting = true
-    2 => save.bird(flock[rng.below(8)]).is_resting = true
+    0 => save.birds.push(Bird.newcomer(:pearl))
+    1 => save.bird(unlucky).status = :resting
+    2 => save.bird(flock[rng.below(8)]).status = :resting
     else => {}
   }
 

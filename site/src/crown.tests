@@ -7,7 +7,7 @@ import ./helpers/saves { Save, flock_of, night_of }
 import ./helpers/tabs {
   is_inside, numbers_in, open_dozen, open_game, saved_game, show_game, text_of,
 }
-import ./rules/bird { Bird }
+import ./rules/bird { Bird, Status }
 import ./rules/encounters { Encounter, Ledger }
 import ./rules/game { Game, bedtime }
 import ./rules/geometry { Point }
@@ -123,7 +123,7 @@ test "in play it goes to the winner in the very minute, with nothing more in the
   (seed, winner, loser) = each((1, Hen.duchess, Hen.cocoa), (2, Hen.cocoa, Hen.duchess))
   var save = flock_of(8, Society.settled(Hen.all[..7]), asleep_for: 60, seed: seed)
   save.put(standing(:duchess, Point(780, 400), is_content: true))
-  save.put(Bird { ..standing(:cocoa, Point(862, 400), is_content: true), is_guest: true })
+  save.put(Bird { ..standing(:cocoa, Point(862, 400), is_content: true), status: :newcomer })
   tab = open_game(save.game())
   expect crowned_in(tab, "main") == [:duchess, :duchess]
   tab.click("Let them out")
@@ -173,7 +173,7 @@ test "a save of twelve opens with the crown on Cocoa, uncut and clear of every n
 test "when she sits up with a quarrel, her Hmph is clear of the crown" {
   set_time_limit(120s)
   var save = night_of(each(6, 12), society_with(results_of([(:marigold, :pepper)])))
-  save.bird(:marigold).is_resting = each(false, true)
+  save.bird(:marigold).status = each(Status.in_run, Status.resting)
   tab = open_game(save.game())
   expect tab.count(css(".pose-glaring .crown")) == 1
   for width in [1280, 390] {

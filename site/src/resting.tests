@@ -178,7 +178,7 @@ test "a newcomer sleeps in the hutch, with no nest or Hmph, and the basket doesn
 
 test "twelve eggs in peace aren't the ending while a hen is in the hutch" {
   var save = night_of(12, Society.settled(Hen.all))
-  save.bird(:ruby).is_resting = true
+  save.bird(:ruby).status = :resting
   tab = open_game(save.game())
   expect verdict(tab) == ["A full basket", "Ruby is spending the night in the hutch."]
   expect text_of(tab, ".guide p")

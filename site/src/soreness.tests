@@ -106,7 +106,7 @@ test "a sore hen who has laid, or a hen with one patch, leaves the advice as it 
 
 test "a quarrel, a hen in the pen and the first day all come before a sore hen in the run" {
   var save = day_3_with([(:button, 2)])
-  save.bird(:ruby).is_resting = true
+  save.bird(:ruby).status = :resting
   expect news_of(save).starts_with("Ruby is in the pen.")
   save = flock_of(6)
   save.bird(:button).patches = 2

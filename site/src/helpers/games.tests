@@ -139,7 +139,7 @@ const good_layout: List<(Kind, Point)> = [
   (:screen, Point(250, 320)), (:screen, Point(570, 320)),
 ]
 
-// Arranges all that the shed has, and opens the gate once the guest has at most one rival.
+// Arranges all that the shed has, and opens the gate once the newcomer has at most one rival.
 pub fn keep_with_care(edit game: Game) {
   game.yard = Yard()
   for (kind, at) in good_layout { _ = game.place(kind, at) }

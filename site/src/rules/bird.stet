@@ -1,4 +1,5 @@
 // A hen as she is today: where she stands, what she's doing and what she still needs.
+import json { Json }
 import ./geometry { Area, Point }
 import ./hens { Hen }
 import ./yard
@@ -31,14 +32,16 @@ pub table Purpose | stride: F64 | is_exposed: Bool {
 // She walks to a place, and then spends some minutes there.
 pub data Errand { purpose: Purpose, to: Point, minutes: Int = 0, fixture: Int? = none }
 
-// A guest is a newcomer who waits in the pen, and a hen who's resting there is one of the flock.
+// A newcomer waits in the pen, and isn't of the flock until the gate has been opened for her. A hen
+// who's resting there is one of the flock.
+pub type Status = in_run | newcomer | resting
+
 // `ruffle` is how many minutes of preening her feathers need.
 pub data Bird {
   key hen: Hen,
   at: Point,
   errand: Errand,
-  is_guest: Bool = false,
-  is_resting: Bool = false,
+  status: Status = :in_run,
   faces_left: Bool = false,
   eaten: Int = 0,
   bathed: Int = 0,
@@ -50,14 +53,18 @@ pub fn Bird.asleep(hen: Hen, minutes: Int) -> Bird {
   Bird { hen, at: yard.coop_door, errand: Errand { purpose: :sleep, to: yard.coop_door, minutes } }
 }
 
-pub fn Bird.guest(hen: Hen) -> Bird { Bird.leaving_hutch(hen, true) }
-
-pub fn Bird.leaving_hutch(hen: Hen, is_guest: Bool) -> Bird {
-  errand = Errand { purpose: :scratch, to: yard.pen.center() }
-  Bird { hen, at: yard.hutch_door, errand, is_guest, is_resting: not is_guest }
+pub fn Bird.leaving_hutch(hen: Hen, status: Status) -> Bird {
+  Bird {
+    hen,
+    at: yard.hutch_door,
+    errand: Errand { purpose: :scratch, to: yard.pen.center() },
+    status,
+  }
 }
 
-pub fn Bird.is_in_pen(self) -> Bool { @is_guest or @is_resting }
+pub fn Bird.newcomer(hen: Hen) -> Bird { Bird.leaving_hutch(hen, :newcomer) }
+
+pub fn Bird.is_in_pen(self) -> Bool { @status != :in_run }
 
 pub table Need | met_by: yard.Kind {
   food         | :dish
@@ -118,6 +125,49 @@ pub fn Bird.pass_minute(edit self) {
     :preen => @ruffle -= 1
     else => {}
   }
+}
+
+// A Bird as saves have always had her, with two flags in place of her status.
+type SavedBird {
+  hen: Hen,
+  at: Point,
+  errand: Errand,
+  is_guest: Bool = false,
+  is_resting: Bool = false,
+  faces_left: Bool = false,
+  eaten: Int = 0,
+  bathed: Int = 0,
+  ruffle: Int = 0,
+  patches: Patches = 0,
+}
+  claim not (@is_guest and @is_resting)  // A save with both is refused.
+
+pub SavedBird is Json
+
+pub Bird is StandIn {
+  fn stand_in(self) -> SavedBird {
+    Bird { hen, at, errand, status, faces_left, eaten, bathed, ruffle, patches } = self
+    (is_guest, is_resting) = (status == :newcomer, status == :resting)
+    SavedBird { hen, at, errand, is_guest, is_resting, faces_left, eaten, bathed, ruffle, patches }
+  }
+
+  fn from_stand_in(take saved: SavedBird) -> Bird? {
+    status: Status = if saved.is_guest {
+      :newcomer
+    } else if saved.is_resting {
+      :resting
+    } else {
+      :in_run
+    }
+
+    SavedBird { hen, at, errand, faces_left, eaten, bathed, ruffle, patches, .. } = saved
+    Bird { hen, at, errand, status, faces_left, eaten, bathed, ruffle, patches }
+  }
+}
+
+// Whatever a Bird holds is saved, and reads back.
+pub proof fn reads_back(bird: Bird) {
+  claim identical(Bird.from_stand_in(bird.stand_in()), some(bird))
 }
 
 test "a hen eats only once she has reached the dish" {

@@ -33,23 +33,22 @@ pub type Game {
 }
   claim @day >= 1 and 0 <= @minute <= nightfall and @birds.size >= founders
 
-  // Each hen is here once, in the order of `Hen.all`. Only the latest newcomer can be a guest.
+  // Each hen is here once, in the order of `Hen.all`. Only the latest can be a newcomer.
   claim every at, bird in @birds {
-    Int(bird.hen) == at and (not bird.is_guest or (at >= founders and at == @birds.size - 1))
+    Int(bird.hen) == at and (bird.status != :newcomer or (at >= founders and at == @birds.size - 1))
   }
 
-  // The pen holds one hen at most, who's either a guest or resting.
+  // The pen holds one hen at most, who's either a newcomer or resting.
   // allow(slow-guard): There are only twelve hens.
   claim every at, bird in @birds {
-    if bird.is_resting {
-      not bird.is_guest
-        and every other_at, other in @birds { other_at == at or not other.is_in_pen() }
+    if bird.status == :resting {
+      every other_at, other in @birds { other_at == at or not other.is_in_pen() }
     }
   }
 
   // Every egg is from a hen of the flock, on a day that has come.
   claim every egg in @eggs.laid {
-    Int(egg.hen) < @birds.size and not @birds[Int(egg.hen)].is_guest and 1 <= egg.day <= @day
+    Int(egg.hen) < @birds.size and @birds[Int(egg.hen)].status != :newcomer and 1 <= egg.day <= @day
   }
 
   // Today's eggs are just those that the diary saw laid, so it has no hen laying twice.
@@ -69,7 +68,7 @@ pub type Game {
   // A resting hen has no dish, bath or perch.
   // allow(slow-guard): There are only twelve hens.
   claim every bird in @birds {
-    if bird.is_resting { bird.errand.purpose is not :eat | :bathe | :preen }
+    if bird.status == :resting { bird.errand.purpose is not :eat | :bathe | :preen }
   }
 
   // No egg is ever lost, or put down to another hen or day.
@@ -99,7 +98,7 @@ pub type Game {
   // A hen who's sore, or in the pen, never lays.
   claim every method {
     every was in old @birds {
-      if was.patches >= 2 or was.is_guest or was.is_resting {
+      if was.patches >= 2 or was.status is :newcomer | :resting {
         @eggs.total_of(was.hen) == (old @eggs).total_of(was.hen)
       }
     }
@@ -116,15 +115,14 @@ pub type Game {
 
   // Only the keeper moves a hen in or out of the pen.
   claim every method except [put_in_pen, open_gate] {
-    @birds.size >= (old @birds).size and every at, was in old @birds {
-      @birds[at].is_guest == was.is_guest and @birds[at].is_resting == was.is_resting
-    }
+    @birds.size >= (old @birds).size
+      and every at, was in old @birds { @birds[at].status == was.status }
   }
 
   // While she rests, her meal, bath and feathers stay as they were for the rest of the day.
   claim every method except [begin_next_day] {
     every at, was in old @birds {
-      if was.is_resting { @birds.get(at) is some(now) and has_same_needs(now, was) }
+      if was.status == :resting { @birds.get(at) is some(now) and has_same_needs(now, was) }
     }
   }
 
@@ -153,7 +151,7 @@ pub fn Game.new(seed: Int) -> Game {
 }
 
 pub fn Game.flock(self) -> List<Hen> {
-  @birds.filter(bird => not bird.is_guest).map(bird => bird.hen)
+  @birds.filter(bird => bird.status != :newcomer).map(bird => bird.hen)
 }
 
 // The flock, without any hen who's resting in the pen. These sleep on the roost.
@@ -164,10 +162,10 @@ pub fn Game.hens_in_run(self) -> List<Hen> {
 pub fn Game.hen_in_pen(self) -> Hen? { @birds.first_where(bird => bird.is_in_pen())?.hen }
 
 // The hen of the flock who's in the pen.
-pub fn Game.resting(self) -> Bird? { @birds.first_where(bird => bird.is_resting) }
+pub fn Game.resting(self) -> Bird? { @birds.first_where(bird => bird.status == :resting) }
 
 // The newcomer who's in the pen.
-pub fn Game.guest(self) -> Hen? { @birds.first_where(bird => bird.is_guest)?.hen }
+pub fn Game.guest(self) -> Hen? { @birds.first_where(bird => bird.status == :newcomer)?.hen }
 
 // The hens that she'd have a contest with, if they met now.
 pub fn Game.rivals_of(self, hen: Hen) -> List<Hen> {
@@ -178,9 +176,10 @@ pub fn Game.rivals_of(self, hen: Hen) -> List<Hen> {
   @birds.map(bird => bird.hen).filter(other => @society.are_at_odds(hen, other))
 }
 
-// Whether she's getting along with all of the flock. A guest beyond the fence doesn't trouble her.
+// Whether she's getting along with all of the flock. A newcomer beyond the fence doesn't trouble
+// her.
 pub fn Game.is_at_peace(self, hen: Hen) -> Bool {
-  claim result == @rivals_of(hen).all(rival => @birds[Int(rival)].is_guest)
+  claim result == @rivals_of(hen).all(rival => @birds[Int(rival)].status == :newcomer)
 
   not @flock().any(other => @society.are_at_odds(hen, other))
 }
@@ -216,8 +215,7 @@ pub fn Game.is_thriving(self) -> Bool { @is_basket_full() and @quarrelers().is_e
 // The pen is empty, every hen has laid today, and no two of them would fight.
 spec fn Game.has_earned_a_reward(self) -> Bool {
   every one in @birds {
-    not one.is_guest
-      and not one.is_resting
+    one.status == :in_run
       and @eggs.has_laid(one.hen, @day)
       and every other in @birds { not @society.are_at_odds(one.hen, other.hen) }
   }
@@ -254,7 +252,9 @@ pub fn Game.pass_minute(edit self) {
     invariant identical(@society, old @society) and (old @diary).is_prefix_of(@diary)
     invariant every at in (old @diary).size..@diary.size { @diary[at].happening is :laid(_) }
     invariant @birds.size == (old @birds).size and every at, was in old @birds {
-      if was.is_resting { @birds[at].is_resting and has_same_needs(@birds[at], was) }
+      if was.status == :resting {
+        @birds[at].status == :resting and has_same_needs(@birds[at], was)
+      }
     }
 
     @birds[index].pass_minute()
@@ -299,7 +299,8 @@ fn Game.hold_meeting(edit self, first: Int, second: Int, cause: Cause, luck: Luc
 
   meeting = Meeting { encounter, cause, at: one.at.halfway_to(other.at) }
   prove meetings.fits(meeting, (old self).whereabouts(), @yard)
-  prove meeting.encounter.manner != :squabble or not (one.is_resting or other.is_resting)
+  prove meeting.encounter.manner != :squabble
+    or (one.status != :resting and other.status != :resting)
   meetings.react(edit @birds[first], meeting)
   meetings.react(edit @birds[second], meeting)
   spec noted = meeting
@@ -396,7 +397,7 @@ pub fn Game.begin_next_day(edit self) {
       none => 0
       some(was) => if not before.is_night() or losses_in(before.diary, was.hen) > 0 {
         was.patches
-      } else if was.is_guest or was.is_resting {
+      } else if was.status is :newcomer | :resting {
         0
       } else {
         max(was.patches - 1, 0)
@@ -412,7 +413,7 @@ pub fn Game.begin_next_day(edit self) {
   @minute = 0
   @diary.clear()
   if arrival is some(hen) {
-    @birds.push(Bird.guest(hen))
+    @birds.push(Bird.newcomer(hen))
     @note(:arrived(hen))
   }
 }
@@ -425,7 +426,7 @@ fn Game.patches_by_morning(self, bird: Bird) -> Patches {
 
 fn waking(bird: Bird, lineup: [Hen]) -> Bird {
   if bird.is_in_pen() {
-    Bird.leaving_hutch(bird.hen, bird.is_guest)
+    Bird.leaving_hutch(bird.hen, bird.status)
   } else {
     leaving_roost(bird.hen, lineup)
   }
@@ -465,7 +466,7 @@ pub fn Game.put_in_pen(edit self, hen: Hen) {
 
   if @obstacle_to_pen() is not none or @bird(hen) is none { return }
   edit bird = @birds[Int(hen)]
-  (bird.at, bird.is_resting) = (yard.pen.center(), true)
+  (bird.at, bird.status) = (yard.pen.center(), :resting)
   bird.drop_errand()
   @note(:put_in_pen(hen))
 }
@@ -483,7 +484,7 @@ pub fn Game.open_gate(edit self) {
   if not @can_open_gate() { return }
   hen = @hen_in_pen() else return
   errand = Errand { purpose: :move_in, to: yard.gateway }
-  @birds[Int(hen)] = Bird { ..@birds[Int(hen)], errand, is_guest: false, is_resting: false }
+  @birds[Int(hen)] = Bird { ..@birds[Int(hen)], errand, status: :in_run }
   @note(:moved_in(hen))
 }
 

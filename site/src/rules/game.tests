@@ -137,7 +137,7 @@ test "whatever the keeper does, hens learn only by being there, and lay once a d
 ) {
   set_time_limit(120s)
   var save = flock_of(8, seed: seed)
-  save.birds.push(Bird.guest(:pearl))
+  save.birds.push(Bird.newcomer(:pearl))
   var game = save.game()
   for step in steps {
     match step {

@@ -101,9 +101,7 @@ fn who_can_see(spot: Point, game: Game) -> List<Hen> {
 
 pub fn react(edit bird: Bird, meeting: Meeting) {
   claim identical(whereabouts_of(bird), whereabouts_of(old bird)) or (old bird).is_indoors()
-  claim bird.hen == old bird.hen
-    and bird.is_guest == old bird.is_guest
-    and bird.is_resting == old bird.is_resting
+  claim bird.hen == old bird.hen and bird.status == old bird.status
   claim bird.errand.purpose == match meeting.encounter.manner {
     :squabble => :squabble
     :stare_down => :stare

@@ -2,6 +2,7 @@
 import json
 import ../helpers/games { first_night, keep_with_care, second_morning }
 import ../helpers/saves { Save, SavedLedger, flock_of }
+import ./bird { Status }
 import ./encounters { Encounter }
 import ./game { Game, read_saved }
 import ./hens { Hen }
@@ -80,11 +81,11 @@ test "a hen may remember watching a result that's been overturned, but not two w
   expect (save.load() is not none) == (winner == :button)
 }
 
-test "a save is refused unless its guest is the latest newcomer" {
-  (count, guest) = each((8, Hen.cocoa), (8, Hen.olive), (8, Hen.duchess), (6, Hen.button))
+test "a save is refused unless its newcomer is the latest hen, and no founder" {
+  (count, newcomer) = each((8, Hen.cocoa), (8, Hen.olive), (8, Hen.duchess), (6, Hen.button))
   var save = flock_of(count)
-  save.bird(guest).is_guest = true
-  expect (save.load() is not none) == (guest == :cocoa)
+  save.bird(newcomer).status = :newcomer
+  expect (save.load() is not none) == (newcomer == :cocoa)
 }
 
 test "a save is refused if a founder is missing, or its clock is before the first dawn" {
@@ -164,18 +165,24 @@ test "a save from before patches and rests opens with neither" {
   expect read_saved(text) == second_morning()
 }
 
-test "a save is refused if it has two hens in the pen, or a guest who's also one of the flock" {
+test "a save is refused if it has two hens in the pen" {
   var save = Save(second_morning())
-  has_guest = each(false, true)
-  resting: List<Hen> = each([Hen.ruby], [Hen.olive], [Hen.duchess, :ruby])
-  save.bird(:olive).is_guest = has_guest
-  for hen in resting { save.bird(hen).is_resting = true }
-  expect (save.load() is not none) == (resting.size == 1 and not has_guest)
+  save.bird(:olive).status = each(Status.all)
+  resting: List<Hen> = each(List<Hen>(), [Hen.ruby], [Hen.duchess, :ruby])
+  for hen in resting { save.bird(hen).status = :resting }
+  in_pen = resting.size + Int(save.bird(:olive).status != :in_run)
+  expect (save.load() is not none) == (in_pen <= 1)
+}
+
+test "a save is refused if its newcomer is also resting, as one of the flock" {
+  text = json.encode(second_morning())
+  forged = text.replace(`"is_guest":true,"is_resting":false`, `"is_guest":true,"is_resting":true`)
+  expect read_saved(text) is not none and read_saved(forged) is none
 }
 
 test "a save is refused if it sends a resting hen to lay" {
   var save = Save(Game(1))
-  (save.bird(:ruby).errand.purpose, save.bird(:ruby).is_resting) = (:lay, true)
+  (save.bird(:ruby).errand.purpose, save.bird(:ruby).status) = (:lay, :resting)
   expect save.load() is none
 }
 

@@ -106,7 +106,7 @@ test "a dish and a bath from the shed make seven red lines, whose labels are apa
 fn uproar_at(spot: Point, spread: Int) -> Game {
   var rng = random.new(spread)
   var save = Save { ..flock_of(12), birds: crowd_at(spot, spread), yard: Yard() }
-  save.put(Bird { ..standing(:damson, yard.pen.nearest_to(spot), :wait), is_guest: true })
+  save.put(Bird { ..standing(:damson, yard.pen.nearest_to(spot), :wait), status: :newcomer })
   for count, winner in Hen.all {
     loser = Hen.all[(count + rng.between(1, 11)) % 12]
     encounter = Encounter { winner, loser, manner: Manner.all[count % 3] }

@@ -81,7 +81,7 @@ pub view Night() {
 // A hen who has a quarrel in the flock sits up, glaring. A newcomer isn't of the flock yet, so she
 // sleeps soundly, and has no nest.
 view Sleeper(bird: Bird, at: Point, scale: F64, is_named_low: Bool = false) {
-  live is_awake = not bird.is_guest and not play.current.is_at_peace(bird.hen)
+  live is_awake = bird.status != :newcomer and not play.current.is_at_peace(bird.hen)
   live font_size = min(10.0 + scale * 6.0, scale * 15.6)
 
   <g transform="{translation(at)} scale({-scale} {scale})">
@@ -99,7 +99,7 @@ view Sleeper(bird: Bird, at: Point, scale: F64, is_named_low: Bool = false) {
   if @is_awake {
     <text class="grudge" x={at.x - 20.0 * scale} y={at.y - grudge_height * scale}>"Hmph!"</text>
   }
-  if not bird.is_guest { <Nest bird={bird} x={at.x}/> }
+  if bird.status != :newcomer { <Nest bird={bird} x={at.x}/> }
 }
 
 view Nest(bird: Bird, x: F64) {

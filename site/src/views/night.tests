@@ -6,6 +6,7 @@ import ../helpers/results {
 }
 import ../helpers/saves { night_of }
 import ../helpers/tabs { numbers_in, open_game, saved_game, show_game, text_of }
+import ../rules/bird { Status }
 import ../rules/encounters { Encounter }
 import ../rules/game { Game }
 import ../rules/hens { Hen }
@@ -147,23 +148,23 @@ test "every hen is in the night's picture once, by name and where she sleeps, an
   tab = open_game(Game(1))
   hens = Hen.all[..each(7..=12)]
   last = hens[hens.size - 1]
-  for (is_guest, is_resting) in [(false, false), (false, true), (true, false)] {
+  for status in Status.all {
     // She has met nobody, or she's at the foot of a ladder, or at its top.
     for order in [hens[..hens.size - 1], hens, hens.reversed()] {
       var save = night_of(hens.size, society_with(ladder(order)), eggless: hens)
-      save.put(Bird { ..Bird.asleep(last, 0), is_guest, is_resting })
+      save.bird(last).status = status
       show_game(tab, save.game())
       for hen in hens {
-        part = if hen == last and (is_guest or is_resting) { ".hutch" } else { "#night" }
+        part = if hen == last and status != :in_run { ".hutch" } else { "#night" }
         expect tab.count(css("{part} > g > .figure.hen-{hen.name}")) == 1
         expect tab.count(css("{part} > .name", text: hen.label)) == 1
       }
 
       expect tab.count(css("#night .figure")) == hens.size
-      expect tab.count(css("#night .nest")) == hens.size - Int(is_guest)
+      expect tab.count(css("#night .nest")) == hens.size - Int(status == :newcomer)
       expect tab.count(css("#night .crown")) == 1
       expect tab.count(css("#night .hen-{order[0].name} .crown")) == 1
-      expect tab.count(css(".hutch .grudge")) == Int(is_resting and not order.has(last))
+      expect tab.count(css(".hutch .grudge")) == Int(status == :resting and not order.has(last))
     }
   }
 }

@@ -36,7 +36,7 @@ test "the names on a roost of any size can be read, and overlap neither each oth
   for order in [longest_first, longest_first.reversed()] {
     for has_hutch in [false, true] {
       var save = night_of(size, society_with(ladder(order)))
-      save.bird(:ruby).is_resting = has_hutch
+      if has_hutch { save.bird(:ruby).status = :resting }
       show_game(tab, save.game())
       expect tab.count(css(".hutch")) == Int(has_hutch)
       for width in [390, 704, 705, 1280] {
@@ -52,7 +52,7 @@ test "the names on a roost of any size can be read, and overlap neither each oth
 
 test "with Damson in the hutch and eleven on the roost, no names overlap" {
   var save = night_of(11, Society.settled(Hen.all[..11]))
-  save.birds.push(Bird.guest(:damson))
+  save.birds.push(Bird.newcomer(:damson))
   tab = open_game(save.game())
   tab.resize(390, 800)
   names = tab.bounding_boxes(css("#night .name"))

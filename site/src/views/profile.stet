@@ -32,7 +32,7 @@ pub view Profile(bird: Bird) {
       <p>"{bird.hen.breed}. {words.fighting_style(bird.hen.style)}"</p>
     </div>
   </header>
-  if bird.is_guest {
+  if bird.status == :newcomer {
     <p>"She has all she needs in the pen, but won't lay there."</p>
   } else {
     <div class="needs">
@@ -47,9 +47,9 @@ pub view Profile(bird: Bird) {
     <span>{words.patches(bird.patches)}</span>
     if bird.is_sore() { <span class="badge danger">"sore"</span> }
   </p>
-  if bird.is_resting {
+  if bird.status == :resting {
     <p class="pen">"She's in the pen, and won't eat, bathe, preen or lay until she's back."</p>
-  } else if not bird.is_guest {
+  } else if bird.status != :newcomer {
     <PenButton hen={bird.hen}/>
   }
   if not play.current.is_night() and not play.current.yard.all_of(:screen).is_empty() {
