@@ -10,8 +10,14 @@ const how_to_heal = "After a day without losing a squabble, a hen heals one patc
 
 pub fn for_game(game: Game) -> Advice {
   if game.is_night() { return at_night(game) }
-  if game.guest() is some(guest) { return about_guest(guest, game) }
-  if game.resting() is some(bird) { return about_rest(bird, game) }
+  if game.bird_in_pen() is some(bird) {
+    return if bird.status == :newcomer {
+      about_newcomer(bird, game)
+    } else {
+      about_rest(bird, game)
+    }
+  }
+
   if about_quarrel(game) is some(advice) { return advice }
   if game.day == 1 {
     return Advice {
@@ -41,10 +47,10 @@ fn at_night(game: Game) -> Advice {
     }
   }
 
-  if game.hen_in_pen() is some(hen) {
+  if game.bird_in_pen() is some(bird) {
     return Advice {
-      news: "{hen.label} is spending the night in the hutch.",
-      tip: if game.guest() == hen {
+      news: "{bird.hen.label} is spending the night in the hutch.",
+      tip: if bird.status == :newcomer {
         "No more hens will come until she has moved in and laid with the rest."
       } else {
         "The eggs still count, but the pen has to be empty {reward(game)}."
@@ -71,7 +77,7 @@ fn about_empty_nests(game: Game) -> Advice {
   (eggless, sore) = (yet_to_lay(game), sore_and_eggless(game))
   var tips = List<Text>()
   if not sore.is_empty() { tips.push("{are_sore(sore)}. {how_to_heal}") }
-  if game.resting() is some(bird) and eggless.has(bird.hen) {
+  if game.bird_in_pen() is some(bird) and eggless.has(bird.hen) {
     tips.push("{bird.hen.label} won't lay until you open the gate.")
   }
 
@@ -113,18 +119,18 @@ fn about_late_quarrel(game: Game) -> Advice {
   }
 }
 
-fn about_guest(guest: Hen, game: Game) -> Advice {
-  rivals = game.rivals_of(guest)
+fn about_newcomer(bird: Bird, game: Game) -> Advice {
+  rivals = game.rivals_of(bird.hen)
   if rivals.is_empty() {
     return Advice {
-      news: "{guest.label} isn't at odds with anyone.",
+      news: "{bird.hen.label} isn't at odds with anyone.",
       tip: "{gate_tip(game)} {layout_tip(game) else "The yard is ready for her."}",
     }
   }
 
   whom = if rivals.size > 3 { "{rivals.size} hens" } else { names(rivals) }
   Advice {
-    news: "{guest.label} is in the pen, and would squabble with {whom}.",
+    news: "{bird.hen.label} is in the pen, and would squabble with {whom}.",
     tip: "Hens can settle things harmlessly through the wire. Drag a bath or a dish up to the fence to bring them over, or open the gate and let them have it out.",
   }
 }

@@ -67,7 +67,7 @@ test "the same night without the quarrel brings Olive" with test_tabs {
   tab = open_game(night_of(6).game())
   expect text_of(tab, ".headline") == "A full basket"
   tab.click("Next morning")
-  expect saved_game(tab).guest() == :olive
+  expect saved_game(tab).bird(:olive)?.status == :newcomer
 }
 
 test "twelve eggs are a perfect dozen only once the last quarrel is settled" with test_tabs {

@@ -129,7 +129,7 @@ test "in play it goes to the winner in the very minute, with nothing more in the
   tab.click("Let them out")
   wait(90ms)
   expect crowned_in(tab, "main") == [winner, winner]
-  expect saved_game(tab).minute == 1 and saved_game(tab).guest() == :cocoa
+  expect saved_game(tab).minute == 1 and saved_game(tab).bird(:cocoa)?.status == :newcomer
   tab.reload()
   tab.click("Diary")
   expect crowned_in(tab, "main") == [winner]

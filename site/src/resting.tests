@@ -98,7 +98,7 @@ test "a hen who's put in the pen in one tab takes the pen in the other" {
   expect second.is_disabled(pen_button) and second.is_visible("The pen is taken.")
   second.click("Open the gate")
   second.click(pen_button)
-  expect first.is_disabled(pen_button) and saved_game(first).hen_in_pen() == :duchess
+  expect first.is_disabled(pen_button) and saved_game(first).bird_in_pen()?.hen == :duchess
 }
 
 fn on_roost(tab: BrowserTab) -> List<Text> { tab.texts(css("#night > .name")) }
@@ -162,7 +162,7 @@ test "a hen who has laid keeps her egg in the hutch, but the newcomer waits unti
   expect on_roost(tab).has("Ruby") == is_let_back and tab.count(css(".nest .shell")) == 6
   expect tab.count(css(".hutch .nest .hen-ruby")) == Int(not is_let_back)
   tab.click("Next morning")
-  expect (saved_game(tab).guest() == :olive) == is_let_back
+  expect (saved_game(tab).bird(:olive)?.status == :newcomer) == is_let_back
 }
 
 test "a newcomer sleeps in the hutch, with no nest or Hmph, and the basket doesn't count her" {

@@ -87,7 +87,7 @@ pub fn happening(event: Happening) -> Text {
     :met(it) => meeting(it)
     :laid(hen) => "{hen.label} laid her {hen.egg} egg."
     :arrived(hen) => "{hen.label} the {hen.breed} arrived in the pen."
-    :moved_in(hen) => "{hen.label} came in through the gate."
+    :left_pen(hen) => "{hen.label} came in through the gate."
     :put_in_pen(hen) => "{hen.label} was put in the pen."
   }
 }

@@ -139,9 +139,9 @@ const good_layout: List<(Kind, Point)> = [
   (:screen, Point(250, 320)), (:screen, Point(570, 320)),
 ]
 
-// Arranges all that the shed has, and opens the gate once the newcomer has at most one rival.
+// Arranges all that the shed has, and opens the gate once the hen in the pen has at most one rival.
 pub fn keep_with_care(edit game: Game) {
   game.yard = Yard()
   for (kind, at) in good_layout { _ = game.place(kind, at) }
-  if game.guest() is some(hen) and game.rivals_of(hen).size <= 1 { game.open_gate() }
+  if game.bird_in_pen() is some(bird) and game.rivals_of(bird.hen).size <= 1 { game.open_gate() }
 }

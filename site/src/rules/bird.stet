@@ -24,10 +24,12 @@ pub table Purpose | stride: F64 | is_exposed: Bool {
   lay             | 11.0        | false
   sleep           | 10.0        | false
   flee            | 11.0        | false
-  move_in         | 6.0         | false
+  leave_pen       | 6.0         | false
   squabble        | 24.0        | false
   stare           | 14.0        | false
 }
+
+pub Purpose is Json { leave_pen as "move_in" }
 
 // She walks to a place, and then spends some minutes there.
 pub data Errand { purpose: Purpose, to: Point, minutes: Int = 0, fixture: Int? = none }

@@ -1,4 +1,5 @@
 // What the keeper writes down during a day.
+import json { Json }
 import ./encounters { Encounter }
 import ./geometry { Point }
 import ./hens { Hen }
@@ -8,12 +9,14 @@ pub type Cause = jealousy | first_meeting | rematch
 
 pub data Meeting { encounter: Encounter, cause: Cause, at: Point }
 
-pub type Happening = met(Meeting) | laid(Hen) | arrived(Hen) | moved_in(Hen) | put_in_pen(Hen)
+// A hen has left the pen once the gate is opened, whether she was a newcomer or resting.
+pub type Happening = met(Meeting) | laid(Hen) | arrived(Hen) | left_pen(Hen) | put_in_pen(Hen)
+pub Happening is Json { left_pen as "moved_in" }
 
 pub fn Happening.subject(self) -> Hen {
   match self {
     :met(meeting) => meeting.encounter.winner
-    :laid(hen) | :arrived(hen) | :moved_in(hen) | :put_in_pen(hen) => hen
+    :laid(hen) | :arrived(hen) | :left_pen(hen) | :put_in_pen(hen) => hen
   }
 }
 

@@ -1,7 +1,7 @@
 // The whole game as one value, which goes forward a minute at a time.
 import json { Json }
 import random
-import ./bird { Bird, Errand, Patches }
+import ./bird { Bird, Errand, Patches, Status }
 import ./diary { Cause, Entry, Happening, Meeting }
 import ./eggs { Eggs }
 import ./errands
@@ -159,13 +159,12 @@ pub fn Game.hens_in_run(self) -> List<Hen> {
   @birds.filter(bird => not bird.is_in_pen()).map(bird => bird.hen)
 }
 
-pub fn Game.hen_in_pen(self) -> Hen? { @birds.first_where(bird => bird.is_in_pen())?.hen }
+// Her status says whether she's a newcomer or resting.
+pub fn Game.bird_in_pen(self) -> Bird? { @birds.first_where(bird => bird.is_in_pen()) }
 
-// The hen of the flock who's in the pen.
-pub fn Game.resting(self) -> Bird? { @birds.first_where(bird => bird.status == :resting) }
-
-// The newcomer who's in the pen.
-pub fn Game.guest(self) -> Hen? { @birds.first_where(bird => bird.status == :newcomer)?.hen }
+spec fn Game.has_in_pen(self, hen: Hen, status: Status) -> Bool {
+  @bird_in_pen() is some(bird) and bird.hen == hen and bird.status == status
+}
 
 // The hens that she'd have a contest with, if they met now.
 pub fn Game.rivals_of(self, hen: Hen) -> List<Hen> {
@@ -225,7 +224,7 @@ spec fn Game.has_earned_a_reward(self) -> Bool {
 pub fn Game.is_perfect_dozen(self) -> Bool {
   claim result == (@has_earned_a_reward() and @birds.size == 12)
 
-  @is_thriving() and @hen_in_pen() is none and @birds.size == Hen.all.size
+  @is_thriving() and @bird_in_pen() is none and @birds.size == Hen.all.size
 }
 
 pub fn Game.is_night(self) -> Bool { @minute >= nightfall }
@@ -377,7 +376,7 @@ pub fn Game.finish_day(edit self) {
 pub fn Game.next_arrival(self) -> Hen? {
   claim (result is not none) == (@has_earned_a_reward() and @birds.size < 12)
 
-  if @is_thriving() and @hen_in_pen() is none { Hen.all.get(@birds.size) } else { none }
+  if @is_thriving() and @bird_in_pen() is none { Hen.all.get(@birds.size) } else { none }
 }
 
 pub fn Game.begin_next_day(edit self) {
@@ -386,7 +385,7 @@ pub fn Game.begin_next_day(edit self) {
   // The hen who was promised comes, to the pen, and no other does.
   spec before = old self
   claim if before.is_night() and before.next_arrival() is some(hen) {
-    @birds.size == before.birds.size + 1 and @guest() == hen
+    @birds.size == before.birds.size + 1 and @has_in_pen(hen, :newcomer)
   } else {
     @birds.size == before.birds.size
   }
@@ -443,7 +442,7 @@ pub type Obstacle = gate_shut | pen_taken
 
 pub fn Game.obstacle_to_pen(self) -> Obstacle? {
   if @minute >= bedtime { return :gate_shut }
-  if @hen_in_pen() is none { none } else { :pen_taken }
+  if @bird_in_pen() is none { none } else { :pen_taken }
 }
 
 // No memory, result, egg or patch differs, and nor does what any hen still needs.
@@ -462,7 +461,7 @@ pub fn Game.put_in_pen(edit self, hen: Hen) {
   spec may_go = old @minute < bedtime
     and Int(hen) < (old @birds).size
     and (old @birds).all(it => not it.is_in_pen())
-  claim if may_go { @resting()?.hen == hen } else { identical(self, old self) }
+  claim if may_go { @has_in_pen(hen, :resting) } else { identical(self, old self) }
 
   if @obstacle_to_pen() is not none or @bird(hen) is none { return }
   edit bird = @birds[Int(hen)]
@@ -471,7 +470,7 @@ pub fn Game.put_in_pen(edit self, hen: Hen) {
   @note(:put_in_pen(hen))
 }
 
-pub fn Game.can_open_gate(self) -> Bool { @hen_in_pen() is not none and @minute < bedtime }
+pub fn Game.can_open_gate(self) -> Bool { @bird_in_pen() is not none and @minute < bedtime }
 
 pub fn Game.open_gate(edit self) {
   claim @differs_only_in_place(old self)
@@ -482,10 +481,10 @@ pub fn Game.open_gate(edit self) {
   }
 
   if not @can_open_gate() { return }
-  hen = @hen_in_pen() else return
-  errand = Errand { purpose: :move_in, to: yard.gateway }
+  hen = @bird_in_pen()?.hen else return
+  errand = Errand { purpose: :leave_pen, to: yard.gateway }
   @birds[Int(hen)] = Bird { ..@birds[Int(hen)], errand, status: :in_run }
-  @note(:moved_in(hen))
+  @note(:left_pen(hen))
 }
 
 pub fn Game.spare(self, kind: Kind) -> Int {

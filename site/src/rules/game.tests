@@ -63,13 +63,15 @@ fn squabbles_of_strangers(game: Game) -> Int {
 }
 
 test "a full basket brings one newcomer, who waits in the pen and doesn't lay there" {
-  expect second_morning().guest() == :olive
+  expect second_morning().bird(:olive)?.status == :newcomer
   game = morning_after(second_morning())
-  expect game.guest() == :olive and game.birds.size == 7 and game.eggs.total_of(:olive) == 0
+  expect game.bird(:olive)?.status == :newcomer
+    and game.birds.size == 7
+    and game.eggs.total_of(:olive) == 0
 }
 
 test "a basket that isn't full brings nobody" {
-  expect morning_after(game_with_no_bath()).guest() is none
+  expect morning_after(game_with_no_bath()).bird_in_pen() is none
 }
 
 test "a day of bathing beside the fence saves squabbles" {
@@ -88,7 +90,7 @@ test "the gate stays shut after bedtime" {
   var game = second_morning()
   while game.minute < bedtime { game.pass_minute() }
   game.open_gate()
-  expect game.guest() == :olive
+  expect game.bird(:olive)?.status == :newcomer
 }
 
 test "a careful keeper gets a perfect dozen within a month" {

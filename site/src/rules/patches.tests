@@ -26,7 +26,7 @@ test "an egg that was laid before she was sore still counts, and brings the newc
   var game = button_is_sore_after_laying()
   expect bird_of(game, :button).is_sore() and game.basket().has(:button)
   game = morning_after(game)
-  expect game.guest() == :olive and bird_of(game, :button).patches == 2
+  expect game.bird(:olive)?.status == :newcomer and bird_of(game, :button).patches == 2
   game.finish_day()
   expect bird_of(game, :button).needs().is_empty() and not game.basket().has(:button)
 }

@@ -27,7 +27,7 @@ fn olive_rests_on_day_3() -> Game {
 
 test "a night in the hutch heals every patch, after a day with no squabble lost" {
   var game = morning_after(olive_rests_on_day_3())
-  expect bird_of(game, :olive).patches == 0 and game.hen_in_pen() == :olive
+  expect bird_of(game, :olive).patches == 0 and game.bird_in_pen()?.hen == :olive
   game.open_gate()
   game.finish_day()
   expect game.day == 4 and game.basket().has(:olive)
@@ -49,7 +49,7 @@ test "a hen goes from the coop to the pen at once, and stays there without layin
   expect game.basket().size == 5 and game.flock().size == 6 and not game.is_basket_full()
   expect bird_of(game, :ruby).at == yard.hutch_door and bird_of(game, :ruby).is_indoors()
   game.begin_next_day()
-  expect game.resting()?.hen == :ruby and game.birds.size == 6
+  expect bird_of(game, :ruby).status == :resting and game.birds.size == 6
 }
 
 test "the others wake in the order that they roosted without her" {
@@ -70,7 +70,7 @@ test "her egg stays hers, but the newcomer comes only if she's let back" {
   expect game.basket().size == 6 and game.eggs.total_of(:ruby) == 1
   expect bird_of(game, :ruby).at == if is_let_back { yard.coop_door } else { yard.hutch_door }
   game.begin_next_day()
-  expect (game.guest() == :olive) == is_let_back
+  expect (game.bird(:olive)?.status == :newcomer) == is_let_back
 }
 
 test "a quarrel with a resting hen keeps nobody off the nest, but counts at nightfall" {
@@ -137,16 +137,17 @@ test "nobody goes in once the gate has shut, and a hen who hasn't come never doe
     each((bedtime - 1, Hen.ruby, true), (bedtime, Hen.ruby, false), (0, Hen.olive, false))
   pass_time(edit game, minute)
   game.put_in_pen(hen)
-  expect (game.hen_in_pen() is not none) == goes_in
+  expect (game.bird_in_pen() is not none) == goes_in
 }
 
 test "a sore hen can't go in until the newcomer has moved in" {
   var game = morning_after(button_is_sore_after_laying())
   game.put_in_pen(:button)
-  expect game.hen_in_pen() == :olive and game.resting() is none
+  expect game.birds.filter(it => it.is_in_pen()).map(it => (it.hen, it.status))
+    == [(:olive, :newcomer)]
   game.open_gate()
   game.put_in_pen(:button)
-  expect game.hen_in_pen() == :button and bird_of(game, :button).patches == 2
+  expect game.bird_in_pen()?.hen == :button and bird_of(game, :button).patches == 2
 }
 
 // A slow model of the patches and the pen, from the owner's words.
@@ -190,8 +191,8 @@ test "whoever goes in and out, twelve hens agree with the model, and every save 
     for _ in 0..Int(wait) + 165 {
       model.follow_a_minute(edit game)
       expect game.birds.map(it => Int(it.patches)) == model.patches
-      expect game.hen_in_pen() == model.in_pen
-      if game.resting() is some(bird) { expect bird.at.x >= yard.pen.left }
+      expect game.bird_in_pen()?.hen == model.in_pen
+      if game.bird_in_pen() is some(bird) { expect bird.at.x >= yard.pen.left }
       if game.is_night() { expect game.birds.all(it => it.is_indoors()) }
     }
   }

@@ -88,6 +88,6 @@ fn pose_of(bird: Bird) -> Pose {
     :preen => :preening
     :squabble => :fighting
     :stare => :glaring
-    :wait | :lay | :sleep | :flee | :move_in => :standing
+    :wait | :lay | :sleep | :flee | :leave_pen => :standing
   }
 }

@@ -35,7 +35,9 @@ pub view Daytime() {
     </g>
     <tools.Rivalries/>
     <lettering.Labels/>
-    <scenery.Fence is_gate_open={play.current.birds.any(bird => bird.errand.purpose == :move_in)}/>
+    <scenery.Fence
+      is_gate_open={play.current.birds.any(bird => bird.errand.purpose == :leave_pen)}
+    />
     <tools.Margins/>
     <Actors/>
     <tools.Handles/>

@@ -8,14 +8,13 @@ pub view Guide() {
 
   <div class="guide">
     <div role="status"><strong>{@latest.news}</strong><p>{@latest.tip}</p></div>
-    if play.current.hen_in_pen() is some(hen) {
-      is_sore = play.current.birds[Int(hen)].is_sore()
+    if play.current.bird_in_pen() is some(bird) {
       <button
-        class.primary={play.current.rivals_of(hen).is_empty() and not is_sore}
+        class.primary={play.current.rivals_of(bird.hen).is_empty() and not bird.is_sore()}
         disabled={not play.current.can_open_gate()}
         on.click={play.open_gate()}
       >
-        <Portrait hen={hen}/>"Open the gate"
+        <Portrait hen={bird.hen}/>"Open the gate"
       </button>
     }
   </div>

@@ -30,7 +30,7 @@ fn seat(place: Int, spacing: F64) -> Point {
 pub view Night() {
   live society = play.current.society
   live lineup = roost.tonight(@society, play.current.hens_in_run())
-  live in_hutch = play.current.birds.first_where(bird => bird.is_in_pen())
+  live in_hutch = play.current.bird_in_pen()
   live length = if @in_hutch is none { full_length } else { length_beside_hutch }
   live spacing = @length / F64(@lineup.size)
   live scale = min(1.8, @spacing / 73.0)
