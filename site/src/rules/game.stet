@@ -34,100 +34,39 @@ pub type Game {
   pub readonly diary: List<Entry> = [],
   pub readonly squabbles: Int = 0,
 }
-  claim @day >= 1 and 0 <= @minute <= nightfall and @birds.size >= founders
+  // A save is checked against each claim that isn't about `every method`. A rule that has a name
+  // is spelled out at the end of the part for its subject.
+  claim @day >= 1 and 0 <= @minute <= nightfall
 
-  // Each hen is here once, in the order of `Hen.all`. Only the latest can be a newcomer.
-  claim every at, bird in @birds {
-    Int(bird.hen) == at and (bird.status != :newcomer or (at >= founders and at == @birds.size - 1))
-  }
-
-  // The pen holds one hen at most, who's either a newcomer or resting.
-  // allow(slow-guard): There are only twelve hens.
-  claim every at, bird in @birds {
-    if bird.status == :resting {
-      every other_at, other in @birds { other_at == at or not other.is_in_pen() }
-    }
-  }
-
-  // Every egg is from a hen of the flock, on a day that has come.
-  claim every egg in @eggs.laid {
-    Int(egg.hen) < @birds.size and @birds[Int(egg.hen)].status != :newcomer and 1 <= egg.day <= @day
-  }
-
-  // Today's eggs are just those that the diary saw laid, so it has no hen laying twice.
-  // allow(slow-guard): There are only twelve hens.
-  claim every hen in Hen.all {
-    @diary.count(entry => entry.happening == :laid(hen)) == Int(@eggs.has_laid(hen, @day))
-  }
-
-  // No hen goes to the nest from the pen, while she's sore, or for a second egg.
-  // allow(slow-guard): There are only twelve hens.
-  claim every bird in @birds {
-    if bird.errand.purpose == :lay {
-      not bird.is_in_pen() and not bird.is_sore() and not @eggs.has_laid(bird.hen, @day)
-    }
-  }
-
-  // A resting hen has no dish, bath or perch.
-  // allow(slow-guard): There are only twelve hens.
-  claim every bird in @birds {
-    if bird.status == :resting { bird.errand.purpose is not :eat | :bathe | :preen }
-  }
-
-  // No egg is ever lost, or put down to another hen or day.
-  claim every method { (old @eggs.laid).is_prefix_of(@eggs.laid) }
-
-  // A hen remembers nothing until she comes, so she's on no chart, and nobody remembers tomorrow.
-  // allow(slow-guard): Twelve hens make only 66 pairs.
-  claim every hen in Hen.all {
-    every it in @society.memory_of(hen).known.encounters {
-      Int(hen) < @birds.size and it.day <= @day
-    }
-  }
-
-  // Nothing changes a hen's memory but a meeting that she joins or witnesses.
-  claim every method {
-    every hen: Hen {
-      @society.memory_of(hen) == (old @society).memory_of(hen)
-        or any at in (old @diary).size..@diary.size {
-          @diary[at].happening.is_meeting_known_to(hen)
-        }
-    }
-  }
-
-  // No hen comes or goes in the course of a day.
+  // Each hen is here once, in the order of `Hen.all`, and none comes or goes during a day.
+  claim @birds.size >= founders and every at, bird in @birds { Int(bird.hen) == at }
   claim every method { @birds.size == (old @birds).size or @day > old @day }
 
-  // A hen who's sore, or in the pen, never lays.
+  // The pen. Only the keeper moves a hen in or out.
+  claim only_the_latest_is_new(@birds)
+  // allow(slow-guard): There are only twelve hens.
+  claim a_resting_hen_is_alone(@birds)
+  claim a_resting_hen_uses_nothing(@birds)
+  claim every method except [put_in_pen, open_gate] { each_keeps_her_status(old @birds, @birds) }
+  claim every method except [begin_next_day] { a_resting_hen_keeps_her_needs(old @birds, @birds) }
+
+  // Quarrels.
+  claim nobody_remembers_the_future(@society, @birds, @day)
   claim every method {
-    every was in old @birds {
-      if was.patches >= 2 or was.status is :newcomer | :resting {
-        @eggs.total_of(was.hen) == (old @eggs).total_of(was.hen)
-      }
-    }
+    only_meetings_teach(old @society, @society, old @diary, @diary)
   }
 
-  // By day, a hen gains a patch for each squabble that she loses, up to four, and none heals.
-  // `note` only writes down a squabble that has already left its patch.
+  // Patches. `note` only writes down a squabble that has already left its patch.
   claim every method except [note, begin_next_day] {
-    @day == old @day and @birds.size == (old @birds).size and every at, was in old @birds {
-      losses = losses_in(@diary, was.hen) - losses_in(old @diary, was.hen)
-      losses >= 0 and @birds[at].patches == min(was.patches + losses, 4)
-    }
+    @day == old @day and patches_follow_losses(old @birds, @birds, old @diary, @diary)
   }
 
-  // Only the keeper moves a hen in or out of the pen.
-  claim every method except [put_in_pen, open_gate] {
-    @birds.size >= (old @birds).size
-      and every at, was in old @birds { @birds[at].status == was.status }
-  }
-
-  // While she rests, her meal, bath and feathers stay as they were for the rest of the day.
-  claim every method except [begin_next_day] {
-    every at, was in old @birds {
-      if was.status == :resting { @birds.get(at) is some(now) and has_same_needs(now, was) }
-    }
-  }
+  // Laying. No egg is ever lost, or put down to another hen or day.
+  claim each_egg_is_from_the_flock(@eggs, @birds, @day)
+  claim the_diary_has_todays_eggs(@diary, @eggs, @day)
+  claim no_barred_hen_goes_to_lay(@birds, @eggs, @day)
+  claim every method { (old @eggs.laid).is_prefix_of(@eggs.laid) }
+  claim every method { no_sore_or_penned_hen_lays(old @birds, old @eggs, @eggs) }
 
 pub Game is Json
 
@@ -205,19 +144,7 @@ pub fn Game.begin_next_day(edit self) {
     @birds.size == before.birds.size
   }
 
-  // A hen who lost no squabble heals one patch, or all of them in the hutch. A newcomer has none.
-  claim every at, bird in @birds {
-    bird.patches == match before.birds.get(at) {
-      none => 0
-      some(was) => if not before.is_night() or losses_in(before.diary, was.hen) > 0 {
-        was.patches
-      } else if was.status is :newcomer | :resting {
-        0
-      } else {
-        max(was.patches - 1, 0)
-      }
-    }
-  }
+  claim patches_heal_overnight(before, self)
 
   if not @is_night() { return }
   arrival = @next_arrival()

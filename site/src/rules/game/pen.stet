@@ -4,12 +4,21 @@ part of game
 // Her status says whether she's a newcomer or resting.
 pub fn Game.bird_in_pen(self) -> Bird? { @birds.first_where(bird => bird.is_in_pen()) }
 
+// Every hen but a newcomer, in the order that they came to the yard.
 pub fn Game.flock(self) -> List<Hen> {
+  claim every hen: Hen {
+    result.has(hen) == (@bird(hen) is some(it) and it.status != :newcomer)
+  }
+
   @birds.filter(bird => bird.status != :newcomer).map(bird => bird.hen)
 }
 
 // The flock, without any hen who's resting in the pen. These sleep on the roost.
 pub fn Game.hens_in_run(self) -> List<Hen> {
+  claim every hen: Hen {
+    result.has(hen) == (@bird(hen) is some(it) and it.status == :in_run)
+  }
+
   @birds.filter(bird => not bird.is_in_pen()).map(bird => bird.hen)
 }
 
@@ -69,4 +78,38 @@ spec fn Game.differs_only_in_place(self, other: Game) -> Bool {
 
 spec fn has_same_needs(one: Bird, other: Bird) -> Bool {
   one.eaten == other.eaten and one.bathed == other.bathed and one.ruffle == other.ruffle
+}
+
+// Only the latest hen can be a newcomer, and no founder can.
+spec fn only_the_latest_is_new(birds: [Bird]) -> Bool {
+  every at, bird in birds {
+    if bird.status == :newcomer { at >= founders and at == birds.size - 1 }
+  }
+}
+
+// Since there's only one newcomer, the pen holds one hen at most.
+spec fn a_resting_hen_is_alone(birds: [Bird]) -> Bool {
+  every at, bird in birds {
+    if bird.status == :resting {
+      every other_at, other in birds { other_at == at or not other.is_in_pen() }
+    }
+  }
+}
+
+// She has no dish, bath or perch.
+spec fn a_resting_hen_uses_nothing(birds: [Bird]) -> Bool {
+  every bird in birds {
+    if bird.status == :resting { bird.errand.purpose is not :eat | :bathe | :preen }
+  }
+}
+
+spec fn each_keeps_her_status(before: [Bird], now: [Bird]) -> Bool {
+  now.size >= before.size and every at, was in before { now[at].status == was.status }
+}
+
+// Her meal, bath and feathers stay as they were.
+spec fn a_resting_hen_keeps_her_needs(before: [Bird], now: [Bird]) -> Bool {
+  every at, was in before {
+    if was.status == :resting { now.get(at) is some(bird) and has_same_needs(bird, was) }
+  }
 }

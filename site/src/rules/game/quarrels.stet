@@ -106,3 +106,25 @@ spec fn Game.has_met_fairly_since(self, before: Game) -> Bool {
 spec fn Game.whereabouts(self) -> [Whereabouts] {
   @birds.map(bird => meetings.whereabouts_of(bird))
 }
+
+// A hen remembers nothing until she comes, so she's on no chart, and nobody remembers tomorrow.
+spec fn nobody_remembers_the_future(society: Society, birds: [Bird], today: Int) -> Bool {
+  every hen in Hen.all {
+    every it in society.memory_of(hen).known.encounters {
+      Int(hen) < birds.size and it.day <= today
+    }
+  }
+}
+
+// Nothing changes a hen's memory but a meeting that she joins or witnesses.
+spec fn only_meetings_teach(
+  before: Society,
+  now: Society,
+  old_diary: [Entry],
+  diary: [Entry],
+) -> Bool {
+  every hen: Hen {
+    now.memory_of(hen) == before.memory_of(hen)
+      or any at in old_diary.size..diary.size { diary[at].happening.is_meeting_known_to(hen) }
+  }
+}
