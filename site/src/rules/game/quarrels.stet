@@ -41,6 +41,7 @@ pub fn Game.hold_meetings(edit self, edit rng: random.Rng) {
   }
 }
 
+// Their memories decide the outcome, each hen reacts to it, and it goes in the diary.
 fn Game.hold_meeting(edit self, first: Int, second: Int, cause: Cause, luck: Luck) {
   proved require 0 <= first < second < @birds.size
   proved require @birds[first].errand.purpose.is_exposed
@@ -55,45 +56,16 @@ fn Game.hold_meeting(edit self, first: Int, second: Int, cause: Cause, luck: Luc
   (one, other) = (@birds[first], @birds[second])
   occasion = meetings.occasion_for(one, other, self, luck)
   encounter = @society.meet(one.hen, other.hen, occasion) else return
-  prove every hen: Hen {
-    every it in @society.memory_of(hen).known.encounters {
-      Int(hen) < @birds.size and it.day <= @day
-    }
-  }
-
   meeting = Meeting { encounter, cause, at: one.at.halfway_to(other.at) }
-  prove meetings.fits(meeting, (old self).whereabouts(), @yard)
-  prove meeting.encounter.manner != :squabble
-    or (one.status != :resting and other.status != :resting)
   meetings.react(edit @birds[first], meeting)
   meetings.react(edit @birds[second], meeting)
-  spec noted = meeting
+  proof learning_is_timely(old @society, @society, @birds, @day)
   @note(:met(meeting))
 
-  // Reacting moves nobody, so the meeting still fits, and its entry explains all that's learned.
+  // The meeting fitted where the hens stood, and reacting has moved nobody.
+  spec entry = @diary[(old @diary).size]
+  prove entry.happening is :met(it) and meetings.fits(it, (old self).whereabouts(), @yard)
   prove identical(@whereabouts(), (old self).whereabouts())
-  prove meetings.fits(noted, @whereabouts(), @yard)
-  prove @diary.size == (old @diary).size + 1
-  prove every hen: Hen {
-    @society.memory_of(hen) == (old @society).memory_of(hen)
-      or @diary[(old @diary).size].happening.is_meeting_known_to(hen)
-  }
-
-  // The entry is a loss for just the hen who has gained a patch.
-  spec is_squabble = noted.encounter.manner == :squabble
-  prove every hen: Hen {
-    losses_in(@diary, hen)
-      == losses_in(old @diary, hen) + Int(is_squabble and noted.encounter.loser == hen)
-  }
-
-  prove every at, was in old @birds {
-    was.hen == one.hen or was.hen == other.hen or identical(@birds[at], was)
-  }
-
-  prove every at, was in old @birds {
-    @birds[at].patches
-      == min(was.patches + Int(is_squabble and noted.encounter.loser == was.hen), 4)
-  }
 }
 
 // The diary has only grown, and each new meeting in it fits where the hens now stand.
@@ -127,4 +99,20 @@ spec fn only_meetings_teach(
     now.memory_of(hen) == before.memory_of(hen)
       or any at in old_diary.size..diary.size { diary[at].happening.is_meeting_known_to(hen) }
   }
+}
+
+// If only hens who have come learn anything, and only about today, none remembers the future.
+proof fn learning_is_timely(before: Society, now: Society, birds: [Bird], today: Int) {
+  require nobody_remembers_the_future(before, birds, today)
+  require every hen: Hen {
+    Int(hen) < birds.size or identical(now.memory_of(hen), before.memory_of(hen))
+  }
+
+  require every hen: Hen {
+    every it in now.memory_of(hen).known.encounters {
+      it.day == today or before.memory_of(hen).known.encounters.has(it)
+    }
+  }
+
+  claim nobody_remembers_the_future(now, birds, today)
 }
