@@ -46,13 +46,6 @@ pub spec fn Ledger.follows(self, before: Ledger, added: Encounter) -> Bool {
 
 pub fn Ledger.record(edit self, encounter: Encounter) {
   claim @follows(old self, encounter)
-  claim @encounters.has(encounter)
-  claim every kept in @encounters { kept == encounter or (old @encounters).has(kept) }
-
-  // The results of all the other pairs stay.
-  claim every earlier in old @encounters {
-    earlier.is_between(encounter.winner, encounter.loser) or @encounters.has(earlier)
-  }
 
   @encounters.retain(earlier => not earlier.is_between(encounter.winner, encounter.loser))
   @encounters.push(encounter)

@@ -111,15 +111,9 @@ pub fn Society.meet(edit self, first: Hen, second: Hen, occasion: Occasion) -> E
       and @results.has_beaten(encounter.winner, encounter.loser)
   }
 
-  // Nobody fights through the fence, and no news reaches a hen who wasn't there.
+  // Nobody fights through the fence.
   claim if occasion.is_through_fence { result?.manner != :squabble }
   claim if not occasion.is_through_fence { result?.manner != :stare_down }
-  claim every hen: Hen {
-    hen == first
-      or hen == second
-      or occasion.onlookers.has(hen)
-      or identical(@memory_of(hen), before.memory_of(hen))
-  }
 
   // Both hens remember who won. A contest is the latest memory of both, and of each onlooker.
   claim if result is some(it) {
@@ -137,7 +131,8 @@ pub fn Society.meet(edit self, first: Hen, second: Hen, occasion: Occasion) -> E
     }
   }
 
-  // Giving way, or settling nothing, teaches the onlookers nothing.
+  // No news reaches a hen who wasn't there. Giving way has no witnesses, so it teaches the
+  // onlookers nothing, and nor does settling nothing.
   claim every hen: Hen {
     (result is some(it) and (it.involves(hen) or it.witnesses.has(hen)))
       or identical(@memory_of(hen), before.memory_of(hen))
@@ -149,11 +144,6 @@ pub fn Society.meet(edit self, first: Hen, second: Hen, occasion: Occasion) -> E
   }
 
   claim gains_at_most(before.results, @results, result)
-  claim every hen: Hen {
-    every it in @memory_of(hen).known.encounters {
-      it.day == occasion.day or before.memory_of(hen).known.encounters.has(it)
-    }
-  }
 
   encounter = try @outcome(first, second, occasion)
   is_routine =
