@@ -59,6 +59,10 @@ pub fn lay_out(ranking: Ranking) -> Chart {
 }
 
 // Each hen goes in ahead of the first that she has beaten, so a ring's arrows run clockwise.
+//
+// This isn't the roost's order, and needn't match it. A ring has no warm end to be won, and shows
+// only real wins, with the hen in the pen among them. The roost also counts who would give way, and
+// searches for its fewest arrows. Using that order here would redraw the chart of a saved game.
 fn clockwise(group: Group, results: Ledger) -> Group {
   claim is_permutation(result, group)
   claim every at in 1..result.size { not results.has_beaten(result[at], result[at - 1]) }

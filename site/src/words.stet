@@ -61,9 +61,10 @@ pub fn night_headline(game: Game) -> Text {
   (game.flock().size - game.basket().size).with_noun("empty nest", "empty nests")
 }
 
-pub fn precedence(first: Hen, second: Hen, results: Ledger) -> Text {
-  if results.has_beaten(first, second) { return "{first.label} beats {second.label}" }
-  "{second.label} yields to {first.label}"
+// An arrow on the roost is called a win only if it was one.
+pub fn roost_arrow(from: Hen, to: Hen, results: Ledger) -> Text {
+  if results.has_beaten(from, to) { return "{from.label} beats {to.label}" }
+  "{to.label} yields to {from.label}"
 }
 
 pub fn circle(hens: [Hen]) -> Text {

@@ -76,7 +76,7 @@ pub fn read_saved(text: Str) -> Game? { json.try_decode<Game>(text) }
 pub fn Game.new(seed: Int) -> Game {
   flock = Hen.all[..founders]
   society = Society.settled(flock)
-  lineup = roost.tonight(society, flock)
+  lineup = roost.tonight(society, flock).hens
   Game { seed, birds: flock.map(hen => leaving_roost(hen, lineup)), yard: Yard.as_found(), society }
 }
 
@@ -148,7 +148,7 @@ pub fn Game.begin_next_day(edit self) {
 
   if not @is_night() { return }
   arrival = @next_arrival()
-  lineup = roost.tonight(@society, @hens_in_run())
+  lineup = roost.tonight(@society, @hens_in_run()).hens
   @birds = @birds.map(it => Bird { ..waking(it, lineup), patches: @patches_by_morning(it) })
   @day += 1
   @minute = 0

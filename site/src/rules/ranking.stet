@@ -167,8 +167,8 @@ pub fn Ranking.plainest_circles(self, most: Size) -> List<Chain> {
   by_size = @circles().sorted_by(circle => circle.size)
   leaders =
     by_size.filter(circle => by_size.first_where(it => @share_a_ring(it[0], circle[0])) == circle)
-  by_merit = leaders + by_size.filter(circle => not leaders.has(circle))
-  chosen = by_merit[..min(most, by_merit.size)]
+  leaders_first = leaders + by_size.filter(circle => not leaders.has(circle))
+  chosen = leaders_first[..min(most, leaders_first.size)]
   by_size.filter(circle => chosen.has(circle))
 }
 

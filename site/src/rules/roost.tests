@@ -4,15 +4,15 @@ import ../helpers/results { fewest_wins, large_flock, results_of, society_with, 
 test "a ladder roosts from the top down" {
   results = results_of([(:ruby, :duchess), (:button, :ruby)])
   roost = tonight(society_with(results), [:duchess, :ruby, :button])
-  expect roost == [:button, :ruby, :duchess]
-  expect out_of_order(roost, results).is_empty()
+  expect roost.hens == [:button, :ruby, :duchess]
+  expect roost.arrows.is_empty()
 }
 
 test "a circle leaves one winner behind a hen she beat" {
   results = results_of([(:ruby, :marigold), (:pepper, :ruby), (:marigold, :pepper)])
   roost = tonight(society_with(results), [:marigold, :pepper, :ruby])
-  expect roost == [:ruby, :marigold, :pepper]
-  expect out_of_order(roost, results) == [(2, 0)]
+  expect roost.hens == [:ruby, :marigold, :pepper]
+  expect roost.arrows == [Arrow { from: 2, to: 0 }]
 }
 
 test "only a circle puts a winner behind her loser" (pairs: List<(Hen, Hen)>, seed: u16) {
@@ -22,8 +22,8 @@ test "only a circle puts a winner behind her loser" (pairs: List<(Hen, Hen)>, se
 
 fn expect_upsets_only_in_circles(ranking: Ranking) {
   roost = tonight(society_with(ranking.results), Hen.all)
-  for (winner, loser) in out_of_order(roost, ranking.results) {
-    expect ranking.level(roost[winner]) == ranking.level(roost[loser])
+  for arrow in roost.arrows {
+    expect ranking.level(roost.hens[arrow.from]) == ranking.level(roost.hens[arrow.to])
   }
 }
 
@@ -32,7 +32,7 @@ test "every hen with a win sleeps ahead of every hen without one" (
   seed: u16,
 ) {
   for results in [results_of(pairs), large_flock(seed)] {
-    is_winless = tonight(society_with(results), Hen.all)
+    is_winless = tonight(society_with(results), Hen.all).hens
       .map(hen => results.encounters.all(it => it.winner != hen))
     expect is_winless == is_winless.sorted()
   }
@@ -50,7 +50,7 @@ test "only a circle in the coop puts a hen behind one she beat, or one who'd giv
   }
 
   leads = fewest_wins(results_of(pairs))
-  roost = tonight(society, flock)
+  roost = tonight(society, flock).hens
   for place, hen in roost {
     expect roost[..place].all(warmer => not pairs.has((hen, warmer)) or leads.has((warmer, hen)))
   }
@@ -93,7 +93,7 @@ test "the roost has the fewest arrows, and each circle is led by its biggest win
   var rng = random.new(seed), hens: List<Hen> = Hen.all
   rng.shuffle(edit hens)
   flock = hens[..rng.between(5, 7)].sorted_by(hen => Int(hen))
-  roost = tonight(society, flock)
+  roost = tonight(society, flock).hens
   (leads, best) = best_orders(society, flock)
   expect best.has(roost)
   for hen in flock {
@@ -124,6 +124,6 @@ test "a roost with no circle goes by how many hens her wins lead to, and then by
     )
   )
   leads = fewest_wins(results)
-  expect tonight(society_with(results), Hen.all)
+  expect tonight(society_with(results), Hen.all).hens
     == Hen.all.sorted_by(hen => -Hen.all.count(other => leads.has((hen, other))))
 }

@@ -29,12 +29,12 @@ fn seat(place: Int, spacing: F64) -> Point {
 
 pub view Night() {
   live society = play.current.society
-  live lineup = roost.tonight(@society, play.current.hens_in_run())
+  live tonight = roost.tonight(@society, play.current.hens_in_run())
+  live lineup = @tonight.hens
   live in_hutch = play.current.bird_in_pen()
   live length = if @in_hutch is none { full_length } else { length_beside_hutch }
   live spacing = @length / F64(@lineup.size)
   live scale = min(1.8, @spacing / 73.0)
-  live upsets = roost.out_of_order(@lineup, roost.precedence(@society, @lineup))
 
   // An arrow arches up from its two ends, so if those are above the grudges, all of it is.
   live overhead = if play.current.quarrelers().is_empty() {
@@ -51,7 +51,7 @@ pub view Night() {
   >
     <coop.Interior/>
     <text class="headline" x="480" y="80">{words.night_headline(play.current)}</text>
-    if not @upsets.is_empty() {
+    if not @tonight.arrows.is_empty() {
       <text class="caption" x="480" y="114">
         "The warm end goes to the winners. Arrows show where the order circles back."
       </text>
@@ -62,11 +62,11 @@ pub view Night() {
       is_named_low = place % 2 == 1 and @spacing < room_for_a_large_name
       <Sleeper bird={bird} at={seat(place, @spacing)} scale={@scale} is_named_low={is_named_low}/>
     }
-    for index, (winner, loser) in @upsets key index {
+    for index, arrow in @tonight.arrows key index {
       <Upset
-        from={seat(winner, @spacing) + @overhead}
-        to={seat(loser, @spacing) + @overhead}
-        label={words.precedence(@lineup[winner], @lineup[loser], @society.results)}
+        from={seat(arrow.from, @spacing) + @overhead}
+        to={seat(arrow.to, @spacing) + @overhead}
+        label={words.roost_arrow(@lineup[arrow.from], @lineup[arrow.to], @society.results)}
       />
     }
     if @in_hutch is some(bird) {
