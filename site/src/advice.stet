@@ -2,7 +2,7 @@
 import ./rules/bird { Bird, Need }
 import ./rules/game { Game }
 import ./rules/hens { Hen }
-import ./words { names, why_no_egg }
+import ./words { Complaint, names, why_no_egg }
 
 pub data Advice { news: Text, tip: Text }
 
@@ -11,11 +11,8 @@ const how_to_heal = "After a day without losing a squabble, a hen heals one patc
 pub fn for_game(game: Game) -> Advice {
   if game.is_night() { return at_night(game) }
   if game.bird_in_pen() is some(bird) {
-    return if bird.status == :newcomer {
-      about_newcomer(bird, game)
-    } else {
-      about_rest(bird, game)
-    }
+    if bird.status == :newcomer { return about_newcomer(bird, game) }
+    return about_rest(bird, game)
   }
 
   if about_quarrel(game) is some(advice) { return advice }
@@ -26,7 +23,7 @@ pub fn for_game(game: Game) -> Advice {
     }
   }
 
-  sore = sore_and_eggless(game)
+  sore = yet_to_lay(game).filter(bird => bird.is_sore()).map(bird => bird.hen)
   if not sore.is_empty() {
     return Advice { news: "{are_sore(sore)}, and won't lay today.", tip: how_to_heal }
   }
@@ -65,31 +62,38 @@ fn at_night(game: Game) -> Advice {
   }
 }
 
-fn yet_to_lay(game: Game) -> List<Hen> {
-  game.flock().filter(hen => not game.eggs.has_laid(hen, game.day))
+// The hens of the flock who have no egg today.
+fn yet_to_lay(game: Game) -> List<Bird> {
+  game.birds.filter(bird => bird.status != :newcomer and not game.eggs.has_laid(bird.hen, game.day))
 }
 
-fn sore_and_eggless(game: Game) -> List<Hen> {
-  yet_to_lay(game).filter(hen => game.birds[Int(hen)].is_sore())
+data EmptyNest { hen: Hen, complaints: List<Complaint> }
+
+fn whose_nests_say(complaint: Complaint, nests: [EmptyNest]) -> List<Hen> {
+  nests.filter(nest => nest.complaints.has(complaint)).map(nest => nest.hen)
 }
 
+// The tip answers what the nests say, so it goes by their words alone.
 fn about_empty_nests(game: Game) -> Advice {
-  (eggless, sore) = (yet_to_lay(game), sore_and_eggless(game))
+  nests = yet_to_lay(game).map(it => EmptyNest { hen: it.hen, complaints: why_no_egg(it, game) })
   var tips = List<Text>()
+  sore = whose_nests_say(:sore, nests)
   if not sore.is_empty() { tips.push("{are_sore(sore)}. {how_to_heal}") }
-  if game.bird_in_pen() is some(bird) and eggless.has(bird.hen) {
-    tips.push("{bird.hen.label} won't lay until you open the gate.")
+  for hen in whose_nests_say(:in_pen, nests) {
+    tips.push("{hen.label} won't lay until you open the gate.")
   }
 
-  rivals = eggless.filter(hen => why_no_egg(game.birds[Int(hen)], game).has(:at_odds))
+  rivals = whose_nests_say(:at_odds, nests)
   if not rivals.is_empty() {
     tips.push("A quarrel kept {names(rivals)} off the nest.")
     tips.push("Put one of the rivals in the pen, and they can settle it through the wire.")
   }
 
-  complaints = eggless.flat_map(hen => why_no_egg(game.birds[Int(hen)], game))
-  if complaints.any(it => it.is_lost_time) { tips.push(lost_time_tip(game)) }
-  Advice { news: "{names(eggless)} didn't lay.", tip: tips.join(" ") }
+  if nests.any(nest => nest.complaints.any(it => it.is_lost_time)) {
+    tips.push(lost_time_tip(game))
+  }
+
+  Advice { news: "{names(nests.map(nest => nest.hen))} didn't lay.", tip: tips.join(" ") }
 }
 
 fn are_sore(sore: [Hen]) -> Text {

@@ -16,7 +16,7 @@ pub fn time_of_day(minute: Int) -> Text {
 
 expect [0, 359, 360, 840].map(time_of_day) == ["6:00 am", "11:50 am", "12:00 pm", "8:00 pm"]
 
-// What a nest can say. A better yard helps only with lost time.
+// What a nest or the list of hens can say against an egg. A better yard helps only with lost time.
 pub table Complaint | label: Str   | is_lost_time: Bool {
   sore              | "sore"       | false
   in_pen            | "in the pen" | false
@@ -33,25 +33,36 @@ table complaint(need: Need) -> Complaint {
   :calm => :ruffled
 }
 
+// All that would keep her from laying just now. Soreness outlasts the day, so it comes first. A hen
+// in the pen can't see to anything else, so no more is said of her.
 fn complaints(bird: Bird, game: Game) -> List<Complaint> {
-  if bird.is_in_pen() { return [:in_pen] }
-  unmet = bird.needs().map(complaint)
-  if game.has_rival_in_run(bird.hen) { unmet + [Complaint.at_odds] } else { unmet }
+  var found = List<Complaint>()
+  if bird.is_sore() { found.push(:sore) }
+  if bird.is_in_pen() { return found + [Complaint.in_pen] }
+  for need in bird.needs() { found.push(complaint(need)) }
+  if game.has_rival_in_run(bird.hen) { found.push(:at_odds) }
+  found
 }
 
-// Soreness outlasts the day, so it comes before anything else that's said of her.
-fn with_soreness(bird: Bird, take rest: List<Complaint>) -> List<Complaint> {
-  if bird.is_sore() { rest.insert(0, :sore) }
-  rest
+// What her empty nest says at night: her complaints, or with none, that she was too late.
+pub fn why_no_egg(bird: Bird, game: Game) -> List<Complaint> {
+  found = complaints(bird, game)
+  if found.is_empty() { [:too_late] } else { found }
+}
+
+// What the list of hens says: her complaints, or with none, that she's content. Once a hen in the
+// run has laid, only soreness still matters.
+pub fn condition(bird: Bird, game: Game) -> Text {
+  if game.eggs.has_laid(bird.hen, game.day) and not bird.is_in_pen() {
+    return if bird.is_sore() { "{Complaint.sore.label}, has laid" } else { "has laid" }
+  }
+
+  found = complaints(bird, game)
+  if found.is_empty() { "content" } else { found.map(it => it.label).join(", ") }
 }
 
 pub fn patches(count: Int) -> Text {
   if count == 0 { "No bare patches" } else { count.with_noun("bare patch", "bare patches") }
-}
-
-pub fn why_no_egg(bird: Bird, game: Game) -> List<Complaint> {
-  reasons = with_soreness(bird, complaints(bird, game))
-  if reasons.is_empty() { [:too_late] } else { reasons }
 }
 
 pub fn night_headline(game: Game) -> Text {
@@ -102,14 +113,6 @@ fn meeting(it: Meeting) -> Text {
     (:gave_way, :jealousy) => "{winner} made {loser} wait her turn."
     (:gave_way, _) => "{loser} gave way to {winner} without a contest."
   }
-}
-
-pub fn condition(bird: Bird, game: Game) -> Text {
-  is_done = game.eggs.has_laid(bird.hen, game.day) and not bird.is_in_pen()
-  troubles = with_soreness(bird, if is_done { [] } else { complaints(bird, game) })
-  var reasons = troubles.map(it => it.label)
-  if is_done { reasons.push("has laid") }
-  if reasons.is_empty() { "content" } else { reasons.join(", ") }
 }
 
 pub table why_no_pen(obstacle: Obstacle) -> Str {
