@@ -75,7 +75,12 @@ pub data Arch { from: Point, to: Point, top: F64 }
 
 // An arrow arches up from its two ends, so if those are above the grudges, all of it is.
 pub fn Seating.arch_for(self, arrow: Arrow, has_grudges: Bool) -> Arch {
-  lift = if has_grudges { grudge_height * @scale + room_for_a_grudge } else { arrow_height * @scale }
+  lift = if has_grudges {
+    grudge_height * @scale + room_for_a_grudge
+  } else {
+    arrow_height * @scale
+  }
+
   from = @on_roost(arrow.from).at - Point(0, lift)
   to = @on_roost(arrow.to).at - Point(0, lift)
 

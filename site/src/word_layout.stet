@@ -12,18 +12,32 @@ pub table Wording | font_size: F64 | font_size_on_phone: F64 {
   too_close       | 15             | 26
 }
 
-// In hundredths of the font's size. The page draws each word to this length, whatever the font.
-table relative_length(wording: Wording) -> Int {
-  :name(:duchess | :marigold)             => 417
-  :name(:damson)                          => 395
-  :name(:juniper)                         => 361
-  :name(:pepper)                          => 339
-  :name(:button | :clover | :cocoa)       => 313
-  :name(:hazel | :ruby | :olive | :pearl) => 250
-  :mine                                   => 255
-  :stare_down                             => 470
-  :squawk                                 => 480
-  :too_close                              => 439
+// `length` is in hundredths of the font's size. The layout can't measure text, so the page draws
+// each word to this length, whatever the font. A poor figure squeezes or stretches the word, and
+// never makes it overprint.
+//
+// To measure a new one, draw it in the yard with its class from views/lettering.css, a font-size of
+// 100 and no textLength, and ask the browser for its getComputedTextLength(). Fonts differ, so a
+// figure within a tenth of that will do.
+pub data Spelling { text: Str, length: Int }
+
+pub fn Wording.spelling(self) -> Spelling {
+  match self {
+    :name(hen) => Spelling { text: hen.label, length: length_of_name(hen) }
+    :mine => Spelling { text: "Mine!", length: 255 }
+    :stare_down => Spelling { text: "stare-down", length: 470 }
+    :squawk => Spelling { text: "SQUAWK!", length: 480 }
+    :too_close => Spelling { text: "too close", length: 439 }
+  }
+}
+
+table length_of_name(hen: Hen) -> Int {
+  :duchess or :marigold               => 417
+  :damson                             => 395
+  :juniper                            => 361
+  :pepper                             => 339
+  :button or :clover or :cocoa        => 313
+  :hazel or :ruby or :olive or :pearl => 250
 }
 
 // `home` is where the middle of its baseline would be with no other word about.
@@ -73,7 +87,7 @@ fn Space.bounds(self) -> Area {
 // The space that it would have to itself, which is at home or as near as the edge allows.
 fn Word.own_space(self, is_phone: Bool) -> Space {
   font_size = if is_phone { @wording.font_size_on_phone } else { @wording.font_size }
-  length = F64(relative_length(@wording)) * font_size / 100.0
+  length = F64(@wording.spelling().length) * font_size / 100.0
   space = Space { at: @home, length, font_size }
   Space { ..space, at: space.bounds().nearest_to(@home) }
 }

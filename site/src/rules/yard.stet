@@ -16,11 +16,11 @@ pub const jealousy_range = 320.0
 pub const screen_length = 180.0
 
 // The shed starts with `at_first` of each kind, and gains one for every so many newcomers.
-pub table Kind | label: Str  | plural: Str  | at_first: Int | newcomers_for_each: Int {
-  dish         | "Dish"      | "dishes"     | 2             | 3
-  bath         | "Dust bath" | "dust baths" | 1             | 4
-  perch        | "Perch"     | "perches"    | 1             | 3
-  screen       | "Screen"    | "screens"    | 1             | 2
+pub table Kind | label: Str  | at_first: Int | newcomers_for_each: Int {
+  dish         | "Dish"      | 2             | 3
+  bath         | "Dust bath" | 1             | 4
+  perch        | "Perch"     | 1             | 3
+  screen       | "Screen"    | 1             | 2
 }
 
 pub fn Kind.allowance(self, newcomers: Int) -> Int {

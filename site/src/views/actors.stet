@@ -1,6 +1,7 @@
 // The hens and fixtures in the yard, painted from the back to the front.
 import ../art/fixtures
 import ../art/hen { Figure, Pose }
+import ../art/placing { translation }
 import ../play
 import ../reading
 import ../rules/bird { Bird }
@@ -60,8 +61,6 @@ view YardHen(bird: Bird) {
     </g>
   </g>
 }
-
-pub fn translation(to: Point) -> Text { "translate({to.x.round_to(1)} {to.y.round_to(1)})" }
 
 // She stands beside a dish and on top of a perch.
 pub fn feet_of(bird: Bird) -> Point {

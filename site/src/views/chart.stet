@@ -1,12 +1,12 @@
 // The ranking chart, which has an arrow from each winner to the hen she beat.
 import ../art/hen { Cameo }
+import ../art/placing { translation }
 import ../chart_layout { Arrow, Curve, Node, lay_out, node_radius }
 import ../play
 import ../reading
 import ../rules/geometry { Point }
 import ../rules/hens { Hen }
 import ../words
-import ./actors { translation }
 
 pub view RankingChart() {
   var pointed_at: Hen? = none

@@ -5,6 +5,7 @@
 .primary { min-width: 9rem; }
 [aria-pressed="true"] { background: var(--ink); color: var(--sheet); }
 
+/* A phone's width, which is also in lettering.stet and night.css. */
 @media (max-width: 44rem) {
   .time { display: grid; justify-items: end; font-size: 0.9rem; line-height: 1.15; }
   .controls { order: 1; width: 100%; }

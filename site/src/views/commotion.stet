@@ -1,13 +1,14 @@
 // What's drawn over the hens to show what they want, who has clashed, and who saw it.
 import ../art/fixtures { Miniature }
 import ../art/hen { Egg }
+import ../art/placing { translation }
 import ../play
 import ../rules/bird { Bird }
 import ../rules/diary { Meeting }
 import ../rules/game { Game }
 import ../rules/geometry { Point }
 import ../rules/hens { Hen }
-import ./actors { feet_of, head_of, translation }
+import ./actors { feet_of, head_of }
 
 const minutes_shown = 30
 

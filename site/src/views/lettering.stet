@@ -1,12 +1,15 @@
 // The names, cries and labels in the yard, which are laid out together so that none touches
 // another. They don't glide as the hens do, since two might then cross on the way.
+import ../art/placing { translation }
 import ../play
 import ../rules/diary { Meeting }
 import ../rules/geometry { Point }
 import ../word_layout { Placed, Word, Wording }
-import ./actors { feet_of, head_of, translation }
+import ./actors { feet_of, head_of }
 import ./commotion
 
+// A phone is a window of up to 44rem. clock.css and night.css have the same width, since a media
+// query can't use a variable, and phone.tests checks that all three agree.
 fn is_window_narrow() -> Bool { Window.matches_media("(max-width: 44rem)") }
 
 var is_phone = is_window_narrow()
@@ -66,12 +69,6 @@ view Lettering(placed: Placed) {
     lengthAdjust="spacingAndGlyphs"
     opacity={placed.word.opacity}
   >
-    match @wording {
-      :name(hen) => "{hen.label}"
-      :mine => "Mine!"
-      :stare_down => "stare-down"
-      :squawk => "SQUAWK!"
-      :too_close => "too close"
-    }
+    {@wording.spelling().text}
   </text>
 }

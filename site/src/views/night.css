@@ -9,7 +9,8 @@ text { text-anchor: middle; fill: #fbf0d5; }
 .no-egg { fill: none; stroke: #fbf0d5aa; stroke-dasharray: 3 3; }
 .upset { fill: none; stroke: #e3aef5; stroke-width: 3; stroke-linecap: round; stroke-linejoin: round; }
 
-/* The picture is drawn small on a phone, so its names are larger. */
+/* The picture is drawn small on a phone, so its names are larger.
+   A phone's width is also in lettering.stet and clock.css. */
 @media (max-width: 44rem) {
   .name { font-size: 26px; translate: 0 -4px; }
   .low { translate: 0 32px; }

@@ -1,6 +1,7 @@
 // The nightly lineup on the roost, with each hen's egg below her, or the reason that there's none.
 import ../art/coop
 import ../art/hen { Egg, Figure, egg_outline }
+import ../art/placing { translation }
 import ../art/scenery
 import ../night_layout { Arch, Seat, Seating, caption_at, headline_at, roost_height }
 import ../play
@@ -8,7 +9,6 @@ import ../rules/bird { Bird }
 import ../rules/geometry { Point }
 import ../rules/roost
 import ../words
-import ./actors { translation }
 
 pub view Night() {
   live society = play.current.society

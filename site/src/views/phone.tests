@@ -1,8 +1,8 @@
 // Words that have to be read on a phone, where the picture is about a third of its size.
-import test_tabs { BoundingBox, css }
+import test_tabs { BoundingBox, css, open_tab }
 import ../helpers/results { ladder, society_with }
 import ../helpers/saves { night_of }
-import ../helpers/tabs { expect_apart, is_inside, open_game, show_game }
+import ../helpers/tabs { expect_apart, is_inside, numbers_in, open_game, show_game }
 import ../rules/bird { Bird }
 import ../rules/game { Game }
 import ../rules/geometry { Point }
@@ -59,4 +59,19 @@ test "with Damson in the hutch and eleven on the roost, no names overlap" {
   expect names.size == 12 and tab.texts(css(".hutch .name")) == ["Damson"]
   expect_readable(names, tab.bounding_box(css("#night")))
   expect_apart(names)
+}
+
+// 44rem is 704 pixels.
+test "the clock, the yard's words and the roost's names all change for a phone at one width" {
+  tab = open_tab("/")
+  (width, is_phone) = each((704, true), (705, false))
+  tab.resize(width, 800)
+  expect (tab.bounding_box(css(".controls")).width > 600.0) == is_phone
+  name = css(".name", text: "Ruby")
+  expect numbers_in(tab, name, "font-size") == [if is_phone { 21.0 } else { 13.0 }]
+
+  // A phone puts every other name on a second line.
+  show_game(tab, night_of(12, society_with(ladder(Hen.all))).game())
+  [first, second, ..] = tab.bounding_boxes(css("#night .name")) else panic("too few names")
+  expect (second.y > first.y + first.height) == is_phone
 }
