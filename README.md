@@ -1,301 +1,282 @@
 # The Pecking Order
 
-A game about settling new hens into a backyard flock. Each hen remembers whom she has beaten, and
-draws conclusions from the squabbles that she watches. She reasons as if the flock were a ladder.
-It isn't, and that's how feuds begin.
+This is a game about settling new hens into a backyard flock. Each hen remembers whom she has
+beaten, and draws conclusions from the squabbles that she watches. She reasons as if the flock were
+a ladder. It isn't, and that's how feuds begin. You start with six hens, and the aim is a peaceful
+night with a dozen eggs of twelve colors.
 
-It's a web page of HTML and SVG, written in Stet. Stet's pages are experimental, and this one has
-been tried only in Chromium.
+The game is a web page of HTML and SVG, written in Stet, for screens at least 390 pixels wide.
+Stet's pages are experimental. This one has been tried only in Chromium, with touch emulated, and
+never with a screen reader.
 
-    stet run --watch    # serves it, and prints its address
-    stet test
-    stet prove
+## Run it
 
-## What the owner has decided
+With Stet installed, run this in the project's folder.
 
-The questions about the crown, the gate, a stroll and narrow screens are settled, as given here.
+    stet run --watch
 
-- **A full basket must show that everyone is getting along.** A newcomer or the ending comes only
-  after a night when every hen of the flock has laid and no two of them are at odds. Such a night
-  always brings one, if the pen is free. Being at odds with a newcomer in the pen doesn't count.
-- **If every hen has laid but two are at odds,** the eggs stay and count. The headline is "A full
-  basket, but a quarrel", and the advice names each hen who's at odds with a flockmate, in the order
-  that they came to the yard, and says that a peaceful night is needed.
-- **Both hens of a quarrel keep off the nest,** even one who can't know of the other's grudge.
-- **The night's tip answers what the nests say.** After soreness and the pen, it names each hen
-  whose nest says "at odds", in the order that they came to the yard, and says to put one of the
-  rivals in the pen. Lost time and the yard come last, and only if some nest says "hungry", "no
-  bath", "ruffled" or "too late".
-- **A newcomer is drawn asleep in the hutch,** with her name, and with the crown if it's hers. She
-  has no nest and no "Hmph!", and the headline and the basket don't count her.
-- **A hen finishes her stroll before she goes to lay.**
-- **A wish for a rematch doesn't change the roost.** A result stands until the rematch.
-- **A save that's been edited by hand may load,** and may stop play if its counts or positions are
-  absurd.
-- **The page is made for screens at least 390 pixels wide.**
+1. Open the address that it prints, which is http://127.0.0.1:8080. A new game is paused at 8:00 am
+   on day 1, with six hens out in the run. If you've played before, choose **Start over…** in
+   **Help**.
+2. Press **To night**. The hens line up on the roost under the headline "A full basket", and the tip
+   says "A neighbor is bringing you Olive the Olive Egger in the morning."
+3. Press **Next morning**. Olive has arrived, and the advice says "Olive is in the pen, and would
+   squabble with 6 hens."
 
-### Bare patches
-
-- **A hen who loses a squabble gains a bare patch,** up to four. Wins, stare-downs and giving way
-  leave none. Patches are drawn on her, and her page counts them.
-- **With two or more she's sore, and doesn't lay.** An egg that she has already laid still counts.
-  Patches never change whom she challenges, or who wins.
-- **Overnight, a hen who lost no squabble that day heals** one patch, or all of them if she sleeps
-  in the hutch.
-- "sore" comes first among her troubles, in the list of hens and under her empty nest. When soreness
-  leaves a nest empty, the night's tip says how she can heal.
-- By day, the advice never says "Nobody has a score to settle." while a sore hen hasn't laid. In its
-  place it says "Olive is sore, and won't lay today.", naming each such hen in the order that they
-  came to the yard, and the tip says how she can heal.
-
-### A rest in the pen
-
-- **Any hen can be put in the pen,** from her page, if it's empty, until the gate shuts at 6:30 pm.
-  She goes at once, even from the coop, and drops what she was doing, even an unfinished egg. She
-  stays, overnight too, until the gate is opened.
-- **Like a newcomer,** she paces the fence, watches what she can see, has stare-downs in place of
-  squabbles, and doesn't lay. While she's there, being at odds with her keeps nobody off the nest.
-- **Her meal, bath and ruffled feathers stay as they were,** until she's back or a new day starts.
-- **She's still one of the flock.** Her eggs stay hers, the basket isn't full without her egg, her
-  quarrels count at nightfall, and she stays on the chart.
-- **She sleeps in the hutch,** and is shown apart. The others roost as though she weren't there.
-- **No newcomer or ending comes while she's in the pen.** A full basket on a peaceful night is then
-  headed "A full basket", even with twelve.
-- **The pen is free as soon as the gate is opened,** though she still has to walk out.
-- By day, the advice says who's in the pen, whether she's sore, and whom she's at odds with.
-
-Patches and the pen are saved. A save from before them opens with no patches. One with two hens in
-the pen, or a count of patches outside 0 to 4, is refused.
-
-On a phone 390 pixels wide, "too close" and the names on the roost are at least 9 pixels, and no
-names overlap.
-
-### The crown
-
-- **The top hen wears a small gold crown.** She's the one at the top of the chart. Of hens who share
-  its top row and haven't met, it's the one who came to the yard first.
-- She wears it in the yard, at night, on the chart and in the list of hens. Her page says "Top hen",
-  and a screen reader is told so in the list. It covers no name, on a desktop or a phone.
-- **Nobody wears it when a circle is at the top,** which is common late in a game. The chart and
-  Help say why. If a circle shares the top row with a hen who's outside it, she wears the crown only
-  if she came to the yard before all the others on that row.
-- **It moves as soon as a result changes who's on top,** and the diary says nothing of it. Being
-  sore or in the pen doesn't cost her the crown, and a newcomer can win it through the fence.
-- **No two hens wear it at once,** and every part of the page agrees about it.
-- **It changes nothing in play:** no memory, result, egg, patch or place on the roost.
-
-### The roost
-
-- **It has as few arrows as any order could.** An arrow goes from a hen to each one ahead of her
-  whom she has beaten, or who would give way to her.
-- **Where orders tie, a circle's warmest place goes to the hen who has beaten most hens on the
-  roost,** of those who could have it. The hens wake in the roost's order.
-
-### Words in the yard
-
-- **No name, cry or "too close" touches another,** on a desktop or a phone. Every hen who's outdoors
-  keeps her name, and every red line is drawn.
-- A cry or a label may move a little, and is left out only where there's no room for it nearby. The
-  "Put away" button may cover words while it shows.
+`stet test` runs the tests, and `stet prove` proves the claims.
 
 ## How to play
 
-You start with six hens. A full basket on a peaceful night brings another, and the aim is such a
-night with a dozen eggs of twelve colors.
-
-- **Play** runs the day, and **To night** skips to the lineup on the roost.
+- **Play** runs the day, and **To night** skips to its end. The advice under the yard says what
+  most needs doing.
 - Drag dishes, dust baths, perches and screens about, and take more from the shed under the yard.
-  Hens clash over two things that a red line joins. Distance or a screen cuts the line.
+  Hens clash over two things that a red line joins, so move them apart or put a screen between.
+- When a newcomer is in the pen, put a dish or a bath by the fence, so that the others settle things
+  with her through the wire. Then press **Open the gate**.
+- Click a hen to open her page. It says whom she challenges, whom she yields to and why, and the
+  yard shades what screens hide from her. Press **Put her in the pen** there to let her heal, or to
+  part her from a rival.
+- A click or a tap goes to what shows at that spot, so drag a fixture by a part that no hen covers.
   On a touch screen, a swipe that starts anywhere else in the yard scrolls the page.
-- A newcomer waits in the pen. Put a dish or a bath by the fence so that the others settle things
-  with her through the wire, and then **open the gate**.
-- Losing squabbles leaves a hen sore, and off her lay. **Put her in the pen** from her page to let
-  her heal, or to part her from a rival.
-- Click a hen to see whom she challenges, whom she yields to and why, and what screens hide from
-  her. A click or tap goes to what shows at that spot, so drag a fixture by a part that no hen
-  covers.
-- **Help** has the rest, with the keys. The game is saved in the browser.
+- **Help** has the rest, with the keys.
 
-## The rules that it keeps
+## The rules
+
+Wherever hens are named together or a tie goes to the *first*, that's by the order in which they
+came to the yard.
+
+### Memories and meetings
+
+A hen *challenges* or *yields to* another based only on encounters that she joined or witnessed. She
+keeps the latest result that she knows of for each pair, and it lasts from day to day. Her *betters*
+are the hens who have beaten her. She yields only to one of them, or to a hen whom she saw beat one.
+She always does then, unless she also remembers that hen losing to her, or to one she has beaten. If
+she yields to a hen who won their own last meeting, that meeting is the reason that she gives.
+
+Two hens are *at odds* when each would challenge the other. A hen goes looking for a stranger whom
+she doesn't fear, and for anyone she wants a rematch with. When two hens meet, one of three things
+happens.
+
+- If both challenge, they have a *contest*. That's a *stare-down* if one of them is in the pen, and
+  otherwise a *squabble*. Grit, fighting style and luck decide who wins, but never who starts one.
+  Its witnesses are all the other hens who are outdoors with a line of sight to it.
+- If just one challenges, the other gives way. That's quiet, so it has no witnesses, and giving way
+  to a hen who has already beaten her changes no memory.
+- If each expects to lose, they settle nothing, and will even share a dish.
+
+The keeper's *record* has the latest result of each pair, which stands until there's a rematch.
+
+### Laying
+
+Every egg belongs to one hen, and none lays twice in a day. A hen is ready to lay once she's fed,
+bathed, unruffled and at odds with no hen in the run, unless she's sore or in the pen. So both hens
+of a quarrel keep off the nest, even one who can't know of the other's grudge. She finishes her
+stroll before she goes. An egg that she has laid counts, whatever happens to her afterward.
+
+Each day after the first starts at dawn, when meals, baths and ruffled feathers start afresh.
+
+### Bare patches
+
+A hen who loses a squabble gains a bare patch, up to four. Wins, stare-downs and giving way leave
+none. With two or more she's *sore*. Overnight, a hen who lost no squabble that day heals one patch,
+or all of them if she sleeps in the hutch. Patches are drawn on her and counted on her page. They
+never change whom she challenges, or who wins.
+
+### The pen
+
+The pen holds one hen at most, who's either a *newcomer* or a hen of the flock who's *resting*. She
+paces the fence, watches what she can see, and sleeps in the hutch. She stays, overnight too, until
+the gate is opened. The pen is then free at once, though she still has to walk out. From 6:30 pm the
+gate is shut, and nobody goes in or out.
+
+A newcomer arrives with no patches, and isn't one of the flock until the gate is opened for her. So
+the basket and the headline don't count her, and nor does a quarrel with her spoil the night.
+
+Any hen can be put in the empty pen to rest. She goes at once, even from the coop, and drops what
+she was doing, even an unfinished egg. Her meal, bath and feathers stay as they were until she's
+back or a new day starts. She's still one of the flock, so her eggs stay hers, the basket isn't full
+without her egg, her quarrels count at nightfall, and she stays on the chart.
+
+### A full basket
+
+A night is rewarded exactly when every hen of the flock has laid, no two of them are at odds, and
+the pen is empty. The reward is a newcomer in the morning, or with twelve hens the ending, "A
+perfect dozen!" The shed gains equipment as newcomers arrive.
+
+If every hen has laid but two are at odds, the headline is "A full basket, but a quarrel". The
+advice then names each hen who's at odds with a flockmate, and says that a peaceful night is needed.
+If only the pen stands in the way, the headline is "A full basket", even with twelve.
+
+### The chart
+
+The chart has an arrow for each result on the record. A hen ranks by how many others her wins lead
+to, so two who haven't met can be on different rows, and only an arrow says that one has beaten the
+other. Hens whose wins run in a circle are level, and are drawn as a ring. Level hens go on to
+another row if theirs would be too wide for their names to be read. At 1280 by 800 the chart shrinks
+to fit its panel, with every hen in view and her name at least 11 pixels.
+
+Up to five circles are spelled out, and the page says if there are more. They're chosen from the
+shortest circle through each result, starting with the shortest of each ring, and then the shortest
+of the rest. They're listed shortest first, and a tie goes to the circle whose hens came first.
+
+### The crown
+
+The hen at the top of the chart wears a small gold crown, and no other hen does. Of hens who share
+its top row, it's the first. If she's in a circle, nobody wears it, which is common late in a game,
+and the chart and Help say why. The crown is worked out from the record and isn't saved. It moves as
+soon as a result changes who's on top, and the diary says nothing of it. Being sore or in the pen
+doesn't cost it, and a newcomer can win it through the fence. It changes nothing in play.
+
+The top hen wears it in the yard, at night, on the chart, in the list of hens and on her own page,
+and it hides no name. Her page says "Top hen", and a screen reader is told so in the list. The small
+pictures in the diary, on other hens' pages and on the gate's button never have it.
+
+### The roost
+
+At night every hen outside the pen has a place on the roost, as though the hen in the hutch weren't
+there. A hen *goes before* one whom she has beaten, or a stranger who would give way to her, so a
+wish for a rematch changes nothing. An arrow runs from each hen to any warmer one whom she goes
+before, and the roost has as few arrows as any order could. Nobody learns anything there, and the
+hens wake in its order.
+
+Where orders tie, the roost fills from the warm end. A hen who leads to more others comes earlier,
+and of level hens the first does, with all of her circle. Each place in a circle goes to the hen who
+has beaten most hens on the roost, of those who could have it, and then to the one who came to the
+yard last. A hen who would only give way to her isn't a win.
+
+The hen in the hutch is drawn apart, with her name. Each hen of the flock has a nest, and says
+"Hmph!" if she's at odds with a flockmate. A newcomer is drawn asleep, with neither. No arrow
+crosses a "Hmph!", and no names overlap. On a phone the names are at least 9 pixels, and on a
+crowded roost every other one goes on a second line.
+
+### Troubles and advice
+
+An empty nest and the list of hens both give a hen's troubles, with "sore" first. They say "at odds"
+only if that keeps her off the nest. The list says "sore" even of a hen who has laid, or is in the
+pen.
+
+The night's tip answers what the nests say. It says how a sore hen can heal, and then that the hen
+in the pen won't lay there. Next it names each hen whose nest says "at odds", and says to put one of
+the rivals in the pen, even if that's taken. Lost time and the yard come last, and only if some nest
+says "hungry", "no bath", "ruffled" or "too late".
+
+By day, the advice says who's in the pen and whom she's at odds with, and whether a resting hen is
+sore. It never says "Nobody has a score to settle." while a sore hen hasn't laid. In its place it
+names each such hen, as in "Olive is sore, and won't lay today.", and the tip says how she can heal.
+
+### Words in the yard
+
+No name, cry or "too close" touches another or the hutch's sign, on a desktop or a phone. Names have
+first pick of the room, then cries from the oldest, and then the "too close" labels.
+
+Every hen who's outdoors has her name under her feet, or at the nearest free spot, and it's painted
+over any hen or crown that's there. A cry or a label moves by two of its own lines at most, and is
+left out if there's no room that near, though every red line is drawn. A label lies on the ground,
+so a hen or a fixture may stand in front of it, and on a phone it's at least 9 pixels. The "Put
+away" button may cover words while it shows.
+
+### Saves
+
+The game is saved in the browser after each thing that the keeper does, at each entry of the diary,
+and hourly. Two tabs share one game, and a tab pauses when the other saves. A save from before
+patches and rests opens with neither.
+
+A save is checked as it's loaded. Its memories, record and eggs must keep the rules above. Each hen
+must be there once, with 0 to 4 patches. The pen can have one hen at most, and only the latest hen
+can be a newcomer. Each fixture must have its own id, and the clock must be between dawn and
+nightfall. A save that fails, or can't be read, gives a warning and a new game. Playing on replaces
+it, and leaves its text in the browser's storage as "game.unread".
+
+Nothing checks that a save's history really happened. One that's been edited by hand loads if it
+agrees with itself, so it could change a result for the record and both hens, add an egg on a past
+day, or add a patch. Nor are its positions or the size of its counts checked, and absurd ones may
+stop play with an error.
+
+## What's proved, and what's only tested
 
 What's proved holds for every game, whether it's new, played or loaded. No proof says what the page
-draws or says, or that play never stops with an error.
+draws or says, or that play never stops with an error. The proofs also take the game's word for
+which hens are at odds, which are outdoors, and which lines of sight a screen blocks. Those three
+are only tested, though it's proved that a view is open or blocked alike from both ends.
 
-A hen's *stance* is whether she'd challenge another hen or yield to her, and her *betters* are the
-hens who have beaten her. Two hens are *at odds* when each would challenge the other. A *contest*
-is a squabble or a stare-down. The *record* is the keeper's list of results.
+**Memories.** It's proved that a hen remembers only what she joined or witnessed, that nothing in
+play changes the memory of a hen who wasn't there, and that her memory alone decides whether she
+challenges. So is the rule for when she yields, and that a loss of her own is then her reason.
+Unless she takes the other hen for a stranger, her opinion rests on an encounter that she remembers.
+Which memory she goes by when two disagree is only tested.
 
-The proofs take the game's word for three things, which are only tested: which hens are at odds,
-which are outdoors, and which lines of sight a screen blocks.
+**Meetings.** It's proved which of the three things happens, who squares up and who runs, and who
+the witnesses are. A hen who yields never wins, and both hens remember who did. A contest becomes
+the latest memory of both and of each witness, and replaces only that pair's earlier result. That
+hens who come close do meet is only tested.
 
-**A hen challenges or yields based only on encounters that she joined or witnessed.**
+**Where hens go.** It's proved that which dish, bath or perch a hen dares to use depends only on her
+own memory, the yard, and the hens as they stand in it. Where else she goes, and whom she seeks out,
+depend on those and on chance. Only whether she goes to lay instead depends on who in the run is at
+odds with her. Whether two hens have cause to meet depends on no memory but theirs. The record and
+the diary have no say in these. Each is proved one decision at a time, so it's only tested that
+nothing else in a minute of play sways them, and that a hen does keep clear of her betters.
 
-- Proved: her memory holds no other encounter, and her stance depends on her memory alone. Unless
-  she takes the other hen for a stranger, her opinion rests on an encounter that she remembers.
-- Proved: she yields only if she remembers that the other hen beat her, or beat one of her betters.
-  She always does then, unless she also remembers that hen losing to her, or to one she has beaten.
-- Proved: if she yields to a hen who won their own last meeting, that meeting is her reason.
-- Proved: when two hens meet, both square up exactly when both challenge, and one runs exactly when
-  she yields to the other's challenge. A hen who yields never wins. A contest is a stare-down, and
-  not a squabble, exactly when one of them is in the pen.
-- Proved: both hens remember who won. The witnesses of a contest are just the other hens who are
-  outdoors with a line of sight to it, and it becomes the latest memory of each. It replaces only
-  that pair's earlier result. Nothing in play changes the memory of a hen who wasn't there.
-- Proved: which dish, bath or perch she dares to use depends only on her own memory, the yard, and
-  the hens as they stand in it. Where else she goes, and whom she seeks out, depend on those and on
-  chance. Only whether she goes to lay instead depends on who in the run is at odds with her.
-  Whether two hens have cause to meet depends on no memory but theirs. The record and the diary have
-  no say in these.
-- Proved: a view is open or blocked alike from both of its ends.
-- Only tested: which memory a hen goes by when two disagree, that she does keep clear of her
-  betters, and that hens who come close do meet. Where she goes and whom she meets are proved one
-  decision at a time. That nothing else in a minute of play sways them is only tested.
+**Eggs.** It's proved that each egg is from one hen of the flock, on a day that has come, that no
+two have the same hen and day, and that play never loses or changes one. Today's basket has just the
+hens who laid today, once each, so it never outnumbers the flock. The diary has one entry for each
+of those eggs, and for no other. A hen who's sore or in the pen never lays, and is never on her way
+to the nest. It's only tested that a hen does lay when she's ready, as after healing, or when her
+only rival is in the pen.
 
-**The chart shows circles honestly, and doesn't force them into a ladder.**
+**Patches.** It's proved that they come and go just as the rules say, going by the squabbles in the
+diary. That they have no say in who wins is only tested.
 
-- Proved: the record that the chart is drawn from has at most one result for each pair, and it's
-  just the one that both of those hens remember. It has none from a hen or a day that hasn't come,
-  and no winner on it yields to the hen she beat.
-- Proved: every winner is ranked above the hen she beat, unless a real chain of wins leads back to
-  her. Then the two are level, and are together in one of the circles that are found. Each of those
-  circles is real. The layout has one arrow for each result, from its winner to its loser.
-- Proved: a hen who has beaten nobody is ranked above nobody.
-- Only tested: grouping the levels into rows and rings, where each hen and arrow goes, that the
-  circles found are the shortest through each result, which five of those the page spells out, and
-  that it says if it found more. Tests read back each hen, ring and arrow of flocks of twelve, and
-  compare them with a slow model.
-- Checked as each arrow is laid out: it stays inside the chart, and clear of every third hen's
-  picture. That there's always such a curve is only tested, on every shape that a chart can have.
-- Only tested: at 1280 by 800 every hen is in view, with a name of at least 11 pixels.
+**The pen.** It's proved that it holds one hen at most, that putting a hen in and opening the gate
+work exactly when they should, and that nothing else moves a hen in or out but a newcomer's arrival.
+Going in or out changes no memory, result, egg, patch or need, and a resting hen's needs don't
+change that day. That she stays inside the fence and sleeps in the hutch is only tested.
 
-**One hen at most wears the crown, and it changes nothing in play.**
+**The reward.** It's proved that a newcomer or the ending comes exactly when the rule says, and that
+no hen comes or goes during a day.
 
-- Proved: if there's a top hen, she's ranked highest, and came to the yard before any hen who's
-  level with her. She has a win on the record, and no loss there.
-- Proved: a minute of play, the start of a day and the order on the roost never ask who she is.
-- Only tested: that there is a top hen, unless a circle is at the top or no two hens have met.
-- Only tested: that she's on the chart's top row, that each part of the page shows the crown on her
-  alone and moves it at once, and that it covers no name.
+**The chart.** It's proved that the record has at most one result for each pair, which is the one
+that both hens remember. It has none from a hen or a day that hasn't come, and no winner on it
+yields to the hen she beat. Every winner is ranked above her loser, unless a real chain of wins
+leads back to her, and then the two are level and share one of the circles that are found. Each of
+those circles is real, and a hen who has beaten nobody is above nobody. The layout has one arrow for
+each result, from its winner to its loser. Each arrow is checked as it's laid out, to be inside the
+chart and clear of every third hen. That there's always such a curve is only tested, on every shape
+of chart. So are the rows and rings, where each hen goes, and the choice of circles, which tests
+compare with a slow model on flocks of twelve.
 
-**Every egg belongs to one hen, and none lays twice in a day.**
+**The crown.** It's proved that a top hen is ranked highest, is the first of those who are level
+with her, and has a win and no loss on the record. A minute of play, the start of a day and the
+roost never ask who she is. It's only tested that there is one, unless a circle is at the top or no
+two hens have met.
 
-- Proved: each egg is from one hen of the flock, never a newcomer in the pen, on a day that has
-  come. No two eggs have the same hen and day, and play never loses or changes one.
-- Proved: today's basket has just the hens who laid today, once each, so it never has more eggs
-  than the flock has hens. The diary has one entry for each of those eggs, and for no other.
-- Only tested: when a hen lays, and the eggs and totals that the page shows.
+**The roost.** It's proved that each hen who sleeps in the coop gets one place, that none sleeps
+directly behind a hen whom she goes before, and that no order has fewer arrows. It's only tested
+that just the hens outside the pen sleep there, that nothing but a circle puts a hen anywhere behind
+one she beat, and that they wake in order. Ties are tested against a model that tries every order of
+up to seven hens.
 
-**A sore hen never lays. A patch comes only from a lost squabble, and heals only overnight.**
+**Words in the yard.** Each is checked as it's laid out, so that its space overlaps no other's, and
+no name is left out. It's only tested that there's always such a space near each hen, that a cry or
+a label is left out only for want of room, and that each drawn word fits its space.
 
-- Proved: a hen with two or more patches lays no egg, and is never on her way to the nest.
-- Proved: by day, a hen gains one patch for each squabble that the diary has her losing, up to four,
-  and her patches change in no other way.
-- Proved: overnight, a hen who lost no squabble heals one patch, or all of them if she's in the pen,
-  and one who lost any keeps them all. A newcomer arrives with none.
-- Only tested: that a hen does lay again once she has healed, that patches have no say in who wins,
-  and all that the page draws and says of them.
-
-**The pen holds one hen at most, and going in or out changes nothing else.**
-
-- Proved: there's never more than one hen in the pen, and she lays no egg there. She counts as out
-  as soon as the gate is opened, though she still has to walk through it.
-- Proved: putting a hen in works exactly when the pen is empty and it's before 6:30 pm. Opening the
-  gate before then empties the pen. Nothing else moves a hen in or out, but a newcomer's arrival.
-- Proved: going in or out changes no memory, result, egg or patch, and no hen's meal, bath or
-  feathers. A resting hen's meal, bath and feathers don't change until she's back or it's morning.
-- Only tested: that she stays inside the fence and sleeps in the hutch, that a hen who's at odds
-  with her alone does go to lay, the button, and the night's picture.
-
-**A full basket shows that everyone is getting along.**
-
-- Proved: a newcomer comes in the morning exactly when every hen of the flock laid, no two of them
-  were at odds at nightfall, the pen was free, and there were fewer than twelve. No hen comes or
-  goes during a day. A night is a perfect dozen exactly when a flock of twelve has laid in peace,
-  and the pen is empty.
-- Only tested: the headline and the advice that the page gives for each kind of night.
-
-**The roost follows the politics.**
-
-- Proved: each hen who sleeps in the coop gets one place, and none sleeps directly behind a hen that
-  she has beaten, or who would give way to her.
-- Proved: no other order of those hens has fewer arrows.
-- Only tested: that every hen outside the pen sleeps in the coop, and no other, that nothing but a
-  circle puts a hen anywhere behind one she beat, which order wins a tie, that the hens wake in the
-  same order, and the drawing. Ties are compared with a model that tries every order of up to seven.
-
-**A save is checked as it's loaded.**
-
-- Checked: its memories, record and eggs keep the rules above. Each hen is there once, with 0 to 4
-  patches. The pen has one hen at most, and only the latest hen can be a newcomer. Each fixture has
-  its own id, and the clock is between dawn and nightfall.
-- Not checked: that its history really happened. A forgery loads if it agrees with itself. It could
-  change a result for the record and both hens, add an egg on a past day, or add a patch.
-- Not checked: where things stand, or how large the counts are. A count that's been edited up to
-  the limit of a number stops play with an error.
-
-**Words don't overprint.**
-
-- Checked as each name, cry and label in the yard is laid out: the space that's kept for it overlaps
-  no other's, and no name is left out.
-- Only tested: that there's always such a space near each hen, that a cry or a label is left out
-  only for want of room, that each drawn word fits in its space on a desktop and a phone, and that
-  no arrow on the roost crosses a "Hmph!".
-- Only tested: that the names on the roost are apart, and that they and "too close" are large
-  enough on a phone.
-
-Clicks and taps, dragging and swiping, the keys, writing a save that reads back, the advice and the
-game's balance are only tested.
-
-## What the brief left open
-
-- A hen keeps the latest result that she knows of for each pair. Giving way is quiet, so it has no
-  witnesses. Grit, fighting style and luck decide who wins a contest, but never who starts one.
-- Giving way to a hen who has already beaten her changes no memory.
-- A hen goes looking for a stranger that she doesn't fear, and for anyone she wants a rematch with.
-- A hen ranks by how many others her wins lead to. So two who haven't met can be on different rows
-  of the chart, and only an arrow says that one has beaten the other.
-- The chart shrinks to fit its panel at 1280 by 800. Hens who are level go on to another row if
-  theirs would be too wide for their names to be read.
-- The circles to spell out are chosen from the shortest through each result: first the shortest of
-  each ring, then the shortest of the rest, up to five. They're listed shortest first, and ties go
-  by the order in which their hens came to the yard.
-- A name in the yard is under its hen's feet, or at the nearest free spot if another is in the way.
-  It's painted over any hen or crown that's there.
-- Names have first pick of the room, then cries from the oldest, then labels. A cry or a label moves
-  by two of its own lines at most. All keep off the hutch's sign. A label lies on the ground with
-  its red line, so a hen or a fixture can stand in front of it.
-- The crown isn't saved, but worked out from the record.
-- The top hen's picture on her own page has the crown. The small ones in the diary, on other hens'
-  pages and on the gate's button never do.
-- The roost, and so the order of waking, goes by each pair's result, or if they haven't met, by who
-  would give way. Nobody learns anything there.
-- Among orders with the fewest arrows, the roost fills from the warm end. A hen who leads to more
-  others goes first, and of level hens the one who came to the yard first, with all of her circle.
-  Each place in a circle goes to the most wins on the roost, of the hens who could have it, and then
-  to the one who came to the yard last. A hen who would only give way to her isn't a win.
-- If two hens each expect to lose, they settle nothing, and will even share a dish.
-- A hen is ready to lay once she's fed, bathed, unruffled and at odds with no hen in the run, unless
-  she's sore. A quarrel that starts after that doesn't take her egg back.
-- Hunger and ruffled feathers start afresh each morning, and memories last.
-- The list of hens says "sore" even of one who has laid, or is in the pen. It and the nests say "at
-  odds" only if that keeps her off the nest, but any quarrel in the flock gets a "Hmph!" at night.
-- On a phone, every other name on a crowded roost goes on a second line.
-- A new game opens at 8:00 am, with the hens already out. Each later day starts at dawn.
-- The shed gains equipment as newcomers arrive. The gate stays shut from 6:30 pm.
-- The game is saved after each thing that the keeper does, at each entry of the diary, and hourly.
-- Two tabs share one game, and a tab pauses when the other saves. A save that can't be read, or
-  that fails the checks above, gives a warning and a new game. Playing on replaces it, and leaves
-  its text in the browser's storage as "game.unread".
+All else is only tested. That includes the headlines, the advice and the drawing, clicks, taps,
+drags, swipes and keys, writing a save that reads back, and the game's balance.
 
 ## The code
 
-In site/src, rules/ has the whole simulation and its claims, with no vars or views. play.stet,
-arranging.stet and reading.stet hold the page's state. chart_layout.stet and word_layout.stet work
-out where things go, art/ has the drawings, and views/ has the parts of the page. Only Game's own
-methods can change its hens, memories and eggs, so a test sets a scene by editing a save, with the
-helpers in helpers/.
+Everything is in site/src.
+
+- rules/ has the whole simulation and its claims, with no vars or views. Start at game.stet.
+- play.stet, arranging.stet and reading.stet hold the page's state.
+- words.stet and advice.stet put the game into English, and the three files that end in
+  _layout.stet work out where things go.
+- art/ has the drawings, and views/ has the parts of the page.
+- helpers/ has what the tests share, filed by the type that each helper makes or works on: birds,
+  results, saves, games and tabs. A test sets a scene by editing a save, which usually starts from
+  `flock_of` or `night_of`.
 
 The page uses Stet's look, icons, tabs, dialog, tooltips, shortcuts and data_table. It leaves out
-extra/sortable, which orders lists and can't place a thing freely, and extra/zoomable, whose drag
-to pan would compete with dragging in the yard. It has no toasts, since news goes in the line of
-advice and the diary, where it stays to be read.
+extra/sortable, which orders lists and can't place a thing freely, and extra/zoomable, whose drag to
+pan would compete with dragging in the yard. It has no toasts, since news goes in the line of advice
+and the diary, where it stays to be read.

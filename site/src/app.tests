@@ -8,6 +8,17 @@ test "the first screen has six hens in a furnished yard" {
   expect tab.count(css(".yard-hen")) == 6 and tab.count(css(".fixture")) == 4
 }
 
+test "README.md's example runs as shown" {
+  tab = open_tab("/")
+  expect text_of(tab, ".time") == "Day 1 8:00 am" and tab.is_visible("Play")
+  tab.click("To night")
+  expect text_of(tab, ".headline") == "A full basket"
+  expect text_of(tab, ".guide p")
+    == "A neighbor is bringing you Olive the Olive Egger in the morning."
+  tab.click("Next morning")
+  expect text_of(tab, ".guide strong") == "Olive is in the pen, and would squabble with 6 hens."
+}
+
 test "the clock runs only while the game is playing, and faster when asked" {
   tab = open_tab("/")
   wait(1s)
