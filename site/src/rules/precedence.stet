@@ -15,17 +15,16 @@ pub type Precedence { pairs: List<Pair> }
 
 pub fn Precedence.new(society: Society, flock: [Hen]) -> Precedence {
   claim every hen in flock { has_her_pairs(result.pairs, hen, flock, society) }
-  claim every it in result.pairs { has_the_better_of(it.first, it.second, society) }
+  claim every it in result.pairs { has_precedence(it.first, it.second, society) }
 
   var pairs = List<Pair>()
   for done, first in flock {
-    invariant every hen in flock[..done] { has_her_pairs(pairs, hen, flock, society) }
-
     for tried, second in flock {
+      // The earlier hens have all of their pairs, and this one has those that have been tried.
       invariant every hen in flock[..done] { has_her_pairs(pairs, hen, flock, society) }
       invariant has_her_pairs(pairs, first, flock[..tried], society)
 
-      if has_the_better_of(first, second, society) { pairs.push(Pair { first, second }) }
+      if has_precedence(first, second, society) { pairs.push(Pair { first, second }) }
     }
   }
 
@@ -34,12 +33,12 @@ pub fn Precedence.new(society: Society, flock: [Hen]) -> Precedence {
 
 spec fn has_her_pairs(pairs: [Pair], first: Hen, others: [Hen], society: Society) -> Bool {
   every second in others {
-    if has_the_better_of(first, second, society) { pairs.has(Pair { first, second }) }
+    if has_precedence(first, second, society) { pairs.has(Pair { first, second }) }
   }
 }
 
 // A result stands until there's a rematch. Between strangers, it's who would give way if they met.
-fn has_the_better_of(hen: Hen, other: Hen, society: Society) -> Bool {
+fn has_precedence(hen: Hen, other: Hen, society: Society) -> Bool {
   society.results.has_beaten(hen, other)
     or (society.stance(hen, other) == :challenges and society.stance(other, hen) == :yields)
 }

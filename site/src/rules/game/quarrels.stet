@@ -32,8 +32,6 @@ pub fn Game.hold_meetings(edit self, edit rng: random.Rng) {
   claim @has_met_fairly_since(old self)
 
   for second in 0..@birds.size {
-    invariant @has_met_fairly_since(old self)
-
     for first in 0..second {
       cause = meetings.cause_to_meet(@birds[first], @birds[second], self) else continue
       @hold_meeting(first, second, cause, rng.between(-most_luck, most_luck))
